@@ -1,0 +1,56 @@
+# Notes
+
+## Open questions for the owner
+1. **What makes an absence "confirmed"?** Here it's confirmed when the student or the exam board
+   says so, and the tutor writes down which. Hearsay is recorded as "said to have skipped", and
+   counts as unknown. The director doesn't have to countersign.
+2. **How much may a total give away?** A range for a tiny class is as good as a list of results. So
+   a class needs 5 students in its total to be published, and can't be published if all of them are
+   known to have failed. A class in which everyone passed can be, though that tells anyone who knows
+   a student how they did. Someone who compares two published ranges can tell that a result came
+   in, but not whose.
+3. **May tutors see a whole class's totals?** Here they may, for a class that they have a student
+   in, unless only 1 to 4 of its students are someone else's. Then they get the totals of their own.
+4. **What if a student is put on a locked list by mistake?** They stay, and count as unknown. Any
+   way to remove them would also be a way to remove someone who has gone quiet.
+
+## Rules that must always hold
+Who sees what:
+- A visitor sees the school's name and the published ranges, and never a student's name or result.
+- A tutor sees only their own students. They record what those say, and correct their details.
+- A director sees every student, and can do all that a tutor can. Only a director sets up classes
+  and targets, lists students, chooses their tutors, publishes, and invites people.
+
+The range:
+- An unknown result counts as a failure at the low end, and as a pass at the high end. A refusal to
+  say is unknown, and so is an absence that isn't confirmed.
+- Only confirmed absentees leave the total. Once follow-up has started, no student is removed from
+  a class or moved to another, and the class isn't deleted.
+- Whatever the unknown results turn out to be, the true pass rate is inside the range that's shown.
+  So the low end is rounded down, and the high end up.
+- A target is supported only when the low end reaches it. "More passes needed" is the fewest
+  unknown results that would have to be passes for that.
+
+The record:
+- Nothing is recorded about a student before their class's follow-up has started.
+- What has been recorded is never edited or erased. A correction is a new entry, and each entry says
+  who made it and when.
+- A confirmed absence says how it was confirmed, and changing a known result says why.
+
+Publishing:
+- A published range is what the records gave at the moment of publishing, and has that day's date.
+  Nobody types it in, and it never changes. It can only be replaced by a newer one, or taken down.
+
+## Other rules that a user would notice
+- Nobody joins by themselves. Directors can demote or disable each other, but not themselves.
+- Follow-up can't start before the day of the exam, and the exam can't then be moved to the future.
+- A student who was left out can still be added after follow-up has started.
+- A class can't list two students with the same name, phone and email.
+- A student's result is whatever was recorded last.
+- A student who hasn't been reached is due again in 3 days, unless the tutor picks another day,
+  which can't be in the past or over a year away. Someone who refuses to say isn't chased again.
+- A student who changes tutor takes their history along, and the old tutor no longer sees them.
+- An invitation can't be withdrawn while its person has students.
+- Visitors see only a class's newest range. If a correction or a late student puts the class
+  outside it, the director is warned, and it stays up under its date until they act.
+- "Today" is the day in the server's time zone.
