@@ -14,3 +14,13 @@
 .sign-in-again[open] { display: grid; gap: 1rem }
 .sign-in-again > .row { order: -1 }
 .sign-in-again::backdrop { background: var(--background) }
+
+.field-pair { display: grid; grid-template-columns: repeat(auto-fit, minmax(10rem, 1fr)); gap: 1rem }
+
+.cards { display: grid; grid-template-columns: repeat(auto-fill, minmax(min(21rem, 100%), 1fr)); gap: 1.25rem }
+
+/* A class's link covers its whole card. */
+.class-card { position: relative; align-content: start }
+.class-card:hover { border-color: var(--primary) }
+.class-card h2 a { color: inherit; text-decoration: none }
+.class-card h2 a::after { content: ""; position: absolute; inset: 0 }

@@ -39,7 +39,10 @@ fn set_up_tutor(name: Str) -> Customer {
   Customer {
     people: [tutor],
     staff: [copy director],
-    staff_only: ["/_calls/people/*", "/_calls/classes/* except /_calls/classes/list"],
+    staff_only: [
+      "/_calls/people/*",
+      "/_calls/classes/* except /_calls/classes/list /_calls/classes/one",
+    ],
     refused: [(signed_out, "/_calls/account/me")],
     leavers: [(leaver, director.new_call(Server.people.set_disabled(leaver_id, true)))],
   }

@@ -1,4 +1,5 @@
 // The school's classes, which directors set up.
+import calls { Edit, Seen }
 import server/backend { Staff, Tx, User }
 import ./access
 import ./records { Class, ClassDetails }
@@ -13,8 +14,30 @@ export query list(user: User, db: State) -> List<ClassSummary> {
     .sorted_by(class => -class.details.exam_date.day_number())
 }
 
+export query one(user: User, db: State, id: Text) -> ClassSummary {
+  ClassSummary { id, details: access.class(db, user, id).details }
+}
+
 export mutation add(_: Staff, edit db: State, edit tx: Tx, details: ClassDetails) -> Text {
   id = tx.new_id()
   db.classes.insert(id, Class { details })
   id
+}
+
+export mutation update(
+  _: Staff,
+  edit db: State,
+  id: Text,
+  change: Edit<ClassDetails>,
+) -> ClassDetails {
+  var class = access.class_to_manage(db, id)
+  class.details = change.over(class.details)
+  db.classes.put(id, class)
+  class.details
+}
+
+export mutation delete(_: Staff, edit db: State, seen: Seen<ClassSummary>) {
+  id = seen.value.id
+  seen.check_unchanged(ClassSummary { id, details: access.class_to_manage(db, id).details })
+  db.classes.remove(id)
 }

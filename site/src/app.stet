@@ -2,6 +2,7 @@
 import calls { CallError }
 import ./layout { VisitorLayout }
 import ./account_screen
+import ./class_screen
 import ./classes_screen
 import ./people_screen
 import ./reset_screens

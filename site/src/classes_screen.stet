@@ -1,20 +1,41 @@
 // The classes that the user may see.
-import locale
-import ../../src/classes
+import icons { Icon }
+import ../../src/account
+import ../../src/classes { ClassSummary }
+import ./class_forms { NewClassDialog }
 import ./layout { StaffLayout }
+import ./wording
 
 view ClassesScreen() at "/classes" in StaffLayout {
+  live me = await Server.account.me()
   live all_classes = await Server.classes.list()
+  var is_adding = false
 
   <title>"Classes"</title>
-  <h1>"Classes"</h1>
-  if @all_classes.is_empty() { <p class="empty">"There are no classes yet."</p> }
-  <ul class="list">
-    for class in @all_classes {
-      <li>
-        <h2>{class.details.name}</h2>
-        "{class.details.exam} · {locale.date(class.details.exam_date)}"
-      </li>
+  <header>
+    <hgroup>
+      <h1>"Classes"</h1>
+      <p>"Each true pass rate lies somewhere in its range."</p>
+    </hgroup>
+    if @me.is_director {
+      <button class="primary" on.click={@is_adding = true}>
+        <Icon name={icons.plus}/>
+        "New class"
+      </button>
     }
-  </ul>
+  </header>
+  if @all_classes.is_empty() { <p class="empty">"There are no classes yet."</p> }
+  <div class="cards">
+    for class in @all_classes { <ClassCard summary={class}/> }
+  </div>
+  if @is_adding { <NewClassDialog on.close={@is_adding = false}/> }
+}
+
+view ClassCard(summary: ClassSummary) {
+  <article class="card stack class-card">
+    <hgroup>
+      <h2><a href="/classes/{summary.id}">{summary.details.name}</a></h2>
+      <p>{wording.exam_line(summary.details.exam, summary.details.exam_date)}</p>
+    </hgroup>
+  </article>
 }

@@ -1,0 +1,44 @@
+// One class.
+import calls
+import router
+import widgets/dialog
+import ../../src/account
+import ../../src/classes { ClassSummary }
+import ./class_forms { EditClassDialog }
+import ./layout { StaffLayout }
+import ./wording
+
+view ClassScreen(id: Text) at "/classes/{id}" in StaffLayout {
+  live me = await Server.account.me()
+  live class = await Server.classes.one(id)
+
+  <title>{@class.details.name}</title>
+  <header>
+    <hgroup>
+      <h1>{@class.details.name}</h1>
+      <p>{wording.exam_line(@class.details.exam, @class.details.exam_date)}</p>
+    </hgroup>
+    if @me.is_director { <ClassButtons summary={@class}/> }
+  </header>
+}
+
+view ClassButtons(summary: ClassSummary) {
+  live decision = calls.deciding_on(summary)
+  var is_editing = false
+
+  fn delete() {
+    question = "Delete {summary.details.name}?"
+    if await dialog.confirm(question, accept: "Delete", is_destructive: true) {
+      await Server.classes.delete(@decision.seen)
+      router.replace("/classes")
+    }
+  }
+
+  <div class="row">
+    <button class="ghost" on.click={await delete()}>"Delete class"</button>
+    <button on.click={@is_editing = true}>"Edit class"</button>
+  </div>
+  if @is_editing {
+    <EditClassDialog summary={summary} on.close={@is_editing = false}/>
+  }
+}
