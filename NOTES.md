@@ -45,7 +45,7 @@ Publishing:
 - Nobody joins by themselves. Directors can demote or disable each other, but not themselves.
 - Follow-up can't start before the day of the exam, and the exam can't then be moved to the future.
 - A student who was left out can still be added after follow-up has started.
-- A class can't list two students with the same name, phone and email.
+- A student isn't added to a class that has someone with the same name, phone and email.
 - A student's result is whatever was recorded last.
 - A student who hasn't been reached is due again in 3 days, unless the tutor picks another day,
   which can't be in the past or over a year away. Someone who refuses to say isn't chased again.

@@ -5,6 +5,7 @@ import ./account { signed_in }
 import ./classes { class_named }
 import ./main { play }
 import ./people { invited }
+import ./roster { student_named }
 
 with scenarios
 
@@ -32,15 +33,17 @@ test "only directors can tell what a colleague's email address is" {
 
 // This is called for each of two tutors, on one server.
 fn set_up_tutor(name: Str) -> Customer {
-  ((tutor, _), (signed_out, _)) = (invited(name), invited("old-{name}"))
+  ((tutor, tutor_id), (signed_out, _)) = (invited(name), invited("old-{name}"))
   expect signed_out.post("/_calls/sign_out", "").status() == 204
   (director, (leaver, leaver_id)) = (signed_in("director"), invited("left-{name}", :director))
-  _ = director.send(Server.classes.add(class_named("Class of {name}")))
+  class_id = director.send(Server.classes.add(class_named("Class of {name}")))
+  director.send(Server.roster.add(class_id, tutor_id, [student_named("Student of {name}")]))
   Customer {
     people: [tutor],
     staff: [copy director],
     staff_only: [
       "/_calls/people/*",
+      "/_calls/roster/* except /_calls/roster/of_class",
       "/_calls/classes/* except /_calls/classes/list /_calls/classes/one",
     ],
     refused: [(signed_out, "/_calls/account/me")],

@@ -25,19 +25,27 @@ export mutation add(_: Staff, edit db: State, edit tx: Tx, details: ClassDetails
 }
 
 export mutation update(
-  _: Staff,
+  staff: Staff,
   edit db: State,
   id: Text,
   change: Edit<ClassDetails>,
 ) -> ClassDetails {
-  var class = access.class_to_manage(db, id)
+  var class = access.class(db, User.of_staff(staff), id)
   class.details = change.over(class.details)
   db.classes.put(id, class)
   class.details
 }
 
-export mutation delete(_: Staff, edit db: State, seen: Seen<ClassSummary>) {
+export mutation delete(staff: Staff, edit db: State, seen: Seen<ClassSummary>) {
   id = seen.value.id
-  seen.check_unchanged(ClassSummary { id, details: access.class_to_manage(db, id).details })
+  seen.check_unchanged(ClassSummary {
+    id,
+    details: access.class(db, User.of_staff(staff), id).details,
+  })
+
+  for student_id in db.students.all_with_key(it => it.class, id).keys() {
+    db.students.remove(student_id)
+  }
+
   db.classes.remove(id)
 }

@@ -1,5 +1,6 @@
 // The rows that the server saves. A form shows the message that follows each `where`.
 import time
+import ../share/contact_details
 
 pub type Name = Text
   where not it.is_blank() and it.char_count() <= 100, "Enter a name of up to 100 characters."
@@ -9,3 +10,14 @@ pub type Target = Int where 1 <= it <= 100, "Choose a whole percentage from 1 to
 pub data ClassDetails { name: Name, exam: Name, exam_date: time.Date, target: Target }
 
 pub data Class { details: ClassDetails }
+
+// Both of these may be empty, since a school doesn't always have them.
+pub type Phone = Text
+  where it.is_empty() or contact_details.is_phone(it), "Enter a phone number, or leave it empty."
+
+pub type Address = Text
+  where it.is_empty() or contact_details.is_email(it), "Enter an email address, or leave it empty."
+
+pub data StudentDetails { name: Name, phone: Phone = "", email: Address = "" }
+
+pub data Student { class_id: Text, details: StudentDetails }

@@ -1,17 +1,30 @@
 // What the server saves, and the rules that every change has to follow.
 import server/members
+import server/private_rows { Private }
 import server/saved_state
 import server/store
-import ./records { Class, Name }
+import ./records { Class, Name, Student }
 import ./roles
 import ./roles { Role }
 
 pub type State {
   pub names: store.Table<Text, Name> = store.Table(),  // of tutors and directors, by account id
   pub classes: store.Table<Text, Class> = store.Table(),
+
+  // A student's owner is their tutor, or "" if they have none. Only access.stet can read one.
+  pub students: store.Table<Text, Private<Student>, store.InMemory, StudentIndexes> = store.Table(),
 }
 
 pub State is store.Tables
+
+pub data StudentIndexes { class: store.Index<Text>, tutor: store.Index<Text> }
+
+pub StudentIndexes is store.Indexes<Text, Private<Student>> {
+  fn add_keys(edit self, _id: Text, stored: Private<Student>) {
+    @class.add(stored.read_for_index(@class).class_id)
+    @tutor.add(stored.owner)
+  }
+}
 
 pub const database = saved_state.Database<State>.new()
 
@@ -32,7 +45,7 @@ pub State is saved_state.Stored {
   // This runs after every change, and nothing is saved if a rule is broken. Each `proved require`
   // has the prover show that no mutation can break that rule.
   fn rules(before: State, after: State, edit tx: saved_state.Tx) {
-    State { names, classes } = after
+    State { names, classes, students } = after
     is_director = roles.is_director(tx.role)
 
     only_own_name = names.all_changes(before.names, (id, _, _) => id == tx.user_id)
@@ -41,5 +54,15 @@ pub State is saved_state.Stored {
     same_classes = classes.all_changes(before.classes, (_, _, _) => false)
     kept_classes = tx.keeps_rule("only a director sets up classes", same_classes or is_director)
     proved require kept_classes
+
+    only_own_students = students.all_changes(before.students, (_, was, now) => {
+      was?.owner == tx.user_id and now?.owner == tx.user_id
+    })
+
+    kept_own_students = tx.keeps_rule(
+      "a tutor changes only their own students, and can't add, remove or hand over one",
+      only_own_students or is_director,
+    )
+    proved require kept_own_students
   }
 }

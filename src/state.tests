@@ -5,7 +5,12 @@ import ./classes { class_named }
 fn sample_state() -> State {
   var sample = State {}
   sample.classes.insert("winter", Class { details: class_named("Winter") })
+  sample.students.insert("sam", Private("ann", student("Sam")))
   sample
+}
+
+fn student(name: Name, class_id: Str = "winter") -> Student {
+  Student { class_id, details: records.StudentDetails { name } }
 }
 
 // Returns the name of the rule that this edit of the sample breaks, or "" if it's allowed.
@@ -28,4 +33,15 @@ test "only a director sets up classes" {
   expect broken_by("director", db => db.classes.put("spring", spring)) == ""
   expect broken_by("ann", db => db.classes.put(each("spring", "winter"), spring))
     == "only a director sets up classes"
+}
+
+test "a tutor changes only their own students, and can't add, remove or hand over one" {
+  rule = "a tutor changes only their own students, and can't add, remove or hand over one"
+  expect broken_by("ann", db => db.students.put("sam", Private("ann", student("Samuel")))) == ""
+  expect broken_by("director", db => db.students.put("sam", Private("bo", student("Sam")))) == ""
+  expect broken_by("bo", db => db.students.put("sam", Private("ann", student("Samuel")))) == rule
+  expect broken_by(each("ann", "bo"), db => db.students.put("sam", Private("bo", student("Sam"))))
+    == rule
+  expect broken_by("ann", db => db.students.put("tia", Private("ann", student("Tia")))) == rule
+  expect broken_by("ann", db => db.students.remove("sam")) == rule
 }

@@ -1,0 +1,66 @@
+// The list of a class's students, which directors keep.
+import calls
+import fields
+import unicode
+import server/backend { Staff, Tx, User }
+import server/private_rows { Private }
+import ./access
+import ./access { OpenStudent }
+import ./account
+import ./records { Student, StudentDetails }
+import ./state { State }
+
+// A student as a table shows them. `tutor` is a name, or "" if they have none.
+pub data StudentRow { key id: Text, name: Text, phone: Text, email: Text, tutor: Text }
+
+pub StudentRow is fields.Fields
+
+pub fn StudentRow.new(db: State, open: OpenStudent) -> StudentRow {
+  StudentDetails { name, phone, email } = open.student.details
+  StudentRow { id: open.id, name, phone, email, tutor: account.name_of(db, open.tutor_id) }
+}
+
+export query of_class(user: User, db: State, class_id: Text) -> List<StudentRow> {
+  _ = access.class(db, user, class_id)
+  access.students_in(db, user, class_id).map(open => StudentRow(db, open))
+}
+
+// Adds all of them or none. `tutor_id` may be "", to choose a tutor later.
+export mutation add(
+  staff: Staff,
+  edit db: State,
+  edit tx: Tx,
+  class_id: Text,
+  tutor_id: Text,
+  newcomers: List<StudentDetails>,
+) {
+  _ = access.class(db, User.of_staff(staff), class_id)
+  check_tutor(tx, tutor_id)
+  check_all_new(access.students_in(db, User.of_staff(staff), class_id), newcomers)
+  for details in newcomers {
+    db.students.insert(tx.new_id(), Private(tutor_id, Student { class_id, details }))
+  }
+}
+
+fn check_tutor(tx: Tx, tutor_id: Str) {
+  if not tutor_id.is_empty() and tx.members.get(tutor_id)?.disabled != false {
+    fail calls.invalid("That tutor is no longer on the team. Choose another.")
+  }
+}
+
+// Someone who was listed twice would be counted twice.
+fn check_all_new(listed: [OpenStudent], newcomers: [StudentDetails]) {
+  var identities = Set.of(listed.map(open => identity(open.student.details)))
+  for details in newcomers {
+    if identities.has(identity(details)) {
+      fail calls.invalid("{details.name} would be on this class's list twice, so nobody was added.")
+    }
+
+    identities.add(identity(details))
+  }
+}
+
+fn identity(details: StudentDetails) -> (Text, List<u8>, Text) {
+  digits = details.phone.bytes.filter(byte => byte.is_digit())
+  (unicode.name_key(details.name), digits, unicode.lower(details.email))
+}

@@ -1,0 +1,59 @@
+import server/scenarios { TestClient, anonymous }
+import ./account { signed_in }
+import ./classes { class_named }
+import ./main { play }
+import ./people { invited }
+
+with scenarios
+
+pub fn student_named(name: records.Name) -> StudentDetails { StudentDetails { name } }
+
+pub fn names_in(viewer: TestClient, class_id: Str) -> List<Text> {
+  viewer.send(Server.roster.of_class(class_id)).map(row => row.name)
+}
+
+test "a tutor sees only their own students, and only those students' classes" {
+  play(() => {
+    (director, (ann, ann_id), (bo, bo_id)) = (signed_in("director"), invited("ann"), invited("bo"))
+    winter = director.send(Server.classes.add(class_named("Winter")))
+    spring = director.send(Server.classes.add(class_named("Spring")))
+    director.send(Server.roster.add(winter, ann_id, [student_named("Sam")]))
+    director.send(Server.roster.add(winter, bo_id, [student_named("Tia")]))
+    director.send(Server.roster.add(winter, "", [student_named("Uma")]))
+    director.send(Server.roster.add(spring, bo_id, [student_named("Vic")]))
+
+    expect names_in(director, winter) == ["Sam", "Tia", "Uma"]
+    expect names_in(ann, winter) == ["Sam"] and names_in(bo, winter) == ["Tia"]
+    expect ann.send(Server.classes.list()).map(class => class.id) == [winter]
+    expect names_in(ann, spring) fails e and e.kind is :not_found
+    expect names_in(anonymous(), winter) fails e and e.kind is :signed_out
+    expect ann.send(Server.roster.add(winter, ann_id, [student_named("Wes")])) fails e
+      and e.kind is :forbidden
+  })
+}
+
+test "nobody is listed twice, however they're spelled, but namesakes can be" {
+  play(() => {
+    director = signed_in("director")
+    class_id = director.send(Server.classes.add(class_named("Winter")))
+    sam = StudentDetails { name: "Sam Lee", phone: "555 0101", email: "sam@example.com" }
+    same_sam = StudentDetails { name: "SAM LEE", phone: "555-0101", email: "Sam@example.com" }
+    expect director.send(Server.roster.add(class_id, "", [copy sam, copy same_sam])) fails _
+    director.send(Server.roster.add(class_id, "", [sam, student_named("Sam Lee")]))
+    expect director.send(Server.roster.add(class_id, "", [student_named("Tia"), same_sam])) fails e
+      and e.message == "SAM LEE would be on this class's list twice, so nobody was added."
+    expect names_in(director, class_id) == ["Sam Lee", "Sam Lee"]
+  })
+}
+
+test "students aren't given to someone who has left, or who never existed" {
+  play(() => {
+    (director, (_, ann_id)) = (signed_in("director"), invited("ann"))
+    class_id = director.send(Server.classes.add(class_named("Winter")))
+    director.send(Server.people.set_disabled(ann_id, true))
+    for tutor_id in [ann_id, "nobody"] {
+      expect director.send(Server.roster.add(class_id, tutor_id, [student_named("Sam")])) fails e
+        and e.message == "That tutor is no longer on the team. Choose another."
+    }
+  })
+}
