@@ -24,3 +24,8 @@
 .class-card:hover { border-color: var(--primary) }
 .class-card h2 a { color: inherit; text-decoration: none }
 .class-card h2 a::after { content: ""; position: absolute; inset: 0 }
+
+dialog.roomy { width: 38rem }
+.pasted { min-height: 9rem; max-height: 40vh }
+.preview { max-height: 8rem; overflow: auto; font-size: .875rem }
+.contact-links { display: inline-grid; font-size: .875rem; line-height: 1.4 }

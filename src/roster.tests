@@ -1,3 +1,4 @@
+import test_tabs { css }
 import server/scenarios { TestClient, anonymous }
 import ./account { signed_in }
 import ./classes { class_named }
@@ -55,5 +56,29 @@ test "students aren't given to someone who has left, or who never existed" {
       expect director.send(Server.roster.add(class_id, tutor_id, [student_named("Sam")])) fails e
         and e.message == "That tutor is no longer on the team. Choose another."
     }
+  })
+}
+
+// ## Through the page
+
+test "a director pastes a list, and has to mend a bad line first" with test_tabs {
+  play(() => {
+    (director, (ann, _)) = (signed_in("director"), invited("ann"))
+    class_id = director.send(Server.classes.add(class_named("Winter")))
+    tab = director.open_tab("/classes/{class_id}")
+    tab.click("Add students")
+    tab.type("Students, one on each line", "Tia Roy, 555 0102\nSam Lee, sam at home")
+    tab.type("Tutor who follows them up", "ann")
+    tab.click("Add to the list")
+    expect tab.is_visible("Mend the lines that are listed first.")
+    expect names_in(director, class_id).is_empty()
+
+    tab.type("Students, one on each line", "Tia Roy, 555 0102\nSam Lee, sam@example.com\nUma")
+    expect tab.is_visible("3 students to add, 1 with no phone or email")
+    tab.click("Add to the list")
+    expect tab.texts(css("tbody a[href^='tel:'], tbody a[href^='mailto:']"))
+      == ["sam@example.com", "555 0102"]
+    expect names_in(ann, class_id) == ["Tia Roy", "Sam Lee", "Uma"]
+    expect not ann.open_tab("/classes/{class_id}").is_visible("Add students")
   })
 }

@@ -4,13 +4,16 @@ import router
 import widgets/dialog
 import ../../src/account
 import ../../src/classes { ClassSummary }
+import ../../src/roster
 import ./class_forms { EditClassDialog }
 import ./layout { StaffLayout }
+import ./roster_table { Roster }
 import ./wording
 
 view ClassScreen(id: Text) at "/classes/{id}" in StaffLayout {
   live me = await Server.account.me()
   live class = await Server.classes.one(id)
+  live rows = await Server.roster.of_class(id)
 
   <title>{@class.details.name}</title>
   <header>
@@ -20,6 +23,7 @@ view ClassScreen(id: Text) at "/classes/{id}" in StaffLayout {
     </hgroup>
     if @me.is_director { <ClassButtons summary={@class}/> }
   </header>
+  <Roster summary={@class} rows={@rows} is_director={@me.is_director}/>
 }
 
 view ClassButtons(summary: ClassSummary) {
@@ -28,7 +32,12 @@ view ClassButtons(summary: ClassSummary) {
 
   fn delete() {
     question = "Delete {summary.details.name}?"
-    if await dialog.confirm(question, accept: "Delete", is_destructive: true) {
+    if await dialog.confirm(
+      question,
+      detail: "Its list of students goes too.",
+      accept: "Delete",
+      is_destructive: true,
+    ) {
       await Server.classes.delete(@decision.seen)
       router.replace("/classes")
     }

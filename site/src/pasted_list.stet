@@ -1,0 +1,56 @@
+// Reads a list of students that has been typed, or pasted from a spreadsheet. Each line has a name,
+// and then a phone number and an email address in either order, if there are any.
+import csv
+import unicode
+import ../../src/records { Address, Name, Phone, StudentDetails }
+
+pub data PastedList { students: List<StudentDetails> = [], problems: List<Text> = [] }
+
+type Unreadable { reason: Text }
+
+pub fn read(text: Str) -> PastedList {
+  var list = PastedList {}
+  for index, line in text.lines() {
+    if line.is_blank() { continue }
+    student = read_line(line) catch problem {
+      list.problems.push("Line {index + 1}: {problem.reason}")
+      continue
+    }
+
+    list.students.push(student)
+  }
+
+  list
+}
+
+fn read_line(line: Str) -> StudentDetails {
+  cells = cells_of(line)
+  name = Name.of(cells.first() else "")
+    else fail Unreadable { reason: "begin with a name of up to 100 characters." }
+  if name.has('@') or Phone.of(name) is not none {
+    fail Unreadable { reason: "put the student's name first." }
+  }
+
+  var student = StudentDetails { name }
+  for cell in cells[1..] {
+    if cell.is_empty() { continue }
+    if student.phone.is_empty() and Phone.of(cell) is some(phone) {
+      student.phone = phone
+    } else if student.email.is_empty() and Address.of(cell) is some(email) {
+      student.email = email
+    } else {
+      fail Unreadable { reason: "expected one phone number and one email, but found “{cell}”." }
+    }
+  }
+
+  student
+}
+
+// A spreadsheet puts tabs between its cells, and a name there may have a comma in it.
+fn cells_of(line: Str) -> List<Text> {
+  rows = csv.rows(line, if line.has('\t') { '\t' } else { ',' }) catch _ {
+    fail Unreadable { reason: "check its quotation marks." }
+  }
+
+  rows.flat_map(row => row.map(cell => Text(unicode.trim(cell))))
+}

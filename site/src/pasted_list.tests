@@ -1,0 +1,31 @@
+test "a line has a name, and then a phone and an email in either order" {
+  sam = StudentDetails { name: "Sam Lee", phone: "+1 555 0101", email: "sam@example.com" }
+  line = each(
+    "Sam Lee, +1 555 0101, sam@example.com",
+    " Sam Lee ,sam@example.com,,+1 555 0101\r\n\n",
+    "Sam Lee\t+1 555 0101\tsam@example.com\t",
+  )
+  expect read(line) == PastedList { students: [sam] }
+}
+
+test "a name can have a comma if it's quoted, or comes from a spreadsheet" {
+  expect read(each(`"Lee, Sam"`, "Lee, Sam\t")).students == [StudentDetails { name: "Lee, Sam" }]
+}
+
+test "each line that can't be read is reported by its number" {
+  list = read("Name,Phone\nSam\n\n,555 0101\ntia@example.com\nUma,555 0101,555 0102\n\"Vic")
+  expect list.students == [StudentDetails { name: "Sam" }]
+  expect list.problems == [
+    "Line 1: expected one phone number and one email, but found “Phone”.",
+    "Line 4: begin with a name of up to 100 characters.",
+    "Line 5: put the student's name first.",
+    "Line 6: expected one phone number and one email, but found “555 0102”.",
+    "Line 7: check its quotation marks.",
+  ]
+}
+
+test "no line is dropped in silence" (lines: List<Text>) {
+  text = lines.join("\n")
+  list = read(text)
+  expect list.students.size + list.problems.size == text.lines().count(line => not line.is_blank())
+}

@@ -1,0 +1,71 @@
+// The dialogs in which a director changes a class's list of students.
+import calls
+import widgets/dialog
+import widgets/toasts
+import ../../src/people
+import ../../src/roster
+import ./layout { FormButtons }
+import ./pasted_list
+import ./pasted_list { PastedList }
+
+pub view AddStudentsDialog(class_id: Text, on.close) {
+  var text = ""
+  live list = pasted_list.read(@text)
+
+  fn add(tutor_id: Text) {
+    if not @list.problems.is_empty() { fail calls.invalid("Mend the lines that are listed first.") }
+    count = @list.students.size
+    await Server.roster.add(class_id, tutor_id, @list.students)
+    toasts.show("Added {count.with_noun("student", "students")}.", kind: :success)
+    await on.close()
+  }
+
+  <dialog.Dialog aria-label="Add to the class list" class="roomy" on.close={on.close()}>
+    <form data-never-store="" on.submit={await add(form)}>
+      <h2>"Add to the class list"</h2>
+      <label>
+        "Students, one on each line"
+        <textarea
+          class="pasted"
+          value={edit @text}
+          placeholder="Sam Lee, 555 0101, sam@example.com"
+          required
+        ></textarea>
+      </label>
+      <Preview list={@list}/>
+      <TutorSelect/>
+      <FormButtons accept="Add to the list" on.cancel={on.close()}/>
+    </form>
+  </dialog.Dialog>
+}
+
+view Preview(list: PastedList) {
+  unreachable =
+    list.students.count(student => student.phone.is_empty() and student.email.is_empty())
+
+  <div class="preview" role="status">
+    if list.students.is_empty() and list.problems.is_empty() {
+      <p class="muted">"Type or paste from a spreadsheet: a name, then a phone and an email."</p>
+    } else {
+      <p class="muted">
+        "{list.students.size.with_noun("student", "students")} to add"
+        if unreachable > 0 { ", {unreachable} with no phone or email" }
+      </p>
+    }
+    for problem in list.problems { <p class="danger">{problem}</p> }
+  </div>
+}
+
+view TutorSelect() {
+  live team = Server.people.list()
+
+  <label>
+    "Tutor who follows them up"
+    <select name="tutor_id">
+      <option value="">"No tutor yet"</option>
+      for person in @team else [] if not person.is_disabled {
+        <option value={person.id}>{person.name}</option>
+      }
+    </select>
+  </label>
+}
