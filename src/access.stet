@@ -27,6 +27,10 @@ fn find_student(db: State, user: User, id: Str) -> OpenStudent? {
   OpenStudent { id, tutor_id: stored.owner, student: try read_student(user, stored) }
 }
 
+pub fn student(db: State, user: User, id: Str) -> OpenStudent {
+  find_student(db, user, id) else fail calls.not_found("That student isn't on your list.")
+}
+
 // Those of a class's students whom the user may see.
 pub fn students_in(db: State, user: User, class_id: Str) -> List<OpenStudent> {
   ids = db.students.all_with_key(it => it.class, class_id).keys()

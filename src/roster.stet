@@ -42,6 +42,27 @@ export mutation add(
   }
 }
 
+export mutation assign(
+  staff: Staff,
+  edit db: State,
+  edit tx: Tx,
+  student_ids: List<Text>,
+  tutor_id: Text,
+) {
+  check_tutor(tx, tutor_id)
+  for id in student_ids {
+    open = access.student(db, User.of_staff(staff), id)
+    db.students.put(id, Private(tutor_id, open.student))
+  }
+}
+
+export mutation remove(staff: Staff, edit db: State, student_ids: List<Text>) {
+  for id in student_ids {
+    _ = access.student(db, User.of_staff(staff), id)
+    db.students.remove(id)
+  }
+}
+
 fn check_tutor(tx: Tx, tutor_id: Str) {
   if not tutor_id.is_empty() and tx.members.get(tutor_id)?.disabled != false {
     fail calls.invalid("That tutor is no longer on the team. Choose another.")

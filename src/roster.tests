@@ -13,6 +13,10 @@ pub fn names_in(viewer: TestClient, class_id: Str) -> List<Text> {
   viewer.send(Server.roster.of_class(class_id)).map(row => row.name)
 }
 
+pub fn ids_in(viewer: TestClient, class_id: Str) -> List<Text> {
+  viewer.send(Server.roster.of_class(class_id)).map(row => row.id)
+}
+
 test "a tutor sees only their own students, and only those students' classes" {
   play(() => {
     (director, (ann, ann_id), (bo, bo_id)) = (signed_in("director"), invited("ann"), invited("bo"))
@@ -30,6 +34,9 @@ test "a tutor sees only their own students, and only those students' classes" {
     expect names_in(anonymous(), winter) fails e and e.kind is :signed_out
     expect ann.send(Server.roster.add(winter, ann_id, [student_named("Wes")])) fails e
       and e.kind is :forbidden
+    expect ann.send(Server.roster.assign(ids_in(bo, winter), ann_id)) fails e
+      and e.kind is :forbidden
+    expect ann.send(Server.roster.remove(ids_in(ann, winter))) fails e and e.kind is :forbidden
   })
 }
 
@@ -59,6 +66,20 @@ test "students aren't given to someone who has left, or who never existed" {
   })
 }
 
+test "an invitation isn't withdrawn while its person has students" {
+  play(() => {
+    director = signed_in("director")
+    director.send(Server.people.invite("Ann", "ann@example.com", :tutor))
+    ann_id = copy director.send(Server.people.list())[1].id
+    class_id = director.send(Server.classes.add(class_named("Winter")))
+    director.send(Server.roster.add(class_id, ann_id, [student_named("Sam")]))
+    expect director.send(Server.people.withdraw(ann_id)) fails e
+      and e.message == "Give their students to another tutor first."
+    director.send(Server.roster.assign(ids_in(director, class_id), ""))
+    director.send(Server.people.withdraw(ann_id))
+  })
+}
+
 // ## Through the page
 
 test "a director pastes a list, and has to mend a bad line first" with test_tabs {
@@ -80,5 +101,28 @@ test "a director pastes a list, and has to mend a bad line first" with test_tabs
       == ["sam@example.com", "555 0102"]
     expect names_in(ann, class_id) == ["Tia Roy", "Sam Lee", "Uma"]
     expect not ann.open_tab("/classes/{class_id}").is_visible("Add students")
+  })
+}
+
+test "a director hands some students to another tutor, and removes one" with test_tabs {
+  play(() => {
+    (director, (ann, ann_id), (bo, _)) = (signed_in("director"), invited("ann"), invited("bo"))
+    class_id = director.send(Server.classes.add(class_named("Winter")))
+    students = [
+      student_named("Sam"), student_named("Tia"), student_named("Uma"), student_named("Vic"),
+    ]
+    director.send(Server.roster.add(class_id, ann_id, students))
+    tab = director.open_tab("/classes/{class_id}")
+    tab.click("Select Sam")
+    tab.click("Select Uma")
+    tab.click("Change tutor")
+    tab.type("Tutor who follows them up", "bo")
+    tab.click("Assign")
+    expect names_in(bo, class_id) == ["Sam", "Uma"] and names_in(ann, class_id) == ["Tia", "Vic"]
+
+    tab.click("Select Tia")
+    tab.click("Remove")
+    tab.click("Remove them")
+    expect names_in(director, class_id) == ["Sam", "Uma", "Vic"]
   })
 }

@@ -56,6 +56,24 @@ view Preview(list: PastedList) {
   </div>
 }
 
+pub view AssignDialog(student_ids: List<Text>, on.assign, on.close) {
+  <dialog.Dialog aria-label="Choose a tutor" on.close={on.close()}>
+    <form
+      on.submit={
+        await Server.roster.assign(student_ids, form)
+        await on.assign()
+      }
+    >
+      <h2>"Choose a tutor for {student_ids.size.with_noun("student", "students")}"</h2>
+      <TutorSelect/>
+      <p class="muted">
+        "The new tutor sees all that's been recorded, and the old one sees none of it."
+      </p>
+      <FormButtons accept="Assign" on.cancel={on.close()}/>
+    </form>
+  </dialog.Dialog>
+}
+
 view TutorSelect() {
   live team = Server.people.list()
 

@@ -1,19 +1,32 @@
 // The table of a class's students. A tutor gets only their own.
 import icons { Icon }
 import extra/data_table { DataTable }
+import widgets/dialog
 import ../../src/classes { ClassSummary }
 import ../../src/roster { StudentRow }
-import ./roster_forms { AddStudentsDialog }
+import ./roster_forms { AddStudentsDialog, AssignDialog }
 import ./student_cells { StudentCell }
 
 pub view Roster(summary: ClassSummary, rows: List<StudentRow>, is_director: Bool) {
   var is_adding = false
+  var is_assigning = false
   live columns = [
     data_table.column("name", "Student"),
     data_table.column("phone", "Contact", sortable: false, also_shows: ["email"]),
     data_table.column("tutor", "Tutor", filter: is_director, hidden: not is_director),
   ]
-  live table = data_table.table(rows, row => row.id, @columns, default_sort: "name")
+  live table =
+    data_table.table(rows, row => row.id, @columns, default_sort: "name", selectable: is_director)
+  live selected_ids = @table.selected_rows().map(row => row.id)
+
+  fn remove_selected() {
+    ids = copy @selected_ids
+    question = "Remove {ids.size.with_noun("student", "students")} from the list?"
+    if await dialog.confirm(question, accept: "Remove them", is_destructive: true) {
+      await Server.roster.remove(ids)
+      @table.clear_selection()
+    }
+  }
 
   <section>
     <header>
@@ -26,9 +39,25 @@ pub view Roster(summary: ClassSummary, rows: List<StudentRow>, is_director: Bool
     </header>
     <DataTable table={@table} label="Students" empty="Add everyone who took this class.">
       view cell(row, field) { <StudentCell row={row} field={field}/> }
+      view buttons() {
+        if not @selected_ids.is_empty() {
+          <button on.click={@is_assigning = true}>"Change tutor"</button>
+          <button on.click={await remove_selected()}>"Remove"</button>
+        }
+      }
     </DataTable>
   </section>
   if @is_adding {
     <AddStudentsDialog class_id={summary.id} on.close={@is_adding = false}/>
+  }
+  if @is_assigning {
+    <AssignDialog
+      student_ids={@selected_ids}
+      on.assign={
+        @is_assigning = false
+        @table.clear_selection()
+      }
+      on.close={@is_assigning = false}
+    />
   }
 }
