@@ -3,38 +3,45 @@
 import calls
 import server/backend { User }
 import server/private_rows { Private }
-import ./records { Class, Student }
+import ./records { Class, SavedStudent, StudentDetails }
 import ./roles
-import ./state { State }
+import ./state { State, StudentKey }
 
 // ## Students
 
-// A student whom the user may see. `tutor_id` is "" if they have no tutor.
-pub data OpenStudent { id: Text, tutor_id: Text, student: Student }
+// A student whom the user may see. Only this module can make one. `tutor_id` is "" if they have no
+// tutor.
+pub check Student {
+  pub readonly class_id: Text,
+  pub readonly id: Text,
+  pub readonly tutor_id: Text,
+  pub readonly details: StudentDetails,
+}
 
-pub fn read_student(user: User, stored: Private<Student>) -> read Student? {
-  from stored
+pub fn Student.key(self) -> StudentKey { (@class_id, @id) }
 
+pub fn read_student(user: User, key: StudentKey, stored: Private<SavedStudent>) -> Student? {
   // A director can read every student, and a tutor only their own.
   claim (result is not none) == (user.role >= 5 or stored.owner == user.id)
 
   reader_id = if roles.is_director(user.role) { stored.owner } else { user.id }
-  stored.read(private_rows.read_as(reader_id))
+  SavedStudent { details } = try stored.read(private_rows.read_as(reader_id))
+  Student { class_id: key.0, id: key.1, tutor_id: stored.owner, details }
 }
 
-fn find_student(db: State, user: User, id: Str) -> OpenStudent? {
-  stored = try db.students.get(id)
-  OpenStudent { id, tutor_id: stored.owner, student: try read_student(user, stored) }
-}
+pub fn student(db: State, user: User, id: Str) -> Student {
+  if db.students.find(it => it.id, id) is some((key, stored))
+      and read_student(user, key, stored) is some(found) {
+    return found
+  }
 
-pub fn student(db: State, user: User, id: Str) -> OpenStudent {
-  find_student(db, user, id) else fail calls.not_found("That student isn't on your list.")
+  fail calls.not_found("That student isn't on your list.")
 }
 
 // Those of a class's students whom the user may see.
-pub fn students_in(db: State, user: User, class_id: Str) -> List<OpenStudent> {
-  ids = db.students.all_with_key(it => it.class, class_id).keys()
-  ids.filter_map(id => find_student(db, user, id))
+pub fn students_in(db: State, user: User, class_id: Str) -> List<Student> {
+  rows = db.students.all().under(class_id).to_list()
+  rows.filter_map(((key, stored)) => read_student(user, key, stored))
 }
 
 // ## Classes

@@ -2,10 +2,10 @@ import server/access_test { Customer }
 import server/scenarios { anonymous }
 import server/two_worlds
 import ./account { signed_in }
-import ./classes { class_named }
+import ./classes { class_named, start_class }
 import ./main { play }
 import ./people { invited }
-import ./roster { student_named }
+import ./roster { ids_in, student_named }
 
 with scenarios
 
@@ -38,6 +38,15 @@ fn set_up_tutor(name: Str) -> Customer {
   (director, (leaver, leaver_id)) = (signed_in("director"), invited("left-{name}", :director))
   class_id = director.send(Server.classes.add(class_named("Class of {name}")))
   director.send(Server.roster.add(class_id, tutor_id, [student_named("Student of {name}")]))
+  start_class(director, class_id)
+  draft_id = director.send(Server.classes.add(class_named("Next class of {name}")))
+  drafted = [
+    student_named("One of {name}"),
+    student_named("Two of {name}"),
+    student_named("Three of {name}"),
+  ]
+  director.send(Server.roster.add(draft_id, tutor_id, drafted))
+  director.send(Server.roster.remove(ids_in(director, draft_id)[..2]))
   Customer {
     people: [tutor],
     staff: [copy director],

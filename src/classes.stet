@@ -1,21 +1,26 @@
 // The school's classes, which directors set up.
 import calls { Edit, Seen }
-import server/backend { Staff, Tx, User }
+import server/backend { Now, ServerZone, Staff, Tx, User }
 import ./access
 import ./records { Class, ClassDetails }
 import ./state { State }
 
-pub data ClassSummary { key id: Text, details: ClassDetails }
+pub data ClassSummary { key id: Text, details: ClassDetails, is_started: Bool, size: Int }
+
+fn ClassSummary.new(db: State, user: User, id: Str, class: Class) -> ClassSummary {
+  size = access.students_in(db, user, id).size
+  ClassSummary { id, details: class.details, is_started: class.is_started, size }
+}
 
 // The latest exam comes first.
 export query list(user: User, db: State) -> List<ClassSummary> {
   access.classes(db, user)
-    .map(((id, class)) => ClassSummary { id, details: class.details })
+    .map(((id, class)) => ClassSummary(db, user, id, class))
     .sorted_by(class => -class.details.exam_date.day_number())
 }
 
 export query one(user: User, db: State, id: Text) -> ClassSummary {
-  ClassSummary { id, details: access.class(db, user, id).details }
+  ClassSummary(db, user, id, access.class(db, user, id))
 }
 
 export mutation add(_: Staff, edit db: State, edit tx: Tx, details: ClassDetails) -> Text {
@@ -27,25 +32,48 @@ export mutation add(_: Staff, edit db: State, edit tx: Tx, details: ClassDetails
 export mutation update(
   staff: Staff,
   edit db: State,
+  now: Now,
+  zone: ServerZone,
   id: Text,
   change: Edit<ClassDetails>,
 ) -> ClassDetails {
   var class = access.class(db, User.of_staff(staff), id)
   class.details = change.over(class.details)
+  if class.is_started and class.details.exam_date > zone.to_local(now).date {
+    fail calls.invalid("Follow-up has started, so the exam can't be in the future.")
+  }
+
   db.classes.put(id, class)
   class.details
 }
 
-export mutation delete(staff: Staff, edit db: State, seen: Seen<ClassSummary>) {
-  id = seen.value.id
-  seen.check_unchanged(ClassSummary {
-    id,
-    details: access.class(db, User.of_staff(staff), id).details,
-  })
-
-  for student_id in db.students.all_with_key(it => it.class, id).keys() {
-    db.students.remove(student_id)
+export mutation start_follow_up(
+  staff: Staff,
+  edit db: State,
+  now: Now,
+  zone: ServerZone,
+  seen: Seen<ClassSummary>,
+) {
+  (user, id) = (User.of_staff(staff), seen.value.id)
+  var class = access.class(db, user, id)
+  seen.check_unchanged(ClassSummary(db, user, id, class))
+  if class.details.exam_date > zone.to_local(now).date {
+    fail calls.invalid("Follow-up can't start before the day of the exam.")
   }
 
+  if seen.value.size == 0 { fail calls.invalid("Add the class's students first.") }
+  class.is_started = true
+  db.classes.put(id, class)
+}
+
+export mutation delete(staff: Staff, edit db: State, seen: Seen<ClassSummary>) {
+  (user, id) = (User.of_staff(staff), seen.value.id)
+  class = access.class(db, user, id)
+  if class.is_started {
+    fail calls.forbidden("Follow-up has started, so this class has to stay.")
+  }
+
+  seen.check_unchanged(ClassSummary(db, user, id, class))
+  for student in access.students_in(db, user, id) { db.students.remove((id, student.id)) }
   db.classes.remove(id)
 }

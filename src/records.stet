@@ -9,7 +9,8 @@ pub type Target = Int where 1 <= it <= 100, "Choose a whole percentage from 1 to
 
 pub data ClassDetails { name: Name, exam: Name, exam_date: time.Date, target: Target }
 
-pub data Class { details: ClassDetails }
+// Starting follow-up locks a class's list, for good.
+pub data Class { details: ClassDetails, is_started: Bool = false }
 
 // Both of these may be empty, since a school doesn't always have them.
 pub type Phone = Text
@@ -20,4 +21,4 @@ pub type Address = Text
 
 pub data StudentDetails { name: Name, phone: Phone = "", email: Address = "" }
 
-pub data Student { class_id: Text, details: StudentDetails }
+pub data SavedStudent { details: StudentDetails }

@@ -5,9 +5,9 @@ import unicode
 import server/backend { Staff, Tx, User }
 import server/private_rows { Private }
 import ./access
-import ./access { OpenStudent }
+import ./access { Student }
 import ./account
-import ./records { Student, StudentDetails }
+import ./records { SavedStudent, StudentDetails }
 import ./state { State }
 
 // A student as a table shows them. `tutor` is a name, or "" if they have none.
@@ -15,14 +15,14 @@ pub data StudentRow { key id: Text, name: Text, phone: Text, email: Text, tutor:
 
 pub StudentRow is fields.Fields
 
-pub fn StudentRow.new(db: State, open: OpenStudent) -> StudentRow {
-  StudentDetails { name, phone, email } = open.student.details
-  StudentRow { id: open.id, name, phone, email, tutor: account.name_of(db, open.tutor_id) }
+pub fn StudentRow.new(db: State, student: Student) -> StudentRow {
+  StudentDetails { name, phone, email } = student.details
+  StudentRow { id: student.id, name, phone, email, tutor: account.name_of(db, student.tutor_id) }
 }
 
 export query of_class(user: User, db: State, class_id: Text) -> List<StudentRow> {
   _ = access.class(db, user, class_id)
-  access.students_in(db, user, class_id).map(open => StudentRow(db, open))
+  access.students_in(db, user, class_id).map(student => StudentRow(db, student))
 }
 
 // Adds all of them or none. `tutor_id` may be "", to choose a tutor later.
@@ -38,7 +38,7 @@ export mutation add(
   check_tutor(tx, tutor_id)
   check_all_new(access.students_in(db, User.of_staff(staff), class_id), newcomers)
   for details in newcomers {
-    db.students.insert(tx.new_id(), Private(tutor_id, Student { class_id, details }))
+    db.students.insert((class_id, tx.new_id()), Private(tutor_id, SavedStudent { details }))
   }
 }
 
@@ -51,15 +51,21 @@ export mutation assign(
 ) {
   check_tutor(tx, tutor_id)
   for id in student_ids {
-    open = access.student(db, User.of_staff(staff), id)
-    db.students.put(id, Private(tutor_id, open.student))
+    student = access.student(db, User.of_staff(staff), id)
+    db.students.put(student.key(), Private(tutor_id, SavedStudent { details: student.details }))
   }
 }
 
 export mutation remove(staff: Staff, edit db: State, student_ids: List<Text>) {
   for id in student_ids {
-    _ = access.student(db, User.of_staff(staff), id)
-    db.students.remove(id)
+    student = access.student(db, User.of_staff(staff), id)
+    if db.is_started(student.class_id) {
+      fail calls.forbidden(
+        "Follow-up has started, so only a confirmed absence takes someone out of the total."
+      )
+    }
+
+    db.students.remove(student.key())
   }
 }
 
@@ -70,8 +76,8 @@ fn check_tutor(tx: Tx, tutor_id: Str) {
 }
 
 // Someone who was listed twice would be counted twice.
-fn check_all_new(listed: [OpenStudent], newcomers: [StudentDetails]) {
-  var identities = Set.of(listed.map(open => identity(open.student.details)))
+fn check_all_new(listed: [Student], newcomers: [StudentDetails]) {
+  var identities = Set.of(listed.map(student => identity(student.details)))
   for details in newcomers {
     if identities.has(identity(details)) {
       fail calls.invalid("{details.name} would be on this class's list twice, so nobody was added.")

@@ -3,25 +3,31 @@ import server/members
 import server/private_rows { Private }
 import server/saved_state
 import server/store
-import ./records { Class, Name, Student }
+import ./records { Class, Name, SavedStudent }
 import ./roles
 import ./roles { Role }
+
+// The ids of a class and of a student in it.
+pub type StudentKey = (Text, Text)
 
 pub type State {
   pub names: store.Table<Text, Name> = store.Table(),  // of tutors and directors, by account id
   pub classes: store.Table<Text, Class> = store.Table(),
 
   // A student's owner is their tutor, or "" if they have none. Only access.stet can read one.
-  pub students: store.Table<Text, Private<Student>, store.InMemory, StudentIndexes> = store.Table(),
+  pub students: store.Table<StudentKey, Private<SavedStudent>, store.InMemory, StudentIndexes> =
+    store.Table(),
 }
 
 pub State is store.Tables
 
-pub data StudentIndexes { class: store.Index<Text>, tutor: store.Index<Text> }
+pub fn State.is_started(self, class_id: Str) -> Bool { @classes.get(class_id)?.is_started == true }
 
-pub StudentIndexes is store.Indexes<Text, Private<Student>> {
-  fn add_keys(edit self, _id: Text, stored: Private<Student>) {
-    @class.add(stored.read_for_index(@class).class_id)
+pub data StudentIndexes { id: store.Index<Text>, tutor: store.Index<Text> }
+
+pub StudentIndexes is store.Indexes<StudentKey, Private<SavedStudent>> {
+  fn add_keys(edit self, key: StudentKey, stored: Private<SavedStudent>) {
+    @id.add_unique(key.1)
     @tutor.add(stored.owner)
   }
 }
@@ -64,5 +70,23 @@ pub State is saved_state.Stored {
       only_own_students or is_director,
     )
     proved require kept_own_students
+
+    kept_started_classes = tx.keeps_rule(
+      "a class whose follow-up has started isn't unlocked or deleted",
+      classes.all_changes(
+        before.classes,
+        (_, was, now) => was?.is_started != true or now?.is_started == true,
+      ),
+    )
+    proved require kept_started_classes
+
+    kept_students = tx.keeps_rule(
+      "nobody leaves a class whose follow-up has started",
+      students.all_changes(
+        before.students,
+        (key, _, now) => now is not none or not before.is_started(key.0),
+      ),
+    )
+    proved require kept_students
   }
 }

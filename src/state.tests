@@ -1,17 +1,22 @@
 // These tests break each rule on purpose. The mutations never do, so nothing else would notice if a
 // rule were weakened or removed.
 import ./classes { class_named }
+import ./roster { student_named }
 
+const sam: StudentKey = ("winter", "sam")
+const vic: StudentKey = ("spring", "vic")
+
+// Ann tutors Sam, whose class's follow-up has started, and Vic, whose class's hasn't.
 fn sample_state() -> State {
   var sample = State {}
-  sample.classes.insert("winter", Class { details: class_named("Winter") })
-  sample.students.insert("sam", Private("ann", student("Sam")))
+  sample.classes.insert("winter", Class { details: class_named("Winter"), is_started: true })
+  sample.classes.insert("spring", Class { details: class_named("Spring") })
+  sample.students.insert(vic, Private("ann", student("Vic")))
+  sample.students.insert(sam, Private("ann", student("Sam")))
   sample
 }
 
-fn student(name: Name, class_id: Str = "winter") -> Student {
-  Student { class_id, details: records.StudentDetails { name } }
-}
+fn student(name: Name) -> SavedStudent { SavedStudent { details: student_named(name) } }
 
 // Returns the name of the rule that this edit of the sample breaks, or "" if it's allowed.
 fn broken_by(user_id: Str, make_edit: fn(edit State)) -> Text {
@@ -29,19 +34,33 @@ test "only a director names someone else" {
 }
 
 test "only a director sets up classes" {
-  spring = Class { details: class_named("Spring") }
-  expect broken_by("director", db => db.classes.put("spring", spring)) == ""
-  expect broken_by("ann", db => db.classes.put(each("spring", "winter"), spring))
+  summer = Class { details: class_named("Summer") }
+  expect broken_by("director", db => db.classes.put("summer", summer)) == ""
+  expect broken_by("ann", db => db.classes.put(each("summer", "spring"), summer))
     == "only a director sets up classes"
 }
 
 test "a tutor changes only their own students, and can't add, remove or hand over one" {
   rule = "a tutor changes only their own students, and can't add, remove or hand over one"
-  expect broken_by("ann", db => db.students.put("sam", Private("ann", student("Samuel")))) == ""
-  expect broken_by("director", db => db.students.put("sam", Private("bo", student("Sam")))) == ""
-  expect broken_by("bo", db => db.students.put("sam", Private("ann", student("Samuel")))) == rule
-  expect broken_by(each("ann", "bo"), db => db.students.put("sam", Private("bo", student("Sam"))))
+  expect broken_by("ann", db => db.students.put(sam, Private("ann", student("Samuel")))) == ""
+  expect broken_by("director", db => db.students.put(sam, Private("bo", student("Sam")))) == ""
+  expect broken_by("bo", db => db.students.put(sam, Private("ann", student("Samuel")))) == rule
+  expect broken_by(each("ann", "bo"), db => db.students.put(sam, Private("bo", student("Sam"))))
     == rule
-  expect broken_by("ann", db => db.students.put("tia", Private("ann", student("Tia")))) == rule
-  expect broken_by("ann", db => db.students.remove("sam")) == rule
+  expect broken_by("ann", db => db.students.put(("winter", "tia"), Private("ann", student("Tia"))))
+    == rule
+  expect broken_by("ann", db => db.students.remove(sam)) == rule
+}
+
+test "a class whose follow-up has started isn't unlocked or deleted" {
+  rule = "a class whose follow-up has started isn't unlocked or deleted"
+  unlocked = Class { details: class_named("Winter") }
+  expect broken_by("director", db => db.classes.put("winter", unlocked)) == rule
+  expect broken_by("director", db => db.classes.remove("winter")) == rule
+}
+
+test "nobody leaves a class whose follow-up has started" {
+  rule = "nobody leaves a class whose follow-up has started"
+  expect broken_by("director", db => db.students.remove(vic)) == ""
+  expect broken_by("director", db => db.students.remove(sam)) == rule
 }

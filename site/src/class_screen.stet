@@ -23,6 +23,9 @@ view ClassScreen(id: Text) at "/classes/{id}" in StaffLayout {
     </hgroup>
     if @me.is_director { <ClassButtons summary={@class}/> }
   </header>
+  if not @class.is_started {
+    <NotStarted summary={@class} is_director={@me.is_director}/>
+  }
   <Roster summary={@class} rows={@rows} is_director={@me.is_director}/>
 }
 
@@ -44,10 +47,37 @@ view ClassButtons(summary: ClassSummary) {
   }
 
   <div class="row">
-    <button class="ghost" on.click={await delete()}>"Delete class"</button>
+    if not summary.is_started {
+      <button class="ghost" on.click={await delete()}>"Delete class"</button>
+    }
     <button on.click={@is_editing = true}>"Edit class"</button>
   </div>
   if @is_editing {
     <EditClassDialog summary={summary} on.close={@is_editing = false}/>
   }
+}
+
+view NotStarted(summary: ClassSummary, is_director: Bool) {
+  live decision = calls.deciding_on(summary)
+
+  fn start() {
+    question = "Lock the list of {summary.size.with_noun("student", "students")}?"
+    detail =
+      "This can't be undone. From now on, only a confirmed absence takes someone out of the total."
+    if await dialog.confirm(question, detail: detail, accept: "Lock and start") {
+      await Server.classes.start_follow_up(@decision.seen)
+    }
+  }
+
+  <div class="card stack">
+    <h2>"Follow-up hasn't started"</h2>
+    if is_director {
+      <p>
+        "List everyone who took the class. Once the exam is over, start follow-up. That locks the list, so that nobody can be dropped for going quiet, and sends each tutor their students."
+      </p>
+      <div><button class="primary" on.click={await start()}>"Start follow-up"</button></div>
+    } else {
+      <p>"These students will join your follow-up list when the director starts it."</p>
+    }
+  </div>
 }

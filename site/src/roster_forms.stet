@@ -2,20 +2,21 @@
 import calls
 import widgets/dialog
 import widgets/toasts
+import ../../src/classes { ClassSummary }
 import ../../src/people
 import ../../src/roster
 import ./layout { FormButtons }
 import ./pasted_list
 import ./pasted_list { PastedList }
 
-pub view AddStudentsDialog(class_id: Text, on.close) {
+pub view AddStudentsDialog(summary: ClassSummary, on.close) {
   var text = ""
   live list = pasted_list.read(@text)
 
   fn add(tutor_id: Text) {
     if not @list.problems.is_empty() { fail calls.invalid("Mend the lines that are listed first.") }
     count = @list.students.size
-    await Server.roster.add(class_id, tutor_id, @list.students)
+    await Server.roster.add(summary.id, tutor_id, @list.students)
     toasts.show("Added {count.with_noun("student", "students")}.", kind: :success)
     await on.close()
   }
@@ -34,6 +35,11 @@ pub view AddStudentsDialog(class_id: Text, on.close) {
       </label>
       <Preview list={@list}/>
       <TutorSelect/>
+      if summary.is_started {
+        <p class="alert warning">
+          "Follow-up has started, so anyone you add can't be removed again."
+        </p>
+      }
       <FormButtons accept="Add to the list" on.cancel={on.close()}/>
     </form>
   </dialog.Dialog>

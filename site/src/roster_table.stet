@@ -42,13 +42,15 @@ pub view Roster(summary: ClassSummary, rows: List<StudentRow>, is_director: Bool
       view buttons() {
         if not @selected_ids.is_empty() {
           <button on.click={@is_assigning = true}>"Change tutor"</button>
-          <button on.click={await remove_selected()}>"Remove"</button>
+          if not summary.is_started {
+            <button on.click={await remove_selected()}>"Remove"</button>
+          }
         }
       }
     </DataTable>
   </section>
   if @is_adding {
-    <AddStudentsDialog class_id={summary.id} on.close={@is_adding = false}/>
+    <AddStudentsDialog summary={summary} on.close={@is_adding = false}/>
   }
   if @is_assigning {
     <AssignDialog
