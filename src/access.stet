@@ -3,7 +3,7 @@
 import calls
 import server/backend { User }
 import server/private_rows { Private }
-import ./records { Class, SavedStudent, StudentDetails }
+import ./records { Class, Contact, SavedStudent, StudentDetails }
 import ./roles
 import ./state { State, StudentKey }
 
@@ -42,6 +42,16 @@ pub fn student(db: State, user: User, id: Str) -> Student {
 pub fn students_in(db: State, user: User, class_id: Str) -> List<Student> {
   rows = db.students.all().under(class_id).to_list()
   rows.filter_map(((key, stored)) => read_student(user, key, stored))
+}
+
+// What has been recorded about them, oldest first.
+pub fn Student.history(self, db: State) -> List<Contact> { history_at(db, @key()) }
+
+fn history_at(db: State, key: StudentKey) -> List<Contact> {
+  reader = private_rows.read_as(key.1)
+  db.contacts.all().under(key).values().map(stored => {
+    stored.read(reader) else panic("a rule says that a contact's owner is its student")
+  })
 }
 
 // ## Classes

@@ -3,6 +3,7 @@ import server/scenarios { anonymous }
 import server/two_worlds
 import ./account { signed_in }
 import ./classes { class_named, start_class }
+import ./contacts { report }
 import ./main { play }
 import ./people { invited }
 import ./roster { ids_in, student_named }
@@ -39,6 +40,7 @@ fn set_up_tutor(name: Str) -> Customer {
   class_id = director.send(Server.classes.add(class_named("Class of {name}")))
   director.send(Server.roster.add(class_id, tutor_id, [student_named("Student of {name}")]))
   start_class(director, class_id)
+  report(tutor, ids_in(tutor, class_id)[0], :no_answer, note: "Note of {name}")
   draft_id = director.send(Server.classes.add(class_named("Next class of {name}")))
   drafted = [
     student_named("One of {name}"),

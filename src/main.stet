@@ -17,8 +17,12 @@ import ./people
 import ./routes
 import ./state { database }
 
-// Only this can look inside a saved student.
-claim never uses private_rows.read_as except [access.read_student]
+// Only these can look inside a saved student or contact.
+claim never uses private_rows.read_as except [
+  access.read_student,
+  access.Student.history,
+  state.State.rules,
+]
 
 fn main() {
   system.private_file_modes()  // so that this machine's other users can't read what it saves

@@ -1,6 +1,7 @@
 // The rows that the server saves. A form shows the message that follows each `where`.
 import time
 import ../share/contact_details
+import ../share/outcomes { Outcome }
 
 pub type Name = Text
   where not it.is_blank() and it.char_count() <= 100, "Enter a name of up to 100 characters."
@@ -22,3 +23,12 @@ pub type Address = Text
 pub data StudentDetails { name: Name, phone: Phone = "", email: Address = "" }
 
 pub data SavedStudent { details: StudentDetails }
+
+pub type Note = Text where it.char_count() <= 500, "Keep the note to 500 characters."
+
+// One try at reaching a student, and what came of it. A confirmed absence says who confirmed it.
+pub data Contact { outcome: Outcome, note: Note, author_id: Text, at: Moment, next_try: time.Date? }
+  where (outcome != :absent or not note.is_blank()) and outcome.is_chased == (next_try is not none)
+
+// A student's result is whatever was recorded last.
+pub fn outcome_of(history: [Contact]) -> Outcome { history.last()?.outcome else :no_answer }

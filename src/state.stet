@@ -3,12 +3,16 @@ import server/members
 import server/private_rows { Private }
 import server/saved_state
 import server/store
-import ./records { Class, Name, SavedStudent }
+import ./contact_rules
+import ./records { Class, Contact, Name, SavedStudent }
 import ./roles
 import ./roles { Role }
 
 // The ids of a class and of a student in it.
 pub type StudentKey = (Text, Text)
+
+// A student's key, and the contact's number in their history, from 0.
+pub type ContactKey = (Text, Text, Int)
 
 pub type State {
   pub names: store.Table<Text, Name> = store.Table(),  // of tutors and directors, by account id
@@ -17,6 +21,9 @@ pub type State {
   // A student's owner is their tutor, or "" if they have none. Only access.stet can read one.
   pub students: store.Table<StudentKey, Private<SavedStudent>, store.InMemory, StudentIndexes> =
     store.Table(),
+
+  // A contact's owner is its student, so it can be read by whoever can read them.
+  pub contacts: store.Table<ContactKey, Private<Contact>> = store.Table(),
 }
 
 pub State is store.Tables
@@ -51,7 +58,7 @@ pub State is saved_state.Stored {
   // This runs after every change, and nothing is saved if a rule is broken. Each `proved require`
   // has the prover show that no mutation can break that rule.
   fn rules(before: State, after: State, edit tx: saved_state.Tx) {
-    State { names, classes, students } = after
+    State { names, classes, students, contacts } = after
     is_director = roles.is_director(tx.role)
 
     only_own_name = names.all_changes(before.names, (id, _, _) => id == tx.user_id)
@@ -88,5 +95,37 @@ pub State is saved_state.Stored {
       ),
     )
     proved require kept_students
+
+    kept_history = tx.keeps_rule(
+      "what has been recorded is never edited or erased",
+      contacts.all_old_rows(before.contacts, _ => false),
+    )
+    proved require kept_history
+
+    by_their_tutor = contacts.all_changes(before.contacts, (key, _, now) => {
+      before.is_started(key.0)
+        and now?.owner == key.1
+        and before.students.get((key.0, key.1)) is some(student)
+        and (student.owner == tx.user_id or is_director)
+    })
+
+    kept_recorders = tx.keeps_rule(
+      "only a student's tutor or a director records a contact, once follow-up has started",
+      by_their_tutor,
+    )
+    proved require kept_recorders
+
+    are_signed = contacts.all_changes(before.contacts, (_, _, now) => {
+      contact_rules.is_signed(now, tx.user_id, tx.now)
+    })
+
+    kept_signatures = tx.keeps_rule("each contact says who recorded it and when", are_signed)
+    proved require kept_signatures
+
+    are_explained = contacts.all_changes(before.contacts, (key, _, now) => {
+      contact_rules.explains_any_correction(before, key, now)
+    })
+
+    tx.guard_rule("changing a known result says why", are_explained)
   }
 }

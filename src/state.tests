@@ -1,5 +1,6 @@
 // These tests break each rule on purpose. The mutations never do, so nothing else would notice if a
 // rule were weakened or removed.
+import ../share/outcomes { Outcome }
 import ./classes { class_named }
 import ./roster { student_named }
 
@@ -13,10 +14,15 @@ fn sample_state() -> State {
   sample.classes.insert("spring", Class { details: class_named("Spring") })
   sample.students.insert(vic, Private("ann", student("Vic")))
   sample.students.insert(sam, Private("ann", student("Sam")))
+  sample.contacts.insert(("winter", "sam", 0), Private("sam", contact("ann", :failed)))
   sample
 }
 
 fn student(name: Name) -> SavedStudent { SavedStudent { details: student_named(name) } }
+
+fn contact(author_id: Str, outcome: Outcome = :passed, note: records.Note = "A note.") -> Contact {
+  Contact { outcome, note, author_id, at: Moment.epoch(), next_try: none }
+}
 
 // Returns the name of the rule that this edit of the sample breaks, or "" if it's allowed.
 fn broken_by(user_id: Str, make_edit: fn(edit State)) -> Text {
@@ -63,4 +69,33 @@ test "nobody leaves a class whose follow-up has started" {
   rule = "nobody leaves a class whose follow-up has started"
   expect broken_by("director", db => db.students.remove(vic)) == ""
   expect broken_by("director", db => db.students.remove(sam)) == rule
+}
+
+// Returns the rule that's broken if this is recorded as Sam's second contact.
+fn broken_by_recording(user_id: Str, recorded: Contact) -> Text {
+  broken_by(user_id, db => db.contacts.put(("winter", "sam", 1), Private("sam", recorded)))
+}
+
+test "what has been recorded is never edited or erased" {
+  rule = "what has been recorded is never edited or erased"
+  first: ContactKey = ("winter", "sam", 0)
+  expect broken_by("director", db => db.contacts.remove(first)) == rule
+  expect broken_by("ann", db => db.contacts.put(first, Private("sam", contact("ann")))) == rule
+}
+
+test "only a student's tutor or a director records a contact, once follow-up has started" {
+  rule = "only a student's tutor or a director records a contact, once follow-up has started"
+  for user_id in ["ann", "director"] { expect broken_by_recording(user_id, contact(user_id)) == "" }
+  expect broken_by_recording("bo", contact("bo")) == rule
+  early = Private("vic", contact("ann"))
+  expect broken_by("ann", db => db.contacts.put(("spring", "vic", 0), early)) == rule
+}
+
+test "each contact says who recorded it and when" {
+  forged = each(contact("bo"), Contact { ..contact("ann"), at: Moment.epoch() - 1h })
+  expect broken_by_recording("ann", forged) == "each contact says who recorded it and when"
+}
+
+test "changing a known result says why" {
+  expect broken_by_recording("ann", contact("ann", note: " ")) == "changing a known result says why"
 }

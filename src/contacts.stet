@@ -1,0 +1,82 @@
+// What tutors record each time that they try to reach a student.
+import calls { Seen }
+import time
+import server/backend { ServerZone, Tx, User }
+import server/private_rows { Private }
+import ../share/outcomes { Outcome, days_between_tries }
+import ./access
+import ./access { Student }
+import ./records { Contact, Note }
+import ./state { State }
+
+// What a tutor is looking at when they record something. If a colleague has recorded something
+// since, they're shown that first.
+pub data Standing { student_id: Text, name: Text, outcome: Outcome, contact_count: Int }
+
+pub fn Standing.new(student: Student, history: [Contact]) -> Standing {
+  Standing {
+    student_id: student.id,
+    name: student.details.name,
+    outcome: records.outcome_of(history),
+    contact_count: history.size,
+  }
+}
+
+// `next_try` only matters if the student is still to be chased, and has a default.
+export mutation record(
+  user: User,
+  edit db: State,
+  edit tx: Tx,
+  zone: ServerZone,
+  seen: Seen<Standing>,
+  outcome: Outcome,
+  note: Note,
+  next_try: time.Date?,
+) {
+  student = access.student(db, user, seen.value.student_id)
+  if not db.is_started(student.class_id) {
+    fail calls.invalid("The director hasn't started this class's follow-up yet.")
+  }
+
+  standing = Standing(student, student.history(db))
+  seen.check_unchanged(standing)
+  check_note(standing.outcome, outcome, note)
+  contact = Contact {
+    outcome,
+    note,
+    author_id: tx.user_id,
+    at: tx.now,
+    next_try: if outcome.is_chased {
+      day_to_try(next_try, zone.to_local(tx.now).date)
+    } else {
+      none
+    },
+  }
+
+  key = (student.class_id, student.id, standing.contact_count)
+  db.contacts.insert(key, Private(student.id, contact))
+}
+
+fn check_note(previous: Outcome, outcome: Outcome, note: Str) {
+  if not note.is_blank() { return }
+  if previous.is_known {
+    fail calls.invalid("Say why you're changing a result that was known.", field: "note")
+  }
+
+  if outcome is :absent {
+    fail calls.invalid("Say who confirmed that they skipped the exam.", field: "note")
+  }
+}
+
+fn day_to_try(chosen: time.Date?, today: time.Date) -> time.Date {
+  day = chosen else today.plus_days(days_between_tries) else today
+  if day < today {
+    fail calls.invalid("That day has already passed.", field: "next_try")
+  }
+
+  if time.days_between(today, day) > 366 {
+    fail calls.invalid("Choose a day within the next year.", field: "next_try")
+  }
+
+  day
+}

@@ -1,0 +1,139 @@
+import tasks
+import server/scenarios { TestClient, anonymous, kill, start }
+import ./account { signed_in }
+import ./classes { class_named, day, start_class }
+import ./main { play }
+import ./people { invited }
+import ./roster { ids_in, student_named }
+import ./students
+
+with scenarios
+
+// A class whose follow-up has started, in which Ann tutors everyone.
+pub type School {
+  pub director: TestClient,
+  pub ann: TestClient,
+  pub class_id: Text,
+  pub student_ids: List<Text>,
+}
+
+pub fn school_of(names: [records.Name]) -> School {
+  (director, (ann, ann_id)) = (signed_in("director"), invited("ann"))
+  class_id = director.send(Server.classes.add(class_named("Winter")))
+  director.send(Server.roster.add(class_id, ann_id, names.map(name => student_named(name))))
+  start_class(director, class_id)
+  School { student_ids: ids_in(director, class_id), director, ann, class_id }
+}
+
+pub fn standing_of(viewer: TestClient, id: Str) -> Standing {
+  viewer.send(Server.students.one(id)).standing
+}
+
+pub fn report(
+  tutor: TestClient,
+  id: Str,
+  outcome: Outcome,
+  note: Note = "They told me.",
+  next_try: time.Date? = none,
+) {
+  tutor.send(Server.contacts.record(Seen.of(standing_of(tutor, id)), outcome, note, next_try))
+}
+
+test "a student's result is what was recorded last, and every entry is kept" {
+  play(() => {
+    School { director, ann, student_ids, .. } = school_of(["Sam"])
+    sam = student_ids[0]
+    report(ann, sam, :no_answer, note: "")
+    report(ann, sam, :passed, note: "")
+    report(director, sam, :failed, note: "The board's list says otherwise.")
+    file = ann.send(Server.students.one(sam))
+    expect file.standing.outcome is :failed
+    expect file.history.map(entry => "{entry.author}: {entry.outcome.name}")
+      == ["Director: failed", "ann: passed", "ann: no_answer"]
+  })
+}
+
+test "a confirmed absence and a correction each need a note" {
+  play(() => {
+    School { ann, student_ids, .. } = school_of(["Sam"])
+    sam = student_ids[0]
+    expect report(ann, sam, :absent, note: " ") fails e
+      and e.message == "Say who confirmed that they skipped the exam."
+    report(ann, sam, each(:passed, :failed, :absent))
+    expect report(ann, sam, each(:passed, :no_answer), note: "") fails e
+      and e.message == "Say why you're changing a result that was known."
+  })
+}
+
+test "the next try is in three days, or on a chosen day that hasn't passed" {
+  play(() => {
+    School { ann, student_ids, .. } = school_of(["Sam"])
+    sam = student_ids[0]
+    expect report(ann, sam, :no_answer, next_try: day("2027-02-28")) fails e
+      and e.message == "That day has already passed."
+    expect report(ann, sam, :no_answer, next_try: day("2028-03-02")) fails e
+      and e.message == "Choose a day within the next year."
+    report(ann, sam, :no_answer, next_try: day("2027-03-01"))
+    report(ann, sam, :said_absent)
+    report(ann, sam, :refused, next_try: day("2027-03-09"))
+    expect ann.send(Server.students.one(sam)).history.map(entry => entry.next_try)
+      == [none, some(day("2027-03-04")), some(day("2027-03-01"))]
+  })
+}
+
+test "nothing is recorded before follow-up starts" {
+  play(() => {
+    director = signed_in("director")
+    class_id = director.send(Server.classes.add(class_named("Winter")))
+    director.send(Server.roster.add(class_id, "", [student_named("Sam")]))
+    expect report(director, ids_in(director, class_id)[0], :passed) fails e
+      and e.message == "The director hasn't started this class's follow-up yet."
+  })
+}
+
+test "a student who changes tutor takes their history along, and the old tutor loses them" {
+  play(() => {
+    (School { director, ann, student_ids, .. }, (bo, bo_id)) = (school_of(["Sam"]), invited("bo"))
+    sam = student_ids[0]
+    report(ann, sam, :no_answer, note: "Works nights.")
+    recording = Server.contacts.record(Seen.of(standing_of(ann, sam)), :passed, "", none)
+    expect bo.send(recording) fails e and e.kind is :not_found
+    expect anonymous().send(recording) fails e and e.kind is :signed_out
+
+    director.send(Server.roster.assign(student_ids, bo_id))
+    expect bo.send(Server.students.one(sam)).history[0].note == "Works nights."
+    expect ann.send(recording) fails e and e.message == "That student isn't on your list."
+    expect standing_of(ann, sam) fails e and e.kind is :not_found
+  })
+}
+
+test "of two people who record a result at once, just one succeeds" {
+  play(() => {
+    simulate(only: [], () => {
+      School { director, ann, student_ids, .. } = school_of(["Sam"])
+      seen = Seen.of(standing_of(ann, student_ids[0]))
+      replies = tasks.map_index(2, i => match i {
+        0 => ann.post_call(Server.contacts.record(seen, :passed, "", none))
+        else => director.post_call(Server.contacts.record(seen, :failed, "", none))
+      })
+
+      standing = standing_of(ann, student_ids[0])
+      expect replies.count(reply => reply.status() == 200) == 1 and standing.contact_count == 1
+      expect (standing.outcome is :passed) == (replies[0].status() == 200)
+    })
+  })
+}
+
+test "a result is saved once, even if the server crashes or its disk fails" {
+  play(() => {
+    School { ann, student_ids, .. } = school_of(["Sam"])
+    recording = Server.contacts.record(Seen.of(standing_of(ann, student_ids[0])), :failed, "", none)
+    same_call = ann.with_header("idempotency-key", "first-result")
+    _ = simulate(() => same_call.post_call(recording))
+    same_call.send(recording)
+    kill()
+    start([])
+    standing = standing_of(ann, student_ids[0])
+    expect standing.outcome is :failed and standing.contact_count == 1
+  })
+}

@@ -1,0 +1,46 @@
+// One student's details and history, for their tutor and for directors.
+import time
+import server/backend { User }
+import ../share/outcomes { Outcome }
+import ./access
+import ./account
+import ./contacts { Standing }
+import ./records { Contact, StudentDetails }
+import ./state { State }
+
+pub data HistoryEntry {
+  outcome: Outcome,
+  note: Text,
+  author: Text,
+  at: Moment,
+  next_try: time.Date?,
+}
+
+pub data StudentFile {
+  standing: Standing,
+  details: StudentDetails,
+  class_id: Text,
+  class_name: Text,
+  is_started: Bool,
+  tutor: Text,
+  history: List<HistoryEntry>,  // newest first
+}
+
+export query one(user: User, db: State, id: Text) -> StudentFile {
+  student = access.student(db, user, id)
+  (class, history) = (access.class(db, user, student.class_id), student.history(db))
+  StudentFile {
+    standing: Standing(student, history),
+    details: student.details,
+    class_id: student.class_id,
+    class_name: class.details.name,
+    is_started: class.is_started,
+    tutor: account.name_of(db, student.tutor_id),
+    history: history.reversed().map(contact => HistoryEntry(db, contact)),
+  }
+}
+
+fn HistoryEntry.new(db: State, contact: Contact) -> HistoryEntry {
+  Contact { outcome, note, author_id, at, next_try } = contact
+  HistoryEntry { outcome, note, author: account.name_of(db, author_id), at, next_try }
+}
