@@ -29,3 +29,22 @@ dialog.roomy { width: 38rem }
 .pasted { min-height: 9rem; max-height: 40vh }
 .preview { max-height: 8rem; overflow: auto; font-size: .875rem }
 .contact-links { display: inline-grid; font-size: .875rem; line-height: 1.4 }
+.student-name { font-weight: 600 }
+
+.student-sheet { width: min(32rem, 100vw) }
+.student-sheet[open] { display: grid; gap: 1rem; align-content: start }
+.student-sheet .close { position: absolute; inset: 1rem 1rem auto auto }
+.student-sheet hgroup { padding-inline-end: 2.5rem }
+.student-sheet .contact-links { font-size: 1.05rem }
+.record { padding-block: 1.25rem; border-block: 1px solid var(--border) }
+
+.outcomes { display: grid; grid-template-columns: 1fr 1fr; gap: .5rem }
+.outcome { padding: .6rem .75rem; border: 1px solid var(--border); border-radius: var(--radius); cursor: pointer }
+.outcome:hover { background: var(--muted) }
+.outcome:has(:checked) { border-color: var(--primary); box-shadow: 0 0 0 1px var(--primary) }
+.outcome span { font-weight: 500 }
+.outcome small { display: block; color: var(--muted-foreground); font-size: .75rem; font-weight: 400 }
+
+.history { display: grid; gap: 1rem; margin: 0; padding: 0; list-style: none }
+.history li { display: grid; gap: .25rem; justify-items: start; padding-inline-start: .85rem; border-inline-start: 2px solid var(--border) }
+.history p { overflow-wrap: anywhere; white-space: pre-line }

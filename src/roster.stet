@@ -4,6 +4,7 @@ import fields
 import unicode
 import server/backend { Staff, Tx, User }
 import server/private_rows { Private }
+import ../share/outcomes { Outcome }
 import ./access
 import ./access { Student }
 import ./account
@@ -11,13 +12,31 @@ import ./records { SavedStudent, StudentDetails }
 import ./state { State }
 
 // A student as a table shows them. `tutor` is a name, or "" if they have none.
-pub data StudentRow { key id: Text, name: Text, phone: Text, email: Text, tutor: Text }
+pub data StudentRow {
+  key id: Text,
+  name: Text,
+  phone: Text,
+  email: Text,
+  tutor: Text,
+  outcome: Outcome,
+  contact_count: Int,
+  last_contact: Moment?,
+}
 
 pub StudentRow is fields.Fields
 
 pub fn StudentRow.new(db: State, student: Student) -> StudentRow {
-  StudentDetails { name, phone, email } = student.details
-  StudentRow { id: student.id, name, phone, email, tutor: account.name_of(db, student.tutor_id) }
+  history = student.history(db)
+  StudentRow {
+    id: student.id,
+    name: student.details.name,
+    phone: student.details.phone,
+    email: student.details.email,
+    tutor: account.name_of(db, student.tutor_id),
+    outcome: records.outcome_of(history),
+    contact_count: history.size,
+    last_contact: history.last()?.at,
+  }
 }
 
 export query of_class(user: User, db: State, class_id: Text) -> List<StudentRow> {

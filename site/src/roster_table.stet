@@ -5,15 +5,19 @@ import widgets/dialog
 import ../../src/classes { ClassSummary }
 import ../../src/roster { StudentRow }
 import ./roster_forms { AddStudentsDialog, AssignDialog }
-import ./student_cells { StudentCell }
+import ./student_cells { StudentCell, outcome_options }
+import ./student_sheet { StudentSheet }
 
 pub view Roster(summary: ClassSummary, rows: List<StudentRow>, is_director: Bool) {
   var is_adding = false
   var is_assigning = false
+  var open_id: Text? = none
   live columns = [
     data_table.column("name", "Student"),
+    data_table.column("outcome", "Result", options: outcome_options(), cell_class: "card-top"),
     data_table.column("phone", "Contact", sortable: false, also_shows: ["email"]),
     data_table.column("tutor", "Tutor", filter: is_director, hidden: not is_director),
+    data_table.column("last_contact", "Last contact", searchable: false),
   ]
   live table =
     data_table.table(rows, row => row.id, @columns, default_sort: "name", selectable: is_director)
@@ -38,7 +42,9 @@ pub view Roster(summary: ClassSummary, rows: List<StudentRow>, is_director: Bool
       }
     </header>
     <DataTable table={@table} label="Students" empty="Add everyone who took this class.">
-      view cell(row, field) { <StudentCell row={row} field={field}/> }
+      view cell(row, field) {
+        <StudentCell row={row} field={field} on.open={@open_id = row.id}/>
+      }
       view buttons() {
         if not @selected_ids.is_empty() {
           <button on.click={@is_assigning = true}>"Change tutor"</button>
@@ -49,6 +55,9 @@ pub view Roster(summary: ClassSummary, rows: List<StudentRow>, is_director: Bool
       }
     </DataTable>
   </section>
+  if @open_id is some(id) {
+    <StudentSheet id={id} key={id} on.close={@open_id = none}/>
+  }
   if @is_adding {
     <AddStudentsDialog summary={summary} on.close={@is_adding = false}/>
   }

@@ -1,13 +1,46 @@
 // How a student is shown in the tables.
+import extra/data_table { FilterOption }
+import widgets/relative_time { RelativeTime }
+import ../../share/outcomes { Outcome }
 import ../../src/roster { StudentRow }
 
-pub view StudentCell(row: StudentRow, field: Str) {
+pub view StudentCell(row: StudentRow, field: Str, on.open) {
   match field {
-    "name" => "{row.name}"
+    "name" => <button class="link student-name" on.click={on.open()}>{row.name}</button>
     "phone" => <ContactLinks phone={row.phone} email={row.email}/>
     "tutor" if row.tutor.is_empty() => <span class="warning">"No tutor"</span>
     "tutor" => "{row.tutor}"
+    "outcome" if row.last_contact is none => <span class="badge">"Not tried yet"</span>
+    "outcome" => <OutcomeBadge outcome={row.outcome}/>
+    "last_contact" => <LastContact row={row}/>
     else => ""
+  }
+}
+
+pub fn outcome_options() -> List<FilterOption> {
+  Outcome.all.map(outcome => FilterOption { value: outcome.name, label: outcome.label })
+}
+
+table tone_of(outcome: Outcome) -> Literal {
+  :passed                  => "success"
+  :failed                  => "danger"
+  :refused or :said_absent => "warning"
+  :absent                  => "primary"
+  :no_answer               => ""
+}
+
+pub view OutcomeBadge(outcome: Outcome) {
+  <span class="badge {tone_of(outcome)}">{outcome.label}</span>
+}
+
+view LastContact(row: StudentRow) {
+  if row.last_contact is some(at) {
+    <span>
+      <RelativeTime at={at} is_past={true}/>
+      if row.contact_count > 1 {
+        <small class="muted">" · {row.contact_count} entries"</small>
+      }
+    </span>
   }
 }
 

@@ -1,0 +1,84 @@
+import test_tabs { BrowserTab, css }
+import server/scenarios { becomes_true, wait }
+import ./contacts { School, report, school_of, standing_of }
+import ./main { play }
+import ./roster
+
+with scenarios, test_tabs
+
+fn open_sam(school: School) -> BrowserTab {
+  tab = school.ann.open_tab("/classes/{school.class_id}")
+  tab.click("Sam")
+  tab
+}
+
+test "a tutor records a missed call and then a pass, and reads the history" {
+  play(() => {
+    tab = open_sam(school_of(["Sam"]))
+    expect tab.is_visible("Nobody has tried to reach them yet.")
+    tab.click("No answer yet")
+    tab.type("Note (optional)", "Left a message.")
+    tab.type("Try again on", "2027-03-05")
+    tab.click("Record")
+    expect tab.texts(css("tbody .badge")) == ["No answer yet"]
+
+    tab.click("Sam")
+    tab.click("Passed")
+    tab.click("Record")
+    expect tab.texts(css("tbody .badge")) == ["Passed"]
+    tab.click("Sam")
+    expect tab.texts(css(".history .badge")) == ["Passed", "No answer yet"]
+    expect tab.texts(css(".history p")) == ["Left a message."]
+    expect tab.texts(css(".history small"))
+      == ["ann · Mar 1, 2027, 9:00 AM", "ann · Mar 1, 2027, 9:00 AM · next try Mar 5"]
+  })
+}
+
+test "a tutor is asked who confirmed an absence" {
+  play(() => {
+    tab = open_sam(school_of(["Sam"]))
+    tab.click("Skipped the exam")
+    tab.click("Record")
+    expect tab.is_visible("Say who confirmed that they skipped the exam.")
+    tab.type("Who confirmed it: the student, or the exam board?", "Sam did.")
+    tab.click("Record")
+    expect tab.texts(css("tbody .badge")) == ["Skipped the exam"]
+  })
+}
+
+test "a missed call doesn't bury a result that a colleague has just recorded" {
+  play(() => {
+    school = school_of(["Sam"])
+    tab = open_sam(school)
+    tab.click("No answer yet")
+    report(school.director, school.student_ids[0], :failed)
+    expect becomes_true(15s, () => tab.is_visible("Correct their result"))
+    tab.click("Record")
+    expect tab.has_text(css("body"), "has changed since")
+    expect standing_of(school.ann, school.student_ids[0]).outcome is :failed
+  })
+}
+
+test "a result is recorded once, whatever the network does" {
+  play(() => {
+    school = school_of(["Sam"])
+    tab = open_sam(school)
+    tab.click("Failed")
+    tab.set_network(each(:lost_request(1), :lost_reply(1), :repeat(5s)))
+    tab.click("Record")
+    wait(45s)
+    expect standing_of(school.ann, school.student_ids[0]).contact_count == 1
+    expect tab.texts(css("tbody .badge")) == ["Failed"] and not tab.is_visible("Record")
+  })
+}
+
+test "an open student is hidden when they're given to another tutor" {
+  play(() => {
+    school = school_of(["Sam", "Tia"])
+    tab = open_sam(school)
+    expect tab.has_text(css("body"), "Sam")
+    school.director.send(Server.roster.assign(school.student_ids[..1], ""))
+    expect becomes_true(15s, () => tab.is_visible("That student isn't on your list."))
+    expect not tab.has_text(css("body"), "Sam")
+  })
+}
