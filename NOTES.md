@@ -17,7 +17,8 @@
 ## Rules that must always hold
 Who sees what:
 - A visitor sees the school's name and the published ranges, and never a student's name or result.
-- A tutor sees only their own students. They record what those say, and correct their details.
+- A tutor sees only their own students. They record what those say, and correct their phone
+  and email.
 - A director sees every student, and can do all that a tutor can. Only a director sets up classes
   and targets, lists students, chooses their tutors, publishes, and invites people.
 
@@ -46,6 +47,7 @@ Publishing:
 - Follow-up can't start before the day of the exam, and the exam can't then be moved to the future.
 - A student who was left out can still be added after follow-up has started.
 - A student isn't added to a class that has someone with the same name, phone and email.
+- A student's name can't be edited, or one could be swapped for another on a locked list.
 - A student's result is whatever was recorded last.
 - A student who hasn't been reached is due again in 3 days, unless the tutor picks another day,
   which can't be in the past or over a year away. Someone who refuses to say isn't chased again.

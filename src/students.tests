@@ -2,6 +2,7 @@ import test_tabs { BrowserTab, css }
 import server/scenarios { becomes_true, wait }
 import ./contacts { School, report, school_of, standing_of }
 import ./main { play }
+import ./people { invited }
 import ./roster
 
 with scenarios, test_tabs
@@ -80,5 +81,24 @@ test "an open student is hidden when they're given to another tutor" {
     school.director.send(Server.roster.assign(school.student_ids[..1], ""))
     expect becomes_true(15s, () => tab.is_visible("That student isn't on your list."))
     expect not tab.has_text(css("body"), "Sam")
+  })
+}
+
+test "a tutor corrects their student's phone number, and another tutor can't" {
+  play(() => {
+    school = school_of(["Sam"])
+    tab = open_sam(school)
+    tab.click("Edit phone and email")
+    tab.type("Phone", "ask his mother")
+    tab.click("Save")
+    expect tab.is_visible("Enter a phone number, or leave it empty.")
+    tab.type("Phone", "555 0101")
+    tab.click("Save")
+    expect tab.attribute(css("dialog .contact-links a"), "href") == "tel:5550101"
+
+    change =
+      Edit.of(WaysToReach { phone: "555 0101", email: "" }, WaysToReach { phone: "", email: "" })
+    expect invited("bo").0.send(Server.students.update(school.student_ids[0], change)) fails e
+      and e.kind is :not_found
   })
 }

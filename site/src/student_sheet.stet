@@ -1,8 +1,10 @@
 // The panel that opens over a list, with all that a tutor needs during a call.
+import editing { Draft }
 import icons { Icon }
 import locale
 import widgets/dialog
 import ../../src/students { HistoryEntry, StudentFile }
+import ./layout { Field, FormButtons }
 import ./record_form { RecordForm }
 import ./student_cells { ContactLinks, OutcomeBadge }
 
@@ -24,14 +26,30 @@ pub view StudentSheet(id: Text, on.close) {
 }
 
 view Student(file: StudentFile, on.record) {
+  var is_editing = false
+
   <hgroup>
-    <h2>{file.details.name}</h2>
+    <h2>{file.standing.name}</h2>
     <p>
       {file.class_name}
       if not file.tutor.is_empty() { " · Tutor: {file.tutor}" }
     </p>
   </hgroup>
-  <ContactLinks phone={file.details.phone} email={file.details.email}/>
+  if @is_editing {
+    <WaysToReachForm file={file} on.close={@is_editing = false}/>
+  } else {
+    <div class="row">
+      <ContactLinks phone={file.ways_to_reach.phone} email={file.ways_to_reach.email}/>
+      <button
+        class="ghost small end"
+        aria-label="Edit phone and email"
+        on.click={@is_editing = true}
+      >
+        <Icon name={icons.pencil}/>
+        "Edit"
+      </button>
+    </div>
+  }
   if file.is_started {
     <RecordForm standing={file.standing} on.record={on.record()}/>
     <h3>"History"</h3>
@@ -42,6 +60,26 @@ view Student(file: StudentFile, on.record) {
   } else {
     <p class="empty">"Results can be recorded once this class's follow-up has started."</p>
   }
+}
+
+view WaysToReachForm(file: StudentFile, on.close) {
+  var draft = Draft.of(file.ways_to_reach)
+
+  <form
+    edits={edit @draft}
+    key={file.standing.student_id}
+    data-never-store=""
+    on.submit={
+      await Server.students.update(file.standing.student_id, form)
+      on.close()
+    }
+  >
+    <div class="field-pair">
+      <Field label="Phone" type="tel" value={edit @draft.phone} autocomplete="off" autofocus/>
+      <Field label="Email" type="email" value={edit @draft.email} autocomplete="off"/>
+    </div>
+    <FormButtons accept="Save" on.cancel={on.close()}/>
+  </form>
 }
 
 view HistoryItem(entry: HistoryEntry) {
