@@ -37,6 +37,8 @@ pub fn Tally.unknown(self) -> Int { @refused + @waiting }
 // The students that a rate is out of.
 pub fn Tally.total(self) -> Int { @passed + @failed + @unknown() }
 
+pub fn Tally.listed(self) -> Int { @total() + @absent }
+
 // ## The range
 
 pub type Percent = Int where 0 <= it <= 100
@@ -98,3 +100,8 @@ pub fn Tally.outlook(self, target: Percent) -> Outlook? {
 spec fn Tally.would_reach(self, target: Int, more_passes: Int) -> Bool {
   100 * (@passed + more_passes) >= target * @total()
 }
+
+// ## Privacy
+
+// The totals of any fewer students say too much about each of them.
+pub const smallest_group = 5

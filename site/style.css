@@ -4,6 +4,13 @@
 
 :root {
   --font-heading: "Iowan Old Style", "Palatino Linotype", Charter, Georgia, serif;
+
+  /* The three parts of a range's bar. They differ in lightness and pattern as well as in hue. */
+  --passed: light-dark(#274c8f, #8fb2f2);
+  --failed: light-dark(#d9d4cb, #4a4741);
+  --unknown-tint: light-dark(#fbe7b8, #5c4514);
+  --unknown-line: light-dark(#e0a526, #d9a53a);
+  --unknown: repeating-linear-gradient(135deg, var(--unknown-line) 0 2px, var(--unknown-tint) 2px 7px);
 }
 
 .own-account { display: flex; align-items: center; gap: .5rem; color: inherit; text-decoration: none }
@@ -48,3 +55,12 @@ dialog.roomy { width: 38rem }
 .history { display: grid; gap: 1rem; margin: 0; padding: 0; list-style: none }
 .history li { display: grid; gap: .25rem; justify-items: start; padding-inline-start: .85rem; border-inline-start: 2px solid var(--border) }
 .history p { overflow-wrap: anywhere; white-space: pre-line }
+
+.figures { --figure-size: 3.5rem; --bar-height: 1.75rem }
+.counts { grid-template-columns: repeat(auto-fit, minmax(5.75rem, 1fr)) }
+.working, .advice { font-size: .875rem }
+.swatch { display: inline-block; width: .7rem; height: .7rem; margin-inline-end: .4rem; border-radius: 2px; print-color-adjust: exact }
+.swatch.passed { background: var(--passed) }
+.swatch.unknown { background: var(--unknown) }
+.swatch.failed { background: var(--failed) }
+.swatch.absent { border: 1px dashed var(--muted-foreground) }

@@ -3,6 +3,7 @@
 import calls
 import server/backend { User }
 import server/private_rows { Private }
+import ../share/rates { Tally, smallest_group }
 import ./records { Class, Contact, SavedStudent, StudentDetails }
 import ./roles
 import ./state { State, StudentKey }
@@ -69,4 +70,28 @@ pub fn classes(db: State, user: User) -> List<(Text, Class)> {
 pub fn class(db: State, user: User, id: Str) -> Class {
   if db.classes.get(id) is some(found) and may_see_class(db, user, id) { return found }
   fail calls.not_found("That class doesn't exist, or you have no students in it.")
+}
+
+// ## Totals
+
+// If `is_whole_class` is false, the tally is only of the user's own students.
+pub data Totals { tally: Tally, is_whole_class: Bool }
+
+// A tutor can subtract their own students from a class's totals, so they aren't shown those if only
+// a few students would be left.
+pub fn totals(db: State, user: User, class_id: Str) -> Totals {
+  visible = students_in(db, user, class_id)
+  hidden_count = db.students.count_under(class_id) - visible.size
+  if hidden_count == 0 or (hidden_count >= smallest_group and not visible.is_empty()) {
+    return Totals { tally: whole_tally(db, class_id), is_whole_class: true }
+  }
+
+  outcomes = visible.map(student => records.outcome_of(student.history(db)))
+  Totals { tally: Tally(outcomes), is_whole_class: false }
+}
+
+// This counts everyone, so main.stet's claim only lets `totals` and the rules call it.
+pub fn whole_tally(db: State, class_id: Str) -> Tally {
+  keys = db.students.all().under(class_id).keys()
+  Tally(keys.map(key => records.outcome_of(history_at(db, key))))
 }

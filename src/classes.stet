@@ -1,15 +1,23 @@
 // The school's classes, which directors set up.
 import calls { Edit, Seen }
 import server/backend { Now, ServerZone, Staff, Tx, User }
+import ../share/rates { Tally }
 import ./access
 import ./records { Class, ClassDetails }
 import ./state { State }
 
-pub data ClassSummary { key id: Text, details: ClassDetails, is_started: Bool, size: Int }
+// If `is_whole_class` is false, the tally is only of the user's own students.
+pub data ClassSummary {
+  key id: Text,
+  details: ClassDetails,
+  is_started: Bool,
+  tally: Tally,
+  is_whole_class: Bool,
+}
 
 fn ClassSummary.new(db: State, user: User, id: Str, class: Class) -> ClassSummary {
-  size = access.students_in(db, user, id).size
-  ClassSummary { id, details: class.details, is_started: class.is_started, size }
+  access.Totals { tally, is_whole_class } = access.totals(db, user, id)
+  ClassSummary { id, details: class.details, is_started: class.is_started, tally, is_whole_class }
 }
 
 // The latest exam comes first.
@@ -61,7 +69,7 @@ export mutation start_follow_up(
     fail calls.invalid("Follow-up can't start before the day of the exam.")
   }
 
-  if seen.value.size == 0 { fail calls.invalid("Add the class's students first.") }
+  if seen.value.tally.listed() == 0 { fail calls.invalid("Add the class's students first.") }
   class.is_started = true
   db.classes.put(id, class)
 }

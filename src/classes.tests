@@ -1,7 +1,9 @@
-import test_tabs { css }
+import test_tabs { BrowserTab, css }
 import time
-import server/scenarios { TestClient, wait }
+import server/scenarios { TestClient, becomes_true, wait }
+import ../share/outcomes { Outcome }
 import ./account { signed_in }
+import ./contacts { School, report, school_of }
 import ./main { play }
 import ./people { invited }
 import ./roster { ids_in, student_named }
@@ -135,5 +137,96 @@ test "once follow-up has started, students can be added but nothing is removed" 
     expect director.send(Server.classes.delete(seen)) fails e and e.kind is :forbidden
     director.send(Server.roster.add(id, "", [student_named("Tia")]))
     expect ids_in(director, id).size == 2
+  })
+}
+
+// ## The figures
+
+// Each student has one of these outcomes, in order. The target is 75%.
+pub fn school_with(outcomes: [Outcome]) -> School {
+  school = school_of(List.filled_by(outcomes.size, i => records.Name("Student {i}")))
+  for i, outcome in outcomes { report(school.ann, school.student_ids[i], outcome) }
+  school
+}
+
+// Of the 12 in the total, from 6 to 10 passed, and 9 are needed.
+pub const mixed_results: List<Outcome> = [
+  :passed, :passed, :passed, :passed, :passed, :passed, :failed, :failed,
+  :no_answer, :said_absent, :refused, :refused, :absent,
+]
+
+fn bar_widths(tab: BrowserTab) -> List<Text?> {
+  [
+    tab.attribute(css(".part.passed"), "style"),
+    tab.attribute(css(".part.unknown"), "style"),
+    tab.attribute(css(".part.failed"), "style"),
+  ]
+}
+
+test "a class's screen shows its range, its counts and the passes that are needed" with test_tabs {
+  play(() => {
+    school = school_with(mixed_results)
+    tab = school.director.open_tab("/classes")
+    expect tab.texts(css(".range-figure, .verdict, .progress"))
+      == ["50–84%", "3 more passes would support 75%", "4 of 12 unknown · 2 to chase"]
+
+    tab.click("Winter")
+    expect tab.texts(css(".range-figure, .verdict"))
+      == ["50–84%", "3 more passes would support 75%"]
+    expect tab.is_visible("At least 1 of those would have to come from students who won't say.")
+    expect tab.texts(css(".counts dt")) == ["Passed", "To chase", "Won't say", "Failed", "Absent"]
+    expect tab.texts(css(".counts dd")) == ["6", "2", "2", "2", "1"]
+    expect tab.has_text(
+      css(".working"),
+      "At least 6 of 12 passed, and at most 10. That leaves out 1 ",
+    )
+    expect bar_widths(tab) == ["width: 50%;", "width: 34%;", "width: 16%;"]
+    expect tab.attribute(css(".target"), "style") == "left: 75%;"
+  })
+}
+
+test "the director's figures follow what a tutor records" with test_tabs {
+  play(() => {
+    school = school_with([:passed, :passed, :no_answer, :no_answer])
+    tab = school.director.open_tab("/classes/{school.class_id}")
+    steps: List<(Int, Outcome, Text, Text)> = [
+      (2, :failed, "50–75%", "1 more pass would support 75%"),
+      (3, :absent, "66–67%", "The 75% target is out of reach"),
+      (3, :passed, "75%", "The 75% target is supported"),
+    ]
+
+    for (student, outcome, range, verdict) in steps {
+      report(school.ann, school.student_ids[student], outcome)
+      expect becomes_true(
+        15s,
+        () => tab.texts(css(".range-figure, .verdict")) == [copy range, copy verdict],
+      )
+    }
+  })
+}
+
+test "a class in which everyone was absent has no rate" with test_tabs {
+  play(() => {
+    school = school_with([:absent])
+    tab = school.director.open_tab("/classes/{school.class_id}")
+    expect tab.is_visible("There's nobody in the total, so there's no rate.")
+    expect tab.count(css(".range-figure, .verdict")) == 0
+  })
+}
+
+test "a tutor gets a class's totals unless they'd give away a few others' results" with test_tabs {
+  play(() => {
+    school = school_with([:passed, :failed, :failed, :failed, :failed, :failed])
+    tab = school.ann.open_tab("/classes/{school.class_id}")
+    expect tab.texts(css(".counts dd")) == ["1", "0", "0", "5", "0"]
+
+    school.director.send(Server.roster.assign(school.student_ids[2..], ""))
+    tab.reload()
+    expect tab.is_visible("Your own students' pass rate") and tab.count(css(".verdict")) == 0
+    expect tab.texts(css(".counts dd")) == ["1", "0", "0", "1", "0"]
+
+    school.director.send(Server.roster.assign(school.student_ids[1..], ""))
+    tab.reload()
+    expect tab.is_visible("The true pass rate") and tab.texts(css(".range-figure")) == ["16–17%"]
   })
 }

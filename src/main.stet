@@ -21,6 +21,7 @@ import ./state { database }
 claim never uses private_rows.read_as except [
   access.read_student,
   access.Student.history,
+  access.totals,
   state.State.rules,
 ]
 

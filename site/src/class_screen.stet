@@ -6,6 +6,7 @@ import ../../src/account
 import ../../src/classes { ClassSummary }
 import ../../src/roster
 import ./class_forms { EditClassDialog }
+import ./figures_card { FiguresCard }
 import ./layout { StaffLayout }
 import ./roster_table { Roster }
 import ./wording
@@ -23,7 +24,9 @@ view ClassScreen(id: Text) at "/classes/{id}" in StaffLayout {
     </hgroup>
     if @me.is_director { <ClassButtons summary={@class}/> }
   </header>
-  if not @class.is_started {
+  if @class.is_started {
+    <FiguresCard summary={@class}/>
+  } else {
     <NotStarted summary={@class} is_director={@me.is_director}/>
   }
   <Roster summary={@class} rows={@rows} is_director={@me.is_director}/>
@@ -61,7 +64,7 @@ view NotStarted(summary: ClassSummary, is_director: Bool) {
   live decision = calls.deciding_on(summary)
 
   fn start() {
-    question = "Lock the list of {summary.size.with_noun("student", "students")}?"
+    question = "Lock the list of {summary.tally.listed().with_noun("student", "students")}?"
     detail =
       "This can't be undone. From now on, only a confirmed absence takes someone out of the total."
     if await dialog.confirm(question, detail: detail, accept: "Lock and start") {

@@ -4,6 +4,7 @@ import ../../src/account
 import ../../src/classes { ClassSummary }
 import ./class_forms { NewClassDialog }
 import ./layout { StaffLayout }
+import ./range_views { RangeAndTarget, Verdict }
 import ./wording
 
 view ClassesScreen() at "/classes" in StaffLayout {
@@ -32,10 +33,28 @@ view ClassesScreen() at "/classes" in StaffLayout {
 }
 
 view ClassCard(summary: ClassSummary) {
+  (tally, target) = (summary.tally, summary.details.target)
+
   <article class="card stack class-card">
     <hgroup>
       <h2><a href="/classes/{summary.id}">{summary.details.name}</a></h2>
       <p>{wording.exam_line(summary.details.exam, summary.details.exam_date)}</p>
     </hgroup>
+    if summary.is_started {
+      <RangeAndTarget tally={tally} target={target}/>
+      if summary.is_whole_class {
+        <Verdict tally={tally} target={target}/>
+      } else {
+        <p class="status">"Your own students only"</p>
+      }
+      <small class="muted progress">
+        "{tally.unknown()} of {tally.total()} unknown · {tally.waiting} to chase"
+      </small>
+    } else {
+      <p class="status">"Follow-up hasn't started"</p>
+      <small class="muted progress">
+        "{tally.listed().with_noun("student", "students")} listed · target {target}%"
+      </small>
+    }
   </article>
 }

@@ -1,0 +1,44 @@
+// How a class's range and its target are shown.
+import ../../share/rates { Percent, Range, Tally }
+import ./wording
+
+// The bar runs from 0% to 100%. Known passes fill it from the start and known failures from the
+// end, so the striped part that's left between them is the range.
+pub view RangeBar(range: Range, target: Percent? = none) {
+  <div class="range-bar" class.has-target={target is not none} aria-hidden="true">
+    <div class="track">
+      <span class="part passed" style.width="{range.low}%"></span>
+      <span class="part unknown" style.width="{range.high - range.low}%"></span>
+      <span class="part failed" style.width="{100 - range.high}%"></span>
+    </div>
+    if target is some(percent) {
+      <span class="target" class.early={percent < 50} style.left="{percent}%">
+        <span>"Target {percent}%"</span>
+      </span>
+    }
+  </div>
+}
+
+pub view RangeAndTarget(tally: Tally, target: Percent) {
+  if tally.range() is some(range) {
+    <p class="range-figure">{wording.range(range)}</p>
+    <RangeBar range={range} target={target}/>
+  } else {
+    <p class="muted">"There's nobody in the total, so there's no rate."</p>
+  }
+}
+
+pub view Verdict(tally: Tally, target: Percent) {
+  match tally.outlook(target) {
+    some(:supported) => <p class="status success verdict">"The {target}% target is supported"</p>
+    some(:needs(passes)) => {
+      <p class="status warning verdict">
+        "{passes.with_noun("more pass", "more passes")} would support {target}%"
+      </p>
+    }
+    some(:out_of_reach) => <p class="status danger verdict">
+      "The {target}% target is out of reach"
+    </p>
+    none => ""
+  }
+}
