@@ -39,6 +39,17 @@ pub fn student(db: State, user: User, id: Str) -> Student {
   fail calls.not_found("That student isn't on your list.")
 }
 
+// Every student whom the user may see.
+pub fn students(db: State, user: User) -> List<Student> {
+  rows = if roles.is_director(user.role) {
+    db.students.all().to_list()
+  } else {
+    db.students.all_with_key(it => it.tutor, user.id).to_list()
+  }
+
+  rows.filter_map(((key, stored)) => read_student(user, key, stored))
+}
+
 // Those of a class's students whom the user may see.
 pub fn students_in(db: State, user: User, class_id: Str) -> List<Student> {
   rows = db.students.all().under(class_id).to_list()

@@ -1,6 +1,7 @@
 // The list of a class's students, which directors keep.
 import calls
 import fields
+import time
 import unicode
 import server/backend { Staff, Tx, User }
 import server/private_rows { Private }
@@ -17,10 +18,13 @@ pub data StudentRow {
   name: Text,
   phone: Text,
   email: Text,
+  class_name: Text,
+  tutor_id: Text,
   tutor: Text,
   outcome: Outcome,
   contact_count: Int,
   last_contact: Moment?,
+  next_try: time.Date?,
 }
 
 pub StudentRow is fields.Fields
@@ -32,10 +36,13 @@ pub fn StudentRow.new(db: State, student: Student) -> StudentRow {
     name: student.details.name,
     phone: student.details.phone,
     email: student.details.email,
+    class_name: db.classes.get(student.class_id)?.details.name else panic("a student has a class"),
+    tutor_id: student.tutor_id,
     tutor: account.name_of(db, student.tutor_id),
     outcome: records.outcome_of(history),
     contact_count: history.size,
     last_contact: history.last()?.at,
+    next_try: history.last()?.next_try,
   }
 }
 

@@ -5,6 +5,7 @@ import ./account
 import ./account_mail
 import ./classes
 import ./contacts
+import ./follow_up
 import ./people
 import ./reset
 import ./roster
@@ -23,6 +24,7 @@ pub fn add(edit router: backend.Router) {
   account.add_routes(edit router)
   classes.add_routes(edit router)
   contacts.add_routes(edit router)
+  follow_up.add_routes(edit router)
   people.add_routes(edit router)
   reset.add_routes(edit router)
   roster.add_routes(edit router)

@@ -4,6 +4,7 @@ import ./layout { VisitorLayout }
 import ./account_screen
 import ./class_screen
 import ./classes_screen
+import ./follow_up_screen
 import ./people_screen
 import ./reset_screens
 import ./sign_in { SignInForm }
@@ -16,6 +17,6 @@ view ErrorPage(error: CallError) at else in VisitorLayout {
     <SignInForm/>
   } else {
     <h1>{error.message}</h1>
-    <a href="/classes">"Go to your classes"</a>
+    <a href="/follow-up">"Go to the follow-up list"</a>
   }
 }

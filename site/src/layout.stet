@@ -42,6 +42,7 @@ pub view StaffLayout(children: view()) in Layout {
     <header>
       <Brand/>
       <nav>
+        <NavLink section="follow-up"><Icon name={icons.phone_call}/>"Follow-up"</NavLink>
         <NavLink section="classes"><Icon name={icons.graduation_cap}/>"Classes"</NavLink>
         if @me.is_director {
           <NavLink section="people"><Icon name={icons.users}/>"Team"</NavLink>

@@ -13,3 +13,9 @@
 .target.early span { right: auto; left: .45rem }
 
 .verdict { font-weight: 600 }
+
+.strip { --figure-size: 1.35rem; --bar-height: .6rem; display: flex; gap: 1rem; overflow-x: auto }
+.strip a { display: grid; flex: 1 0 17rem; grid-template-columns: 1fr auto; gap: .6rem; align-items: baseline; max-width: 26rem; padding: .85rem 1rem; color: inherit; text-decoration: none }
+.strip a:hover { border-color: var(--primary) }
+.strip .range-bar { grid-column: 1 / -1 }
+.strip-name { overflow: hidden; font-weight: 500; text-overflow: ellipsis; white-space: nowrap }

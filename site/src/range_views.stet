@@ -1,5 +1,6 @@
 // How a class's range and its target are shown.
 import ../../share/rates { Percent, Range, Tally }
+import ../../src/classes { ClassSummary }
 import ./wording
 
 // The bar runs from 0% to 100%. Known passes fill it from the start and known failures from the
@@ -41,4 +42,21 @@ pub view Verdict(tally: Tally, target: Percent) {
     </p>
     none => ""
   }
+}
+
+// A row of small ranges, each of which links to its class.
+pub view RangeStrip(summaries: List<ClassSummary>) {
+  if summaries.is_empty() { return }
+
+  <div class="strip">
+    for summary in summaries {
+      <a class="card" href="/classes/{summary.id}">
+        <span class="strip-name">
+          {summary.details.name}
+          if not summary.is_whole_class { <span class="muted">" (yours only)"</span> }
+        </span>
+        <RangeAndTarget tally={summary.tally} target={summary.details.target}/>
+      </a>
+    }
+  </div>
 }

@@ -23,7 +23,7 @@ view ForgotPassword() at "/forgot-password" in VisitorLayout {
         "If that address has an account, a link is on its way. We send at most one every ten minutes. If your invitation has expired, ask to be invited again."
       }
     </p>
-    <a href="/classes">"Back"</a>
+    <a href="/follow-up">"Back"</a>
   </form>
 }
 
@@ -36,7 +36,7 @@ view ChoosePassword() at "/reset" in VisitorLayout {
   if @is_set and router.fragment().is_empty() {
     <p role="status">"Your password has been set."</p>
     // Someone else may be signed in on this browser.
-    <button class="primary" autofocus on.click={Server.sign_out("/classes")}>
+    <button class="primary" autofocus on.click={Server.sign_out("/follow-up")}>
       "Sign in with it"
     </button>
   } else {

@@ -1,0 +1,47 @@
+// The follow-up list, which says whom to chase today.
+import time
+import server/backend { Now, ServerZone, User }
+import ./access
+import ./roster { StudentRow }
+import ./state { State }
+
+pub type Pile = due | later | settled
+
+pub data PileSizes { due: Int, later: Int, settled: Int }
+
+pub data FollowUpList { today: time.Date, sizes: PileSizes, rows: List<StudentRow> }
+
+// Someone who has never been tried has no `next_try`, and is due at once.
+pub fn pile_of(row: StudentRow, today: time.Date) -> Pile {
+  // Nobody whose result may still be learned drops off the list.
+  claim (result is :settled) == (row.outcome is :passed | :failed | :absent | :refused)
+
+  if not row.outcome.is_chased { return :settled }
+  if (row.next_try else today) <= today { :due } else { :later }
+}
+
+// The students whom the user may see, in classes whose follow-up has started.
+pub fn followed_up(db: State, user: User) -> List<StudentRow> {
+  access.students(db, user)
+    .filter(student => db.is_started(student.class_id))
+    .map(student => StudentRow(db, student))
+}
+
+export query list(user: User, db: State, now: Now, zone: ServerZone, pile: Pile) -> FollowUpList {
+  (everyone, today) = (followed_up(db, user), zone.to_local(now).date)
+  sizes = PileSizes {
+    due: everyone.count(row => pile_of(row, today) is :due),
+    later: everyone.count(row => pile_of(row, today) is :later),
+    settled: everyone.count(row => pile_of(row, today) is :settled),
+  }
+
+  var rows = everyone.filter(row => pile_of(row, today) == pile)
+  if pile is :settled {
+    rows.sort_by(row => -(row.last_contact?.ms() else 0))
+  } else {
+    // Promised calls come before first tries, and the longest overdue before the rest.
+    rows.sort_by(row => (row.next_try is none, row.next_try else today))
+  }
+
+  FollowUpList { today, sizes, rows }
+}
