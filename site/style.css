@@ -27,7 +27,8 @@
 .cards { display: grid; grid-template-columns: repeat(auto-fill, minmax(min(21rem, 100%), 1fr)); gap: 1.25rem }
 
 /* A class's link covers its whole card. */
-.class-card { position: relative; align-content: start }
+.class-card { position: relative; display: flex; flex-direction: column; gap: .85rem }
+.class-card .progress { margin-top: auto }
 .class-card:hover { border-color: var(--primary) }
 .class-card h2 a { color: inherit; text-decoration: none }
 .class-card h2 a::after { content: ""; position: absolute; inset: 0 }
@@ -36,13 +37,16 @@ dialog.roomy { width: 38rem }
 .pasted { min-height: 9rem; max-height: 40vh }
 .preview { max-height: 8rem; overflow: auto; font-size: .875rem }
 .contact-links { display: inline-grid; font-size: .875rem; line-height: 1.4 }
-.student-name { font-weight: 600 }
+.contact-links a:not(:hover), .student-name:not(:hover) { text-decoration: none }
+td .contact-links { padding-block: .3rem }
+.student-name { color: var(--foreground); font-weight: 600 }
 
 .student-sheet { width: min(32rem, 100vw) }
 .student-sheet[open] { display: grid; gap: 1rem; align-content: start }
 .student-sheet .close { position: absolute; inset: 1rem 1rem auto auto }
 .student-sheet hgroup { padding-inline-end: 2.5rem }
 .student-sheet .contact-links { font-size: 1.05rem }
+.student-sheet h3 { margin: 0 }
 .record { padding-block: 1.25rem; border-block: 1px solid var(--border) }
 
 .outcomes { display: grid; grid-template-columns: 1fr 1fr; gap: .5rem }
@@ -54,7 +58,7 @@ dialog.roomy { width: 38rem }
 
 .history { display: grid; gap: 1rem; margin: 0; padding: 0; list-style: none }
 .history li { display: grid; gap: .25rem; justify-items: start; padding-inline-start: .85rem; border-inline-start: 2px solid var(--border) }
-.history p { overflow-wrap: anywhere; white-space: pre-line }
+.history p { margin: 0; overflow-wrap: anywhere; white-space: pre-line }
 
 .figures { --figure-size: 3.5rem; --bar-height: 1.75rem }
 .counts { grid-template-columns: repeat(auto-fit, minmax(5.75rem, 1fr)) }

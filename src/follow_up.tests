@@ -42,9 +42,10 @@ test "recording a result takes a student off the list, and narrows the range" {
   play(() => {
     tab = school_of(["Sam", "Tia"]).ann.open_tab("/follow-up")
     expect tab.texts(css(".range-figure")) == ["0–100%"]
-    tab.click("Sam")
+    expect tab.count(css("td", text: "Winter")) == 2
+    tab.click("Record for Sam")
     tab.click("Failed")
-    tab.click("Record")
+    tab.click(css("dialog button", text: "Record"))
     expect listed(tab) == ["Tia"] and pile_sizes(tab) == ["1", "0", "1"]
     expect tab.texts(css(".range-figure")) == ["0–50%"]
   })

@@ -1,6 +1,7 @@
 // Scenes run the real main on a simulated network, disk and clock.
+import test_tabs { css }
 import server/scenarios
-import ./account { signed_in }  // so that stet eval has it
+import ./sample_school { sample_school }
 
 // Starts the server and runs a scene.
 pub fn play(scene: fn()) {
@@ -13,4 +14,23 @@ pub fn play(scene: fn()) {
   ]
 
   scenarios.run(main, settings: settings, scene)
+}
+
+test "each screen fits a phone" with scenarios, test_tabs {
+  set_time_limit(2m)
+  play(() => {
+    school = sample_school()
+    tab = school.director.open_tab("/follow-up")
+    tab.resize(390, 800)
+    for path in [
+      "/follow-up",
+      "/classes",
+      "/classes/{school.class_ids[0]}",
+      "/people",
+      "/account",
+    ] {
+      tab.visit(path)
+      expect tab.is_visible("Sign out") and not tab.overflows_horizontally(css("html"))
+    }
+  })
 }

@@ -35,7 +35,7 @@ view ClassesScreen() at "/classes" in StaffLayout {
 view ClassCard(summary: ClassSummary) {
   (tally, target) = (summary.tally, summary.details.target)
 
-  <article class="card stack class-card">
+  <article class="card class-card">
     <hgroup>
       <h2><a href="/classes/{summary.id}">{summary.details.name}</a></h2>
       <p>{wording.exam_line(summary.details.exam, summary.details.exam_date)}</p>

@@ -83,6 +83,7 @@ view PileTable(pile: Pile, list: FollowUpList, is_director: Bool) {
     data_table.column("outcome", "Result", options: outcome_options(), cell_class: "card-top"),
     data_table.column("last_contact", "Last contact", searchable: false),
     data_table.column("next_try", "Next try", hidden: pile is :settled, searchable: false),
+    data_table.actions_column("Record", width: 96),
   ]
   live table = data_table.table(list.rows, row => row.id, @columns)
 

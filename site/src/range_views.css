@@ -1,3 +1,4 @@
+p { margin: 0 }
 .range-figure { font: 600 var(--figure-size, 2.25rem)/1 var(--font-heading); font-variant-numeric: lining-nums }
 
 .range-bar { position: relative; direction: ltr; print-color-adjust: exact }

@@ -7,12 +7,18 @@ import ../../src/roster { StudentRow }
 pub view StudentCell(row: StudentRow, field: Str, on.open) {
   match field {
     "name" => <button class="link student-name" on.click={on.open()}>{row.name}</button>
+    "class_name" => "{row.class_name}"
     "phone" => <ContactLinks phone={row.phone} email={row.email}/>
     "tutor" if row.tutor.is_empty() => <span class="warning">"No tutor"</span>
     "tutor" => "{row.tutor}"
     "outcome" if row.last_contact is none => <span class="badge">"Not tried yet"</span>
     "outcome" => <OutcomeBadge outcome={row.outcome}/>
     "last_contact" => <LastContact row={row}/>
+    "actions" => {
+      <button class="small" aria-label="Record for {row.name}" on.click={on.open()}>
+        "Record"
+      </button>
+    }
     else => ""
   }
 }
