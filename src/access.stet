@@ -91,9 +91,13 @@ pub data Totals { tally: Tally, is_whole_class: Bool }
 // A tutor can subtract their own students from a class's totals, so they aren't shown those if only
 // a few students would be left.
 pub fn totals(db: State, user: User, class_id: Str) -> Totals {
+  if roles.is_director(user.role) {
+    return Totals { tally: whole_tally(db, class_id), is_whole_class: true }
+  }
+
   visible = students_in(db, user, class_id)
   hidden_count = db.students.count_under(class_id) - visible.size
-  if hidden_count == 0 or (hidden_count >= smallest_group and not visible.is_empty()) {
+  if not visible.is_empty() and (hidden_count == 0 or hidden_count >= smallest_group) {
     return Totals { tally: whole_tally(db, class_id), is_whole_class: true }
   }
 

@@ -6,6 +6,8 @@ import ./classes { class_named, start_class }
 import ./contacts { report }
 import ./main { play }
 import ./people { invited }
+import ./publishing { publish_class }
+import ./records
 import ./roster { ids_in, student_named }
 
 with scenarios
@@ -14,7 +16,9 @@ with scenarios
 // finds each export by itself.
 test "each route keeps tutors apart" {
   set_time_limit(5m)
-  access_test.run(play, set_up_tutor, [:shared("/_calls/reset/*")])
+  access_test.run(play, set_up_tutor, [
+    :shared("/_calls/reset/*"), :shared_reply("/_calls/public_page/*"),
+  ])
 }
 
 // This plays a scene twice, changing only a secret, and fails if any route then sends an outsider
@@ -38,9 +42,16 @@ fn set_up_tutor(name: Str) -> Customer {
   expect signed_out.post("/_calls/sign_out", "").status() == 204
   (director, (leaver, leaver_id)) = (signed_in("director"), invited("left-{name}", :director))
   class_id = director.send(Server.classes.add(class_named("Class of {name}")))
-  director.send(Server.roster.add(class_id, tutor_id, [student_named("Student of {name}")]))
+  director.send(
+    Server.roster.add(
+      class_id,
+      tutor_id,
+      List.filled_by(5, i => student_named(records.Name("Student {i} of {name}"))),
+    )
+  )
   start_class(director, class_id)
   report(tutor, ids_in(tutor, class_id)[0], :no_answer, note: "Note of {name}")
+  publish_class(director, class_id)
   draft_id = director.send(Server.classes.add(class_named("Next class of {name}")))
   drafted = [
     student_named("One of {name}"),
@@ -54,6 +65,7 @@ fn set_up_tutor(name: Str) -> Customer {
     staff: [copy director],
     staff_only: [
       "/_calls/people/*",
+      "/_calls/publishing/*",
       "/_calls/roster/* except /_calls/roster/of_class",
       "/_calls/classes/* except /_calls/classes/list /_calls/classes/one",
     ],

@@ -2,6 +2,7 @@
 import time
 import ../share/contact_details
 import ../share/outcomes { Outcome }
+import ./figures { Figures }
 
 pub type Name = Text
   where not it.is_blank() and it.char_count() <= 100, "Enter a name of up to 100 characters."
@@ -32,3 +33,5 @@ pub data Contact { outcome: Outcome, note: Note, author_id: Text, at: Moment, ne
 
 // A student's result is whatever was recorded last.
 pub fn outcome_of(history: [Contact]) -> Outcome { history.last()?.outcome else :no_answer }
+
+pub data Publication { figures: Figures, author_id: Text, at: Moment, is_taken_down: Bool = false }

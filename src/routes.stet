@@ -7,6 +7,8 @@ import ./classes
 import ./contacts
 import ./follow_up
 import ./people
+import ./public_page
+import ./publishing
 import ./reset
 import ./roster
 import ./state { database }
@@ -26,6 +28,8 @@ pub fn add(edit router: backend.Router) {
   contacts.add_routes(edit router)
   follow_up.add_routes(edit router)
   people.add_routes(edit router)
+  public_page.add_routes(edit router)
+  publishing.add_routes(edit router)
   reset.add_routes(edit router)
   roster.add_routes(edit router)
   students.add_routes(edit router)

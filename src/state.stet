@@ -3,8 +3,10 @@ import server/members
 import server/private_rows { Private }
 import server/saved_state
 import server/store
+import ./access
 import ./contact_rules
-import ./records { Class, Contact, Name, SavedStudent }
+import ./figures
+import ./records { Class, Contact, Name, Publication, SavedStudent }
 import ./roles
 import ./roles { Role }
 
@@ -24,11 +26,20 @@ pub type State {
 
   // A contact's owner is its student, so it can be read by whoever can read them.
   pub contacts: store.Table<ContactKey, Private<Contact>> = store.Table(),
+
+  // By class id, and then by number from 0.
+  pub publications: store.Table<(Text, Int), Publication> = store.Table(),
 }
 
 pub State is store.Tables
 
 pub fn State.is_started(self, class_id: Str) -> Bool { @classes.get(class_id)?.is_started == true }
+
+// Visitors see only a class's newest publication, and none if that has been taken down.
+pub fn State.on_show(self, class_id: Str) -> Publication? {
+  newest = try @publications.all().under(class_id).reversed().limit(1).values().first()
+  if newest.is_taken_down { none } else { newest }
+}
 
 pub data StudentIndexes { id: store.Index<Text>, tutor: store.Index<Text> }
 
@@ -58,7 +69,7 @@ pub State is saved_state.Stored {
   // This runs after every change, and nothing is saved if a rule is broken. Each `proved require`
   // has the prover show that no mutation can break that rule.
   fn rules(before: State, after: State, edit tx: saved_state.Tx) {
-    State { names, classes, students, contacts } = after
+    State { names, classes, students, contacts, publications } = after
     is_director = roles.is_director(tx.role)
 
     only_own_name = names.all_changes(before.names, (id, _, _) => id == tx.user_id)
@@ -127,5 +138,31 @@ pub State is saved_state.Stored {
     })
 
     tx.guard_rule("changing a known result says why", are_explained)
+
+    same_publications = publications.all_changes(before.publications, (_, _, _) => false)
+    kept_publishers = tx.keeps_rule("only a director publishes", same_publications or is_director)
+    proved require kept_publishers
+
+    only_taken_down = publications.all_changes(before.publications, (_, was, now) => {
+      published = was else return true
+      now == Publication { ..published, is_taken_down: true }
+    })
+
+    kept_publications = tx.keeps_rule("a published range can only be taken down", only_taken_down)
+    proved require kept_publications
+
+    are_true = publications.all_changes(before.publications, (key, was, now) => {
+      was is not none
+        or (now is some(published)
+          and published.at == tx.now
+          and before.classes.get(key.0) is some(class)
+          and class.is_started
+          and figures.of_class(class.details, access.whole_tally(before, key.0))
+            == published.figures)
+    })
+
+    kept_truth =
+      tx.keeps_rule("a published range is what the records gave at that moment", are_true)
+    proved require kept_truth
   }
 }

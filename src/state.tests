@@ -1,13 +1,16 @@
 // These tests break each rule on purpose. The mutations never do, so nothing else would notice if a
 // rule were weakened or removed.
 import ../share/outcomes { Outcome }
+import ../share/rates { Percent, Range }
 import ./classes { class_named }
+import ./figures { Figures }
 import ./roster { student_named }
 
 const sam: StudentKey = ("winter", "sam")
 const vic: StudentKey = ("spring", "vic")
 
 // Ann tutors Sam, whose class's follow-up has started, and Vic, whose class's hasn't.
+// Sam has failed, and nothing is known of the other four in that class.
 fn sample_state() -> State {
   var sample = State {}
   sample.classes.insert("winter", Class { details: class_named("Winter"), is_started: true })
@@ -15,7 +18,27 @@ fn sample_state() -> State {
   sample.students.insert(vic, Private("ann", student("Vic")))
   sample.students.insert(sam, Private("ann", student("Sam")))
   sample.contacts.insert(("winter", "sam", 0), Private("sam", contact("ann", :failed)))
+  for id in ["tia", "uma", "wes", "xan"] {
+    sample.students.insert(("winter", id), Private("bo", student("Someone")))
+  }
+
+  sample.publications.insert(("winter", 0), publication(100, 5))
   sample
+}
+
+fn publication(high: Percent, unknown: Int) -> Publication {
+  details = class_named("Winter")
+  published = Figures {
+    class_name: details.name,
+    exam: details.exam,
+    exam_date: details.exam_date,
+    range: Range { low: 0, high },
+    total: 5,
+    unknown,
+    absent: 0,
+  }
+
+  Publication { figures: published, author_id: "director", at: Moment.epoch() }
 }
 
 fn student(name: Name) -> SavedStudent { SavedStudent { details: student_named(name) } }
@@ -53,7 +76,7 @@ test "a tutor changes only their own students, and can't add, remove or hand ove
   expect broken_by("bo", db => db.students.put(sam, Private("ann", student("Samuel")))) == rule
   expect broken_by(each("ann", "bo"), db => db.students.put(sam, Private("bo", student("Sam"))))
     == rule
-  expect broken_by("ann", db => db.students.put(("winter", "tia"), Private("ann", student("Tia"))))
+  expect broken_by("ann", db => db.students.put(("winter", "new"), Private("ann", student("Tia"))))
     == rule
   expect broken_by("ann", db => db.students.remove(sam)) == rule
 }
@@ -98,4 +121,30 @@ test "each contact says who recorded it and when" {
 
 test "changing a known result says why" {
   expect broken_by_recording("ann", contact("ann", note: " ")) == "changing a known result says why"
+}
+
+fn broken_by_publishing(user_id: Str, number: Int, published: Publication) -> Text {
+  broken_by(user_id, db => db.publications.put(("winter", number), published))
+}
+
+test "only a director publishes" {
+  expect broken_by_publishing("director", 1, publication(80, 4)) == ""
+  expect broken_by_publishing("ann", 1, publication(80, 4)) == "only a director publishes"
+}
+
+test "a published range can only be taken down" {
+  rule = "a published range can only be taken down"
+  taken_down = Publication { ..publication(100, 5), is_taken_down: true }
+  expect broken_by_publishing("director", 0, taken_down) == ""
+  expect broken_by_publishing("director", 0, publication(80, 4)) == rule
+  expect broken_by("director", db => db.publications.remove(("winter", 0))) == rule
+}
+
+test "a published range is what the records gave at that moment" {
+  backdated = Publication { ..publication(80, 4), at: Moment.epoch() - 24h }
+  expect broken_by_publishing(
+    "director",
+    1,
+    each(publication(100, 4), publication(80, 0), backdated),
+  ) == "a published range is what the records gave at that moment"
 }

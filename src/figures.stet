@@ -1,0 +1,33 @@
+// What visitors are told about a class. Nothing here is about one student.
+import time
+import ../share/rates { Range, Tally, smallest_group }
+import ./records { ClassDetails }
+
+// The class's names are copied, so that editing the class doesn't change what has been published.
+pub data Figures {
+  class_name: Text,
+  exam: Text,
+  exam_date: time.Date,
+  range: Range,
+  total: Int,
+  unknown: Int,
+  absent: Int,
+} where total >= smallest_group and range.high > 0
+
+// Returns none if the figures would say too much about each student.
+pub fn of_class(details: ClassDetails, tally: Tally) -> Figures? {
+  claim (result is none) == (tally.total() < 5 or tally.failed == tally.total())
+  claim if result is some(figures) { tally.range() == figures.range }
+
+  range = try tally.range()
+  if tally.total() < smallest_group or range.high == 0 { return none }
+  Figures {
+    class_name: details.name,
+    exam: details.exam,
+    exam_date: details.exam_date,
+    range,
+    total: tally.total(),
+    unknown: tally.unknown(),
+    absent: tally.absent,
+  }
+}

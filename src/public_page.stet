@@ -1,0 +1,33 @@
+// All that a visitor can read.
+import time
+import server/backend { ServerZone, User }
+import ./figures { Figures }
+import ./state { State }
+
+pub data PublishedRange { figures: Figures, day: time.Date }
+
+// The latest exam comes first.
+export query ranges(_: User?, db: State, zone: ServerZone) -> List<PublishedRange> by anyone {
+  db.classes.all()
+    .keys()
+    .filter_map(class_id => db.on_show(class_id))
+    .map(it => PublishedRange { figures: it.figures, day: zone.to_local(it.at).date })
+    .sorted_by(it => -it.figures.exam_date.day_number())
+}
+
+// Swapping every student and every contact for any others makes no difference to what a visitor is
+// sent. Nothing calls this, since it's only here to be proved.
+pub fn tells_nothing_of_students(
+  edit db: State,
+  other: State,
+  zone: ServerZone,
+  user: User?,
+) -> Bool fails nothing {
+  claim result
+
+  before = ranges(user, db, zone) catch _ { return false }
+  db.students = copy other.students
+  db.contacts = copy other.contacts
+  after = ranges(user, db, zone) catch _ { return false }
+  before == after
+}

@@ -1,0 +1,91 @@
+// How a director puts a class's range on the public page, and takes it down.
+import calls { Seen }
+import time
+import server/backend { ServerZone, Staff, Tx, User }
+import ../share/rates { Range, smallest_group }
+import ./access
+import ./account
+import ./figures { Figures }
+import ./records { Publication }
+import ./roles
+import ./state { State }
+
+// The figures that would be published now, or why there are none.
+pub type Offer = ready(Figures) | refused(reason: Text)
+
+pub data PastRange { key number: Int, range: Range, day: time.Date, author: Text }
+
+// What a director is looking at when they publish or take down. `on_show` is what visitors see.
+pub data Status {
+  class_id: Text,
+  offer: Offer,
+  on_show: Figures?,
+  past: List<PastRange>,  // newest first
+}
+
+export query status(staff: Staff, db: State, zone: ServerZone, class_id: Text) -> Status {
+  Status(db, User.of_staff(staff), zone, class_id)
+}
+
+export mutation publish(
+  staff: Staff,
+  edit db: State,
+  edit tx: Tx,
+  zone: ServerZone,
+  seen: Seen<Status>,
+) {
+  (director, class_id) = (User.of_staff(staff), seen.value.class_id)
+  current = Status(db, director, zone, class_id)
+  seen.check_unchanged(current)
+  match offer_for(db, director, class_id) {
+    :refused(reason) => fail calls.invalid(reason)
+    :ready(figures) => {
+      publication = Publication { figures, author_id: tx.user_id, at: tx.now }
+      db.publications.insert((class_id, current.past.size), publication)
+    }
+  }
+}
+
+export mutation take_down(staff: Staff, edit db: State, zone: ServerZone, seen: Seen<Status>) {
+  current = Status(db, User.of_staff(staff), zone, seen.value.class_id)
+
+  // New results don't matter here, but a newer range does.
+  if current.past != seen.value.past { seen.check_unchanged(current) }
+  newest = current.past.first() else fail calls.invalid("This class has never been published.")
+  _ = db.publications.update((current.class_id, newest.number), it => { it.is_taken_down = true })
+}
+
+fn Status.new(db: State, director: User, zone: ServerZone, class_id: Str) -> Status {
+  past = db.publications.all().under(class_id).reversed().to_list().map(((key, it)) => PastRange {
+    number: key.1,
+    range: it.figures.range,
+    day: zone.to_local(it.at).date,
+    author: account.name_of(db, it.author_id),
+  })
+
+  on_show = db.on_show(class_id)?.figures
+  Status { class_id, offer: offer_for(db, director, class_id), on_show, past }
+}
+
+fn offer_for(db: State, director: User, class_id: Str) -> Offer {
+  claim if succeeds and roles.is_director(director.role) and result is :ready(offered) {
+    db.classes.get(class_id) is some(saved)
+      and saved.is_started
+      and figures.of_class(saved.details, access.whole_tally(db, class_id)) == offered
+  }
+
+  class = access.class(db, director, class_id)
+  if not class.is_started {
+    return :refused("A range can be published once follow-up has started.")
+  }
+
+  tally = access.totals(db, director, class_id).tally
+  if figures.of_class(class.details, tally) is some(ready) { return :ready(ready) }
+  if tally.total() < smallest_group {
+    :refused(
+      "With fewer than {smallest_group} students in the total, a range would give away their results."
+    )
+  } else {
+    :refused("Everyone failed, so a range would give away each student's result.")
+  }
+}

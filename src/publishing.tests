@@ -1,0 +1,98 @@
+import server/scenarios { TestClient, anonymous, kill, start, wait }
+import ./classes { class_named, mixed_results, school_with }
+import ./contacts { School, report }
+import ./main { play }
+import ./public_page
+
+with scenarios
+
+fn status_of(school: School) -> Seen<Status> {
+  Seen.of(school.director.send(Server.publishing.status(school.class_id)))
+}
+
+pub fn publish_class(director: TestClient, class_id: Str) {
+  director.send(
+    Server.publishing.publish(Seen.of(director.send(Server.publishing.status(class_id))))
+  )
+}
+
+fn public_ranges() -> List<Text> {
+  anonymous().send(Server.public_page.ranges()).map(it => {
+    "{it.figures.class_name} {it.figures.range.low}-{it.figures.range.high} on {it.day}"
+  })
+}
+
+test "a published range keeps its figures and its date until a newer one replaces it" {
+  play(() => {
+    school = school_with(mixed_results)
+    expect public_ranges().is_empty()
+    publish_class(school.director, school.class_id)
+
+    wait(48h)
+    report(school.ann, school.student_ids[8], :passed)
+    renaming = calls.Edit.of(class_named("Winter"), class_named("Evening"))
+    _ = school.director.send(Server.classes.update(school.class_id, renaming))
+    kill()
+    start([])
+    expect public_ranges() == ["Winter 50-84 on 2027-03-01"]
+
+    publish_class(school.director, school.class_id)
+    expect public_ranges() == ["Evening 58-84 on 2027-03-03"]
+  })
+}
+
+test "taking a range down doesn't bring an older one back" {
+  play(() => {
+    school = school_with(mixed_results)
+    expect school.director.send(Server.publishing.take_down(status_of(school))) fails e
+      and e.message == "This class has never been published."
+    for _ in 0..2 { publish_class(school.director, school.class_id) }
+    school.director.send(Server.publishing.take_down(status_of(school)))
+    expect public_ranges().is_empty() and status_of(school).value.past.size == 2
+  })
+}
+
+test "nothing is published or taken down that the director hasn't seen" {
+  play(() => {
+    school = school_with(mixed_results)
+    publish_class(school.director, school.class_id)
+    seen = status_of(school)
+    report(school.ann, school.student_ids[8], :failed)
+    expect school.director.send(Server.publishing.publish(seen)) fails e
+      and e.code == "changed_elsewhere"
+
+    publish_class(school.director, school.class_id)
+    expect school.director.send(Server.publishing.take_down(seen)) fails e
+      and e.code == "changed_elsewhere"
+    expect public_ranges() == ["Winter 50-75 on 2027-03-01"]
+  })
+}
+
+test "a director can't make up the figures, and nobody else can publish" {
+  play(() => {
+    school = school_with(mixed_results)
+    seen = status_of(school)
+    :ready(true_figures) = seen.value.offer else panic("it can be published")
+    flattering = Figures { ..true_figures, range: Range { low: 84, high: 84 } }
+    forged = Seen.of(Status { ..seen.value, offer: :ready(flattering) })
+    expect school.director.send(Server.publishing.publish(forged)) fails _
+    expect school.ann.send(Server.publishing.publish(seen)) fails e and e.kind is :forbidden
+    expect school.ann.send(Server.publishing.take_down(seen)) fails e and e.kind is :forbidden
+    expect anonymous().send(Server.publishing.publish(seen)) fails e and e.kind is :signed_out
+    expect public_ranges().is_empty()
+  })
+}
+
+test "a range that would give results away isn't published" {
+  play(() => {
+    school = school_with([:failed, :failed, :failed, :failed, :absent])
+    expect publish_class(school.director, school.class_id) fails e
+      and e.message.starts_with("With fewer than 5 students in the total")
+    report(school.ann, school.student_ids[4], :failed)
+    expect publish_class(school.director, school.class_id) fails e
+      and e.message.starts_with("Everyone failed")
+    report(school.ann, school.student_ids[4], :refused)
+    publish_class(school.director, school.class_id)
+    expect public_ranges() == ["Winter 0-20 on 2027-03-01"]
+  })
+}
