@@ -68,3 +68,22 @@ td .contact-links { padding-block: .3rem }
 .swatch.unknown { background: var(--unknown) }
 .swatch.failed { background: var(--failed) }
 .swatch.absent { border: 1px dashed var(--muted-foreground) }
+
+.class-overview { display: grid; gap: 1.25rem }
+@media (min-width: 60rem) { .class-overview.with-aside { grid-template-columns: minmax(0, 1fr) 22rem } }
+.publishing { align-content: start; justify-content: stretch }
+.on-show strong { font: 600 1.5rem var(--font-heading) }
+.past-ranges { max-height: 12rem; overflow: auto; font-size: .875rem }
+
+main.reading { max-width: 50rem; margin-inline: auto }
+.masthead { padding-block: 1.5rem 1rem }
+.masthead h1 { font-size: clamp(2rem, 6vw, 3rem); line-height: 1.1 }
+.masthead h1 + p { margin-top: 1rem; font-size: 1.1rem }
+.published { --bar-height: 1.4rem; --figure-size: 2.5rem }
+.published-heading { display: flex; flex-wrap: wrap; gap: .5rem 1rem; align-items: center; justify-content: space-between }
+.basis { max-width: none }
+.basis strong { color: var(--foreground) }
+.method { display: grid; grid-template-columns: repeat(auto-fit, minmax(12rem, 1fr)); gap: 1.25rem }
+.method > div { display: block }
+.method dt { color: var(--foreground); font-weight: 600 }
+.method dd { margin: .25rem 0 0; color: var(--muted-foreground) }

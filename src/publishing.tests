@@ -1,4 +1,5 @@
-import server/scenarios { TestClient, anonymous, kill, start, wait }
+import test_tabs { css, open_tab }
+import server/scenarios { TestClient, anonymous, becomes_true, kill, start, wait }
 import ./classes { class_named, mixed_results, school_with }
 import ./contacts { School, report }
 import ./main { play }
@@ -94,5 +95,54 @@ test "a range that would give results away isn't published" {
     report(school.ann, school.student_ids[4], :refused)
     publish_class(school.director, school.class_id)
     expect public_ranges() == ["Winter 0-20 on 2027-03-01"]
+  })
+}
+
+// ## Through the page
+
+test "a director publishes, a visitor reads it, and the director takes it down" with test_tabs {
+  play(() => {
+    school = school_with(mixed_results)
+    visitor = open_tab("/", browser: "visitor")
+    expect visitor.is_visible("No ranges have been published yet.")
+
+    office = school.director.open_tab("/classes/{school.class_id}")
+    office.click("Publish 50–84%")
+    office.click("Publish")
+    expect office.texts(css(".on-show")) == ["50–84% as of Mar 1, 2027"]
+    expect office.texts(css(".past-ranges span")) == ["50–84%", "Mar 1, 2027 · Director"]
+    visitor.reload()
+    expect visitor.texts(css(".published h2, .published p")) == [
+      "Winter",
+      "Bar exam · Feb 10, 2027",
+      "50–84%",
+      "As of March 1, 2027. We know the results of 8 of 12 students. Another 1 didn't sit the exam.",
+    ]
+    expect visitor.attribute(css(".part.unknown"), "style") == "width: 34%;"
+
+    office.click("Take down")
+    office.click("Take it down")
+    visitor.reload()
+    expect visitor.is_visible("No ranges have been published yet.")
+    expect not school.ann.open_tab("/classes/{school.class_id}").is_visible("On the public page")
+  })
+}
+
+test "the director is told when a published range is behind, or no longer true" with test_tabs {
+  play(() => {
+    school = school_with(mixed_results)
+    publish_class(school.director, school.class_id)
+    office = school.director.open_tab("/classes/{school.class_id}")
+    expect office.is_visible("It's up to date")
+    report(school.ann, school.student_ids[8], :failed)
+    expect becomes_true(
+      15s,
+      () => office.is_visible("It's still true, but there's newer information"),
+    )
+    report(school.ann, school.student_ids[0], :failed, note: "I misheard.")
+    expect becomes_true(
+      15s,
+      () => office.has_text(css("main"), "The records no longer back this range."),
+    )
   })
 }

@@ -5,6 +5,7 @@ import ./account { signed_in }
 import ./classes { day, start_class }
 import ./contacts { report }
 import ./people { invited }
+import ./publishing { publish_class }
 import ./records { ClassDetails, Name, StudentDetails }
 import ./roster { ids_in }
 
@@ -92,6 +93,10 @@ pub fn sample_school() -> SampleSchool {
         recorder = if i < student_ids.size / 2 { copy tutor } else { copy director }
         report(recorder, student_ids[i], answers[i % answers.size], note: "Called after work.")
       }
+    }
+
+    if days == 3 or days == 5 {
+      for id in class_ids[..2] { publish_class(director, id) }
     }
 
     wait(24h)

@@ -6,6 +6,7 @@ import ./class_screen
 import ./classes_screen
 import ./follow_up_screen
 import ./people_screen
+import ./public_screen
 import ./reset_screens
 import ./sign_in { SignInForm }
 

@@ -8,6 +8,7 @@ import ../../src/roster
 import ./class_forms { EditClassDialog }
 import ./figures_card { FiguresCard }
 import ./layout { StaffLayout }
+import ./publish_card { PublishCard }
 import ./roster_table { Roster }
 import ./wording
 
@@ -25,7 +26,12 @@ view ClassScreen(id: Text) at "/classes/{id}" in StaffLayout {
     if @me.is_director { <ClassButtons summary={@class}/> }
   </header>
   if @class.is_started {
-    <FiguresCard summary={@class}/>
+    <div class="class-overview" class.with-aside={@me.is_director}>
+      <FiguresCard summary={@class}/>
+      if @me.is_director {
+        <PublishCard class_id={id} current={@class.tally.range()}/>
+      }
+    </div>
   } else {
     <NotStarted summary={@class} is_director={@me.is_director}/>
   }

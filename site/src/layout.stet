@@ -26,8 +26,10 @@ view Layout(children: view()) {
 // Goes around the screens that need no account.
 pub view VisitorLayout(children: view()) in Layout {
   <div class="shell">
-    <header><Brand/></header>
-    <main class="flow narrow">children()</main>
+    <header>
+      <Brand/><div class="row"><a class="button ghost small" href="/follow-up">"For staff"</a></div>
+    </header>
+    <main class="flow reading">children()</main>
   </div>
 }
 
@@ -47,6 +49,7 @@ pub view StaffLayout(children: view()) in Layout {
         if @me.is_director {
           <NavLink section="people"><Icon name={icons.users}/>"Team"</NavLink>
         }
+        <a href="/"><Icon name={icons.globe}/>"Public page"</a>
       </nav>
       <div class="row">
         <a class="own-account" href="/account" aria-label="Your account">

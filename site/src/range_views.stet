@@ -20,9 +20,11 @@ pub view RangeBar(range: Range, target: Percent? = none) {
   </div>
 }
 
+pub view RangeFigure(range: Range) { <p class="range-figure">{wording.range(range)}</p> }
+
 pub view RangeAndTarget(tally: Tally, target: Percent) {
   if tally.range() is some(range) {
-    <p class="range-figure">{wording.range(range)}</p>
+    <RangeFigure range={range}/>
     <RangeBar range={range} target={target}/>
   } else {
     <p class="muted">"There's nobody in the total, so there's no rate."</p>

@@ -2,9 +2,18 @@
 import locale
 import time
 import ../../share/rates { Range }
+import ../../src/figures { Figures }
 
 pub fn exam_line(exam: Str, exam_date: time.Date) -> Text { "{exam} · {locale.date(exam_date)}" }
 
 pub fn range(of: Range) -> Text {
   if of.low == of.high { "{of.low}%" } else { "{of.low}–{of.high}%" }
+}
+
+// The counts that visitors are given with a range.
+pub fn basis(figures: Figures) -> Text {
+  var text: Text =
+    "We know the results of {figures.total - figures.unknown} of {figures.total} students."
+  if figures.absent > 0 { text.add(" Another {figures.absent} didn't sit the exam.") }
+  text
 }

@@ -1,0 +1,63 @@
+// The page that's open to visitors.
+import locale
+import ../../src/public_page { PublishedRange }
+import ./layout { VisitorLayout }
+import ./range_views { RangeBar, RangeFigure }
+import ./wording
+
+view PublicScreen() at "/" in VisitorLayout {
+  live published = await Server.public_page.ranges()
+
+  <title>"Our pass rates"</title>
+  <hgroup class="masthead">
+    <h1>"The pass rates we know"</h1>
+    <p>
+      "Students who fail are the least likely to tell their school. So we don't quote a rate from the replies alone. We count everyone who took the class, and show the range that the true rate must lie in."
+    </p>
+  </hgroup>
+  if @published.is_empty() { <p class="empty">"No ranges have been published yet."</p> }
+  for i, entry in @published key i { <PublishedCard entry={entry}/> }
+  <Method/>
+}
+
+view PublishedCard(entry: PublishedRange) {
+  figures = entry.figures
+
+  <article class="card stack published">
+    <div class="published-heading">
+      <hgroup>
+        <h2>{figures.class_name}</h2>
+        <p>{wording.exam_line(figures.exam, figures.exam_date)}</p>
+      </hgroup>
+      <RangeFigure range={figures.range}/>
+    </div>
+    <RangeBar range={figures.range}/>
+    <p class="muted basis">
+      <strong>"As of {locale.date(entry.day, :long)}."</strong>
+      " {wording.basis(figures)}"
+    </p>
+  </article>
+}
+
+view Method() {
+  <section>
+    <h2>"How to read a range"</h2>
+    <dl class="method">
+      <div>
+        <dt><span class="swatch passed"></span>"The low end"</dt>
+        <dd>"Only the passes we know of. Every unknown result counts as a failure."</dd>
+      </div>
+      <div>
+        <dt><span class="swatch unknown"></span>"The gap"</dt>
+        <dd>"Students we haven't reached, or who would rather not say."</dd>
+      </div>
+      <div>
+        <dt><span class="swatch failed"></span>"The high end"</dt>
+        <dd>"All but the failures we know of. Every unknown result counts as a pass."</dd>
+      </div>
+    </dl>
+    <p class="muted working">
+      "A student is left out only if it's confirmed that they didn't sit the exam. The low end is rounded down and the high end up. Results are as our tutors recorded them, and we never show names or individual results."
+    </p>
+  </section>
+}
