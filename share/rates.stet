@@ -73,7 +73,11 @@ pub proof fn true_rate_is_in_range(tally: Tally, more_passes: Size, more_failure
   }
 }
 
-pub fn Range.contains(self, other: Range) -> Bool { @low <= other.low and other.high <= @high }
+// Whether a range that was published earlier is still true. More answers only narrow a range, but a
+// correction or a late student can move it.
+pub fn Tally.backs(self, published: Range) -> Bool {
+  @range() is some(range) and published.low <= range.low and range.high <= published.high
+}
 
 // ## The target
 

@@ -33,8 +33,9 @@ test "a high end that only rounds up to the target doesn't put it in reach" {
   expect tally.range()?.high == 67 and tally.outlook(67) == some(:out_of_reach)
 }
 
-test "a range contains those that are no wider at either end" {
-  published = Range { low: 50, high: 80 }
-  expect published.contains(each(published, Range { low: 60, high: 70 }))
-  expect not published.contains(each(Range { low: 49, high: 70 }, Range { low: 60, high: 81 }))
+test "a published range is backed while today's is no wider at either end" {
+  tally = Tally { passed: 5, failed: 2, waiting: 3 }
+  expect tally.backs(each(Range { low: 50, high: 80 }, Range { low: 40, high: 90 }))
+  expect not tally.backs(each(Range { low: 51, high: 90 }, Range { low: 40, high: 79 }))
+  expect not Tally { absent: 5 }.backs(Range { low: 0, high: 100 })
 }

@@ -28,7 +28,7 @@
 
 /* A class's link covers its whole card. */
 .class-card { position: relative; display: flex; flex-direction: column; gap: .85rem }
-.class-card .progress { margin-top: auto }
+.class-card .card-foot { margin-top: auto }
 .class-card:hover { border-color: var(--primary) }
 .class-card h2 a { color: inherit; text-decoration: none }
 .class-card h2 a::after { content: ""; position: absolute; inset: 0 }

@@ -1,7 +1,7 @@
 // The school's classes, which directors set up.
 import calls { Edit, Seen }
 import server/backend { Now, ServerZone, Staff, Tx, User }
-import ../share/rates { Tally }
+import ../share/rates { Range, Tally }
 import ./access
 import ./records { Class, ClassDetails }
 import ./state { State }
@@ -13,11 +13,20 @@ pub data ClassSummary {
   is_started: Bool,
   tally: Tally,
   is_whole_class: Bool,
+  published: Range?,
 }
 
 fn ClassSummary.new(db: State, user: User, id: Str, class: Class) -> ClassSummary {
   access.Totals { tally, is_whole_class } = access.totals(db, user, id)
-  ClassSummary { id, details: class.details, is_started: class.is_started, tally, is_whole_class }
+  published = db.on_show(id)?.figures.range
+  ClassSummary {
+    id,
+    details: class.details,
+    is_started: class.is_started,
+    tally,
+    is_whole_class,
+    published,
+  }
 }
 
 // The latest exam comes first.

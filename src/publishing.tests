@@ -139,10 +139,14 @@ test "the director is told when a published range is behind, or no longer true" 
       15s,
       () => office.is_visible("It's still true, but there's newer information"),
     )
+    overview = school.director.open_tab("/classes")
+    expect overview.texts(css(".badge")) == ["Published 50–84%"]
     report(school.ann, school.student_ids[0], :failed, note: "I misheard.")
     expect becomes_true(
       15s,
       () => office.has_text(css("main"), "The records no longer back this range."),
     )
+    overview.reload()
+    expect overview.texts(css(".badge")) == ["Published 50–84% is no longer backed"]
   })
 }

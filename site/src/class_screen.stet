@@ -29,7 +29,7 @@ view ClassScreen(id: Text) at "/classes/{id}" in StaffLayout {
     <div class="class-overview" class.with-aside={@me.is_director}>
       <FiguresCard summary={@class}/>
       if @me.is_director {
-        <PublishCard class_id={id} current={@class.tally.range()}/>
+        <PublishCard class_id={id} tally={@class.tally}/>
       }
     </div>
   } else {

@@ -47,14 +47,27 @@ view ClassCard(summary: ClassSummary) {
       } else {
         <p class="status">"Your own students only"</p>
       }
-      <small class="muted progress">
-        "{tally.unknown()} of {tally.total()} unknown · {tally.waiting} to chase"
-      </small>
+      <div class="row card-foot">
+        <small class="muted progress">
+          "{tally.unknown()} of {tally.total()} unknown · {tally.waiting} to chase"
+        </small>
+        <PublishedBadge summary={summary}/>
+      </div>
     } else {
       <p class="status">"Follow-up hasn't started"</p>
-      <small class="muted progress">
+      <small class="muted card-foot">
         "{tally.listed().with_noun("student", "students")} listed · target {target}%"
       </small>
     }
   </article>
+}
+
+view PublishedBadge(summary: ClassSummary) {
+  published = summary.published else return
+
+  if summary.is_whole_class and not summary.tally.backs(published) {
+    <span class="badge danger end">"Published {wording.range(published)} is no longer backed"</span>
+  } else {
+    <span class="badge end">"Published {wording.range(published)}"</span>
+  }
 }

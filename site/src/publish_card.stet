@@ -3,32 +3,31 @@ import calls
 import locale
 import widgets/dialog
 import widgets/toasts
-import ../../share/rates { Range }
+import ../../share/rates { Tally }
 import ../../src/figures { Figures }
 import ../../src/publishing { Status }
 import ./wording
 
-// `current` is the class's range as the records have it now.
-pub view PublishCard(class_id: Text, current: Range?) {
+pub view PublishCard(class_id: Text, tally: Tally) {
   live loaded = Server.publishing.status(class_id)
 
   <div class="card stack publishing">
     <h2>"On the public page"</h2>
     if @loaded is some(status) {
-      <OnShow status={status} current={current}/>
+      <OnShow status={status} tally={tally}/>
       <PublishButtons status={status}/>
       <PastRanges status={status}/>
     }
   </div>
 }
 
-view OnShow(status: Status, current: Range?) {
+view OnShow(status: Status, tally: Tally) {
   if status.on_show is some(shown) and status.past.first() is some(newest) {
     <p class="on-show">
       <a href="/"><strong>{wording.range(shown.range)}</strong></a>
       " as of {locale.date(newest.day)}"
     </p>
-    if not (current is some(range) and shown.range.contains(range)) {
+    if not tally.backs(shown.range) {
       <p class="alert danger">
         "The records no longer back this range. Replace it, or take it down."
       </p>
