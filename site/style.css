@@ -87,3 +87,6 @@ main.reading { max-width: 50rem; margin-inline: auto }
 .method > div { display: block }
 .method dt { color: var(--foreground); font-weight: 600 }
 .method dd { margin: .25rem 0 0; color: var(--muted-foreground) }
+.masthead .school-name { color: var(--primary-text); font-weight: 600; letter-spacing: .06em; text-transform: uppercase }
+
+.settings { max-width: 32rem }

@@ -1,8 +1,9 @@
 // Scenes get their users from `signed_in`, and from `invited` in people.tests.
-import test_tabs { BrowserTab, open_tab }
+import test_tabs { BrowserTab, css, open_tab }
 import server/scenarios { Checkpoint, TestClient, anonymous, as_user, becomes_true, last_as_reply }
 import ./main { play }
 import ./people { invited }
+import ./publishing
 
 // Returns the code in the newest mail to them, which starts with a link that ends in it.
 pub fn mailed_code(name: Str, since: Checkpoint) -> Text {
@@ -35,5 +36,23 @@ test "signing in takes the right password, which its owner can change" with scen
     tab.type("New password", "another-password")
     tab.click("Change password")
     expect tab.is_visible("Your password has been changed.")
+  })
+}
+
+test "a director renames themselves and the school, and a tutor can't rename the school"
+    with scenarios, test_tabs {
+  play(() => {
+    tab = signed_in("director").open_tab("/account")
+    tab.type("Your name", "Ines Duarte")
+    tab.click("Change your name")
+    expect tab.has_text(css(".own-account"), "Ines Duarte")
+    tab.type("The school's name, as visitors see it", "Lantern Prep")
+    tab.click("Rename the school")
+    expect open_tab("/", browser: "visitor").texts(css(".school-name")) == ["Lantern Prep"]
+
+    (ann, _) = invited("ann")
+    expect not ann.open_tab("/account").is_visible("Rename the school")
+    expect ann.send(Server.publishing.rename_school(Edit.of("Lantern Prep", "Ann's"))) fails e
+      and e.kind is :forbidden
   })
 }

@@ -2,9 +2,12 @@
 import time
 import server/backend { ServerZone, User }
 import ./figures { Figures }
+import ./records { Name }
 import ./state { State }
 
 pub data PublishedRange { figures: Figures, day: time.Date }
+
+export query school_name(_: User?, db: State) -> Name by anyone { db.school_name }
 
 // The latest exam comes first.
 export query ranges(_: User?, db: State, zone: ServerZone) -> List<PublishedRange> by anyone {
@@ -15,8 +18,8 @@ export query ranges(_: User?, db: State, zone: ServerZone) -> List<PublishedRang
     .sorted_by(it => -it.figures.exam_date.day_number())
 }
 
-// Swapping every student and every contact for any others makes no difference to what a visitor is
-// sent. Nothing calls this, since it's only here to be proved.
+// Swapping every student and every contact for any others makes no difference to the ranges that a
+// visitor is sent. Nothing calls this, since it's only here to be proved.
 pub fn tells_nothing_of_students(
   edit db: State,
   other: State,

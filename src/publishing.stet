@@ -1,12 +1,12 @@
 // How a director puts a class's range on the public page, and takes it down.
-import calls { Seen }
+import calls { Edit, Seen }
 import time
 import server/backend { ServerZone, Staff, Tx, User }
 import ../share/rates { Range, smallest_group }
 import ./access
 import ./account
 import ./figures { Figures }
-import ./records { Publication }
+import ./records { Name, Publication }
 import ./roles
 import ./state { State }
 
@@ -53,6 +53,11 @@ export mutation take_down(staff: Staff, edit db: State, zone: ServerZone, seen: 
   if current.past != seen.value.past { seen.check_unchanged(current) }
   newest = current.past.first() else fail calls.invalid("This class has never been published.")
   _ = db.publications.update((current.class_id, newest.number), it => { it.is_taken_down = true })
+}
+
+export mutation rename_school(_: Staff, edit db: State, change: Edit<Name>) -> Name {
+  db.school_name = change.over(db.school_name)
+  db.school_name
 }
 
 fn Status.new(db: State, director: User, zone: ServerZone, class_id: Str) -> Status {

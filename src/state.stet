@@ -17,6 +17,7 @@ pub type StudentKey = (Text, Text)
 pub type ContactKey = (Text, Text, Int)
 
 pub type State {
+  pub school_name: Name = "Our school",
   pub names: store.Table<Text, Name> = store.Table(),  // of tutors and directors, by account id
   pub classes: store.Table<Text, Class> = store.Table(),
 
@@ -69,11 +70,15 @@ pub State is saved_state.Stored {
   // This runs after every change, and nothing is saved if a rule is broken. Each `proved require`
   // has the prover show that no mutation can break that rule.
   fn rules(before: State, after: State, edit tx: saved_state.Tx) {
-    State { names, classes, students, contacts, publications } = after
+    State { school_name, names, classes, students, contacts, publications } = after
     is_director = roles.is_director(tx.role)
 
     only_own_name = names.all_changes(before.names, (id, _, _) => id == tx.user_id)
     tx.guard_rule("only a director names someone else", only_own_name or is_director)
+
+    is_same_name = school_name == before.school_name
+    kept_name = tx.keeps_rule("only a director renames the school", is_same_name or is_director)
+    proved require kept_name
 
     same_classes = classes.all_changes(before.classes, (_, _, _) => false)
     kept_classes = tx.keeps_rule("only a director sets up classes", same_classes or is_director)

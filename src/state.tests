@@ -148,3 +148,9 @@ test "a published range is what the records gave at that moment" {
     each(publication(100, 4), publication(80, 0), backdated),
   ) == "a published range is what the records gave at that moment"
 }
+
+test "only a director renames the school" {
+  expect broken_by("director", db => { db.school_name = "Lantern Prep" }) == ""
+  expect broken_by("ann", db => { db.school_name = "Ann's" })
+    == "only a director renames the school"
+}

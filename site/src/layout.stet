@@ -52,7 +52,7 @@ pub view StaffLayout(children: view()) in Layout {
         <a href="/"><Icon name={icons.globe}/>"Public page"</a>
       </nav>
       <div class="row">
-        <a class="own-account" href="/account" aria-label="Your account">
+        <a class="own-account" href="/account" aria-label="Settings">
           <Avatar name={@me.name}/>
           <span class="wide-only">{@me.name}</span>
         </a>

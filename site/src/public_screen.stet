@@ -7,9 +7,11 @@ import ./wording
 
 view PublicScreen() at "/" in VisitorLayout {
   live published = await Server.public_page.ranges()
+  live school_name = await Server.public_page.school_name()
 
-  <title>"Our pass rates"</title>
+  <title>"{@school_name}: pass rates"</title>
   <hgroup class="masthead">
+    <p class="school-name">{@school_name}</p>
     <h1>"The pass rates we know"</h1>
     <p>
       "Students who fail are the least likely to tell their school. So we don't quote a rate from the replies alone. We count everyone who took the class, and show the range that the true rate must lie in."
