@@ -90,3 +90,5 @@ main.reading { max-width: 50rem; margin-inline: auto }
 .masthead .school-name { color: var(--primary-text); font-weight: 600; letter-spacing: .06em; text-transform: uppercase }
 
 .settings { max-width: 32rem }
+.person { display: inline-grid; padding-block: .4rem; font-weight: 600 }
+.person small { color: var(--muted-foreground); font-weight: 400 }

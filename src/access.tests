@@ -65,6 +65,7 @@ fn set_up_tutor(name: Str) -> Customer {
     staff: [copy director],
     staff_only: [
       "/_calls/people/*",
+      "/_calls/workload/*",
       "/_calls/publishing/*",
       "/_calls/roster/* except /_calls/roster/of_class",
       "/_calls/classes/* except /_calls/classes/list /_calls/classes/one",

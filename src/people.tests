@@ -24,6 +24,7 @@ test "a director invites another, demotes them, and disables them" with scenario
   play(() => {
     (office, since) = (signed_in("director").open_tab("/account"), checkpoint())
     office.click("Team")
+    office.click("Invite someone")
     office.type("Their name", "ann")
     office.type("Their email", "ann@example.com")
     office.type("Their role", "director")
@@ -32,9 +33,11 @@ test "a director invites another, demotes them, and disables them" with scenario
 
     ann = signed_in("ann")
     expect ann.send(Server.people.list()).size == 2
-    office.click("Make ann@example.com tutor")
+    office.click("Change ann@example.com")
+    office.click("Make tutor")
     expect ann.send(Server.people.list()) fails e and e.kind is :forbidden
-    office.click("Disable ann@example.com")
+    office.click("Change ann@example.com")
+    office.click("Disable")
     expect ann.send(Server.people.list()) fails e and e.kind is :signed_out
   })
 }
