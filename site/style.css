@@ -92,3 +92,7 @@ main.reading { max-width: 50rem; margin-inline: auto }
 .settings { max-width: 32rem }
 .person { display: inline-grid; padding-block: .4rem; font-weight: 600 }
 .person small { color: var(--muted-foreground); font-weight: 400 }
+
+.timeline { --bar-height: .8rem; display: grid; gap: .3rem; margin: 0; padding: 0; font-size: .875rem; list-style: none }
+.timeline li { display: grid; grid-template-columns: 3.5rem 1fr 4.5rem; gap: .5rem; align-items: center; margin: 0 }
+.timeline .number { text-align: end }

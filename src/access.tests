@@ -1,5 +1,5 @@
 import server/access_test { Customer }
-import server/scenarios { anonymous }
+import server/scenarios { TestClient, anonymous }
 import server/two_worlds
 import ./account { signed_in }
 import ./classes { class_named, start_class }
@@ -41,36 +41,39 @@ fn set_up_tutor(name: Str) -> Customer {
   ((tutor, tutor_id), (signed_out, _)) = (invited(name), invited("old-{name}"))
   expect signed_out.post("/_calls/sign_out", "").status() == 204
   (director, (leaver, leaver_id)) = (signed_in("director"), invited("left-{name}", :director))
-  class_id = director.send(Server.classes.add(class_named("Class of {name}")))
-  director.send(
-    Server.roster.add(
-      class_id,
-      tutor_id,
-      List.filled_by(5, i => student_named(records.Name("Student {i} of {name}"))),
-    )
-  )
-  start_class(director, class_id)
-  report(tutor, ids_in(tutor, class_id)[0], :no_answer, note: "Note of {name}")
-  publish_class(director, class_id)
-  draft_id = director.send(Server.classes.add(class_named("Next class of {name}")))
-  drafted = [
-    student_named("One of {name}"),
-    student_named("Two of {name}"),
-    student_named("Three of {name}"),
-  ]
-  director.send(Server.roster.add(draft_id, tutor_id, drafted))
+
+  // These calls only work on a class that hasn't started.
+  draft_id = class_of_five(director, tutor_id, "next {name}")
   director.send(Server.roster.remove(ids_in(director, draft_id)[..2]))
+  spare_id = class_of_five(director, tutor_id, "spare {name}")
+  director.send(Server.classes.delete(calls.Seen.of(director.send(Server.classes.one(spare_id)))))
+
+  class_id = class_of_five(director, tutor_id, name)
+  start_class(director, class_id)
+  report(tutor, ids_in(tutor, class_id)[0], :passed, note: "Note of {name}")
+  publish_class(director, class_id)
+
   Customer {
     people: [tutor],
     staff: [copy director],
-    staff_only: [
-      "/_calls/people/*",
-      "/_calls/workload/*",
-      "/_calls/publishing/*",
-      "/_calls/roster/* except /_calls/roster/of_class",
-      "/_calls/classes/* except /_calls/classes/list /_calls/classes/one",
-    ],
+    staff_only: only_for_directors,
     refused: [(signed_out, "/_calls/account/me")],
     leavers: [(leaver, director.new_call(Server.people.set_disabled(leaver_id, true)))],
   }
+}
+
+const only_for_directors: List<Text> = [
+  "/_calls/classes/* except /_calls/classes/list /_calls/classes/one",
+  "/_calls/people/*",
+  "/_calls/publishing/*",
+  "/_calls/roster/* except /_calls/roster/of_class",
+  "/_calls/timeline/*",
+  "/_calls/workload/*",
+]
+
+fn class_of_five(director: TestClient, tutor_id: Str, name: Str) -> Text {
+  id = director.send(Server.classes.add(class_named("Class of {name}")))
+  students = List.filled_by(5, i => student_named(records.Name("Student {i} of {name}")))
+  director.send(Server.roster.add(id, tutor_id, students))
+  id
 }

@@ -157,9 +157,9 @@ pub const mixed_results: List<Outcome> = [
 
 fn bar_widths(tab: BrowserTab) -> List<Text?> {
   [
-    tab.attribute(css(".part.passed"), "style"),
-    tab.attribute(css(".part.unknown"), "style"),
-    tab.attribute(css(".part.failed"), "style"),
+    tab.attribute(css(".has-target .part.passed"), "style"),
+    tab.attribute(css(".has-target .part.unknown"), "style"),
+    tab.attribute(css(".has-target .part.failed"), "style"),
   ]
 }
 

@@ -13,6 +13,7 @@ import ./reset
 import ./roster
 import ./state { database }
 import ./students
+import ./timeline
 import ./workload
 
 // To keep one user from filling the server, add `calls_per_tenant` (`stet doc OVERLOAD`).
@@ -34,6 +35,7 @@ pub fn add(edit router: backend.Router) {
   reset.add_routes(edit router)
   roster.add_routes(edit router)
   students.add_routes(edit router)
+  timeline.add_routes(edit router)
   workload.add_routes(edit router)
   backend.add_sign_out(edit router, database)
   router.background(() => account_mail.send_links(database))

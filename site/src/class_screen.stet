@@ -27,7 +27,7 @@ view ClassScreen(id: Text) at "/classes/{id}" in StaffLayout {
   </header>
   if @class.is_started {
     <div class="class-overview" class.with-aside={@me.is_director}>
-      <FiguresCard summary={@class}/>
+      <FiguresCard summary={@class} is_director={@me.is_director}/>
       if @me.is_director {
         <PublishCard class_id={id} tally={@class.tally}/>
       }

@@ -2,8 +2,9 @@
 import ../../share/rates { Percent, Tally }
 import ../../src/classes { ClassSummary }
 import ./range_views { RangeAndTarget, Verdict }
+import ./timeline_view { Timeline }
 
-pub view FiguresCard(summary: ClassSummary) {
+pub view FiguresCard(summary: ClassSummary, is_director: Bool) {
   (tally, target) = (summary.tally, summary.details.target)
 
   <div class="card stack figures">
@@ -27,6 +28,7 @@ pub view FiguresCard(summary: ClassSummary) {
       <Count label="Absent" count={tally.absent} swatch="absent"/>
     </dl>
     if tally.total() > 0 { <Working tally={tally}/> }
+    if is_director { <Timeline class_id={summary.id}/> }
   </div>
 }
 
