@@ -41,12 +41,13 @@ dialog.roomy { width: 38rem }
 td .contact-links { padding-block: .3rem }
 .student-name { color: var(--foreground); font-weight: 600 }
 
-.student-sheet { width: min(32rem, 100vw) }
+.student-sheet { width: 32rem; max-width: 100vw }
 .student-sheet[open] { display: grid; gap: 1rem; align-content: start }
 .student-sheet .close { position: absolute; inset: 1rem 1rem auto auto }
 .student-sheet hgroup { padding-inline-end: 2.5rem }
 .student-sheet .contact-links { font-size: 1.05rem }
 .student-sheet h3 { margin: 0 }
+.draft-email { justify-self: start }
 .record { padding-block: 1.25rem; border-block: 1px solid var(--border) }
 
 .outcomes { display: grid; grid-template-columns: 1fr 1fr; gap: .5rem }
@@ -79,9 +80,9 @@ main.reading { max-width: 50rem; margin-inline: auto }
 .masthead { padding-block: 1.5rem 1rem }
 .masthead h1 { font-size: clamp(2rem, 6vw, 3rem); line-height: 1.1 }
 .masthead h1 + p { margin-top: 1rem; font-size: 1.1rem }
-.published { --bar-height: 1.4rem; --figure-size: 2.5rem }
+.published { display: grid; --bar-height: 1.4rem; --figure-size: 2.5rem }
 .published-heading { display: flex; flex-wrap: wrap; gap: .5rem 1rem; align-items: center; justify-content: space-between }
-.basis { max-width: none }
+.basis { max-width: none; margin: 0 }
 .basis strong { color: var(--foreground) }
 .method { display: grid; grid-template-columns: repeat(auto-fit, minmax(12rem, 1fr)); gap: 1.25rem }
 .method > div { display: block }

@@ -84,7 +84,7 @@ test "an open student is hidden when they're given to another tutor" {
   })
 }
 
-test "a tutor corrects their student's phone number, and another tutor can't" {
+test "a tutor corrects their student's phone and email, and another tutor can't" {
   play(() => {
     school = school_of(["Sam"])
     tab = open_sam(school)
@@ -93,8 +93,12 @@ test "a tutor corrects their student's phone number, and another tutor can't" {
     tab.click("Save")
     expect tab.is_visible("Enter a phone number, or leave it empty.")
     tab.type("Phone", "555 0101")
+    tab.type("Email", "sam@example.com")
     tab.click("Save")
-    expect tab.attribute(css("dialog .contact-links a"), "href") == "tel:5550101"
+    expect tab.attribute(css("dialog a", text: "555 0101"), "href") == "tel:5550101"
+    draft = tab.attribute("Draft an email", "href") else ""
+    expect draft.starts_with("mailto:sam@example.com?subject=How%20did")
+      and draft.contains("Hello%20Sam")
 
     change =
       Edit.of(WaysToReach { phone: "555 0101", email: "" }, WaysToReach { phone: "", email: "" })

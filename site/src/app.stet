@@ -1,6 +1,6 @@
 // The page. Each screen is a view with an address, in one of the files that are imported here.
 import calls { CallError }
-import ./layout { VisitorLayout }
+import ./layout { VisitorFrame, VisitorLayout }
 import ./account_screen
 import ./class_screen
 import ./classes_screen
@@ -15,7 +15,8 @@ import ./sign_in { SignInForm }
 view ErrorPage(error: CallError) at else in VisitorLayout {
   // If a session has just ended, the layout is already offering a sign-in.
   if error.kind is :signed_out and not Server.session_ended {
-    <SignInForm/>
+    // This is drawn in place of the staff's layout, so it needs a frame of its own.
+    <VisitorFrame><SignInForm/></VisitorFrame>
   } else {
     <h1>{error.message}</h1>
     <a href="/follow-up">"Go to the follow-up list"</a>

@@ -84,7 +84,11 @@ view NotStarted(summary: ClassSummary, is_director: Bool) {
       <p>
         "List everyone who took the class. Once the exam is over, start follow-up. That locks the list, so that nobody can be dropped for going quiet, and sends each tutor their students."
       </p>
-      <div><button class="primary" on.click={await start()}>"Start follow-up"</button></div>
+      <div>
+        <button class="primary" disabled={summary.tally.listed() == 0} on.click={await start()}>
+          "Start follow-up"
+        </button>
+      </div>
     } else {
       <p>"These students will join your follow-up list when the director starts it."</p>
     }

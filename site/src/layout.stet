@@ -24,10 +24,13 @@ view Layout(children: view()) {
 }
 
 // Goes around the screens that need no account.
-pub view VisitorLayout(children: view()) in Layout {
+pub view VisitorLayout(children: view()) in Layout { <VisitorFrame>children()</VisitorFrame> }
+
+pub view VisitorFrame(children: view()) {
   <div class="shell">
     <header>
-      <Brand/><div class="row"><a class="button ghost small" href="/follow-up">"For staff"</a></div>
+      <Brand/>
+      <div class="row"><a class="button ghost small" href="/follow-up">"For staff"</a></div>
     </header>
     <main class="flow reading">children()</main>
   </div>

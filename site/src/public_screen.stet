@@ -46,16 +46,18 @@ view Method() {
     <h2>"How to read a range"</h2>
     <dl class="method">
       <div>
-        <dt><span class="swatch passed"></span>"The low end"</dt>
-        <dd>"Only the passes we know of. Every unknown result counts as a failure."</dd>
+        <dt><span class="swatch passed"></span>"Known passes"</dt>
+        <dd>"These alone make the low end, as if every unknown result were a failure."</dd>
       </div>
       <div>
-        <dt><span class="swatch unknown"></span>"The gap"</dt>
-        <dd>"Students we haven't reached, or who would rather not say."</dd>
+        <dt><span class="swatch unknown"></span>"Unknown"</dt>
+        <dd>
+          "Students we haven't reached, or who won't say. The high end counts them as passes."
+        </dd>
       </div>
       <div>
-        <dt><span class="swatch failed"></span>"The high end"</dt>
-        <dd>"All but the failures we know of. Every unknown result counts as a pass."</dd>
+        <dt><span class="swatch failed"></span>"Known failures"</dt>
+        <dd>"These count against us at both ends."</dd>
       </div>
     </dl>
     <p class="muted working">

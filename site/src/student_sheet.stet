@@ -51,6 +51,9 @@ view Student(file: StudentFile, on.record) {
     </div>
   }
   if file.is_started {
+    if file.standing.outcome.is_chased and not file.ways_to_reach.email.is_empty() {
+      <DraftEmailLink file={file}/>
+    }
     <RecordForm standing={file.standing} on.record={on.record()}/>
     <h3>"History"</h3>
     if file.history.is_empty() { <p class="muted">"Nobody has tried to reach them yet."</p> }
@@ -60,6 +63,26 @@ view Student(file: StudentFile, on.record) {
   } else {
     <p class="empty">"Results can be recorded once this class's follow-up has started."</p>
   }
+}
+
+// Students who failed are the hardest to hear from, so the message is written for them.
+view DraftEmailLink(file: StudentFile) {
+  subject = "How did your exam go?"
+  body = """
+    Hello {file.standing.name},
+
+    We're asking everyone from {file.class_name} how the exam went. Whether you passed, didn't pass this time or didn't sit it, a one-line reply helps us just as much. We only ever publish totals, with no names.
+
+    If you'd rather not say, tell us that and we won't ask again.
+    """
+
+  <a
+    class="button small draft-email"
+    href="mailto:{file.ways_to_reach.email}?subject={subject}&body={body}"
+  >
+    <Icon name={icons.mail}/>
+    "Draft an email"
+  </a>
 }
 
 view WaysToReachForm(file: StudentFile, on.close) {
