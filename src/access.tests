@@ -1,14 +1,18 @@
+import calls { Edit, Seen }
 import server/access_test { Customer }
-import server/scenarios { TestClient, anonymous }
+import server/request_search
+import server/scenarios { Reply, TestClient, anonymous }
 import server/two_worlds
+import ../share/outcomes { Outcome }
 import ./account { signed_in }
 import ./classes { class_named, start_class }
-import ./contacts { report }
+import ./contacts { Standing, report, school_of, standing_of }
 import ./main { play }
 import ./people { invited }
 import ./publishing { publish_class }
 import ./records
 import ./roster { ids_in, student_named }
+import ./students { WaysToReach }
 
 with scenarios
 
@@ -21,8 +25,65 @@ test "each route keeps tutors apart" {
   ])
 }
 
-// This plays a scene twice, changing only a secret, and fails if any route then sends an outsider
-// something different.
+test "no request breaks a rule or panics" (seed: request_search.Seed) {
+  set_time_limit(10m)
+  request_search.run(play, seed, set_up_tutor, requests: 200)
+}
+
+// ## Secrets
+// Each of these plays a scene twice, changing only a secret, and fails if any route then sends an
+// outsider something different.
+
+test "a tutor can't tell how a colleague's student did, in a small class that they share" {
+  set_time_limit(5m)
+  two_worlds.run(play, worlds => {
+    (school, (bo, bo_id)) = (school_of(["Sam", "Tia"]), invited("bo"))
+    school.director.send(Server.roster.assign(school.student_ids[1..], bo_id))
+    sam = standing_of(school.ann, school.student_ids[0])
+    _ = worlds.secretly_either(
+      owner: school.ann,
+      outsiders: [copy bo, anonymous()],
+      () => post_outcome(school.ann, sam, :passed),
+      () => post_outcome(school.ann, sam, :failed),
+    )
+
+    pry(bo, sam)
+  })
+}
+
+test "a class's totals and its published range don't tell who it was that failed" {
+  set_time_limit(5m)
+  two_worlds.run(play, worlds => {
+    (school, (bo, bo_id)) = (school_of(["Sam", "Tia", "Uma", "Vic", "Wes", "Xan"]), invited("bo"))
+    school.director.send(Server.roster.assign(school.student_ids[5..], bo_id))
+    (sam, tia) = (
+      standing_of(school.ann, school.student_ids[0]),
+      standing_of(school.ann, school.student_ids[1]),
+    )
+    _ = worlds.secretly_either(
+      owner: school.ann,
+      outsiders: [copy bo, anonymous()],
+      () => post_outcome(school.ann, sam, :failed),
+      () => post_outcome(school.ann, tia, :failed),
+    )
+
+    publish_class(school.director, school.class_id)
+    pry(bo, sam)
+  })
+}
+
+fn post_outcome(tutor: TestClient, standing: Standing, outcome: Outcome) -> Reply {
+  tutor.post_call(Server.contacts.record(Seen.of(standing), outcome, "", none))
+}
+
+// Sends the writes that would test a guess about someone else's student.
+fn pry(outsider: TestClient, guess: Standing) {
+  expect post_outcome(outsider, guess, :passed).status() == 404
+  change =
+    Edit.of(WaysToReach { phone: "", email: "" }, WaysToReach { phone: "555 0101", email: "" })
+  expect outsider.post_call(Server.students.update(guess.student_id, change)).status() == 404
+}
+
 test "only directors can tell what a colleague's email address is" {
   set_time_limit(5m)
   two_worlds.run(play, worlds => {
@@ -36,6 +97,8 @@ test "only directors can tell what a colleague's email address is" {
   })
 }
 
+// ## The set-up
+
 // This is called for each of two tutors, on one server.
 fn set_up_tutor(name: Str) -> Customer {
   ((tutor, tutor_id), (signed_out, _)) = (invited(name), invited("old-{name}"))
@@ -46,11 +109,14 @@ fn set_up_tutor(name: Str) -> Customer {
   draft_id = class_of_five(director, tutor_id, "next {name}")
   director.send(Server.roster.remove(ids_in(director, draft_id)[..2]))
   spare_id = class_of_five(director, tutor_id, "spare {name}")
-  director.send(Server.classes.delete(calls.Seen.of(director.send(Server.classes.one(spare_id)))))
+  director.send(Server.classes.delete(Seen.of(director.send(Server.classes.one(spare_id)))))
 
   class_id = class_of_five(director, tutor_id, name)
   start_class(director, class_id)
   report(tutor, ids_in(tutor, class_id)[0], :passed, note: "Note of {name}")
+  publish_class(director, class_id)
+  status = director.send(Server.publishing.status(class_id))
+  director.send(Server.publishing.take_down(Seen.of(status)))
   publish_class(director, class_id)
 
   Customer {

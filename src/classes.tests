@@ -1,3 +1,4 @@
+import tasks
 import test_tabs { BrowserTab, css }
 import time
 import server/scenarios { TestClient, becomes_true, wait }
@@ -116,6 +117,24 @@ test "a list isn't locked if it has changed since the director saw it" {
     director.send(Server.roster.add(id, "", [student_named("Tia")]))
     expect director.send(Server.classes.start_follow_up(seen)) fails e
       and e.code == "changed_elsewhere"
+  })
+}
+
+test "if one director locks a list as another removes someone, just one of them succeeds" {
+  play(() => {
+    simulate(only: [], () => {
+      (director, (deputy, _)) = (signed_in("director"), invited("deputy", :director))
+      id = director.send(Server.classes.add(class_named("Winter")))
+      director.send(Server.roster.add(id, "", [student_named("Sam"), student_named("Tia")]))
+      (seen, ids) = (Seen.of(director.send(Server.classes.one(id))), ids_in(director, id))
+      _ = tasks.map_index(2, i => match i {
+        0 => director.post_call(Server.classes.start_follow_up(seen))
+        else => deputy.post_call(Server.roster.remove(ids[..1]))
+      })
+
+      class = director.send(Server.classes.one(id))
+      expect class.tally.listed() == if class.is_started { 2 } else { 1 }
+    })
   })
 }
 

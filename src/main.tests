@@ -1,14 +1,18 @@
 // Scenes run the real main on a simulated network, disk and clock.
 import test_tabs { css }
 import server/scenarios
+import ./classes { mixed_results, school_with }
 import ./sample_school { sample_school }
 
 // Starts the server and runs a scene.
-pub fn play(scene: fn()) {
+pub fn play(scene: fn()) { play_in_zone("UTC0", scene) }
+
+pub fn play_in_zone(zone: Str, scene: fn()) {
   settings: [Str] = [
     "ADMIN_EMAIL=director@example.com",
     "ADMIN_PASSWORD=a-password",
     "SMTP={scenarios.mail_relay_address("smtp")}",
+    "TZ={zone}",
     "MAIL_FROM=app@example.com",
     "SITE_URL=https://app.example",
   ]
@@ -33,4 +37,10 @@ test "each screen fits a phone" with scenarios, test_tabs {
       expect tab.is_visible("Sign out") and not tab.overflows_horizontally(css("html"))
     }
   })
+}
+
+test "pressing things at random breaks no screen" with scenarios, test_tabs {
+  set_time_limit(2m)
+  path = each("/follow-up", "/classes", "/people")
+  play(() => school_with(mixed_results).director.open_tab(path).run_random_steps(60))
 }

@@ -2,7 +2,7 @@ import test_tabs { css, open_tab }
 import server/scenarios { TestClient, anonymous, becomes_true, kill, start, wait }
 import ./classes { class_named, mixed_results, school_with }
 import ./contacts { School, report }
-import ./main { play }
+import ./main { play, play_in_zone }
 import ./public_page
 
 with scenarios
@@ -39,6 +39,14 @@ test "a published range keeps its figures and its date until a newer one replace
 
     publish_class(school.director, school.class_id)
     expect public_ranges() == ["Evening 58-84 on 2027-03-03"]
+  })
+}
+
+test "a range is dated by the school's own calendar" {
+  play_in_zone("HST10", () => {
+    school = school_with(mixed_results)
+    publish_class(school.director, school.class_id)
+    expect public_ranges() == ["Winter 50-84 on 2027-02-28"]
   })
 }
 
