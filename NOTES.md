@@ -27,6 +27,7 @@ The range:
   say is unknown, and so is an absence that isn't confirmed.
 - Only confirmed absentees leave the total. Once follow-up has started, no student is removed from
   a class or moved to another, and the class isn't deleted.
+- A student's name is never edited, or one could be swapped for another on a locked list.
 - Whatever the unknown results turn out to be, the true pass rate is inside the range that's shown.
   So the low end is rounded down, and the high end up.
 - A target is supported only when the low end reaches it. "More passes needed" is the fewest
@@ -47,7 +48,6 @@ Publishing:
 - Follow-up can't start before the day of the exam, and the exam can't then be moved to the future.
 - A student who was left out can still be added after follow-up has started.
 - A student isn't added to a class that has someone with the same name, phone and email.
-- A student's name can't be edited, or one could be swapped for another on a locked list.
 - A student's result is whatever was recorded last.
 - A student who hasn't been reached is due again in 3 days, unless the tutor picks another day,
   which can't be in the past or over a year away. Someone who refuses to say isn't chased again.

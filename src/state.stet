@@ -1,10 +1,11 @@
-// What the server saves, and the rules that every change has to follow.
+// What the server saves, and how it's found. rules.stet says how it may change.
+part rules
+
 import server/members
 import server/private_rows { Private }
 import server/saved_state
 import server/store
 import ./access
-import ./contact_rules
 import ./figures
 import ./records { Class, Contact, Name, Publication, SavedStudent }
 import ./roles
@@ -60,114 +61,4 @@ pub const store_options: saved_state.Options = saved_state.Options {
     names: :confirmed_emails,
     top_role: Role.director.rank(),  // so that a director who leaves can be removed by another
   },
-}
-
-pub State is saved_state.Stored {
-  keeps_members = true
-  keeps_jobs = true
-  staff_role = Role.director.rank()
-
-  // This runs after every change, and nothing is saved if a rule is broken. Each `proved require`
-  // has the prover show that no mutation can break that rule.
-  fn rules(before: State, after: State, edit tx: saved_state.Tx) {
-    State { school_name, names, classes, students, contacts, publications } = after
-    is_director = roles.is_director(tx.role)
-
-    only_own_name = names.all_changes(before.names, (id, _, _) => id == tx.user_id)
-    tx.guard_rule("only a director names someone else", only_own_name or is_director)
-
-    is_same_name = school_name == before.school_name
-    kept_name = tx.keeps_rule("only a director renames the school", is_same_name or is_director)
-    proved require kept_name
-
-    same_classes = classes.all_changes(before.classes, (_, _, _) => false)
-    kept_classes = tx.keeps_rule("only a director sets up classes", same_classes or is_director)
-    proved require kept_classes
-
-    only_own_students = students.all_changes(before.students, (_, was, now) => {
-      was?.owner == tx.user_id and now?.owner == tx.user_id
-    })
-
-    kept_own_students = tx.keeps_rule(
-      "a tutor changes only their own students, and can't add, remove or hand over one",
-      only_own_students or is_director,
-    )
-    proved require kept_own_students
-
-    kept_started_classes = tx.keeps_rule(
-      "a class whose follow-up has started isn't unlocked or deleted",
-      classes.all_changes(
-        before.classes,
-        (_, was, now) => was?.is_started != true or now?.is_started == true,
-      ),
-    )
-    proved require kept_started_classes
-
-    kept_students = tx.keeps_rule(
-      "nobody leaves a class whose follow-up has started",
-      students.all_changes(
-        before.students,
-        (key, _, now) => now is not none or not before.is_started(key.0),
-      ),
-    )
-    proved require kept_students
-
-    kept_history = tx.keeps_rule(
-      "what has been recorded is never edited or erased",
-      contacts.all_old_rows(before.contacts, _ => false),
-    )
-    proved require kept_history
-
-    by_their_tutor = contacts.all_changes(before.contacts, (key, _, now) => {
-      before.is_started(key.0)
-        and now?.owner == key.1
-        and before.students.get((key.0, key.1)) is some(student)
-        and (student.owner == tx.user_id or is_director)
-    })
-
-    kept_recorders = tx.keeps_rule(
-      "only a student's tutor or a director records a contact, once follow-up has started",
-      by_their_tutor,
-    )
-    proved require kept_recorders
-
-    are_signed = contacts.all_changes(before.contacts, (_, _, now) => {
-      contact_rules.is_signed(now, tx.user_id, tx.now)
-    })
-
-    kept_signatures = tx.keeps_rule("each contact says who recorded it and when", are_signed)
-    proved require kept_signatures
-
-    are_explained = contacts.all_changes(before.contacts, (key, _, now) => {
-      contact_rules.explains_any_correction(before, key, now)
-    })
-
-    tx.guard_rule("changing a known result says why", are_explained)
-
-    same_publications = publications.all_changes(before.publications, (_, _, _) => false)
-    kept_publishers = tx.keeps_rule("only a director publishes", same_publications or is_director)
-    proved require kept_publishers
-
-    only_taken_down = publications.all_changes(before.publications, (_, was, now) => {
-      published = was else return true
-      now == Publication { ..published, is_taken_down: true }
-    })
-
-    kept_publications = tx.keeps_rule("a published range can only be taken down", only_taken_down)
-    proved require kept_publications
-
-    are_true = publications.all_changes(before.publications, (key, was, now) => {
-      was is not none
-        or (now is some(published)
-          and published.at == tx.now
-          and before.classes.get(key.0) is some(class)
-          and class.is_started
-          and figures.of_class(class.details, access.whole_tally(before, key.0))
-            == published.figures)
-    })
-
-    kept_truth =
-      tx.keeps_rule("a published range is what the records gave at that moment", are_true)
-    proved require kept_truth
-  }
 }

@@ -43,6 +43,10 @@ fn publication(high: Percent, unknown: Int) -> Publication {
 
 fn student(name: Name) -> SavedStudent { SavedStudent { details: student_named(name) } }
 
+fn reachable(name: Name) -> SavedStudent {
+  SavedStudent { details: records.StudentDetails { name, phone: "555 0101" } }
+}
+
 fn contact(author_id: Str, outcome: Outcome = :passed, note: records.Note = "A note.") -> Contact {
   Contact { outcome, note, author_id, at: Moment.epoch(), next_try: none }
 }
@@ -71,9 +75,9 @@ test "only a director sets up classes" {
 
 test "a tutor changes only their own students, and can't add, remove or hand over one" {
   rule = "a tutor changes only their own students, and can't add, remove or hand over one"
-  expect broken_by("ann", db => db.students.put(sam, Private("ann", student("Samuel")))) == ""
+  expect broken_by("ann", db => db.students.put(sam, Private("ann", reachable("Sam")))) == ""
   expect broken_by("director", db => db.students.put(sam, Private("bo", student("Sam")))) == ""
-  expect broken_by("bo", db => db.students.put(sam, Private("ann", student("Samuel")))) == rule
+  expect broken_by("bo", db => db.students.put(sam, Private("ann", reachable("Sam")))) == rule
   expect broken_by(each("ann", "bo"), db => db.students.put(sam, Private("bo", student("Sam"))))
     == rule
   expect broken_by("ann", db => db.students.put(("winter", "new"), Private("ann", student("Tia"))))
@@ -92,6 +96,20 @@ test "nobody leaves a class whose follow-up has started" {
   rule = "nobody leaves a class whose follow-up has started"
   expect broken_by("director", db => db.students.remove(vic)) == ""
   expect broken_by("director", db => db.students.remove(sam)) == rule
+}
+
+test "a student isn't swapped for someone else" {
+  expect broken_by("ann", db => db.students.put(sam, Private("ann", student("Tia"))))
+    == "a student isn't swapped for someone else"
+}
+
+test "every student is in a class that exists" {
+  rule = "every student is in a class that exists"
+  expect broken_by("director", db => db.classes.remove("spring")) == rule
+  expect broken_by(
+    "director",
+    db => db.students.put(("summer", "new"), Private("", student("Tia"))),
+  ) == rule
 }
 
 // Returns the rule that's broken if this is recorded as Sam's second contact.

@@ -1,0 +1,150 @@
+// The rules that every change to the State has to follow, whichever mutation made it. If one is
+// broken, nothing is saved. Each `proved require` has the prover show that no mutation can break
+// it.
+//
+// `all_changes` gives a row as it `was` and as it is `now`, or none if it didn't or doesn't exist.
+part of state
+
+pub State is saved_state.Stored {
+  keeps_members = true
+  keeps_jobs = true
+  staff_role = Role.director.rank()
+
+  fn rules(before: State, after: State, edit tx: saved_state.Tx) {
+    State { school_name, names, classes, students, contacts, publications } = after
+    is_director = roles.is_director(tx.role)
+
+    // ## Names
+
+    only_own_name = names.all_changes(before.names, (id, _, _) => id == tx.user_id)
+    tx.guard_rule("only a director names someone else", only_own_name or is_director)
+
+    is_same_name = school_name == before.school_name
+    kept_name = tx.keeps_rule("only a director renames the school", is_same_name or is_director)
+    proved require kept_name
+
+    // ## Classes
+
+    same_classes = classes.all_changes(before.classes, (_, _, _) => false)
+    kept_classes = tx.keeps_rule("only a director sets up classes", same_classes or is_director)
+    proved require kept_classes
+
+    stay_started = classes.all_changes(before.classes, (_, was, now) => {
+      was?.is_started != true or now?.is_started == true
+    })
+
+    kept_locks =
+      tx.keeps_rule("a class whose follow-up has started isn't unlocked or deleted", stay_started)
+    proved require kept_locks
+
+    // ## Students
+
+    are_own = students.all_changes(before.students, (_, was, now) => {
+      was?.owner == tx.user_id and now?.owner == tx.user_id
+    })
+
+    kept_tutors = tx.keeps_rule(
+      "a tutor changes only their own students, and can't add, remove or hand over one",
+      are_own or is_director,
+    )
+    proved require kept_tutors
+
+    all_stay = students.all_changes(before.students, (key, _, now) => {
+      now is not none or not before.is_started(key.0)
+    })
+
+    kept_students = tx.keeps_rule("nobody leaves a class whose follow-up has started", all_stay)
+    proved require kept_students
+
+    keep_names = students.all_changes(before.students, (_, was, now) => {
+      was is none or now is none or inside(was)?.details.name == inside(now)?.details.name
+    })
+
+    tx.guard_rule("a student isn't swapped for someone else", keep_names)
+
+    // ## Contacts
+
+    are_only_added = contacts.all_old_rows(before.contacts, _ => false)
+    kept_history = tx.keeps_rule("what has been recorded is never edited or erased", are_only_added)
+    proved require kept_history
+
+    are_allowed = contacts.all_changes(before.contacts, (key, _, now) => {
+      before.is_started(key.0)
+        and now?.owner == key.1
+        and before.students.get((key.0, key.1)) is some(student)
+        and (student.owner == tx.user_id or is_director)
+    })
+
+    kept_recorders = tx.keeps_rule(
+      "only a student's tutor or a director records a contact, once follow-up has started",
+      are_allowed,
+    )
+    proved require kept_recorders
+
+    are_signed = contacts.all_changes(before.contacts, (_, _, now) => {
+      contact = inside(now) else return true
+      contact.author_id == tx.user_id and contact.at == tx.now
+    })
+
+    kept_signatures = tx.keeps_rule("each contact says who recorded it and when", are_signed)
+    proved require kept_signatures
+
+    are_explained = contacts.all_changes(before.contacts, (key, _, now) => {
+      contact = inside(now) else return true
+      not had_known_result(before, key) or not contact.note.is_blank()
+    })
+
+    tx.guard_rule("changing a known result says why", are_explained)
+
+    // ## Publications
+
+    same_publications = publications.all_changes(before.publications, (_, _, _) => false)
+    kept_publishers = tx.keeps_rule("only a director publishes", same_publications or is_director)
+    proved require kept_publishers
+
+    only_taken_down = publications.all_changes(before.publications, (_, was, now) => {
+      published = was else return true
+      now == Publication { ..published, is_taken_down: true }
+    })
+
+    kept_publications = tx.keeps_rule("a published range can only be taken down", only_taken_down)
+    proved require kept_publications
+
+    are_true = publications.all_changes(before.publications, (key, was, now) => {
+      was is not none
+        or (now is some(added) and added.at == tx.now and is_true(before, key.0, added))
+    })
+
+    kept_truth =
+      tx.keeps_rule("a published range is what the records gave at that moment", are_true)
+    proved require kept_truth
+  }
+
+  fn invariants(before: State, after: State, edit checks: saved_state.Checks) {
+    State { classes, students, .. } = after
+    have_classes =
+      students.all_changes(before.students, (key, _, now) => now is none or classes.has(key.0))
+    are_emptied = classes.all_changes(
+      before.classes,
+      (id, _, now) => now is not none or students.count_under(id) == 0,
+    )
+    checks.guard_rule("every student is in a class that exists", have_classes and are_emptied)
+  }
+}
+
+fn had_known_result(before: State, key: ContactKey) -> Bool {
+  last = before.contacts.all().under((key.0, key.1)).reversed().limit(1).values().first()
+  inside(last)?.outcome.is_known == true
+}
+
+fn is_true(db: State, class_id: Str, publication: Publication) -> Bool {
+  db.classes.get(class_id) is some(class)
+    and class.is_started
+    and figures.of_class(class.details, access.whole_tally(db, class_id)) == publication.figures
+}
+
+// This reads anyone's row, so main.stet's claim stops any export from reaching it.
+fn inside<T: Copy + Owned>(stored: Private<T>?) -> T? {
+  row = try stored
+  row.read(private_rows.read_as(row.owner))
+}
