@@ -147,6 +147,7 @@ test "once follow-up has started, students can be added but nothing is removed" 
     tab.click("Select Sam")
     expect tab.is_visible("Remove") and tab.is_visible("Delete class")
     tab.click("Start follow-up")
+    expect tab.is_visible("Lock the list of 1 student?")
     tab.click("Lock and start")
     expect not tab.is_visible("Remove") and not tab.is_visible("Delete class")
 
@@ -221,6 +222,29 @@ test "the director's figures follow what a tutor records" with test_tabs {
         () => tab.texts(css(".range-figure, .verdict")) == [copy range, copy verdict],
       )
     }
+  })
+}
+
+test "those who are still being chased aren't mixed up with those who won't say" with test_tabs {
+  play(() => {
+    school = school_with([:passed, :no_answer, :said_absent, :refused])
+    tab = school.director.open_tab("/classes")
+    expect tab.texts(css(".progress")) == ["3 of 4 unknown · 2 to chase"]
+
+    // Chasing could still bring in both of the passes that are needed.
+    tab.click("Winter")
+    expect tab.texts(css(".counts dd")) == ["1", "2", "1", "0", "0"]
+    expect tab.texts(css(".verdict, .advice")) == ["2 more passes would support 75%"]
+  })
+}
+
+test "a class whose results are all known says so, and leaves the follow-up screen" with test_tabs {
+  play(() => {
+    school = school_with([:passed, :passed, :failed, :absent])
+    tab = school.director.open_tab("/classes/{school.class_id}")
+    expect tab.has_text(css(".working"), "Every result is known: 2 of 3 passed. That leaves out 1 ")
+    tab.click("Follow-up")
+    expect tab.is_visible("Nobody is due today.") and tab.count(css(".range-figure")) == 0
   })
 }
 

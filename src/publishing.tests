@@ -1,9 +1,10 @@
 import test_tabs { css, open_tab }
 import server/scenarios { TestClient, anonymous, becomes_true, kill, start, wait }
-import ./classes { class_named, mixed_results, school_with }
+import ./classes { class_named, mixed_results, school_with, start_class }
 import ./contacts { School, report }
 import ./main { play, play_in_zone }
 import ./public_page
+import ./roster { student_named }
 
 with scenarios
 
@@ -47,6 +48,25 @@ test "a range is dated by the school's own calendar" {
     school = school_with(mixed_results)
     publish_class(school.director, school.class_id)
     expect public_ranges() == ["Winter 50-84 on 2027-02-28"]
+  })
+}
+
+test "the public page has the latest exam first, and no class that hasn't started" {
+  play(() => {
+    school = school_with(mixed_results)
+    publish_class(school.director, school.class_id)
+    for (name, date) in [("Autumn", "2026-11-02"), ("Resit", "2027-02-20")] {
+      id = school.director.send(Server.classes.add(class_named(name, date)))
+      students = ["Sam", "Tia", "Uma", "Vic", "Wes"].map(it => student_named(it))
+      school.director.send(Server.roster.add(id, "", students))
+      expect publish_class(school.director, id) fails e
+        and e.message == "A range can be published once follow-up has started."
+      start_class(school.director, id)
+      publish_class(school.director, id)
+    }
+
+    expect public_ranges()
+      == ["Resit 0-100 on 2027-03-01", "Winter 50-84 on 2027-03-01", "Autumn 0-100 on 2027-03-01"]
   })
 }
 
@@ -156,5 +176,17 @@ test "the director is told when a published range is behind, or no longer true" 
     )
     overview.reload()
     expect overview.texts(css(".badge")) == ["Published 50–84% is no longer backed"]
+  })
+}
+
+test "a published range isn't judged by one tutor's share of the class" with test_tabs {
+  play(() => {
+    school = school_with(mixed_results)
+    publish_class(school.director, school.class_id)
+    school.director.send(Server.roster.assign(school.student_ids[..4], ""))
+    tab = school.ann.open_tab("/classes")
+    expect tab.is_visible("Your own students only")
+      and tab.texts(css(".range-figure")) == ["25–75%"]
+    expect tab.texts(css(".badge")) == ["Published 50–84%"]
   })
 }
