@@ -11,6 +11,7 @@
    in, but not whose.
 3. **May tutors see a whole class's totals?** Here they may, for a class that they have a student
    in, unless only 1 to 4 of its students are someone else's. Then they get the totals of their own.
+   A tutor who watches the totals can tell that a colleague's student has failed, but not which.
 4. **What if a student is put on a locked list by mistake?** They stay, and count as unknown. Any
    way to remove them would also be a way to remove someone who has gone quiet.
 
@@ -52,6 +53,7 @@ Publishing:
 - A student who hasn't been reached is due again in 3 days, unless the tutor picks another day,
   which can't be in the past or over a year away. Someone who refuses to say isn't chased again.
 - A student who changes tutor takes their history along, and the old tutor no longer sees them.
+- A disabled tutor keeps their students until a director hands them on, and Team warns of that.
 - An invitation can't be withdrawn while its person has students.
 - Visitors see only a class's newest range. If a correction or a late student puts the class
   outside it, the director is warned, and it stays up under its date until they act.
