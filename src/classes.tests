@@ -122,11 +122,11 @@ test "a list isn't locked if it has changed since the director saw it" {
 
 test "if one director locks a list as another removes someone, just one of them succeeds" {
   play(() => {
+    (director, (deputy, _)) = (signed_in("director"), invited("deputy", :director))
+    id = director.send(Server.classes.add(class_named("Winter")))
+    director.send(Server.roster.add(id, "", [student_named("Sam"), student_named("Tia")]))
+    (seen, ids) = (Seen.of(director.send(Server.classes.one(id))), ids_in(director, id))
     simulate(only: [], () => {
-      (director, (deputy, _)) = (signed_in("director"), invited("deputy", :director))
-      id = director.send(Server.classes.add(class_named("Winter")))
-      director.send(Server.roster.add(id, "", [student_named("Sam"), student_named("Tia")]))
-      (seen, ids) = (Seen.of(director.send(Server.classes.one(id))), ids_in(director, id))
       _ = tasks.map_index(2, i => match i {
         0 => director.post_call(Server.classes.start_follow_up(seen))
         else => deputy.post_call(Server.roster.remove(ids[..1]))

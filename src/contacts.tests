@@ -109,9 +109,9 @@ test "a student who changes tutor takes their history along, and the old tutor l
 
 test "of two people who record a result at once, just one succeeds" {
   play(() => {
+    School { director, ann, student_ids, .. } = school_of(["Sam"])
+    seen = Seen.of(standing_of(ann, student_ids[0]))
     simulate(only: [], () => {
-      School { director, ann, student_ids, .. } = school_of(["Sam"])
-      seen = Seen.of(standing_of(ann, student_ids[0]))
       replies = tasks.map_index(2, i => match i {
         0 => ann.post_call(Server.contacts.record(seen, :passed, "", none))
         else => director.post_call(Server.contacts.record(seen, :failed, "", none))
