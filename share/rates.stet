@@ -14,6 +14,12 @@ pub data Tally {
 pub fn Tally.new(outcomes: [Outcome]) -> Tally {
   claim result.passed == outcomes.count(it => it is :passed)
   claim result.failed == outcomes.count(it => it is :failed)
+  claim result.absent == outcomes.count(it => it is :absent)
+  claim result.refused == outcomes.count(it => it is :refused)
+  claim result.waiting == outcomes.count(it => it is :said_absent | :no_answer)
+
+  // Nobody is lost, or counted twice.
+  claim result.listed() == outcomes.size
 
   // Only confirmed absentees leave the total.
   claim result.total() == outcomes.size - outcomes.count(it => it is :absent)
@@ -76,7 +82,30 @@ pub proof fn true_rate_is_in_range(tally: Tally, more_passes: Size, more_failure
 // Whether a range that was published earlier is still true. More answers only narrow a range, but a
 // correction or a late student can move it.
 pub fn Tally.backs(self, published: Range) -> Bool {
+  // It's backed just when it holds the worst case and the best, before any rounding.
+  spec total = @passed + @failed + @refused + @waiting
+  claim result
+    == (total > 0
+      and published.low * total <= 100 * @passed
+      and 100 * (total - @failed) <= published.high * total)
+
   @range() is some(range) and published.low <= range.low and range.high <= published.high
+}
+
+// A director is never left unwarned about a range that the true pass rate could be outside.
+pub proof fn true_rate_is_in_backed_range(
+  tally: Tally,
+  published: Range,
+  more_passes: Size,
+  more_failures: Size,
+) {
+  require more_passes + more_failures <= tally.refused + tally.waiting
+
+  spec passes = tally.passed + more_passes
+  spec sitters = passes + tally.failed + more_failures
+  claim if tally.backs(published) {
+    published.low * sitters <= 100 * passes <= published.high * sitters
+  }
 }
 
 // ## The target

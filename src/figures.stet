@@ -19,6 +19,16 @@ pub fn of_class(details: ClassDetails, tally: Tally) -> Figures? {
   claim (result is none) == (tally.total() < 5 or tally.failed == tally.total())
   claim if result is some(figures) { tally.range() == figures.range }
 
+  // All the rest that visitors read is the class's own, too.
+  claim if result is some(figures) {
+    figures.total == tally.passed + tally.failed + tally.refused + tally.waiting
+      and figures.unknown == tally.refused + tally.waiting
+      and figures.absent == tally.absent
+      and figures.class_name == details.name
+      and figures.exam == details.exam
+      and figures.exam_date == details.exam_date
+  }
+
   range = try tally.range()
   if tally.total() < smallest_group or range.high == 0 { return none }
   Figures {
