@@ -4,9 +4,10 @@ import calls
 import server/backend { User }
 import server/private_rows { Private }
 import ../share/rates { Tally, smallest_group }
+import ./facts
 import ./records { Class, Contact, SavedStudent, StudentDetails }
 import ./roles
-import ./state { State, StudentKey }
+import ./state { ContactKey, State, StudentKey }
 
 // ## Students
 
@@ -52,18 +53,49 @@ pub fn students(db: State, user: User) -> List<Student> {
 
 // Those of a class's students whom the user may see.
 pub fn students_in(db: State, user: User, class_id: Str) -> List<Student> {
+  rows_in(db, class_id).filter_map(((key, stored)) => read_student(user, key, stored))
+}
+
+fn rows_in(db: State, class_id: Str) -> List<(StudentKey, Private<SavedStudent>)> {
+  claim identical(result, facts.listed_in(db, class_id))
+
   rows = db.students.all().under(class_id).to_list()
-  rows.filter_map(((key, stored)) => read_student(user, key, stored))
+  spec listed = facts.listed_in(db, class_id)
+  prove rows.strictly_sorted((a, b) => a.0 < b.0)
+  prove db.students.entries().strictly_sorted((a, b) => a.0 < b.0)
+  prove listed.strictly_sorted((a, b) => a.0 < b.0)
+  prove every row in rows { db.students.entries().has(row) }
+  prove every row in rows { listed.has(row) }
+  prove every row in listed { rows.has(row) }
+  proof same_members_sorted(rows, listed, (a, b) => a.0 < b.0)
+  rows
 }
 
 // What has been recorded about them, oldest first.
 pub fn Student.history(self, db: State) -> List<Contact> { history_at(db, @key()) }
 
 fn history_at(db: State, key: StudentKey) -> List<Contact> {
+  claim records.outcome_of(result) == facts.latest_outcome(db, key)
+
   reader = private_rows.read_as(key.1)
-  db.contacts.all().under(key).values().map(stored => {
+  contacts_at(db, key).map(((_, stored)) => {
     stored.read(reader) else panic("a rule says that a contact's owner is its student")
   })
+}
+
+fn contacts_at(db: State, key: StudentKey) -> List<(ContactKey, Private<Contact>)> {
+  claim identical(result, facts.recorded_about(db, key))
+
+  rows = db.contacts.all().under(key).to_list()
+  spec recorded = facts.recorded_about(db, key)
+  prove rows.strictly_sorted((a, b) => a.0 < b.0)
+  prove db.contacts.entries().strictly_sorted((a, b) => a.0 < b.0)
+  prove recorded.strictly_sorted((a, b) => a.0 < b.0)
+  prove every row in rows { db.contacts.entries().has(row) }
+  prove every row in rows { recorded.has(row) }
+  prove every row in recorded { rows.has(row) }
+  proof same_members_sorted(rows, recorded, (a, b) => a.0 < b.0)
+  rows
 }
 
 // ## Classes
@@ -107,6 +139,9 @@ pub fn totals(db: State, user: User, class_id: Str) -> Totals {
 
 // This counts everyone, so main.stet's claim only lets `totals` and the rules call it.
 pub fn whole_tally(db: State, class_id: Str) -> Tally {
-  keys = db.students.all().under(class_id).keys()
-  Tally(keys.map(key => records.outcome_of(history_at(db, key))))
+  claim facts.is_count_of(result, facts.class_outcomes(db, class_id))
+
+  outcomes = rows_in(db, class_id).map(((key, _)) => records.outcome_of(history_at(db, key)))
+  prove identical(outcomes, facts.class_outcomes(db, class_id))
+  Tally(outcomes)
 }

@@ -1,5 +1,6 @@
 import tasks
 import server/scenarios { TestClient, anonymous, kill, start }
+import ../share/rates { Tally }
 import ./account { signed_in }
 import ./classes { class_named, day, start_class }
 import ./main { play }
@@ -50,6 +51,21 @@ test "a student's result is what was recorded last, and every entry is kept" {
     expect file.standing.outcome is :failed
     expect file.history.map(entry => "{entry.author}: {entry.outcome.name}")
       == ["Director: failed", "ann: passed", "ann: no_answer"]
+  })
+}
+
+test "a class's count has the latest entry of a long history, and nobody from another class" {
+  play(() => {
+    School { director, ann, class_id, student_ids } = school_of(["Sam", "Tia"])
+    other_id = director.send(Server.classes.add(class_named("Autumn")))
+    director.send(Server.roster.add(other_id, "", [student_named("Uma")]))
+    start_class(director, other_id)
+    report(director, ids_in(director, other_id)[0], :passed)
+
+    // As text, entry 10 would sort before entry 9.
+    for _ in 0..10 { report(ann, student_ids[0], :passed) }
+    report(ann, student_ids[0], :failed)
+    expect director.send(Server.classes.one(class_id)).tally == Tally { failed: 1, waiting: 1 }
   })
 }
 
