@@ -22,6 +22,14 @@ pub check Student {
 
 pub fn Student.key(self) -> StudentKey { (@class_id, @id) }
 
+// They're saved just like this, and the user is their tutor or a director.
+pub spec fn Student.is_shown_to(self, user: User, db: State) -> Bool {
+  db.students.row((@class_id, @id)) is some(stored)
+    and stored.owner == @tutor_id
+    and facts.inside(stored)?.details == @details
+    and (user.role >= 5 or stored.owner == user.id)
+}
+
 pub fn read_student(user: User, key: StudentKey, stored: Private<SavedStudent>) -> Student? {
   // A director can read every student, and a tutor only their own.
   claim (result is not none) == (user.role >= 5 or stored.owner == user.id)
@@ -32,6 +40,8 @@ pub fn read_student(user: User, key: StudentKey, stored: Private<SavedStudent>) 
 }
 
 pub fn student(db: State, user: User, id: Str) -> Student {
+  claim if succeeds { result.id == id and result.is_shown_to(user, db) }
+
   if db.students.find(it => it.id, id) is some((key, stored))
       and read_student(user, key, stored) is some(found) {
     return found
@@ -74,7 +84,9 @@ fn rows_in(db: State, class_id: Str) -> List<(StudentKey, Private<SavedStudent>)
 // What has been recorded about them, oldest first.
 pub fn Student.history(self, db: State) -> List<Contact> { history_at(db, @key()) }
 
-fn history_at(db: State, key: StudentKey) -> List<Contact> {
+// This reads anyone's, so main.stet's claim only lets a Student, `totals` and the rules call it.
+pub fn history_at(db: State, key: StudentKey) -> List<Contact> {
+  claim result.size == db.contacts.count_under(key)
   claim records.outcome_of(result) == facts.latest_outcome(db, key)
 
   reader = private_rows.read_as(key.1)
@@ -85,6 +97,7 @@ fn history_at(db: State, key: StudentKey) -> List<Contact> {
 
 fn contacts_at(db: State, key: StudentKey) -> List<(ContactKey, Private<Contact>)> {
   claim identical(result, facts.recorded_about(db, key))
+  claim result.size == db.contacts.count_under(key)
 
   rows = db.contacts.all().under(key).to_list()
   spec recorded = facts.recorded_about(db, key)

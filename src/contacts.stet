@@ -41,23 +41,22 @@ export mutation record(
   standing = Standing(student, student.history(db))
   seen.check_unchanged(standing)
   check_note(standing.outcome, outcome, note)
-  contact = Contact {
-    outcome,
-    note,
-    author_id: tx.user_id,
-    at: tx.now,
-    next_try: if outcome.is_chased {
-      day_to_try(next_try, zone.to_local(tx.now).date)
-    } else {
-      none
-    },
+  day = if outcome.is_chased {
+    some(day_to_try(next_try, zone.to_local(tx.now).date))
+  } else {
+    none
   }
 
+  contact = Contact(outcome, note, tx.user_id, tx.now, day)
   key = (student.class_id, student.id, standing.contact_count)
   db.contacts.insert(key, Private(student.id, contact))
 }
 
 fn check_note(previous: Outcome, outcome: Outcome, note: Str) {
+  // Nothing else needs a note.
+  claim fails
+    == (note.is_blank() and (outcome is :absent or previous is :passed | :failed | :absent))
+
   if not note.is_blank() { return }
   if previous.is_known {
     fail calls.invalid("Say why you're changing a result that was known.", field: "note")

@@ -3,8 +3,16 @@
 import server/private_rows { Private }
 import ../share/outcomes { Outcome }
 import ../share/rates { Tally }
-import ./records { Contact, SavedStudent }
+import ./records { Contact, SavedStudent, StudentDetails }
 import ./state { ContactKey, State, StudentKey }
+
+pub spec fn inside<T: Copy + Owned>(stored: Private<T>) -> T? {
+  stored.read(private_rows.read_as(stored.owner))
+}
+
+pub spec fn details_of(db: State, student: StudentKey) -> StudentDetails? {
+  inside(try db.students.row(student))?.details
+}
 
 pub spec fn listed_in(db: State, class_id: Str) -> [(StudentKey, Private<SavedStudent>)] {
   db.students.entries().filter(((key, _)) => key.0 == class_id)
@@ -17,7 +25,7 @@ pub spec fn recorded_about(db: State, student: StudentKey) -> [(ContactKey, Priv
 
 pub spec fn latest_outcome(db: State, student: StudentKey) -> Outcome {
   (_, stored) = recorded_about(db, student).last() else return :no_answer
-  stored.read(private_rows.read_as(stored.owner))?.outcome else :no_answer
+  inside(stored)?.outcome else :no_answer
 }
 
 // One outcome for each student who is listed in the class.

@@ -1,5 +1,6 @@
 // The rows that the server saves. A form shows the message that follows each `where`.
 import time
+import server/store
 import ../share/contact_details
 import ../share/outcomes { Outcome }
 import ./figures { Figures }
@@ -28,8 +29,29 @@ pub data SavedStudent { details: StudentDetails }
 pub type Note = Text where it.char_count() <= 500, "Keep the note to 500 characters."
 
 // One try at reaching a student, and what came of it. A confirmed absence says who confirmed it.
-pub data Contact { outcome: Outcome, note: Note, author_id: Text, at: Moment, next_try: time.Date? }
-  where (outcome != :absent or not note.is_blank()) and outcome.is_chased == (next_try is not none)
+pub type Contact {
+  pub readonly outcome: Outcome,
+  pub readonly note: Note,
+  pub readonly author_id: Text,
+  pub readonly at: Moment,
+  pub readonly next_try: time.Date?,
+} where (outcome != :absent or not note.is_blank()) and outcome.is_chased == (next_try is not none)
+
+pub Contact is store.Row
+
+// This is the only way to make one, so every caller has to prove that it asked for the note.
+pub fn Contact.new(
+  outcome: Outcome,
+  take note: Note,
+  author_id: Str,
+  at: Moment,
+  next_try: time.Date?,
+) -> Contact {
+  proved require outcome != :absent or not note.is_blank()
+  proved require outcome.is_chased == (next_try is not none)
+
+  Contact { outcome, note, author_id, at, next_try }
+}
 
 // A student's result is whatever was recorded last.
 pub fn outcome_of(history: [Contact]) -> Outcome { history.last()?.outcome else :no_answer }

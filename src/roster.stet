@@ -9,8 +9,9 @@ import ../share/outcomes { Outcome }
 import ./access
 import ./access { Student }
 import ./account
+import ./facts
 import ./records { SavedStudent, StudentDetails }
-import ./state { State }
+import ./state { State, StudentKey }
 
 // A student as a table shows them. `tutor` is a name, or "" if they have none.
 pub data StudentRow {
@@ -77,6 +78,8 @@ export mutation assign(
 ) {
   check_tutor(tx, tutor_id)
   for id in student_ids {
+    invariant every key: StudentKey { facts.details_of(db, key) == facts.details_of(old db, key) }
+
     student = access.student(db, User.of_staff(staff), id)
     db.students.put(student.key(), Private(tutor_id, SavedStudent { details: student.details }))
   }

@@ -60,7 +60,8 @@ pub State is saved_state.Stored {
       was is none or now is none or inside(was)?.details.name == inside(now)?.details.name
     })
 
-    tx.guard_rule("a student isn't swapped for someone else", keep_names)
+    kept_names = tx.keeps_rule("a student isn't swapped for someone else", keep_names)
+    proved require kept_names
 
     // ## Contacts
 
@@ -94,7 +95,16 @@ pub State is saved_state.Stored {
       not had_known_result(before, key) or not contact.note.is_blank()
     })
 
-    tx.guard_rule("changing a known result says why", are_explained)
+    kept_reasons = tx.keeps_rule("changing a known result says why", are_explained)
+    proved require kept_reasons
+
+    // A student's result is their highest-numbered entry, so that has to be the newest.
+    are_last = contacts.all_changes(before.contacts, (key, _, _) => {
+      key.2 == before.contacts.count_under((key.0, key.1))
+    })
+
+    kept_order = tx.keeps_rule("a new entry goes at the end of its student's history", are_last)
+    proved require kept_order
 
     // ## Publications
 
@@ -118,6 +128,14 @@ pub State is saved_state.Stored {
     kept_truth =
       tx.keeps_rule("a published range is what the records gave at that moment", are_true)
     proved require kept_truth
+
+    // Visitors are shown the highest-numbered range, so that has to be the newest.
+    are_newest = publications.all_changes(before.publications, (key, was, _) => {
+      was is not none or key.1 == before.publications.count_under(key.0)
+    })
+
+    kept_newest = tx.keeps_rule("a new range comes after its class's earlier ones", are_newest)
+    proved require kept_newest
   }
 
   fn invariants(before: State, after: State, edit checks: saved_state.Checks) {
@@ -133,8 +151,9 @@ pub State is saved_state.Stored {
 }
 
 fn had_known_result(before: State, key: ContactKey) -> Bool {
-  last = before.contacts.all().under((key.0, key.1)).reversed().limit(1).values().first()
-  inside(last)?.outcome.is_known == true
+  claim result == (facts.latest_outcome(before, (key.0, key.1)) is :passed | :failed | :absent)
+
+  records.outcome_of(access.history_at(before, (key.0, key.1))).is_known
 }
 
 fn is_true(db: State, class_id: Str, publication: Publication) -> Bool {

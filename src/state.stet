@@ -6,6 +6,7 @@ import server/private_rows { Private }
 import server/saved_state
 import server/store
 import ./access
+import ./facts
 import ./figures
 import ./records { Class, Contact, Name, Publication, SavedStudent }
 import ./roles

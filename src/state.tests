@@ -48,7 +48,7 @@ fn reachable(name: Name) -> SavedStudent {
 }
 
 fn contact(author_id: Str, outcome: Outcome = :passed, note: records.Note = "A note.") -> Contact {
-  Contact { outcome, note, author_id, at: Moment.epoch(), next_try: none }
+  Contact(outcome, note, author_id, Moment.epoch(), none)
 }
 
 // Returns the name of the rule that this edit of the sample breaks, or "" if it's allowed.
@@ -133,12 +133,18 @@ test "only a student's tutor or a director records a contact, once follow-up has
 }
 
 test "each contact says who recorded it and when" {
-  forged = each(contact("bo"), Contact { ..contact("ann"), at: Moment.epoch() - 1h })
+  forged = each(contact("bo"), Contact(:passed, "A note.", "ann", Moment.epoch() - 1h, none))
   expect broken_by_recording("ann", forged) == "each contact says who recorded it and when"
 }
 
 test "changing a known result says why" {
   expect broken_by_recording("ann", contact("ann", note: " ")) == "changing a known result says why"
+}
+
+test "a new entry goes at the end of its student's history" {
+  misplaced: ContactKey = ("winter", "sam", each(-1, 2))
+  expect broken_by("ann", db => db.contacts.put(misplaced, Private("sam", contact("ann"))))
+    == "a new entry goes at the end of its student's history"
 }
 
 fn broken_by_publishing(user_id: Str, number: Int, published: Publication) -> Text {
@@ -165,6 +171,11 @@ test "a published range is what the records gave at that moment" {
     1,
     each(publication(100, 4), publication(80, 0), backdated),
   ) == "a published range is what the records gave at that moment"
+}
+
+test "a new range comes after its class's earlier ones" {
+  expect broken_by_publishing("director", each(-1, 2), publication(80, 4))
+    == "a new range comes after its class's earlier ones"
 }
 
 test "only a director renames the school" {
