@@ -10,8 +10,11 @@
    a student how they did. Someone who compares two published ranges can tell that a result came
    in, but not whose.
 3. **May tutors see a whole class's totals?** Here they may, for a class that they have a student
-   in, unless only 1 to 4 of its students are someone else's. Then they get the totals of their own.
-   A tutor who watches the totals can tell that a colleague's student has failed, but not which.
+   in, if it has no others, or once at least 5 others are in the total, with both a pass and a
+   failure among them. Until then they get the totals of their own, and no verdict on the target.
+   (Holding totals back only when all the others had failed would itself say so.) A tutor who
+   watches the totals can tell that a colleague's student has failed, but not which, unless they
+   know who was just called. Showing tutors only their own totals would end that too.
 4. **What if a student is put on a locked list by mistake?** They stay, and count as unknown. Any
    way to remove them would also be a way to remove someone who has gone quiet.
 

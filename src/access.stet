@@ -3,8 +3,9 @@
 import calls
 import server/backend { User }
 import server/private_rows { Private }
-import ../share/rates { Tally, smallest_group }
+import ../share/rates { Tally }
 import ./facts
+import ./giveaways { Mark }
 import ./records { Class, Contact, SavedStudent, StudentDetails }
 import ./roles
 import ./state { ContactKey, State, StudentKey }
@@ -133,28 +134,32 @@ pub fn class(db: State, user: User, id: Str) -> Class {
 // If `is_whole_class` is false, the tally is only of the user's own students.
 pub data Totals { tally: Tally, is_whole_class: Bool }
 
-// A tutor can subtract their own students from a class's totals, so they aren't shown those if only
-// a few students would be left.
 pub fn totals(db: State, user: User, class_id: Str) -> Totals {
-  if roles.is_director(user.role) {
-    return Totals { tally: whole_tally(db, class_id), is_whole_class: true }
-  }
+  claim facts.are_totals_for(
+    user,
+    facts.marks_in(db, class_id),
+    result.tally,
+    result.is_whole_class,
+  )
 
-  visible = students_in(db, user, class_id)
-  hidden_count = db.students.count_under(class_id) - visible.size
-  if not visible.is_empty() and (hidden_count == 0 or hidden_count >= smallest_group) {
-    return Totals { tally: whole_tally(db, class_id), is_whole_class: true }
+  marks = marks_in(db, class_id)
+  if roles.is_director(user.role) or giveaways.may_see_totals(marks, user.id) {
+    Totals { tally: giveaways.everyone(marks), is_whole_class: true }
+  } else {
+    Totals { tally: giveaways.own(marks, user.id), is_whole_class: false }
   }
-
-  outcomes = visible.map(student => records.outcome_of(student.history(db)))
-  Totals { tally: Tally(outcomes), is_whole_class: false }
 }
 
-// This counts everyone, so main.stet's claim only lets `totals` and the rules call it.
+// These read everyone, so main.stet's claim only lets `totals` and the rules call them.
 pub fn whole_tally(db: State, class_id: Str) -> Tally {
-  claim facts.is_count_of(result, facts.class_outcomes(db, class_id))
+  claim facts.is_count_of(result, facts.marks_in(db, class_id), _ => true)
 
-  outcomes = rows_in(db, class_id).map(((key, _)) => records.outcome_of(history_at(db, key)))
-  prove identical(outcomes, facts.class_outcomes(db, class_id))
-  Tally(outcomes)
+  giveaways.everyone(marks_in(db, class_id))
+}
+
+fn marks_in(db: State, class_id: Str) -> List<Mark> {
+  claim identical(result, facts.marks_in(db, class_id))
+
+  rows_in(db, class_id)
+    .map(((key, stored)) => (stored.owner, records.outcome_of(history_at(db, key))))
 }

@@ -5,7 +5,7 @@ import server/scenarios { Reply, TestClient, anonymous }
 import server/two_worlds
 import ../share/outcomes { Outcome }
 import ./account { signed_in }
-import ./classes { class_named, start_class }
+import ./classes { class_named, numbered_names, start_class }
 import ./contacts { Standing, report, school_of, standing_of }
 import ./main { play }
 import ./people { invited }
@@ -51,11 +51,31 @@ test "a tutor can't tell how a colleague's student did, in a small class that th
   })
 }
 
+// If the totals were only held back once all five had failed, their going would tell her as much.
+test "a tutor can't tell that all five of a colleague's students failed" {
+  set_time_limit(5m)
+  otherwise = each(Outcome.passed, :refused)
+  two_worlds.run(play, worlds => {
+    (school, (bo, bo_id)) = (school_of(numbered_names(8)), invited("bo"))
+    school.director.send(Server.roster.assign(school.student_ids[3..], bo_id))
+    standings = school.student_ids[3..].map(id => standing_of(bo, id))
+    _ = worlds.secretly_either(
+      owner: bo,
+      outsiders: [copy school.ann, anonymous()],
+      () => post_for_all(bo, standings, :failed),
+      () => post_for_all(bo, standings, otherwise),
+    )
+
+    pry(school.ann, standings[0])
+  })
+}
+
 test "a class's totals and its published range don't tell who it was that failed" {
   set_time_limit(5m)
   two_worlds.run(play, worlds => {
     (school, (bo, bo_id)) = (school_of(["Sam", "Tia", "Uma", "Vic", "Wes", "Xan"]), invited("bo"))
     school.director.send(Server.roster.assign(school.student_ids[5..], bo_id))
+    report(school.ann, school.student_ids[2], :passed)
     (sam, tia) = (
       standing_of(school.ann, school.student_ids[0]),
       standing_of(school.ann, school.student_ids[1]),
@@ -67,6 +87,7 @@ test "a class's totals and its published range don't tell who it was that failed
       () => post_outcome(school.ann, tia, :failed),
     )
 
+    expect bo.send(Server.classes.one(school.class_id)).is_whole_class
     publish_class(school.director, school.class_id)
     pry(bo, sam)
   })
@@ -74,6 +95,15 @@ test "a class's totals and its published range don't tell who it was that failed
 
 fn post_outcome(tutor: TestClient, standing: Standing, outcome: Outcome) -> Reply {
   tutor.post_call(Server.contacts.record(Seen.of(standing), outcome, "", none))
+}
+
+// Returns the last reply.
+fn post_for_all(tutor: TestClient, standings: [Standing], outcome: Outcome) -> Reply {
+  for standing in standings[1..] {
+    expect post_outcome(tutor, standing, outcome).status() == 200
+  }
+
+  post_outcome(tutor, standings[0], outcome)
 }
 
 // Sends the writes that would test a guess about someone else's student.

@@ -162,9 +162,13 @@ test "once follow-up has started, students can be added but nothing is removed" 
 
 // ## The figures
 
+pub fn numbered_names(count: Size) -> List<records.Name> {
+  List.filled_by(count, i => records.Name("Student {i}"))
+}
+
 // Each student has one of these outcomes, in order. The target is 75%.
 pub fn school_with(outcomes: [Outcome]) -> School {
-  school = school_of(List.filled_by(outcomes.size, i => records.Name("Student {i}")))
+  school = school_of(numbered_names(outcomes.size))
   for i, outcome in outcomes { report(school.ann, school.student_ids[i], outcome) }
   school
 }
@@ -270,6 +274,11 @@ test "a tutor gets a class's totals unless they'd give away a few others' result
 
     school.director.send(Server.roster.assign(school.student_ids[1..], ""))
     tab.reload()
-    expect tab.is_visible("The true pass rate") and tab.texts(css(".range-figure")) == ["16–17%"]
+    expect tab.is_visible("Your own students' pass rate")
+    expect tab.texts(css(".counts dd")) == ["1", "0", "0", "0", "0"]
+
+    report(school.director, school.student_ids[5], :passed)
+    tab.reload()
+    expect tab.is_visible("The true pass rate") and tab.texts(css(".range-figure")) == ["33–34%"]
   })
 }

@@ -1,8 +1,10 @@
 // What the saved rows say, put as plainly as it can be. Claims compare the code with these, so none
 // of them may call that code. They're never built.
+import server/backend { User }
 import server/private_rows { Private }
 import ../share/outcomes { Outcome }
 import ../share/rates { Tally }
+import ./giveaways { Mark }
 import ./records { Contact, SavedStudent, StudentDetails }
 import ./state { ContactKey, State, StudentKey }
 
@@ -28,15 +30,36 @@ pub spec fn latest_outcome(db: State, student: StudentKey) -> Outcome {
   inside(stored)?.outcome else :no_answer
 }
 
-// One outcome for each student who is listed in the class.
-pub spec fn class_outcomes(db: State, class_id: Str) -> [Outcome] {
-  listed_in(db, class_id).map(((key, _)) => latest_outcome(db, key))
+// One for each student who is listed in the class.
+pub spec fn marks_in(db: State, class_id: Str) -> [Mark] {
+  listed_in(db, class_id).map(((key, stored)) => (stored.owner, latest_outcome(db, key)))
 }
 
-pub spec fn is_count_of(tally: Tally, outcomes: [Outcome]) -> Bool {
-  tally.passed == outcomes.count(it => it is :passed)
-    and tally.failed == outcomes.count(it => it is :failed)
-    and tally.absent == outcomes.count(it => it is :absent)
-    and tally.refused == outcomes.count(it => it is :refused)
-    and tally.waiting == outcomes.count(it => it is :said_absent | :no_answer)
+// The tally counts just the students whose tutors are `chosen`.
+pub spec fn is_count_of(tally: Tally, marks: [Mark], chosen: fn(Text) -> Bool) -> Bool {
+  tally.passed == marks.count(it => chosen(it.0) and it.1 is :passed)
+    and tally.failed == marks.count(it => chosen(it.0) and it.1 is :failed)
+    and tally.absent == marks.count(it => chosen(it.0) and it.1 is :absent)
+    and tally.refused == marks.count(it => chosen(it.0) and it.1 is :refused)
+    and tally.waiting == marks.count(it => chosen(it.0) and it.1 is :said_absent | :no_answer)
+}
+
+// They have a student in the class, and either it has no others, or any of those could be the one
+// who passed or the one who failed.
+pub spec fn may_see_totals(marks: [Mark], tutor_id: Str) -> Bool {
+  marks.count(it => it.0 == tutor_id) > 0
+    and (marks.count(it => it.0 != tutor_id) == 0
+      or (marks.count(it => it.0 != tutor_id and it.1 is not :absent) >= 5
+        and marks.count(it => it.0 != tutor_id and it.1 is :passed) > 0
+        and marks.count(it => it.0 != tutor_id and it.1 is :failed) > 0))
+}
+
+// A director gets the whole class's count. So does a tutor who may, and any other gets their own.
+pub spec fn are_totals_for(user: User, marks: [Mark], tally: Tally, is_whole_class: Bool) -> Bool {
+  is_whole_class == (user.role >= 5 or may_see_totals(marks, user.id))
+    and if is_whole_class {
+      is_count_of(tally, marks, _ => true)
+    } else {
+      is_count_of(tally, marks, id => id == user.id)
+    }
 }

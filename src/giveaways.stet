@@ -1,0 +1,40 @@
+// What a class's totals would give away. A tutor knows how their own students did, and can subtract
+// those, so each question here is about the rest of the class.
+import ../share/outcomes { Outcome }
+import ../share/rates { Tally, smallest_group }
+import ./facts
+
+// One student's tutor, or "" if they have none, and their latest outcome.
+pub type Mark = (Text, Outcome)
+
+pub fn everyone(marks: [Mark]) -> Tally {
+  claim facts.is_count_of(result, marks, _ => true)
+
+  Tally(marks.map(mark => mark.1))
+}
+
+pub fn own(marks: [Mark], tutor_id: Str) -> Tally {
+  claim facts.is_count_of(result, marks, id => id == tutor_id)
+
+  Tally(marks.filter(mark => mark.0 == tutor_id).map(mark => mark.1))
+}
+
+fn rest(marks: [Mark], tutor_id: Str) -> Tally {
+  claim facts.is_count_of(result, marks, id => id != tutor_id)
+  claim result.listed() == marks.count(it => it.0 != tutor_id)
+  claim result.total() == marks.count(it => it.0 != tutor_id and it.1 is not :absent)
+
+  Tally(marks.filter(mark => mark.0 != tutor_id).map(mark => mark.1))
+}
+
+// The totals are held back from the start, until the rest are known to be a mixed group. If they
+// were only taken away once all of the rest had failed, that would itself tell the tutor.
+pub fn may_see_totals(marks: [Mark], tutor_id: Str) -> Bool {
+  claim result == facts.may_see_totals(marks, tutor_id)
+
+  others = rest(marks, tutor_id)
+  prove marks.count(it => it.0 == tutor_id) + others.listed() == marks.size
+  if others.listed() == marks.size { return false }
+  others.listed() == 0
+    or (others.total() >= smallest_group and others.passed > 0 and others.failed > 0)
+}
