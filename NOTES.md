@@ -9,6 +9,14 @@
    known to have failed. A class in which everyone passed can be, though that tells anyone who knows
    a student how they did. Someone who compares two published ranges can tell that a result came
    in, but not whose.
+   A tutor can subtract their own students from a published range, so the same goes for what's
+   left: once any result among a tutor's *other* students is known, there must be 5 of those in the
+   total, and not all known to have failed. So a class in which one tutor has all but 1 to 4 can't
+   be published, unless everyone listed passed, until that tutor is given the rest. A director who
+   tutors counts as a tutor here. **Is that too strict?** These still get through:
+   - If 5 or more others all passed, a tutor learns that, as a visitor would of a whole class.
+   - The check is of who tutors whom at that moment. It doesn't know what a tutor remembers of a
+     student who was moved, or what two tutors tell each other, and it takes no range down later.
 3. **May tutors see a whole class's totals?** Here they may, for a class that they have a student
    in, if it has no others, or once at least 5 others are in the total, with both a pass and a
    failure among them. Until then they get the totals of their own, and no verdict on the target.
@@ -23,6 +31,8 @@ Who sees what:
 - A visitor sees the school's name and the published ranges, and never a student's name or result.
 - A tutor sees only their own students. They record what those say, and correct their phone
   and email.
+- No totals that a tutor is given, and no range as it's published, single out a failure by a student
+  who isn't theirs. Questions 2 and 3 say just what that takes.
 - A director sees every student, and can do all that a tutor can. Only a director sets up classes
   and targets, lists students, chooses their tutors, publishes, and invites people.
 

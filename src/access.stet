@@ -1,7 +1,7 @@
 // Who may see what. Queries and mutations get their rows from these functions, and don't test the
 // user themselves. An export that's only for directors takes `Staff`.
 import calls
-import server/backend { User }
+import server/backend { Staff, User }
 import server/private_rows { Private }
 import ../share/rates { Tally }
 import ./facts
@@ -150,14 +150,20 @@ pub fn totals(db: State, user: User, class_id: Str) -> Totals {
   }
 }
 
-// These read everyone, so main.stet's claim only lets `totals` and the rules call them.
+pub fn marks_for(_: Staff, db: State, class_id: Str) -> List<Mark> {
+  claim identical(result, facts.marks_in(db, class_id))
+
+  marks_in(db, class_id)
+}
+
+// These read everyone, so main.stet's claim only lets the two above and the rules call them.
 pub fn whole_tally(db: State, class_id: Str) -> Tally {
   claim facts.is_count_of(result, facts.marks_in(db, class_id), _ => true)
 
   giveaways.everyone(marks_in(db, class_id))
 }
 
-fn marks_in(db: State, class_id: Str) -> List<Mark> {
+pub fn marks_in(db: State, class_id: Str) -> List<Mark> {
   claim identical(result, facts.marks_in(db, class_id))
 
   rows_in(db, class_id)

@@ -97,6 +97,28 @@ fn post_outcome(tutor: TestClient, standing: Standing, outcome: Outcome) -> Repl
   tutor.post_call(Server.contacts.record(Seen.of(standing), outcome, "", none))
 }
 
+// A tutor can read the public page too, and subtract their own students from what it says.
+test "a director who publishes whenever they can doesn't tell a tutor how one other student did" {
+  set_time_limit(5m)
+  two_worlds.run(play, worlds => {
+    (school, (bo, bo_id)) = (school_of(numbered_names(6)), invited("bo"))
+    school.director.send(Server.roster.assign(school.student_ids[5..], bo_id))
+    for id in school.student_ids[..4] { report(school.ann, id, :passed) }
+    report(school.ann, school.student_ids[4], :failed)
+    last = standing_of(bo, school.student_ids[5])
+    _ = worlds.secretly_either(
+      owner: bo,
+      outsiders: [copy school.ann, anonymous()],
+      () => post_outcome(bo, last, :failed),
+      () => post_outcome(bo, last, :passed),
+    )
+
+    status = school.director.send(Server.publishing.status(school.class_id))
+    _ = school.director.post_call(Server.publishing.publish(Seen.of(status)))
+    pry(school.ann, last)
+  })
+}
+
 // Returns the last reply.
 fn post_for_all(tutor: TestClient, standings: [Standing], outcome: Outcome) -> Reply {
   for standing in standings[1..] {

@@ -63,3 +63,22 @@ pub spec fn are_totals_for(user: User, marks: [Mark], tally: Tally, is_whole_cla
       is_count_of(tally, marks, id => id == user.id)
     }
 }
+
+// Under 5 are in the total, or all of those failed.
+pub spec fn is_too_revealing(marks: [Mark]) -> Bool {
+  in_total = marks.count(it => it.1 is not :absent)
+  in_total < 5 or marks.count(it => it.1 is :failed) == in_total
+}
+
+// Whichever tutor subtracts their own students, no result is known among the rest, or at least 5 of
+// those are in the total and one of them may have passed.
+pub spec fn is_safe_from_tutors(marks: [Mark]) -> Bool {
+  marks.all(mark => mark.1 is :passed)
+    or every (id, _) in marks { id == "" or is_safe_from(marks, id) }
+}
+
+pub spec fn is_safe_from(marks: [Mark], tutor_id: Str) -> Bool {
+  marks.count(it => it.0 != tutor_id and it.1 is :passed | :failed | :absent) == 0
+    or (marks.count(it => it.0 != tutor_id and it.1 is not :absent) >= 5
+      and marks.count(it => it.0 != tutor_id and it.1 is not :absent | :failed) > 0)
+}

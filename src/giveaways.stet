@@ -38,3 +38,30 @@ pub fn may_see_totals(marks: [Mark], tutor_id: Str) -> Bool {
   others.listed() == 0
     or (others.total() >= smallest_group and others.passed > 0 and others.failed > 0)
 }
+
+// Returns a tutor to whom a published range would tell too much. If everyone passed, it tells them
+// no more than it does any visitor.
+pub fn tutor_who_could_tell(marks: [Mark]) -> Text? {
+  claim (result is none) == facts.is_safe_from_tutors(marks)
+
+  if marks.all(mark => mark.1 is :passed) { return none }
+  tutor_ids = Set.of(marks.map(mark => mark.0))
+  for id in tutor_ids {
+    invariant every done in tutor_ids {
+      _rest.has(done) or done == "" or facts.is_safe_from(marks, done)
+    }
+
+    if not id.is_empty() and could_tell(marks, id) { return id }
+  }
+
+  none
+}
+
+// The rest of a class is held to the same rule as a whole one, once any result in it is known.
+fn could_tell(marks: [Mark], tutor_id: Str) -> Bool {
+  claim result != facts.is_safe_from(marks, tutor_id)
+
+  others = rest(marks, tutor_id)
+  others.unknown() < others.listed()
+    and (others.total() < smallest_group or others.failed == others.total())
+}

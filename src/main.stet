@@ -22,6 +22,7 @@ claim never uses private_rows.read_as except [
   access.read_student,
   access.Student.history,
   access.totals,
+  access.marks_for,
   state.State.rules,
 ]
 

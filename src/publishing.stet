@@ -2,12 +2,13 @@
 import calls { Edit, Seen }
 import time
 import server/backend { ServerZone, Staff, Tx, User }
-import ../share/rates { Range, smallest_group }
+import ../share/rates { Range, Tally, smallest_group }
 import ./access
 import ./account
+import ./facts
 import ./figures { Figures }
+import ./giveaways
 import ./records { Name, Publication }
-import ./roles
 import ./state { State }
 
 // The figures that would be published now, or why there are none.
@@ -24,7 +25,7 @@ pub data Status {
 }
 
 export query status(staff: Staff, db: State, zone: ServerZone, class_id: Text) -> Status {
-  Status(db, User.of_staff(staff), zone, class_id)
+  Status(db, staff, zone, class_id)
 }
 
 export mutation publish(
@@ -34,10 +35,10 @@ export mutation publish(
   zone: ServerZone,
   seen: Seen<Status>,
 ) {
-  (director, class_id) = (User.of_staff(staff), seen.value.class_id)
-  current = Status(db, director, zone, class_id)
+  class_id = seen.value.class_id
+  current = Status(db, staff, zone, class_id)
   seen.check_unchanged(current)
-  match offer_for(db, director, class_id) {
+  match offer_for(db, staff, class_id) {
     :refused(reason) => fail calls.invalid(reason)
     :ready(figures) => {
       publication = Publication { figures, author_id: tx.user_id, at: tx.now }
@@ -47,7 +48,7 @@ export mutation publish(
 }
 
 export mutation take_down(staff: Staff, edit db: State, zone: ServerZone, seen: Seen<Status>) {
-  current = Status(db, User.of_staff(staff), zone, seen.value.class_id)
+  current = Status(db, staff, zone, seen.value.class_id)
 
   // New results don't matter here, but a newer range does.
   if current.past != seen.value.past { seen.check_unchanged(current) }
@@ -60,7 +61,7 @@ export mutation rename_school(_: Staff, edit db: State, change: Edit<Name>) -> N
   db.school_name
 }
 
-fn Status.new(db: State, director: User, zone: ServerZone, class_id: Str) -> Status {
+fn Status.new(db: State, staff: Staff, zone: ServerZone, class_id: Str) -> Status {
   past = db.publications.all().under(class_id).reversed().to_list().map(((key, it)) => PastRange {
     number: key.1,
     range: it.figures.range,
@@ -69,28 +70,43 @@ fn Status.new(db: State, director: User, zone: ServerZone, class_id: Str) -> Sta
   })
 
   on_show = db.on_show(class_id)?.figures
-  Status { class_id, offer: offer_for(db, director, class_id), on_show, past }
+  Status { class_id, offer: offer_for(db, staff, class_id), on_show, past }
 }
 
-fn offer_for(db: State, director: User, class_id: Str) -> Offer {
-  claim if succeeds and roles.is_director(director.role) and result is :ready(offered) {
+fn offer_for(db: State, staff: Staff, class_id: Str) -> Offer {
+  claim if succeeds and result is :ready(offered) {
     db.classes.get(class_id) is some(saved)
       and saved.is_started
       and figures.of_class(saved.details, access.whole_tally(db, class_id)) == offered
+      and facts.is_safe_from_tutors(facts.marks_in(db, class_id))
   }
 
-  class = access.class(db, director, class_id)
+  // Nothing else stops a director from publishing.
+  claim if succeeds and result is :refused(_) {
+    not db.is_started(class_id)
+      or facts.is_too_revealing(facts.marks_in(db, class_id))
+      or not facts.is_safe_from_tutors(facts.marks_in(db, class_id))
+  }
+
+  class = access.class(db, User.of_staff(staff), class_id)
   if not class.is_started {
     return :refused("A range can be published once follow-up has started.")
   }
 
-  tally = access.totals(db, director, class_id).tally
-  if figures.of_class(class.details, tally) is some(ready) { return :ready(ready) }
+  marks = access.marks_for(staff, db, class_id)
+  tally = giveaways.everyone(marks)
+  ready = figures.of_class(class.details, tally) else return :refused(why_no_figures(tally))
+  tutor_id = giveaways.tutor_who_could_tell(marks) else return :ready(ready)
+  tutor = account.name_of(db, tutor_id)
+  :refused(
+    "{tutor} could subtract their own students from a range, and learn how the others did. To publish one, make {tutor} the tutor of the whole class."
+  )
+}
+
+fn why_no_figures(tally: Tally) -> Text {
   if tally.total() < smallest_group {
-    :refused(
-      "With fewer than {smallest_group} students in the total, a range would give away their results."
-    )
+    "With fewer than {smallest_group} students in the total, a range would give away their results."
   } else {
-    :refused("Everyone failed, so a range would give away each student's result.")
+    "Everyone failed, so a range would give away each student's result."
   }
 }

@@ -3,6 +3,7 @@ import server/scenarios { TestClient, anonymous, becomes_true, kill, start, wait
 import ./classes { class_named, mixed_results, school_with, start_class }
 import ./contacts { School, report }
 import ./main { play, play_in_zone }
+import ./people { id_of, invited }
 import ./public_page
 import ./roster { student_named }
 
@@ -123,6 +124,21 @@ test "a range that would give results away isn't published" {
     report(school.ann, school.student_ids[4], :refused)
     publish_class(school.director, school.class_id)
     expect public_ranges() == ["Winter 0-20 on 2027-03-01"]
+  })
+}
+
+test "a range that would tell a tutor how a colleague's student did isn't published" {
+  play(() => {
+    school = school_with([:passed, :passed, :passed, :passed, :passed, :failed])
+    (ann_id, (_, bo_id)) = (id_of(school.director, "ann"), invited("bo"))
+    school.director.send(Server.roster.assign(school.student_ids[5..], bo_id))
+    expect publish_class(school.director, school.class_id) fails e
+      and e.message.starts_with("ann could subtract their own students from a range")
+    expect public_ranges().is_empty()
+
+    school.director.send(Server.roster.assign(school.student_ids[5..], ann_id))
+    publish_class(school.director, school.class_id)
+    expect public_ranges() == ["Winter 83-84 on 2027-03-01"]
   })
 }
 

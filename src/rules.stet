@@ -129,6 +129,14 @@ pub State is saved_state.Stored {
       tx.keeps_rule("a published range is what the records gave at that moment", are_true)
     proved require kept_truth
 
+    are_discreet = publications.all_changes(before.publications, (key, was, _) => {
+      was is not none or giveaways.tutor_who_could_tell(access.marks_in(before, key.0)) is none
+    })
+
+    kept_secrets =
+      tx.keeps_rule("a new range doesn't tell a tutor how a few others did", are_discreet)
+    proved require kept_secrets
+
     // Visitors are shown the highest-numbered range, so that has to be the newest.
     are_newest = publications.all_changes(before.publications, (key, was, _) => {
       was is not none or key.1 == before.publications.count_under(key.0)

@@ -8,6 +8,7 @@ import server/store
 import ./access
 import ./facts
 import ./figures
+import ./giveaways
 import ./records { Class, Contact, Name, Publication, SavedStudent }
 import ./roles
 import ./roles { Role }

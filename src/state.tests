@@ -10,7 +10,7 @@ const sam: StudentKey = ("winter", "sam")
 const vic: StudentKey = ("spring", "vic")
 
 // Ann tutors Sam, whose class's follow-up has started, and Vic, whose class's hasn't.
-// Sam has failed, and nothing is known of the other four in that class.
+// Sam has failed, and nothing is known of the other four in that class, who have no tutor.
 fn sample_state() -> State {
   var sample = State {}
   sample.classes.insert("winter", Class { details: class_named("Winter"), is_started: true })
@@ -19,7 +19,7 @@ fn sample_state() -> State {
   sample.students.insert(sam, Private("ann", student("Sam")))
   sample.contacts.insert(("winter", "sam", 0), Private("sam", contact("ann", :failed)))
   for id in ["tia", "uma", "wes", "xan"] {
-    sample.students.insert(("winter", id), Private("bo", student("Someone")))
+    sample.students.insert(("winter", id), Private("", student("Someone")))
   }
 
   sample.publications.insert(("winter", 0), publication(100, 5))
@@ -53,8 +53,11 @@ fn contact(author_id: Str, outcome: Outcome = :passed, note: records.Note = "A n
 
 // Returns the name of the rule that this edit of the sample breaks, or "" if it's allowed.
 fn broken_by(user_id: Str, make_edit: fn(edit State)) -> Text {
+  broken_from(sample_state(), user_id, make_edit)
+}
+
+fn broken_from(before: State, user_id: Str, make_edit: fn(edit State)) -> Text {
   role = if user_id == "director" { Role.director } else { Role.tutor }
-  before = sample_state()
   var after = copy before, tx = saved_state.fake_tx(user_id, Moment.epoch(), role.rank())
   make_edit(edit after)
   saved_state.run_rules(before, after, edit tx)
@@ -171,6 +174,16 @@ test "a published range is what the records gave at that moment" {
     1,
     each(publication(100, 4), publication(80, 0), backdated),
   ) == "a published range is what the records gave at that moment"
+}
+
+test "a new range doesn't tell a tutor how a few others did" {
+  var shared = sample_state()
+  shared.students.put(("winter", "tia"), Private("bo", student("Someone")))
+  expect broken_from(
+    shared,
+    "director",
+    db => db.publications.put(("winter", 1), publication(80, 4)),
+  ) == "a new range doesn't tell a tutor how a few others did"
 }
 
 test "a new range comes after its class's earlier ones" {
