@@ -28,10 +28,11 @@ pub spec fn Student.is_shown_to(self, user: User, db: State) -> Bool {
   db.students.row((@class_id, @id)) is some(stored)
     and stored.owner == @tutor_id
     and facts.inside(stored)?.details == @details
-    and (user.role >= 5 or stored.owner == user.id)
+    and facts.may_open(user, stored)
 }
 
-pub fn read_student(user: User, key: StudentKey, stored: Private<SavedStudent>) -> Student? {
+// This is private, since a row under another's key would open that student's history.
+fn read_student(user: User, key: StudentKey, stored: Private<SavedStudent>) -> Student? {
   // A director can read every student, and a tutor only their own.
   claim (result is not none) == (user.role >= 5 or stored.owner == user.id)
 
@@ -53,6 +54,11 @@ pub fn student(db: State, user: User, id: Str) -> Student {
 
 // Every student whom the user may see.
 pub fn students(db: State, user: User) -> List<Student> {
+  claim every found in result { found.is_shown_to(user, db) }
+  claim every (key, stored) in db.students.entries() {
+    if facts.may_open(user, stored) { result.any(found => found.key() == key) }
+  }
+
   rows = if roles.is_director(user.role) {
     db.students.all().to_list()
   } else {
@@ -64,6 +70,9 @@ pub fn students(db: State, user: User) -> List<Student> {
 
 // Those of a class's students whom the user may see.
 pub fn students_in(db: State, user: User, class_id: Str) -> List<Student> {
+  claim every found in result { found.class_id == class_id and found.is_shown_to(user, db) }
+  claim result.size == facts.listed_in(db, class_id).count(row => facts.may_open(user, row.1))
+
   rows_in(db, class_id).filter_map(((key, stored)) => read_student(user, key, stored))
 }
 
@@ -87,6 +96,7 @@ pub fn Student.history(self, db: State) -> List<Contact> { history_at(db, @key()
 
 // This reads anyone's, so main.stet's claim only lets a Student, `totals` and the rules call it.
 pub fn history_at(db: State, key: StudentKey) -> List<Contact> {
+  claim facts.is_history_of(result, db, key)
   claim result.size == db.contacts.count_under(key)
   claim records.outcome_of(result) == facts.latest_outcome(db, key)
 
@@ -116,6 +126,8 @@ fn contacts_at(db: State, key: StudentKey) -> List<(ContactKey, Private<Contact>
 
 // A tutor sees the classes that they have a student in.
 fn may_see_class(db: State, user: User, id: Str) -> Bool {
+  claim result == facts.may_see_class(db, user, id)
+
   roles.is_director(user.role) or not students_in(db, user, id).is_empty()
 }
 

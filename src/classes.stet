@@ -3,6 +3,7 @@ import calls { Edit, Seen }
 import server/backend { Now, ServerZone, Staff, Tx, User }
 import ../share/rates { Range, Tally }
 import ./access
+import ./facts
 import ./records { Class, ClassDetails }
 import ./state { State }
 
@@ -14,6 +15,15 @@ pub data ClassSummary {
   tally: Tally,
   is_whole_class: Bool,
   published: Range?,
+}
+
+// The user may see this class, and has the totals that are meant for them.
+spec fn ClassSummary.is_for(self, user: User, db: State) -> Bool {
+  facts.may_see_class(db, user, @id)
+    and db.classes.row(@id) is some(class)
+    and (@details, @is_started) == (class.details, class.is_started)
+    and facts.are_totals_for(user, facts.marks_in(db, @id), @tally, @is_whole_class)
+    and @published == db.on_show(@id)?.figures.range
 }
 
 fn ClassSummary.new(db: State, user: User, id: Str, class: Class) -> ClassSummary {
@@ -31,12 +41,19 @@ fn ClassSummary.new(db: State, user: User, id: Str, class: Class) -> ClassSummar
 
 // The latest exam comes first.
 export query list(user: User, db: State) -> List<ClassSummary> {
+  claim if succeeds {
+    every summary in result { summary.is_for(user, db) }
+  }
+
   access.classes(db, user)
     .map(((id, class)) => ClassSummary(db, user, id, class))
     .sorted_by(class => -class.details.exam_date.day_number())
 }
 
 export query one(user: User, db: State, id: Text) -> ClassSummary {
+  claim succeeds == (db.classes.has(id) and facts.may_see_class(db, user, id))
+  claim if succeeds { result.id == id and result.is_for(user, db) }
+
   ClassSummary(db, user, id, access.class(db, user, id))
 }
 

@@ -16,6 +16,14 @@ pub spec fn details_of(db: State, student: StudentKey) -> StudentDetails? {
   inside(try db.students.row(student))?.details
 }
 
+pub spec fn may_open(user: User, student: Private<SavedStudent>) -> Bool {
+  user.role >= 5 or student.owner == user.id
+}
+
+pub spec fn may_see_class(db: State, user: User, class_id: Str) -> Bool {
+  user.role >= 5 or listed_in(db, class_id).count(row => row.1.owner == user.id) > 0
+}
+
 pub spec fn listed_in(db: State, class_id: Str) -> [(StudentKey, Private<SavedStudent>)] {
   db.students.entries().filter(((key, _)) => key.0 == class_id)
 }
@@ -25,7 +33,16 @@ pub spec fn recorded_about(db: State, student: StudentKey) -> [(ContactKey, Priv
   db.contacts.entries().filter(((key, _)) => key.0 == student.0 and key.1 == student.1)
 }
 
+pub spec fn is_history_of(history: [Contact], db: State, student: StudentKey) -> Bool {
+  opaque
+
+  recorded = recorded_about(db, student)
+  history.size == recorded.size and every i, contact in history { inside(recorded[i].1) == contact }
+}
+
 pub spec fn latest_outcome(db: State, student: StudentKey) -> Outcome {
+  opaque
+
   (_, stored) = recorded_about(db, student).last() else return :no_answer
   inside(stored)?.outcome else :no_answer
 }

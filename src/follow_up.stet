@@ -22,12 +22,18 @@ pub fn pile_of(row: StudentRow, today: time.Date) -> Pile {
 
 // The students whom the user may see, in classes whose follow-up has started.
 pub fn followed_up(db: State, user: User) -> List<StudentRow> {
+  claim every row in result { is_followed_up_by(user, row, db) }
+
   access.students(db, user)
     .filter(student => db.is_started(student.class_id))
     .map(student => StudentRow(db, student))
 }
 
 export query list(user: User, db: State, now: Now, zone: ServerZone, pile: Pile) -> FollowUpList {
+  claim if succeeds {
+    every row in result.rows { is_followed_up_by(user, row, db) }
+  }
+
   (everyone, today) = (followed_up(db, user), zone.to_local(now).date)
   sizes = PileSizes {
     due: everyone.count(row => pile_of(row, today) is :due),
@@ -44,4 +50,10 @@ export query list(user: User, db: State, now: Now, zone: ServerZone, pile: Pile)
   }
 
   FollowUpList { today, sizes, rows }
+}
+
+spec fn is_followed_up_by(user: User, row: StudentRow, db: State) -> Bool {
+  any class_id: Text {
+    db.is_started(class_id) and row.is_of((class_id, row.id), user, db)
+  }
 }

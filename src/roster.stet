@@ -30,7 +30,25 @@ pub data StudentRow {
 
 pub StudentRow is fields.Fields
 
+// All that the row says of a student is what's saved under this key, which the user may open.
+pub spec fn StudentRow.is_of(self, key: StudentKey, user: User, db: State) -> Bool {
+  recorded = facts.recorded_about(db, key)
+  latest = if recorded.last() is some((_, stored)) { facts.inside(stored) } else { none }
+  db.students.row(key) is some(student)
+    and facts.may_open(user, student)
+    and facts.details_of(db, key) is some(details)
+    and (@id, @tutor_id) == (key.1, student.owner)
+    and (@name, @phone, @email) == (details.name, details.phone, details.email)
+    and @outcome == facts.latest_outcome(db, key)
+    and @contact_count == recorded.size
+    and (@last_contact, @next_try) == (latest?.at, latest?.next_try)
+}
+
 pub fn StudentRow.new(db: State, student: Student) -> StudentRow {
+  claim every user: User {
+    if student.is_shown_to(user, db) { result.is_of(student.key(), user, db) }
+  }
+
   history = student.history(db)
   StudentRow {
     id: student.id,
@@ -48,6 +66,11 @@ pub fn StudentRow.new(db: State, student: Student) -> StudentRow {
 }
 
 export query of_class(user: User, db: State, class_id: Text) -> List<StudentRow> {
+  claim if succeeds {
+    result.size == facts.listed_in(db, class_id).count(row => facts.may_open(user, row.1))
+      and every row in result { row.is_of((class_id, row.id), user, db) }
+  }
+
   _ = access.class(db, user, class_id)
   access.students_in(db, user, class_id).map(student => StudentRow(db, student))
 }

@@ -7,8 +7,9 @@ import ../share/outcomes { Outcome }
 import ./access
 import ./account
 import ./contacts { Standing }
+import ./facts
 import ./records { Address, Contact, Phone, SavedStudent, StudentDetails }
-import ./state { State }
+import ./state { State, StudentKey }
 
 pub data HistoryEntry {
   outcome: Outcome,
@@ -30,7 +31,27 @@ pub data StudentFile {
   history: List<HistoryEntry>,  // newest first
 }
 
+// All that the file says of a student is what's saved under this key, which the user may open.
+spec fn StudentFile.is_of(self, key: StudentKey, user: User, db: State) -> Bool {
+  recorded = facts.recorded_about(db, key)
+  db.students.row(key) is some(student)
+    and facts.may_open(user, student)
+    and facts.details_of(db, key) is some(details)
+    and (@standing.student_id, @standing.name) == (key.1, details.name)
+    and (@ways_to_reach.phone, @ways_to_reach.email) == (details.phone, details.email)
+    and @standing.outcome == facts.latest_outcome(db, key)
+    and @standing.contact_count == recorded.size
+    and @history.size == recorded.size
+    and every i, entry in @history {
+      facts.inside(recorded[recorded.size - 1 - i].1) is some(saved)
+        and (entry.outcome, entry.note, entry.at, entry.next_try)
+          == (saved.outcome, saved.note, saved.at, saved.next_try)
+    }
+}
+
 export query one(user: User, db: State, id: Text) -> StudentFile {
+  claim if succeeds { result.is_of((result.class_id, id), user, db) }
+
   student = access.student(db, user, id)
   (class, history) = (access.class(db, user, student.class_id), student.history(db))
   StudentFile {
