@@ -6,8 +6,9 @@ import server/private_rows { Private }
 import ../share/outcomes { Outcome, days_between_tries }
 import ./access
 import ./access { Student }
+import ./facts
 import ./records { Contact, Note }
-import ./state { State }
+import ./state { ContactKey, State }
 
 // What a tutor is looking at when they record something. If a colleague has recorded something
 // since, they're shown that first.
@@ -33,6 +34,17 @@ export mutation record(
   note: Note,
   next_try: time.Date?,
 ) {
+  // What's saved is what the tutor said, about the student that they named.
+  claim if succeeds {
+    any class_id: Text {
+      key: ContactKey = (class_id, seen.value.student_id, seen.value.contact_count)
+      db.contacts.differs_only_at(old db.contacts, key)
+        and db.contacts.row(key) is some(stored)
+        and facts.inside(stored) is some(saved)
+        and (saved.outcome, saved.note) == (outcome, note)
+    }
+  }
+
   student = access.student(db, user, seen.value.student_id)
   if not db.is_started(student.class_id) {
     fail calls.invalid("The director hasn't started this class's follow-up yet.")

@@ -99,3 +99,10 @@ pub spec fn is_safe_from(marks: [Mark], tutor_id: Str) -> Bool {
     or (marks.count(it => it.0 != tutor_id and it.1 is not :absent) >= 5
       and marks.count(it => it.0 != tutor_id and it.1 is not :absent | :failed) > 0)
 }
+
+// The class has a publication with this number, and none with a higher one.
+pub spec fn is_newest(db: State, class_id: Str, number: Int) -> Bool {
+  db.publications.row((class_id, number)) is not none and every later: Int {
+    later <= number or db.publications.row((class_id, later)) is none
+  }
+}

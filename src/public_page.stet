@@ -11,6 +11,19 @@ export query school_name(_: User?, db: State) -> Name by anyone { db.school_name
 
 // The latest exam comes first.
 export query ranges(_: User?, db: State, zone: ServerZone) -> List<PublishedRange> by anyone {
+  // Each is the one that a class has on show, and none of those is left out.
+  claim if succeeds {
+    every sent in result {
+      any class_id: Text { db.on_show(class_id)?.figures == sent.figures }
+    }
+  }
+
+  claim if succeeds {
+    every (class_id, _) in db.classes.entries() {
+      if db.on_show(class_id) is some(shown) { result.any(sent => sent.figures == shown.figures) }
+    }
+  }
+
   db.classes.all()
     .keys()
     .filter_map(class_id => db.on_show(class_id))

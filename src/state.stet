@@ -41,7 +41,19 @@ pub fn State.is_started(self, class_id: Str) -> Bool { @classes.get(class_id)?.i
 
 // Visitors see only a class's newest publication, and none if that has been taken down.
 pub fn State.on_show(self, class_id: Str) -> Publication? {
-  newest = try @publications.all().under(class_id).reversed().limit(1).values().first()
+  claim every number: Int {
+    if facts.is_newest(self, class_id, number)
+        and @publications.row((class_id, number)) is some(saved) {
+      result == if saved.is_taken_down { none } else { some(saved) }
+    }
+  }
+
+  claim if result is not none {
+    any number: Int { facts.is_newest(self, class_id, number) }
+  }
+
+  (key, newest) = try @publications.all().under(class_id).reversed().limit(1).to_list().first()
+  prove facts.is_newest(self, class_id, key.1)
   if newest.is_taken_down { none } else { newest }
 }
 
