@@ -1,0 +1,165 @@
+// Runs generated actions on the server and on a plain list of one class's students, and compares
+// what everyone is sent. The list is written from NOTES.md, and shares no code with the server.
+import calls { Seen }
+import server/scenarios { TestClient, anonymous, kill, start }
+import ../share/outcomes { Outcome }
+import ../share/rates { Tally }
+import ./classes { numbered_names }
+import ./contacts { report, school_of }
+import ./follow_up { Pile }
+import ./main { play }
+import ./people { id_of, invited }
+import ./publishing { publish_class }
+import ./roster { ids_in, student_named }
+import ./records
+
+with scenarios
+
+type Tutor = ann | bo | nobody
+type Position = Int where 0 <= it < 7
+
+type Action =
+  | record(Position, Outcome)
+  | assign(Position, Tutor)
+  | add_late(Tutor)
+  | publish
+  | take_down
+  | crash
+
+type Actions = List<Action> where it.size <= 12
+
+data ModelStudent { id: Text, tutor: Tutor, outcome: Outcome }
+
+// The numbers that a visitor reads.
+data ModelFigures { low: Int, high: Int, total: Int, unknown: Int, absent: Int }
+
+fn having(students: [ModelStudent], outcome: Outcome) -> Size {
+  students.count(it => it.outcome == outcome)
+}
+
+fn in_total(students: [ModelStudent]) -> Int { students.size - having(students, :absent) }
+
+fn model_tally(students: [ModelStudent]) -> Tally {
+  Tally {
+    passed: having(students, :passed),
+    failed: having(students, :failed),
+    absent: having(students, :absent),
+    refused: having(students, :refused),
+    waiting: students.count(it => it.outcome is :no_answer | :said_absent),
+  }
+}
+
+fn is_big_enough_to_hide_in(students: [ModelStudent]) -> Bool {
+  in_total(students) >= 5 and having(students, :failed) < in_total(students)
+}
+
+fn may_publish(students: [ModelStudent]) -> Bool {
+  if not is_big_enough_to_hide_in(students) { return false }
+  if having(students, :passed) == students.size { return true }
+  [Tutor.ann, :bo].all(tutor => {
+    others = students.filter(it => it.tutor != tutor)
+    is_big_enough_to_hide_in(others)
+      or not others.any(it => it.outcome is :passed | :failed | :absent)
+  })
+}
+
+fn model_figures(students: [ModelStudent]) -> ModelFigures {
+  (total, passed, failed) =
+    (in_total(students), having(students, :passed), having(students, :failed))
+  ModelFigures {
+    low: 100 * passed / total,
+    high: 100 - 100 * failed / total,
+    total,
+    unknown: total - passed - failed,
+    absent: students.size - total,
+  }
+}
+
+fn compare_tutor(client: TestClient, tutor: Tutor, class_id: Str, model: [ModelStudent]) {
+  (own, others) = (model.filter(it => it.tutor == tutor), model.filter(it => it.tutor != tutor))
+  rows = Pile.all.flat_map(pile => client.send(Server.follow_up.list(pile)).rows)
+  expect rows.map(it => "{it.id} {it.outcome.name}").sorted()
+    == own.map(it => "{it.id} {it.outcome.name}").sorted()
+  sizes = client.send(Server.follow_up.list(:due)).sizes
+  expect sizes.due + sizes.later + sizes.settled == own.size
+
+  summaries = client.send(Server.classes.list())
+  expect summaries.size == min(own.size, 1)
+  summary = summaries.first() else return
+  expect ids_in(client, class_id) == own.map(it => it.id)
+  is_mixed = in_total(others) >= 5 and having(others, :passed) > 0 and having(others, :failed) > 0
+  expect summary.is_whole_class == (others.is_empty() or is_mixed)
+  expect summary.tally == model_tally(if summary.is_whole_class { model } else { own[..] })
+}
+
+// Ann begins with all seven students, of whom one has passed and one has failed.
+fn agrees_with_model(actions: [Action]) {
+  play(() => {
+    (school, (bo, bo_id)) = (school_of(numbered_names(7)), invited("bo"))
+    (director, class_id) = (copy school.director, copy school.class_id)
+    tutor_ids: List<Text> = [id_of(director, "ann"), bo_id, ""]
+    clients = [copy school.ann, bo, copy director]
+    var model = school.student_ids.map(id => ModelStudent { id, tutor: :ann, outcome: :no_answer })
+    var on_show = List<ModelFigures>(), was_published = false
+    opening: List<Action> = [:record(0, :passed), :record(1, :failed)]
+    for action in opening + actions {
+      match action {
+        :record(at, outcome) => {
+          report(clients[Int(model[at].tutor)], model[at].id, outcome)
+          model[at].outcome = outcome
+        }
+        :assign(at, tutor) => {
+          director.send(Server.roster.assign([copy model[at].id], tutor_ids[Int(tutor)]))
+          model[at].tutor = tutor
+        }
+        :add_late(tutor) => {
+          late = student_named(records.Name("Late {model.size}"))
+          director.send(Server.roster.add(class_id, tutor_ids[Int(tutor)], [late]))
+          id = copy ids_in(director, class_id)[model.size]
+          model.push(ModelStudent { id, tutor, outcome: :no_answer })
+        }
+        :publish => if may_publish(model) {
+          publish_class(director, class_id)
+          on_show = [model_figures(model)]
+          was_published = true
+        } else {
+          expect publish_class(director, class_id) fails e and e.kind is :invalid
+        }
+        :take_down => if was_published {
+          status = director.send(Server.publishing.status(class_id))
+          director.send(Server.publishing.take_down(Seen.of(status)))
+          on_show.clear()
+        }
+        :crash => {
+          kill()
+          start([])
+        }
+      }
+
+      expect director.send(Server.classes.one(class_id)).tally == model_tally(model)
+      for tutor in [Tutor.ann, :bo] { compare_tutor(clients[Int(tutor)], tutor, class_id, model) }
+      expect on_show == anonymous().send(Server.public_page.ranges()).map(it => ModelFigures {
+        low: it.figures.range.low,
+        high: it.figures.range.high,
+        total: it.figures.total,
+        unknown: it.figures.unknown,
+        absent: it.figures.absent,
+      })
+    }
+  })
+}
+
+test "the server agrees with a plain list of students" (actions: Actions) {
+  set_time_limit(2m)
+  agrees_with_model(actions)
+}
+
+// Generated actions seldom get this far.
+test "it still agrees as a class crosses each limit on its totals, and crosses back" {
+  set_time_limit(2m)
+  agrees_with_model([
+    :assign(6, :bo), :publish, :record(6, :failed), :publish, :record(2, :absent),
+    :record(3, :absent), :add_late(:ann), :record(1, :passed), :assign(6, :ann), :publish,
+    :record(4, :absent), :record(5, :absent), :publish, :take_down, :crash,
+  ])
+}
