@@ -8,11 +8,12 @@ import ./account { signed_in }
 import ./classes { class_named, numbered_names, start_class }
 import ./contacts { Standing, report, school_of, standing_of }
 import ./main { play }
-import ./people { invited }
+import ./people { id_of, invited }
 import ./publishing { publish_class }
 import ./records
 import ./roster { ids_in, student_named }
 import ./students { WaysToReach }
+import ./public_page
 
 with scenarios
 
@@ -156,6 +157,16 @@ fn set_up_tutor(name: Str) -> Customer {
   ((tutor, tutor_id), (signed_out, _)) = (invited(name), invited("old-{name}"))
   expect signed_out.post("/_calls/sign_out", "").status() == 204
   (director, (leaver, leaver_id)) = (signed_in("director"), invited("left-{name}", :director))
+
+  // The search seldom makes up one of these that works.
+  director.send(Server.people.invite("Guest of {name}", "guest-{name}@example.com", :tutor))
+  guest_id = id_of(director, "guest-{name}")
+  director.send(Server.people.set_role(guest_id, :director))
+  director.send(Server.people.withdraw(guest_id))
+  school_name = director.send(Server.public_page.school_name())
+  _ = director.send(
+    Server.publishing.rename_school(Edit.of(school_name, records.Name("{school_name}!")))
+  )
 
   // These calls only work on a class that hasn't started.
   draft_id = class_of_five(director, tutor_id, "next {name}")

@@ -1,7 +1,8 @@
+import tasks
 import test_tabs { css, open_tab }
 import server/scenarios { TestClient, anonymous, becomes_true, kill, start, wait }
 import ./classes { class_named, mixed_results, school_with, start_class }
-import ./contacts { School, report }
+import ./contacts { School, report, standing_of }
 import ./main { play, play_in_zone }
 import ./people { id_of, invited }
 import ./public_page
@@ -95,6 +96,26 @@ test "nothing is published or taken down that the director hasn't seen" {
     expect school.director.send(Server.publishing.take_down(seen)) fails e
       and e.code == "changed_elsewhere"
     expect public_ranges() == ["Winter 50-75 on 2027-03-01"]
+  })
+}
+
+test "if a failure is recorded as a director publishes, the range is the one that they saw" {
+  play(() => {
+    school = school_with(mixed_results)
+    (seen, standing) = (status_of(school), standing_of(school.ann, school.student_ids[8]))
+    simulate(only: [], () => {
+      replies = tasks.map_index(2, i => match i {
+        0 => school.director.post_call(Server.publishing.publish(seen))
+        else => school.ann.post_call(Server.contacts.record(Seen.of(standing), :failed, "", none))
+      })
+
+      expect replies[1].status() == 200
+      if replies[0].status() == 200 {
+        expect public_ranges() == ["Winter 50-84 on 2027-03-01"]
+      } else {
+        expect replies[0].contains("changed_elsewhere") and public_ranges().is_empty()
+      }
+    })
   })
 }
 
