@@ -160,9 +160,7 @@ fn set_up_tutor(name: Str) -> Customer {
 
   // The search seldom makes up one of these that works.
   director.send(Server.people.invite("Guest of {name}", "guest-{name}@example.com", :tutor))
-  guest_id = id_of(director, "guest-{name}")
-  director.send(Server.people.set_role(guest_id, :director))
-  director.send(Server.people.withdraw(guest_id))
+  director.send(Server.people.set_role(id_of(director, "guest-{name}"), :director))
   school_name = director.send(Server.public_page.school_name())
   _ = director.send(
     Server.publishing.rename_school(Edit.of(school_name, records.Name("{school_name}!")))
