@@ -45,6 +45,12 @@ export query list(user: User, db: State) -> List<ClassSummary> {
     every summary in result { summary.is_for(user, db) }
   }
 
+  claim if succeeds {
+    every (id, _) in db.classes.entries() {
+      if facts.may_see_class(db, user, id) { result.any(summary => summary.id == id) }
+    }
+  }
+
   access.classes(db, user)
     .map(((id, class)) => ClassSummary(db, user, id, class))
     .sorted_by(class => -class.details.exam_date.day_number())

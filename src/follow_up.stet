@@ -2,6 +2,7 @@
 import time
 import server/backend { Now, ServerZone, User }
 import ./access
+import ./facts
 import ./roster { StudentRow }
 import ./state { State }
 
@@ -23,6 +24,11 @@ pub fn pile_of(row: StudentRow, today: time.Date) -> Pile {
 // The students whom the user may see, in classes whose follow-up has started.
 pub fn followed_up(db: State, user: User) -> List<StudentRow> {
   claim every row in result { is_followed_up_by(user, row, db) }
+  claim every (key, stored) in db.students.entries() {
+    if db.is_started(key.0) and facts.may_open(user, stored) {
+      result.any(row => row.is_of(key, user, db))
+    }
+  }
 
   access.students(db, user)
     .filter(student => db.is_started(student.class_id))
@@ -32,6 +38,14 @@ pub fn followed_up(db: State, user: User) -> List<StudentRow> {
 export query list(user: User, db: State, now: Now, zone: ServerZone, pile: Pile) -> FollowUpList {
   claim if succeeds {
     every row in result.rows { is_followed_up_by(user, row, db) }
+  }
+
+  // Nobody who belongs in this pile is left out, and the sizes count nobody else's students.
+  claim if succeeds {
+    is_permutation(
+      result.rows,
+      followed_up(db, user).filter(row => pile_of(row, result.today) == pile),
+    ) and result.sizes.due + result.sizes.later + result.sizes.settled == followed_up(db, user).size
   }
 
   (everyone, today) = (followed_up(db, user), zone.to_local(now).date)

@@ -17,7 +17,9 @@ pub State is saved_state.Stored {
     // ## Names
 
     only_own_name = names.all_changes(before.names, (id, _, _) => id == tx.user_id)
-    tx.guard_rule("only a director names someone else", only_own_name or is_director)
+    kept_own_name =
+      tx.keeps_rule("only a director names someone else", only_own_name or is_director)
+    proved require kept_own_name
 
     is_same_name = school_name == before.school_name
     kept_name = tx.keeps_rule("only a director renames the school", is_same_name or is_director)

@@ -37,7 +37,11 @@ pub type State {
 
 pub State is store.Tables
 
-pub fn State.is_started(self, class_id: Str) -> Bool { @classes.get(class_id)?.is_started == true }
+pub fn State.is_started(self, class_id: Str) -> Bool {
+  claim result == (@classes.row(class_id) is some(class) and class.is_started)
+
+  @classes.get(class_id)?.is_started == true
+}
 
 // Visitors see only a class's newest publication, and none if that has been taken down.
 pub fn State.on_show(self, class_id: Str) -> Publication? {
