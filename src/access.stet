@@ -80,6 +80,8 @@ fn rows_in(db: State, class_id: Str) -> List<(StudentKey, Private<SavedStudent>)
   claim identical(result, facts.listed_in(db, class_id))
 
   rows = db.students.all().under(class_id).to_list()
+
+  // Both lists are in order of key and have the same rows, so they're the same list.
   spec listed = facts.listed_in(db, class_id)
   prove rows.strictly_sorted((a, b) => a.0 < b.0)
   prove db.students.entries().strictly_sorted((a, b) => a.0 < b.0)
@@ -111,6 +113,8 @@ fn contacts_at(db: State, key: StudentKey) -> List<(ContactKey, Private<Contact>
   claim result.size == db.contacts.count_under(key)
 
   rows = db.contacts.all().under(key).to_list()
+
+  // This goes as in `rows_in`.
   spec recorded = facts.recorded_about(db, key)
   prove rows.strictly_sorted((a, b) => a.0 < b.0)
   prove db.contacts.entries().strictly_sorted((a, b) => a.0 < b.0)

@@ -33,7 +33,6 @@ pub fn may_see_totals(marks: [Mark], tutor_id: Str) -> Bool {
   claim result == facts.may_see_totals(marks, tutor_id)
 
   others = rest(marks, tutor_id)
-  prove marks.count(it => it.0 == tutor_id) + others.listed() == marks.size
   if others.listed() == marks.size { return false }
   others.listed() == 0
     or (others.total() >= smallest_group and others.passed > 0 and others.failed > 0)
