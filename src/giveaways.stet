@@ -64,3 +64,15 @@ fn could_tell(marks: [Mark], tutor_id: Str) -> Bool {
   others.unknown() < others.listed()
     and (others.total() < smallest_group or others.failed == others.total())
 }
+
+// A student who failed is never singled out to a colleague of their tutor's. In any totals that the
+// colleague may read, someone else who isn't theirs didn't fail, as far as anyone knows, and the
+// totals would be the same if those two were swapped.
+pub proof fn a_failure_could_be_anothers(marks: [Mark], colleague_id: Str, student: Mark) {
+  require marks.has(student) and student.1 is :failed and student.0 != colleague_id
+  require colleague_id != "" and marks.any(mark => mark.0 == colleague_id)
+
+  claim if may_see_totals(marks, colleague_id) or tutor_who_could_tell(marks) is none {
+    marks.any(other => other.0 != colleague_id and other.1 is not :failed | :absent)
+  }
+}
