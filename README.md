@@ -15,24 +15,37 @@ That needs Node 22.15 or later. The public page is at http://127.0.0.1:8081, and
 
 ## What's proved
 The arithmetic, for any list of results (share/rates.stet):
-- Only confirmed absentees leave the total. The low end counts unknown results as failures and rounds down, and the high end counts them as passes and rounds up.
+- Each kind of result is counted, and only confirmed absentees leave the total. The low end counts unknown results as failures and rounds down, and the high end counts them as passes and rounds up.
 - However the unknown students really did, even if some never sat the exam, the true rate is in the range.
 - A target is called supported only if the low end reaches it, and otherwise the number of passes that's asked for is the fewest that would do.
+- A published range is called backed just when it still holds both the worst case and the best. That the page then warns the director is only tested.
+
+The count (src/access.stet):
+- A class's count has every listed student once, with the result in their latest entry, or as unknown if they have none.
 
 Every change that the server can make (src/rules.stet):
-- Nobody leaves a class once its follow-up has started, and that class is never unlocked or deleted.
-- Only a director sets up classes, adds, removes or reassigns students, and publishes. Only a student's tutor or a director changes their details or records a contact.
-- What has been recorded is never edited or erased, and has its true author and time.
-- A published range is the one that the class's count gave at that moment, and can only be taken down. Making that count from each student's latest entry is only tested.
+- Nobody leaves a class once its follow-up has started, and that class is never unlocked or deleted. A student's name is never edited.
+- Only a director sets up classes, adds, removes or reassigns students, and publishes. Only a student's tutor or a director changes their details or records a contact, and no contact is recorded before follow-up starts.
+- What has been recorded is never edited or erased, and has its true author and time. A new entry is numbered after the student's earlier ones, and has the result and the note that were sent (src/contacts.stet).
+- A confirmed absence (src/records.stet) and a change to a known result each have a note that isn't blank.
+- A published range, its three counts, and its class's name, exam and exam date are what the records gave at that moment. It can only be taken down.
 
 Who sees what:
-- The function that opens a student's row opens it only for their tutor or a director (src/access.stet). The compiler checks that nothing else reads a student or their history, apart from the rules and the class totals. What the queries then send is only tested.
-- The ranges that visitors are sent don't depend on the saved students or contacts, but only on what has been published (src/public_page.stet). A class with under 5 in its total, or in which all failed, has no figures to publish (src/figures.stet).
+- A class's list, a student's file and the follow-up list have only the user's own students, or any for a director, with the details and results that are saved. A class's list and the follow-up list leave none of those out. A tutor is sent just the classes that they have a student in.
+- A tutor gets a whole class's totals just when all of its students are theirs, or at least 5 others are in the total, with both a pass and a failure among them. Otherwise the totals count only their own.
+- A range isn't published if the class has under 5 in its total, or all failed. Nor is it if that's so of the students left when one tutor subtracts their own, and any of those has a known result, unless everyone listed passed. Once follow-up has started, a director is offered a range in every other case (src/publishing.stet).
+- So neither those totals nor a new range singles out a failure by a colleague's student (src/giveaways.stet). That's about one set of figures at a time, and NOTES.md says what a tutor can still learn.
+- Visitors are sent each class's newest range unless it's been taken down, and no others. What they're sent doesn't depend on the saved students or contacts (src/public_page.stet).
+
+Where the proofs stop:
+- They take the store and sign-in on trust, and are about calls that don't panic. The rules cover this build's changes, and not rows that were saved before it.
+- Claims about rows compare the code with src/facts.stet, so read that to see just what they say.
+- The claims about what's sent cover the fields and queries that they name, so a new one needs its own. The compiler does check that any code reads students and their history only through src/access.stet or the rules.
 
 ## What's only checked or tested
-These are checked on every change: a student's name isn't edited, a confirmed absence and a correction each have a note, and every student is in a class that exists.
+That every student is in a class that exists is checked at run time, on every change.
 
-The rest is tested: every screen and its figures, who is due when, which totals a tutor gets, that only the newest range is shown, pasted lists, accounts, races, lost replies and crashes. Nothing can check that a tutor records the truth, or that the director listed everyone.
+The rest is tested: every screen and its wording, whether a student is due now or later, the date on a published range, the timeline and the team's figures, which calls are only for directors, pasted lists, accounts, races, lost replies and crashes. src/access.tests checks that no reply, even a refusal, gives away the secrets in its scenes, and src/routes.tests compares the server with a plain list of students. Nothing can check that a tutor records the truth, or that the director listed everyone.
 
     stet test --scripts    # also opens the built server's page in Chromium
     stet prove
