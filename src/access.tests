@@ -5,7 +5,7 @@ import server/scenarios { Reply, TestClient, anonymous }
 import server/two_worlds
 import ../share/outcomes { Outcome }
 import ./account { signed_in }
-import ./classes { class_named, numbered_names, start_class }
+import ./classes { class_named, numbered_names, school_with, start_class }
 import ./contacts { Standing, report, school_of, standing_of }
 import ./main { play }
 import ./people { id_of, invited }
@@ -68,6 +68,26 @@ test "a tutor can't tell that all five of a colleague's students failed" {
     )
 
     pry(school.ann, standings[0])
+  })
+}
+
+// Hers was the class's last unknown result, so any change in its totals would be that student's.
+test "a tutor can't tell how a student did after handing them over" {
+  set_time_limit(5m)
+  two_worlds.run(play, worlds => {
+    school = school_with([:passed, :failed, :passed, :passed, :passed, :passed, :no_answer])
+    (bo, bo_id) = invited("bo")
+    school.director.send(Server.roster.assign(school.student_ids[..5], bo_id))
+    school.director.send(Server.roster.assign(school.student_ids[6..], bo_id))
+    last = standing_of(bo, school.student_ids[6])
+    _ = worlds.secretly_either(
+      owner: bo,
+      outsiders: [copy school.ann, anonymous()],
+      () => post_outcome(bo, last, :failed),
+      () => post_outcome(bo, last, :passed),
+    )
+
+    pry(school.ann, last)
   })
 }
 
