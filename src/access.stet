@@ -158,6 +158,11 @@ pub fn totals(db: State, user: User, class_id: Str) -> Totals {
     result.is_whole_class,
   )
 
+  // Nobody else's student is ever in a tutor's totals, so watching them tells the tutor nothing.
+  claim if user.role < 5 {
+    facts.is_count_of(result.tally, facts.marks_in(db, class_id), id => id == user.id)
+  }
+
   marks = marks_in(db, class_id)
   if roles.is_director(user.role) or giveaways.may_see_totals(marks, user.id) {
     Totals { tally: giveaways.everyone(marks), is_whole_class: true }
