@@ -17,12 +17,10 @@
    - If 5 or more others all passed, a tutor learns that, as a visitor would of a whole class.
    - The check is of who tutors whom at that moment. It doesn't know what a tutor remembers of a
      student who was moved, or what two tutors tell each other, and it takes no range down later.
-3. **May tutors see a whole class's totals?** Here they may, for a class that they have a student
-   in, if it has no others, or once at least 5 others are in the total, with both a pass and a
-   failure among them. Until then they get the totals of their own, and no verdict on the target.
-   (Holding totals back only when all the others had failed would itself say so.) A tutor who
-   watches the totals can tell that a colleague's student has failed, but not which, unless they
-   know who was just called. Showing tutors only their own totals would end that too.
+3. **May tutors see a whole class's totals?** Here they may only if all of its students are theirs.
+   Otherwise they get the totals of their own, no verdict on the target, and the published range.
+   Live totals of a shared class would show each colleague's result as it came in, and a tutor
+   often knows whose it must be, as when they've handed over the last student to be reached.
 4. **What if a student is put on a locked list by mistake?** They stay, and count as unknown. Any
    way to remove them would also be a way to remove someone who has gone quiet.
 
@@ -31,8 +29,9 @@ Who sees what:
 - A visitor sees the school's name and the published ranges, and never a student's name or result.
 - A tutor sees only their own students. They record what those say, and correct their phone
   and email.
-- No totals that a tutor is given, and no range as it's published, single out a failure by a student
-  who isn't theirs. Questions 2 and 3 say just what that takes.
+- The totals that a tutor is given count only their own students.
+- No range, taken by itself as it's published, singles out to a tutor a failure by a student who
+  isn't theirs. Question 2 says just what that takes.
 - A director sees every student, and can do all that a tutor can. Only a director sets up classes
   and targets, lists students, chooses their tutors, publishes, and invites people.
 

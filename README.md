@@ -32,9 +32,9 @@ Every change that the server can make (src/rules.stet):
 
 Who sees what:
 - A class's list, a student's file and the follow-up list have only the user's own students, or any for a director, with the details and results that are saved. A class's list and the follow-up list leave none of those out. A tutor is sent just the classes that they have a student in.
-- A tutor gets a whole class's totals just when all of its students are theirs, or at least 5 others are in the total, with both a pass and a failure among them. Otherwise the totals count only their own.
+- The totals that a tutor is sent count just their own students, and are marked as the whole class's only if it has no others.
 - A range isn't published if the class has under 5 in its total, or all failed. Nor is it if that's so of the students left when one tutor subtracts their own, and any of those has a known result, unless everyone listed passed. Once follow-up has started, a director is offered a range in every other case (src/publishing.stet).
-- So neither those totals nor a new range singles out a failure by a colleague's student (src/giveaways.stet). That's about one set of figures at a time, and NOTES.md says what a tutor can still learn.
+- So no new range singles out a failure by a colleague's student (src/giveaways.stet). That's about one set of figures at a time, and NOTES.md says what a tutor can still learn.
 - Visitors are sent each class's newest range unless it's been taken down, and no others. What they're sent doesn't depend on the saved students or contacts (src/public_page.stet).
 
 Where the proofs stop:

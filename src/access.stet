@@ -164,10 +164,13 @@ pub fn totals(db: State, user: User, class_id: Str) -> Totals {
   }
 
   marks = marks_in(db, class_id)
-  if roles.is_director(user.role) or giveaways.may_see_totals(marks, user.id) {
-    Totals { tally: giveaways.everyone(marks), is_whole_class: true }
-  } else {
-    Totals { tally: giveaways.own(marks, user.id), is_whole_class: false }
+  if roles.is_director(user.role) {
+    return Totals { tally: giveaways.everyone(marks), is_whole_class: true }
+  }
+
+  Totals {
+    tally: giveaways.own(marks, user.id),
+    is_whole_class: marks.all(mark => mark.0 == user.id),
   }
 }
 

@@ -52,7 +52,6 @@ test "a tutor can't tell how a colleague's student did, in a small class that th
   })
 }
 
-// If the totals were only held back once all five had failed, their going would tell her as much.
 test "a tutor can't tell that all five of a colleague's students failed" {
   set_time_limit(5m)
   otherwise = each(Outcome.passed, :refused)
@@ -108,7 +107,6 @@ test "a class's totals and its published range don't tell who it was that failed
       () => post_outcome(school.ann, tia, :failed),
     )
 
-    expect bo.send(Server.classes.one(school.class_id)).is_whole_class
     publish_class(school.director, school.class_id)
     pry(bo, sam)
   })

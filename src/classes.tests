@@ -261,10 +261,11 @@ test "a class in which everyone was absent has no rate" with test_tabs {
   })
 }
 
-test "a tutor gets a class's totals unless they'd give away a few others' results" with test_tabs {
+test "a tutor gets a class's totals only if all of its students are theirs" with test_tabs {
   play(() => {
     school = school_with([:passed, :failed, :failed, :failed, :failed, :failed])
     tab = school.ann.open_tab("/classes/{school.class_id}")
+    expect tab.is_visible("The true pass rate")
     expect tab.texts(css(".counts dd")) == ["1", "0", "0", "5", "0"]
 
     school.director.send(Server.roster.assign(school.student_ids[2..], ""))
@@ -279,6 +280,7 @@ test "a tutor gets a class's totals unless they'd give away a few others' result
 
     report(school.director, school.student_ids[5], :passed)
     tab.reload()
-    expect tab.is_visible("The true pass rate") and tab.texts(css(".range-figure")) == ["33–34%"]
+    expect tab.is_visible("Your own students' pass rate")
+    expect tab.texts(css(".counts dd")) == ["1", "0", "0", "0", "0"]
   })
 }

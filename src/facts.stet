@@ -61,24 +61,14 @@ pub spec fn is_count_of(tally: Tally, marks: [Mark], chosen: fn(Text) -> Bool) -
     and tally.waiting == marks.count(it => chosen(it.0) and it.1 is :said_absent | :no_answer)
 }
 
-// They have a student in the class, and either it has no others, or any of those could be the one
-// who passed or the one who failed.
-pub spec fn may_see_totals(marks: [Mark], tutor_id: Str) -> Bool {
-  marks.count(it => it.0 == tutor_id) > 0
-    and (marks.count(it => it.0 != tutor_id) == 0
-      or (marks.count(it => it.0 != tutor_id and it.1 is not :absent) >= 5
-        and marks.count(it => it.0 != tutor_id and it.1 is :passed) > 0
-        and marks.count(it => it.0 != tutor_id and it.1 is :failed) > 0))
-}
-
-// A director gets the whole class's count. So does a tutor who may, and any other gets their own.
+// A director gets the whole class's count, and a tutor that of their own students.
 pub spec fn are_totals_for(user: User, marks: [Mark], tally: Tally, is_whole_class: Bool) -> Bool {
-  is_whole_class == (user.role >= 5 or may_see_totals(marks, user.id))
-    and if is_whole_class {
-      is_count_of(tally, marks, _ => true)
-    } else {
-      is_count_of(tally, marks, id => id == user.id)
-    }
+  if user.role >= 5 {
+    is_whole_class and is_count_of(tally, marks, _ => true)
+  } else {
+    is_whole_class == marks.all(it => it.0 == user.id)
+      and is_count_of(tally, marks, id => id == user.id)
+  }
 }
 
 // Under 5 are in the total, or all of those failed.

@@ -1,5 +1,5 @@
-// What a class's totals would give away. A tutor knows how their own students did, and can subtract
-// those, so each question here is about the rest of the class.
+// What a published range would give away. A tutor knows how their own students did, and can
+// subtract those, so each question here is about the rest of the class.
 import ../share/outcomes { Outcome }
 import ../share/rates { Tally, smallest_group }
 import ./facts
@@ -25,17 +25,6 @@ fn rest(marks: [Mark], tutor_id: Str) -> Tally {
   claim result.total() == marks.count(it => it.0 != tutor_id and it.1 is not :absent)
 
   Tally(marks.filter(mark => mark.0 != tutor_id).map(mark => mark.1))
-}
-
-// The totals are held back from the start, until the rest are known to be a mixed group. If they
-// were only taken away once all of the rest had failed, that would itself tell the tutor.
-pub fn may_see_totals(marks: [Mark], tutor_id: Str) -> Bool {
-  claim result == facts.may_see_totals(marks, tutor_id)
-
-  others = rest(marks, tutor_id)
-  if others.listed() == marks.size { return false }
-  others.listed() == 0
-    or (others.total() >= smallest_group and others.passed > 0 and others.failed > 0)
 }
 
 // Returns a tutor to whom a published range would tell too much. If everyone passed, it tells them
@@ -65,14 +54,14 @@ fn could_tell(marks: [Mark], tutor_id: Str) -> Bool {
     and (others.total() < smallest_group or others.failed == others.total())
 }
 
-// A student who failed is never singled out to a colleague of their tutor's. In any totals that the
-// colleague may read, someone else who isn't theirs didn't fail, as far as anyone knows, and the
-// totals would be the same if those two were swapped.
+// No range, taken by itself, singles out a student who failed to a colleague of their tutor's.
+// Someone else who isn't that colleague's didn't fail, as far as anyone knows, and the range would
+// be the same if those two were swapped.
 pub proof fn a_failure_could_be_anothers(marks: [Mark], colleague_id: Str, student: Mark) {
   require marks.has(student) and student.1 is :failed and student.0 != colleague_id
   require colleague_id != "" and marks.any(mark => mark.0 == colleague_id)
 
-  claim if may_see_totals(marks, colleague_id) or tutor_who_could_tell(marks) is none {
+  claim if tutor_who_could_tell(marks) is none {
     marks.any(other => other.0 != colleague_id and other.1 is not :failed | :absent)
   }
 }

@@ -87,9 +87,7 @@ fn compare_tutor(client: TestClient, tutor: Tutor, class_id: Str, model: [ModelS
   expect summaries.size == min(own.size, 1)
   summary = summaries.first() else return
   expect ids_in(client, class_id) == own.map(it => it.id)
-  is_mixed = in_total(others) >= 5 and having(others, :passed) > 0 and having(others, :failed) > 0
-  expect summary.is_whole_class == (others.is_empty() or is_mixed)
-  expect summary.tally == model_tally(if summary.is_whole_class { model } else { own[..] })
+  expect summary.is_whole_class == others.is_empty() and summary.tally == model_tally(own)
 }
 
 // Ann begins with all seven students, of whom one has passed and one has failed.

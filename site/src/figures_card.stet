@@ -1,5 +1,5 @@
 // A class's range, with the counts behind it and how it was worked out.
-import ../../share/rates { Percent, Tally, smallest_group }
+import ../../share/rates { Percent, Tally }
 import ../../src/classes { ClassSummary }
 import ./range_views { RangeAndTarget, Verdict }
 import ./timeline_view { Timeline }
@@ -17,7 +17,7 @@ pub view FiguresCard(summary: ClassSummary, is_director: Bool) {
       <h2>"Your own students' pass rate"</h2>
       <RangeAndTarget tally={tally} target={target}/>
       <p class="muted">
-        "The whole class's totals could tell you how other students did. You'll see them once at least {smallest_group} others are in the total, with both a pass and a failure among them."
+        "This class has other students too. Its totals could tell you how they did, so only directors see those."
       </p>
     }
     <dl class="stats counts">
