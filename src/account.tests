@@ -1,6 +1,7 @@
 // Scenes get their users from `signed_in`, and from `invited` in people.tests.
 import test_tabs { BrowserTab, css, open_tab }
 import server/scenarios { Checkpoint, TestClient, anonymous, as_user, becomes_true, last_as_reply }
+import ./contacts { report, school_of }
 import ./main { play }
 import ./people { invited }
 import ./publishing
@@ -54,5 +55,22 @@ test "a director renames themselves and the school, and a tutor can't rename the
     expect not ann.open_tab("/account").is_visible("Rename the school")
     expect ann.send(Server.publishing.rename_school(Edit.of("Lantern Prep", "Ann's"))) fails e
       and e.kind is :forbidden
+  })
+}
+
+test "a tutor can't pass their entry off as the director's by taking that name"
+    with scenarios, test_tabs {
+  play(() => {
+    school = school_of(["Sam"])
+    report(school.director, school.student_ids[0], :failed)
+    report(school.ann, school.student_ids[0], :passed)
+    _ = school.ann.send(Server.account.rename(Edit.of("ann", "Director")))
+
+    tab = school.director.open_tab("/classes/{school.class_id}")
+    tab.click("Sam")
+    expect tab.texts(css(".history small")) == [
+      "Director (ann@example.com) · Mar 1, 2027, 9:00 AM",
+      "Director (director@example.com) · Mar 1, 2027, 9:00 AM",
+    ]
   })
 }
