@@ -5,6 +5,8 @@ import ./contacts { report, school_of }
 import ./main { play }
 import ./people { invited }
 import ./publishing
+import ./roster
+import ./students
 
 // Returns the code in the newest mail to them, which starts with a link that ends in it.
 pub fn mailed_code(name: Str, since: Checkpoint) -> Text {
@@ -72,5 +74,30 @@ test "a tutor can't pass their entry off as the director's by taking that name"
       "Director (ann@example.com) · Mar 1, 2027, 9:00 AM",
       "Director (director@example.com) · Mar 1, 2027, 9:00 AM",
     ]
+  })
+}
+
+// Names are chosen by their owners, and needn't differ. Only a director may see the addresses.
+test "whatever two tutors are called, a director can tell which recorded, and which to choose" (
+  name: Name,
+) with scenarios, test_tabs {
+  set_time_limit(2m)
+  play(() => {
+    (school, (bo, bo_id)) = (school_of(["Sam"]), invited("bo"))
+    sam = school.student_ids[0]
+    report(school.ann, sam, :no_answer)
+    school.director.send(Server.roster.assign(school.student_ids, bo_id))
+    report(bo, sam, :passed)
+    _ = school.ann.send(Server.account.rename(Edit.of("ann", name)))
+    _ = bo.send(Server.account.rename(Edit.of("bo", name)))
+
+    expect school.director.send(Server.students.one(sam)).history.map(entry => entry.author)
+      == ["{name} (bo@example.com)", "{name} (ann@example.com)"]
+    expect bo.send(Server.students.one(sam)).history.map(entry => entry.author)
+      == [Text(name), Text(name)]
+
+    tab = school.director.open_tab("/classes/{school.class_id}")
+    tab.click("Add students")
+    expect tab.texts(css("dialog option[value='{bo_id}']"))[0].ends_with("(bo@example.com)")
   })
 }
