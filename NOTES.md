@@ -58,6 +58,8 @@ Publishing:
 
 ## Other rules that a user would notice
 - Nobody joins by themselves. Directors can demote or disable each other, but not themselves.
+- People choose their own names, and two may have the same. So a director is shown the email address
+  too, in a student's history and when choosing a tutor. A tutor sees only the name.
 - Follow-up can't start before the day of the exam, and the exam can't then be moved to the future.
 - A student who was left out can still be added after follow-up has started.
 - A student isn't added to a class that has someone with the same name, phone and email.

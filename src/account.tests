@@ -6,7 +6,6 @@ import ./main { play }
 import ./people { invited }
 import ./publishing
 import ./roster
-import ./students
 
 // Returns the code in the newest mail to them, which starts with a link that ends in it.
 pub fn mailed_code(name: Str, since: Checkpoint) -> Text {
@@ -91,13 +90,20 @@ test "whatever two tutors are called, a director can tell which recorded, and wh
     _ = school.ann.send(Server.account.rename(Edit.of("ann", name)))
     _ = bo.send(Server.account.rename(Edit.of("bo", name)))
 
-    expect school.director.send(Server.students.one(sam)).history.map(entry => entry.author)
-      == ["{name} (bo@example.com)", "{name} (ann@example.com)"]
-    expect bo.send(Server.students.one(sam)).history.map(entry => entry.author)
-      == [Text(name), Text(name)]
+    office = school.director.open_tab("/classes/{school.class_id}")
+    office.click("Sam")
+    expect office.texts(css(".history small")).size == 2
+    for i, address in ["bo@example.com", "ann@example.com"] {
+      expect office.texts(css(".history small"))[i].contains("({address}) · Mar 1")
+    }
 
-    tab = school.director.open_tab("/classes/{school.class_id}")
-    tab.click("Add students")
-    expect tab.texts(css("dialog option[value='{bo_id}']"))[0].ends_with("(bo@example.com)")
+    office.click("Close")
+    office.click("Add students")
+    expect office.texts(css("dialog option[value='{bo_id}']"))[0].ends_with("(bo@example.com)")
+
+    tab = bo.open_tab("/classes/{school.class_id}")
+    tab.click("Sam")
+    expect tab.count(css(".history small")) == 2
+      and not tab.has_text(css("body"), "ann@example.com")
   })
 }

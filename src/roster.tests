@@ -89,7 +89,7 @@ test "a director pastes a list, and has to mend a bad line first" with test_tabs
     tab = director.open_tab("/classes/{class_id}")
     tab.click("Add students")
     tab.type("Students, one on each line", "Tia Roy, 555 0102\nSam Lee, sam at home")
-    tab.type("Tutor who follows them up", "ann")
+    tab.type("Tutor who follows them up", "ann (ann@example.com)")
     tab.click("Add to the list")
     expect tab.is_visible("Mend the lines that are listed first.")
     expect names_in(director, class_id).is_empty()
@@ -116,7 +116,7 @@ test "a director hands some students to another tutor, and removes one" with tes
     tab.click("Select Sam")
     tab.click("Select Uma")
     tab.click("Change tutor")
-    tab.type("Tutor who follows them up", "bo")
+    tab.type("Tutor who follows them up", "bo (bo@example.com)")
     tab.click("Assign")
     expect names_in(bo, class_id) == ["Sam", "Uma"] and names_in(ann, class_id) == ["Tia", "Vic"]
 

@@ -14,6 +14,7 @@ import ./state { State, StudentKey }
 pub data HistoryEntry {
   outcome: Outcome,
   note: Text,
+  author_id: Text,
   author: Text,
   at: Moment,
   next_try: time.Date?,
@@ -46,6 +47,7 @@ spec fn StudentFile.is_of(self, key: StudentKey, user: User, db: State) -> Bool 
       facts.inside(recorded[recorded.size - 1 - i].1) is some(saved)
         and (entry.outcome, entry.note, entry.at, entry.next_try)
           == (saved.outcome, saved.note, saved.at, saved.next_try)
+        and entry.author_id == saved.author_id
     }
 }
 
@@ -67,7 +69,7 @@ export query one(user: User, db: State, id: Text) -> StudentFile {
 
 fn HistoryEntry.new(db: State, contact: Contact) -> HistoryEntry {
   Contact { outcome, note, author_id, at, next_try } = contact
-  HistoryEntry { outcome, note, author: account.name_of(db, author_id), at, next_try }
+  HistoryEntry { outcome, note, author_id, author: account.name_of(db, author_id), at, next_try }
 }
 
 fn WaysToReach.new(details: StudentDetails) -> WaysToReach {

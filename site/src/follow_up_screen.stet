@@ -97,7 +97,7 @@ view PileTable(pile: Pile, list: FollowUpList, is_director: Bool) {
     }
   </DataTable>
   if @open_id is some(id) {
-    <StudentSheet id={id} key={id} on.close={@open_id = none}/>
+    <StudentSheet id={id} key={id} is_director={is_director} on.close={@open_id = none}/>
   }
 }
 

@@ -8,6 +8,7 @@ import ../../src/roster
 import ./layout { FormButtons }
 import ./pasted_list
 import ./pasted_list { PastedList }
+import ./wording
 
 pub view AddStudentsDialog(summary: ClassSummary, on.close) {
   var text = ""
@@ -88,7 +89,7 @@ view TutorSelect() {
     <select name="tutor_id">
       <option value="">"No tutor yet"</option>
       for person in @team else [] if not person.is_disabled {
-        <option value={person.id}>{person.name}</option>
+        <option value={person.id}>{wording.who(person)}</option>
       }
     </select>
   </label>

@@ -56,7 +56,7 @@ pub view Roster(summary: ClassSummary, rows: List<StudentRow>, is_director: Bool
     </DataTable>
   </section>
   if @open_id is some(id) {
-    <StudentSheet id={id} key={id} on.close={@open_id = none}/>
+    <StudentSheet id={id} key={id} is_director={is_director} on.close={@open_id = none}/>
   }
   if @is_adding {
     <AddStudentsDialog summary={summary} on.close={@is_adding = false}/>

@@ -3,12 +3,14 @@ import editing { Draft }
 import icons { Icon }
 import locale
 import widgets/dialog
+import ../../src/people { Person }
 import ../../src/students { HistoryEntry, StudentFile }
 import ./layout { Field, FormButtons }
 import ./record_form { RecordForm }
 import ./student_cells { ContactLinks, OutcomeBadge }
+import ./wording
 
-pub view StudentSheet(id: Text, on.close) {
+pub view StudentSheet(id: Text, is_director: Bool, on.close) {
   live file = Server.students.one(id)
 
   <dialog.Sheet side={:right} aria-label="Student" class="student-sheet" on.close={on.close()}>
@@ -18,14 +20,14 @@ pub view StudentSheet(id: Text, on.close) {
     if @file.failure is some(refusal) {
       <p class="empty">{refusal.message}</p>
     } else if @file is some(found) {
-      <Student file={found} on.record={on.close()}/>
+      <Student file={found} is_director={is_director} on.record={on.close()}/>
     } else {
       <div class="skeleton"></div>
     }
   </dialog.Sheet>
 }
 
-view Student(file: StudentFile, on.record) {
+view Student(file: StudentFile, is_director: Bool, on.record) {
   var is_editing = false
 
   <hgroup>
@@ -57,9 +59,11 @@ view Student(file: StudentFile, on.record) {
     <RecordForm standing={file.standing} on.record={on.record()}/>
     <h3>"History"</h3>
     if file.history.is_empty() { <p class="muted">"Nobody has tried to reach them yet."</p> }
-    <ol class="history">
-      for i, entry in file.history key i { <HistoryItem entry={entry}/> }
-    </ol>
+    if is_director {
+      <DirectorsHistory entries={file.history}/>
+    } else {
+      <History entries={file.history}/>
+    }
   } else {
     <p class="empty">"Results can be recorded once this class's follow-up has started."</p>
   }
@@ -105,12 +109,28 @@ view WaysToReachForm(file: StudentFile, on.close) {
   </form>
 }
 
-view HistoryItem(entry: HistoryEntry) {
+// Only a director may read the team's addresses.
+view DirectorsHistory(entries: List<HistoryEntry>) {
+  live team = Server.people.list()
+
+  <History entries={entries} team={@team else []}/>
+}
+
+view History(entries: List<HistoryEntry>, team: List<Person> = []) {
+  <ol class="history">
+    for i, entry in entries key i {
+      author = team.first_where(person => person.id == entry.author_id)
+      <HistoryItem entry={entry} author={author.map(it => wording.who(it)) else entry.author}/>
+    }
+  </ol>
+}
+
+view HistoryItem(entry: HistoryEntry, author: Str) {
   <li>
     <OutcomeBadge outcome={entry.outcome}/>
     if not entry.note.is_blank() { <p>{entry.note}</p> }
     <small class="muted">
-      "{entry.author} · {locale.date_time(entry.at)}"
+      "{author} · {locale.date_time(entry.at)}"
       if entry.next_try is some(day) { " · next try {locale.date(day, :month_and_day)}" }
     </small>
   </li>

@@ -3,8 +3,12 @@ import locale
 import time
 import ../../share/rates { Range }
 import ../../src/figures { Figures }
+import ../../src/people { Person }
 
 pub fn exam_line(exam: Str, exam_date: time.Date) -> Text { "{exam} · {locale.date(exam_date)}" }
+
+// People choose their own names, so it's the address that says who they are.
+pub fn who(person: Person) -> Text { "{person.name} ({person.email})" }
 
 pub fn range(of: Range) -> Text {
   if of.low == of.high { "{of.low}%" } else { "{of.low}–{of.high}%" }
