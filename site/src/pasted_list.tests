@@ -29,3 +29,13 @@ test "no line is dropped in silence" (lines: List<Text>) {
   list = read(text)
   expect list.students.size + list.problems.size == text.lines().count(line => not line.is_blank())
 }
+
+test "a column's heading isn't taken for a student" {
+  list = read("{each("Name", "STUDENT", "Full name,,", "Student name:\t")}\nSam Lee")
+  expect list.students == [StudentDetails { name: "Sam Lee" }]
+  expect list.problems == ["Line 1: this looks like a heading, so take it out."]
+}
+
+test "a phone number isn't taken for part of a name" {
+  expect read(each("Sam Lee 555 0101", "Sam Lee;555 0101", "Sam Lee, 555 0101\t")).students == []
+}
