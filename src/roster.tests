@@ -126,3 +126,16 @@ test "a director hands some students to another tutor, and removes one" with tes
     expect names_in(director, class_id) == ["Sam", "Uma", "Vic"]
   })
 }
+
+// No list of headings could be complete, so the director has to be shown where one would be.
+test "a director is shown the first and last names in a list before adding it" with test_tabs {
+  play(() => {
+    director = signed_in("director")
+    tab = director.open_tab("/classes/{director.send(Server.classes.add(class_named("Winter")))}")
+    tab.click("Add students")
+    tab.type("Students, one on each line", "Teilnehmer\nSam Lee\nTia Roy\nSumme")
+    expect tab.is_visible("The first is “Teilnehmer”, and the last is “Summe”.")
+    tab.type("Students, one on each line", "Teilnehmer")
+    expect tab.is_visible("Their name is “Teilnehmer”.")
+  })
+}

@@ -39,3 +39,12 @@ test "a column's heading isn't taken for a student" {
 test "a phone number isn't taken for part of a name" {
   expect read(each("Sam Lee 555 0101", "Sam Lee;555 0101", "Sam Lee, 555 0101\t")).students == []
 }
+
+test "whatever is between a name and a phone, the phone is read as one or the line is reported" (
+  between: Text,
+) {
+  list = read("Sam Lee{between}555 0101")
+  expect list.students.all(student => not student.name.contains("555 0101"))
+  expect list.students.any(student => student.phone.ends_with("555 0101"))
+    or not list.problems.is_empty()
+}
