@@ -63,6 +63,8 @@ Publishing:
 - Follow-up can't start before the day of the exam, and the exam can't then be moved to the future.
 - A student who was left out can still be added after follow-up has started.
 - A student isn't added to a class that has someone with the same name, phone and email.
+- A pasted line is refused if its name is a heading such as "Student name", or has 5 or more digits.
+  Other headings aren't recognized, so the form shows the first and last names that it would add.
 - A student's result is whatever was recorded last.
 - A student who hasn't been reached is due again in 3 days, unless the tutor picks another day,
   which can't be in the past or over a year away. Someone who refuses to say isn't chased again.

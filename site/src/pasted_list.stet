@@ -2,6 +2,7 @@
 // and then a phone number and an email address in either order, if there are any.
 import csv
 import unicode
+import ../../share/contact_details
 import ../../src/records { Address, Name, Phone, StudentDetails }
 
 pub data PastedList { students: List<StudentDetails> = [], problems: List<Text> = [] }
@@ -27,10 +28,7 @@ fn read_line(line: Str) -> StudentDetails {
   cells = cells_of(line)
   name = Name.of(cells.first() else "")
     else fail Unreadable { reason: "begin with a name of up to 100 characters." }
-  if name.has('@') or Phone.of(name) is not none {
-    fail Unreadable { reason: "put the student's name first." }
-  }
-
+  check_is_only_name(name)
   var student = StudentDetails { name }
   for cell in cells[1..] {
     if cell.is_empty() { continue }
@@ -45,6 +43,23 @@ fn read_line(line: Str) -> StudentDetails {
 
   student
 }
+
+// A name can never be edited, and nobody leaves a locked list, so a wrong guess would last.
+fn check_is_only_name(name: Str) {
+  if name.has('@') or Phone.of(name) is not none {
+    fail Unreadable { reason: "put the student's name first." }
+  }
+
+  if contact_details.has_enough_digits_for_phone(name) {
+    fail Unreadable { reason: "the name has a long number in it. Put a phone after a comma." }
+  }
+
+  if unicode.words(unicode.lower(name).replace(":", " ")).all(word => heading_words.has(word)) {
+    fail Unreadable { reason: "this looks like a heading, so take it out." }
+  }
+}
+
+const heading_words: List<Text> = ["name", "names", "full", "student", "students"]
 
 // A spreadsheet puts tabs between its cells, and a name there may have a comma in it.
 fn cells_of(line: Str) -> List<Text> {

@@ -16,7 +16,7 @@ test "each line that can't be read is reported by its number" {
   list = read("Name,Phone\nSam\n\n,555 0101\ntia@example.com\nUma,555 0101,555 0102\n\"Vic")
   expect list.students == [StudentDetails { name: "Sam" }]
   expect list.problems == [
-    "Line 1: expected one phone number and one email, but found “Phone”.",
+    "Line 1: this looks like a heading, so take it out.",
     "Line 4: begin with a name of up to 100 characters.",
     "Line 5: put the student's name first.",
     "Line 6: expected one phone number and one email, but found “555 0102”.",

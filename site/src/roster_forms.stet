@@ -58,6 +58,12 @@ view Preview(list: PastedList) {
         "{list.students.size.with_noun("student", "students")} to add"
         if unreachable > 0 { ", {unreachable} with no phone or email" }
       </p>
+      // A heading or a total that was pasted along with the list would be one of these.
+      match list.students {
+        [] => ""
+        [only] => <p>"Their name is “{only.name}”."</p>
+        [first, .., last] => <p>"The first is “{first.name}”, and the last is “{last.name}”."</p>
+      }
     }
     for problem in list.problems { <p class="danger">{problem}</p> }
   </div>
