@@ -54,6 +54,17 @@ test "nobody is listed twice, however they're spelled, but namesakes can be" {
   })
 }
 
+test "spaces that can't be seen on the page don't make a second student" {
+  play(() => {
+    director = signed_in("director")
+    class_id = director.send(Server.classes.add(class_named("Winter")))
+    director.send(Server.roster.add(class_id, "", [student_named("Sam Lee")]))
+    again = student_named(each("Sam  Lee", "Sam\u{a0}Lee", " Sam\tLee "))
+    expect director.send(Server.roster.add(class_id, "", [again])) fails e
+      and e.message.ends_with("would be on this class's list twice, so nobody was added.")
+  })
+}
+
 test "students aren't given to someone who has left, or who never existed" {
   play(() => {
     (director, (_, ann_id)) = (signed_in("director"), invited("ann"))
