@@ -141,5 +141,6 @@ fn check_all_new(listed: [Student], newcomers: [StudentDetails]) {
 
 fn identity(details: StudentDetails) -> (Text, List<u8>, Text) {
   digits = details.phone.bytes.filter(byte => byte.is_digit())
-  (unicode.name_key(details.name), digits, unicode.lower(details.email))
+  name = unicode.words(details.name).join(" ")
+  (unicode.name_key(name), digits, unicode.lower(details.email))
 }
