@@ -120,6 +120,19 @@ test "a list isn't locked if it has changed since the director saw it" {
   })
 }
 
+test "a list isn't locked if one student has been swapped for another since" {
+  play(() => {
+    director = signed_in("director")
+    id = director.send(Server.classes.add(class_named("Winter")))
+    director.send(Server.roster.add(id, "", [student_named("Sam")]))
+    seen = Seen.of(director.send(Server.classes.one(id)))
+    director.send(Server.roster.remove(ids_in(director, id)))
+    director.send(Server.roster.add(id, "", [student_named("Tia")]))
+    expect director.send(Server.classes.start_follow_up(seen)) fails e
+      and e.code == "changed_elsewhere"
+  })
+}
+
 test "if one director locks a list as another removes someone, just one of them succeeds" {
   play(() => {
     (director, (deputy, _)) = (signed_in("director"), invited("deputy", :director))
