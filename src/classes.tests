@@ -133,6 +133,37 @@ test "a list isn't locked if one student has been swapped for another since" {
   })
 }
 
+type ListChange = add | remove_first | remove_last
+
+test "a class is locked or deleted just when it has the students that the director saw" {
+  set_time_limit(2m)
+  changes = [each(ListChange.all), each(ListChange.all)]
+  is_locking = each(true, false)
+  play(() => {
+    director = signed_in("director")
+    id = director.send(Server.classes.add(class_named("Winter")))
+    director.send(Server.roster.add(id, "", numbered_names(5).map(name => student_named(name))))
+    (seen, seen_ids) = (Seen.of(director.send(Server.classes.one(id))), ids_in(director, id))
+    for i, change in changes {
+      (ids, newcomer) = (ids_in(director, id), student_named(records.Name("Newcomer {i}")))
+      match change {
+        :add => director.send(Server.roster.add(id, "", [newcomer]))
+        :remove_first => director.send(Server.roster.remove(ids[..1]))
+        :remove_last => director.send(Server.roster.remove(ids[ids.size - 1..]))
+      }
+    }
+
+    is_same_list = ids_in(director, id) == seen_ids
+    reply = if is_locking {
+      director.post_call(Server.classes.start_follow_up(seen))
+    } else {
+      director.post_call(Server.classes.delete(seen))
+    }
+
+    expect if is_same_list { reply.status() == 200 } else { reply.contains("changed_elsewhere") }
+  })
+}
+
 test "if one director locks a list as another removes someone, just one of them succeeds" {
   play(() => {
     (director, (deputy, _)) = (signed_in("director"), invited("deputy", :director))
