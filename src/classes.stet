@@ -15,6 +15,10 @@ pub data ClassSummary {
   tally: Tally,
   is_whole_class: Bool,
   published: Range?,
+
+  // Of those whom the user may see. A newer id sorts later, so whatever changes the list changes
+  // this or the tally, and stops a director who is about to lock or delete it.
+  newest_student_id: Text?,
 }
 
 // The user may see this class, and has the totals that are meant for them.
@@ -24,6 +28,9 @@ spec fn ClassSummary.is_for(self, user: User, db: State) -> Bool {
     and (@details, @is_started) == (class.details, class.is_started)
     and facts.are_totals_for(user, facts.marks_in(db, @id), @tally, @is_whole_class)
     and @published == db.on_show(@id)?.figures.range
+    and if @newest_student_id is some(student_id) {
+      db.students.row((@id, student_id)) is some(student) and facts.may_open(user, student)
+    }
 }
 
 fn ClassSummary.new(db: State, user: User, id: Str, class: Class) -> ClassSummary {
@@ -36,6 +43,7 @@ fn ClassSummary.new(db: State, user: User, id: Str, class: Class) -> ClassSummar
     tally,
     is_whole_class,
     published,
+    newest_student_id: access.students_in(db, user, id).last()?.id,
   }
 }
 
