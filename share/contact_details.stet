@@ -4,12 +4,8 @@ import email { Email }
 // A number is kept as it's typed, so this allows the usual punctuation.
 pub fn is_phone(text: Str) -> Bool {
   text.size <= 40
-    and has_enough_digits_for_phone(text)
+    and text.bytes.count(byte => byte.is_digit()) >= 5
     and text.bytes.all(byte => byte.is_digit() or " +-./()".has(byte))
-}
-
-pub fn has_enough_digits_for_phone(text: Str) -> Bool {
-  text.bytes.count(byte => byte.is_digit()) >= 5
 }
 
 pub fn is_email(text: Str) -> Bool { Email.read(text) is not none }

@@ -2,7 +2,6 @@
 // and then a phone number and an email address in either order, if there are any.
 import csv
 import unicode
-import ../../share/contact_details
 import ../../src/records { Address, Name, Phone, StudentDetails }
 
 pub data PastedList { students: List<StudentDetails> = [], problems: List<Text> = [] }
@@ -50,7 +49,7 @@ fn check_is_only_name(name: Str) {
     fail Unreadable { reason: "put the student's name first." }
   }
 
-  if contact_details.has_enough_digits_for_phone(name) {
+  if name.bytes.count(byte => byte.is_digit()) >= 5 {
     fail Unreadable { reason: "the name has a long number in it. Put a phone after a comma." }
   }
 
