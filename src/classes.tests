@@ -328,3 +328,15 @@ test "a tutor gets a class's totals only if all of its students are theirs" with
     expect tab.texts(css(".counts dd")) == ["1", "0", "0", "0", "0"]
   })
 }
+
+test "a tutor's share of a class that hasn't started isn't given as its size" with test_tabs {
+  play(() => {
+    (director, (ann, ann_id)) = (signed_in("director"), invited("ann"))
+    id = director.send(Server.classes.add(class_named("Winter")))
+    director.send(Server.roster.add(id, ann_id, [student_named("Sam")]))
+    expect ann.open_tab("/classes").is_visible("1 student listed · target 75%")
+    director.send(Server.roster.add(id, "", [student_named("Tia"), student_named("Uma")]))
+    expect ann.open_tab("/classes").is_visible("1 of your students listed · target 75%")
+    expect director.open_tab("/classes").is_visible("3 students listed · target 75%")
+  })
+}
