@@ -340,3 +340,17 @@ test "a tutor's share of a class that hasn't started isn't given as its size" wi
     expect director.open_tab("/classes").is_visible("3 students listed · target 75%")
   })
 }
+
+test "wherever a tutor is shown figures for their share of a class, it says so" with test_tabs {
+  (is_started, path) = (each(false, true), each("/follow-up", "/classes", "/classes/ID"))
+  play(() => {
+    (director, (ann, ann_id)) = (signed_in("director"), invited("ann"))
+    id = director.send(Server.classes.add(class_named("Winter")))
+    director.send(Server.roster.add(id, ann_id, [student_named("Sam")]))
+    director.send(Server.roster.add(id, "", [student_named("Tia")]))
+    if is_started { start_class(director, id) }
+    cards = ann.open_tab(path.replace("ID", id)).texts(css(".card"))
+    expect cards.size == if is_started or path != "/follow-up" { 1 } else { 0 }
+    expect cards.all(card => card.lower_ascii().contains("your"))
+  })
+}
