@@ -56,7 +56,11 @@ view ClassCard(summary: ClassSummary) {
     } else {
       <p class="status">"Follow-up hasn't started"</p>
       <small class="muted card-foot">
-        "{tally.listed().with_noun("student", "students")} listed · target {target}%"
+        if summary.is_whole_class {
+          "{tally.listed().with_noun("student", "students")} listed · target {target}%"
+        } else {
+          "{tally.listed()} of your students listed · target {target}%"
+        }
       </small>
     }
   </article>
