@@ -216,6 +216,16 @@ test "the director is told when a published range is behind, or no longer true" 
   })
 }
 
+test "a change of tutor isn't newer information about a published range" with test_tabs {
+  play(() => {
+    school = school_with(mixed_results)
+    publish_class(school.director, school.class_id)
+    school.director.send(Server.roster.assign(school.student_ids[..1], ""))
+    office = school.director.open_tab("/classes/{school.class_id}")
+    expect office.texts(css(".publishing .status")) == ["It's up to date"]
+  })
+}
+
 test "a published range isn't judged by one tutor's share of the class" with test_tabs {
   play(() => {
     school = school_with(mixed_results)
