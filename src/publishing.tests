@@ -1,6 +1,7 @@
 import tasks
 import test_tabs { css, open_tab }
 import server/scenarios { TestClient, anonymous, becomes_true, kill, start, wait }
+import ../share/outcomes { Outcome }
 import ./classes { class_named, mixed_results, school_with, start_class }
 import ./contacts { School, report, standing_of }
 import ./main { play, play_in_zone }
@@ -223,6 +224,27 @@ test "a change of tutor isn't newer information about a published range" with te
     school.director.send(Server.roster.assign(school.student_ids[..1], ""))
     office = school.director.open_tab("/classes/{school.class_id}")
     expect office.texts(css(".publishing .status")) == ["It's up to date"]
+  })
+}
+
+// Whether the class could be published again has no bearing on it.
+test "a range is called up to date just when visitors would be told nothing new" with test_tabs {
+  (outcome, is_handed_over) = (each(Outcome.all), each(false, true))
+  play(() => {
+    school = school_with([:no_answer, :passed, :passed, :failed, :passed, :passed])
+    publish_class(school.director, school.class_id)
+    report(school.ann, school.student_ids[0], outcome)
+    if is_handed_over {
+      school.director.send(Server.roster.assign(school.student_ids[5..], ""))
+    }
+
+    office = school.director.open_tab("/classes/{school.class_id}")
+    expect office.texts(css(".publishing .status"))
+      == if outcome is :passed | :failed | :absent {
+        ["It's still true, but there's newer information"]
+      } else {
+        ["It's up to date"]
+      }
   })
 }
 
