@@ -21,6 +21,7 @@ pub data Status {
   class_id: Text,
   offer: Offer,
   on_show: Figures?,
+  is_up_to_date: Bool,    // even if the same figures couldn't be published again
   past: List<PastRange>,  // newest first
 }
 
@@ -70,7 +71,10 @@ fn Status.new(db: State, staff: Staff, zone: ServerZone, class_id: Str) -> Statu
   })
 
   on_show = db.on_show(class_id)?.figures
-  Status { class_id, offer: offer_for(db, staff, class_id), on_show, past }
+  details = access.class(db, User.of_staff(staff), class_id).details
+  current = figures.of_class(details, access.totals(db, User.of_staff(staff), class_id).tally)
+  is_up_to_date = on_show is not none and on_show == current
+  Status { class_id, offer: offer_for(db, staff, class_id), on_show, is_up_to_date, past }
 }
 
 fn offer_for(db: State, staff: Staff, class_id: Str) -> Offer {

@@ -31,7 +31,7 @@ view OnShow(status: Status, tally: Tally) {
       <p class="alert danger">
         "The records no longer back this range. Replace it, or take it down."
       </p>
-    } else if status.offer is :ready(offered) and offered == shown {
+    } else if status.is_up_to_date {
       <p class="status success">"It's up to date"</p>
     } else {
       <p class="status warning">"It's still true, but there's newer information"</p>
