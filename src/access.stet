@@ -72,6 +72,9 @@ pub fn students(db: State, user: User) -> List<Student> {
 pub fn students_in(db: State, user: User, class_id: Str) -> List<Student> {
   claim every found in result { found.class_id == class_id and found.is_shown_to(user, db) }
   claim result.size == facts.listed_in(db, class_id).count(row => facts.may_open(user, row.1))
+  claim every (key, stored) in facts.listed_in(db, class_id) {
+    if facts.may_open(user, stored) { result.any(found => found.id == key.1) }
+  }
 
   rows_in(db, class_id).filter_map(((key, stored)) => read_student(user, key, stored))
 }

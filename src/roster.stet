@@ -66,9 +66,17 @@ pub fn StudentRow.new(db: State, student: Student) -> StudentRow {
 }
 
 export query of_class(user: User, db: State, class_id: Text) -> List<StudentRow> {
+  claim succeeds == (db.classes.has(class_id) and facts.may_see_class(db, user, class_id))
   claim if succeeds {
     result.size == facts.listed_in(db, class_id).count(row => facts.may_open(user, row.1))
       and every row in result { row.is_of((class_id, row.id), user, db) }
+  }
+
+  // With only the count to go by, one student could be repeated in place of another.
+  claim if succeeds {
+    every (key, stored) in facts.listed_in(db, class_id) {
+      if facts.may_open(user, stored) { result.any(row => row.id == key.1) }
+    }
   }
 
   _ = access.class(db, user, class_id)
