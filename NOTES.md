@@ -4,25 +4,33 @@
 1. **What makes an absence "confirmed"?** Here it's confirmed when the student or the exam board
    says so, and the tutor writes down which. Hearsay is recorded as "said to have skipped", and
    counts as unknown. The director doesn't have to countersign.
-2. **How much may a total give away?** A range for a tiny class is as good as a list of results. So
-   a class needs 5 students in its total to be published, and can't be published if all of them are
-   known to have failed. A class in which everyone passed can be, though that tells anyone who knows
-   a student how they did. Someone who compares two published ranges can tell that a result came
-   in, but not whose.
-   A tutor can subtract their own students from a published range, so the same goes for what's
-   left: once any result among a tutor's *other* students is known, there must be 5 of those in the
-   total, and not all known to have failed. So a class in which one tutor has all but 1 to 4 can't
-   be published, unless everyone listed passed, until that tutor is given the rest. A director who
-   tutors counts as a tutor here. **Is that too strict?** These still get through:
-   - If 5 or more others all passed, a tutor learns that, as a visitor would of a whole class.
-   - The check is of who tutors whom at that moment. It doesn't know what a tutor remembers of a
-     student who was moved, or what two tutors tell each other, and it takes no range down later.
+2. **May a published range give one student's result away?** It never has a name, and a class isn't
+   published with under 5 in its total, or if all of them are known to have failed. But **someone
+   who knows the students can still learn a result**, in these ways. Settle this before going live.
+   - From two ranges. If "100% of 5" is followed by "83–84% of 6", the student who was added late
+     failed. A tutor who has handed over the last unknown student learns that result the same way.
+     The cure is to replace a range only once 5 more results are in, which would often keep the
+     last few out for good.
+   - "0–80%, and we know 1 of 5" says that whoever answered failed. The cure is to wait for 5 known
+     results, with both a pass and a failure among them.
+   - "100%" says that each student passed. The cure is never to publish a perfect class.
+   - The check in question 5 is of who tutors whom at that moment. A director gets round it by
+     taking students from their tutor, publishing, and giving them back. Nor does it know what a
+     tutor remembers, or what two tell each other, and it takes no range down later.
 3. **May tutors see a whole class's totals?** Here they may only if all of its students are theirs.
    Otherwise they get the totals of their own, no verdict on the target, and the published range.
    Live totals of a shared class would show each colleague's result as it came in, and a tutor
    often knows whose it must be, as when they've handed over the last student to be reached.
 4. **What if a student is put on a locked list by mistake?** They stay, and count as unknown. Any
-   way to remove them would also be a way to remove someone who has gone quiet.
+   way to remove them would also be a way to remove someone who has gone quiet. It's easily done:
+   a student whose phone or email has been corrected is taken for a new one if their old line is
+   pasted again. Should a repeated name alone bring a warning?
+5. **Is the check on tutors too strict?** A tutor can subtract their own students from a published
+   range. So once any result among a tutor's *other* students is known, there must be 5 of those in
+   the total, and not all known to have failed, unless everyone listed passed. That stops any class
+   in which one tutor has all but 1 to 4, such as a class of 8 with two tutors. It does so even if
+   that tutor is a director, who sees every result anyway. The page's advice is to give that tutor
+   the whole class, which shows them more than the range would have.
 
 ## Rules that must always hold
 Who sees what:
@@ -31,7 +39,7 @@ Who sees what:
   and email.
 - The totals that a tutor is given count only their own students.
 - No range, taken by itself as it's published, singles out to a tutor a failure by a student who
-  isn't theirs. Question 2 says just what that takes.
+  isn't theirs. Question 5 says just what that takes, and question 2 what gets through.
 - A director sees every student, and can do all that a tutor can. Only a director sets up classes
   and targets, lists students, chooses their tutors, publishes, and invites people.
 
@@ -68,8 +76,11 @@ Publishing:
 - A student's result is whatever was recorded last.
 - A student who hasn't been reached is due again in 3 days, unless the tutor picks another day,
   which can't be in the past or over a year away. Someone who refuses to say isn't chased again.
+- A note or a pasted list isn't kept on the device, so closing its dialog discards it.
 - A student who changes tutor takes their history along, and the old tutor no longer sees them.
-- A disabled tutor keeps their students until a director hands them on, and Team warns of that.
+- A disabled tutor keeps their students until a director hands them on, and Team warns of that. It
+  doesn't warn of a tutor who hasn't accepted their invitation.
+- Disabling a director doesn't withdraw the invitations that they sent.
 - An invitation can't be withdrawn while its person has students.
 - Visitors see only a class's newest range. If a correction or a late student puts the class
   outside it, the director is warned, and it stays up under its date until they act.

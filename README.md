@@ -26,7 +26,7 @@ The count (src/access.stet):
 Every change that the server can make (src/rules.stet):
 - Nobody leaves a class once its follow-up has started, and that class is never unlocked or deleted. A student's name is never edited.
 - Only a director sets up classes, adds, removes or reassigns students, and publishes. Only a student's tutor or a director changes their details or records a contact, and no contact is recorded before follow-up starts.
-- What has been recorded is never edited or erased, and has its true author and time. A new entry is numbered after the student's earlier ones, and has the result and the note that were sent (src/contacts.stet).
+- What has been recorded is never edited or erased, and has the account that recorded it and the true time. The name and address that are shown for that account are only tested. A new entry is numbered after the student's earlier ones, and has the result and the note that were sent (src/contacts.stet).
 - A confirmed absence (src/records.stet) and a change to a known result each have a note that isn't blank.
 - A published range, its three counts, and its class's name, exam and exam date are what the records gave at that moment. It can only be taken down.
 
@@ -34,18 +34,18 @@ Who sees what:
 - A class's list, a student's file and the follow-up list have only the user's own students, or any for a director, with the details and results that are saved. A class's list and the follow-up list leave none of those out. A tutor is sent just the classes that they have a student in.
 - The totals that a tutor is sent count just their own students, and are marked as the whole class's only if it has no others.
 - A range isn't published if the class has under 5 in its total, or all failed. Nor is it if that's so of the students left when one tutor subtracts their own, and any of those has a known result, unless everyone listed passed. Once follow-up has started, a director is offered a range in every other case (src/publishing.stet).
-- So no new range singles out a failure by a colleague's student (src/giveaways.stet). That's about one set of figures at a time, and NOTES.md says what a tutor can still learn.
+- So no new range singles out a failure by a colleague's student (src/giveaways.stet). That's about one range at a time. Comparing two can give a result away, to a visitor too, and NOTES.md lists the other ways.
 - Visitors are sent each class's newest range unless it's been taken down, and no others. What they're sent doesn't depend on the saved students or contacts (src/public_page.stet).
 
 Where the proofs stop:
-- They take the store and sign-in on trust, and are about calls that don't panic. The rules cover this build's changes, and not rows that were saved before it.
+- They take the store and sign-in on trust, and are about calls that don't panic. Most say what a call does if it's accepted. That it isn't wrongly refused is proved for opening a class and its list, and otherwise tested. The rules cover this build's changes, and not rows that were saved before it.
 - Claims about rows compare the code with src/facts.stet, so read that to see just what they say.
 - The claims about what's sent cover the fields and queries that they name, so a new one needs its own. The compiler does check that any code reads students and their history only through src/access.stet or the rules.
 
 ## What's only checked or tested
 That every student is in a class that exists is checked at run time, on every change.
 
-The rest is tested: every screen and its wording, whether a student is due now or later, the date on a published range, the timeline and the team's figures, which calls are only for directors, pasted lists, accounts, races, lost replies and crashes. src/access.tests checks that no reply, even a refusal, gives away the secrets in its scenes, and src/routes.tests compares the server with a plain list of students. Nothing can check that a tutor records the truth, or that the director listed everyone.
+The rest is tested: every screen and its wording, whether a student is due now or later, the date on a published range, the timeline and the team's figures, which calls are only for directors, pasted lists and spotting a student who is listed twice, that a director locks the list that they saw, accounts, races, lost replies and crashes. src/access.tests checks that no reply, even a refusal, gives away the secrets in its scenes, and src/routes.tests compares the server with a plain list of students. Nothing can check that a tutor records the truth, or that the director listed everyone.
 
     stet test --scripts    # also opens the built server's page in Chromium
     stet prove
