@@ -149,6 +149,34 @@ test "a range that would give results away isn't published" {
   })
 }
 
+test "a class isn't published while everyone who has answered failed" {
+  play(() => {
+    school = school_with([:failed, :no_answer, :no_answer, :no_answer, :no_answer])
+    expect publish_class(school.director, school.class_id) fails e
+      and e.message.ends_with("It needs 4 more known passes or failures, including a pass.")
+    for id in school.student_ids[1..4] { report(school.ann, id, :failed) }
+    expect publish_class(school.director, school.class_id) fails e
+      and e.message.ends_with("It needs a known pass.")
+    expect public_ranges().is_empty()
+
+    report(school.ann, school.student_ids[4], :passed)
+    publish_class(school.director, school.class_id)
+    expect public_ranges() == ["Winter 20-20 on 2027-03-01"]
+  })
+}
+
+test "an absence isn't one of the five results that a range needs" {
+  play(() => {
+    school =
+      school_with([:passed, :passed, :passed, :passed, :absent, :no_answer, :refused, :said_absent])
+    expect publish_class(school.director, school.class_id) fails e
+      and e.message.ends_with("It needs 1 more known pass or failure. Absences don't count.")
+    report(school.ann, school.student_ids[5], :failed)
+    publish_class(school.director, school.class_id)
+    expect public_ranges() == ["Winter 57-86 on 2027-03-01"]
+  })
+}
+
 test "a range that would tell a tutor how a colleague's student did isn't published" {
   play(() => {
     school = school_with([:passed, :passed, :passed, :passed, :passed, :failed])
