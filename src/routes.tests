@@ -54,7 +54,8 @@ fn is_big_enough_to_hide_in(students: [ModelStudent]) -> Bool {
 }
 
 fn may_publish(students: [ModelStudent]) -> Bool {
-  if not is_big_enough_to_hide_in(students) { return false }
+  if students.count(it => it.outcome is :passed | :failed) < 5 { return false }
+  if having(students, :passed) == 0 { return false }
   if having(students, :passed) == students.size { return true }
   [Tutor.ann, :bo].all(tutor => {
     others = students.filter(it => it.tutor != tutor)

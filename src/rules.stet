@@ -131,6 +131,16 @@ pub State is saved_state.Stored {
       tx.keeps_rule("a published range is what the records gave at that moment", are_true)
     proved require kept_truth
 
+    are_broad = publications.all_changes(before.publications, (key, was, _) => {
+      if was is not none { return true }
+      tally = access.whole_tally(before, key.0)
+      tally.passed + tally.failed >= 5 and tally.passed > 0
+    })
+
+    kept_breadth =
+      tx.keeps_rule("a new range rests on 5 known results, of which one is a pass", are_broad)
+    proved require kept_breadth
+
     are_discreet = publications.all_changes(before.publications, (key, was, _) => {
       was is not none or giveaways.tutor_who_could_tell(access.marks_in(before, key.0)) is none
     })
