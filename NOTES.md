@@ -5,14 +5,12 @@
    says so, and the tutor writes down which. Hearsay is recorded as "said to have skipped", and
    counts as unknown. The director doesn't have to countersign.
 2. **May a published range give one student's result away?** It never has a name, and a class isn't
-   published with under 5 in its total, or if all of them are known to have failed. But **someone
+   published with under 5 known passes and failures, or with no known pass. But **someone
    who knows the students can still learn a result**, in these ways. Settle this before going live.
    - From two ranges. If "100% of 5" is followed by "83–84% of 6", the student who was added late
      failed. A tutor who has handed over the last unknown student learns that result the same way.
      The cure is to replace a range only once 5 more results are in, which would often keep the
      last few out for good.
-   - "0–80%, and we know 1 of 5" says that whoever answered failed. The cure is to wait for 5 known
-     results, with both a pass and a failure among them.
    - "100%" says that each student passed. The cure is never to publish a perfect class.
    - The check in question 5 is of who tutors whom at that moment. A director gets round it by
      taking students from their tutor, publishing, and giving them back. Nor does it know what a
@@ -38,6 +36,8 @@ Who sees what:
 - A tutor sees only their own students. They record what those say, and correct their phone
   and email.
 - The totals that a tutor is given count only their own students.
+- No range, taken by itself as it's published, rests on fewer than 5 known passes and failures, or
+  on failures alone. Absences don't count toward the 5.
 - No range, taken by itself as it's published, singles out to a tutor a failure by a student who
   isn't theirs. Question 5 says just what that takes, and question 2 what gets through.
 - A director sees every student, and can do all that a tutor can. Only a director sets up classes
@@ -84,4 +84,6 @@ Publishing:
 - An invitation can't be withdrawn while its person has students.
 - Visitors see only a class's newest range. If a correction or a late student puts the class
   outside it, the director is warned, and it stays up under its date until they act.
+- A refusal to publish says what's missing. A range that's already up stays up, and can be taken
+  down, even if it would be refused now.
 - "Today" is the day in the server's time zone.

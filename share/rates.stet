@@ -38,6 +38,9 @@ pub fn Tally.new(outcomes: [Outcome]) -> Tally {
   tally
 }
 
+// The known results in the total, so an absence isn't one.
+pub fn Tally.known(self) -> Int { @passed + @failed }
+
 pub fn Tally.unknown(self) -> Int { @refused + @waiting }
 
 // The students that a rate is out of.

@@ -93,9 +93,10 @@ test "a tutor can't tell how a student did after handing them over" {
 test "a class's totals and its published range don't tell who it was that failed" {
   set_time_limit(5m)
   two_worlds.run(play, worlds => {
-    (school, (bo, bo_id)) = (school_of(["Sam", "Tia", "Uma", "Vic", "Wes", "Xan"]), invited("bo"))
-    school.director.send(Server.roster.assign(school.student_ids[5..], bo_id))
-    report(school.ann, school.student_ids[2], :passed)
+    (school, (bo, bo_id)) =
+      (school_of(["Sam", "Tia", "Uma", "Vic", "Wes", "Xan", "Yan"]), invited("bo"))
+    school.director.send(Server.roster.assign(school.student_ids[6..], bo_id))
+    for id in school.student_ids[2..6] { report(school.ann, id, :passed) }
     (sam, tia) = (
       standing_of(school.ann, school.student_ids[0]),
       standing_of(school.ann, school.student_ids[1]),
@@ -192,7 +193,7 @@ fn set_up_tutor(name: Str) -> Customer {
 
   class_id = class_of_five(director, tutor_id, name)
   start_class(director, class_id)
-  report(tutor, ids_in(tutor, class_id)[0], :passed, note: "Note of {name}")
+  for id in ids_in(tutor, class_id) { report(tutor, id, :passed, note: "Note of {name}") }
   publish_class(director, class_id)
   status = director.send(Server.publishing.status(class_id))
   director.send(Server.publishing.take_down(Seen.of(status)))

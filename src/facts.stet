@@ -71,10 +71,9 @@ pub spec fn are_totals_for(user: User, marks: [Mark], tally: Tally, is_whole_cla
   }
 }
 
-// Under 5 are in the total, or all of those failed.
+// Under 5 are known to have passed or failed, or none is known to have passed.
 pub spec fn is_too_revealing(marks: [Mark]) -> Bool {
-  in_total = marks.count(it => it.1 is not :absent)
-  in_total < 5 or marks.count(it => it.1 is :failed) == in_total
+  marks.count(it => it.1 is :passed | :failed) < 5 or marks.count(it => it.1 is :passed) == 0
 }
 
 // Whichever tutor subtracts their own students, no result is known among the rest, or at least 5 of

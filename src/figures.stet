@@ -14,7 +14,8 @@ pub data Figures {
   absent: Int,
 } where total >= smallest_group and range.high > 0
 
-// Returns none if the figures would say too much about each student.
+// Returns none if no range could ever have had these figures. A new one has to pass stricter tests,
+// in publishing.stet, but one that's already up is still compared with these.
 pub fn of_class(details: ClassDetails, tally: Tally) -> Figures? {
   claim (result is none) == (tally.total() < 5 or tally.failed == tally.total())
   claim if result is some(figures) { tally.range() == figures.range }

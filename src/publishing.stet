@@ -82,6 +82,7 @@ fn offer_for(db: State, staff: Staff, class_id: Str) -> Offer {
     db.classes.get(class_id) is some(saved)
       and saved.is_started
       and figures.of_class(saved.details, access.whole_tally(db, class_id)) == offered
+      and not facts.is_too_revealing(facts.marks_in(db, class_id))
       and facts.is_safe_from_tutors(facts.marks_in(db, class_id))
   }
 
@@ -99,7 +100,11 @@ fn offer_for(db: State, staff: Staff, class_id: Str) -> Offer {
 
   marks = access.marks_for(staff, db, class_id)
   tally = giveaways.everyone(marks)
-  ready = figures.of_class(class.details, tally) else return :refused(why_no_figures(tally))
+  if tally.known() < smallest_group or tally.passed == 0 {
+    return :refused("A range would say too much about each student. {what_is_missing(tally)}")
+  }
+
+  ready = figures.of_class(class.details, tally) else panic("those results are enough")
   tutor_id = giveaways.tutor_who_could_tell(marks) else return :ready(ready)
   tutor = account.name_of(db, tutor_id)
   :refused(
@@ -107,10 +112,12 @@ fn offer_for(db: State, staff: Staff, class_id: Str) -> Offer {
   )
 }
 
-fn why_no_figures(tally: Tally) -> Text {
-  if tally.total() < smallest_group {
-    "With fewer than {smallest_group} students in the total, a range would give away their results."
-  } else {
-    "Everyone failed, so a range would give away each student's result."
-  }
+fn what_is_missing(tally: Tally) -> Text {
+  missing = smallest_group - tally.known()
+  if missing <= 0 { return "It needs at least one known pass." }
+
+  results = missing.with_noun("more known pass or failure", "more known passes or failures")
+  pass = if tally.passed == 0 { ", and at least one pass" } else { "" }
+  absences = if tally.absent > 0 { " Absences don't count." } else { "" }
+  "It needs {results}{pass}.{absences}"
 }

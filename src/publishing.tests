@@ -7,7 +7,7 @@ import ./contacts { School, report, standing_of }
 import ./main { play, play_in_zone }
 import ./people { id_of, invited }
 import ./public_page
-import ./roster { student_named }
+import ./roster { ids_in, student_named }
 
 with scenarios
 
@@ -65,11 +65,15 @@ test "the public page has the latest exam first, and no class that hasn't starte
       expect publish_class(school.director, id) fails e
         and e.message == "A range can be published once follow-up has started."
       start_class(school.director, id)
+      for student_id in ids_in(school.director, id) { report(school.director, student_id, :passed) }
       publish_class(school.director, id)
     }
 
-    expect public_ranges()
-      == ["Resit 0-100 on 2027-03-01", "Winter 50-84 on 2027-03-01", "Autumn 0-100 on 2027-03-01"]
+    expect public_ranges() == [
+      "Resit 100-100 on 2027-03-01",
+      "Winter 50-84 on 2027-03-01",
+      "Autumn 100-100 on 2027-03-01",
+    ]
   })
 }
 
@@ -139,13 +143,14 @@ test "a range that would give results away isn't published" {
   play(() => {
     school = school_with([:failed, :failed, :failed, :failed, :absent])
     expect publish_class(school.director, school.class_id) fails e
-      and e.message.starts_with("With fewer than 5 students in the total")
+      and e.message
+        == "A range would say too much about each student. It needs 1 more known pass or failure, and at least one pass. Absences don't count."
     report(school.ann, school.student_ids[4], :failed)
     expect publish_class(school.director, school.class_id) fails e
-      and e.message.starts_with("Everyone failed")
+      and e.message.ends_with("It needs at least one known pass.")
     report(school.ann, school.student_ids[4], :refused)
-    publish_class(school.director, school.class_id)
-    expect public_ranges() == ["Winter 0-20 on 2027-03-01"]
+    expect publish_class(school.director, school.class_id) fails e and e.kind is :invalid
+    expect public_ranges().is_empty()
   })
 }
 
@@ -153,10 +158,10 @@ test "a class isn't published while everyone who has answered failed" {
   play(() => {
     school = school_with([:failed, :no_answer, :no_answer, :no_answer, :no_answer])
     expect publish_class(school.director, school.class_id) fails e
-      and e.message.ends_with("It needs 4 more known passes or failures, including a pass.")
+      and e.message.ends_with("It needs 4 more known passes or failures, and at least one pass.")
     for id in school.student_ids[1..4] { report(school.ann, id, :failed) }
     expect publish_class(school.director, school.class_id) fails e
-      and e.message.ends_with("It needs a known pass.")
+      and e.message.ends_with("It needs 1 more known pass or failure, and at least one pass.")
     expect public_ranges().is_empty()
 
     report(school.ann, school.student_ids[4], :passed)
@@ -174,6 +179,18 @@ test "an absence isn't one of the five results that a range needs" {
     report(school.ann, school.student_ids[5], :failed)
     publish_class(school.director, school.class_id)
     expect public_ranges() == ["Winter 57-86 on 2027-03-01"]
+  })
+}
+
+test "a range stays up, and can be taken down, even if it couldn't be published now" {
+  play(() => {
+    school = school_with([:passed, :failed, :failed, :failed, :failed])
+    publish_class(school.director, school.class_id)
+    report(school.ann, school.student_ids[0], :refused)
+    expect status_of(school).value.offer is :refused(_)
+    expect public_ranges() == ["Winter 20-20 on 2027-03-01"]
+    school.director.send(Server.publishing.take_down(status_of(school)))
+    expect public_ranges().is_empty()
   })
 }
 

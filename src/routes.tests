@@ -91,7 +91,7 @@ fn compare_tutor(client: TestClient, tutor: Tutor, class_id: Str, model: [ModelS
   expect summary.is_whole_class == others.is_empty() and summary.tally == model_tally(own)
 }
 
-// Ann begins with all seven students, of whom one has passed and one has failed.
+// Ann begins with all seven students, of whom two have passed and three have failed.
 fn agrees_with_model(actions: [Action]) {
   play(() => {
     (school, (bo, bo_id)) = (school_of(numbered_names(7)), invited("bo"))
@@ -100,7 +100,10 @@ fn agrees_with_model(actions: [Action]) {
     clients = [copy school.ann, bo, copy director]
     var model = school.student_ids.map(id => ModelStudent { id, tutor: :ann, outcome: :no_answer })
     var on_show = List<ModelFigures>(), was_published = false
-    opening: List<Action> = [:record(0, :passed), :record(1, :failed)]
+    opening: List<Action> = [
+      :record(0, :passed), :record(1, :failed), :record(2, :passed), :record(3, :failed),
+      :record(4, :failed),
+    ]
     for action in opening + actions {
       match action {
         :record(at, outcome) => {
@@ -158,7 +161,8 @@ test "it still agrees as a class crosses each limit on its totals, and crosses b
   set_time_limit(2m)
   agrees_with_model([
     :assign(6, :bo), :publish, :record(6, :failed), :publish, :record(2, :absent),
-    :record(3, :absent), :add_late(:ann), :record(1, :passed), :assign(6, :ann), :publish,
+    :record(3, :absent), :add_late(:ann), :assign(6, :ann), :publish, :record(5, :failed), :publish,
+    :record(0, :failed), :publish, :record(1, :passed), :publish,
     :record(4, :absent), :record(5, :absent), :publish, :take_down, :crash,
   ])
 }

@@ -10,7 +10,8 @@ const sam: StudentKey = ("winter", "sam")
 const vic: StudentKey = ("spring", "vic")
 
 // Ann tutors Sam, whose class's follow-up has started, and Vic, whose class's hasn't.
-// Sam has failed, and nothing is known of the other four in that class, who have no tutor.
+// Sam has failed, and her other four in that class have passed. Its range went
+// up before any result was known, as an earlier release allowed.
 fn sample_state() -> State {
   var sample = State {}
   sample.classes.insert("winter", Class { details: class_named("Winter"), is_started: true })
@@ -19,20 +20,21 @@ fn sample_state() -> State {
   sample.students.insert(sam, Private("ann", student("Sam")))
   sample.contacts.insert(("winter", "sam", 0), Private("sam", contact("ann", :failed)))
   for id in ["tia", "uma", "wes", "xan"] {
-    sample.students.insert(("winter", id), Private("", student("Someone")))
+    sample.students.insert(("winter", id), Private("ann", student("Someone")))
+    sample.contacts.insert(("winter", id, 0), Private(id, contact("director")))
   }
 
-  sample.publications.insert(("winter", 0), publication(100, 5))
+  sample.publications.insert(("winter", 0), publication(0, 100, 5))
   sample
 }
 
-fn publication(high: Percent, unknown: Int) -> Publication {
+fn publication(low: Percent, high: Percent, unknown: Int) -> Publication {
   details = class_named("Winter")
   published = Figures {
     class_name: details.name,
     exam: details.exam,
     exam_date: details.exam_date,
-    range: Range { low: 0, high },
+    range: Range { low, high },
     total: 5,
     unknown,
     absent: 0,
@@ -155,25 +157,47 @@ fn broken_by_publishing(user_id: Str, number: Int, published: Publication) -> Te
 }
 
 test "only a director publishes" {
-  expect broken_by_publishing("director", 1, publication(80, 4)) == ""
-  expect broken_by_publishing("ann", 1, publication(80, 4)) == "only a director publishes"
+  expect broken_by_publishing("director", 1, publication(80, 80, 0)) == ""
+  expect broken_by_publishing("ann", 1, publication(80, 80, 0)) == "only a director publishes"
 }
 
 test "a published range can only be taken down" {
   rule = "a published range can only be taken down"
-  taken_down = Publication { ..publication(100, 5), is_taken_down: true }
+  taken_down = Publication { ..publication(0, 100, 5), is_taken_down: true }
   expect broken_by_publishing("director", 0, taken_down) == ""
-  expect broken_by_publishing("director", 0, publication(80, 4)) == rule
+  expect broken_by_publishing("director", 0, publication(80, 80, 0)) == rule
   expect broken_by("director", db => db.publications.remove(("winter", 0))) == rule
 }
 
 test "a published range is what the records gave at that moment" {
-  backdated = Publication { ..publication(80, 4), at: Moment.epoch() - 24h }
+  backdated = Publication { ..publication(80, 80, 0), at: Moment.epoch() - 24h }
   expect broken_by_publishing(
     "director",
     1,
-    each(publication(100, 4), publication(80, 0), backdated),
+    each(publication(80, 100, 0), publication(80, 80, 4), backdated),
   ) == "a published range is what the records gave at that moment"
+}
+
+test "a new range rests on 5 known results, of which one is a pass" {
+  rule = "a new range rests on 5 known results, of which one is a pass"
+  var four_known = sample_state()
+  four_known.contacts.remove(("winter", "tia", 0))
+  expect broken_from(
+    four_known,
+    "director",
+    db => db.publications.put(("winter", 1), publication(60, 80, 1)),
+  ) == rule
+
+  var no_pass = sample_state()
+  no_pass.students.put(("winter", "yan"), Private("", student("Yan")))
+  for id in ["tia", "uma", "wes", "xan"] {
+    no_pass.contacts.put(("winter", id, 0), Private(id, contact("director", :failed)))
+  }
+
+  var all_failures = publication(0, 17, 1)
+  all_failures.figures.total = 6
+  expect broken_from(no_pass, "director", db => db.publications.put(("winter", 1), all_failures))
+    == rule
 }
 
 test "a new range doesn't tell a tutor how a few others did" {
@@ -182,12 +206,12 @@ test "a new range doesn't tell a tutor how a few others did" {
   expect broken_from(
     shared,
     "director",
-    db => db.publications.put(("winter", 1), publication(80, 4)),
+    db => db.publications.put(("winter", 1), publication(80, 80, 0)),
   ) == "a new range doesn't tell a tutor how a few others did"
 }
 
 test "a new range comes after its class's earlier ones" {
-  expect broken_by_publishing("director", each(-1, 2), publication(80, 4))
+  expect broken_by_publishing("director", each(-1, 2), publication(80, 80, 0))
     == "a new range comes after its class's earlier ones"
 }
 
