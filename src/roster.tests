@@ -1,9 +1,11 @@
+import calls { Edit }
 import test_tabs { css }
 import server/scenarios { TestClient, anonymous }
 import ./account { signed_in }
 import ./classes { class_named }
 import ./main { play }
 import ./people { invited }
+import ./students { WaysToReach }
 
 with scenarios
 
@@ -62,6 +64,33 @@ test "spaces that can't be seen on the page don't make a second student" {
     again = student_named(each("Sam  Lee", "Sam\u{a0}Lee", " Sam\tLee "))
     expect director.send(Server.roster.add(class_id, "", [again])) fails e
       and e.message.ends_with("would be on this class's list twice, so nobody was added.")
+  })
+}
+
+fn sam_on(phone: records.Phone) -> StudentDetails { StudentDetails { name: "Sam Lee", phone } }
+
+fn correct_phone(tutor: TestClient, student_id: Str, phone: records.Phone) {
+  saved = tutor.send(Server.students.one(student_id)).ways_to_reach
+  _ = tutor.send(Server.students.update(student_id, Edit.of(saved, WaysToReach { ..saved, phone })))
+}
+
+// Returns a class in which Sam Lee was listed with 555 0101, which his tutor changed to 555 0199.
+fn class_with_sam(director: TestClient) -> Text {
+  ((ann, ann_id), class_id) =
+    (invited("ann"), director.send(Server.classes.add(class_named("Winter"))))
+  director.send(Server.roster.add(class_id, ann_id, [sam_on("555 0101")]))
+  correct_phone(ann, ids_in(ann, class_id)[0], "555 0199")
+  class_id
+}
+
+test "a student's old line isn't added again after their phone has been corrected" {
+  play(() => {
+    director = signed_in("director")
+    class_id = class_with_sam(director)
+    expect director.send(Server.roster.add(class_id, "", [
+      sam_on("555 0101"), student_named("Kim Park"),
+    ])) fails e and e.code == "namesakes"
+    expect names_in(director, class_id) == ["Sam Lee"]
   })
 }
 
