@@ -94,6 +94,54 @@ test "a student's old line isn't added again after their phone has been correcte
   })
 }
 
+table Spelling | typed: Str | person: Int {
+  sam          | "Sam Lee"  | 0
+  sloppy_sam   | "sam  LEE" | 0
+  kim          | "Kim Park" | 1
+  tia          | "Tia Roy"  | 2
+}
+
+table Number | phone: Str {
+  missing    | ""
+  first      | "555 0101"
+  second     | "555 0199"
+}
+
+type Line = (Spelling, Number)
+type ListChange = paste(Line, Line?) | correct_newest(Number)
+type ListChanges = List<ListChange> where it.size <= 8
+
+fn student_on(line: Line) -> StudentDetails {
+  StudentDetails { name: records.Name(line.0.typed), phone: records.Phone(line.1.phone) }
+}
+
+test "a class gains a namesake only on a director's word" (changes: ListChanges) {
+  play(() => {
+    director = signed_in("director")
+    class_id = director.send(Server.classes.add(class_named("Winter")))
+    var model = List<Line>()
+    for change in changes {
+      match change {
+        :paste(first, second) => {
+          lines = [some(first), second].filter_map(line => line)
+          both = model + lines
+          has_namesakes = Set.of(both.map(it => it.0.person)).size < both.size
+          reply = director.post_call(Server.roster.add(class_id, "", lines.map(student_on)))
+          expect reply.status() == if has_namesakes { 400 } else { 200 }
+          if not has_namesakes { model = both }
+        }
+        :correct_newest(number) => if not model.is_empty() {
+          newest = model.size - 1
+          correct_phone(director, ids_in(director, class_id)[newest], records.Phone(number.phone))
+          model[newest].1 = number
+        }
+      }
+
+      expect names_in(director, class_id) == model.map(it => Text(it.0.typed))
+    }
+  })
+}
+
 test "students aren't given to someone who has left, or who never existed" {
   play(() => {
     (director, (_, ann_id)) = (signed_in("director"), invited("ann"))
