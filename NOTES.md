@@ -20,9 +20,7 @@
    Live totals of a shared class would show each colleague's result as it came in, and a tutor
    often knows whose it must be, as when they've handed over the last student to be reached.
 4. **What if a student is put on a locked list by mistake?** They stay, and count as unknown. Any
-   way to remove them would also be a way to remove someone who has gone quiet. It's easily done:
-   a student whose phone or email has been corrected is taken for a new one if their old line is
-   pasted again. Should a repeated name alone bring a warning?
+   way to remove them would also be a way to remove someone who has gone quiet.
 5. **Is the check on tutors too strict?** A tutor can subtract their own students from a published
    range. So once any result among a tutor's *other* students is known, there must be 5 of those in
    the total, and not all known to have failed, unless everyone listed passed. That stops any class
@@ -48,6 +46,8 @@ The range:
   say is unknown, and so is an absence that isn't confirmed.
 - Only confirmed absentees leave the total. Once follow-up has started, no student is removed from
   a class or moved to another, and the class isn't deleted.
+- A class never gains a second student of the same name unless a director has said that they're
+  different people.
 - A student's name is never edited, or one could be swapped for another on a locked list.
 - Whatever the unknown results turn out to be, the true pass rate is inside the range that's shown.
   So the low end is rounded down, and the high end up.
@@ -70,7 +70,11 @@ Publishing:
   too, in a student's history and when choosing a tutor. A tutor sees only the name.
 - Follow-up can't start before the day of the exam, and the exam can't then be moved to the future.
 - A student who was left out can still be added after follow-up has started.
-- A student isn't added to a class that has someone with the same name, phone and email.
+- If a pasted name is already in the class, or is twice in the paste, nobody is added until the
+  director confirms that these are different people. Case and spacing don't make names differ. The
+  same name, phone and email is refused outright.
+- A confirmation covers only the students who were shown. If anyone with that name has been added or
+  corrected since, the director is asked again.
 - A pasted line is refused if its name is a heading such as "Student name", or has 5 or more digits.
   Other headings aren't recognized, so the form shows the first and last names that it would add.
 - A student's result is whatever was recorded last.

@@ -2,7 +2,6 @@
 import calls
 import fields
 import time
-import unicode
 import server/backend { Staff, Tx, User }
 import server/private_rows { Private }
 import ../share/outcomes { Outcome }
@@ -10,6 +9,8 @@ import ./access
 import ./access { Student }
 import ./account
 import ./facts
+import ./namesakes
+import ./namesakes { Clash }
 import ./records { SavedStudent, StudentDetails }
 import ./state { State, StudentKey }
 
@@ -83,7 +84,18 @@ export query of_class(user: User, db: State, class_id: Text) -> List<StudentRow>
   access.students_in(db, user, class_id).map(student => StudentRow(db, student))
 }
 
-// Adds all of them or none. `tutor_id` may be "", to choose a tutor later.
+// What a director has to confirm before these students can be added.
+export query clashes(
+  staff: Staff,
+  db: State,
+  class_id: Text,
+  newcomers: List<StudentDetails>,
+) -> List<Clash> {
+  namesakes.clashes(details_in(db, staff, class_id), newcomers)
+}
+
+// Adds all of them or none. `tutor_id` may be "", to choose a tutor later. `confirmed` has the
+// clashes in which the director says that each student is a different person.
 export mutation add(
   staff: Staff,
   edit db: State,
@@ -91,10 +103,11 @@ export mutation add(
   class_id: Text,
   tutor_id: Text,
   newcomers: List<StudentDetails>,
+  confirmed: List<Clash> = [],
 ) {
   _ = access.class(db, User.of_staff(staff), class_id)
   check_tutor(tx, tutor_id)
-  check_all_new(access.students_in(db, User.of_staff(staff), class_id), newcomers)
+  namesakes.check_confirmed(details_in(db, staff, class_id), newcomers, confirmed)
   for details in newcomers {
     db.students.insert((class_id, tx.new_id()), Private(tutor_id, SavedStudent { details }))
   }
@@ -135,20 +148,6 @@ fn check_tutor(tx: Tx, tutor_id: Str) {
   }
 }
 
-// Someone who was listed twice would be counted twice.
-fn check_all_new(listed: [Student], newcomers: [StudentDetails]) {
-  var identities = Set.of(listed.map(student => identity(student.details)))
-  for details in newcomers {
-    if identities.has(identity(details)) {
-      fail calls.invalid("{details.name} would be on this class's list twice, so nobody was added.")
-    }
-
-    identities.add(identity(details))
-  }
-}
-
-fn identity(details: StudentDetails) -> (Text, List<u8>, Text) {
-  digits = details.phone.bytes.filter(byte => byte.is_digit())
-  name = unicode.words(details.name).join(" ")
-  (unicode.name_key(name), digits, unicode.lower(details.email))
+fn details_in(db: State, staff: Staff, class_id: Str) -> List<StudentDetails> {
+  access.students_in(db, User.of_staff(staff), class_id).map(student => student.details)
 }

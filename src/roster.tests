@@ -1,4 +1,5 @@
 import calls { Edit }
+import tasks
 import test_tabs { css }
 import server/scenarios { TestClient, anonymous }
 import ./account { signed_in }
@@ -42,15 +43,21 @@ test "a tutor sees only their own students, and only those students' classes" {
   })
 }
 
+// The director confirms every clash that there is.
+fn add_namesakes(director: TestClient, class_id: Str, newcomers: [StudentDetails]) {
+  shown = director.send(Server.roster.clashes(class_id, newcomers))
+  director.send(Server.roster.add(class_id, "", newcomers, shown))
+}
+
 test "nobody is listed twice, however they're spelled, but namesakes can be" {
   play(() => {
     director = signed_in("director")
     class_id = director.send(Server.classes.add(class_named("Winter")))
     sam = StudentDetails { name: "Sam Lee", phone: "555 0101", email: "sam@example.com" }
     same_sam = StudentDetails { name: "SAM LEE", phone: "555-0101", email: "Sam@example.com" }
-    expect director.send(Server.roster.add(class_id, "", [copy sam, copy same_sam])) fails _
-    director.send(Server.roster.add(class_id, "", [sam, student_named("Sam Lee")]))
-    expect director.send(Server.roster.add(class_id, "", [student_named("Tia"), same_sam])) fails e
+    expect add_namesakes(director, class_id, [copy sam, copy same_sam]) fails _
+    add_namesakes(director, class_id, [sam, student_named("Sam Lee")])
+    expect add_namesakes(director, class_id, [student_named("Tia"), same_sam]) fails e
       and e.message == "SAM LEE would be on this class's list twice, so nobody was added."
     expect names_in(director, class_id) == ["Sam Lee", "Sam Lee"]
   })
@@ -108,29 +115,50 @@ table Number | phone: Str {
 }
 
 type Line = (Spelling, Number)
-type ListChange = paste(Line, Line?) | correct_newest(Number)
+type ListChange = paste(Line, Line?) | confirm_oldest | confirm_newest | correct_newest(Number)
 type ListChanges = List<ListChange> where it.size <= 8
 
 fn student_on(line: Line) -> StudentDetails {
   StudentDetails { name: records.Name(line.0.typed), phone: records.Phone(line.1.phone) }
 }
 
+// A paste that wasn't added, with what the director was shown, and the class as it was then.
+data Question { lines: List<Line>, shown: List<Clash>, listed: List<Line> }
+
+fn namesakes_of(lines: [Line], among: [Line]) -> List<Line> {
+  among.filter(other => lines.any(line => line.0.person == other.0.person))
+}
+
 test "a class gains a namesake only on a director's word" (changes: ListChanges) {
   play(() => {
     director = signed_in("director")
     class_id = director.send(Server.classes.add(class_named("Winter")))
-    var model = List<Line>()
-    for change in changes {
+    var model = List<Line>(), questions = List<Question>()
+    opening: List<ListChange> = [:paste((:sam, :first), none), :paste((:sloppy_sam, :second), none)]
+    for change in opening + changes {
       match change {
         :paste(first, second) => {
           lines = [some(first), second].filter_map(line => line)
-          both = model + lines
-          has_namesakes = Set.of(both.map(it => it.0.person)).size < both.size
+          are_new = lines.all(line => namesakes_of([line], model + lines).size == 1)
+          shown = director.send(Server.roster.clashes(class_id, lines.map(student_on)))
           reply = director.post_call(Server.roster.add(class_id, "", lines.map(student_on)))
-          expect reply.status() == if has_namesakes { 400 } else { 200 }
-          if not has_namesakes { model = both }
+          expect shown.is_empty() == are_new and reply.status() == if are_new { 200 } else { 400 }
+          if are_new {
+            model += lines
+          } else {
+            questions.push(Question { lines, shown, listed: model })
+          }
         }
-        :correct_newest(number) => if not model.is_empty() {
+        :confirm_oldest | :confirm_newest => if not questions.is_empty() {
+          asked = questions[if change is :confirm_oldest { 0 } else { questions.size - 1 }]
+          both = model + asked.lines
+          is_allowed = namesakes_of(asked.lines, model) == namesakes_of(asked.lines, asked.listed)
+            and Set.of(both.map(line => (line.0.person, line.1))).size == both.size
+          adding = Server.roster.add(class_id, "", asked.lines.map(student_on), asked.shown)
+          expect director.post_call(adding).status() == if is_allowed { 200 } else { 400 }
+          if is_allowed { model = both }
+        }
+        :correct_newest(number) => {
           newest = model.size - 1
           correct_phone(director, ids_in(director, class_id)[newest], records.Phone(number.phone))
           model[newest].1 = number
@@ -139,6 +167,34 @@ test "a class gains a namesake only on a director's word" (changes: ListChanges)
 
       expect names_in(director, class_id) == model.map(it => Text(it.0.typed))
     }
+  })
+}
+
+test "a confirmation doesn't cover a line that wasn't shown" {
+  play(() => {
+    director = signed_in("director")
+    class_id = class_with_sam(director)
+    shown = director.send(Server.roster.clashes(class_id, [sam_on("555 0101")]))
+    two_sams = [sam_on("555 0101"), sam_on("555 0102")]
+    expect director.send(Server.roster.add(class_id, "", two_sams[each(0, 1)..], shown)) fails e
+      and e.code == "namesakes"
+  })
+}
+
+test "if two directors each confirm a Sam Lee at once, only one is added" {
+  play(() => {
+    directors = [signed_in("director"), invited("deputy", :director).0]
+    class_id = class_with_sam(directors[0])
+    sams = [sam_on("555 0101"), sam_on("555 0102")]
+    shown = sams.map(sam => directors[0].send(Server.roster.clashes(class_id, [sam])))
+    simulate(only: [], () => {
+      replies = tasks.map_index(
+        2,
+        i => directors[i].post_call(Server.roster.add(class_id, "", [sams[i]], shown[i])),
+      )
+      expect replies.map(reply => reply.status()).sorted() == [200, 400]
+      expect names_in(directors[0], class_id) == ["Sam Lee", "Sam Lee"]
+    })
   })
 }
 
