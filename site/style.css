@@ -36,6 +36,7 @@
 dialog.roomy { width: 38rem }
 .pasted { min-height: 9rem; max-height: 40vh }
 .preview { max-height: 8rem; overflow: auto; font-size: .875rem }
+.namesakes ul { display: grid; gap: .5rem; overflow-wrap: anywhere; margin: 0; padding: 0; list-style: none }
 .contact-links { display: inline-grid; font-size: .875rem; line-height: 1.4 }
 .contact-links a:not(:hover), .student-name:not(:hover) { text-decoration: none }
 td .contact-links { padding-block: .3rem }

@@ -1,7 +1,7 @@
 import calls { Edit }
 import tasks
-import test_tabs { css }
-import server/scenarios { TestClient, anonymous }
+import test_tabs { BrowserTab, css }
+import server/scenarios { TestClient, anonymous, becomes_true }
 import ./account { signed_in }
 import ./classes { class_named }
 import ./main { play }
@@ -246,6 +246,85 @@ test "a director pastes a list, and has to mend a bad line first" with test_tabs
     expect names_in(ann, class_id) == ["Tia Roy", "Sam Lee", "Uma"]
     expect not ann.open_tab("/classes/{class_id}").is_visible("Add students")
   })
+}
+
+test "the form asks about a name that's already in the class" with test_tabs {
+  play(() => {
+    director = signed_in("director")
+    class_id = class_with_sam(director)
+    tab = pasting(director, class_id, "sam  lee, 555 0101\nKim Park")
+    expect tab.texts(css(".namesakes li div"))
+      == ["Already listed: Sam Lee, 555 0199", "To add: sam lee, 555 0101"]
+    tab.click("Add to the list")
+    expect names_in(director, class_id) == ["Sam Lee"]
+
+    tab.click("These are different people")
+    tab.set_network(each(:ok, :lost_reply(1)))
+    tab.click("Add to the list")
+    expect becomes_true(30s, () => tab.is_visible("Added 2 students."))
+    expect names_in(director, class_id) == ["Sam Lee", "sam  lee", "Kim Park"]
+  })
+}
+
+test "the form doesn't ask about the very same student, or one in another class" with test_tabs {
+  play(() => {
+    director = signed_in("director")
+    tab = pasting(director, class_with_sam(director), "Sam Lee, 555 0101\nSam Lee, 555 0199")
+    expect tab.is_visible("Sam Lee would be on this class's list twice, so nobody was added.")
+    expect not tab.is_visible("These are different people")
+
+    other_id = director.send(Server.classes.add(class_named("Spring")))
+    _ = pasting(director, other_id, "Sam Lee")
+    expect names_in(director, other_id) == ["Sam Lee"]
+  })
+}
+
+test "the form asks about a name that's pasted twice, and again if the list is edited"
+    with test_tabs {
+  play(() => {
+    director = signed_in("director")
+    class_id = director.send(Server.classes.add(class_named("Winter")))
+    tab = pasting(director, class_id, "Kim Park\nTia\nKim Park, kim@example.com")
+    expect tab.texts(css(".namesakes li div"))
+      == ["To add: Kim Park", "To add: Kim Park, kim@example.com"]
+    tab.click("These are different people")
+    tab.type(
+      "Students, one on each line",
+      "Kim Park\nTia\nKim Park, kim@example.com\nTia, 555 0102",
+    )
+    expect not tab.is_visible("These are different people")
+    tab.click("Add to the list")
+    expect tab.texts(css(".namesakes strong")) == ["Kim Park", "Kim Park", "Tia", "Tia"]
+    expect not tab.is_checked("These are different people")
+      and names_in(director, class_id).is_empty()
+  })
+}
+
+test "the form asks again if another director has pasted a namesake meanwhile" with test_tabs {
+  play(() => {
+    (director, (deputy, _)) = (signed_in("director"), invited("deputy", :director))
+    class_id = class_with_sam(director)
+    tab = pasting(director, class_id, "Sam Lee, 555 0101\nKim Park")
+    tab.click("These are different people")
+    late = StudentDetails { name: each("Sam Lee", "Kim Park"), phone: "555 0150" }
+    add_namesakes(deputy, class_id, [late])
+    tab.click("Add to the list")
+    expect tab.texts(css(".namesakes li div")).has("Already listed: {late.name}, 555 0150")
+    expect not tab.is_checked("These are different people")
+      and names_in(director, class_id).size == 2
+
+    tab.click("These are different people")
+    tab.click("Add to the list")
+    expect names_in(director, class_id).size == 4
+  })
+}
+
+fn pasting(director: TestClient, class_id: Str, lines: Str) -> BrowserTab {
+  tab = director.open_tab("/classes/{class_id}")
+  tab.click("Add students")
+  tab.type("Students, one on each line", lines)
+  tab.click("Add to the list")
+  tab
 }
 
 test "a director hands some students to another tutor, and removes one" with test_tabs {

@@ -3,7 +3,9 @@ import calls
 import widgets/dialog
 import widgets/toasts
 import ../../src/classes { ClassSummary }
+import ../../src/namesakes { Clash }
 import ../../src/people
+import ../../src/records { StudentDetails }
 import ../../src/roster
 import ./layout { FormButtons }
 import ./pasted_list
@@ -12,17 +14,37 @@ import ./wording
 
 pub view AddStudentsDialog(summary: ClassSummary, on.close) {
   var text = ""
+  var clashes: List<Clash> = []
+  var are_different = false
   live list = pasted_list.read(@text)
+
+  // A tick only ever answers the question that was showing.
+  fn ask_about(found: List<Clash>) {
+    @clashes = found
+    @are_different = false
+  }
 
   fn add(tutor_id: Text) {
     if not @list.problems.is_empty() { fail calls.invalid("Mend the lines that are listed first.") }
     count = @list.students.size
-    await Server.roster.add(summary.id, tutor_id, @list.students)
+    confirmed: List<Clash> = if @are_different { @clashes } else { [] }
+    await Server.roster.add(summary.id, tutor_id, @list.students, confirmed) catch refusal {
+      ask_about(
+        if refusal.code == "namesakes" {
+          await Server.roster.clashes(summary.id, @list.students)
+        } else {
+          []
+        }
+      )
+      fail refusal
+    }
+
     toasts.show("Added {count.with_noun("student", "students")}.", kind: :success)
     await on.close()
   }
 
   <dialog.Dialog aria-label="Add to the class list" class="roomy" on.close={on.close()}>
+    // allow(unchecked-edit): it only adds students, and the saved ones that it shows aren't fields.
     <form data-never-store="" on.submit={await add(form)}>
       <h2>"Add to the class list"</h2>
       <label>
@@ -30,12 +52,16 @@ pub view AddStudentsDialog(summary: ClassSummary, on.close) {
         <textarea
           class="pasted"
           value={edit @text}
+          on.input={ask_about([])}
           placeholder="Sam Lee, 555 0101, sam@example.com"
           required
         ></textarea>
       </label>
       <Preview list={@list}/>
       <TutorSelect/>
+      if not @clashes.is_empty() {
+        <NamesakeQuestion clashes={@clashes} are_different={edit @are_different}/>
+      }
       if summary.is_started {
         <p class="alert warning">
           "Follow-up has started, so anyone you add can't be removed again."
@@ -66,6 +92,37 @@ view Preview(list: PastedList) {
       }
     }
     for problem in list.problems { <p class="danger">{problem}</p> }
+  </div>
+}
+
+view NamesakeQuestion(clashes: List<Clash>, edit are_different: Bool) {
+  <fieldset class="namesakes">
+    <legend>"These students share a name"</legend>
+    <ul>
+      for i, clash in clashes key i {
+        <li>
+          for j, student in clash.listed key j {
+            <Namesake student={student} source="Already listed"/>
+          }
+          for j, student in clash.pasted key j { <Namesake student={student} source="To add"/> }
+        </li>
+      }
+    </ul>
+    <label>
+      <input type="checkbox" checked={edit @are_different}/> "These are different people"
+    </label>
+    <p class="muted">
+      "If any is the same person, take their line out, or they'll be counted twice."
+    </p>
+  </fieldset>
+}
+
+view Namesake(student: StudentDetails, source: Str) {
+  <div>
+    <span class="muted">"{source}: "</span>
+    <strong>{student.name}</strong>
+    if not student.phone.is_empty() { ", {student.phone}" }
+    if not student.email.is_empty() { ", {student.email}" }
   </div>
 }
 
