@@ -209,6 +209,58 @@ test "a range that would tell a tutor how a colleague's student did isn't publis
   })
 }
 
+test "a class that two tutors share evenly is published" {
+  play(() => {
+    school = school_with([:passed, :passed, :passed, :failed, :passed, :passed, :passed, :failed])
+    school.director.send(Server.roster.assign(school.student_ids[4..], invited("bo").1))
+    publish_class(school.director, school.class_id)
+    expect public_ranges() == ["Winter 75-75 on 2027-03-01"]
+  })
+}
+
+test "one pass by a student with no tutor doesn't stop a large class from being published" {
+  play(() => {
+    school = school_with(List.filled(21, Outcome.passed) + List.filled(10, Outcome.failed))
+    school.director.send(Server.roster.assign(school.student_ids[..1], ""))
+    publish_class(school.director, school.class_id)
+    expect public_ranges() == ["Winter 67-68 on 2027-03-01"]
+  })
+}
+
+test "a refusal names the tutor, and a pass among the other students lifts it" {
+  play(() => {
+    school = school_with([:passed, :passed, :passed, :passed, :passed, :failed, :no_answer])
+    (bo, bo_id) = invited("bo")
+    school.director.send(Server.roster.assign(school.student_ids[5..], bo_id))
+    expect publish_class(school.director, school.class_id) fails e
+      and e.message
+        == "ann could subtract their own students from a range, and learn that every known result among the others is a failure. A pass among those other students would lift this."
+    report(bo, school.student_ids[6], :passed)
+    publish_class(school.director, school.class_id)
+    expect public_ranges() == ["Winter 85-86 on 2027-03-01"]
+  })
+}
+
+test "a tutor isn't checked while they're a director" {
+  play(() => {
+    school = school_with(List.filled(9, Outcome.passed) + [:failed])
+    ann_id = id_of(school.director, "ann")
+    school.director.send(Server.people.set_role(ann_id, :director))
+    school.director.send(Server.roster.assign(school.student_ids[9..], invited("bo").1))
+    publish_class(school.ann, school.class_id)
+    expect public_ranges() == ["Winter 90-90 on 2027-03-01"]
+
+    seen = status_of(school)
+    expect seen.value.offer is :ready(_)
+    school.director.send(Server.people.set_role(ann_id, :tutor))
+    expect school.director.send(Server.publishing.publish(seen)) fails e
+      and e.code == "changed_elsewhere"
+    expect publish_class(school.director, school.class_id) fails e
+      and e.message.starts_with("ann could subtract")
+    expect public_ranges() == ["Winter 90-90 on 2027-03-01"]
+  })
+}
+
 // ## Through the page
 
 test "a director publishes, a visitor reads it, and the director takes it down" with test_tabs {
