@@ -76,17 +76,14 @@ pub spec fn is_too_revealing(marks: [Mark]) -> Bool {
   marks.count(it => it.1 is :passed | :failed) < 5 or marks.count(it => it.1 is :passed) == 0
 }
 
-// Whichever tutor subtracts their own students, no result is known among the rest, or at least 5 of
-// those are in the total and one of them may have passed.
+// Whichever tutor subtracts their own students, the rest have a known pass or no known failure.
 pub spec fn is_safe_from_tutors(marks: [Mark]) -> Bool {
-  marks.all(mark => mark.1 is :passed)
-    or every (id, _) in marks { id == "" or is_safe_from(marks, id) }
+  every (id, _) in marks { id == "" or is_safe_from(marks, id) }
 }
 
 pub spec fn is_safe_from(marks: [Mark], tutor_id: Str) -> Bool {
-  marks.count(it => it.0 != tutor_id and it.1 is :passed | :failed | :absent) == 0
-    or (marks.count(it => it.0 != tutor_id and it.1 is not :absent) >= 5
-      and marks.count(it => it.0 != tutor_id and it.1 is not :absent | :failed) > 0)
+  marks.count(it => it.0 != tutor_id and it.1 is :failed) == 0
+    or marks.count(it => it.0 != tutor_id and it.1 is :passed) > 0
 }
 
 // The class has a publication with this number, and none with a higher one.

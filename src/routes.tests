@@ -23,6 +23,7 @@ type Action =
   | assign(Position, Tutor)
   | add_late(Tutor)
   | publish
+  | publish_while_ann_directs
   | take_down
   | crash
 
@@ -49,18 +50,12 @@ fn model_tally(students: [ModelStudent]) -> Tally {
   }
 }
 
-fn is_big_enough_to_hide_in(students: [ModelStudent]) -> Bool {
-  in_total(students) >= 5 and having(students, :failed) < in_total(students)
-}
-
-fn may_publish(students: [ModelStudent]) -> Bool {
+fn may_publish(students: [ModelStudent], checked: [Tutor]) -> Bool {
   if students.count(it => it.outcome is :passed | :failed) < 5 { return false }
   if having(students, :passed) == 0 { return false }
-  if having(students, :passed) == students.size { return true }
-  [Tutor.ann, :bo].all(tutor => {
+  checked.all(tutor => {
     others = students.filter(it => it.tutor != tutor)
-    is_big_enough_to_hide_in(others)
-      or not others.any(it => it.outcome is :passed | :failed | :absent)
+    having(others, :failed) == 0 or having(others, :passed) > 0
   })
 }
 
@@ -120,12 +115,22 @@ fn agrees_with_model(actions: [Action]) {
           id = copy ids_in(director, class_id)[model.size]
           model.push(ModelStudent { id, tutor, outcome: :no_answer })
         }
-        :publish => if may_publish(model) {
-          publish_class(director, class_id)
-          on_show = [model_figures(model)]
-          was_published = true
-        } else {
-          expect publish_class(director, class_id) fails e and e.kind is :invalid
+        :publish | :publish_while_ann_directs => {
+          ann_directs = action is :publish_while_ann_directs
+          if ann_directs {
+            director.send(Server.people.set_role(tutor_ids[0], :director))
+          }
+
+          checked: List<Tutor> = if ann_directs { [:bo] } else { [:ann, :bo] }
+          if may_publish(model, checked) {
+            publish_class(director, class_id)
+            on_show = [model_figures(model)]
+            was_published = true
+          } else {
+            expect publish_class(director, class_id) fails e and e.kind is :invalid
+          }
+
+          if ann_directs { director.send(Server.people.set_role(tutor_ids[0], :tutor)) }
         }
         :take_down => if was_published {
           status = director.send(Server.publishing.status(class_id))
@@ -164,5 +169,13 @@ test "it still agrees as a class crosses each limit on its totals, and crosses b
     :record(3, :absent), :add_late(:ann), :assign(6, :ann), :publish, :record(5, :failed), :publish,
     :record(0, :failed), :publish, :record(1, :passed), :publish,
     :record(4, :absent), :record(5, :absent), :publish, :take_down, :crash,
+  ])
+}
+
+test "it still agrees as the class's passes move from one tutor to the other" {
+  set_time_limit(2m)
+  agrees_with_model([
+    :assign(1, :nobody), :publish, :publish_while_ann_directs, :assign(0, :bo), :publish,
+    :assign(2, :bo), :publish, :publish_while_ann_directs, :record(5, :passed), :publish,
   ])
 }
