@@ -12,7 +12,7 @@
      The cure is to replace a range only once 5 more results are in, which would often keep the
      last few out for good.
    - "100%" says that each student passed. The cure is never to publish a perfect class.
-   - The check in question 5 is of who tutors whom at that moment. A director gets round it by
+   - The check on tutors is of who tutors whom at that moment. A director gets round it by
      taking students from their tutor, publishing, and giving them back. Nor does it know what a
      tutor remembers, or what two tell each other, and it takes no range down later.
 3. **May tutors see a whole class's totals?** Here they may only if all of its students are theirs.
@@ -21,12 +21,8 @@
    often knows whose it must be, as when they've handed over the last student to be reached.
 4. **What if a student is put on a locked list by mistake?** They stay, and count as unknown. Any
    way to remove them would also be a way to remove someone who has gone quiet.
-5. **Is the check on tutors too strict?** A tutor can subtract their own students from a published
-   range. So once any result among a tutor's *other* students is known, there must be 5 of those in
-   the total, and not all known to have failed, unless everyone listed passed. That stops any class
-   in which one tutor has all but 1 to 4, such as a class of 8 with two tutors. It does so even if
-   that tutor is a director, who sees every result anyway. The page's advice is to give that tutor
-   the whole class, which shows them more than the range would have.
+5. **Is a disabled director spared the check on tutors?** Here they aren't. They no longer see every
+   result, but can still subtract their own students from the public page, as a disabled tutor can.
 
 ## Rules that must always hold
 Who sees what:
@@ -36,8 +32,9 @@ Who sees what:
 - The totals that a tutor is given count only their own students.
 - No range, taken by itself as it's published, rests on fewer than 5 known passes and failures, or
   on failures alone. Absences don't count toward the 5.
-- No range, taken by itself as it's published, singles out to a tutor a failure by a student who
-  isn't theirs. Question 5 says just what that takes, and question 2 what gets through.
+- Nor does one leave a tutor with a group of other people's students whose known results are all
+  failures. So it's refused if, for some tutor with a student in the class, the students who aren't
+  theirs include a known failure and no known pass. A tutor who is a director isn't checked.
 - A director sees every student, and can do all that a tutor can. Only a director sets up classes
   and targets, lists students, chooses their tutors, publishes, and invites people.
 
@@ -88,6 +85,7 @@ Publishing:
 - An invitation can't be withdrawn while its person has students.
 - Visitors see only a class's newest range. If a correction or a late student puts the class
   outside it, the director is warned, and it stays up under its date until they act.
-- A refusal to publish says what's missing. A range that's already up stays up, and can be taken
-  down, even if it would be refused now.
+- A refusal to publish says what's missing. If it's because of a tutor, it names them, and says that
+  a pass among the other students would lift it.
+- A range that's already up stays up, and can be taken down, even if it would be refused now.
 - "Today" is the day in the server's time zone.

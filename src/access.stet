@@ -2,6 +2,7 @@
 // user themselves. An export that's only for directors takes `Staff`.
 import calls
 import server/backend { Staff, User }
+import server/members { Members }
 import server/private_rows { Private }
 import ../share/rates { Tally }
 import ./facts
@@ -9,6 +10,11 @@ import ./giveaways { Mark }
 import ./records { Class, Contact, SavedStudent, StudentDetails }
 import ./roles
 import ./state { ContactKey, State, StudentKey }
+
+// Those who can see every result. A director who has been disabled is left with the public page.
+pub fn director_ids(team: Members) -> List<Text> {
+  team.list().items.filter(it => roles.is_director(it.role) and not it.disabled).map(it => it.id)
+}
 
 // ## Students
 

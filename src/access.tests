@@ -118,19 +118,20 @@ fn post_outcome(tutor: TestClient, standing: Standing, outcome: Outcome) -> Repl
 }
 
 // A tutor can read the public page too, and subtract their own students from what it says.
-test "a director who publishes whenever they can doesn't tell a tutor how one other student did" {
+test "a director who publishes whenever they can doesn't tell a tutor how many others failed" {
   set_time_limit(5m)
   two_worlds.run(play, worlds => {
-    (school, (bo, bo_id)) = (school_of(numbered_names(6)), invited("bo"))
+    (school, (bo, bo_id)) = (school_of(numbered_names(7)), invited("bo"))
     school.director.send(Server.roster.assign(school.student_ids[5..], bo_id))
     for id in school.student_ids[..4] { report(school.ann, id, :passed) }
     report(school.ann, school.student_ids[4], :failed)
-    last = standing_of(bo, school.student_ids[5])
+    report(bo, school.student_ids[5], :failed)
+    last = standing_of(bo, school.student_ids[6])
     _ = worlds.secretly_either(
       owner: bo,
       outsiders: [copy school.ann, anonymous()],
       () => post_outcome(bo, last, :failed),
-      () => post_outcome(bo, last, :passed),
+      () => post_outcome(bo, last, :refused),
     )
 
     status = school.director.send(Server.publishing.status(school.class_id))

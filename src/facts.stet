@@ -73,12 +73,14 @@ pub spec fn are_totals_for(user: User, marks: [Mark], tally: Tally, is_whole_cla
 
 // Under 5 are known to have passed or failed, or none is known to have passed.
 pub spec fn is_too_revealing(marks: [Mark]) -> Bool {
-  marks.count(it => it.1 is :passed | :failed) < 5 or marks.count(it => it.1 is :passed) == 0
+  passes = marks.count(it => it.1 is :passed)
+  passes + marks.count(it => it.1 is :failed) < 5 or passes == 0
 }
 
 // Whichever tutor subtracts their own students, the rest have a known pass or no known failure.
-pub spec fn is_safe_from_tutors(marks: [Mark]) -> Bool {
-  every (id, _) in marks { id == "" or is_safe_from(marks, id) }
+// Directors see every result anyway.
+pub spec fn is_safe_from_tutors(marks: [Mark], director_ids: [Text]) -> Bool {
+  every (id, _) in marks { id == "" or director_ids.has(id) or is_safe_from(marks, id) }
 }
 
 pub spec fn is_safe_from(marks: [Mark], tutor_id: Str) -> Bool {

@@ -1,7 +1,7 @@
 // What a published range would give away. A tutor knows how their own students did, and can
 // subtract those, so each question here is about the rest of the class.
 import ../share/outcomes { Outcome }
-import ../share/rates { Tally, smallest_group }
+import ../share/rates { Tally }
 import ./facts
 
 // One student's tutor, or "" if they have none, and their latest outcome.
@@ -21,47 +21,48 @@ pub fn own(marks: [Mark], tutor_id: Str) -> Tally {
 
 fn rest(marks: [Mark], tutor_id: Str) -> Tally {
   claim facts.is_count_of(result, marks, id => id != tutor_id)
-  claim result.listed() == marks.count(it => it.0 != tutor_id)
-  claim result.total() == marks.count(it => it.0 != tutor_id and it.1 is not :absent)
 
   Tally(marks.filter(mark => mark.0 != tutor_id).map(mark => mark.1))
 }
 
-// Returns a tutor to whom a published range would tell too much. If everyone passed, it tells them
-// no more than it does any visitor.
-pub fn tutor_who_could_tell(marks: [Mark]) -> Text? {
-  claim (result is none) == facts.is_safe_from_tutors(marks)
+// Returns a tutor to whom a published range would tell too much. It tells a director nothing new.
+pub fn tutor_who_could_tell(marks: [Mark], director_ids: [Text]) -> Text? {
+  claim (result is none) == facts.is_safe_from_tutors(marks, director_ids)
 
-  if marks.all(mark => mark.1 is :passed) { return none }
   tutor_ids = Set.of(marks.map(mark => mark.0))
   for id in tutor_ids {
     invariant every done in tutor_ids {
-      _rest.has(done) or done == "" or facts.is_safe_from(marks, done)
+      _rest.has(done) or done == "" or director_ids.has(done) or facts.is_safe_from(marks, done)
     }
 
-    if not id.is_empty() and could_tell(marks, id) { return id }
+    if not id.is_empty() and not director_ids.has(id) and could_tell(marks, id) { return id }
   }
 
   none
 }
 
-// The rest of a class is held to the same rule as a whole one, once any result in it is known.
+// A range comes with the number of results that are known, so the unknown ones hide nobody.
 fn could_tell(marks: [Mark], tutor_id: Str) -> Bool {
   claim result != facts.is_safe_from(marks, tutor_id)
 
   others = rest(marks, tutor_id)
-  others.unknown() < others.listed()
-    and (others.total() < smallest_group or others.failed == others.total())
+  others.failed > 0 and others.passed == 0
 }
 
 // No range, taken by itself, singles out a student who failed to a colleague of their tutor's.
-// Someone else who isn't that colleague's didn't fail, as far as anyone knows, and the range would
-// be the same if those two were swapped.
-pub proof fn a_failure_could_be_anothers(marks: [Mark], colleague_id: Str, student: Mark) {
+// Someone else who isn't that colleague's is known to have passed, and the range would be the same
+// if those two were swapped.
+pub proof fn a_failure_could_be_anothers(
+  marks: [Mark],
+  director_ids: [Text],
+  colleague_id: Str,
+  student: Mark,
+) {
   require marks.has(student) and student.1 is :failed and student.0 != colleague_id
   require colleague_id != "" and marks.any(mark => mark.0 == colleague_id)
+  require not director_ids.has(colleague_id)
 
-  claim if tutor_who_could_tell(marks) is none {
-    marks.any(other => other.0 != colleague_id and other.1 is not :failed | :absent)
+  claim if tutor_who_could_tell(marks, director_ids) is none {
+    marks.any(other => other.0 != colleague_id and other.1 is :passed)
   }
 }

@@ -10,25 +10,27 @@ fn ann_could_tell(others: [Outcome]) -> Bool { could_tell(ann_and(others), "ann"
 test ann_could_tell {
   []                                   => false
   [:failed]                            => true
-  [:passed]                            => true
-  [:absent]                            => true
+  [:passed]                            => false
+  [:absent]                            => false
+  [:failed, :passed]                   => false
   [:refused, :said_absent, :no_answer] => false
-  [:passed, :failed, :passed, :failed, :absent] => true
+  [:passed, :failed, :passed, :failed, :absent] => false
   [:failed, :failed, :failed, :failed, :failed, :absent] => true
-  [:failed, :failed, :failed, :failed, :refused] => false
-  [:passed, :passed, :passed, :passed, :passed] => false
+  [:failed, :failed, :failed, :failed, :refused] => true
 }
 
 test "each tutor is asked about, but having no tutor isn't one" {
-  five: List<Outcome> = [:passed, :failed, :passed, :failed, :passed]
-  expect tutor_who_could_tell(ann_and(five)) == "bo"
-  expect tutor_who_could_tell(ann_and(five).reversed()) == "bo"
+  expect tutor_who_could_tell(ann_and([:failed]), []) == "ann"
+  expect tutor_who_could_tell(ann_and([:failed]).reversed(), []) == "ann"
+  expect tutor_who_could_tell([("", :passed), ("ann", :failed)], []) is none
+  expect tutor_who_could_tell([("", :failed), ("ann", :passed)], []) == "ann"
+}
 
-  var unassigned = five.map(outcome => (Text(""), outcome))
-  unassigned.push(("ann", :passed))
-  expect tutor_who_could_tell(unassigned) is none
+test "a director isn't asked about, but their students count among another tutor's others" {
+  expect tutor_who_could_tell(ann_and([:failed]), ["ann"]) is none
+  expect tutor_who_could_tell(ann_and([:failed]), ["bo"]) == "ann"
 }
 
 test "a class in which everyone passed tells a tutor no more than it does a visitor" {
-  expect tutor_who_could_tell(ann_and([:passed, :passed, :passed, :passed])) is none
+  expect tutor_who_could_tell(ann_and([:passed, :passed, :passed, :passed]), []) is none
 }

@@ -2,6 +2,7 @@
 import calls { Edit, Seen }
 import time
 import server/backend { ServerZone, Staff, Tx, User }
+import server/members { Members }
 import ../share/rates { Range, Tally, smallest_group }
 import ./access
 import ./account
@@ -9,7 +10,7 @@ import ./facts
 import ./figures { Figures }
 import ./giveaways
 import ./records { Name, Publication }
-import ./state { State }
+import ./state { database, State }
 
 // The figures that would be published now, or why there are none.
 pub type Offer = ready(Figures) | refused(reason: Text)
@@ -25,8 +26,9 @@ pub data Status {
   past: List<PastRange>,  // newest first
 }
 
-export query status(staff: Staff, db: State, zone: ServerZone, class_id: Text) -> Status {
-  Status(db, staff, zone, class_id)
+// A query that takes `db` can't read the accounts.
+export query status(staff: Staff, zone: ServerZone, class_id: Text) -> Status {
+  Status(database.state(), database.members(), staff, zone, class_id)
 }
 
 export mutation publish(
@@ -37,9 +39,9 @@ export mutation publish(
   seen: Seen<Status>,
 ) {
   class_id = seen.value.class_id
-  current = Status(db, staff, zone, class_id)
+  current = Status(db, tx.members, staff, zone, class_id)
   seen.check_unchanged(current)
-  match offer_for(db, staff, class_id) {
+  match offer_for(db, staff, class_id, access.director_ids(tx.members)) {
     :refused(reason) => fail calls.invalid(reason)
     :ready(figures) => {
       publication = Publication { figures, author_id: tx.user_id, at: tx.now }
@@ -48,8 +50,14 @@ export mutation publish(
   }
 }
 
-export mutation take_down(staff: Staff, edit db: State, zone: ServerZone, seen: Seen<Status>) {
-  current = Status(db, staff, zone, seen.value.class_id)
+export mutation take_down(
+  staff: Staff,
+  edit db: State,
+  edit tx: Tx,
+  zone: ServerZone,
+  seen: Seen<Status>,
+) {
+  current = Status(db, tx.members, staff, zone, seen.value.class_id)
 
   // New results don't matter here, but a newer range does.
   if current.past != seen.value.past { seen.check_unchanged(current) }
@@ -62,7 +70,7 @@ export mutation rename_school(_: Staff, edit db: State, change: Edit<Name>) -> N
   db.school_name
 }
 
-fn Status.new(db: State, staff: Staff, zone: ServerZone, class_id: Str) -> Status {
+fn Status.new(db: State, team: Members, staff: Staff, zone: ServerZone, class_id: Str) -> Status {
   past = db.publications.all().under(class_id).reversed().to_list().map(((key, it)) => PastRange {
     number: key.1,
     range: it.figures.range,
@@ -74,23 +82,24 @@ fn Status.new(db: State, staff: Staff, zone: ServerZone, class_id: Str) -> Statu
   details = access.class(db, User.of_staff(staff), class_id).details
   current = figures.of_class(details, access.totals(db, User.of_staff(staff), class_id).tally)
   is_up_to_date = on_show is not none and on_show == current
-  Status { class_id, offer: offer_for(db, staff, class_id), on_show, is_up_to_date, past }
+  offer = offer_for(db, staff, class_id, access.director_ids(team))
+  Status { class_id, offer, on_show, is_up_to_date, past }
 }
 
-fn offer_for(db: State, staff: Staff, class_id: Str) -> Offer {
+fn offer_for(db: State, staff: Staff, class_id: Str, director_ids: [Text]) -> Offer {
   claim if succeeds and result is :ready(offered) {
     db.classes.get(class_id) is some(saved)
       and saved.is_started
       and figures.of_class(saved.details, access.whole_tally(db, class_id)) == offered
       and not facts.is_too_revealing(facts.marks_in(db, class_id))
-      and facts.is_safe_from_tutors(facts.marks_in(db, class_id))
+      and facts.is_safe_from_tutors(facts.marks_in(db, class_id), director_ids)
   }
 
   // Nothing else stops a director from publishing.
   claim if succeeds and result is :refused(_) {
     not db.is_started(class_id)
       or facts.is_too_revealing(facts.marks_in(db, class_id))
-      or not facts.is_safe_from_tutors(facts.marks_in(db, class_id))
+      or not facts.is_safe_from_tutors(facts.marks_in(db, class_id), director_ids)
   }
 
   class = access.class(db, User.of_staff(staff), class_id)
@@ -105,10 +114,10 @@ fn offer_for(db: State, staff: Staff, class_id: Str) -> Offer {
   }
 
   ready = figures.of_class(class.details, tally) else panic("those results are enough")
-  tutor_id = giveaways.tutor_who_could_tell(marks) else return :ready(ready)
+  tutor_id = giveaways.tutor_who_could_tell(marks, director_ids) else return :ready(ready)
   tutor = account.name_of(db, tutor_id)
   :refused(
-    "{tutor} could subtract their own students from a range, and learn how the others did. To publish one, make {tutor} the tutor of the whole class."
+    "{tutor} could subtract their own students from a range, and learn that every known result among the others is a failure. A pass among those other students would lift this."
   )
 }
 

@@ -261,6 +261,18 @@ test "a tutor isn't checked while they're a director" {
   })
 }
 
+test "someone who has been disabled is checked, since they can still read the public page" {
+  play(() => {
+    school = school_with([:passed, :passed, :passed, :passed, :failed])
+    ann_id = id_of(school.director, "ann")
+    school.director.send(Server.roster.assign(school.student_ids[4..], ""))
+    school.director.send(Server.people.set_role(ann_id, each(:tutor, :director)))
+    school.director.send(Server.people.set_disabled(ann_id, true))
+    expect publish_class(school.director, school.class_id) fails e
+      and e.message.starts_with("ann could subtract")
+  })
+}
+
 // ## Through the page
 
 test "a director publishes, a visitor reads it, and the director takes it down" with test_tabs {
@@ -288,6 +300,19 @@ test "a director publishes, a visitor reads it, and the director takes it down" 
     visitor.reload()
     expect visitor.is_visible("No ranges have been published yet.")
     expect not school.ann.open_tab("/classes/{school.class_id}").is_visible("On the public page")
+  })
+}
+
+test "the offer on an open screen follows the results and the tutors' roles" with test_tabs {
+  play(() => {
+    school = school_with([:passed, :passed, :passed, :passed, :no_answer])
+    school.director.send(Server.roster.assign(school.student_ids[4..], ""))
+    office = school.director.open_tab("/classes/{school.class_id}")
+    expect office.has_text(css(".publishing"), "It needs 1 more known pass or failure.")
+    report(school.director, school.student_ids[4], :failed)
+    expect becomes_true(15s, () => office.has_text(css(".publishing"), "ann could subtract"))
+    school.director.send(Server.people.set_role(id_of(school.director, "ann"), :director))
+    expect becomes_true(15s, () => office.is_visible("Publish 80%"))
   })
 }
 

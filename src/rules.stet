@@ -142,11 +142,13 @@ pub State is saved_state.Stored {
     proved require kept_breadth
 
     are_discreet = publications.all_changes(before.publications, (key, was, _) => {
-      was is not none or giveaways.tutor_who_could_tell(access.marks_in(before, key.0)) is none
+      if was is not none { return true }
+      marks = access.marks_in(before, key.0)
+      giveaways.tutor_who_could_tell(marks, access.director_ids(tx.members)) is none
     })
 
     kept_secrets =
-      tx.keeps_rule("a new range doesn't tell a tutor how a few others did", are_discreet)
+      tx.keeps_rule("a new range doesn't leave a tutor with only failures", are_discreet)
     proved require kept_secrets
 
     // Visitors are shown the highest-numbered range, so that has to be the newest.

@@ -200,14 +200,14 @@ test "a new range rests on 5 known results, of which one is a pass" {
     == rule
 }
 
-test "a new range doesn't tell a tutor how a few others did" {
+test "a new range doesn't leave a tutor with only failures" {
   var shared = sample_state()
-  shared.students.put(("winter", "tia"), Private("bo", student("Someone")))
+  shared.students.put(sam, Private("bo", student("Sam")))
   expect broken_from(
     shared,
     "director",
     db => db.publications.put(("winter", 1), publication(80, 80, 0)),
-  ) == "a new range doesn't tell a tutor how a few others did"
+  ) == "a new range doesn't leave a tutor with only failures"
 }
 
 test "a new range comes after its class's earlier ones" {
