@@ -5,6 +5,7 @@ import ./classes { mixed_results, school_with }
 import ./main { play }
 import ./people { id_of, invited }
 import ./reset
+import ./roles { Role }
 import ./roster { student_named }
 
 with scenarios, test_tabs
@@ -39,5 +40,27 @@ test "the warning counts an invited tutor's students, until that tutor accepts" 
 
     anonymous().send(Server.reset.set_password(mailed_code("cy", since), "a-password"))
     expect becomes_true(15s, () => tab.count(css(".alert")) == 0)
+  })
+}
+
+// It's the server that says whether Cy can sign in, so this doesn't list the reasons.
+test "students who are still to chase are warned of just when their tutor can't sign in" {
+  (role, has_accepted, is_disabled) = (each(Role.all), each(true, false), each(false, true))
+  play(() => {
+    school = school_with(mixed_results)
+    (director, since) = (copy school.director, checkpoint())
+    director.send(Server.people.invite("Cy", "cy@example.com", role))
+    cy_id = id_of(director, "cy")
+    director.send(Server.roster.assign(school.student_ids, cy_id))
+    if has_accepted {
+      anonymous().send(Server.reset.set_password(mailed_code("cy", since), "a-password"))
+    }
+
+    if is_disabled { director.send(Server.people.set_disabled(cy_id, true)) }
+
+    signing_in = anonymous().post_call(Server.account.sign_in("cy@example.com", "a-password"))
+    warnings = director.open_tab("/people").texts(css(".alert"))
+    expect warnings.size == if signing_in.status() == 200 { 0 } else { 1 }
+    expect warnings.all(it => it.starts_with("2 students still to chase"))
   })
 }
