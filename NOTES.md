@@ -79,8 +79,8 @@ Publishing:
   which can't be in the past or over a year away. Someone who refuses to say isn't chased again.
 - A note or a pasted list isn't kept on the device, so closing its dialog discards it.
 - A student who changes tutor takes their history along, and the old tutor no longer sees them.
-- A disabled tutor keeps their students until a director hands them on, and Team warns of that. It
-  doesn't warn of a tutor who hasn't accepted their invitation.
+- A disabled tutor keeps their students until a director hands them on. Team warns of the students
+  still to chase who have no tutor, a disabled one, or one who hasn't accepted their invitation.
 - Disabling a director doesn't withdraw the invitations that they sent.
 - An invitation can't be withdrawn while its person has students.
 - Visitors see only a class's newest range. If a correction or a late student puts the class

@@ -36,7 +36,9 @@ view PeopleScreen() at "/people" in StaffLayout {
   </header>
 
   stranded = (@workloads.get("")?.open else 0)
-    + @rows.filter(row => row.person.is_disabled).sum(row => row.workload.open)
+    + @rows
+      .filter(row => row.person.is_disabled or row.person.is_invited)
+      .sum(row => row.workload.open)
 
   if stranded > 0 {
     <p class="alert warning">
