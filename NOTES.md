@@ -87,5 +87,8 @@ Publishing:
   outside it, the director is warned, and it stays up under its date until they act.
 - A refusal to publish says what's missing. If it's because of a tutor, it names them, and says that
   a pass among the other students would lift it.
+- If a class has been published before, even if that was taken down, and its known passes and
+  failures have grown by fewer than 5 since its last range, the director is warned before confirming
+  that the two could be compared. That includes no growth at all. It's never a reason to refuse.
 - A range that's already up stays up, and can be taken down, even if it would be refused now.
 - "Today" is the day in the server's time zone.

@@ -22,8 +22,9 @@ pub data Status {
   class_id: Text,
   offer: Offer,
   on_show: Figures?,
-  is_up_to_date: Bool,    // even if the same figures couldn't be published again
-  past: List<PastRange>,  // newest first
+  is_up_to_date: Bool,     // even if the same figures couldn't be published again
+  is_close_to_last: Bool,  // so comparing a new range with the last could give a result away
+  past: List<PastRange>,   // newest first
 }
 
 // A query that takes `db` can't read the accounts.
@@ -71,7 +72,8 @@ export mutation rename_school(_: Staff, edit db: State, change: Edit<Name>) -> N
 }
 
 fn Status.new(db: State, team: Members, staff: Staff, zone: ServerZone, class_id: Str) -> Status {
-  past = db.publications.all().under(class_id).reversed().to_list().map(((key, it)) => PastRange {
+  published = db.publications.all().under(class_id).reversed().to_list()
+  past = published.map(((key, it)) => PastRange {
     number: key.1,
     range: it.figures.range,
     day: zone.to_local(it.at).date,
@@ -80,10 +82,15 @@ fn Status.new(db: State, team: Members, staff: Staff, zone: ServerZone, class_id
 
   on_show = db.on_show(class_id)?.figures
   details = access.class(db, User.of_staff(staff), class_id).details
-  current = figures.of_class(details, access.totals(db, User.of_staff(staff), class_id).tally)
-  is_up_to_date = on_show is not none and on_show == current
+  tally = access.totals(db, User.of_staff(staff), class_id).tally
+  is_up_to_date = on_show is not none and on_show == figures.of_class(details, tally)
+
+  // A range that has been taken down counts too, since someone may have read it.
+  is_close_to_last = published.first() is some((_, last))
+    and tally.known() - (last.figures.total - last.figures.unknown) < smallest_group
+
   offer = offer_for(db, staff, class_id, access.director_ids(team))
-  Status { class_id, offer, on_show, is_up_to_date, past }
+  Status { class_id, offer, on_show, is_up_to_date, is_close_to_last, past }
 }
 
 fn offer_for(db: State, staff: Staff, class_id: Str, director_ids: [Text]) -> Offer {

@@ -1,5 +1,5 @@
 import tasks
-import test_tabs { css, open_tab }
+import test_tabs { BrowserTab, css, open_tab }
 import server/scenarios { TestClient, anonymous, becomes_true, kill, start, wait }
 import ../share/outcomes { Outcome }
 import ./classes { class_named, mixed_results, school_with, start_class }
@@ -313,6 +313,73 @@ test "the offer on an open screen follows the results and the tutors' roles" wit
     expect becomes_true(15s, () => office.has_text(css(".publishing"), "ann could subtract"))
     school.director.send(Server.people.set_role(id_of(school.director, "ann"), :director))
     expect becomes_true(15s, () => office.is_visible("Publish 80%"))
+  })
+}
+
+// Ann is given these students late, and records this for each.
+fn add_late(school: School, names: [Name], outcome: Outcome) {
+  students = names.map(name => student_named(name))
+  school.director.send(Server.roster.add(school.class_id, id_of(school.director, "ann"), students))
+  ids = ids_in(school.ann, school.class_id)
+  for id in ids[ids.size - names.size..] { report(school.ann, id, outcome) }
+}
+
+fn warns_of_comparing(office: BrowserTab) -> Bool {
+  office.screen()
+    .contains("someone who knows the students could work out a result by comparing the two")
+}
+
+test "a director is warned that two ranges could be compared, and may still publish"
+    with test_tabs {
+  play(() => {
+    school = school_with(List.filled(5, Outcome.passed))
+    office = school.director.open_tab("/classes/{school.class_id}")
+    office.click("Publish 100%")
+    expect not warns_of_comparing(office)
+    office.click("Publish")
+
+    add_late(school, ["Sam"], :failed)
+    office.reload()
+    office.click("Publish 83–84%")
+    expect warns_of_comparing(office) and public_ranges() == ["Winter 100-100 on 2027-03-01"]
+    office.click("Publish anyway")
+    expect public_ranges() == ["Winter 83-84 on 2027-03-01"]
+
+    add_late(school, ["Tia", "Uma", "Vic", "Wes", "Xan"], :passed)
+    office.reload()
+    office.click("Publish 90–91%")
+    expect not warns_of_comparing(office)
+    office.click("Publish")
+    expect public_ranges() == ["Winter 90-91 on 2027-03-01"]
+  })
+}
+
+test "the warning lasts until 5 more passes and failures, even after a range is taken down" {
+  fifth = each(Outcome.all)
+  play(() => {
+    school = school_with(mixed_results)
+    publish_class(school.director, school.class_id)
+    add_late(school, ["Sam"], :passed)
+    publish_class(school.director, school.class_id)
+    school.director.send(Server.publishing.take_down(status_of(school)))
+    for id in school.student_ids[8..12] { report(school.ann, id, :passed) }
+    expect status_of(school).value.is_close_to_last
+    add_late(school, ["Tia"], fifth)
+    expect status_of(school).value.is_close_to_last == (fifth is not :passed | :failed)
+  })
+}
+
+test "a director isn't spared the warning if another publishes while they decide" with test_tabs {
+  play(() => {
+    (school, (deputy, _)) = (school_with(mixed_results), invited("deputy", :director))
+    office = school.director.open_tab("/classes/{school.class_id}")
+    office.click("Publish 50–84%")
+    publish_class(deputy, school.class_id)
+    wait(each(0s, 15s))
+    office.click("Publish")
+    expect status_of(school).value.past.size == 1
+    office.click("Publish 50–84%")
+    expect warns_of_comparing(office)
   })
 }
 

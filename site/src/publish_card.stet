@@ -3,7 +3,7 @@ import calls
 import locale
 import widgets/dialog
 import widgets/toasts
-import ../../share/rates { Tally }
+import ../../share/rates { Tally, smallest_group }
 import ../../src/figures { Figures }
 import ../../src/publishing { Status }
 import ./wording
@@ -41,14 +41,18 @@ view OnShow(status: Status, tally: Tally) {
   }
 }
 
+const comparing_warning = "This class has gained fewer than {smallest_group} known passes and failures since its last range, so someone who knows the students could work out a result by comparing the two."
+
 view PublishButtons(status: Status) {
   live decision = calls.deciding_on(status)
 
   fn publish(offered: Figures) {
     question = "Publish {wording.range(offered.range)} for {offered.class_name}?"
-    detail =
+    var detail: Text =
       "Anyone will be able to read it, with today's date and this: “{wording.basis(offered)}”"
-    if await dialog.confirm(question, detail: detail, accept: "Publish") {
+    if status.is_close_to_last { detail = "{comparing_warning} {detail}" }
+    accept = if status.is_close_to_last { "Publish anyway" } else { "Publish" }
+    if await dialog.confirm(question, detail: detail, accept: accept) {
       await Server.publishing.publish(@decision.seen)
       toasts.show("It's on the public page.", kind: :success)
     }
