@@ -28,6 +28,10 @@ pub spec fn listed_in(db: State, class_id: Str) -> [(StudentKey, Private<SavedSt
   db.students.entries().filter(((key, _)) => key.0 == class_id)
 }
 
+pub spec fn details_in(db: State, class_id: Str) -> [StudentDetails] {
+  listed_in(db, class_id).filter_map(((_, stored)) => inside(stored)?.details)
+}
+
 // A table's entries are in order of key, so these are in order of number.
 pub spec fn recorded_about(db: State, student: StudentKey) -> [(ContactKey, Private<Contact>)] {
   db.contacts.entries().filter(((key, _)) => key.0 == student.0 and key.1 == student.1)

@@ -8,8 +8,29 @@ import ./records { StudentDetails }
 // director confirms the whole of it, so their word doesn't cover anyone who joins it later.
 pub data Clash { listed: List<StudentDetails> = [], pasted: List<StudentDetails> = [] }
 
+spec fn named(students: [StudentDetails], name: Str) -> [StudentDetails] {
+  students.filter(it => name_key(it) == name)
+}
+
+// Each newcomer is the only one with their name, or `found` has just those who would share it.
+pub spec fn has_every_clash(
+  found: [Clash],
+  listed: [StudentDetails],
+  newcomers: [StudentDetails],
+) -> Bool {
+  every details in newcomers {
+    old_ones = named(listed, name_key(details))
+    new_ones = named(newcomers, name_key(details))
+    old_ones.size + new_ones.size <= 1
+      or found.any(clash => clash.listed == old_ones and clash.pasted == new_ones)
+  }
+}
+
 // Fails unless the newcomers may be added.
 pub fn check_confirmed(listed: [StudentDetails], newcomers: [StudentDetails], confirmed: [Clash]) {
+  // Nobody gains a namesake unless the director confirmed just those who would have that name.
+  claim if succeeds { has_every_clash(confirmed, listed, newcomers) }
+
   check_all_new(listed, newcomers)
   covered = Set.of(confirmed)
   for clash in clashes(listed, newcomers) {
@@ -22,12 +43,24 @@ pub fn check_confirmed(listed: [StudentDetails], newcomers: [StudentDetails], co
 }
 
 pub fn clashes(listed: [StudentDetails], newcomers: [StudentDetails]) -> List<Clash> {
+  claim has_every_clash(result, listed, newcomers)
+
   var by_name = Map<Text, Clash>()
-  for details in newcomers {
+  for at, details in newcomers {
+    invariant every name: Text { by_name.has(name) == (named(newcomers[..at], name).size > 0) }
+    invariant every name, clash in by_name {
+      clash.listed.is_empty() and clash.pasted == named(newcomers[..at], name)
+    }
+
     by_name.get_or_insert(name_key(details), Clash {}).pasted.push(details)
   }
 
-  for details in listed {
+  for at, details in listed {
+    invariant every newcomer in newcomers { by_name.has(name_key(newcomer)) }
+    invariant every name, clash in by_name {
+      clash.listed == named(listed[..at], name) and clash.pasted == named(newcomers, name)
+    }
+
     if edit by_name.get(name_key(details)) is some(clash) { clash.listed.push(details) }
   }
 

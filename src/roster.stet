@@ -105,6 +105,10 @@ export mutation add(
   newcomers: List<StudentDetails>,
   confirmed: List<Clash> = [],
 ) {
+  claim if succeeds and User.of_staff(staff).role >= 5 {
+    namesakes.has_every_clash(confirmed, facts.details_in(old db, class_id), newcomers)
+  }
+
   _ = access.class(db, User.of_staff(staff), class_id)
   check_tutor(tx, tutor_id)
   namesakes.check_confirmed(details_in(db, staff, class_id), newcomers, confirmed)
@@ -149,5 +153,7 @@ fn check_tutor(tx: Tx, tutor_id: Str) {
 }
 
 fn details_in(db: State, staff: Staff, class_id: Str) -> List<StudentDetails> {
+  claim if User.of_staff(staff).role >= 5 { identical(result, facts.details_in(db, class_id)) }
+
   access.students_in(db, User.of_staff(staff), class_id).map(student => student.details)
 }
