@@ -188,7 +188,12 @@ fn set_up_tutor(name: Str) -> Customer {
 
   // These calls only work on a class that hasn't started.
   draft_id = class_of_five(director, tutor_id, "next {name}")
-  director.send(Server.roster.remove(ids_in(director, draft_id)[..2]))
+  draft_ids = ids_in(director, draft_id)
+  namesakes = [
+    records.StudentDetails { name: records.Name("Student 4 of next {name}"), phone: "555 0101" },
+  ]
+  shown = director.send(Server.roster.clashes(draft_id, namesakes))
+  director.send(Server.roster.add(draft_id, tutor_id, namesakes, shown))
   spare_id = class_of_five(director, tutor_id, "spare {name}")
   director.send(Server.classes.delete(Seen.of(director.send(Server.classes.one(spare_id)))))
 
@@ -199,6 +204,9 @@ fn set_up_tutor(name: Str) -> Customer {
   status = director.send(Server.publishing.status(class_id))
   director.send(Server.publishing.take_down(Seen.of(status)))
   publish_class(director, class_id)
+
+  // This only works once, so it has to come last for the other tutor to be made to try it.
+  director.send(Server.roster.remove(draft_ids[..2]))
 
   Customer {
     people: [tutor],

@@ -91,6 +91,7 @@ export query clashes(
   class_id: Text,
   newcomers: List<StudentDetails>,
 ) -> List<Clash> {
+  _ = access.class(db, User.of_staff(staff), class_id)
   namesakes.clashes(details_in(db, staff, class_id), newcomers)
 }
 
