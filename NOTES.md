@@ -1,27 +1,7 @@
 # Notes
 
 ## Open questions for the owner
-1. **What makes an absence "confirmed"?** Here it's confirmed when the student or the exam board
-   says so, and the tutor writes down which. Hearsay is recorded as "said to have skipped", and
-   counts as unknown. The director doesn't have to countersign.
-2. **May a published range give one student's result away?** It never has a name, and a class isn't
-   published with under 5 known passes and failures, or with no known pass. But **someone
-   who knows the students can still learn a result**, in these ways. Settle this before going live.
-   - From two ranges. If "100% of 5" is followed by "83–84% of 6", the student who was added late
-     failed. A tutor who has handed over the last unknown student learns that result the same way.
-     The cure is to replace a range only once 5 more results are in, which would often keep the
-     last few out for good.
-   - "100%" says that each student passed. The cure is never to publish a perfect class.
-   - The check on tutors is of who tutors whom at that moment. A director gets round it by
-     taking students from their tutor, publishing, and giving them back. Nor does it know what a
-     tutor remembers, or what two tell each other, and it takes no range down later.
-3. **May tutors see a whole class's totals?** Here they may only if all of its students are theirs.
-   Otherwise they get the totals of their own, no verdict on the target, and the published range.
-   Live totals of a shared class would show each colleague's result as it came in, and a tutor
-   often knows whose it must be, as when they've handed over the last student to be reached.
-4. **What if a student is put on a locked list by mistake?** They stay, and count as unknown. Any
-   way to remove them would also be a way to remove someone who has gone quiet.
-5. **Is a disabled director spared the check on tutors?** Here they aren't. They no longer see every
+1. **Is a disabled director spared the check on tutors?** Here they aren't. They no longer see every
    result, but can still subtract their own students from the public page, as a disabled tutor can.
 
 ## Rules that must always hold
@@ -29,7 +9,8 @@ Who sees what:
 - A visitor sees the school's name and the published ranges, and never a student's name or result.
 - A tutor sees only their own students. They record what those say, and correct their phone
   and email.
-- The totals that a tutor is given count only their own students.
+- The totals that a tutor is given count only their own students. In a shared class they get no
+  verdict on the target, and no range of the whole class but the published one.
 - No range, taken by itself as it's published, rests on fewer than 5 known passes and failures, or
   on failures alone. Absences don't count toward the 5.
 - Nor does one leave a tutor with a group of other people's students whose known results are all
@@ -45,6 +26,7 @@ The range:
   a class or moved to another, and the class isn't deleted.
 - A class never gains a second student of the same name unless a director has said that they're
   different people.
+- Someone who is on a locked list by mistake stays on it, and counts as unknown.
 - A student's name is never edited, or one could be swapped for another on a locked list.
 - Whatever the unknown results turn out to be, the true pass rate is inside the range that's shown.
   So the low end is rounded down, and the high end up.
@@ -71,9 +53,11 @@ Publishing:
   director confirms that these are different people. Case and spacing don't make names differ. The
   same name, phone and email is refused outright.
 - A confirmation covers only the students who were shown. If anyone with that name has been added or
-  corrected since, the director is asked again.
+  had their details corrected since, the director is asked again.
 - A pasted line is refused if its name is a heading such as "Student name", or has 5 or more digits.
   Other headings aren't recognized, so the form shows the first and last names that it would add.
+- An absence is confirmed when the student or the exam board says so, and the tutor writes down
+  which. The director doesn't countersign. Hearsay is recorded as "said to have skipped".
 - A student's result is whatever was recorded last.
 - A student who hasn't been reached is due again in 3 days, unless the tutor picks another day,
   which can't be in the past or over a year away. Someone who refuses to say isn't chased again.
@@ -87,6 +71,7 @@ Publishing:
   outside it, the director is warned, and it stays up under its date until they act.
 - A refusal to publish says what's missing. If it's because of a tutor, it names them, and says that
   a pass among the other students would lift it.
+- A director is trusted not to move students about to get round the check on tutors.
 - If a class has been published before, even if that was taken down, and its known passes and
   failures have grown by fewer than 5 since its last range, the director is warned before confirming
   that the two could be compared. That includes no growth at all. It's never a reason to refuse.

@@ -13,6 +13,13 @@ That needs Node 22.15 or later. The public page is at http://127.0.0.1:8081, and
 3. Tutors work through Follow-up, and the range narrows.
 4. Publish it from the class's screen. The school's name is in the settings, behind your own name.
 
+## What a range can still give away
+A range has no names, and needs 5 known passes and failures, of which one is a pass. These limits remain, for someone who knows the students:
+- 100% says that each student passed.
+- A tutor can subtract their own students, and learn of a colleague's passes.
+- Two ranges can be compared. "100% of 5" and then "83–84% of 6" says that the sixth student failed. The director is warned if fewer than 5 results have been added, but isn't stopped. There's no warning at 5 or more, even if all of those are failures.
+- The check on tutors knows only who tutors whom at that moment. It doesn't know what a tutor remembers or what two tell each other, and it takes no range down later.
+
 ## What's proved
 The arithmetic, for any list of results (share/rates.stet):
 - Each kind of result is counted, and only confirmed absentees leave the total. The low end counts unknown results as failures and rounds down, and the high end counts them as passes and rounds up.
@@ -28,13 +35,17 @@ Every change that the server can make (src/rules.stet):
 - Only a director sets up classes, adds, removes or reassigns students, and publishes. Only a student's tutor or a director changes their details or records a contact, and no contact is recorded before follow-up starts.
 - What has been recorded is never edited or erased, and has the account that recorded it and the true time. The name and address that are shown for that account are only tested. A new entry is numbered after the student's earlier ones, and has the result and the note that were sent (src/contacts.stet).
 - A confirmed absence (src/records.stet) and a change to a known result each have a note that isn't blank.
+- A new range rests on at least 5 known passes and failures, of which at least one is a pass.
 - A published range, its three counts, and its class's name, exam and exam date are what the records gave at that moment. It can only be taken down.
+
+Adding students (src/roster.stet, src/namesakes.stet):
+- A paste that repeats a name, from the class or from itself, is accepted only with a confirmation that lists just the students who would have that name. Which spellings are one name is only tested, and so is that the form sends only what the director saw and ticked.
 
 Who sees what:
 - A class's list, a student's file and the follow-up list have only the user's own students, or any for a director, with the details and results that are saved. A class's list and the follow-up list leave none of those out. A tutor is sent just the classes that they have a student in.
 - The totals that a tutor is sent count just their own students, and are marked as the whole class's only if it has no others.
-- A range isn't published if the class has under 5 in its total, or all failed. Nor is it if that's so of the students left when one tutor subtracts their own, and any of those has a known result, unless everyone listed passed. Once follow-up has started, a director is offered a range in every other case (src/publishing.stet).
-- So no new range singles out a failure by a colleague's student (src/giveaways.stet). That's about one range at a time. Comparing two can give a result away, to a visitor too, and NOTES.md lists the other ways.
+- A range isn't published if, for some tutor with a student in the class, the students who aren't theirs include a known failure and no known pass. Directors aren't checked, and finding who is a director is only tested. Once follow-up has started and there are enough results, a director is offered a range in every other case (src/publishing.stet).
+- So if a new range counts a failure by a student who isn't a tutor's own, another who isn't theirs is known to have passed (src/giveaways.stet). That's about one range at a time, within the limits above.
 - Visitors are sent each class's newest range unless it's been taken down, and no others. What they're sent doesn't depend on the saved students or contacts (src/public_page.stet).
 
 Where the proofs stop:
@@ -45,7 +56,7 @@ Where the proofs stop:
 ## What's only checked or tested
 That every student is in a class that exists is checked at run time, on every change.
 
-The rest is tested: every screen and its wording, whether a student is due now or later, the date on a published range, the timeline and the team's figures, which calls are only for directors, pasted lists and spotting a student who is listed twice, that a director locks the list that they saw, accounts, races, lost replies and crashes. src/access.tests checks that no reply, even a refusal, gives away the secrets in its scenes, and src/routes.tests compares the server with a plain list of students. Nothing can check that a tutor records the truth, or that the director listed everyone.
+The rest is tested: every screen and its wording, whether a student is due now or later, the date on a published range, the timeline and the team's figures, which calls are only for directors, the warnings about comparing two ranges and about students whom nobody can chase, pasted lists and refusing the very same student twice, that a director locks the list that they saw, accounts, races, lost replies and crashes. src/access.tests checks that no reply, even a refusal, gives away the secrets in its scenes, and src/routes.tests compares the server with a plain list of students. Nothing can check that a tutor records the truth, or that the director listed everyone.
 
     stet test --scripts    # also opens the built server's page in Chromium
     stet prove
