@@ -1,8 +1,9 @@
 # Notes
 
 ## Open questions for the owner
-1. **Is a disabled director spared the check on tutors?** Here they aren't. They no longer see every
-   result, but can still subtract their own students from the public page, as a disabled tutor can.
+1. **Should two ranges that differ by 5 or more results, all failures, bring a warning?** Here they
+   don't, as the ticket has it. So if a class of 5 failures joins a published year whose rest has a
+   pass, the year is published again with no warning, and the two ranges give all five away.
 
 ## Rules that must always hold
 Who sees what:
@@ -15,7 +16,11 @@ Who sees what:
   on failures alone. Absences don't count toward the 5.
 - Nor does one leave a tutor with a group of other people's students whose known results are all
   failures. So it's refused if, for some tutor with a student in the class, the students who aren't
-  theirs include a known failure and no known pass. A tutor who is a director isn't checked.
+  theirs include a known failure and no known pass. A tutor who is a director isn't checked, unless
+  they're disabled. A year's pooled students are checked as one class.
+- In whichever order a year and its classes are published from the same records, subtraction leaves
+  no visitor or tutor with a group of other people's students whose known results are all failures.
+- Of a year, a tutor gets only what a visitor does.
 - A director sees every student, and can do all that a tutor can. Only a director sets up classes
   and targets, lists students, chooses their tutors, publishes, and invites people.
 
@@ -32,6 +37,20 @@ The range:
   So the low end is rounded down, and the high end up.
 - A target is supported only when the low end reaches it. "More passes needed" is the fewest
   unknown results that would have to be passes for that.
+
+Years:
+- A year is all the classes with one exam name and an exam date in one calendar year, up to today.
+  Exam names are compared as students' names are. Empty classes are ignored.
+- A year's range counts every student of every class in it, except confirmed absentees, and their
+  true pass rate lies inside it. Someone in two classes counts in each.
+- A year isn't published while one of its classes hasn't started follow-up.
+- A year's *rest* is its classes that have never been published, and a range that was taken down
+  counts as published. The rest is *exposed* if its students have a known failure and no known pass,
+  or, taken as one class, fail the check on tutors.
+- A year's range is refused if its rest is exposed. A class's first range is refused if it would
+  expose the rest of its year's latest range, even one taken down, going by the classes, results and
+  tutors as they were when that was published.
+- Once a published year has counted a class, the class never moves to another exam or year.
 
 The record:
 - Nothing is recorded about a student before their class's follow-up has started.
@@ -76,4 +95,19 @@ Publishing:
   failures have grown by fewer than 5 since its last range, the director is warned before confirming
   that the two could be compared. That includes no growth at all. It's never a reason to refuse.
 - A range that's already up stays up, and can be taken down, even if it would be refused now.
+- A year's exam is spelled as in the earliest-created of the classes that it counts.
+- A year has no target until a director gives it one, and emptying the field removes it. The target
+  belongs to the exam and year, so it doesn't follow a class that's moved.
+- Visitors see years above classes, latest year first, then by exam name. A year names no class.
+- A refusal over the rest names its classes, every tutor concerned, and what would lift it.
+- "Tutors as they were" includes who was a director then, so a later change of role doesn't change
+  whether a class's first range would expose the rest.
+- A class that its year's latest range didn't count can't be subtracted from that range, so it's
+  neither refused nor warned about because of it.
+- The warning about comparing applies between a year's ranges as between a class's.
+- A director is warned if a year's range, or a class's first, leaves a rest with 1 to 4 known passes
+  and failures.
+- A director is warned if publishing leaves a class's latest range and its year's latest, even ones
+  taken down, with different figures for that class, fewer than 5 known passes and failures apart in
+  either direction. The figures are the range and the three counts, and not the names or the date.
 - "Today" is the day in the server's time zone.
