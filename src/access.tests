@@ -224,6 +224,7 @@ const only_for_directors: List<Text> = [
   "/_calls/roster/* except /_calls/roster/of_class",
   "/_calls/timeline/*",
   "/_calls/workload/*",
+  "/_calls/years/*",
 ]
 
 fn class_of_five(director: TestClient, tutor_id: Str, name: Str) -> Text {

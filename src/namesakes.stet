@@ -84,6 +84,4 @@ fn identity(details: StudentDetails) -> (Text, List<u8>, Text) {
   (name_key(details), digits, unicode.lower(details.email))
 }
 
-fn name_key(details: StudentDetails) -> Text {
-  unicode.name_key(unicode.words(details.name).join(" "))
-}
+fn name_key(details: StudentDetails) -> Text { records.name_key(details.name) }

@@ -1,5 +1,6 @@
 // The rows that the server saves. A form shows the message that follows each `where`.
 import time
+import unicode
 import server/store
 import ../share/contact_details
 import ../share/outcomes { Outcome }
@@ -8,9 +9,17 @@ import ./figures { Figures }
 pub type Name = Text
   where not it.is_blank() and it.char_count() <= 100, "Enter a name of up to 100 characters."
 
+// Case and spacing don't make two names differ, whether they're students' or exams'.
+pub fn name_key(name: Str) -> Text { unicode.name_key(unicode.words(name).join(" ")) }
+
 pub type Target = Int where 1 <= it <= 100, "Choose a whole percentage from 1 to 100."
 
 pub data ClassDetails { name: Name, exam: Name, exam_date: time.Date, target: Target }
+
+// A calendar year, and the `name_key` of an exam.
+pub type YearKey = (Int, Text)
+
+pub fn year_of(details: ClassDetails) -> YearKey { (details.exam_date.year, name_key(details.exam)) }
 
 // Starting follow-up locks a class's list, for good.
 pub data Class { details: ClassDetails, is_started: Bool = false }

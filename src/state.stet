@@ -1,6 +1,7 @@
 // What the server saves, and how it's found. rules.stet says how it may change.
 part rules
 
+import time
 import server/members
 import server/private_rows { Private }
 import server/saved_state
@@ -9,7 +10,7 @@ import ./access
 import ./facts
 import ./figures
 import ./giveaways
-import ./records { Class, Contact, Name, Publication, SavedStudent }
+import ./records { Class, Contact, Name, Publication, SavedStudent, YearKey }
 import ./roles
 import ./roles { Role }
 
@@ -59,6 +60,17 @@ pub fn State.on_show(self, class_id: Str) -> Publication? {
   (key, newest) = try @publications.all().under(class_id).reversed().limit(1).to_list().first()
   prove facts.is_newest(self, class_id, key.1)
   if newest.is_taken_down { none } else { newest }
+}
+
+// The classes that count in some year, with their ids. The earliest-created comes first.
+pub fn State.classes_sat_by(self, today: time.Date) -> List<(Text, Class)> {
+  @classes.all().to_list().filter(((id, class)) => {
+    class.details.exam_date <= today and @students.count_under(id) > 0
+  })
+}
+
+pub fn State.classes_in(self, year: YearKey, today: time.Date) -> List<(Text, Class)> {
+  @classes_sat_by(today).filter(((_, class)) => records.year_of(class.details) == year)
 }
 
 pub data StudentIndexes { id: store.Index<Text>, tutor: store.Index<Text> }

@@ -1,0 +1,74 @@
+// Each exam's classes, pooled by calendar year. Only directors see these.
+import calls
+import time
+import server/backend { Now, ServerZone, Staff }
+import ../share/rates { Tally }
+import ./access
+import ./giveaways
+import ./records { Class, YearKey }
+import ./state { State }
+
+pub data ClassInYear {
+  key id: Text,
+  name: Text,
+  exam_date: time.Date,
+  is_started: Bool,
+  tally: Tally,
+}
+
+pub data YearSummary {
+  year: YearKey,
+  exam: Text,
+  tally: Tally,
+  classes: List<ClassInYear>,  // earliest-created first
+}
+
+fn YearSummary.new(
+  db: State,
+  staff: Staff,
+  year: YearKey,
+  classes: [(Text, Class)],
+) -> YearSummary {
+  marks = classes.flat_map(((id, _)) => access.marks_for(staff, db, id))
+  YearSummary {
+    year,
+    exam: classes[0].1.details.exam,
+    tally: giveaways.everyone(marks),
+    classes: classes.map(((id, class)) => ClassInYear {
+      id,
+      name: class.details.name,
+      exam_date: class.details.exam_date,
+      is_started: class.is_started,
+      tally: giveaways.everyone(access.marks_for(staff, db, id)),
+    }),
+  }
+}
+
+// The latest year comes first, and then they go by exam name.
+export query list(staff: Staff, db: State, now: Now, zone: ServerZone) -> List<YearSummary> {
+  var by_year = Map<YearKey, List<(Text, Class)>>()
+  for (id, class) in db.classes_sat_by(zone.to_local(now).date) {
+    by_year.get_or_insert(records.year_of(class.details), []).push((id, class))
+  }
+
+  by_year
+    .map((year, classes) => YearSummary(db, staff, year, classes))
+    .sorted_by(it => (-it.year.0, it.year.1[..]))
+}
+
+export query one(
+  staff: Staff,
+  db: State,
+  now: Now,
+  zone: ServerZone,
+  year: YearKey,
+) -> YearSummary {
+  YearSummary(db, staff, year, classes_of(db, year, zone.to_local(now).date))
+}
+
+// A year exists only while it has a class.
+pub fn classes_of(db: State, year: YearKey, today: time.Date) -> List<(Text, Class)> {
+  classes = db.classes_in(year, today)
+  if classes.is_empty() { fail calls.not_found("No class sat that exam in that year.") }
+  classes
+}

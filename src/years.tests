@@ -1,0 +1,142 @@
+import calls { Edit }
+import server/scenarios { TestClient, anonymous, wait }
+import ../share/outcomes { Outcome }
+import ./account { signed_in }
+import ./classes { class_named, day, start_class }
+import ./contacts { report }
+import ./main { play, play_in_zone }
+import ./people { invited }
+import ./records { ClassDetails, Name }
+import ./roster { ids_in, student_named }
+
+with scenarios
+
+pub const bar_2026: YearKey = (2026, "bar exam")
+
+// A school that starts with no classes, and with Ann as its only tutor.
+pub type Office { pub director: TestClient, pub ann: TestClient, pub ann_id: Text }
+
+pub fn Office.new() -> Office {
+  (director, (ann, ann_id)) = (signed_in("director"), invited("Ann"))
+  Office { director, ann, ann_id }
+}
+
+pub fn results(passed: Size = 0, failed: Size = 0, unknown: Size = 0) -> List<Outcome> {
+  List.filled(passed, Outcome.passed)
+    + List.filled(failed, Outcome.failed)
+    + List.filled(unknown, Outcome.no_answer)
+}
+
+// Adds a class whose follow-up hasn't started, and returns its id. The tutor is Ann by default.
+pub fn Office.draft(
+  self,
+  name: Name,
+  size: Size,
+  exam: Name = "Bar exam",
+  date: Str = "2026-06-01",
+  tutor_id: Str? = none,
+) -> Text {
+  id = @director.send(Server.classes.add(ClassDetails { ..class_named(name, date), exam }))
+  if size > 0 {
+    students = List.filled_by(size, i => student_named(Name("Student {i}")))
+    @director.send(Server.roster.add(id, tutor_id else @ann_id, students))
+  }
+
+  id
+}
+
+// The same, but follow-up has started, and found these outcomes.
+pub fn Office.class(
+  self,
+  name: Name,
+  outcomes: [Outcome],
+  exam: Name = "Bar exam",
+  date: Str = "2026-06-01",
+  tutor_id: Str? = none,
+) -> Text {
+  id = @draft(name, outcomes.size, exam: exam, date: date, tutor_id: tutor_id)
+  start_class(@director, id)
+  for i, student_id in ids_in(@director, id) {
+    if outcomes[i] is not :no_answer { report(@director, student_id, outcomes[i]) }
+  }
+
+  id
+}
+
+pub fn Office.edit_class(self, id: Str, change: fn(edit ClassDetails)) {
+  seen = @director.send(Server.classes.one(id)).details
+  var details = copy seen
+  change(edit details)
+  _ = @director.send(Server.classes.update(id, Edit.of(seen, details)))
+}
+
+// These pool to 40–65%. Spring's students have the same names as Autumn's first eleven.
+pub fn Office.spring_and_autumn(self) -> (Text, Text) {
+  spring = @class("Spring", results(passed: 6, failed: 2, unknown: 2) + [:absent])
+  outcomes = results(passed: 10, failed: 12, unknown: 8)
+  (spring, @class("Autumn", outcomes, exam: "bar  EXAM", date: "2026-12-31"))
+}
+
+fn Office.years(self) -> List<Text> {
+  @director.send(Server.years.list()).map(it => {
+    expect @director.send(Server.years.one(it.year)) == it
+    range = if it.tally.range() is some(found) { "{found.low}-{found.high}" } else { "no range" }
+    "{it.exam} {it.year.0}, {range}: {it.classes.map(class => class.name).join(" ")}"
+  })
+}
+
+test "a year pools the classes that sat one exam in one calendar year, and ignores empty ones" {
+  play(() => {
+    office = Office()
+    _ = office.draft("Empty", 0, exam: "BAR EXAM")
+    expect office.years().is_empty()
+    expect office.director.send(Server.years.one(bar_2026)) fails e and e.kind is :not_found
+
+    _ = office.class("Patents", [:absent], exam: "Patent exam")
+    _ = office.spring_and_autumn()
+    _ = office.class("January", [:passed], date: "2027-01-01")
+    _ = office.class("Audits", [:failed], exam: "audit exam")
+    expect office.years() == [
+      "Bar exam 2027, 100-100: January",
+      "audit exam 2026, 0-0: Audits",
+      "Bar exam 2026, 40-65: Spring Autumn",
+      "Patent exam 2026, no range: Patents",
+    ]
+    expect office.director.send(Server.years.one(bar_2026)).tally
+      == Tally { passed: 16, failed: 14, waiting: 10, absent: 1 }
+
+    _ = office.draft("Summer", 10)
+    expect office.years()[2] == "Bar exam 2026, 32-72: Spring Autumn Summer"
+  })
+}
+
+test "a class joins its year on the day of its exam, by the school's own calendar" {
+  play_in_zone("HST10", () => {
+    office = Office()
+    _ = office.draft("Tomorrow", 1, exam: "BAR EXAM", date: "2027-03-01")
+    _ = office.class("Today", [:passed], date: "2027-02-28")
+    expect office.years() == ["Bar exam 2027, 100-100: Today"]
+    wait(1h)
+    expect office.years() == ["BAR EXAM 2027, 50-100: Tomorrow Today"]
+  })
+}
+
+test "a class whose exam is corrected joins that year" {
+  play(() => {
+    office = Office()
+    (_, typo) = (office.class("A", [:passed]), office.class("B", [:failed], exam: "Bar exma"))
+    expect office.years().size == 2
+    office.edit_class(typo, it => { it.exam = "Bar exam" })
+    expect office.years() == ["Bar exam 2026, 50-50: A B"]
+  })
+}
+
+test "only directors see a year, even if one tutor has all its students" {
+  play(() => {
+    office = Office()
+    _ = office.class("A", [:passed])
+    expect office.ann.send(Server.years.list()) fails e and e.kind is :forbidden
+    expect office.ann.send(Server.years.one(bar_2026)) fails e and e.kind is :forbidden
+    expect anonymous().send(Server.years.list()) fails e and e.kind is :signed_out
+  })
+}
