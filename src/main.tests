@@ -30,6 +30,8 @@ test "each screen fits a phone" with scenarios, test_tabs {
       "/follow-up",
       "/classes",
       "/classes/{school.class_ids[0]}",
+      "/years",
+      "/years/2027?exam=bar+exam",
       "/people",
       "/account",
     ] {
@@ -41,6 +43,6 @@ test "each screen fits a phone" with scenarios, test_tabs {
 
 test "pressing things at random breaks no screen" with scenarios, test_tabs {
   set_time_limit(2m)
-  path = each("/follow-up", "/classes", "/people")
+  path = each("/follow-up", "/classes", "/years", "/people")
   play(() => school_with(mixed_results).director.open_tab(path).run_random_steps(60))
 }

@@ -1,4 +1,5 @@
 import calls { Edit }
+import test_tabs { css }
 import server/scenarios { TestClient, anonymous, wait }
 import ../share/outcomes { Outcome }
 import ./account { signed_in }
@@ -138,5 +139,49 @@ test "only directors see a year, even if one tutor has all its students" {
     expect office.ann.send(Server.years.list()) fails e and e.kind is :forbidden
     expect office.ann.send(Server.years.one(bar_2026)) fails e and e.kind is :forbidden
     expect anonymous().send(Server.years.list()) fails e and e.kind is :signed_out
+  })
+}
+
+// ## Through the page
+
+test "a director reads a year's range, counts and classes, and follows a link to one"
+    with test_tabs {
+  play(() => {
+    office = Office()
+    tab = office.director.open_tab("/classes")
+    tab.click("Years")
+    expect tab.is_visible("No class has sat its exam yet.")
+    _ = office.spring_and_autumn()
+    summer = office.draft("Summer", 10)
+    tab.reload()
+    expect tab.texts(css("article p, article small")) == ["3 classes", "32–72%", "20 of 50 unknown"]
+
+    tab.click("Bar exam 2026")
+    expect tab.texts(css("h1, .range-figure")) == ["Bar exam 2026", "32–72%"]
+    expect tab.attribute(css(".part.unknown"), "style") == "width: 40%;"
+    expect tab.texts(css(".counts dd")) == ["16", "20", "0", "14", "1"]
+    expect tab.texts(css(".year-classes small, .year-classes .number")) == [
+      "Jun 1, 2026 · 2 of 10 unknown",
+      "60–80%",
+      "Dec 31, 2026 · 8 of 30 unknown",
+      "33–60%",
+      "Jun 1, 2026 · 10 of 10 unknown · Follow-up hasn't started",
+      "0–100%",
+    ]
+    tab.click("Summer")
+    expect tab.address() == "/classes/{summer}"
+    expect not office.ann.open_tab("/classes").is_visible("Years")
+  })
+}
+
+test "a year's link works whatever its exam is called" with test_tabs {
+  exam = Name(each("..", "C++ / Q&A #1? 100%", "Économie İ 法"))
+  play(() => {
+    office = Office()
+    _ = office.draft("A", 1, exam: exam)
+    tab = office.director.open_tab("/years")
+    tab.click("{exam} 2026")
+    tab.reload()
+    expect tab.texts(css("h1")) == ["{exam} 2026"]
   })
 }

@@ -9,6 +9,8 @@ import ./people_screen
 import ./public_screen
 import ./reset_screens
 import ./sign_in { SignInForm }
+import ./year_screen
+import ./years_screen
 
 // This takes a screen's place if there's no such address, or if a query that the screen awaits is
 // refused.

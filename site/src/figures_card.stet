@@ -20,16 +20,20 @@ pub view FiguresCard(summary: ClassSummary, is_director: Bool) {
         "This class has other students too. Its totals could tell you how they did, so only directors see those."
       </p>
     }
-    <dl class="stats counts">
-      <Count label="Passed" count={tally.passed} swatch="passed"/>
-      <Count label="To chase" count={tally.waiting} swatch="unknown"/>
-      <Count label="Won't say" count={tally.refused} swatch="unknown"/>
-      <Count label="Failed" count={tally.failed} swatch="failed"/>
-      <Count label="Absent" count={tally.absent} swatch="absent"/>
-    </dl>
-    if tally.total() > 0 { <Working tally={tally}/> }
+    <Counts tally={tally}/>
     if is_director { <Timeline class_id={summary.id}/> }
   </div>
+}
+
+pub view Counts(tally: Tally) {
+  <dl class="stats counts">
+    <Count label="Passed" count={tally.passed} swatch="passed"/>
+    <Count label="To chase" count={tally.waiting} swatch="unknown"/>
+    <Count label="Won't say" count={tally.refused} swatch="unknown"/>
+    <Count label="Failed" count={tally.failed} swatch="failed"/>
+    <Count label="Absent" count={tally.absent} swatch="absent"/>
+  </dl>
+  if tally.total() > 0 { <Working tally={tally}/> }
 }
 
 view Count(label: Str, count: Int, swatch: Literal) {

@@ -50,6 +50,7 @@ pub view StaffLayout(children: view()) in Layout {
         <NavLink section="follow-up"><Icon name={icons.phone_call}/>"Follow-up"</NavLink>
         <NavLink section="classes"><Icon name={icons.graduation_cap}/>"Classes"</NavLink>
         if @me.is_director {
+          <NavLink section="years"><Icon name={icons.calendar}/>"Years"</NavLink>
           <NavLink section="people"><Icon name={icons.users}/>"Team"</NavLink>
         }
         <a href="/"><Icon name={icons.globe}/>"Public page"</a>

@@ -22,7 +22,7 @@ pub view RangeBar(range: Range, target: Percent? = none) {
 
 pub view RangeFigure(range: Range) { <p class="range-figure">{wording.range(range)}</p> }
 
-pub view RangeAndTarget(tally: Tally, target: Percent) {
+pub view RangeAndTarget(tally: Tally, target: Percent?) {
   if tally.range() is some(range) {
     <RangeFigure range={range}/>
     <RangeBar range={range} target={target}/>

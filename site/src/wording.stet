@@ -7,6 +7,10 @@ import ../../src/people { Person }
 
 pub fn exam_line(exam: Str, exam_date: time.Date) -> Text { "{exam} · {locale.date(exam_date)}" }
 
+pub fn year(exam: Str, number: Int) -> Text { "{exam} {number}" }
+
+pub fn classes(count: Int) -> Text { count.with_noun("class", "classes") }
+
 // People choose their own names, so it's the address that says who they are.
 pub fn who(person: Person) -> Text { "{person.name} ({person.email})" }
 
