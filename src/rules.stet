@@ -11,7 +11,7 @@ pub State is saved_state.Stored {
   staff_role = Role.director.rank()
 
   fn rules(before: State, after: State, edit tx: saved_state.Tx) {
-    State { school_name, names, classes, students, contacts, publications } = after
+    State { school_name, names, classes, students, contacts, publications, year_targets } = after
     is_director = roles.is_director(tx.role)
 
     // ## Names
@@ -158,6 +158,13 @@ pub State is saved_state.Stored {
 
     kept_newest = tx.keeps_rule("a new range comes after its class's earlier ones", are_newest)
     proved require kept_newest
+
+    // ## Years
+
+    same_targets = year_targets.all_changes(before.year_targets, (_, _, _) => false)
+    kept_targets =
+      tx.keeps_rule("only a director sets a year's target", same_targets or is_director)
+    proved require kept_targets
   }
 
   fn invariants(before: State, after: State, edit checks: saved_state.Checks) {

@@ -10,7 +10,7 @@ import ./access
 import ./facts
 import ./figures
 import ./giveaways
-import ./records { Class, Contact, Name, Publication, SavedStudent, YearKey }
+import ./records { Class, Contact, Name, Publication, SavedStudent, Target, YearKey }
 import ./roles
 import ./roles { Role }
 
@@ -34,6 +34,8 @@ pub type State {
 
   // By class id, and then by number from 0.
   pub publications: store.Table<(Text, Int), Publication> = store.Table(),
+
+  pub year_targets: store.Table<YearKey, Target> = store.Table(),
 }
 
 pub State is store.Tables

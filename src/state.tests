@@ -220,3 +220,9 @@ test "only a director renames the school" {
   expect broken_by("ann", db => { db.school_name = "Ann's" })
     == "only a director renames the school"
 }
+
+test "only a director sets a year's target" {
+  expect broken_by("director", db => db.year_targets.put((2027, "bar exam"), 50)) == ""
+  expect broken_by("ann", db => db.year_targets.put((2027, "bar exam"), 50))
+    == "only a director sets a year's target"
+}

@@ -1,11 +1,11 @@
 // Each exam's classes, pooled by calendar year. Only directors see these.
-import calls
+import calls { Edit }
 import time
 import server/backend { Now, ServerZone, Staff }
 import ../share/rates { Tally }
 import ./access
 import ./giveaways
-import ./records { Class, YearKey }
+import ./records { Class, Target, YearKey }
 import ./state { State }
 
 pub data ClassInYear {
@@ -19,6 +19,7 @@ pub data ClassInYear {
 pub data YearSummary {
   year: YearKey,
   exam: Text,
+  target: Target?,
   tally: Tally,
   classes: List<ClassInYear>,  // earliest-created first
 }
@@ -33,6 +34,7 @@ fn YearSummary.new(
   YearSummary {
     year,
     exam: classes[0].1.details.exam,
+    target: db.year_targets.get(year),
     tally: giveaways.everyone(marks),
     classes: classes.map(((id, class)) => ClassInYear {
       id,
@@ -64,6 +66,25 @@ export query one(
   year: YearKey,
 ) -> YearSummary {
   YearSummary(db, staff, year, classes_of(db, year, zone.to_local(now).date))
+}
+
+export mutation set_target(
+  _: Staff,
+  edit db: State,
+  now: Now,
+  zone: ServerZone,
+  year: YearKey,
+  change: Edit<Target?>,
+) -> Target? {
+  _ = classes_of(db, year, zone.to_local(now).date)
+  target = change.over(db.year_targets.get(year))
+  if target is some(percent) {
+    db.year_targets.put(year, percent)
+  } else {
+    db.year_targets.remove(year)
+  }
+
+  target
 }
 
 // A year exists only while it has a class.

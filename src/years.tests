@@ -132,13 +132,28 @@ test "a class whose exam is corrected joins that year" {
   })
 }
 
-test "only directors see a year, even if one tutor has all its students" {
+test "only directors see a year or set its target, even if one tutor has all its students" {
   play(() => {
     office = Office()
     _ = office.class("A", [:passed])
     expect office.ann.send(Server.years.list()) fails e and e.kind is :forbidden
     expect office.ann.send(Server.years.one(bar_2026)) fails e and e.kind is :forbidden
+    expect office.ann.send(Server.years.set_target(bar_2026, Edit.of(none, 50))) fails e
+      and e.kind is :forbidden
     expect anonymous().send(Server.years.list()) fails e and e.kind is :signed_out
+  })
+}
+
+test "a target is one year's own, and one director's doesn't overwrite another's" {
+  play(() => {
+    (office, (deputy, _)) = (Office(), invited("deputy", :director))
+    expect deputy.send(Server.years.set_target(bar_2026, Edit.of(none, 50))) fails e
+      and e.kind is :not_found
+    for date in ["2025-12-31", "2026-01-01"] { _ = office.draft("A", 1, date: date) }
+    _ = office.director.send(Server.years.set_target(bar_2026, Edit.of(none, 50)))
+    expect deputy.send(Server.years.set_target(bar_2026, Edit.of(none, 70))) fails e
+      and e.code == "changed_elsewhere"
+    expect deputy.send(Server.years.list()).map(it => it.target) == [some(50), none]
   })
 }
 
@@ -183,5 +198,32 @@ test "a year's link works whatever its exam is called" with test_tabs {
     tab.click("{exam} 2026")
     tab.reload()
     expect tab.texts(css("h1")) == ["{exam} 2026"]
+  })
+}
+
+test "a year has no target at first, and gets a verdict while it has one" with test_tabs {
+  play(() => {
+    office = Office()
+    _ = office.spring_and_autumn()
+    tab = office.director.open_tab("/years")
+    expect tab.count(css(".verdict, .target")) == 0
+    steps: List<(Text, List<Text>)> = [
+      ("50", ["4 more passes would support 50%"]),
+      ("70", ["The 70% target is out of reach"]),
+      ("40", ["The 40% target is supported"]),
+      ("", []),
+    ]
+    for (typed, verdicts) in steps {
+      tab.click("Bar exam 2026")
+      tab.click("Set target")
+      tab.type("Target pass rate (%)", "101")
+      tab.click("Save")
+      expect tab.is_visible("Choose a whole percentage from 1 to 100.")
+      tab.type("Target pass rate (%)", typed)
+      tab.click("Save")
+      expect tab.texts(css(".verdict")) == verdicts
+      tab.click("Years")
+      expect tab.texts(css(".verdict")) == verdicts
+    }
   })
 }

@@ -41,7 +41,7 @@ view Count(label: Str, count: Int, swatch: Literal) {
 }
 
 // Warns when chasing alone can't bring in enough passes.
-view TargetAdvice(tally: Tally, target: Percent) {
+pub view TargetAdvice(tally: Tally, target: Percent) {
   if tally.outlook(target) is some(:needs(passes)) and passes > tally.waiting {
     <p class="muted advice">
       "At least {passes - tally.waiting} of those would have to come from students who won't say."

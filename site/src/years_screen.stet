@@ -1,7 +1,7 @@
 // Every exam's years, for directors.
 import ../../src/years { YearSummary }
 import ./layout { StaffLayout }
-import ./range_views { RangeAndTarget }
+import ./range_views { RangeAndTarget, Verdict }
 import ./wording
 
 view YearsScreen() at "/years" in StaffLayout {
@@ -28,7 +28,8 @@ view YearCard(summary: YearSummary) {
       <h2><a href="/years/{number}?exam={exam}">{wording.year(summary.exam, number)}</a></h2>
       <p>{wording.classes(summary.classes.size)}</p>
     </hgroup>
-    <RangeAndTarget tally={tally} target={none}/>
+    <RangeAndTarget tally={tally} target={summary.target}/>
+    if summary.target is some(target) { <Verdict tally={tally} target={target}/> }
     <div class="row card-foot">
       <small class="muted progress">"{tally.unknown()} of {tally.total()} unknown"</small>
     </div>
