@@ -189,7 +189,12 @@ pub fn marks_for(_: Staff, db: State, class_id: Str) -> List<Mark> {
   marks_in(db, class_id)
 }
 
-// These read everyone, so main.stet's claim only lets the two above and the rules call them.
+pub fn pooled_marks_for(staff: Staff, db: State, pooled: [(Text, Class)]) -> List<Mark> {
+  pooled.flat_map(((id, _)) => marks_for(staff, db, id))
+}
+
+// These read everyone, so main.stet's claim only lets `totals`, `marks_for` and the rules call
+// them.
 pub fn whole_tally(db: State, class_id: Str) -> Tally {
   claim facts.is_count_of(result, facts.marks_in(db, class_id), _ => true)
 

@@ -14,6 +14,8 @@ import ./records
 import ./roster { ids_in, student_named }
 import ./students { WaysToReach }
 import ./public_page
+import ./year_publishing { publish_year, take_year_down }
+import ./years
 
 with scenarios
 
@@ -205,6 +207,16 @@ fn set_up_tutor(name: Str) -> Customer {
   director.send(Server.publishing.take_down(Seen.of(status)))
   publish_class(director, class_id)
 
+  // The class needs an exam of its own, or those that haven't started would hold its year up.
+  details = director.send(Server.classes.one(class_id)).details
+  moved = records.ClassDetails { ..details, exam: records.Name("Exam of {name}") }
+  year = records.year_of(director.send(Server.classes.update(class_id, Edit.of(details, moved))))
+  _ = director.send(Server.years.set_target(year, Edit.of(none, 60)))
+  _ = director.send(Server.years.one(year))
+  publish_year(director, year: year)
+  take_year_down(director, year: year)
+  publish_year(director, year: year)
+
   // This only works once, so it has to come last for the other tutor to be made to try it.
   director.send(Server.roster.remove(draft_ids[..2]))
 
@@ -224,6 +236,7 @@ const only_for_directors: List<Text> = [
   "/_calls/roster/* except /_calls/roster/of_class",
   "/_calls/timeline/*",
   "/_calls/workload/*",
+  "/_calls/year_publishing/*",
   "/_calls/years/*",
 ]
 

@@ -1,7 +1,7 @@
-// What visitors are told about a class. Nothing here is about one student.
+// What visitors are told about a class or a year. Nothing here is about one student.
 import time
 import ../share/rates { Range, Tally, smallest_group }
-import ./records { ClassDetails }
+import ./records { Class, ClassDetails }
 
 // The class's names are copied, so that editing the class doesn't change what has been published.
 pub data Figures {
@@ -37,6 +37,31 @@ pub fn of_class(details: ClassDetails, tally: Tally) -> Figures? {
     exam: details.exam,
     exam_date: details.exam_date,
     range,
+    total: tally.total(),
+    unknown: tally.unknown(),
+    absent: tally.absent,
+  }
+}
+
+// A year names none of its classes.
+pub data YearFigures {
+  exam: Text,
+  year: Int,
+  class_count: Int,
+  range: Range,
+  total: Int,
+  unknown: Int,
+  absent: Int,
+}
+
+// `classes` begins with the earliest-created, and `tally` is of all their students.
+pub fn of_year(classes: [(Text, Class)], tally: Tally) -> YearFigures? {
+  (_, earliest) = try classes.first()
+  YearFigures {
+    exam: earliest.details.exam,
+    year: earliest.details.exam_date.year,
+    class_count: classes.size,
+    range: try tally.range(),
     total: tally.total(),
     unknown: tally.unknown(),
     absent: tally.absent,

@@ -1,11 +1,12 @@
 // All that a visitor can read.
 import time
 import server/backend { ServerZone, User }
-import ./figures { Figures }
+import ./figures { Figures, YearFigures }
 import ./records { Name }
 import ./state { State }
 
 pub data PublishedRange { figures: Figures, day: time.Date }
+pub data PublishedYear { figures: YearFigures, day: time.Date }
 
 export query school_name(_: User?, db: State) -> Name by anyone { db.school_name }
 
@@ -29,6 +30,16 @@ export query ranges(_: User?, db: State, zone: ServerZone) -> List<PublishedRang
     .filter_map(class_id => db.on_show(class_id))
     .map(it => PublishedRange { figures: it.figures, day: zone.to_local(it.at).date })
     .sorted_by(it => -it.figures.exam_date.day_number())
+}
+
+// The latest year comes first, and then they go by exam name.
+export query years(_: User?, db: State) -> List<PublishedYear> by anyone {
+  db.year_publications.all()
+    .keys()
+    .filter(key => db.latest_key((key.0, key.1)) == key)
+    .sorted_by(key => (-key.0, key.1[..]))
+    .filter_map(key => db.year_on_show((key.0, key.1)))
+    .map(it => PublishedYear { figures: it.figures, day: it.day })
 }
 
 // Swapping every student and every contact for any others makes no difference to the ranges that a

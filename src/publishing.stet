@@ -8,19 +8,19 @@ import ./access
 import ./account
 import ./facts
 import ./figures { Figures }
-import ./giveaways
+import ./giveaways { Mark }
 import ./records { Name, Publication }
 import ./state { database, State }
 
 // The figures that would be published now, or why there are none.
-pub type Offer = ready(Figures) | refused(reason: Text)
+pub type Offer<T> = ready(T) | refused(reason: Text)
 
 pub data PastRange { key number: Int, range: Range, day: time.Date, author: Text }
 
 // What a director is looking at when they publish or take down. `on_show` is what visitors see.
 pub data Status {
   class_id: Text,
-  offer: Offer,
+  offer: Offer<Figures>,
   on_show: Figures?,
   is_up_to_date: Bool,     // even if the same figures couldn't be published again
   is_close_to_last: Bool,  // so comparing a new range with the last could give a result away
@@ -93,7 +93,7 @@ fn Status.new(db: State, team: Members, staff: Staff, zone: ServerZone, class_id
   Status { class_id, offer, on_show, is_up_to_date, is_close_to_last, past }
 }
 
-fn offer_for(db: State, staff: Staff, class_id: Str, director_ids: [Text]) -> Offer {
+fn offer_for(db: State, staff: Staff, class_id: Str, director_ids: [Text]) -> Offer<Figures> {
   claim if succeeds and result is :ready(offered) {
     db.classes.get(class_id) is some(saved)
       and saved.is_started
@@ -115,17 +115,23 @@ fn offer_for(db: State, staff: Staff, class_id: Str, director_ids: [Text]) -> Of
   }
 
   marks = access.marks_for(staff, db, class_id)
+  if objection_to(db, marks, director_ids) is some(reason) { return :refused(reason) }
+  tally = giveaways.everyone(marks)
+  :ready(figures.of_class(class.details, tally) else panic("those results are enough"))
+}
+
+// Says what a range of these students would give away by itself, if anything.
+pub fn objection_to(db: State, marks: [Mark], director_ids: [Text]) -> Text? {
+  claim (result is none)
+    == (not facts.is_too_revealing(marks) and facts.is_safe_from_tutors(marks, director_ids))
+
   tally = giveaways.everyone(marks)
   if tally.known() < smallest_group or tally.passed == 0 {
-    return :refused("A range would say too much about each student. {what_is_missing(tally)}")
+    return "A range would say too much about each student. {what_is_missing(tally)}"
   }
 
-  ready = figures.of_class(class.details, tally) else panic("those results are enough")
-  tutor_id = giveaways.tutor_who_could_tell(marks, director_ids) else return :ready(ready)
-  tutor = account.name_of(db, tutor_id)
-  :refused(
-    "{tutor} could subtract their own students from a range, and learn that every known result among the others is a failure. A pass among those other students would lift this."
-  )
+  tutor = account.name_of(db, try giveaways.tutor_who_could_tell(marks, director_ids))
+  "{tutor} could subtract their own students from a range, and learn that every known result among the others is a failure. A pass among those other students would lift this."
 }
 
 fn what_is_missing(tally: Tally) -> Text {

@@ -4,7 +4,7 @@ import unicode
 import server/store
 import ../share/contact_details
 import ../share/outcomes { Outcome }
-import ./figures { Figures }
+import ./figures { Figures, YearFigures }
 
 pub type Name = Text
   where not it.is_blank() and it.char_count() <= 100, "Enter a name of up to 100 characters."
@@ -66,3 +66,13 @@ pub fn Contact.new(
 pub fn outcome_of(history: [Contact]) -> Outcome { history.last()?.outcome else :no_answer }
 
 pub data Publication { figures: Figures, author_id: Text, at: Moment, is_taken_down: Bool = false }
+
+// It counted these classes, which are those that had sat the exam by the `day` it was published.
+pub data YearPublication {
+  figures: YearFigures,
+  class_ids: List<Text>,
+  day: time.Date,
+  author_id: Text,
+  at: Moment,
+  is_taken_down: Bool = false,
+}

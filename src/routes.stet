@@ -15,6 +15,7 @@ import ./state { database }
 import ./students
 import ./timeline
 import ./workload
+import ./year_publishing
 import ./years
 
 // To keep one user from filling the server, add `calls_per_tenant` (`stet doc OVERLOAD`).
@@ -38,6 +39,7 @@ pub fn add(edit router: backend.Router) {
   students.add_routes(edit router)
   timeline.add_routes(edit router)
   workload.add_routes(edit router)
+  year_publishing.add_routes(edit router)
   years.add_routes(edit router)
   backend.add_sign_out(edit router, database)
   router.background(() => account_mail.send_links(database))

@@ -11,7 +11,17 @@ pub State is saved_state.Stored {
   staff_role = Role.director.rank()
 
   fn rules(before: State, after: State, edit tx: saved_state.Tx) {
-    State { school_name, names, classes, students, contacts, publications, year_targets } = after
+    State {
+      school_name,
+      names,
+      classes,
+      students,
+      contacts,
+      publications,
+      year_targets,
+      year_publications,
+    } = after
+
     is_director = roles.is_director(tx.role)
 
     // ## Names
@@ -165,6 +175,54 @@ pub State is saved_state.Stored {
     kept_targets =
       tx.keeps_rule("only a director sets a year's target", same_targets or is_director)
     proved require kept_targets
+
+    same_years = year_publications.all_changes(before.year_publications, (_, _, _) => false)
+    kept_year_publishers =
+      tx.keeps_rule("only a director publishes a year", same_years or is_director)
+    proved require kept_year_publishers
+
+    years_stay = year_publications.all_changes(before.year_publications, (_, was, now) => {
+      published = was else return true
+      now == YearPublication { ..published, is_taken_down: true }
+    })
+
+    kept_years = tx.keeps_rule("a year's range can only be taken down", years_stay)
+    proved require kept_years
+
+    years_are_true = year_publications.all_changes(before.year_publications, (key, was, now) => {
+      was is not none
+        or (now is some(added)
+          and added.at == tx.now
+          and is_whole_year(before, (key.0, key.1), added))
+    })
+
+    kept_whole_years =
+      tx.keeps_rule("a year's range is what the records of all its classes gave", years_are_true)
+    proved require kept_whole_years
+
+    years_are_discreet = year_publications.all_changes(
+      before.year_publications,
+      (key, was, now) => {
+        (none, some(added)) = (was, now) else return true
+        marks = pooled_marks(before, before.classes_in((key.0, key.1), added.day))
+        tally = giveaways.everyone(marks)
+        tally.passed + tally.failed >= 5
+          and tally.passed > 0
+          and giveaways.tutor_who_could_tell(marks, access.director_ids(tx.members)) is none
+      },
+    )
+
+    kept_year_secrets =
+      tx.keeps_rule("a year's students pass the checks on a class's", years_are_discreet)
+    proved require kept_year_secrets
+
+    years_are_newest = year_publications.all_changes(before.year_publications, (key, was, _) => {
+      was is not none or key.2 == before.year_publications.count_under((key.0, key.1))
+    })
+
+    kept_year_order =
+      tx.keeps_rule("a new range comes after its year's earlier ones", years_are_newest)
+    proved require kept_year_order
   }
 
   fn invariants(before: State, after: State, edit checks: saved_state.Checks) {
@@ -189,6 +247,18 @@ fn is_true(db: State, class_id: Str, publication: Publication) -> Bool {
   db.classes.get(class_id) is some(class)
     and class.is_started
     and figures.of_class(class.details, access.whole_tally(db, class_id)) == publication.figures
+}
+
+fn is_whole_year(db: State, year: YearKey, publication: YearPublication) -> Bool {
+  classes = db.classes_in(year, publication.day)
+  classes.all(it => it.1.is_started)
+    and publication.class_ids == classes.map(it => it.0)
+    and figures.of_year(classes, giveaways.everyone(pooled_marks(db, classes)))
+      == publication.figures
+}
+
+fn pooled_marks(db: State, classes: [(Text, Class)]) -> List<giveaways.Mark> {
+  classes.flat_map(((id, _)) => access.marks_in(db, id))
 }
 
 // This reads anyone's row, so main.stet's claim stops any export from reaching it.

@@ -10,7 +10,9 @@ import ./access
 import ./facts
 import ./figures
 import ./giveaways
-import ./records { Class, Contact, Name, Publication, SavedStudent, Target, YearKey }
+import ./records {
+  Class, Contact, Name, Publication, SavedStudent, Target, YearKey, YearPublication,
+}
 import ./roles
 import ./roles { Role }
 
@@ -19,6 +21,9 @@ pub type StudentKey = (Text, Text)
 
 // A student's key, and the contact's number in their history, from 0.
 pub type ContactKey = (Text, Text, Int)
+
+// A year's key, and the number of one of its ranges, from 0.
+pub type YearRangeKey = (Int, Text, Int)
 
 pub type State {
   pub school_name: Name = "Our school",
@@ -36,6 +41,7 @@ pub type State {
   pub publications: store.Table<(Text, Int), Publication> = store.Table(),
 
   pub year_targets: store.Table<YearKey, Target> = store.Table(),
+  pub year_publications: store.Table<YearRangeKey, YearPublication> = store.Table(),
 }
 
 pub State is store.Tables
@@ -73,6 +79,16 @@ pub fn State.classes_sat_by(self, today: time.Date) -> List<(Text, Class)> {
 
 pub fn State.classes_in(self, year: YearKey, today: time.Date) -> List<(Text, Class)> {
   @classes_sat_by(today).filter(((_, class)) => records.year_of(class.details) == year)
+}
+
+// Its range may have been taken down.
+pub fn State.latest_key(self, year: YearKey) -> YearRangeKey? {
+  @year_publications.all().under(year).reversed().limit(1).keys().first()
+}
+
+pub fn State.year_on_show(self, year: YearKey) -> YearPublication? {
+  newest = try @year_publications.get(try @latest_key(year))
+  if newest.is_taken_down { none } else { newest }
 }
 
 pub data StudentIndexes { id: store.Index<Text>, tutor: store.Index<Text> }

@@ -2,8 +2,8 @@
 // rule were weakened or removed.
 import ../share/outcomes { Outcome }
 import ../share/rates { Percent, Range }
-import ./classes { class_named }
-import ./figures { Figures }
+import ./classes { class_named, day }
+import ./figures { Figures, YearFigures }
 import ./roster { student_named }
 
 const sam: StudentKey = ("winter", "sam")
@@ -221,8 +221,89 @@ test "only a director renames the school" {
     == "only a director renames the school"
 }
 
+// ## Years
+
 test "only a director sets a year's target" {
   expect broken_by("director", db => db.year_targets.put((2027, "bar exam"), 50)) == ""
   expect broken_by("ann", db => db.year_targets.put((2027, "bar exam"), 50))
     == "only a director sets a year's target"
+}
+
+const first_range: YearRangeKey = (2027, "bar exam", 0)
+
+// Spring's follow-up has started too, so the year can be published.
+fn started_year() -> State {
+  var sample = sample_state()
+  _ = sample.classes.update("spring", it => { it.is_started = true })
+  sample
+}
+
+fn year_range(low: Percent = 66, high: Percent = 84, unknown: Int = 1) -> YearPublication {
+  range = Range { low, high }
+  YearPublication {
+    figures: YearFigures {
+      exam: "Bar exam",
+      year: 2027,
+      class_count: 2,
+      range,
+      total: 6,
+      unknown,
+      absent: 0,
+    },
+    class_ids: ["spring", "winter"],
+    day: day("2027-03-01"),
+    author_id: "director",
+    at: Moment.epoch(),
+  }
+}
+
+fn State.put_year(edit self, published: YearPublication, key: YearRangeKey = first_range) {
+  @year_publications.put(key, published)
+}
+
+fn broken_by_year(before: State, published: YearPublication) -> Text {
+  broken_from(before, "director", db => db.put_year(published))
+}
+
+test "only a director publishes a year" {
+  expect broken_by_year(started_year(), year_range()) == ""
+  expect broken_from(started_year(), "ann", db => db.put_year(year_range()))
+    == "only a director publishes a year"
+}
+
+test "a year's range can only be taken down" {
+  rule = "a year's range can only be taken down"
+  var published = started_year()
+  published.put_year(year_range())
+  taken_down = YearPublication { ..year_range(), is_taken_down: true }
+  expect broken_from(published, "director", db => db.year_publications.put(first_range, taken_down))
+    == ""
+  expect broken_by_year(published, year_range(low: 80)) == rule
+  expect broken_from(published, "director", db => db.year_publications.remove(first_range)) == rule
+}
+
+test "a year's range is what the records of all its classes gave" {
+  rule = "a year's range is what the records of all its classes gave"
+  expect broken_by_year(sample_state(), year_range()) == rule
+  forged = each(
+    year_range(low: 80),
+    YearPublication { ..year_range(), class_ids: ["winter"] },
+    YearPublication { ..year_range(), at: Moment.epoch() - 24h },
+  )
+  expect broken_by_year(started_year(), forged) == rule
+}
+
+test "a year's students pass the checks on a class's" {
+  rule = "a year's students pass the checks on a class's"
+  var four_known = started_year(), shared = started_year()
+  four_known.contacts.remove(("winter", "tia", 0))
+  expect broken_by_year(four_known, year_range(low: 50, unknown: 2)) == rule
+  shared.students.put(sam, Private("bo", student("Sam")))
+  expect broken_by_year(shared, year_range()) == rule
+}
+
+test "a new range comes after its year's earlier ones" {
+  key: YearRangeKey = (2027, "bar exam", each(-1, 1))
+  expect broken_from(started_year(), "director", db => db.put_year(year_range(), key: key))
+    == "a new range comes after its year's earlier ones"
 }

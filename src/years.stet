@@ -30,12 +30,11 @@ fn YearSummary.new(
   year: YearKey,
   classes: [(Text, Class)],
 ) -> YearSummary {
-  marks = classes.flat_map(((id, _)) => access.marks_for(staff, db, id))
   YearSummary {
     year,
     exam: classes[0].1.details.exam,
     target: db.year_targets.get(year),
-    tally: giveaways.everyone(marks),
+    tally: giveaways.everyone(access.pooled_marks_for(staff, db, classes)),
     classes: classes.map(((id, class)) => ClassInYear {
       id,
       name: class.details.name,

@@ -1,0 +1,118 @@
+// How a director puts a year's range on the public page, and takes it down.
+import calls { Seen }
+import time
+import server/backend { Now, ServerZone, Staff, Tx }
+import server/members { Members }
+import ../share/rates { smallest_group }
+import ./access
+import ./account
+import ./figures { YearFigures }
+import ./giveaways
+import ./publishing { Offer, PastRange }
+import ./records { YearKey, YearPublication }
+import ./state { database, State }
+import ./years
+
+// What a director is looking at when they publish or take down, as for a class.
+pub data YearStatus {
+  year: YearKey,
+  offer: Offer<YearFigures>,
+  on_show: YearFigures?,
+  is_up_to_date: Bool,
+  is_close_to_last: Bool,
+  past: List<PastRange>,  // newest first
+}
+
+// A query that takes `db` can't read the accounts.
+export query status(staff: Staff, now: Now, zone: ServerZone, year: YearKey) -> YearStatus {
+  YearStatus(database.state(), database.members(), staff, now, zone, year)
+}
+
+export mutation publish(
+  staff: Staff,
+  edit db: State,
+  edit tx: Tx,
+  zone: ServerZone,
+  seen: Seen<YearStatus>,
+) {
+  (year, day) = (seen.value.year, zone.to_local(tx.now).date)
+  current = YearStatus(db, tx.members, staff, tx.now, zone, year)
+  seen.check_unchanged(current)
+  director_ids = access.director_ids(tx.members)
+  match offer_for(db, staff, year, day, director_ids) {
+    :refused(reason) => fail calls.invalid(reason)
+    :ready(figures) => {
+      key = (year.0, year.1, db.year_publications.count_under(year))
+      class_ids = db.classes_in(year, day).map(it => it.0)
+      publication = YearPublication { figures, class_ids, day, author_id: tx.user_id, at: tx.now }
+      db.year_publications.insert(key, publication)
+    }
+  }
+}
+
+export mutation take_down(
+  staff: Staff,
+  edit db: State,
+  edit tx: Tx,
+  zone: ServerZone,
+  seen: Seen<YearStatus>,
+) {
+  year = seen.value.year
+  current = YearStatus(db, tx.members, staff, tx.now, zone, year)
+
+  // New results don't matter here, but a newer range does.
+  if current.past != seen.value.past { seen.check_unchanged(current) }
+  newest = current.past.first() else fail calls.invalid("This year has never been published.")
+  _ = db.year_publications.update((year.0, year.1, newest.number), it => {
+    it.is_taken_down = true
+  })
+}
+
+fn YearStatus.new(
+  db: State,
+  team: Members,
+  staff: Staff,
+  now: Moment,
+  zone: ServerZone,
+  year: YearKey,
+) -> YearStatus {
+  published = db.year_publications.all().under(year).reversed().to_list()
+  past = published.map(((key, it)) => PastRange {
+    number: key.2,
+    range: it.figures.range,
+    day: it.day,
+    author: account.name_of(db, it.author_id),
+  })
+
+  today = zone.to_local(now).date
+  classes = years.classes_of(db, year, today)
+  tally = giveaways.everyone(access.pooled_marks_for(staff, db, classes))
+  on_show = db.year_on_show(year)?.figures
+  is_up_to_date = on_show is not none and on_show == figures.of_year(classes, tally)
+
+  // A range that has been taken down counts too, since someone may have read it.
+  is_close_to_last = published.first() is some((_, last))
+    and tally.known() - (last.figures.total - last.figures.unknown) < smallest_group
+
+  offer = offer_for(db, staff, year, today, access.director_ids(team))
+  YearStatus { year, offer, on_show, is_up_to_date, is_close_to_last, past }
+}
+
+fn offer_for(
+  db: State,
+  staff: Staff,
+  year: YearKey,
+  today: time.Date,
+  director_ids: [Text],
+) -> Offer<YearFigures> {
+  classes = db.classes_in(year, today)
+  waiting = classes.filter(it => not it.1.is_started)
+  if not waiting.is_empty() {
+    names = waiting.map(it => it.1.details.name).join(", ")
+    return :refused("A range can be published once follow-up has started for {names}.")
+  }
+
+  marks = access.pooled_marks_for(staff, db, classes)
+  if publishing.objection_to(db, marks, director_ids) is some(reason) { return :refused(reason) }
+  :ready(figures.of_year(classes, giveaways.everyone(marks)) else panic("those results are enough"))
+}

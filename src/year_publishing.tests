@@ -1,0 +1,174 @@
+import tasks
+import server/scenarios { TestClient, anonymous, kill, start, wait }
+import ../share/rates { Range }
+import ./classes { start_class }
+import ./contacts { report }
+import ./main { play, play_in_zone }
+import ./people { invited }
+import ./public_page
+import ./records { Name }
+import ./roster { ids_in, student_named }
+import ./years { Office, bar_2026, results }
+
+with scenarios
+
+pub fn year_status(director: TestClient, year: YearKey = bar_2026) -> YearStatus {
+  director.send(Server.year_publishing.status(year))
+}
+
+pub fn publish_year(director: TestClient, year: YearKey = bar_2026) {
+  director.send(Server.year_publishing.publish(Seen.of(year_status(director, year: year))))
+}
+
+pub fn take_year_down(director: TestClient, year: YearKey = bar_2026) {
+  director.send(Server.year_publishing.take_down(Seen.of(year_status(director, year: year))))
+}
+
+pub fn public_years() -> List<Text> {
+  anonymous().send(Server.public_page.years()).map(it => {
+    YearFigures { exam, year, range, total, class_count, .. } = it.figures
+    "{exam} {year}: {range.low}-{range.high} of {total} in {class_count} on {it.day}"
+  })
+}
+
+test "a year's range keeps its figures and its date until it's replaced or taken down" {
+  play(() => {
+    office = Office()
+    (spring, _) = office.spring_and_autumn()
+    _ = office.draft("Empty", 0)
+    _ = office.draft("Patents", 3, exam: "Patent exam")
+    _ = office.draft("January", 3, date: "2027-01-01")
+    expect take_year_down(office.director) fails e
+      and e.message == "This year has never been published."
+    publish_year(office.director)
+
+    wait(48h)
+    report(office.ann, ids_in(office.ann, spring)[8], :passed)
+    office.edit_class(spring, it => { it.exam = "BAR EXAM" })
+    kill()
+    start([])
+    expect public_years() == ["Bar exam 2026: 40-65 of 40 in 2 on 2027-03-01"]
+
+    publish_year(office.director)
+    expect public_years() == ["BAR EXAM 2026: 42-65 of 40 in 2 on 2027-03-03"]
+    take_year_down(office.director)
+    expect public_years().is_empty()
+    expect year_status(office.director).past.map(it => it.range.low) == [42, 40]
+  })
+}
+
+test "a year is refused until each of its classes has started follow-up" {
+  play(() => {
+    office = Office()
+    _ = office.spring_and_autumn()
+    summer = office.draft("Summer", 10)
+    expect publish_year(office.director) fails e
+      and e.message == "A range can be published once follow-up has started for Summer."
+    start_class(office.director, summer)
+    publish_year(office.director)
+    expect public_years() == ["Bar exam 2026: 32-72 of 50 in 3 on 2027-03-01"]
+  })
+}
+
+test "a class whose exam is tomorrow, by the school's calendar, doesn't hold its year up" {
+  play_in_zone("HST10", () => {
+    office = Office()
+    _ = office.class("Today", results(passed: 5), date: "2027-02-28")
+    _ = office.draft("Tomorrow", 5, date: "2027-03-01")
+    publish_year(office.director, year: (2027, "bar exam"))
+    expect public_years() == ["Bar exam 2027: 100-100 of 5 in 1 on 2027-02-28"]
+  })
+}
+
+test "classes that are too small to publish count in their year, which only a director publishes" {
+  play(() => {
+    office = Office()
+    for name in [Name("A"), "B"] {
+      id = office.class(name, results(passed: 2, failed: 1))
+      expect publishing.publish_class(office.director, id) fails e and e.kind is :invalid
+    }
+
+    seen = Seen.of(year_status(office.director))
+    expect office.ann.send(Server.public_page.years()).is_empty()
+    expect year_status(office.ann) fails e and e.kind is :forbidden
+    expect office.ann.send(Server.year_publishing.publish(seen)) fails e and e.kind is :forbidden
+    expect office.ann.send(Server.year_publishing.take_down(seen)) fails e and e.kind is :forbidden
+    publish_year(office.director)
+    expect public_years() == ["Bar exam 2026: 66-67 of 6 in 2 on 2027-03-01"]
+  })
+}
+
+test "a year's students need 5 known results, with a pass" {
+  play(() => {
+    office = Office()
+    _ = office.class("A", results(failed: 4, unknown: 2) + [:absent])
+    expect publish_year(office.director) fails e
+      and e.message.contains("It needs 1 more known pass or failure, and at least one pass.")
+    _ = office.class("B", [:failed])
+    expect publish_year(office.director) fails e
+      and e.message.ends_with("It needs at least one known pass.")
+  })
+}
+
+test "a year's students have to pass the check on tutors" {
+  play(() => {
+    office = Office()
+    _ = office.class("A", results(passed: 5), exam: "Patent exam")
+    _ = office.class("B", [:failed], exam: "Patent exam", tutor_id: invited("Bo").1)
+    expect publish_year(office.director, year: (2026, "patent exam")) fails e
+      and e.message.starts_with("Ann could subtract their own students from a range")
+    office.director.send(Server.people.set_role(office.ann_id, :director))
+    publish_year(office.director, year: (2026, "patent exam"))
+  })
+}
+
+test "visitors get the latest year first, and then the exams by name" {
+  play(() => {
+    office = Office()
+    for (exam, year) in [("Patent", 2026), ("Audit", 2025), ("bar", 2026), ("Tax", 2027)] {
+      _ = office.class("A", results(passed: 5), exam: Name(exam), date: "{year}-01-01")
+      publish_year(office.director, year: (year, exam.lower_ascii()))
+    }
+
+    expect public_years().map(it => Text(it.cut(':').0))
+      == ["Tax 2027", "bar 2026", "Patent 2026", "Audit 2025"]
+  })
+}
+
+test "a year isn't published with made-up figures, or taken down unseen" {
+  play(() => {
+    office = Office()
+    _ = office.class("A", results(passed: 4, failed: 1))
+    seen = year_status(office.director)
+    :ready(true_figures) = seen.offer else panic("it can be published")
+    flattering = YearFigures { ..true_figures, range: Range { low: 90, high: 90 } }
+    forged = Seen.of(YearStatus { ..seen, offer: :ready(flattering) })
+    expect office.director.send(Server.year_publishing.publish(forged)) fails e
+      and e.code == "changed_elsewhere"
+    publish_year(office.director)
+    expect office.director.send(Server.year_publishing.take_down(Seen.of(seen))) fails e
+      and e.code == "changed_elsewhere"
+    expect public_years() == ["Bar exam 2026: 80-80 of 5 in 1 on 2027-03-01"]
+  })
+}
+
+test "if a student is added as a director publishes a year, the range is the one that they saw" {
+  play(() => {
+    (office, (deputy, _)) = (Office(), invited("deputy", :director))
+    id = office.class("A", results(passed: 5))
+    seen = Seen.of(year_status(office.director))
+    simulate(only: [], () => {
+      replies = tasks.map_index(2, i => match i {
+        0 => office.director.post_call(Server.year_publishing.publish(seen))
+        else => deputy.post_call(Server.roster.add(id, "", [student_named("Sam")]))
+      })
+
+      expect replies[1].status() == 200
+      if replies[0].status() == 200 {
+        expect public_years() == ["Bar exam 2026: 100-100 of 5 in 1 on 2027-03-01"]
+      } else {
+        expect replies[0].contains("changed_elsewhere") and public_years().is_empty()
+      }
+    })
+  })
+}
