@@ -38,6 +38,9 @@ test "each screen fits a phone" with scenarios, test_tabs {
       tab.visit(path)
       expect tab.is_visible("Sign out") and not tab.overflows_horizontally(css("html"))
     }
+
+    tab.visit("/")
+    expect tab.is_visible("Bar exam 2027") and not tab.overflows_horizontally(css("html"))
   })
 }
 

@@ -8,6 +8,7 @@ import ./people { invited }
 import ./publishing { publish_class }
 import ./records { ClassDetails, Name, StudentDetails }
 import ./roster { ids_in }
+import ./year_publishing { publish_year }
 
 const first_names: List<Text> = [
   "Amara", "Ben", "Chloe", "Dev", "Elif", "Femi", "Grace", "Hugo", "Ines", "Jonas", "Keiko",
@@ -102,5 +103,6 @@ pub fn sample_school() -> SampleSchool {
     wait(24h)
   }
 
+  publish_year(director, year: (2027, "bar exam"))
   SampleSchool { director, tutor, class_ids }
 }

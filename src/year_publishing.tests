@@ -1,5 +1,6 @@
 import tasks
-import server/scenarios { TestClient, anonymous, kill, start, wait }
+import test_tabs { BrowserTab, css, open_tab }
+import server/scenarios { TestClient, anonymous, becomes_true, kill, start, wait }
 import ../share/rates { Range }
 import ./classes { start_class }
 import ./contacts { report }
@@ -170,5 +171,86 @@ test "if a student is added as a director publishes a year, the range is the one
         expect replies[0].contains("changed_elsewhere") and public_years().is_empty()
       }
     })
+  })
+}
+
+// ## Through the page
+
+pub fn open_year(office: Office) -> BrowserTab {
+  office.director.open_tab("/years/2026?exam=bar+exam")
+}
+
+test "a director publishes a year, and a visitor reads it above the classes" with test_tabs {
+  play(() => {
+    office = Office()
+    (spring, _) = office.spring_and_autumn()
+    tab = open_year(office)
+    expect tab.is_visible("Visitors see nothing about this year.")
+    tab.click("Publish 40–65%")
+    tab.click("Publish")
+    expect tab.texts(css(".on-show")) == ["40–65% as of Mar 1, 2027"]
+    expect tab.texts(css(".past-ranges span")) == ["40–65%", "Mar 1, 2027 · Director"]
+
+    visitor = open_tab("/", browser: "visitor")
+    expect visitor.texts(css(".published h2, .published p, .empty")) == [
+      "Bar exam 2026",
+      "All classes",
+      "40–65%",
+      "As of March 1, 2027. This counts 2 classes. We know the results of 30 of 40 students. Another 1 didn't sit the exam.",
+    ]
+    expect visitor.attribute(css(".part.unknown"), "style") == "width: 25%;"
+    expect visitor.screen().contains("Someone who was in two classes counts in each.")
+    reply = anonymous().post_call(Server.public_page.years())
+    expect reply.contains("Bar exam")
+      and not reply.contains("Spring")
+      and not reply.contains(spring)
+
+    publishing.publish_class(office.director, spring)
+    visitor.reload()
+    expect visitor.texts(css(".published h2")) == ["Bar exam 2026", "Spring"]
+    tab.click("Take down")
+    tab.click("Take it down")
+    visitor.reload()
+    expect visitor.texts(css(".published h2")) == ["Spring"]
+  })
+}
+
+test "the director is told when a year's range is behind, and warned about comparing"
+    with test_tabs {
+  play(() => {
+    office = Office()
+    (_, autumn) = office.spring_and_autumn()
+    publish_year(office.director)
+    tab = open_year(office)
+    expect tab.is_visible("It's up to date")
+    unknown = ids_in(office.ann, autumn)
+    for id in unknown[22..26] { report(office.ann, id, :passed) }
+    expect becomes_true(15s, () => tab.is_visible("It's still true, but there's newer information"))
+
+    take_year_down(office.director)
+    tab.reload()
+    tab.click("Publish 50–65%")
+    expect tab.screen().contains("This year has gained fewer than 5 known passes and failures")
+    expect tab.is_visible("Publish anyway")
+    report(office.ann, unknown[26], :failed)
+    tab.reload()
+    tab.click("Publish 50–63%")
+    tab.click("Publish")
+    expect tab.is_visible("It's up to date")
+  })
+}
+
+test "if a student is added while a director confirms, they're shown the new figures"
+    with test_tabs {
+  play(() => {
+    (office, (deputy, _)) = (Office(), invited("deputy", :director))
+    id = office.class("A", results(passed: 5))
+    tab = open_year(office)
+    tab.click("Publish 100%")
+    deputy.send(Server.roster.add(id, "", [student_named("Sam")]))
+    wait(each(0s, 15s))
+    tab.click("Publish")
+    expect public_years().is_empty()
+    expect tab.is_visible("Publish 83–100%") and tab.texts(css(".range-figure")) == ["83–100%"]
   })
 }

@@ -1,11 +1,14 @@
 // The page that's open to visitors.
 import locale
-import ../../src/public_page { PublishedRange }
+import time
+import ../../share/rates { Range }
+import ../../src/public_page { PublishedRange, PublishedYear }
 import ./layout { VisitorLayout }
 import ./range_views { RangeBar, RangeFigure }
 import ./wording
 
 view PublicScreen() at "/" in VisitorLayout {
+  live years = await Server.public_page.years()
   live published = await Server.public_page.ranges()
   live school_name = await Server.public_page.school_name()
 
@@ -17,26 +20,48 @@ view PublicScreen() at "/" in VisitorLayout {
       "Students who fail are the least likely to tell their school. So we don't quote a rate from the replies alone. We count everyone who took the class, and show the range that the true rate must lie in."
     </p>
   </hgroup>
-  if @published.is_empty() { <p class="empty">"No ranges have been published yet."</p> }
-  for i, entry in @published key i { <PublishedCard entry={entry}/> }
+  if @years.is_empty() and @published.is_empty() {
+    <p class="empty">"No ranges have been published yet."</p>
+  }
+  if not @years.is_empty() {
+    <p class="muted basis group-note">
+      <strong>"Whole years."</strong>
+      " A year counts every class that sat the exam in that calendar year, however small, up to the date shown. Someone who was in two classes counts in each."
+    </p>
+    for i, entry in @years key i { <YearCard entry={entry}/> }
+    if not @published.is_empty() {
+      <p class="muted basis group-note">
+        <strong>"Single classes."</strong>
+        " Not every class has a range of its own."
+      </p>
+    }
+  }
+  for i, entry in @published key i { <ClassCard entry={entry}/> }
   <Method/>
 }
 
-view PublishedCard(entry: PublishedRange) {
+view YearCard(entry: PublishedYear) {
   figures = entry.figures
 
+  <PublishedCard name={wording.year(figures.exam, figures.year)} caption="All classes" range={figures.range} day={entry.day} basis={wording.year_basis(figures)}/>
+}
+
+view ClassCard(entry: PublishedRange) {
+  figures = entry.figures
+
+  <PublishedCard name={figures.class_name} caption={wording.exam_line(figures.exam, figures.exam_date)} range={figures.range} day={entry.day} basis={wording.basis(figures.total, figures.unknown, figures.absent)}/>
+}
+
+view PublishedCard(name: Str, caption: Str, range: Range, day: time.Date, basis: Str) {
   <article class="card stack published">
     <div class="published-heading">
-      <hgroup>
-        <h2>{figures.class_name}</h2>
-        <p>{wording.exam_line(figures.exam, figures.exam_date)}</p>
-      </hgroup>
-      <RangeFigure range={figures.range}/>
+      <hgroup><h2>{name}</h2><p>{caption}</p></hgroup>
+      <RangeFigure range={range}/>
     </div>
-    <RangeBar range={figures.range}/>
+    <RangeBar range={range}/>
     <p class="muted basis">
-      <strong>"As of {locale.date(entry.day, :long)}."</strong>
-      " {wording.basis(figures)}"
+      <strong>"As of {locale.date(day, :long)}."</strong>
+      " {basis}"
     </p>
   </article>
 }

@@ -2,7 +2,7 @@
 import locale
 import time
 import ../../share/rates { Range }
-import ../../src/figures { Figures }
+import ../../src/figures { YearFigures }
 import ../../src/people { Person }
 
 pub fn exam_line(exam: Str, exam_date: time.Date) -> Text { "{exam} · {locale.date(exam_date)}" }
@@ -19,9 +19,12 @@ pub fn range(of: Range) -> Text {
 }
 
 // The counts that visitors are given with a range.
-pub fn basis(figures: Figures) -> Text {
-  var text: Text =
-    "We know the results of {figures.total - figures.unknown} of {figures.total} students."
-  if figures.absent > 0 { text.add(" Another {figures.absent} didn't sit the exam.") }
+pub fn basis(total: Int, unknown: Int, absent: Int) -> Text {
+  var text: Text = "We know the results of {total - unknown} of {total} students."
+  if absent > 0 { text.add(" Another {absent} didn't sit the exam.") }
   text
+}
+
+pub fn year_basis(figures: YearFigures) -> Text {
+  "This counts {classes(figures.class_count)}. {basis(figures.total, figures.unknown, figures.absent)}"
 }

@@ -5,6 +5,7 @@ import widgets/dialog
 import ../../src/years { ClassInYear, YearSummary }
 import ./figures_card { Counts, TargetAdvice }
 import ./layout { Field, FormButtons, StaffLayout }
+import ./publish_card { YearPublishCard }
 import ./range_views { RangeAndTarget, Verdict }
 import ./wording
 
@@ -22,7 +23,7 @@ view YearScreen(number: Int, exam: Text = "") at "/years/{number}" in StaffLayou
     </hgroup>
     <button on.click={@is_editing = true}>"Set target"</button>
   </header>
-  <div class="class-overview">
+  <div class="class-overview with-aside">
     <div class="card stack figures">
       <h2>"The true pass rate"</h2>
       <RangeAndTarget tally={@summary.tally} target={@summary.target}/>
@@ -32,6 +33,7 @@ view YearScreen(number: Int, exam: Text = "") at "/years/{number}" in StaffLayou
       }
       <Counts tally={@summary.tally}/>
     </div>
+    <YearPublishCard key={@summary.year} year={@summary.year} tally={@summary.tally}/>
   </div>
   <section>
     <h2>"Classes"</h2>
