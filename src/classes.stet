@@ -86,7 +86,14 @@ export mutation update(
   change: Edit<ClassDetails>,
 ) -> ClassDetails {
   var class = access.class(db, User.of_staff(staff), id)
+  year = records.year_of(class.details)
   class.details = change.over(class.details)
+  if records.year_of(class.details) != year and db.has_counted(year, id) {
+    fail calls.invalid(
+      "A published year has counted this class, so it can't move to another exam or year."
+    )
+  }
+
   if class.is_started and class.details.exam_date > zone.to_local(now).date {
     fail calls.invalid("Follow-up has started, so the exam can't be in the future.")
   }

@@ -49,6 +49,16 @@ pub State is saved_state.Stored {
       tx.keeps_rule("a class whose follow-up has started isn't unlocked or deleted", stay_started)
     proved require kept_locks
 
+    stay_counted = classes.all_changes(before.classes, (id, was, now) => {
+      (some(old_class), some(new_class)) = (was, now) else return true
+      year = records.year_of(old_class.details)
+      records.year_of(new_class.details) == year or not before.has_counted(year, id)
+    })
+
+    kept_counted =
+      tx.keeps_rule("a class stays in a published year that has counted it", stay_counted)
+    proved require kept_counted
+
     // ## Students
 
     are_own = students.all_changes(before.students, (_, was, now) => {

@@ -91,6 +91,11 @@ pub fn State.year_on_show(self, year: YearKey) -> YearPublication? {
   if newest.is_taken_down { none } else { newest }
 }
 
+// Whether any of the year's ranges has counted the class, even one that was taken down.
+pub fn State.has_counted(self, year: YearKey, class_id: Str) -> Bool {
+  @year_publications.all().under(year).to_list().any(row => row.1.class_ids.has(class_id))
+}
+
 pub data StudentIndexes { id: store.Index<Text>, tutor: store.Index<Text> }
 
 pub StudentIndexes is store.Indexes<StudentKey, Private<SavedStudent>> {

@@ -307,3 +307,12 @@ test "a new range comes after its year's earlier ones" {
   expect broken_from(started_year(), "director", db => db.put_year(year_range(), key: key))
     == "a new range comes after its year's earlier ones"
 }
+
+test "a class stays in a published year that has counted it" {
+  moved = Class { details: class_named("Winter", "2026-02-10"), is_started: true }
+  var sample = started_year()
+  expect broken_from(sample, "director", db => db.classes.put("winter", moved)) == ""
+  sample.put_year(year_range())
+  expect broken_from(sample, "director", db => db.classes.put("winter", moved))
+    == "a class stays in a published year that has counted it"
+}

@@ -2,7 +2,7 @@ import tasks
 import test_tabs { BrowserTab, css, open_tab }
 import server/scenarios { TestClient, anonymous, becomes_true, kill, start, wait }
 import ../share/rates { Range }
-import ./classes { start_class }
+import ./classes { day, start_class }
 import ./contacts { report }
 import ./main { play, play_in_zone }
 import ./people { invited }
@@ -171,6 +171,31 @@ test "if a student is added as a director publishes a year, the range is the one
         expect replies[0].contains("changed_elsewhere") and public_years().is_empty()
       }
     })
+  })
+}
+
+test "a class that a published year has counted can be edited, but not moved out of it" {
+  play(() => {
+    office = Office()
+    _ = office.class("A", results(passed: 5))
+    id = office.class("B", [:failed], exam: "Bar exma")
+    office.edit_class(id, it => { it.exam = "Bar exam" })
+    publish_year(office.director)
+    take_year_down(office.director)
+
+    refusal = "A published year has counted this class, so it can't move to another exam or year."
+    expect office.edit_class(id, it => { it.exam = "Patent exam" }) fails e and e.message == refusal
+    expect office.edit_class(id, it => { it.exam_date = day("2025-12-31") }) fails e
+      and e.message == refusal
+    office.edit_class(id, it => { it.name = "Resit" })
+    office.edit_class(id, it => { it.target = 10 })
+    office.edit_class(id, it => { it.exam = "BAR EXAM" })
+    office.edit_class(id, it => { it.exam_date = day("2026-01-01") })
+
+    uncounted = office.class("C", [:failed])
+    for exam in [Name("Patent exam"), "Bar exam"] {
+      office.edit_class(uncounted, it => { it.exam = exam })
+    }
   })
 }
 
