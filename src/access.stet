@@ -10,6 +10,7 @@ import ./giveaways { Mark }
 import ./records { Class, Contact, SavedStudent, StudentDetails }
 import ./roles
 import ./state { ContactKey, State, StudentKey }
+import ./subtraction { CountedClass, Pool }
 
 // Those who can see every result. A director who has been disabled is left with the public page.
 pub fn director_ids(team: Members) -> List<Text> {
@@ -191,6 +192,11 @@ pub fn marks_for(_: Staff, db: State, class_id: Str) -> List<Mark> {
 
 pub fn pooled_marks_for(staff: Staff, db: State, pooled: [(Text, Class)]) -> List<Mark> {
   pooled.flat_map(((id, _)) => marks_for(staff, db, id))
+}
+
+pub fn pool_for(staff: Staff, db: State, pooled: [(Text, Class)], spared_ids: [Text]) -> Pool {
+  counted = pooled.map(((id, _)) => CountedClass { id, marks: marks_for(staff, db, id) })
+  Pool { classes: counted, director_ids: spared_ids }
 }
 
 // These read everyone, so main.stet's claim only lets `totals`, `marks_for` and the rules call

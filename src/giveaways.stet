@@ -41,6 +41,16 @@ pub fn tutor_who_could_tell(marks: [Mark], director_ids: [Text]) -> Text? {
   none
 }
 
+// All of them, for a refusal to name.
+pub fn tutors_who_could_tell(marks: [Mark], director_ids: [Text]) -> List<Text> {
+  var found = List<Text>()
+  for id in Set.of(marks.map(mark => mark.0)) {
+    if not id.is_empty() and not director_ids.has(id) and could_tell(marks, id) { found.push(id) }
+  }
+
+  found
+}
+
 // A range comes with the number of results that are known, so the unknown ones hide nobody.
 fn could_tell(marks: [Mark], tutor_id: Str) -> Bool {
   claim result != facts.is_safe_from(marks, tutor_id)

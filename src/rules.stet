@@ -226,6 +226,15 @@ pub State is saved_state.Stored {
       tx.keeps_rule("a year's students pass the checks on a class's", years_are_discreet)
     proved require kept_year_secrets
 
+    rests_are_hidden = year_publications.all_changes(before.year_publications, (key, was, now) => {
+      (none, some(added)) = (was, now) else return true
+      pool = pool_of(before, (key.0, key.1), added.day, access.director_ids(tx.members))
+      not pool.rest(after).is_exposed()
+    })
+
+    kept_rests = tx.keeps_rule("a year's range doesn't expose its rest", rests_are_hidden)
+    proved require kept_rests
+
     years_are_newest = year_publications.all_changes(before.year_publications, (key, was, _) => {
       was is not none or key.2 == before.year_publications.count_under((key.0, key.1))
     })
@@ -269,6 +278,12 @@ fn is_whole_year(db: State, year: YearKey, publication: YearPublication) -> Bool
 
 fn pooled_marks(db: State, classes: [(Text, Class)]) -> List<giveaways.Mark> {
   classes.flat_map(((id, _)) => access.marks_in(db, id))
+}
+
+fn pool_of(db: State, year: YearKey, day: time.Date, director_ids: [Text]) -> Pool {
+  classes =
+    db.classes_in(year, day).map(((id, _)) => CountedClass { id, marks: access.marks_in(db, id) })
+  Pool { classes, director_ids }
 }
 
 // This reads anyone's row, so main.stet's claim stops any export from reaching it.

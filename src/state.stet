@@ -15,6 +15,7 @@ import ./records {
 }
 import ./roles
 import ./roles { Role }
+import ./subtraction { CountedClass, Pool }
 
 // The ids of a class and of a student in it.
 pub type StudentKey = (Text, Text)
@@ -69,6 +70,9 @@ pub fn State.on_show(self, class_id: Str) -> Publication? {
   prove facts.is_newest(self, class_id, key.1)
   if newest.is_taken_down { none } else { newest }
 }
+
+// A range that was taken down counts too, since someone may have read it.
+pub fn State.was_published(self, class_id: Str) -> Bool { @publications.count_under(class_id) > 0 }
 
 // The classes that count in some year, with their ids. The earliest-created comes first.
 pub fn State.classes_sat_by(self, today: time.Date) -> List<(Text, Class)> {

@@ -316,3 +316,10 @@ test "a class stays in a published year that has counted it" {
   expect broken_from(sample, "director", db => db.classes.put("winter", moved))
     == "a class stays in a published year that has counted it"
 }
+
+test "a year's range doesn't expose its rest" {
+  var sample = started_year()
+  sample.contacts.insert(("spring", "vic", 0), Private("vic", contact("ann", :failed)))
+  expect broken_by_year(sample, year_range(high: 67, unknown: 0))
+    == "a year's range doesn't expose its rest"
+}

@@ -11,6 +11,7 @@ import ./giveaways
 import ./publishing { Offer, PastRange }
 import ./records { YearKey, YearPublication }
 import ./state { database, State }
+import ./subtraction
 import ./years
 
 // What a director is looking at when they publish or take down, as for a class.
@@ -112,7 +113,14 @@ fn offer_for(
     return :refused("A range can be published once follow-up has started for {names}.")
   }
 
-  marks = access.pooled_marks_for(staff, db, classes)
-  if publishing.objection_to(db, marks, director_ids) is some(reason) { return :refused(reason) }
+  pool = access.pool_for(staff, db, classes, director_ids)
+  (marks, rest) = (pool.marks(), pool.rest(db))
+  if publishing.objection_to(db, marks, director_ids) is some(reason) {
+    // If the rest is the whole year, its refusal would only say the same again.
+    if rest.classes.size == classes.size or not rest.is_exposed() { return :refused(reason) }
+    return :refused("{reason} There's a second reason. {subtraction.year_refusal(db, rest)}")
+  }
+
+  if rest.is_exposed() { return :refused(subtraction.year_refusal(db, rest)) }
   :ready(figures.of_year(classes, giveaways.everyone(marks)) else panic("those results are enough"))
 }

@@ -1,0 +1,65 @@
+// Anyone can subtract classes' ranges from their year's. That leaves the rest: those of its classes
+// that have never been published.
+import ./account
+import ./giveaways { Mark }
+import ./state { State }
+
+pub data CountedClass { id: Text, marks: List<Mark> }
+
+// Some classes, with all that the check on tutors needs to know about them.
+pub data Pool { classes: List<CountedClass>, director_ids: List<Text> }
+
+pub fn Pool.marks(self) -> List<Mark> { @classes.flat_map(it => it.marks) }
+
+pub fn Pool.rest(self, db: State) -> Pool {
+  Pool { classes: @classes.filter(it => not db.was_published(it.id)), director_ids: @director_ids }
+}
+
+pub fn Pool.is_exposed(self) -> Bool {
+  marks = @marks()
+  are_only_failures(marks) or giveaways.tutor_who_could_tell(marks, @director_ids) is not none
+}
+
+fn are_only_failures(marks: [Mark]) -> Bool {
+  tally = giveaways.everyone(marks)
+  tally.failed > 0 and tally.passed == 0
+}
+
+// ## What the director is told
+
+pub fn year_refusal(db: State, rest: Pool) -> Text {
+  "{exposure(db, rest)} What would lift this is {missing_passes(db, rest)}."
+}
+
+fn exposure(db: State, rest: Pool) -> Text {
+  var text: Text =
+    "Subtracting classes' ranges from the year's would leave {class_names(db, rest.classes)}."
+  if are_only_failures(rest.marks()) {
+    text.add(" Anyone could learn that every known result there is a failure.")
+  }
+
+  for tutor in tutors_concerned(db, rest) {
+    text.add(
+      " {tutor} could subtract their own students too, and be left with failures and no pass."
+    )
+  }
+
+  text
+}
+
+fn missing_passes(db: State, rest: Pool) -> Text {
+  tutors = tutors_concerned(db, rest)
+  if tutors.is_empty() { return "a known pass there" }
+  tutors.map(tutor => "a known pass there by a student who isn't {tutor}'s").join(", and ")
+}
+
+fn tutors_concerned(db: State, rest: Pool) -> List<Text> {
+  giveaways.tutors_who_could_tell(rest.marks(), rest.director_ids)
+    .map(id => account.name_of(db, id))
+}
+
+fn class_names(db: State, classes: [CountedClass]) -> Text {
+  classes
+    .map(it => db.classes.get(it.id)?.details.name else panic("a counted class is never deleted"))
+    .join(", ")
+}
