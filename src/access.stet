@@ -213,3 +213,11 @@ pub fn marks_in(db: State, class_id: Str) -> List<Mark> {
   rows_in(db, class_id)
     .map(((key, stored)) => (stored.owner, records.outcome_of(history_at(db, key))))
 }
+
+// ## Published years
+
+// What the latest range of this class's year counted, even if it has been taken down.
+pub fn published_pool_for(_: Staff, db: State, class_id: Str) -> Pool? {
+  stored = try db.year_pools.get(records.year_of((try db.classes.get(class_id)).details))
+  stored.read(private_rows.read_as(stored.owner))
+}

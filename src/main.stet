@@ -17,12 +17,13 @@ import ./people
 import ./routes
 import ./state { database }
 
-// Only these can look inside a saved student or contact.
+// Only these can look inside a saved student, a contact, or what a year's range counted.
 claim never uses private_rows.read_as except [
   access.read_student,
   access.Student.history,
   access.totals,
   access.marks_for,
+  access.published_pool_for,
   state.State.rules,
 ]
 

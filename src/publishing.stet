@@ -11,6 +11,7 @@ import ./figures { Figures }
 import ./giveaways { Mark }
 import ./records { Name, Publication }
 import ./state { database, State }
+import ./subtraction
 
 // The figures that would be published now, or why there are none.
 pub type Offer<T> = ready(T) | refused(reason: Text)
@@ -116,6 +117,12 @@ fn offer_for(db: State, staff: Staff, class_id: Str, director_ids: [Text]) -> Of
 
   marks = access.marks_for(staff, db, class_id)
   if objection_to(db, marks, director_ids) is some(reason) { return :refused(reason) }
+  if access.published_pool_for(staff, db, class_id) is some(pool)
+      and pool.rest_left_by(db, class_id) is some(rest)
+      and rest.is_exposed() {
+    return :refused(subtraction.class_refusal(db, rest))
+  }
+
   tally = giveaways.everyone(marks)
   :ready(figures.of_class(class.details, tally) else panic("those results are enough"))
 }

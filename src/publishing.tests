@@ -21,7 +21,7 @@ pub fn publish_class(director: TestClient, class_id: Str) {
   )
 }
 
-fn public_ranges() -> List<Text> {
+pub fn public_ranges() -> List<Text> {
   anonymous().send(Server.public_page.ranges()).map(it => {
     "{it.figures.class_name} {it.figures.range.low}-{it.figures.range.high} on {it.day}"
   })

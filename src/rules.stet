@@ -20,6 +20,7 @@ pub State is saved_state.Stored {
       publications,
       year_targets,
       year_publications,
+      year_pools,
     } = after
 
     is_director = roles.is_director(tx.role)
@@ -171,6 +172,14 @@ pub State is saved_state.Stored {
       tx.keeps_rule("a new range doesn't leave a tutor with only failures", are_discreet)
     proved require kept_secrets
 
+    leave_rests_hidden = publications.all_changes(before.publications, (key, was, _) => {
+      was is not none or not exposes_rest(before, key.0)
+    })
+
+    kept_hidden =
+      tx.keeps_rule("a class's first range doesn't expose its year's rest", leave_rests_hidden)
+    proved require kept_hidden
+
     // Visitors are shown the highest-numbered range, so that has to be the newest.
     are_newest = publications.all_changes(before.publications, (key, was, _) => {
       was is not none or key.1 == before.publications.count_under(key.0)
@@ -235,6 +244,23 @@ pub State is saved_state.Stored {
     kept_rests = tx.keeps_rule("a year's range doesn't expose its rest", rests_are_hidden)
     proved require kept_rests
 
+    pools_are_true = year_publications.all_changes(before.year_publications, (key, was, now) => {
+      (none, some(added)) = (was, now) else return true
+      year = (key.0, key.1)
+      inside(year_pools.get(year))
+        == pool_of(before, year, added.day, access.director_ids(tx.members))
+    })
+
+    pools_stay = year_pools.all_changes(before.year_pools, (year, _, _) => {
+      year_publications.count_under(year) > before.year_publications.count_under(year)
+    })
+
+    kept_pools = tx.keeps_rule(
+      "what a year's latest range counted is kept as it was",
+      pools_are_true and pools_stay,
+    )
+    proved require kept_pools
+
     years_are_newest = year_publications.all_changes(before.year_publications, (key, was, _) => {
       was is not none or key.2 == before.year_publications.count_under((key.0, key.1))
     })
@@ -266,6 +292,13 @@ fn is_true(db: State, class_id: Str, publication: Publication) -> Bool {
   db.classes.get(class_id) is some(class)
     and class.is_started
     and figures.of_class(class.details, access.whole_tally(db, class_id)) == publication.figures
+}
+
+fn exposes_rest(db: State, class_id: Str) -> Bool {
+  db.classes.get(class_id) is some(class)
+    and inside(db.year_pools.get(records.year_of(class.details))) is some(pool)
+    and pool.rest_left_by(db, class_id) is some(rest)
+    and rest.is_exposed()
 }
 
 fn is_whole_year(db: State, year: YearKey, publication: YearPublication) -> Bool {

@@ -43,6 +43,9 @@ pub type State {
 
   pub year_targets: store.Table<YearKey, Target> = store.Table(),
   pub year_publications: store.Table<YearRangeKey, YearPublication> = store.Table(),
+
+  // What each year's latest range counted. It has results, so only access.stet can read one.
+  pub year_pools: store.Table<YearKey, Private<Pool>> = store.Table(),
 }
 
 pub State is store.Tables

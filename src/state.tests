@@ -259,6 +259,7 @@ fn year_range(low: Percent = 66, high: Percent = 84, unknown: Int = 1) -> YearPu
 
 fn State.put_year(edit self, published: YearPublication, key: YearRangeKey = first_range) {
   @year_publications.put(key, published)
+  @year_pools.put((key.0, key.1), Private("", pool_of(self, (key.0, key.1), published.day, [])))
 }
 
 fn broken_by_year(before: State, published: YearPublication) -> Text {
@@ -322,4 +323,24 @@ test "a year's range doesn't expose its rest" {
   sample.contacts.insert(("spring", "vic", 0), Private("vic", contact("ann", :failed)))
   expect broken_by_year(sample, year_range(high: 67, unknown: 0))
     == "a year's range doesn't expose its rest"
+}
+
+test "a class's first range doesn't expose its year's rest" {
+  var sample = started_year()
+  sample.publications.remove(("winter", 0))
+  sample.contacts.insert(("spring", "vic", 0), Private("vic", contact("ann", :failed)))
+  sample.put_year(year_range(high: 67, unknown: 0))
+  expect broken_from(
+    sample,
+    "director",
+    db => db.publications.put(("winter", 0), publication(80, 80, 0)),
+  ) == "a class's first range doesn't expose its year's rest"
+}
+
+test "what a year's latest range counted is kept as it was" {
+  comes_with_range = each(false, true)
+  expect broken_from(started_year(), "director", db => {
+    if comes_with_range { db.put_year(year_range()) }
+    db.year_pools.put((2027, "bar exam"), Private("", Pool { classes: [], director_ids: [] }))
+  }) == "what a year's latest range counted is kept as it was"
 }

@@ -15,6 +15,14 @@ pub fn Pool.rest(self, db: State) -> Pool {
   Pool { classes: @classes.filter(it => not db.was_published(it.id)), director_ids: @director_ids }
 }
 
+// The rest that a new range of this class would leave. Returns none if that would subtract nothing
+// new, since the class has been published before, or isn't in the pool.
+pub fn Pool.rest_left_by(self, db: State, class_id: Str) -> Pool? {
+  if db.was_published(class_id) or not @classes.any(it => it.id == class_id) { return none }
+  classes = @classes.filter(it => it.id != class_id and not db.was_published(it.id))
+  Pool { classes, director_ids: @director_ids }
+}
+
 pub fn Pool.is_exposed(self) -> Bool {
   marks = @marks()
   are_only_failures(marks) or giveaways.tutor_who_could_tell(marks, @director_ids) is not none
@@ -29,6 +37,10 @@ fn are_only_failures(marks: [Mark]) -> Bool {
 
 pub fn year_refusal(db: State, rest: Pool) -> Text {
   "{exposure(db, rest)} What would lift this is {missing_passes(db, rest)}."
+}
+
+pub fn class_refusal(db: State, rest: Pool) -> Text {
+  "{exposure(db, rest)} That goes by the records as they were when the year was last published. What would lift this is publishing the year again, with {missing_passes(db, rest)}."
 }
 
 fn exposure(db: State, rest: Pool) -> Text {

@@ -1,4 +1,5 @@
 import calls { Seen }
+import tasks
 import server/scenarios
 import ../share/outcomes { Outcome }
 import ./contacts { report }
@@ -7,7 +8,7 @@ import ./people { invited }
 import ./publishing { Status, publish_class }
 import ./records { Name }
 import ./roster { ids_in, student_named }
-import ./year_publishing { public_years, publish_year, year_status }
+import ./year_publishing { public_years, publish_year, take_year_down, year_status }
 import ./years { Office, results }
 
 with scenarios
@@ -83,5 +84,77 @@ test "a refusal names every class in the rest, and every tutor concerned" {
       and e.message.ends_with(
         "who isn't Ann's, and a known pass there by a student who isn't Bo's."
       )
+  })
+}
+
+// ## A class's first range
+
+test "a class's first range is refused while it would expose the rest of its year's latest" {
+  is_taken_down = each(false, true)
+  play(() => {
+    office = Office()
+    a = office.class("A", results(passed: 5, failed: 1))
+    b = office.class("B", results(passed: 4, failed: 2))
+    c = office.class("C", results(failed: 2, unknown: 3))
+    publish_year(office.director)
+    expect public_years() == ["Bar exam 2026: 52-71 of 17 in 3 on 2027-03-01"]
+    if is_taken_down { take_year_down(office.director) }
+    publish_class(office.director, a)
+    refusal = "Subtracting classes' ranges from the year's would leave C. Anyone could learn that every known result there is a failure. That goes by the records as they were when the year was last published. What would lift this is publishing the year again, with a known pass there."
+    expect publish_class(office.director, b) fails e and e.message == refusal
+
+    for position in 2..5 { record(office, c, position, :passed) }
+    scenarios.kill()
+    scenarios.start([])
+    expect publish_class(office.director, b) fails e and e.message == refusal
+    expect year_status(office.director).is_close_to_last
+    publish_year(office.director)
+    publish_class(office.director, b)
+    expect public_years() == ["Bar exam 2026: 70-71 of 17 in 3 on 2027-03-01"]
+    expect publishing.public_ranges() == ["A 83-84 on 2027-03-01", "B 66-67 on 2027-03-01"]
+  })
+}
+
+test "that goes by the tutors as they were when the year was published" {
+  play(() => {
+    (office, (_, bo_id)) = (Office(), invited("Bo"))
+    a = office.class("A", results(passed: 5), tutor_id: bo_id)
+    b = office.class("B", results(passed: 5))
+    add_late(office, b, :failed, tutor_id: bo_id)
+    publish_year(office.director)
+
+    office.director.send(Server.roster.assign(ids_in(office.director, b), office.ann_id))
+    office.director.send(Server.people.set_role(office.ann_id, :director))
+    expect publish_class(office.director, a) fails e and e.message.contains("leave B. Ann could")
+    publish_year(office.director)
+    publish_class(office.director, a)
+  })
+}
+
+test "a class that joined the year later neither hides its rest nor is stopped by it" {
+  play(() => {
+    office = Office()
+    (a, _) = (office.class("A", results(passed: 5)), office.class("B", [:failed]))
+    publish_year(office.director)
+    later = office.class("Later", results(passed: 5))
+    expect publish_class(office.director, a) fails e and e.message.contains("would leave B.")
+    publish_class(office.director, later)
+  })
+}
+
+test "of a year and a class that together would expose the rest, only one wins a race" {
+  play(() => {
+    (office, (deputy, _)) = (Office(), invited("deputy", :director))
+    (a, _) = (office.class("A", results(passed: 5)), office.class("B", [:failed]))
+    (year, class) = (Seen.of(year_status(deputy)), Seen.of(class_status(office, a)))
+    simulate(only: [], () => {
+      replies = tasks.map_index(2, i => match i {
+        0 => deputy.post_call(Server.year_publishing.publish(year))
+        else => office.director.post_call(Server.publishing.publish(class))
+      })
+
+      expect replies.count(reply => reply.status() == 200) == 1
+      expect public_years().size + publishing.public_ranges().size == 1
+    })
   })
 }

@@ -3,6 +3,7 @@ import calls { Seen }
 import time
 import server/backend { Now, ServerZone, Staff, Tx }
 import server/members { Members }
+import server/private_rows { Private }
 import ../share/rates { smallest_group }
 import ./access
 import ./account
@@ -44,9 +45,12 @@ export mutation publish(
     :refused(reason) => fail calls.invalid(reason)
     :ready(figures) => {
       key = (year.0, year.1, db.year_publications.count_under(year))
-      class_ids = db.classes_in(year, day).map(it => it.0)
+      classes = db.classes_in(year, day)
+      (class_ids, pool) =
+        (classes.map(it => it.0), access.pool_for(staff, db, classes, director_ids))
       publication = YearPublication { figures, class_ids, day, author_id: tx.user_id, at: tx.now }
       db.year_publications.insert(key, publication)
+      db.year_pools.put(year, Private("", pool))
     }
   }
 }
