@@ -25,6 +25,7 @@ pub data Status {
   on_show: Figures?,
   is_up_to_date: Bool,     // even if the same figures couldn't be published again
   is_close_to_last: Bool,  // so comparing a new range with the last could give a result away
+  warnings: List<Text>,    // about setting the offer beside its year's range
   past: List<PastRange>,   // newest first
 }
 
@@ -91,7 +92,12 @@ fn Status.new(db: State, team: Members, staff: Staff, zone: ServerZone, class_id
     and tally.known() - (last.figures.total - last.figures.unknown) < smallest_group
 
   offer = offer_for(db, staff, class_id, access.director_ids(team))
-  Status { class_id, offer, on_show, is_up_to_date, is_close_to_last, past }
+  var warnings = List<Text>()
+  if offer is :ready(offered) and access.published_pool_for(staff, db, class_id) is some(pool) {
+    warnings = subtraction.class_warnings(db, pool, class_id, offered)
+  }
+
+  Status { class_id, offer, on_show, is_up_to_date, is_close_to_last, warnings, past }
 }
 
 fn offer_for(db: State, staff: Staff, class_id: Str, director_ids: [Text]) -> Offer<Figures> {

@@ -1,6 +1,8 @@
 // Anyone can subtract classes' ranges from their year's. That leaves the rest: those of its classes
 // that have never been published.
+import ../share/rates { smallest_group }
 import ./account
+import ./figures { Figures }
 import ./giveaways { Mark }
 import ./state { State }
 
@@ -33,7 +35,7 @@ fn are_only_failures(marks: [Mark]) -> Bool {
   tally.failed > 0 and tally.passed == 0
 }
 
-// ## What the director is told
+// ## Refusals
 
 pub fn year_refusal(db: State, rest: Pool) -> Text {
   "{exposure(db, rest)} What would lift this is {missing_passes(db, rest)}."
@@ -74,4 +76,49 @@ fn class_names(db: State, classes: [CountedClass]) -> Text {
   classes
     .map(it => db.classes.get(it.id)?.details.name else panic("a counted class is never deleted"))
     .join(", ")
+}
+
+// ## Warnings
+
+// `pool` is what the year's new range would count.
+pub fn year_warnings(db: State, pool: Pool) -> List<Text> {
+  var warnings = small_rest_warnings(db, pool.rest(db))
+  close = pool.classes.filter(it => {
+    db.publications.all().under(it.id).reversed().limit(1).values().first() is some(latest)
+      and differ_slightly(latest.figures, it.marks)
+  })
+
+  if not close.is_empty() { warnings.push(comparing_warning(db, close)) }
+  warnings
+}
+
+// `pool` is what the latest range of the class's year counted.
+pub fn class_warnings(db: State, pool: Pool, class_id: Str, offered: Figures) -> List<Text> {
+  var warnings = List<Text>()
+  if pool.rest_left_by(db, class_id) is some(rest) { warnings = small_rest_warnings(db, rest) }
+  close = pool.classes.filter(it => it.id == class_id and differ_slightly(offered, it.marks))
+  if not close.is_empty() { warnings.push(comparing_warning(db, close)) }
+  warnings
+}
+
+fn small_rest_warnings(db: State, rest: Pool) -> List<Text> {
+  known = giveaways.everyone(rest.marks()).known()
+  if known == 0 or known >= smallest_group { return [] }
+  results = known.with_noun("known pass or failure", "known passes and failures")
+  [
+    "Subtracting classes' ranges from the year's would leave only {results}, in {class_names(db, rest.classes)}, so someone who knows the students could work out a result.",
+  ]
+}
+
+// Compares a class's own range with the marks that its year's range has for it.
+fn differ_slightly(own: Figures, marks: [Mark]) -> Bool {
+  tally = giveaways.everyone(marks)
+  are_same = tally.range() == own.range
+    and (tally.total(), tally.unknown()) == (own.total, own.unknown)
+    and tally.absent == own.absent
+  not are_same and (tally.known() - (own.total - own.unknown)).abs() < smallest_group
+}
+
+fn comparing_warning(db: State, classes: [CountedClass]) -> Text {
+  "For {class_names(db, classes)}, the year's range and the class's own would have different figures, fewer than {smallest_group} known passes and failures apart, so someone who knows the students could work out a result by comparing the two."
 }

@@ -1,5 +1,6 @@
 import calls { Seen }
 import tasks
+import test_tabs { css }
 import server/scenarios
 import ../share/outcomes { Outcome }
 import ./contacts { report }
@@ -8,7 +9,7 @@ import ./people { invited }
 import ./publishing { Status, publish_class }
 import ./records { Name }
 import ./roster { ids_in, student_named }
-import ./year_publishing { public_years, publish_year, take_year_down, year_status }
+import ./year_publishing { open_year, public_years, publish_year, take_year_down, year_status }
 import ./years { Office, results }
 
 with scenarios
@@ -51,6 +52,9 @@ test "a year is refused while its rest has only failures, even if the other clas
         == "Subtracting classes' ranges from the year's would leave B. Anyone could learn that every known result there is a failure. What would lift this is a known pass there."
 
     record(office, b, 1, :passed)
+    expect year_status(office.director).warnings == [
+      "Subtracting classes' ranges from the year's would leave only 2 known passes and failures, in B, so someone who knows the students could work out a result.",
+    ]
     publish_year(office.director)
     expect public_years() == ["Bar exam 2026: 66-78 of 9 in 2 on 2027-03-01"]
   })
@@ -67,6 +71,8 @@ test "a year is refused while its rest fails the check on tutors" {
         == "Subtracting classes' ranges from the year's would leave B. Ann could subtract their own students too, and be left with failures and no pass. What would lift this is a known pass there by a student who isn't Ann's."
 
     add_late(office, b, :passed, tutor_id: bo_id)
+    status = year_status(office.director)
+    expect status.warnings.is_empty() and not status.is_close_to_last
     publish_year(office.director)
     expect public_years() == ["Bar exam 2026: 91-92 of 12 in 2 on 2027-03-01"]
   })
@@ -156,5 +162,107 @@ test "of a year and a class that together would expose the rest, only one wins a
       expect replies.count(reply => reply.status() == 200) == 1
       expect public_years().size + publishing.public_ranges().size == 1
     })
+  })
+}
+
+// ## Warnings
+
+test "a year's range, or a class's first, warns of a rest with 1 to 4 known results" {
+  (known, is_year_first) = (Size(each(0, 1, 4, 5)), each(false, true))
+  play(() => {
+    office = Office()
+    a = office.class("A", results(passed: 5))
+    _ = office.class("B", results(passed: known, unknown: 1) + [:absent])
+    if is_year_first { publish_year(office.director) } else { publish_class(office.director, a) }
+    warnings = if is_year_first {
+      class_status(office, a).warnings
+    } else {
+      year_status(office.director).warnings
+    }
+
+    expect warnings.size == if known is 1..=4 { 1 } else { 0 }
+    expect warnings.all(it => it.contains("would leave only {known} known"))
+
+    if is_year_first { publish_class(office.director, a) } else { publish_year(office.director) }
+    expect class_status(office, a).warnings.is_empty()
+  })
+}
+
+test "a class's range and its year's warn if they differ, by under 5 known results either way" {
+  changes: List<(Int, Int, Outcome, Bool)> = [
+    (10, 11, :refused, false),
+    (10, 11, :absent, true),
+    (0, 1, :failed, true),
+    (10, 14, :passed, true),
+    (10, 15, :passed, false),
+    (0, 4, :refused, true),
+    (0, 5, :refused, false),
+  ]
+  ((from, to, outcome, warns), is_year_first) = (changes[each(0..7)], each(false, true))
+  play(() => {
+    office = Office()
+    a = office.class("A", results(passed: 10, unknown: 5))
+    if is_year_first {
+      publish_year(office.director)
+      take_year_down(office.director)
+    } else {
+      publish_class(office.director, a)
+      take_class_down(office, a)
+    }
+
+    for position in from..to { record(office, a, position, outcome) }
+    warnings = if is_year_first {
+      class_status(office, a).warnings
+    } else {
+      year_status(office.director).warnings
+    }
+
+    expect warnings.size == if warns { 1 } else { 0 }
+    expect warnings.all(it => it.starts_with("For A, the year's range and the class's own"))
+
+    // Only the latest of each is compared.
+    publish_year(office.director)
+    publish_class(office.director, a)
+    expect (class_status(office, a).warnings + year_status(office.director).warnings).is_empty()
+  })
+}
+
+test "a year is published after a warning, loses its backing, and is taken down" with test_tabs {
+  play(() => {
+    office = Office()
+    a = office.class("A", results(passed: 5))
+    publish_class(office.director, a)
+    add_late(office, a, :failed)
+    b = office.class("B", results(passed: 5))
+    tab = open_year(office)
+    tab.click("Publish 90–91%")
+    expect tab.screen().contains("For A, the year's range") and public_years().is_empty()
+    tab.click("Publish anyway")
+
+    record(office, b, 0, :failed)
+    tab.reload()
+    expect tab.texts(css(".range-figure")) == ["81–82%"]
+    expect tab.has_text(css(".publishing"), "The records no longer back this range.")
+    expect public_years() == ["Bar exam 2026: 90-91 of 11 in 2 on 2027-03-01"]
+    tab.click("Take down")
+    tab.click("Take it down")
+    expect public_years().is_empty() and publishing.public_ranges() == ["A 100-100 on 2027-03-01"]
+  })
+}
+
+test "a class's director isn't spared a warning if its year goes up while they decide"
+    with test_tabs {
+  play(() => {
+    office = Office()
+    (a, _) = (office.class("A", results(passed: 5)), office.class("B", [:passed]))
+    tab = office.director.open_tab("/classes/{a}")
+    tab.click("Publish 100%")
+    publish_year(invited("deputy", :director).0)
+    tab.click("Publish")
+    expect publishing.public_ranges().is_empty()
+    tab.click("Publish 100%")
+    expect tab.screen().contains("would leave only 1 known pass or failure, in B,")
+    tab.click("Publish anyway")
+    expect publishing.public_ranges() == ["A 100-100 on 2027-03-01"]
   })
 }

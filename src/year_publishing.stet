@@ -22,6 +22,7 @@ pub data YearStatus {
   on_show: YearFigures?,
   is_up_to_date: Bool,
   is_close_to_last: Bool,
+  warnings: List<Text>,   // about setting the offer beside its classes' ranges
   past: List<PastRange>,  // newest first
 }
 
@@ -91,7 +92,8 @@ fn YearStatus.new(
 
   today = zone.to_local(now).date
   classes = years.classes_of(db, year, today)
-  tally = giveaways.everyone(access.pooled_marks_for(staff, db, classes))
+  pool = access.pool_for(staff, db, classes, access.director_ids(team))
+  tally = giveaways.everyone(pool.marks())
   on_show = db.year_on_show(year)?.figures
   is_up_to_date = on_show is not none and on_show == figures.of_year(classes, tally)
 
@@ -99,8 +101,9 @@ fn YearStatus.new(
   is_close_to_last = published.first() is some((_, last))
     and tally.known() - (last.figures.total - last.figures.unknown) < smallest_group
 
-  offer = offer_for(db, staff, year, today, access.director_ids(team))
-  YearStatus { year, offer, on_show, is_up_to_date, is_close_to_last, past }
+  offer = offer_for(db, staff, year, today, pool.director_ids)
+  warnings: List<Text> = if offer is :ready(_) { subtraction.year_warnings(db, pool) } else { [] }
+  YearStatus { year, offer, on_show, is_up_to_date, is_close_to_last, warnings, past }
 }
 
 fn offer_for(

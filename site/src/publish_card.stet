@@ -30,7 +30,7 @@ view PublishButtons(status: Status) {
 
   fn publish(offered: Figures) {
     basis = wording.basis(offered.total, offered.unknown, offered.absent)
-    warnings = comparing_warning("class", status.is_close_to_last)
+    warnings = comparing_warning("class", status.is_close_to_last) + status.warnings
     if await confirm_publishing(offered.class_name, offered.range, basis, warnings) {
       await Server.publishing.publish(@decision.seen)
       toasts.show("It's on the public page.", kind: :success)
@@ -70,7 +70,7 @@ view YearButtons(status: YearStatus) {
 
   fn publish(offered: YearFigures) {
     name = wording.year(offered.exam, offered.year)
-    warnings = comparing_warning("year", status.is_close_to_last)
+    warnings = comparing_warning("year", status.is_close_to_last) + status.warnings
     if await confirm_publishing(name, offered.range, wording.year_basis(offered), warnings) {
       await Server.year_publishing.publish(@decision.seen)
       toasts.show("It's on the public page.", kind: :success)
