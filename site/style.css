@@ -13,6 +13,9 @@
   --unknown: repeating-linear-gradient(135deg, var(--unknown-line) 0 2px, var(--unknown-tint) 2px 7px);
 }
 
+/* These hold names that people type, which may be one long word. */
+hgroup, .year-classes a, .publishing { overflow-wrap: anywhere }
+
 .own-account { display: flex; align-items: center; gap: .5rem; color: inherit; text-decoration: none }
 
 .sign-in { width: 100%; max-width: 24rem; margin-inline: auto }
@@ -85,6 +88,7 @@ main.reading { max-width: 50rem; margin-inline: auto }
 .published-heading { display: flex; flex-wrap: wrap; gap: .5rem 1rem; align-items: center; justify-content: space-between }
 .basis { max-width: none; margin: 0 }
 .basis strong { color: var(--foreground) }
+.group-note { margin-block: 1.5rem .75rem }
 .method { display: grid; grid-template-columns: repeat(auto-fit, minmax(12rem, 1fr)); gap: 1.25rem }
 .method > div { display: block }
 .method dt { color: var(--foreground); font-weight: 600 }

@@ -3,6 +3,9 @@ import test_tabs { css }
 import server/scenarios
 import ./classes { mixed_results, school_with }
 import ./sample_school { sample_school }
+import ./year_publishing { publish_year }
+import ./years { Office, results }
+import ./records
 
 // Starts the server and runs a scene.
 pub fn play(scene: fn()) { play_in_zone("UTC0", scene) }
@@ -41,6 +44,21 @@ test "each screen fits a phone" with scenarios, test_tabs {
 
     tab.visit("/")
     expect tab.is_visible("Bar exam 2027") and not tab.overflows_horizontally(css("html"))
+  })
+}
+
+test "a year fits a phone even if its exam's name is one long word" with scenarios, test_tabs {
+  set_time_limit(2m)
+  play(() => {
+    (office, exam) = (Office(), records.Name("w".repeat(100)))
+    _ = office.class(exam, results(passed: 5), exam: exam)
+    publish_year(office.director, year: (2026, exam))
+    tab = office.director.open_tab("/")
+    tab.resize(320, 800)
+    for path in ["/", "/years", "/years/2026?exam={exam}"] {
+      tab.visit(path)
+      expect tab.is_visible("{exam} 2026") and not tab.overflows_horizontally(css("html"))
+    }
   })
 }
 
