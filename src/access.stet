@@ -191,16 +191,16 @@ pub fn marks_for(_: Staff, db: State, class_id: Str) -> List<Mark> {
 }
 
 pub fn pooled_marks_for(staff: Staff, db: State, pooled: [(Text, Class)]) -> List<Mark> {
+  claim identical(result, facts.marks_across(db, pooled))
+
   pooled.flat_map(((id, _)) => marks_for(staff, db, id))
 }
 
-pub fn pool_for(staff: Staff, db: State, pooled: [(Text, Class)], spared_ids: [Text]) -> Pool {
-  counted = pooled.map(((id, _)) => CountedClass { id, marks: marks_for(staff, db, id) })
-  Pool { classes: counted, director_ids: spared_ids }
+pub fn pool_for(_: Staff, db: State, pooled: [(Text, Class)], spared_ids: [Text]) -> Pool {
+  pool_of(db, pooled, spared_ids)
 }
 
-// These read everyone, so main.stet's claim only lets `totals`, `marks_for` and the rules call
-// them.
+// These read everyone, so main.stet's claim only lets those above and the rules call them.
 pub fn whole_tally(db: State, class_id: Str) -> Tally {
   claim facts.is_count_of(result, facts.marks_in(db, class_id), _ => true)
 
@@ -214,10 +214,28 @@ pub fn marks_in(db: State, class_id: Str) -> List<Mark> {
     .map(((key, stored)) => (stored.owner, records.outcome_of(history_at(db, key))))
 }
 
+pub fn pool_of(db: State, pooled: [(Text, Class)], spared_ids: [Text]) -> Pool {
+  claim identical(result.director_ids, spared_ids) and result.classes.size == pooled.size
+  claim every i, it in result.classes {
+    it.id == pooled[i].0 and identical(it.marks, facts.marks_in(db, it.id))
+  }
+
+  claim identical(result.classes.flat_map(it => it.marks), facts.marks_across(db, pooled))
+  claim identical(
+    result.classes.filter(it => not facts.was_published(db, it.id)).flat_map(it => it.marks),
+    facts.rest_of(db, pooled),
+  )
+
+  counted = pooled.map(((id, _)) => CountedClass { id, marks: marks_in(db, id) })
+  Pool { classes: counted, director_ids: spared_ids }
+}
+
 // ## Published years
 
 // What the latest range of this class's year counted, even if it has been taken down.
 pub fn published_pool_for(_: Staff, db: State, class_id: Str) -> Pool? {
+  claim identical(result, facts.published_pool(db, class_id))
+
   stored = try db.year_pools.get(records.year_of((try db.classes.get(class_id)).details))
   stored.read(private_rows.read_as(stored.owner))
 }

@@ -1,12 +1,14 @@
 // What the saved rows say, put as plainly as it can be. Claims compare the code with these, so none
 // of them may call that code. They're never built.
+import time
 import server/backend { User }
 import server/private_rows { Private }
 import ../share/outcomes { Outcome }
 import ../share/rates { Tally }
 import ./giveaways { Mark }
-import ./records { Contact, SavedStudent, StudentDetails }
+import ./records { Class, Contact, SavedStudent, StudentDetails, YearKey }
 import ./state { ContactKey, State, StudentKey }
+import ./subtraction { Pool }
 
 pub spec fn inside<T: Copy + Owned>(stored: Private<T>) -> T? {
   stored.read(private_rows.read_as(stored.owner))
@@ -97,4 +99,54 @@ pub spec fn is_newest(db: State, class_id: Str, number: Int) -> Bool {
   db.publications.row((class_id, number)) is not none and every later: Int {
     later <= number or db.publications.row((class_id, later)) is none
   }
+}
+
+// ## Years
+
+// This shares `name_key` with the code, so which spellings are one exam is only tested.
+pub spec fn classes_in(db: State, year: YearKey, today: time.Date) -> [(Text, Class)] {
+  db.classes.entries().filter(((id, class)) => {
+    class.details.exam_date.year == year.0
+      and records.name_key(class.details.exam) == year.1
+      and class.details.exam_date <= today
+      and db.students.count_under(id) > 0
+  })
+}
+
+// One for each student in each of the classes.
+pub spec fn marks_across(db: State, classes: [(Text, Class)]) -> [Mark] {
+  classes.flat_map(it => marks_in(db, it.0))
+}
+
+pub spec fn was_published(db: State, class_id: Str) -> Bool {
+  db.publications.count_under(class_id) > 0
+}
+
+pub spec fn rest_of(db: State, classes: [(Text, Class)]) -> [Mark] {
+  marks_across(db, classes.filter(it => not was_published(db, it.0)))
+}
+
+pub spec fn is_exposed(marks: [Mark], director_ids: [Text]) -> Bool {
+  (marks.count(it => it.1 is :failed) > 0 and marks.count(it => it.1 is :passed) == 0)
+    or not is_safe_from_tutors(marks, director_ids)
+}
+
+// What the latest range of the class's year counted.
+pub spec fn published_pool(db: State, class_id: Str) -> Pool? {
+  details = (try db.classes.row(class_id)).details
+  inside(try db.year_pools.row((details.exam_date.year, records.name_key(details.exam))))
+}
+
+// A range of this class would be its first, and would expose the rest of its year's latest.
+pub spec fn would_expose_rest(db: State, class_id: Str) -> Bool {
+  pool = published_pool(db, class_id) else return false
+  not was_published(db, class_id)
+    and pool.classes.any(it => it.id == class_id)
+    and is_exposed(rest_without(db, pool, class_id), pool.director_ids)
+}
+
+pub spec fn rest_without(db: State, pool: Pool, class_id: Str) -> [Mark] {
+  pool.classes
+    .filter(it => it.id != class_id and not was_published(db, it.id))
+    .flat_map(it => it.marks)
 }

@@ -56,6 +56,17 @@ pub data YearFigures {
 
 // `classes` begins with the earliest-created, and `tally` is of all their students.
 pub fn of_year(classes: [(Text, Class)], tally: Tally) -> YearFigures? {
+  claim (result is none) == (classes.is_empty() or tally.total() == 0)
+  claim if result is some(figures) {
+    tally.range() == figures.range
+      and figures.total == tally.passed + tally.failed + tally.refused + tally.waiting
+      and figures.unknown == tally.refused + tally.waiting
+      and figures.absent == tally.absent
+      and figures.class_count == classes.size
+      and figures.exam == classes[0].1.details.exam
+      and figures.year == classes[0].1.details.exam_date.year
+  }
+
   (_, earliest) = try classes.first()
   YearFigures {
     exam: earliest.details.exam,

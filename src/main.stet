@@ -23,6 +23,7 @@ claim never uses private_rows.read_as except [
   access.Student.history,
   access.totals,
   access.marks_for,
+  access.pool_for,
   access.published_pool_for,
   state.State.rules,
 ]

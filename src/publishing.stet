@@ -107,6 +107,7 @@ fn offer_for(db: State, staff: Staff, class_id: Str, director_ids: [Text]) -> Of
       and figures.of_class(saved.details, access.whole_tally(db, class_id)) == offered
       and not facts.is_too_revealing(facts.marks_in(db, class_id))
       and facts.is_safe_from_tutors(facts.marks_in(db, class_id), director_ids)
+      and not facts.would_expose_rest(db, class_id)
   }
 
   // Nothing else stops a director from publishing.
@@ -114,6 +115,7 @@ fn offer_for(db: State, staff: Staff, class_id: Str, director_ids: [Text]) -> Of
     not db.is_started(class_id)
       or facts.is_too_revealing(facts.marks_in(db, class_id))
       or not facts.is_safe_from_tutors(facts.marks_in(db, class_id), director_ids)
+      or facts.would_expose_rest(db, class_id)
   }
 
   class = access.class(db, User.of_staff(staff), class_id)

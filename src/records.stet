@@ -19,7 +19,9 @@ pub data ClassDetails { name: Name, exam: Name, exam_date: time.Date, target: Ta
 // A calendar year, and the `name_key` of an exam.
 pub type YearKey = (Int, Text)
 
-pub fn year_of(details: ClassDetails) -> YearKey { (details.exam_date.year, name_key(details.exam)) }
+pub fn year_of(details: ClassDetails) -> YearKey {
+  (details.exam_date.year, name_key(details.exam))
+}
 
 // Starting follow-up locks a class's list, for good.
 pub data Class { details: ClassDetails, is_started: Bool = false }

@@ -223,7 +223,7 @@ pub State is saved_state.Stored {
       before.year_publications,
       (key, was, now) => {
         (none, some(added)) = (was, now) else return true
-        marks = pooled_marks(before, before.classes_in((key.0, key.1), added.day))
+        marks = pool_of(before, (key.0, key.1), added.day, []).marks()
         tally = giveaways.everyone(marks)
         tally.passed + tally.failed >= 5
           and tally.passed > 0
@@ -235,10 +235,11 @@ pub State is saved_state.Stored {
       tx.keeps_rule("a year's students pass the checks on a class's", years_are_discreet)
     proved require kept_year_secrets
 
+    // A class that went up in the same change would leave a different rest.
     rests_are_hidden = year_publications.all_changes(before.year_publications, (key, was, now) => {
       (none, some(added)) = (was, now) else return true
       pool = pool_of(before, (key.0, key.1), added.day, access.director_ids(tx.members))
-      not pool.rest(after).is_exposed()
+      same_publications and not pool.rest(before).is_exposed()
     })
 
     kept_rests = tx.keeps_rule("a year's range doesn't expose its rest", rests_are_hidden)
@@ -246,19 +247,20 @@ pub State is saved_state.Stored {
 
     pools_are_true = year_publications.all_changes(before.year_publications, (key, was, now) => {
       (none, some(added)) = (was, now) else return true
-      year = (key.0, key.1)
-      inside(year_pools.get(year))
-        == pool_of(before, year, added.day, access.director_ids(tx.members))
+      inside(year_pools.get((key.0, key.1))) is some(pool)
+        and pool.director_ids == access.director_ids(tx.members)
+        and pool.classes.map(it => it.id) == added.class_ids
+        and pool.classes.all(it => it.marks == access.marks_in(before, it.id))
     })
+
+    kept_counts = tx.keeps_rule("a year's range is saved with what it counted", pools_are_true)
+    proved require kept_counts
 
     pools_stay = year_pools.all_changes(before.year_pools, (year, _, _) => {
       year_publications.count_under(year) > before.year_publications.count_under(year)
     })
 
-    kept_pools = tx.keeps_rule(
-      "what a year's latest range counted is kept as it was",
-      pools_are_true and pools_stay,
-    )
+    kept_pools = tx.keeps_rule("what a year's latest range counted is kept as it was", pools_stay)
     proved require kept_pools
 
     years_are_newest = year_publications.all_changes(before.year_publications, (key, was, _) => {
@@ -295,6 +297,8 @@ fn is_true(db: State, class_id: Str, publication: Publication) -> Bool {
 }
 
 fn exposes_rest(db: State, class_id: Str) -> Bool {
+  claim result == facts.would_expose_rest(db, class_id)
+
   db.classes.get(class_id) is some(class)
     and inside(db.year_pools.get(records.year_of(class.details))) is some(pool)
     and pool.rest_left_by(db, class_id) is some(rest)
@@ -303,20 +307,14 @@ fn exposes_rest(db: State, class_id: Str) -> Bool {
 
 fn is_whole_year(db: State, year: YearKey, publication: YearPublication) -> Bool {
   classes = db.classes_in(year, publication.day)
+  tally = giveaways.everyone(access.pool_of(db, classes, []).marks())
   classes.all(it => it.1.is_started)
     and publication.class_ids == classes.map(it => it.0)
-    and figures.of_year(classes, giveaways.everyone(pooled_marks(db, classes)))
-      == publication.figures
-}
-
-fn pooled_marks(db: State, classes: [(Text, Class)]) -> List<giveaways.Mark> {
-  classes.flat_map(((id, _)) => access.marks_in(db, id))
+    and figures.of_year(classes, tally) == publication.figures
 }
 
 fn pool_of(db: State, year: YearKey, day: time.Date, director_ids: [Text]) -> Pool {
-  classes =
-    db.classes_in(year, day).map(((id, _)) => CountedClass { id, marks: access.marks_in(db, id) })
-  Pool { classes, director_ids }
+  access.pool_of(db, db.classes_in(year, day), director_ids)
 }
 
 // This reads anyone's row, so main.stet's claim stops any export from reaching it.

@@ -15,7 +15,7 @@ import ./records {
 }
 import ./roles
 import ./roles { Role }
-import ./subtraction { CountedClass, Pool }
+import ./subtraction { Pool }
 
 // The ids of a class and of a student in it.
 pub type StudentKey = (Text, Text)
@@ -77,15 +77,17 @@ pub fn State.on_show(self, class_id: Str) -> Publication? {
 // A range that was taken down counts too, since someone may have read it.
 pub fn State.was_published(self, class_id: Str) -> Bool { @publications.count_under(class_id) > 0 }
 
-// The classes that count in some year, with their ids. The earliest-created comes first.
-pub fn State.classes_sat_by(self, today: time.Date) -> List<(Text, Class)> {
-  @classes.all().to_list().filter(((id, class)) => {
-    class.details.exam_date <= today and @students.count_under(id) > 0
-  })
+// Returns none if the class is empty, or its exam is still to come.
+pub fn State.year_counting(self, id: Str, class: Class, today: time.Date) -> YearKey? {
+  if class.details.exam_date > today or @students.count_under(id) == 0 { return none }
+  records.year_of(class.details)
 }
 
+// With their ids, so the earliest-created comes first.
 pub fn State.classes_in(self, year: YearKey, today: time.Date) -> List<(Text, Class)> {
-  @classes_sat_by(today).filter(((_, class)) => records.year_of(class.details) == year)
+  claim identical(result, facts.classes_in(self, year, today))
+
+  @classes.all().to_list().filter(((id, class)) => @year_counting(id, class, today) == year)
 }
 
 // Its range may have been taken down.

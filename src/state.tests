@@ -337,10 +337,20 @@ test "a class's first range doesn't expose its year's rest" {
   ) == "a class's first range doesn't expose its year's rest"
 }
 
-test "what a year's latest range counted is kept as it was" {
-  comes_with_range = each(false, true)
+fn State.empty_pool(edit self) {
+  @year_pools.put((2027, "bar exam"), Private("", Pool { classes: [], director_ids: [] }))
+}
+
+test "a year's range is saved with what it counted" {
   expect broken_from(started_year(), "director", db => {
-    if comes_with_range { db.put_year(year_range()) }
-    db.year_pools.put((2027, "bar exam"), Private("", Pool { classes: [], director_ids: [] }))
-  }) == "what a year's latest range counted is kept as it was"
+    db.put_year(year_range())
+    db.empty_pool()
+  }) == "a year's range is saved with what it counted"
+}
+
+test "what a year's latest range counted is kept as it was" {
+  var sample = started_year()
+  sample.put_year(year_range())
+  expect broken_from(sample, "director", db => db.empty_pool())
+    == "what a year's latest range counted is kept as it was"
 }

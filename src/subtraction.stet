@@ -2,6 +2,7 @@
 // that have never been published.
 import ../share/rates { smallest_group }
 import ./account
+import ./facts
 import ./figures { Figures }
 import ./giveaways { Mark }
 import ./state { State }
@@ -20,12 +21,21 @@ pub fn Pool.rest(self, db: State) -> Pool {
 // The rest that a new range of this class would leave. Returns none if that would subtract nothing
 // new, since the class has been published before, or isn't in the pool.
 pub fn Pool.rest_left_by(self, db: State, class_id: Str) -> Pool? {
+  claim (result is none)
+    == (facts.was_published(db, class_id) or not @classes.any(it => it.id == class_id))
+  claim if result is some(rest) {
+    identical(rest.classes.flat_map(it => it.marks), facts.rest_without(db, self, class_id))
+      and identical(rest.director_ids, @director_ids)
+  }
+
   if db.was_published(class_id) or not @classes.any(it => it.id == class_id) { return none }
   classes = @classes.filter(it => it.id != class_id and not db.was_published(it.id))
   Pool { classes, director_ids: @director_ids }
 }
 
 pub fn Pool.is_exposed(self) -> Bool {
+  claim result == facts.is_exposed(@classes.flat_map(it => it.marks), @director_ids)
+
   marks = @marks()
   are_only_failures(marks) or giveaways.tutor_who_could_tell(marks, @director_ids) is not none
 }

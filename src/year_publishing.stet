@@ -4,7 +4,7 @@ import time
 import server/backend { Now, ServerZone, Staff, Tx }
 import server/members { Members }
 import server/private_rows { Private }
-import ../share/rates { smallest_group }
+import ../share/rates { Tally, smallest_group }
 import ./access
 import ./account
 import ./figures { YearFigures }
@@ -14,6 +14,7 @@ import ./records { YearKey, YearPublication }
 import ./state { database, State }
 import ./subtraction
 import ./years
+import ./facts
 
 // What a director is looking at when they publish or take down, as for a class.
 pub data YearStatus {
@@ -50,6 +51,10 @@ export mutation publish(
       (class_ids, pool) =
         (classes.map(it => it.0), access.pool_for(staff, db, classes, director_ids))
       publication = YearPublication { figures, class_ids, day, author_id: tx.user_id, at: tx.now }
+      prove pool.director_ids == director_ids
+      prove pool.classes.map(it => it.id) == publication.class_ids
+      prove pool.classes.all(it => it.marks == facts.marks_in(db, it.id))
+      prove identical(facts.inside(Private("", pool)), some(pool))
       db.year_publications.insert(key, publication)
       db.year_pools.put(year, Private("", pool))
     }
@@ -113,6 +118,24 @@ fn offer_for(
   today: time.Date,
   director_ids: [Text],
 ) -> Offer<YearFigures> {
+  spec counted = facts.classes_in(db, year, today)
+  spec everyone = facts.marks_across(db, counted)
+
+  // These stop a director from publishing, and nothing else does.
+  claim (result is :ready(_))
+    == (counted.all(it => it.1.is_started)
+      and not facts.is_too_revealing(everyone)
+      and facts.is_safe_from_tutors(everyone, director_ids)
+      and not facts.is_exposed(facts.rest_of(db, counted), director_ids))
+
+  claim if result is :ready(offered) {
+    every tally: Tally {
+      if facts.is_count_of(tally, everyone, _ => true) {
+        figures.of_year(db.classes_in(year, today), tally) == offered
+      }
+    }
+  }
+
   classes = db.classes_in(year, today)
   waiting = classes.filter(it => not it.1.is_started)
   if not waiting.is_empty() {

@@ -48,8 +48,9 @@ fn YearSummary.new(
 // The latest year comes first, and then they go by exam name.
 export query list(staff: Staff, db: State, now: Now, zone: ServerZone) -> List<YearSummary> {
   var by_year = Map<YearKey, List<(Text, Class)>>()
-  for (id, class) in db.classes_sat_by(zone.to_local(now).date) {
-    by_year.get_or_insert(records.year_of(class.details), []).push((id, class))
+  for (id, class) in db.classes.all().to_list() {
+    year = db.year_counting(id, class, zone.to_local(now).date) else continue
+    by_year.get_or_insert(year, []).push((id, class))
   }
 
   by_year

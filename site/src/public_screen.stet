@@ -43,13 +43,25 @@ view PublicScreen() at "/" in VisitorLayout {
 view YearCard(entry: PublishedYear) {
   figures = entry.figures
 
-  <PublishedCard name={wording.year(figures.exam, figures.year)} caption="All classes" range={figures.range} day={entry.day} basis={wording.year_basis(figures)}/>
+  <PublishedCard
+    name={wording.year(figures.exam, figures.year)}
+    caption="All classes"
+    range={figures.range}
+    day={entry.day}
+    basis={wording.year_basis(figures)}
+  />
 }
 
 view ClassCard(entry: PublishedRange) {
   figures = entry.figures
 
-  <PublishedCard name={figures.class_name} caption={wording.exam_line(figures.exam, figures.exam_date)} range={figures.range} day={entry.day} basis={wording.basis(figures.total, figures.unknown, figures.absent)}/>
+  <PublishedCard
+    name={figures.class_name}
+    caption={wording.exam_line(figures.exam, figures.exam_date)}
+    range={figures.range}
+    day={entry.day}
+    basis={wording.basis(figures.total, figures.unknown, figures.absent)}
+  />
 }
 
 view PublishedCard(name: Str, caption: Str, range: Range, day: time.Date, basis: Str) {

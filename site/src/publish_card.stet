@@ -18,7 +18,13 @@ pub view PublishCard(class_id: Text, tally: Tally) {
   <div class="card stack publishing">
     <h2>"On the public page"</h2>
     if @loaded is some(status) {
-      <OnShow noun="class" range={status.on_show?.range} past={status.past} is_up_to_date={status.is_up_to_date} tally={tally}/>
+      <OnShow
+        noun="class"
+        range={status.on_show?.range}
+        past={status.past}
+        is_up_to_date={status.is_up_to_date}
+        tally={tally}
+      />
       <PublishButtons status={status}/>
       <PastRanges ranges={status.past}/>
     }
@@ -58,7 +64,13 @@ pub view YearPublishCard(year: YearKey, tally: Tally) {
   <div class="card stack publishing">
     <h2>"On the public page"</h2>
     if @loaded is some(status) {
-      <OnShow noun="year" range={status.on_show?.range} past={status.past} is_up_to_date={status.is_up_to_date} tally={tally}/>
+      <OnShow
+        noun="year"
+        range={status.on_show?.range}
+        past={status.past}
+        is_up_to_date={status.is_up_to_date}
+        tally={tally}
+      />
       <YearButtons status={status}/>
       <PastRanges ranges={status.past}/>
     }
@@ -114,7 +126,9 @@ view OnShow(noun: Str, range: Range?, past: List<PastRange>, is_up_to_date: Bool
 
 fn comparing_warning(noun: Str, is_close_to_last: Bool) -> List<Text> {
   if not is_close_to_last { return [] }
-  ["This {noun} has gained fewer than {smallest_group} known passes and failures since its last range, so someone who knows the students could work out a result by comparing the two."]
+  [
+    "This {noun} has gained fewer than {smallest_group} known passes and failures since its last range, so someone who knows the students could work out a result by comparing the two.",
+  ]
 }
 
 fn confirm_publishing(name: Text, range: Range, basis: Text, warnings: List<Text>) -> Bool {

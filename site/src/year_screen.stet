@@ -41,7 +41,9 @@ view YearScreen(number: Int, exam: Text = "") at "/years/{number}" in StaffLayou
       for class in @summary.classes { <ClassRow member={class}/> }
     </ul>
   </section>
-  if @is_editing { <TargetDialog summary={@summary} on.close={@is_editing = false}/> }
+  if @is_editing {
+    <TargetDialog summary={@summary} on.close={@is_editing = false}/>
+  }
 }
 
 view TargetDialog(summary: YearSummary, on.close) {
