@@ -7,7 +7,7 @@ import ../share/outcomes { Outcome }
 import ../share/rates { Tally }
 import ./giveaways { Mark }
 import ./records { Class, Contact, SavedStudent, StudentDetails, YearKey }
-import ./state { ContactKey, State, StudentKey }
+import ./state { ContactKey, State, StudentKey, YearRangeKey }
 import ./subtraction { Pool }
 
 pub spec fn inside<T: Copy + Owned>(stored: Private<T>) -> T? {
@@ -149,4 +149,11 @@ pub spec fn rest_without(db: State, pool: Pool, class_id: Str) -> [Mark] {
   pool.classes
     .filter(it => it.id != class_id and not was_published(db, it.id))
     .flat_map(it => it.marks)
+}
+
+// The year has a range with this key, and none with a higher number.
+pub spec fn is_latest(db: State, key: YearRangeKey) -> Bool {
+  db.year_publications.row(key) is not none and every later: Int {
+    later <= key.2 or db.year_publications.row((key.0, key.1, later)) is none
+  }
 }

@@ -3,7 +3,8 @@ import time
 import server/backend { ServerZone, User }
 import ./figures { Figures, YearFigures }
 import ./records { Name }
-import ./state { State }
+import ./state { State, YearRangeKey }
+import ./facts
 
 pub data PublishedRange { figures: Figures, day: time.Date }
 pub data PublishedYear { figures: YearFigures, day: time.Date }
@@ -34,12 +35,31 @@ export query ranges(_: User?, db: State, zone: ServerZone) -> List<PublishedRang
 
 // The latest year comes first, and then they go by exam name.
 export query years(_: User?, db: State) -> List<PublishedYear> by anyone {
+  // Each is a year's latest range, which hasn't been taken down, and none of those is left out.
+  claim if succeeds {
+    every sent in result {
+      any key: YearRangeKey {
+        facts.is_latest(db, key)
+          and db.year_publications.row(key) is some(saved)
+          and not saved.is_taken_down
+          and (saved.figures, saved.day) == (sent.figures, sent.day)
+      }
+    }
+  }
+
+  claim if succeeds {
+    every (key, saved) in db.year_publications.entries() {
+      if facts.is_latest(db, key) and not saved.is_taken_down {
+        result.any(sent => sent.figures == saved.figures)
+      }
+    }
+  }
+
   db.year_publications.all()
-    .keys()
-    .filter(key => db.latest_key((key.0, key.1)) == key)
-    .sorted_by(key => (-key.0, key.1[..]))
-    .filter_map(key => db.year_on_show((key.0, key.1)))
-    .map(it => PublishedYear { figures: it.figures, day: it.day })
+    .to_list()
+    .filter(((key, it)) => not it.is_taken_down and db.latest_key((key.0, key.1)) == key)
+    .sorted_by(((key, _)) => (-key.0, key.1[..]))
+    .map(((_, it)) => PublishedYear { figures: it.figures, day: it.day })
 }
 
 // Swapping every student and every contact for any others makes no difference to the ranges that a
@@ -53,8 +73,11 @@ pub fn tells_nothing_of_students(
   claim result
 
   before = ranges(user, db, zone) catch _ { return false }
+  years_before = years(user, db) catch _ { return false }
   db.students = copy other.students
   db.contacts = copy other.contacts
+  db.year_pools = copy other.year_pools
   after = ranges(user, db, zone) catch _ { return false }
-  before == after
+  years_after = years(user, db) catch _ { return false }
+  before == after and years_before == years_after
 }

@@ -92,7 +92,12 @@ pub fn State.classes_in(self, year: YearKey, today: time.Date) -> List<(Text, Cl
 
 // Its range may have been taken down.
 pub fn State.latest_key(self, year: YearKey) -> YearRangeKey? {
-  @year_publications.all().under(year).reversed().limit(1).keys().first()
+  claim if result is some(key) { (key.0, key.1) == year and facts.is_latest(self, key) }
+  claim every number: Int {
+    if facts.is_latest(self, (year.0, year.1, number)) { result == (year.0, year.1, number) }
+  }
+
+  (try @year_publications.all().under(year).reversed().limit(1).to_list().first()).0
 }
 
 pub fn State.year_on_show(self, year: YearKey) -> YearPublication? {
@@ -102,7 +107,17 @@ pub fn State.year_on_show(self, year: YearKey) -> YearPublication? {
 
 // Whether any of the year's ranges has counted the class, even one that was taken down.
 pub fn State.has_counted(self, year: YearKey, class_id: Str) -> Bool {
-  @year_publications.all().under(year).to_list().any(row => row.1.class_ids.has(class_id))
+  claim result == any number: Int {
+    @year_publications.row((year.0, year.1, number)) is some(saved)
+      and saved.class_ids.has(class_id)
+  }
+
+  rows = @year_publications.all().under(year).to_list()
+  prove every (key, saved) in rows {
+    identical(@year_publications.row((year.0, year.1, key.2)), some(saved))
+  }
+
+  rows.any(row => row.1.class_ids.has(class_id))
 }
 
 pub data StudentIndexes { id: store.Index<Text>, tutor: store.Index<Text> }

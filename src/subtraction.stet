@@ -1,5 +1,6 @@
 // Anyone can subtract classes' ranges from their year's. That leaves the rest: those of its classes
 // that have never been published.
+import ../share/outcomes { Outcome }
 import ../share/rates { smallest_group }
 import ./account
 import ./facts
@@ -43,6 +44,73 @@ pub fn Pool.is_exposed(self) -> Bool {
 fn are_only_failures(marks: [Mark]) -> Bool {
   tally = giveaways.everyone(marks)
   tally.failed > 0 and tally.passed == 0
+}
+
+// ## Why that's enough
+
+// The rest that's checked before a class goes up is the rest once it's up, so whichever of a year
+// and its classes comes last, the same students have been checked.
+pub proof fn order_makes_no_difference(pool: Pool, before: State, after: State, class_id: Str) {
+  require every it in pool.classes {
+    facts.was_published(after, it.id) == (it.id == class_id or facts.was_published(before, it.id))
+  }
+
+  claim if pool.rest_left_by(before, class_id) is some(checked) {
+    identical(checked, pool.rest(after))
+  }
+}
+
+// Sums and differences of ranges give the counts of some published classes, with all of the rest or
+// none of it. If such a group has a failure by someone else's student, it has a pass by one too. A
+// visitor is a reader with no students.
+pub proof fn no_group_has_only_failures(pool: Pool, db: State, group: [Text], reader_id: Str) {
+  spec rest = pool.classes.filter(it => not facts.was_published(db, it.id))
+
+  require rest.all(it => group.has(it.id)) or not rest.any(it => group.has(it.id))
+  require reader_id != "" and not pool.director_ids.has(reader_id)
+
+  // Publishing has checked these.
+  require not facts.is_exposed(rest.flat_map(it => it.marks), pool.director_ids)
+  require every it in pool.classes {
+    if facts.was_published(db, it.id) {
+      not facts.is_too_revealing(it.marks)
+        and facts.is_safe_from_tutors(it.marks, pool.director_ids)
+    }
+  }
+
+  claim if pool.classes.any(it => group.has(it.id) and another_has(it.marks, reader_id, :failed)) {
+    pool.classes.any(it => group.has(it.id) and another_has(it.marks, reader_id, :passed))
+  }
+
+  pooling_keeps_marks(rest, reader_id, :failed)
+  pooling_keeps_marks(rest, reader_id, :passed)
+  hides_failures(rest.flat_map(it => it.marks), pool.director_ids, reader_id)
+  prove every it in pool.classes {
+    facts.is_exposed(it.marks, pool.director_ids) or is_hidden_from(it.marks, reader_id)
+  } by {
+    hides_failures(it.marks, pool.director_ids, reader_id)
+  }
+}
+
+proof fn pooling_keeps_marks(classes: [CountedClass], reader_id: Str, outcome: Outcome) {
+  claim another_has(classes.flat_map(it => it.marks), reader_id, outcome)
+    == classes.any(it => another_has(it.marks, reader_id, outcome))
+}
+
+// A student who isn't the reader's has this outcome.
+spec fn another_has(marks: [Mark], reader_id: Str, outcome: Outcome) -> Bool {
+  marks.any(mark => mark.0 != reader_id and mark.1 == outcome)
+}
+
+spec fn is_hidden_from(marks: [Mark], reader_id: Str) -> Bool {
+  not another_has(marks, reader_id, :failed) or another_has(marks, reader_id, :passed)
+}
+
+// The check on tutors only asks about those who have one of these students.
+proof fn hides_failures(marks: [Mark], director_ids: [Text], reader_id: Str) {
+  require reader_id != "" and not director_ids.has(reader_id)
+
+  claim facts.is_exposed(marks, director_ids) or is_hidden_from(marks, reader_id)
 }
 
 // ## Refusals

@@ -39,6 +39,14 @@ export mutation publish(
   zone: ServerZone,
   seen: Seen<YearStatus>,
 ) {
+  // The rules don't know the time zone, so they couldn't stop an earlier day from leaving a class
+  // out.
+  spec number = old db.year_publications.count_under(seen.value.year)
+  claim if succeeds {
+    db.year_publications.row((seen.value.year.0, seen.value.year.1, number))?.day
+      == zone.to_local(tx.now).date
+  }
+
   (year, day) = (seen.value.year, zone.to_local(tx.now).date)
   current = YearStatus(db, tx.members, staff, tx.now, zone, year)
   seen.check_unchanged(current)

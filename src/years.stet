@@ -7,6 +7,7 @@ import ./access
 import ./giveaways
 import ./records { Class, Target, YearKey }
 import ./state { State }
+import ./facts
 
 pub data ClassInYear {
   key id: Text,
@@ -65,6 +66,11 @@ export query one(
   zone: ServerZone,
   year: YearKey,
 ) -> YearSummary {
+  spec counted = facts.classes_in(db, year, zone.to_local(now).date)
+  claim if succeeds {
+    facts.is_count_of(result.tally, facts.marks_across(db, counted), _ => true)
+  }
+
   YearSummary(db, staff, year, classes_of(db, year, zone.to_local(now).date))
 }
 
