@@ -1,6 +1,6 @@
 # The Pass Rate We Know
 
-Students who fail an exam are the least likely to tell their school. This app helps tutors chase every former student, and shows the range that each class's true pass rate must lie in, with how many more passes would support the director's target. The director can publish a dated range for visitors. NOTES.md has the rules, and the open questions.
+Students who fail an exam are the least likely to tell their school. This app helps tutors chase every former student, and shows the range that each class's true pass rate must lie in, with how many more passes would support the director's target. The director can publish a dated range for visitors, of one class or of an exam's whole year. NOTES.md has the rules, and the open questions.
 
 ## Starting it
 
@@ -12,6 +12,7 @@ That needs Node 22.15 or later. The public page is at http://127.0.0.1:8081, and
 2. Under Classes, add a class and paste its students. After the exam, start its follow-up, which locks the list.
 3. Tutors work through Follow-up, and the range narrows.
 4. Publish it from the class's screen. The school's name is in the settings, behind your own name.
+5. Under Years, each exam's classes are pooled by calendar year. Open one to give it a target or publish it.
 
 ## What a range can still give away
 A range has no names, and needs 5 known passes and failures, of which one is a pass. These limits remain, for someone who knows the students:
@@ -19,6 +20,11 @@ A range has no names, and needs 5 known passes and failures, of which one is a p
 - A tutor can subtract their own students, and learn of a colleague's passes.
 - Two ranges can be compared. "100% of 5" and then "83–84% of 6" says that the sixth student failed. The director is warned if fewer than 5 results have been added, but isn't stopped. There's no warning at 5 or more, even if all of those are failures.
 - The check on tutors knows only who tutors whom at that moment. It doesn't know what a tutor remembers or what two tell each other, and it takes no range down later.
+
+Anyone can subtract classes' ranges from their year's. That leaves *the rest*, its classes that have never been published, and a range is refused if it would leave a visitor or a tutor with only failures there. These limits remain:
+- A small rest can reveal passes. The director is warned if it has 1 to 4 known passes and failures, but isn't stopped.
+- Ranges from different moments can be compared, whether they're two of a year's, or a year's and a class's. The difference may be all failures, and there's a warning only if they're fewer than 5 known results apart.
+- Directors are trusted to name and date exams truthfully. A class under another name or date is in another year, and it can be moved until a published year has counted it.
 
 ## What's proved
 The arithmetic, for any list of results (share/rates.stet):
@@ -29,6 +35,7 @@ The arithmetic, for any list of results (share/rates.stet):
 
 The count (src/access.stet):
 - A class's count has every listed student once, with the result in their latest entry, or as unknown if they have none.
+- The count on a year's own screen pools those of every class that has its exam, a date in that year up to today, and a student (src/years.stet). Which spellings are one exam is only tested, and so is the list of all years.
 
 Every change that the server can make (src/rules.stet):
 - Nobody leaves a class once its follow-up has started, and that class is never unlocked or deleted. A student's name is never edited.
@@ -37,6 +44,13 @@ Every change that the server can make (src/rules.stet):
 - A confirmed absence (src/records.stet) and a change to a known result each have a note that isn't blank.
 - A new range rests on at least 5 known passes and failures, of which at least one is a pass.
 - A published range, its three counts, and its class's name, exam and exam date are what the records gave at that moment. It can only be taken down.
+- Only a director sets a year's target or publishes it. Its range, its three counts and its number of classes are what the records of all its classes gave that day, and each of those has started follow-up. Its students pass the checks on a class's, and it can only be taken down.
+- A class that one of its year's ranges has counted never moves to another exam or year.
+- A year's range never exposes its rest, and is saved with the classes, results and tutors that it counted. Going by those, a class's first range never exposes the rest of its year's latest.
+
+Subtraction (src/subtraction.stet):
+- Suppose that a year's published classes passed their checks on the same records as the year, and its rest isn't exposed. Then take any of those classes, with or without the rest. If that group has a failure by a student who isn't the reader's own, it has a pass by one too.
+- The rest that's checked for a class's first range is the one that's left once it's up. That these steps add up over a whole run of publishing is tested, in generated orders (src/public_page.tests).
 
 Adding students (src/roster.stet, src/namesakes.stet):
 - A paste that repeats a name, from the class or from itself, is accepted only with a confirmation that lists just the students who would have that name. Which spellings are one name is only tested, and so is that the form sends only what the director saw and ticked.
@@ -44,9 +58,9 @@ Adding students (src/roster.stet, src/namesakes.stet):
 Who sees what:
 - A class's list, a student's file and the follow-up list have only the user's own students, or any for a director, with the details and results that are saved. A class's list and the follow-up list leave none of those out. A tutor is sent just the classes that they have a student in.
 - The totals that a tutor is sent count just their own students, and are marked as the whole class's only if it has no others.
-- A range isn't published if, for some tutor with a student in the class, the students who aren't theirs include a known failure and no known pass. Directors aren't checked, and finding who is a director is only tested. Once follow-up has started and there are enough results, a director is offered a range in every other case (src/publishing.stet).
+- A range isn't published if, for some tutor with a student in the class, the students who aren't theirs include a known failure and no known pass. Directors aren't checked, and finding who is a director is only tested. Once follow-up has started and there are enough results, a director is offered a range in every other case, unless it would expose a rest (src/publishing.stet, src/year_publishing.stet).
 - So if a new range counts a failure by a student who isn't a tutor's own, another who isn't theirs is known to have passed (src/giveaways.stet). That's about one range at a time, within the limits above.
-- Visitors are sent each class's newest range unless it's been taken down, and no others. What they're sent doesn't depend on the saved students or contacts (src/public_page.stet).
+- Visitors are sent each class's and each year's newest range unless it's been taken down, and no others. What they're sent doesn't depend on the saved students or contacts, or on the results that are kept with a year (src/public_page.stet).
 
 Where the proofs stop:
 - They take the store and sign-in on trust, and are about calls that don't panic. Most say what a call does if it's accepted. That it isn't wrongly refused is proved for opening a class and its list, and otherwise tested. The rules cover this build's changes, and not rows that were saved before it.
@@ -56,14 +70,14 @@ Where the proofs stop:
 ## What's only checked or tested
 That every student is in a class that exists is checked at run time, on every change.
 
-The rest is tested: every screen and its wording, whether a student is due now or later, the date on a published range, the timeline and the team's figures, which calls are only for directors, the warnings about comparing two ranges and about students whom nobody can chase, pasted lists and refusing the very same student twice, that a director locks the list that they saw, accounts, races, lost replies and crashes. src/access.tests checks that no reply, even a refusal, gives away the secrets in its scenes, and src/routes.tests compares the server with a plain list of students. Nothing can check that a tutor records the truth, or that the director listed everyone.
+The rest is tested: every screen and its wording, whether a student is due now or later, the date on a class's published range, the order of years, whom a refusal names, the timeline and the team's figures, which calls are only for directors, the warnings about comparing two ranges, about a small rest and about students whom nobody can chase, pasted lists and refusing the very same student twice, that a director locks the list that they saw, accounts, races, lost replies and crashes. src/access.tests checks that no reply, even a refusal, gives away the secrets in its scenes, and src/routes.tests compares the server with a plain list of students. Nothing can check that a tutor records the truth, or that the director listed everyone.
 
     stet test --scripts    # also opens the built server's page in Chromium
     stet prove
     stet accept            # after changing a saved type
 
 ## The code
-src/ is the server, and begins at state.stet, rules.stet and access.stet. site/src/ is the page, and share/ has what both use. It uses Stet's look, data table, dialogs, tabs, menus and toasts. A tutor is picked from a plain select and not a combobox, since a team is small. Stet has no part for charts, so the range's bar is drawn here.
+src/ is the server, and begins at state.stet, rules.stet and access.stet. site/src/ is the page, and share/ has what both use. It uses Stet's look, data table, dialogs, tabs, menus and toasts. A tutor is picked from a plain select and not a combobox, since a team is small. A year's classes are a plain list of links, with no columns for a data table to sort. Stet has no part for charts, so the range's bar is drawn here.
 
 ## Putting it online
 Stet's pages are experimental, and `stet doc KNOWN.pages` lists their known bugs.
