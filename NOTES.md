@@ -1,9 +1,10 @@
 # Notes
 
 ## Open questions for the owner
-1. **Should two ranges that differ by 5 or more results, all failures, bring a warning?** Here they
-   don't, as the ticket has it. So if a class of 5 failures joins a published year whose rest has a
-   pass, the year is published again with no warning, and the two ranges give all five away.
+1. **Should "Mark as passed" be able to overturn a failure or a confirmed absence?** Here it can't.
+   Changing a known result has to say why, and the confirmation has no note. So such a student is
+   left as they are, the confirmation says so by name, and the rest are marked. They're corrected one
+   at a time, as before.
 
 ## Rules that must always hold
 Who sees what:
@@ -57,6 +58,8 @@ The record:
 - What has been recorded is never edited or erased. A correction is a new entry, and each entry says
   who made it and when.
 - A confirmed absence says how it was confirmed, and changing a known result says why.
+- "Mark as passed" marks nobody who wasn't ticked and named in its confirmation.
+- The passes in one confirmation are saved together, once each, or not at all.
 
 Publishing:
 - A published range is what the records gave at the moment of publishing, and has that day's date.
@@ -78,6 +81,15 @@ Publishing:
 - An absence is confirmed when the student or the exam board says so, and the tutor writes down
   which. The director doesn't countersign. Hearsay is recorded as "said to have skipped".
 - A student's result is whatever was recorded last.
+- Once follow-up has started, a director or a tutor can tick students in a class's list and mark them
+  as passed, with no note. Only passes are recorded this way, and only for students whose result is
+  unknown. Someone who has already passed is left as they are, and isn't counted.
+- If anything is recorded about a ticked student while the confirmation is open, even about one who
+  was being left as they are, nobody is marked, and the user is told whose record changed.
+- Marking clears the ticks. Cancelling, or being refused, keeps them.
+- Once follow-up has started, ticks last through searching, filtering, sorting and paging, and
+  "Change tutor" acts on all of them too. Until then only a director has tick boxes, and a search or
+  a filter clears them, so that "Remove" never takes someone whom it hides.
 - A student who hasn't been reached is due again in 3 days, unless the tutor picks another day,
   which can't be in the past or over a year away. Someone who refuses to say isn't chased again.
 - A note or a pasted list isn't kept on the device, so closing its dialog discards it.
@@ -105,6 +117,9 @@ Publishing:
 - A class that its year's latest range didn't count can't be subtracted from that range, so it's
   neither refused nor warned about because of it.
 - The warning about comparing applies between a year's ranges as between a class's.
+- Where that warning doesn't show, a director is warned if a year has more known failures than its
+  last range counted, even one taken down, and no more known passes. It's never a reason to refuse,
+  and a class has no such warning.
 - A director is warned if a year's range, or a class's first, leaves a rest with 1 to 4 known passes
   and failures.
 - A director is warned if publishing leaves a class's latest range and its year's latest, even ones
