@@ -18,12 +18,12 @@ That needs Node 22.15 or later. The public page is at http://127.0.0.1:8081, and
 A range has no names, and needs 5 known passes and failures, of which one is a pass. These limits remain, for someone who knows the students:
 - 100% says that each student passed.
 - A tutor can subtract their own students, and learn of a colleague's passes.
-- Two ranges can be compared. "100% of 5" and then "83–84% of 6" says that the sixth student failed. The director is warned if fewer than 5 results have been added, but isn't stopped. There's no warning at 5 or more, even if all of those are failures.
+- Two ranges can be compared. "100% of 5" and then "83–84% of 6" says that the sixth student failed. The director is warned if fewer than 5 results have been added, but isn't stopped. For a class, there's no warning at 5 or more, even if all of those are failures. A year also warns if it has more known failures than its last range counted, and no more known passes.
 - The check on tutors knows only who tutors whom at that moment. It doesn't know what a tutor remembers or what two tell each other, and it takes no range down later.
 
 Anyone can subtract classes' ranges from their year's. That leaves *the rest*, its classes that have never been published, and a range is refused if it would leave a visitor or a tutor with only failures there. These limits remain:
 - A small rest can reveal passes. The director is warned if it has 1 to 4 known passes and failures, but isn't stopped.
-- Ranges from different moments can be compared, whether they're two of a year's, or a year's and a class's. The difference may be all failures, and there's a warning only if they're fewer than 5 known results apart.
+- Ranges from different moments can be compared, whether they're two of a year's, or a year's and a class's. The difference may be all failures. Between a year's range and a class's, there's a warning only if they're fewer than 5 known results apart. A year's new range is compared only with its last, and as a whole, so one more pass spares the warning about failures even if it's a tutor's own student's.
 - Directors are trusted to name and date exams truthfully. A class under another name or date is in another year, and it can be moved until a published year has counted it.
 
 ## What's proved

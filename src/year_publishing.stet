@@ -23,7 +23,7 @@ pub data YearStatus {
   on_show: YearFigures?,
   is_up_to_date: Bool,
   is_close_to_last: Bool,
-  warnings: List<Text>,   // about setting the offer beside its classes' ranges
+  warnings: List<Text>,   // about setting the offer beside its last range, or its classes'
   past: List<PastRange>,  // newest first
 }
 
@@ -115,8 +115,25 @@ fn YearStatus.new(
     and tally.known() - (last.figures.total - last.figures.unknown) < smallest_group
 
   offer = offer_for(db, staff, year, today, pool.director_ids)
-  warnings: List<Text> = if offer is :ready(_) { subtraction.year_warnings(db, pool) } else { [] }
+  var warnings = List<Text>()
+  if offer is :ready(_) {
+    warnings = subtraction.year_warnings(db, pool)
+
+    // Any of the year's classes leads to what its last range counted.
+    if not is_close_to_last
+        and access.published_pool_for(staff, db, classes[0].0) is some(last)
+        and has_gained_only_failures(giveaways.everyone(last.marks()), tally) {
+      warnings.push(
+        "This year has more known failures than its last range counted, and no more known passes, so comparing the two could give those failures away."
+      )
+    }
+  }
+
   YearStatus { year, offer, on_show, is_up_to_date, is_close_to_last, warnings, past }
+}
+
+fn has_gained_only_failures(last: Tally, now: Tally) -> Bool {
+  now.failed > last.failed and now.passed <= last.passed
 }
 
 fn offer_for(

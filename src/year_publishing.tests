@@ -1,6 +1,7 @@
 import tasks
 import test_tabs { BrowserTab, css, open_tab }
 import server/scenarios { TestClient, anonymous, becomes_true, kill, start, wait }
+import ../share/outcomes { Outcome }
 import ../share/rates { Range }
 import ./classes { day, start_class }
 import ./contacts { report }
@@ -199,6 +200,50 @@ test "a class that a published year has counted can be edited, but not moved out
   })
 }
 
+const only_failures_warning = "This year has more known failures than its last range counted, and no more known passes, so comparing the two could give those failures away."
+
+test "a year warns of new failures with no more passes, unless it warns of too few results" {
+  // The passes that are withdrawn, the class that joins, and whether the warning is given.
+  changes: List<(Int, List<Outcome>, Bool)> = [
+    (0, results(failed: 5), true),
+    (0, results(failed: 5, unknown: 2) + [:absent, :refused], true),
+    (0, results(failed: 4, unknown: 1), false),
+    (0, results(passed: 1, failed: 5), false),
+    (1, results(passed: 1, failed: 5), true),
+    (1, results(failed: 6), true),
+    (1, results(failed: 5), false),
+    (0, results(unknown: 5), false),
+  ]
+  ((withdrawn, joining, warns), is_taken_down) = (changes[each(0..8)], each(false, true))
+  play(() => {
+    office = Office()
+    a = office.class("A", results(passed: 5, failed: 1))
+    expect year_status(office.director).warnings.is_empty()
+    publish_year(office.director)
+    if is_taken_down { take_year_down(office.director) }
+    for id in ids_in(office.ann, a)[..withdrawn] { report(office.ann, id, :refused) }
+    _ = office.class("B", joining)
+    expected: List<Text> = if warns { [only_failures_warning] } else { [] }
+    expect year_status(office.director).warnings == expected
+    publish_year(office.director)
+  })
+}
+
+test "only a year's last range is compared for new failures, and a class's never is" {
+  play(() => {
+    office = Office()
+    a = office.class("A", results(passed: 5, unknown: 5))
+    publish_year(office.director)
+    publishing.publish_class(office.director, a)
+    _ = office.class("B", results(passed: 5))
+    publish_year(office.director)
+    for id in ids_in(office.ann, a)[5..] { report(office.ann, id, :failed) }
+    expect year_status(office.director).warnings == [only_failures_warning]
+    class_status = office.director.send(Server.publishing.status(a))
+    expect class_status.warnings.is_empty() and not class_status.is_close_to_last
+  })
+}
+
 // ## Through the page
 
 pub fn open_year(office: Office) -> BrowserTab {
@@ -277,5 +322,23 @@ test "if a student is added while a director confirms, they're shown the new fig
     tab.click("Publish")
     expect public_years().is_empty()
     expect tab.is_visible("Publish 83–100%") and tab.texts(css(".range-figure")) == ["83–100%"]
+  })
+}
+
+test "a class of failures that joins a published year brings a warning, and one pass spares it"
+    with test_tabs {
+  (passed, range, accept) = each((0, "45–46%", "Publish anyway"), (1, "54–55%", "Publish"))
+  play(() => {
+    office = Office()
+    _ = office.class("A", results(passed: 5, failed: 1))
+    publish_year(office.director)
+    _ = office.class("B", results(passed: Size(passed), failed: Size(5 - passed)))
+    tab = open_year(office)
+    expect tab.texts(css(".on-show")) == ["83–84% as of Mar 1, 2027"]
+    tab.click("Publish {range}")
+    expect tab.screen().contains(only_failures_warning) == (passed == 0)
+    expect not tab.screen().contains("fewer than 5")
+    tab.click(accept)
+    expect tab.texts(css(".on-show")) == ["{range} as of Mar 1, 2027"]
   })
 }
