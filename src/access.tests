@@ -6,7 +6,7 @@ import server/two_worlds
 import ../share/outcomes { Outcome }
 import ./account { signed_in }
 import ./classes { class_named, numbered_names, school_with, start_class }
-import ./contacts { Standing, report, school_of, standing_of }
+import ./contacts { Standing, mark, report, school_of, standing_of }
 import ./main { play }
 import ./people { id_of, invited }
 import ./publishing { publish_class }
@@ -154,6 +154,7 @@ fn post_for_all(tutor: TestClient, standings: [Standing], outcome: Outcome) -> R
 // Sends the writes that would test a guess about someone else's student.
 fn pry(outsider: TestClient, guess: Standing) {
   expect post_outcome(outsider, guess, :passed).status() == 404
+  expect outsider.post_call(Server.contacts.mark_passed(Seen.of([guess]))).status() == 404
   change =
     Edit.of(WaysToReach { phone: "", email: "" }, WaysToReach { phone: "555 0101", email: "" })
   expect outsider.post_call(Server.students.update(guess.student_id, change)).status() == 404
@@ -201,6 +202,7 @@ fn set_up_tutor(name: Str) -> Customer {
 
   class_id = class_of_five(director, tutor_id, name)
   start_class(director, class_id)
+  expect mark(tutor, ids_in(tutor, class_id)[..2]) == 2
   for id in ids_in(tutor, class_id) { report(tutor, id, :passed, note: "Note of {name}") }
   publish_class(director, class_id)
   status = director.send(Server.publishing.status(class_id))

@@ -46,10 +46,7 @@ export mutation record(
   }
 
   student = access.student(db, user, seen.value.student_id)
-  if not db.is_started(student.class_id) {
-    fail calls.invalid("The director hasn't started this class's follow-up yet.")
-  }
-
+  check_started(db, student)
   standing = Standing(student, student.history(db))
   seen.check_unchanged(standing)
   check_note(standing.outcome, outcome, note)
@@ -62,6 +59,50 @@ export mutation record(
   contact = Contact(outcome, note, tx.user_id, tx.now, day)
   key = (student.class_id, student.id, standing.contact_count)
   db.contacts.insert(key, Private(student.id, contact))
+}
+
+// Gives a pass to each of the ticked students whose result is unknown, and returns how many that
+// was. A failure or an absence is left as it is too, since changing one needs a note.
+export mutation mark_passed(
+  user: User,
+  edit db: State,
+  edit tx: Tx,
+  ticked: Seen<List<Standing>>,
+) -> Int {
+  students = ticked.value.map(it => access.student(db, user, it.student_id)) catch _ {
+    fail calls.not_found("Nobody was marked, because one of those students isn't on your list.")
+  }
+
+  for student in students { check_started(db, student) }
+  current = students.map(student => Standing(student, student.history(db)))
+  ticked.check_unchanged(current, message: whose_changed(ticked.value, current))
+
+  var marked = 0
+  for i, standing in current {
+    // The key is only taken if the request names a student twice.
+    key = (students[i].class_id, standing.student_id, standing.contact_count)
+    if standing.outcome.is_known or db.contacts.has(key) { continue }
+    pass = Contact(:passed, "", tx.user_id, tx.now, none)
+    db.contacts.insert(key, Private(standing.student_id, pass))
+    marked += 1
+  }
+
+  marked
+}
+
+fn whose_changed(seen: [Standing], current: [Standing]) -> Text {
+  var names = List<Text>()
+  for i, standing in current {
+    if standing != seen[i] { names.push(standing.name) }
+  }
+
+  "Nobody was marked, because something new has been recorded about {names.join(", ")}."
+}
+
+fn check_started(db: State, student: Student) {
+  if not db.is_started(student.class_id) {
+    fail calls.invalid("The director hasn't started this class's follow-up yet.")
+  }
 }
 
 fn check_note(previous: Outcome, outcome: Outcome, note: Str) {

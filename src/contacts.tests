@@ -2,7 +2,7 @@ import tasks
 import server/scenarios { TestClient, anonymous, kill, start }
 import ../share/rates { Tally }
 import ./account { signed_in }
-import ./classes { class_named, day, start_class }
+import ./classes { class_named, day, numbered_names, school_with, start_class }
 import ./main { play }
 import ./people { invited }
 import ./roster { ids_in, student_named }
@@ -151,5 +151,127 @@ test "a result is saved once, even if the server crashes or its disk fails" {
     start([])
     standing = standing_of(ann, student_ids[0])
     expect standing.outcome is :failed and standing.contact_count == 1
+  })
+}
+
+// ## Marking a pass list
+
+pub fn ticks_on(viewer: TestClient, ids: [Text]) -> Seen<List<Standing>> {
+  Seen.of(ids.map(id => standing_of(viewer, id)))
+}
+
+pub fn mark(tutor: TestClient, ids: [Text]) -> Int {
+  tutor.send(Server.contacts.mark_passed(ticks_on(tutor, ids)))
+}
+
+// Each student's entries, oldest first.
+pub fn School.histories(self) -> List<Text> {
+  @student_ids.map(id => {
+    history = @director.send(Server.students.one(id)).history
+    history.reversed().map(entry => "{entry.author}: {entry.outcome.name}").join(", ")
+  })
+}
+
+test "a pass list gives one pass to each unknown result, and leaves the known ones" {
+  play(() => {
+    school = school_with([:passed, :failed, :absent, :said_absent, :refused, :no_answer, :refused])
+    ids = school.student_ids[..6] + school.student_ids[4..5]
+    expect mark(school.director, ids) == 3
+    expect mark(school.ann, ids) == 0 and mark(school.ann, []) == 0
+    expect school.histories() == [
+      "ann: passed", "ann: failed", "ann: absent", "ann: said_absent, Director: passed",
+      "ann: refused, Director: passed", "ann: no_answer, Director: passed", "ann: refused",
+    ]
+  })
+}
+
+test "a pass list is refused whole if it has a colleague's student, or is a visitor's" {
+  play(() => {
+    (school, (_, bo_id)) = (school_of(numbered_names(6)), invited("bo"))
+    school.director.send(Server.roster.assign(school.student_ids[3..], bo_id))
+    marking = Server.contacts.mark_passed(ticks_on(school.director, school.student_ids[2..4]))
+    expect school.ann.send(marking) fails e
+      and e.message == "Nobody was marked, because one of those students isn't on your list."
+    expect anonymous().send(marking) fails e and e.kind is :signed_out
+    expect school.histories().all(it => it.is_empty())
+  })
+}
+
+test "a pass list is refused whole if a student's follow-up hasn't started" {
+  play(() => {
+    school = school_of(["Sam"])
+    draft_id = school.director.send(Server.classes.add(class_named("Spring")))
+    school.director.send(Server.roster.add(draft_id, "", [student_named("Tia")]))
+    expect mark(school.director, school.student_ids + ids_in(school.director, draft_id)) fails e
+      and e.message == "The director hasn't started this class's follow-up yet."
+    expect school.histories() == [""]
+  })
+}
+
+test "a pass list is refused whole if a record has changed, and says whose" {
+  play(() => {
+    school = school_with([:no_answer, :no_answer, :passed])
+    ticked = ticks_on(school.ann, school.student_ids)
+    report(school.director, school.student_ids[1], :no_answer)
+    report(school.director, school.student_ids[2], :refused)
+    before = school.histories()
+    expect school.ann.send(Server.contacts.mark_passed(ticked)) fails e
+      and e.message
+        == "Nobody was marked, because something new has been recorded about Student 1, Student 2."
+    expect school.histories() == before
+  })
+}
+
+test "a pass list can't overturn a failure by saying that it was unknown" {
+  play(() => {
+    school = school_with([:failed])
+    forged = Standing { ..standing_of(school.ann, school.student_ids[0]), outcome: :no_answer }
+    expect school.ann.send(Server.contacts.mark_passed(Seen.of([forged]))) fails e
+      and e.code == "changed_elsewhere"
+    expect school.histories() == ["ann: failed"]
+  })
+}
+
+test "of two pass lists and a failure that all name one student at once, just one is saved" {
+  play(() => {
+    school = school_of(["Sam", "Tia", "Uma"])
+    (anns, directors) = (
+      ticks_on(school.ann, school.student_ids[..2]),
+      ticks_on(school.director, school.student_ids[1..]),
+    )
+    tia = Seen.of(standing_of(school.ann, school.student_ids[1]))
+    outcomes: List<List<Text>> = [
+      ["ann: passed", "ann: passed", ""],
+      ["", "Director: passed", "Director: passed"],
+      ["", "Director: failed", ""],
+    ]
+    simulate(only: [], () => {
+      replies = tasks.map_index(3, i => match i {
+        0 => school.ann.post_call(Server.contacts.mark_passed(anns))
+        1 => school.director.post_call(Server.contacts.mark_passed(directors))
+        else => school.director.post_call(Server.contacts.record(tia, :failed, "", none))
+      })
+
+      expect replies.count(reply => reply.status() == 200) == 1
+      for i, reply in replies {
+        expect (reply.status() == 200) == (school.histories() == outcomes[i])
+      }
+    })
+  })
+}
+
+test "a pass list is saved whole and once, even if the server crashes or its disk fails" {
+  play(() => {
+    school = school_of(["Sam", "Tia", "Uma"])
+    marking = Server.contacts.mark_passed(ticks_on(school.ann, school.student_ids))
+    same_call = school.ann.with_header("idempotency-key", "pass-list")
+    _ = simulate(() => same_call.post_call(marking))
+    kill()
+    start([])
+    expect school.histories() is ["", "", ""] | ["ann: passed", "ann: passed", "ann: passed"]
+    expect same_call.send(marking) == 3
+    kill()
+    start([])
+    expect school.histories() == ["ann: passed", "ann: passed", "ann: passed"]
   })
 }

@@ -5,7 +5,7 @@ import server/scenarios { TestClient, anonymous, kill, start }
 import ../share/outcomes { Outcome }
 import ../share/rates { Tally }
 import ./classes { numbered_names }
-import ./contacts { report, school_of }
+import ./contacts { report, school_of, ticks_on }
 import ./follow_up { Pile }
 import ./main { play }
 import ./people { id_of, invited }
@@ -20,6 +20,7 @@ type Position = Int where 0 <= it < 7
 
 type Action =
   | record(Position, Outcome)
+  | mark_passed(Tutor, Position, Position)
   | assign(Position, Tutor)
   | add_late(Tutor)
   | publish
@@ -104,6 +105,22 @@ fn agrees_with_model(actions: [Action]) {
         :record(at, outcome) => {
           report(clients[Int(model[at].tutor)], model[at].id, outcome)
           model[at].outcome = outcome
+        }
+        :mark_passed(tutor, from, to) => {
+          // The director takes the place of nobody, and may mark anyone.
+          positions = [from, to]
+          ticked = ticks_on(director, positions.map(at => model[at].id))
+          marking = Server.contacts.mark_passed(ticked)
+          if tutor is :nobody or positions.all(at => model[at].tutor == tutor) {
+            passes = having(model, :passed)
+            for at in positions {
+              if model[at].outcome is not :failed | :absent { model[at].outcome = :passed }
+            }
+
+            expect clients[Int(tutor)].send(marking) == having(model, :passed) - passes
+          } else {
+            expect clients[Int(tutor)].send(marking) fails e and e.kind is :not_found
+          }
         }
         :assign(at, tutor) => {
           director.send(Server.roster.assign([copy model[at].id], tutor_ids[Int(tutor)]))
