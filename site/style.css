@@ -45,6 +45,15 @@ dialog.roomy { width: 38rem }
 td .contact-links { padding-block: .3rem }
 .student-name { color: var(--foreground); font-weight: 600 }
 
+.roster { --gap: .75rem }
+.roster tr:has(.tick :checked) { --row-background: color-mix(in srgb, var(--primary) 10%, var(--background)) }
+.tick-bar { --gap: 0 }
+.tick-bar span { margin-inline-end: .5rem; font-variant-numeric: tabular-nums }
+
+/* The padding is room for a finger, so that a near miss doesn't open the student. */
+.tick { display: inline-flex; margin: -.75rem 0 -.75rem -.5rem; padding: .75rem .75rem .75rem .5rem; vertical-align: middle }
+.tick input { margin: 0 }
+
 .student-sheet { width: 32rem; max-width: 100vw }
 .student-sheet[open] { display: grid; gap: 1rem; align-content: start }
 .student-sheet .close { position: absolute; inset: 1rem 1rem auto auto }

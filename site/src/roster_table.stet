@@ -1,12 +1,13 @@
 // The table of a class's students. A tutor gets only their own.
 import icons { Icon }
-import extra/data_table { DataTable }
+import extra/data_table
 import widgets/dialog
 import ../../src/classes { ClassSummary }
 import ../../src/roster { StudentRow }
 import ./roster_forms { AddStudentsDialog, AssignDialog }
 import ./student_cells { StudentCell, outcome_options }
 import ./student_sheet { StudentSheet }
+import ./ticks { TickBar, TickBox, ticks_among }
 
 pub view Roster(summary: ClassSummary, rows: List<StudentRow>, is_director: Bool) {
   var is_adding = false
@@ -19,9 +20,19 @@ pub view Roster(summary: ClassSummary, rows: List<StudentRow>, is_director: Bool
     data_table.column("tutor", "Tutor", filter: is_director, hidden: not is_director),
     data_table.column("last_contact", "Last contact", searchable: false),
   ]
-  live table =
-    data_table.table(rows, row => row.id, @columns, default_sort: "name", selectable: is_director)
-  live selected_ids = @table.selected_rows().map(row => row.id)
+
+  // Until follow-up starts, the ticks are the table's own. A search clears those, so that "Remove"
+  // never takes someone whom it hides.
+  live table = data_table.table(
+    rows,
+    row => row.id,
+    @columns,
+    default_sort: "name",
+    selectable: is_director and not summary.is_started,
+  )
+  live lasting = ticks_among(rows)
+  live selected = if summary.is_started { @lasting.ticked } else { @table.selected_rows() }
+  live selected_ids = @selected.map(row => row.id)
 
   fn remove_selected() {
     ids = copy @selected_ids
@@ -41,19 +52,26 @@ pub view Roster(summary: ClassSummary, rows: List<StudentRow>, is_director: Bool
         <button on.click={@is_adding = true}><Icon name={icons.user_plus}/>"Add students"</button>
       }
     </header>
-    <DataTable table={@table} label="Students" empty="Add everyone who took this class.">
-      view cell(row, field) {
-        <StudentCell row={row} field={field} on.open={@open_id = row.id}/>
-      }
-      view buttons() {
-        if not @selected_ids.is_empty() {
+    <div class="stack roster">
+      <data_table.Toolbar table={@table}>
+        if is_director and not @selected_ids.is_empty() {
           <button on.click={@is_assigning = true}>"Change tutor"</button>
           if not summary.is_started {
             <button on.click={await remove_selected()}>"Remove"</button>
           }
         }
-      }
-    </DataTable>
+      </data_table.Toolbar>
+      if summary.is_started { <TickBar ticks={@lasting} table={@table}/> }
+      <data_table.Table table={@table} label="Students" empty="Add everyone who took this class.">
+        view cell(row, field) {
+          if field == "name" and summary.is_started {
+            <TickBox ticks={@lasting} table={@table} row={row}/>
+          }
+          <StudentCell row={row} field={field} on.open={@open_id = row.id}/>
+        }
+      </data_table.Table>
+      <data_table.Footer table={@table}/>
+    </div>
   </section>
   if @open_id is some(id) {
     <StudentSheet id={id} key={id} is_director={is_director} on.close={@open_id = none}/>
@@ -67,6 +85,7 @@ pub view Roster(summary: ClassSummary, rows: List<StudentRow>, is_director: Bool
       on.assign={
         @is_assigning = false
         @table.clear_selection()
+        @lasting.clear()
       }
       on.close={@is_assigning = false}
     />
