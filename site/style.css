@@ -47,12 +47,18 @@ td .contact-links { padding-block: .3rem }
 
 .roster { --gap: .75rem }
 .roster tr:has(.tick :checked) { --row-background: color-mix(in srgb, var(--primary) 10%, var(--background)) }
+.with-tick { display: grid; grid-template-columns: max-content minmax(0, 1fr); align-items: center; justify-items: start }
 .tick-bar { --gap: 0 }
 .tick-bar span { margin-inline-end: .5rem; font-variant-numeric: tabular-nums }
 
 /* The padding is room for a finger, so that a near miss doesn't open the student. */
-.tick { display: inline-flex; margin: -.75rem 0 -.75rem -.5rem; padding: .75rem .75rem .75rem .5rem; vertical-align: middle }
+.tick { display: inline-flex; margin: -.75rem 0 -.75rem -.5rem; padding: .75rem .75rem .75rem .5rem }
 .tick input { margin: 0 }
+
+.pass-list { overflow-wrap: anywhere }
+.pass-list ul { max-height: 35dvh; overflow: auto; margin: 0 }
+.pass-list .to-mark { padding: .5rem 1.75rem; border: 1px solid var(--border); border-radius: var(--radius) }
+.pass-list .not-marked { max-height: 15dvh }
 
 .student-sheet { width: 32rem; max-width: 100vw }
 .student-sheet[open] { display: grid; gap: 1rem; align-content: start }

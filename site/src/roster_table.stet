@@ -3,7 +3,9 @@ import icons { Icon }
 import extra/data_table
 import widgets/dialog
 import ../../src/classes { ClassSummary }
+import ../../src/contacts { Standing }
 import ../../src/roster { StudentRow }
+import ./pass_list_form { PassListDialog }
 import ./roster_forms { AddStudentsDialog, AssignDialog }
 import ./student_cells { StudentCell, outcome_options }
 import ./student_sheet { StudentSheet }
@@ -13,6 +15,7 @@ pub view Roster(summary: ClassSummary, rows: List<StudentRow>, is_director: Bool
   var is_adding = false
   var is_assigning = false
   var open_id: Text? = none
+  var confirming: List<Standing>? = none
   live columns = [
     data_table.column("name", "Student"),
     data_table.column("outcome", "Result", options: outcome_options(), cell_class: "card-top"),
@@ -60,14 +63,26 @@ pub view Roster(summary: ClassSummary, rows: List<StudentRow>, is_director: Bool
             <button on.click={await remove_selected()}>"Remove"</button>
           }
         }
+        if summary.is_started {
+          <button
+            disabled={@selected.is_empty()}
+            on.click={@confirming = pass_list_form.to_confirm(@selected)}
+          >
+            "Mark as passed"
+          </button>
+        }
       </data_table.Toolbar>
       if summary.is_started { <TickBar ticks={@lasting} table={@table}/> }
       <data_table.Table table={@table} label="Students" empty="Add everyone who took this class.">
         view cell(row, field) {
           if field == "name" and summary.is_started {
-            <TickBox ticks={@lasting} table={@table} row={row}/>
+            <span class="with-tick">
+              <TickBox ticks={@lasting} table={@table} row={row}/>
+              <StudentCell row={row} field={field} on.open={@open_id = row.id}/>
+            </span>
+          } else {
+            <StudentCell row={row} field={field} on.open={@open_id = row.id}/>
           }
-          <StudentCell row={row} field={field} on.open={@open_id = row.id}/>
         }
       </data_table.Table>
       <data_table.Footer table={@table}/>
@@ -75,6 +90,16 @@ pub view Roster(summary: ClassSummary, rows: List<StudentRow>, is_director: Bool
   </section>
   if @open_id is some(id) {
     <StudentSheet id={id} key={id} is_director={is_director} on.close={@open_id = none}/>
+  }
+  if @confirming is some(ticked) {
+    <PassListDialog
+      ticked={ticked}
+      on.mark={
+        @confirming = none
+        @lasting.clear()
+      }
+      on.close={@confirming = none}
+    />
   }
   if @is_adding {
     <AddStudentsDialog summary={summary} on.close={@is_adding = false}/>

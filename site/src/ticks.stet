@@ -61,7 +61,7 @@ pub view TickBar(ticks: ticks_among, table: data_table.table<StudentRow>) {
       "Select all {@matching.size}"
     </button>
     <button class="ghost small" disabled={ticks.ticked.is_empty()} on.click={ticks.clear()}>
-      "Clear selection"
+      <span>"Clear" <span class="wide-only">" selection"</span></span>
     </button>
   </div>
 }
