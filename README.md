@@ -10,7 +10,7 @@ That needs Node 22.15 or later. The public page is at http://127.0.0.1:8081, and
 
 1. Under Team, invite the tutors. `stet run` prints their mail.
 2. Under Classes, add a class and paste its students. After the exam, start its follow-up, which locks the list.
-3. Tutors work through Follow-up, and the range narrows.
+3. Tutors work through Follow-up, and the range narrows. With an exam board's pass list, tick the students on the class's screen and choose "Mark as passed".
 4. Publish it from the class's screen. The school's name is in the settings, behind your own name.
 5. Under Years, each exam's classes are pooled by calendar year. Open one to give it a target or publish it.
 
@@ -48,6 +48,11 @@ Every change that the server can make (src/rules.stet):
 - A class that one of its year's ranges has counted never moves to another exam or year.
 - A year's range never exposes its rest, and is saved with the classes, results and tutors that it counted. Going by those, a class's first range never exposes the rest of its year's latest.
 
+Marking a pass list (src/contacts.stet):
+- A request is accepted only if each of its students has the name, the result and the number of entries that it says.
+- Each of those whose result was unknown then gets a pass as their next entry, nothing else is recorded, and the reply is the number of entries that were added.
+- That the page sends just the ticked students, and names just those who will be marked, is only tested. So is that a refusal or a crash saves none of them.
+
 Subtraction (src/subtraction.stet):
 - Suppose that a year's published classes passed their checks on the same records as the year, and its rest isn't exposed. Then take any of those classes, with or without the rest. If that group has a failure by a student who isn't the reader's own, it has a pass by one too.
 - The rest that's checked for a class's first range is the one that's left once it's up. That these steps add up over a whole run of publishing is tested, in generated orders (src/public_page.tests).
@@ -70,14 +75,14 @@ Where the proofs stop:
 ## What's only checked or tested
 That every student is in a class that exists is checked at run time, on every change.
 
-The rest is tested: every screen and its wording, whether a student is due now or later, the date on a class's published range, the order of years, whom a refusal names, the timeline and the team's figures, which calls are only for directors, the warnings about comparing two ranges, about a small rest and about students whom nobody can chase, pasted lists and refusing the very same student twice, that a director locks the list that they saw, accounts, races, lost replies and crashes. src/access.tests checks that no reply, even a refusal, gives away the secrets in its scenes, and src/routes.tests compares the server with a plain list of students. Nothing can check that a tutor records the truth, or that the director listed everyone.
+The rest is tested: every screen and its wording, whether a student is due now or later, the date on a class's published range, the order of years, whom a refusal names, that ticks last through a search, the timeline and the team's figures, which calls are only for directors, the warnings about comparing two ranges, about a year's new failures, about a small rest and about students whom nobody can chase, pasted lists and refusing the very same student twice, that a director locks the list that they saw, accounts, races, lost replies and crashes. src/access.tests checks that no reply, even a refusal, gives away the secrets in its scenes, and src/routes.tests compares the server with a plain list of students. Nothing can check that a tutor records the truth, or that the director listed everyone.
 
     stet test --scripts    # also opens the built server's page in Chromium
     stet prove
     stet accept            # after changing a saved type
 
 ## The code
-src/ is the server, and begins at state.stet, rules.stet and access.stet. site/src/ is the page, and share/ has what both use. It uses Stet's look, data table, dialogs, tabs, menus and toasts. A tutor is picked from a plain select and not a combobox, since a team is small. A year's classes are a plain list of links, with no columns for a data table to sort. Stet has no part for charts, so the range's bar is drawn here.
+src/ is the server, and begins at state.stet, rules.stet and access.stet. site/src/ is the page, and share/ has what both use. It uses Stet's look, data table, dialogs, tabs, menus and toasts. The data table's own tick boxes are cleared by a search, so once follow-up has started a class's list draws its own, on the table's `selection` rules (site/src/ticks.stet). A tutor is picked from a plain select and not a combobox, since a team is small. A year's classes are a plain list of links, with no columns for a data table to sort. Stet has no part for charts, so the range's bar is drawn here.
 
 ## Putting it online
 Stet's pages are experimental, and `stet doc KNOWN.pages` lists their known bugs.
