@@ -86,6 +86,8 @@ Publishing:
   unknown. Someone who has already passed is left as they are, and isn't counted.
 - If anything is recorded about a ticked student while the confirmation is open, even about one who
   was being left as they are, nobody is marked, and the user is told whose record changed.
+- Nobody is marked either if a ticked student has left the user's list, or if there are more ticks
+  than fit in the server's 2 MB request, which is about 17,000.
 - Marking clears the ticks. Cancelling, or being refused, keeps them.
 - Once follow-up has started, ticks last through searching, filtering, sorting and paging, and
   "Change tutor" acts on all of them too. Until then only a director has tick boxes, and a search or
