@@ -31,51 +31,55 @@ The arithmetic, for any list of results (share/rates.stet):
 - Each kind of result is counted, and only confirmed absentees leave the total. The low end counts unknown results as failures and rounds down, and the high end counts them as passes and rounds up.
 - However the unknown students really did, even if some never sat the exam, the true rate is in the range.
 - A target is called supported only if the low end reaches it, and otherwise the number of passes that's asked for is the fewest that would do.
-- A published range is called backed just when it still holds both the worst case and the best. That the page then warns the director is only tested.
+- A published range is called backed just when the lowest and highest rates that are now possible are both inside it.
 
-The count (src/access.stet):
+The count (src/access.stet, src/years.stet):
 - A class's count has every listed student once, with the result in their latest entry, or as unknown if they have none.
-- The count on a year's own screen pools those of every class that has its exam, a date in that year up to today, and a student (src/years.stet). Which spellings are one exam is only tested, and so is the list of all years.
+- The count on a year's own screen adds up every class that has sat that exam so far in that year. The list of all years is only tested.
 
-Every change that the server can make (src/rules.stet):
+Classes and records, whatever request is sent (src/rules.stet):
 - Nobody leaves a class once its follow-up has started, and that class is never unlocked or deleted. A student's name is never edited.
-- Only a director sets up classes, adds, removes or reassigns students, and publishes. Only a student's tutor or a director changes their details or records a contact, and no contact is recorded before follow-up starts.
-- What has been recorded is never edited or erased, and has the account that recorded it and the true time. The name and address that are shown for that account are only tested. A new entry is numbered after the student's earlier ones, and has the result and the note that were sent (src/contacts.stet).
+- Only a director sets up classes and targets, adds, removes or reassigns students, and publishes. Only a student's tutor or a director changes their details or records a contact, and no contact is recorded before follow-up starts.
+- What has been recorded is never edited or erased, and has the account that recorded it and the true time. A new entry comes after the student's earlier ones, and has the result and the note that were sent (src/contacts.stet).
 - A confirmed absence (src/records.stet) and a change to a known result each have a note that isn't blank.
-- A new range rests on at least 5 known passes and failures, of which at least one is a pass.
-- A published range, its three counts, and its class's name, exam and exam date are what the records gave at that moment. It can only be taken down.
-- Only a director sets a year's target or publishes it. Its range, its three counts and its number of classes are what the records of all its classes gave that day, and each of those has started follow-up. Its students pass the checks on a class's, and it can only be taken down.
-- A class that one of its year's ranges has counted never moves to another exam or year.
-- A year's range never exposes its rest, and is saved with the classes, results and tutors that it counted. Going by those, a class's first range never exposes the rest of its year's latest.
 
 Marking a pass list (src/contacts.stet):
-- A request is accepted only if each of its students has the name, the result and the number of entries that it says.
-- Each of those whose result was unknown then gets a pass as their next entry, nothing else is recorded, and the reply is the number of entries that were added.
+- A list is refused if anything has been recorded about one of its students since the user saw them.
+- If it's accepted, each student whose result was unknown gets one pass, and nothing else is recorded. The number that's reported is the number that were saved.
 - That the page sends just the ticked students, and names just those who will be marked, is only tested. So is that a refusal or a crash saves none of them.
 
-Subtraction (src/subtraction.stet):
-- Suppose that a year's published classes passed their checks on the same records as the year, and its rest isn't exposed. Then take any of those classes, with or without the rest. If that group has a failure by a student who isn't the reader's own, it has a pass by one too.
-- The rest that's checked for a class's first range is the one that's left once it's up. That these steps add up over a whole run of publishing is tested, in generated orders (src/public_page.tests).
-
 Adding students (src/roster.stet, src/namesakes.stet):
-- A paste that repeats a name, from the class or from itself, is accepted only with a confirmation that lists just the students who would have that name. Which spellings are one name is only tested, and so is that the form sends only what the director saw and ticked.
+- A paste that would give a class two students of one name is accepted only if the director has confirmed just those students as different people.
+
+Publishing, whatever request is sent (src/rules.stet):
+- A published range is what the records gave at that moment, and so are its numbers of students, unknown results and absentees, and its class's name, exam and exam date. None of those changes afterward, though the range can be replaced or taken down.
+- A year's range counts all its classes as of that day, says how many there are, and needs each to have started follow-up. A class that it has counted never moves to another exam or year.
+- The day of publishing is proved only for a year. A class's is only tested, and can move if TZ is changed later.
+
+What a new range gives away (src/rules.stet, src/giveaways.stet, src/subtraction.stet):
+- It rests on at least 5 known passes and failures, of which at least one is a pass.
+- A tutor who subtracts their own students is never left with known failures and no known pass. Directors aren't checked, since they see every result.
+- A year's range is refused if its rest would leave a visitor or a tutor with failures and no pass. So is a class's first range, going by the results and tutors as they were when its year was last published.
+- If a year and its classes pass those checks on the same results and tutors, no adding or subtracting of their ranges leaves a visitor or a tutor with a group of other people's students whose known results are all failures. That the checks cover every order of publishing is only tested (src/public_page.tests). Ranges from different moments aren't covered at all, and the limits above say what they can reveal.
+- Once follow-up has started, only these checks stop a director from being offered a range (src/publishing.stet, src/year_publishing.stet).
 
 Who sees what:
-- A class's list, a student's file and the follow-up list have only the user's own students, or any for a director, with the details and results that are saved. A class's list and the follow-up list leave none of those out. A tutor is sent just the classes that they have a student in.
-- The totals that a tutor is sent count just their own students, and are marked as the whole class's only if it has no others.
-- A range isn't published if, for some tutor with a student in the class, the students who aren't theirs include a known failure and no known pass. Directors aren't checked, and finding who is a director is only tested. Once follow-up has started and there are enough results, a director is offered a range in every other case, unless it would expose a rest (src/publishing.stet, src/year_publishing.stet).
-- So if a new range counts a failure by a student who isn't a tutor's own, another who isn't theirs is known to have passed (src/giveaways.stet). That's about one range at a time, within the limits above.
-- Visitors are sent each class's and each year's newest range unless it's been taken down, and no others. What they're sent doesn't depend on the saved students or contacts, or on the results that are kept with a year (src/public_page.stet).
+- A class's list, a student's file and the follow-up list have only the user's own students, or any for a director, with the details and results that are saved. A class's list leaves none of those out, and nor does the follow-up list once their class has started.
+- A tutor is sent just the classes that they have a student in. The totals there count just their own students, and are marked as the whole class's only if it has no others.
+- The public page is sent each class's and each year's newest range unless it's been taken down, and no others. It gets those from the published figures alone, and never from the students' records (src/public_page.stet).
+- That tutors can't open the directors' figures (years, the timeline, publishing and the team), and that visitors can open nothing of the staff's, is only tested.
 
 Where the proofs stop:
-- They take the store and sign-in on trust, and are about calls that don't panic. Most say what a call does if it's accepted. That it isn't wrongly refused is proved for opening a class and its list, and otherwise tested. The rules cover this build's changes, and not rows that were saved before it.
-- Claims about rows compare the code with src/facts.stet, so read that to see just what they say.
-- The claims about what's sent cover the fields and queries that they name, so a new one needs its own. The compiler does check that any code reads students and their history only through src/access.stet or the rules.
+- **Which spellings are one name is only tested,** for students and for exams. Spellings that aren't matched let a student be counted twice, or split a year in two. Today that happens with a straight and a curly apostrophe, Turkish capitals, and a space that's left out, as REVIEWS.md shows.
+- The proofs are about the arithmetic, and what the server saves and sends. What a screen shows, its warnings, and what its forms send are only tested.
+- Most say what can't happen. That a change does what was asked is proved for recording results and publishing a year. For the others, such as adding students, choosing their tutor or taking a range down, it's only tested. That a request isn't wrongly refused is proved only for opening a class and its list, and for being offered a range.
+- They take the store and sign-in on trust, and finding which tutors are directors is only tested. They don't cover a request that panics, or rows that were saved before this build.
+- Claims about rows compare the code with src/facts.stet, so read that to see just what they say. Those about what's sent cover the fields and queries that they name, so a new one needs its own. The compiler does check that any code reads students and their history only through src/access.stet or the rules.
 
 ## What's only checked or tested
 That every student is in a class that exists is checked at run time, on every change.
 
-The rest is tested: every screen and its wording, whether a student is due now or later, the date on a class's published range, the order of years, whom a refusal names, that ticks last through a search, the timeline and the team's figures, which calls are only for directors, the warnings about comparing two ranges, about a year's new failures, about a small rest and about students whom nobody can chase, pasted lists and refusing the very same student twice, that a director locks the list that they saw, accounts, races, lost replies and crashes. src/access.tests checks that no reply, even a refusal, gives away the secrets in its scenes, and src/routes.tests compares the server with a plain list of students. Nothing can check that a tutor records the truth, or that the director listed everyone.
+Besides the gaps above, these are only tested: whether a student is due now or later, the name and address that are shown for an entry's author, the order of years, whom a refusal names, that ticks last through a search, the timeline and the team's figures, the warnings about comparing two ranges, about a year's new failures, about a small rest and about students whom nobody can chase, pasted lists and refusing the very same student twice, that a director locks the list that they saw, accounts, races, lost replies and crashes. src/access.tests checks that no reply, even a refusal, gives away the secrets in its scenes, and src/routes.tests compares the server with a plain list of students. Nothing can check that a tutor records the truth, or that the director listed everyone.
 
     stet test --scripts    # also opens the built server's page in Chromium
     stet prove
