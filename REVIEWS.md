@@ -61,3 +61,60 @@ Accounts and lists:
 9. **Two real namesakes with no phone or email can't both be listed.** `Wei Li` twice is refused outright, so the director has to invent a difference, or leave one out of the total.
 10. **A paste can add what isn't a student, or a phone.** A heading `Candidate` and a last line `Total: 2` are added as students, with only the preview to say so, and can't be removed once follow-up starts. A birth date (`12/05/2001`) or a candidate number (`20270011`) is saved as the phone, which the preview doesn't show.
 11. **Some ordinary lines are refused,** and have to be retyped: `Robert "Bob" Smith`, and a phone number with no-break spaces or direction marks in it.
+
+## 2027-01-09, a second review, at cac9ab8
+
+### What was tried
+This looked where the review above didn't, and doesn't repeat its findings.
+- **Accounts:** inviting an address again, invitations that are withdrawn, disabled or expired, a change of password, and demoting or disabling someone whose screen is open. Then Back, Escape, printing, and another tutor signing in on that browser.
+- **Forms:** signing in again under each open confirmation, a colleague's change during "Change tutor" and "Remove", odd targets and dates, more pasted text, the tables' filters and orders, and a phone 320 pixels wide.
+- **On the built server:** 30,000 students in 150 classes with 60 tutors, a year of 24,000 published, a restart, a misspelled TZ, and no mail settings.
+
+Nobody was shown a student who isn't theirs, and no list was locked, range published or pass list marked after an unseen change. At that size, each call that was timed took under 0.3 seconds.
+
+### Bugs, worst first
+**1. A missed call can overturn a pass that a colleague has just recorded, with no warning.**
+- *Input:* Ann opens Tia, chooses "No answer yet", and types the note `Left a message`. Her session ends, as it does if she changes her password on another device. The director records that Tia passed. Ann signs in again in the dialog that's offered, and presses Record.
+- *Or, with no sign-in:* after typing the note, Ann corrects Tia's phone, and presses Save while her connection is down for a few seconds. The director records the pass meanwhile. Once the phone is saved, Ann presses Record.
+- *Right:* she's stopped with "this has changed since you opened it", as she is when neither interruption happens. NOTES.md says that changing a known result says why, and her note was written before there was one.
+- *Seen, both ways, in scenes and in Chromium:* it's saved at the first press. Tia goes from passed back to unknown, with `Left a message` as the reason. The only signs beforehand are two changed labels, and the pass in the history below the button.
+
+**2. A pasted line that looks empty becomes a student with no visible name.**
+- *Input:* follow-up has started in a class of 5 who have all passed. The director pastes three lines: `Sam Lee`, a line with only a direction mark (U+200E), and `Tia Wu`. Text that's copied from a chat or a right-to-left document can have such marks. U+200F and a soft hyphen are read as names too.
+- *Right:* 2 students are added, for 71–100%, as when that line is empty or has a zero-width space. Or the line is refused.
+- *Seen:* 3 are added, for 62–100%. The preview counts 3, but names only Sam and Tia. The third can never be removed or named, and the link that opens them in the class's list has no width.
+
+**3. "Change tutor" can close as if it had worked, and change nobody.**
+- *Input:* before follow-up, a director ticks 3 of Ann's students, chooses "Change tutor" and picks Bo. Another director starts the follow-up. The first presses Assign.
+- *Right:* the 3 go to Bo, or the director is told that they didn't.
+- *Seen:* the heading changes to "Choose a tutor for 0 students", and Assign closes the dialog with no message. All 3 are still Ann's, so she goes on seeing them and Bo doesn't.
+
+**4. Students with no tutor can't be searched or filtered for, and nor can those who haven't been tried.**
+- *Input:* a class has students of Ann's and one with no tutor, and none has been tried. Team tells the director to choose a tutor on the class's screen. There they search for `No tutor`, and then for `Not tried`, which are the words in the rows.
+- *Right:* each finds the rows that show it, as `Ann` and `Won't` do.
+- *Seen:* neither finds any. The Tutor filter has no choice for them either, on that screen or on Follow-up. And a search for the student `Ye` finds everyone who hasn't been tried.
+
+**5. On a phone, a long email address pushes a student's form off the screen.**
+- *Input:* open a student whose address is `alexandra.konstantinidou@student.example.ac.uk`, on a screen 360 pixels wide.
+- *Right:* the panel fits, as the app's screens do at 320.
+- *Seen:* it's 420 wide. Edit, the note and three of the six results are cut off until it's scrolled sideways. It overflows at 390 too.
+
+### For the owner to decide
+README.md or NOTES.md allows each of these, or leaves it open. Each was tried, and could hurt someone.
+
+Results that can be worked out, though SPEC.md says that visitors never see one:
+1. **A class's only pass learns that all the others failed.** 1 passed and 4 failed is offered as 20%, with no warning, and so is 1 and 19 as 5%. That student is a visitor who knows their own result and their classmates. README.md's limits don't mention students.
+2. **One student's absence.** A class is published with no absentees, and its year's only other class is one student who skipped. The year is offered with 1 absentee and no warning. Likewise, a class's range tells Ann that Bo's only student skipped.
+
+What the figures say:
+
+3. **A tutor can turn 50% into 100% unnoticed.** In a class of 5 passes and 5 failures, Ann corrects each failure to "Skipped the exam", with the note `.`. The director is offered 100% with no warning that those absences were failures.
+4. **A class that's entered twice counts twice in its year.** Nothing asks about a second class with the same name, exam, date and students, and once it's started it can't be deleted. With 5 passes entered twice, beside a class of 1 in 5, the year is published as 73–74%, where it's 60%.
+5. **Late students rewrite "How the range has moved".** A class is published as 83–100% on March 1, and 6 students are added on March 3. The same screen then gives March 1 as both 41–100% and 83–100%, and shows no move on March 3.
+
+Lists:
+
+6. **A tutor can't tell two classes of one name apart.** A student is in `Evening` for one exam in 2026, and in `Evening` for another in 2027. Follow-up shows two identical rows, and their panel and the drafted email name no exam or date. So a result can go to the wrong exam.
+7. **Nor can a director tell two tutors of one name apart in a class's list.** The Tutor filter has one `Ann`, which finds the students of both. So selecting all that it finds, to hand on one Ann's students, takes the other's too.
+8. **Several students can be pasted as one.** Names that are separated by semicolons, or by a word processor's line breaks (U+000B, U+2028), make one student, with only the preview to say so. A numbered line, `1. Sam Lee`, keeps its number, and isn't asked about when `Sam Lee` is already listed.
+9. **"Take down" is refused once after any new result.** If a tutor records one while the director has the class open, the director confirms, is told that it wasn't saved, and has to start again. The range stays up meanwhile.
