@@ -3,7 +3,8 @@ import tasks
 import test_tabs { BrowserTab, css }
 import server/scenarios { TestClient, anonymous, becomes_true }
 import ./account { signed_in }
-import ./classes { class_named }
+import ./classes { class_named, numbered_names }
+import ./contacts { School, mark, school_of }
 import ./main { play }
 import ./people { invited }
 import ./students { WaysToReach }
@@ -316,6 +317,62 @@ test "the form asks again if another director has pasted a namesake meanwhile" w
     tab.click("These are different people")
     tab.click("Add to the list")
     expect names_in(director, class_id).size == 4
+  })
+}
+
+// A locked list of five who have all passed. The first has 555 0101 and s@example.com.
+fn five_passes(first: records.Name) -> School {
+  school = school_of([first] + numbered_names(4))
+  change = Edit.of(
+    WaysToReach { phone: "", email: "" },
+    WaysToReach { phone: "555 0101", email: "s@example.com" },
+  )
+  _ = school.ann.send(Server.students.update(school.student_ids[0], change))
+  expect mark(school.ann, school.student_ids) == 5
+  school
+}
+
+test "another spelling of a listed name is refused, or asked about if its phone differs"
+    with test_tabs {
+  set_time_limit(2m)
+  (listed, pasted) = each(
+    ("Sean O'Brien", "Sean O’Brien"),
+    ("Ayşe Yılmaz", "AYŞE YILMAZ"),
+    ("山田 太郎", "山田太郎"),
+    ("Mary-Jane Wu", "Mary\u{2011}Jane Wu"),
+    ("Sam Lee", "\u{202a}Sam Lee\u{202c}"),
+  )
+  play(() => {
+    School { director, class_id, .. } = five_passes(records.Name(listed))
+    tab = pasting(director, class_id, "{pasted}, 555 0101, s@example.com")
+    expect tab.is_visible("{pasted} would be on this class's list twice, so nobody was added.")
+    tab.type("Students, one on each line", "{pasted}, 555 0199, s@example.com")
+    tab.click("Add to the list")
+    expect tab.texts(css(".namesakes strong")) == [Text(listed), Text(pasted)]
+    expect tab.texts(css(".range-figure")) == ["100%"] and names_in(director, class_id).size == 5
+  })
+}
+
+test "namesakes with no phone or email are asked about, and then added as they were typed"
+    with test_tabs {
+  pair: List<Text> = each(["Ann Ali", "Anna Li"], ["Wei Li", "Wei Li"])
+  play(() => {
+    director = signed_in("director")
+    class_id = director.send(Server.classes.add(class_named("Winter")))
+    tab = pasting(director, class_id, pair.join("\n"))
+    expect tab.texts(css(".namesakes strong")) == pair and names_in(director, class_id).is_empty()
+    tab.click("These are different people")
+    tab.click("Add to the list")
+    expect names_in(director, class_id) == pair
+  })
+}
+
+test "names that differ in an accent are both added with no question" with test_tabs {
+  play(() => {
+    director = signed_in("director")
+    class_id = director.send(Server.classes.add(class_named("Winter")))
+    _ = pasting(director, class_id, "Jose Ruiz\nJosé Ruiz")
+    expect names_in(director, class_id) == ["Jose Ruiz", "José Ruiz"]
   })
 }
 

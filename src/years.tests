@@ -9,6 +9,8 @@ import ./main { play, play_in_zone }
 import ./people { invited }
 import ./records { ClassDetails, Name }
 import ./roster { ids_in, student_named }
+import ./year_publishing { public_years, publish_year }
+import ./public_page
 
 with scenarios
 
@@ -108,6 +110,38 @@ test "a year pools the classes that sat one exam in one calendar year, and ignor
 
     _ = office.draft("Summer", 10)
     expect office.years()[2] == "Bar exam 2026, 32-72: Spring Autumn Summer"
+  })
+}
+
+test "two spellings of an exam make one year, which is spelled as in its first class" {
+  (first, second) = each(
+    ("Driver's test", "Driver’s test"),
+    ("İngilizce", "İNGİLİZCE"),
+    ("簿記 2級", "簿記2級"),
+    ("Tax - Part 1", "Tax – Part 1"),
+  )
+  play(() => {
+    office = Office()
+    _ = office.class("A", results(passed: 9, failed: 1), exam: Name(first))
+    _ = office.class("B", results(passed: 2, failed: 8), exam: Name(second))
+    expect office.years() == ["{first} 2026, 55-55: A B"]
+    publish_year(office.director, year: office.director.send(Server.years.list())[0].year)
+    expect public_years() == ["{first} 2026: 55-55 of 20 in 2 on 2027-03-01"]
+  })
+}
+
+test "exams that differ in a digit are two years, and a space comes before any letter" {
+  play(() => {
+    office = Office()
+    for exam in [Name("Taxation"), "Tax law", "Tax 2", "Tax 1"] {
+      _ = office.class("A", results(passed: 5), exam: exam)
+    }
+
+    listed = office.director.send(Server.years.list())
+    expect listed.map(it => it.exam) == ["Tax 1", "Tax 2", "Tax law", "Taxation"]
+    for summary in listed { publish_year(office.director, year: summary.year) }
+    expect anonymous().send(Server.public_page.years()).map(it => it.figures.exam)
+      == listed.map(it => it.exam)
   })
 }
 
