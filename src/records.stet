@@ -23,6 +23,9 @@ pub fn year_of(details: ClassDetails) -> YearKey {
   (details.exam_date.year, name_key(details.exam))
 }
 
+// For a key that an earlier release may have made, in a saved row or in a link.
+pub fn current_key(year: YearKey) -> YearKey { (year.0, name_key(year.1)) }
+
 // Starting follow-up locks a class's list, for good.
 pub data Class { details: ClassDetails, is_started: Bool = false }
 

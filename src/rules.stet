@@ -21,6 +21,7 @@ pub State is saved_state.Stored {
       year_targets,
       year_publications,
       year_pools,
+      regroupings,
     } = after
 
     is_director = roles.is_director(tx.role)
@@ -189,6 +190,13 @@ pub State is saved_state.Stored {
     proved require kept_newest
 
     // ## Years
+
+    // Moving the years to new keys would break the rules below, so no user's request may do it.
+    if regroupings != before.regroupings {
+      kept_keys = tx.keeps_rule("only the server regroups the years", tx.user_id.is_empty())
+      proved require kept_keys
+      return
+    }
 
     same_targets = year_targets.all_changes(before.year_targets, (_, _, _) => false)
     kept_targets =

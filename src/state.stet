@@ -1,9 +1,11 @@
 // What the server saves, and how it's found. rules.stet says how it may change.
+part regrouping
 part rules
 
 import time
 import server/members
 import server/private_rows { Private }
+import server/rules as server_rules
 import server/saved_state
 import server/store
 import ./access
@@ -46,6 +48,9 @@ pub type State {
 
   // What each year's latest range counted. It has results, so only access.stet can read one.
   pub year_pools: store.Table<YearKey, Private<Pool>> = store.Table(),
+
+  // How often the years have been moved to new keys, which is how the rules tell that change apart.
+  regroupings: Int = 0,
 }
 
 pub State is store.Tables

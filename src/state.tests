@@ -354,3 +354,69 @@ test "what a year's latest range counted is kept as it was" {
   expect broken_from(sample, "director", db => db.empty_pool())
     == "what a year's latest range counted is kept as it was"
 }
+
+// ## Regrouping
+
+test "only the server regroups the years" {
+  var sample = started_year()
+  sample.put_year(year_range(), key: (2027, "BAR EXAM", 0))
+  expect broken_from(sample, "", db => db.regroup()) == ""
+  expect broken_from(sample, each("ann", "director"), db => db.regroup())
+    == "only the server regroups the years"
+}
+
+table SavedYear | year: Int | saved_as: Str | exam: Str {
+  tax           | 2026      | "tax"         | "tax"
+  loud_tax      | 2026      | "TAX"         | "tax"
+  proper_tax    | 2026      | "Tax"         | "tax"
+  next_tax      | 2027      | "TAX"         | "tax"
+  law           | 2026      | "Law"         | "law"
+}
+
+fn SavedYear.old_key(self) -> YearKey { (@year, @saved_as) }
+
+fn SavedYear.new_key(self) -> YearKey { (@year, @exam) }
+
+// The range and its pool are both marked with `label`.
+fn State.put_labeled(edit self, year: YearKey, label: Str, hour: Int, is_taken_down: Bool = false) {
+  at = Moment.epoch() + 1h * hour
+  range = YearPublication { ..year_range(), author_id: label, at, is_taken_down }
+  @year_publications.insert((year.0, year.1, @year_publications.count_under(year)), range)
+  @year_pools.put(year, Private("", Pool { classes: [], director_ids: [label] }))
+}
+
+test "regrouped years are as if each had always had one spelling" (
+  ranges: List<(SavedYear, Bool)>,
+  targets: List<(SavedYear, Target)>,
+) {
+  var regrouped = State {}, expected = State {}
+  for hour, (year, is_taken_down) in ranges {
+    regrouped.put_labeled(year.old_key(), "{hour}", hour, is_taken_down: is_taken_down)
+    expected.put_labeled(year.new_key(), "{hour}", hour, is_taken_down: is_taken_down)
+  }
+
+  for (year, target) in targets.sorted_by(it => it.1) {
+    regrouped.year_targets.put(year.old_key(), target)
+    expected.year_targets.put(year.new_key(), target)
+  }
+
+  for _ in 0..2 {
+    regrouped.regroup()
+    expect regrouped.year_targets.all().to_list() == expected.year_targets.all().to_list()
+    expect regrouped.year_publications.all().to_list() == expected.year_publications.all().to_list()
+    expect regrouped.year_pools.all().keys() == expected.year_pools.all().keys()
+    for year in expected.year_pools.all().keys() {
+      expect inside(regrouped.year_pools.get(year)) == inside(expected.year_pools.get(year))
+    }
+  }
+}
+
+test "a regrouped year's own ranges keep their order, even if the clock was set back" {
+  var sample = State {}
+  sample.put_labeled((2026, "TAX"), "first", 1)
+  sample.put_labeled((2026, "Tax"), "second", 5)
+  sample.put_labeled((2026, "Tax"), "third", each(0, 5))
+  sample.regroup()
+  expect sample.year_publications.all().values().map(it => it.author_id)
+    == ["first", "second", "third"]
+}
