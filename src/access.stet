@@ -7,7 +7,7 @@ import server/private_rows { Private }
 import ../share/rates { Tally }
 import ./facts
 import ./giveaways { Mark }
-import ./records { Class, Contact, SavedStudent, StudentDetails }
+import ./records { Class, Contact, SavedStudent, StudentDetails, YearKey }
 import ./roles
 import ./state { ContactKey, State, StudentKey }
 import ./subtraction { CountedClass, Pool }
@@ -232,10 +232,25 @@ pub fn pool_of(db: State, pooled: [(Text, Class)], spared_ids: [Text]) -> Pool {
 
 // ## Published years
 
-// What the latest range of this class's year counted, even if it has been taken down.
+// What the year's latest range counted, even if it has been taken down.
+pub fn latest_pool_for(_: Staff, db: State, year: YearKey) -> Pool? {
+  read_pool(try db.year_pools.get(year))
+}
+
+// What was counted by the range that this class's own could be subtracted from. That's its year's
+// latest, unless the class was counted by another year that has since been merged with it.
 pub fn published_pool_for(_: Staff, db: State, class_id: Str) -> Pool? {
+  published_pool(db, class_id)
+}
+
+// This has results, so main.stet's claim only lets the one above and the rules call it.
+pub fn published_pool(db: State, class_id: Str) -> Pool? {
   claim identical(result, facts.published_pool(db, class_id))
 
-  stored = try db.year_pools.get(records.year_of((try db.classes.get(class_id)).details))
-  stored.read(private_rows.read_as(stored.owner))
+  year = records.year_of((try db.classes.get(class_id)).details)
+  merged = (db.merged_pools.get(year) else []).filter_map(stored => read_pool(stored))
+  merged.first_where(pool => pool.classes.any(it => it.id == class_id))
+    else read_pool(try db.year_pools.get(year))
 }
+
+fn read_pool(stored: Private<Pool>) -> Pool? { stored.read(private_rows.read_as(stored.owner)) }

@@ -131,10 +131,13 @@ pub spec fn is_exposed(marks: [Mark], director_ids: [Text]) -> Bool {
     or not is_safe_from_tutors(marks, director_ids)
 }
 
-// What the latest range of the class's year counted.
+// What the latest range of the class's year counted, or that of a merged year which counted it.
 pub spec fn published_pool(db: State, class_id: Str) -> Pool? {
   details = (try db.classes.row(class_id)).details
-  inside(try db.year_pools.row((details.exam_date.year, records.name_key(details.exam))))
+  year: YearKey = (details.exam_date.year, records.name_key(details.exam))
+  merged = (db.merged_pools.row(year) else []).filter_map(stored => inside(stored))
+  merged.first_where(pool => pool.classes.any(it => it.id == class_id))
+    else inside(try db.year_pools.row(year))
 }
 
 // A range of this class would be its first, and would expose the rest of its year's latest.

@@ -24,6 +24,7 @@ claim never uses private_rows.read_as except [
   access.totals,
   access.marks_for,
   access.pool_for,
+  access.latest_pool_for,
   access.published_pool_for,
   state.State.rules,
 ]

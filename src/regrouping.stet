@@ -17,6 +17,7 @@ fn State.regroup(edit self) {
   @year_targets.clear()
   @year_publications.clear()
   @year_pools.clear()
+  @merged_pools.clear()
 
   for (old_year, target) in saved.year_targets.all().to_list() {
     year = records.current_key(old_year)
@@ -25,10 +26,19 @@ fn State.regroup(edit self) {
 
   ranges = saved.year_publications.all().to_list()
   for (key, range) in ranges.sorted_by(row => saved.turn_of(row.0)) {
-    year = records.current_key((key.0, key.1))
+    old_year = (key.0, key.1)
+    year = records.current_key(old_year)
     @year_publications.insert((year.0, year.1, @year_publications.count_under(year)), range)
-    if saved.year_pools.get((key.0, key.1)) is some(pool) { @year_pools.put(year, pool) }
+    if saved.latest_key(old_year) == key { @bring_pools(saved, old_year, year) }
   }
+}
+
+// The pool that's brought last is the year's own.
+fn State.bring_pools(edit self, saved: State, old_year: YearKey, year: YearKey) {
+  var others = (@merged_pools.get(year) else []) + (saved.merged_pools.get(old_year) else [])
+  if @year_pools.get(year) is some(earlier) { others.push(earlier) }
+  if not others.is_empty() { @merged_pools.put(year, others) }
+  @year_pools.put(year, saved.year_pools.get(old_year) else panic("a range is saved with its pool"))
 }
 
 // When the range was published, but never before its year's earlier ones, since a clock can be set

@@ -21,6 +21,7 @@ pub State is saved_state.Stored {
       year_targets,
       year_publications,
       year_pools,
+      merged_pools,
       regroupings,
     } = after
 
@@ -259,6 +260,7 @@ pub State is saved_state.Stored {
         and pool.director_ids == access.director_ids(tx.members)
         and pool.classes.map(it => it.id) == added.class_ids
         and pool.classes.all(it => it.marks == access.marks_in(before, it.id))
+        and not merged_pools.has((key.0, key.1))
     })
 
     kept_counts = tx.keeps_rule("a year's range is saved with what it counted", pools_are_true)
@@ -270,6 +272,14 @@ pub State is saved_state.Stored {
 
     kept_pools = tx.keeps_rule("what a year's latest range counted is kept as it was", pools_stay)
     proved require kept_pools
+
+    merged_stay = merged_pools.all_changes(before.merged_pools, (year, _, _) => {
+      year_publications.count_under(year) > before.year_publications.count_under(year)
+    })
+
+    kept_merged =
+      tx.keeps_rule("what merged years counted is kept until they're published as one", merged_stay)
+    proved require kept_merged
 
     years_are_newest = year_publications.all_changes(before.year_publications, (key, was, _) => {
       was is not none or key.2 == before.year_publications.count_under((key.0, key.1))
@@ -307,8 +317,7 @@ fn is_true(db: State, class_id: Str, publication: Publication) -> Bool {
 fn exposes_rest(db: State, class_id: Str) -> Bool {
   claim result == facts.would_expose_rest(db, class_id)
 
-  db.classes.get(class_id) is some(class)
-    and inside(db.year_pools.get(records.year_of(class.details))) is some(pool)
+  access.published_pool(db, class_id) is some(pool)
     and pool.rest_left_by(db, class_id) is some(rest)
     and rest.is_exposed()
 }

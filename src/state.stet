@@ -49,6 +49,10 @@ pub type State {
   // What each year's latest range counted. It has results, so only access.stet can read one.
   pub year_pools: store.Table<YearKey, Private<Pool>> = store.Table(),
 
+  // If several published years have become one, what the last range of each of the others counted.
+  // Those can still be subtracted from, so they're kept until the whole year is published.
+  pub merged_pools: store.Table<YearKey, List<Private<Pool>>> = store.Table(),
+
   // How often the years have been moved to new keys, which is how the rules tell that change apart.
   regroupings: Int = 0,
 }

@@ -420,3 +420,36 @@ test "a regrouped year's own ranges keep their order, even if the clock was set 
   expect sample.year_publications.all().values().map(it => it.author_id)
     == ["first", "second", "third"]
 }
+
+// Winter and Spring were published as one year, and another spelling's range came later.
+fn merged_year() -> State {
+  var sample = started_year()
+  sample.publications.remove(("winter", 0))
+  sample.contacts.insert(("spring", "vic", 0), Private("vic", contact("ann", :failed)))
+  sample.put_year(year_range(high: 67, unknown: 0))
+  sample.put_labeled((2027, "BAR EXAM"), "later", 1)
+  for _ in 0..each(1, 2) { sample.regroup() }
+  sample
+}
+
+test "a class's first range doesn't expose the rest of a year that has been merged" {
+  expect broken_from(
+    merged_year(),
+    "director",
+    db => db.publications.put(("winter", 0), publication(80, 80, 0)),
+  ) == "a class's first range doesn't expose its year's rest"
+}
+
+test "what merged years counted is kept until they're published as one" {
+  year: YearKey = (first_range.0, first_range.1)
+  next: YearRangeKey = (year.0, year.1, 2)
+  (sample, range) = (merged_year(), year_range(high: 67, unknown: 0))
+  expect broken_from(sample, "director", db => db.merged_pools.remove(year))
+    == "what merged years counted is kept until they're published as one"
+  expect broken_from(sample, "director", db => db.put_year(range, key: next))
+    == "a year's range is saved with what it counted"
+  expect broken_from(sample, "director", db => {
+    db.put_year(range, key: next)
+    db.merged_pools.remove(year)
+  }) == ""
+}

@@ -170,7 +170,7 @@ pub fn year_warnings(db: State, pool: Pool) -> List<Text> {
   warnings
 }
 
-// `pool` is what the latest range of the class's year counted.
+// `pool` is what was counted by the year's range that the class's could be subtracted from.
 pub fn class_warnings(db: State, pool: Pool, class_id: Str, offered: Figures) -> List<Text> {
   var warnings = List<Text>()
   if pool.rest_left_by(db, class_id) is some(rest) { warnings = small_rest_warnings(db, rest) }

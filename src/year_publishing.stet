@@ -65,6 +65,7 @@ export mutation publish(
       prove identical(facts.inside(Private("", pool)), some(pool))
       db.year_publications.insert(key, publication)
       db.year_pools.put(year, Private("", pool))
+      db.merged_pools.remove(year)
     }
   }
 }
@@ -118,10 +119,8 @@ fn YearStatus.new(
   var warnings = List<Text>()
   if offer is :ready(_) {
     warnings = subtraction.year_warnings(db, pool)
-
-    // Any of the year's classes leads to what its last range counted.
     if not is_close_to_last
-        and access.published_pool_for(staff, db, classes[0].0) is some(last)
+        and access.latest_pool_for(staff, db, year) is some(last)
         and has_gained_only_failures(giveaways.everyone(last.marks()), tally) {
       warnings.push(
         "This year has more known failures than its last range counted, and no more known passes, so comparing the two could give those failures away."
