@@ -32,6 +32,9 @@ The range:
   a class or moved to another, and the class isn't deleted.
 - A class never gains a second student of the same name unless a director has said that they're
   different people.
+- These never make two names differ, whether they're students' or exams': case, with i, ı, İ and I as
+  one letter; spaces, even ones left out; invisible characters; and the kind of apostrophe or dash.
+  A name is still shown as it was typed.
 - Someone who is on a locked list by mistake stays on it, and counts as unknown.
 - A student's name is never edited, or one could be swapped for another on a locked list.
 - Whatever the unknown results turn out to be, the true pass rate is inside the range that's shown.
@@ -72,8 +75,8 @@ Publishing:
 - Follow-up can't start before the day of the exam, and the exam can't then be moved to the future.
 - A student who was left out can still be added after follow-up has started.
 - If a pasted name is already in the class, or is twice in the paste, nobody is added until the
-  director confirms that these are different people. Case and spacing don't make names differ. The
-  same name, phone and email is refused outright.
+  director confirms that these are different people. The same name, phone and email is refused
+  outright, unless there's no phone and no email.
 - A confirmation covers only the students who were shown. If anyone with that name has been added or
   had their details corrected since, the director is asked again.
 - A pasted line is refused if its name is a heading such as "Student name", or has 5 or more digits.
@@ -110,6 +113,11 @@ Publishing:
   that the two could be compared. That includes no growth at all. It's never a reason to refuse.
 - A range that's already up stays up, and can be taken down, even if it would be refused now.
 - A year's exam is spelled as in the earliest-created of the classes that it counts.
+- Years that were saved under two spellings of one exam are one year, with the ranges of both and the
+  higher target. The range that was published last is its latest, so if that was taken down, visitors
+  see neither.
+- Until such a year is published again, a class's first range is checked against the last range of
+  the spelling that counted it, for refusals and warnings alike.
 - A year has no target until a director gives it one, and emptying the field removes it. The target
   belongs to the exam and year, so it doesn't follow a class that's moved.
 - Visitors see years above classes, latest year first, then by exam name. A year names no class.
@@ -117,7 +125,7 @@ Publishing:
 - "Tutors as they were" includes who was a director then, so a later change of role doesn't change
   whether a class's first range would expose the rest.
 - A class that its year's latest range didn't count can't be subtracted from that range, so it's
-  neither refused nor warned about because of it.
+  neither refused nor warned about because of that one.
 - The warning about comparing applies between a year's ranges as between a class's.
 - Where that warning doesn't show, a director is warned if a year has more known failures than its
   last range counted, even one taken down, and no more known passes. It's never a reason to refuse,

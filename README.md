@@ -24,6 +24,7 @@ A range has no names, and needs 5 known passes and failures, of which one is a p
 Anyone can subtract classes' ranges from their year's. That leaves *the rest*, its classes that have never been published, and a range is refused if it would leave a visitor or a tutor with only failures there. These limits remain:
 - A small rest can reveal passes. The director is warned if it has 1 to 4 known passes and failures, but isn't stopped.
 - Ranges from different moments can be compared, whether they're two of a year's, or a year's and a class's. The difference may be all failures. Between a year's range and a class's, there's a warning only if they're fewer than 5 known results apart. A year's new range is compared only with its last, and as a whole, so one more pass spares the warning about failures even if it's a tutor's own student's.
+- When two spellings of an exam have become one year, the ranges that each had before can be compared with later ones in the same way. A class is checked against the range that counted it only until the whole year is published.
 - Directors are trusted to name and date exams truthfully. A class under another name or date is in another year, and it can be moved until a published year has counted it.
 
 ## What's proved
@@ -59,7 +60,7 @@ Publishing, whatever request is sent (src/rules.stet):
 What a new range gives away (src/rules.stet, src/giveaways.stet, src/subtraction.stet):
 - It rests on at least 5 known passes and failures, of which at least one is a pass.
 - A tutor who subtracts their own students is never left with known failures and no known pass. Directors aren't checked, since they see every result.
-- A year's range is refused if its rest would leave a visitor or a tutor with failures and no pass. So is a class's first range, going by the results and tutors as they were when its year was last published.
+- A year's range is refused if its rest would leave a visitor or a tutor with failures and no pass. So is a class's first range, going by the results and tutors as they were when its year was last published. In a merged year that hasn't been published since, it goes by the last range of the spelling that counted the class.
 - If a year and its classes pass those checks on the same results and tutors, no adding or subtracting of their ranges leaves a visitor or a tutor with a group of other people's students whose known results are all failures. That the checks cover every order of publishing is only tested (src/public_page.tests). Ranges from different moments aren't covered at all, and the limits above say what they can reveal.
 - Once follow-up has started, only these checks stop a director from being offered a range (src/publishing.stet, src/year_publishing.stet).
 
@@ -70,7 +71,8 @@ Who sees what:
 - That tutors can't open the directors' figures (years, the timeline, publishing and the team), and that visitors can open nothing of the staff's, is only tested.
 
 Where the proofs stop:
-- **Which spellings are one name is only tested,** for students and for exams. Spellings that aren't matched let a student be counted twice, or split a year in two. Today that happens with a straight and a curly apostrophe, Turkish capitals, and a space that's left out, as REVIEWS.md shows.
+- **Which spellings are one name is only tested,** for students and for exams. Case, spaces, invisible characters and the kind of apostrophe or dash make no difference (share/spelling.stet). Accents, word order and misspellings still do, and so do full-width letters and digits, and an apostrophe or a dash that's left out. So `Jose Ruiz` and `José Ruiz` are added with no question, and such a difference in an exam's name splits its year in two.
+- As the server starts, it merges years that were saved under two spellings (src/regrouping.stet). That change isn't held to the rules about years, and what it keeps is only tested. It's proved that no user's request can make it.
 - The proofs are about the arithmetic, and what the server saves and sends. What a screen shows, its warnings, and what its forms send are only tested.
 - Most say what can't happen. That a change does what was asked is proved for recording results and publishing a year. For the others, such as adding students, choosing their tutor or taking a range down, it's only tested. That a request isn't wrongly refused is proved only for opening a class and its list, and for being offered a range.
 - They take the store and sign-in on trust, and finding which tutors are directors is only tested. They don't cover a request that panics, or rows that were saved before this build.

@@ -5,6 +5,7 @@ import server/backend { User }
 import server/private_rows { Private }
 import ../share/outcomes { Outcome }
 import ../share/rates { Tally }
+import ../share/spelling
 import ./giveaways { Mark }
 import ./records { Class, Contact, SavedStudent, StudentDetails, YearKey }
 import ./state { ContactKey, State, StudentKey, YearRangeKey }
@@ -107,7 +108,7 @@ pub spec fn is_newest(db: State, class_id: Str, number: Int) -> Bool {
 pub spec fn classes_in(db: State, year: YearKey, today: time.Date) -> [(Text, Class)] {
   db.classes.entries().filter(((id, class)) => {
     class.details.exam_date.year == year.0
-      and records.name_key(class.details.exam) == year.1
+      and spelling.name_key(class.details.exam) == year.1
       and class.details.exam_date <= today
       and db.students.count_under(id) > 0
   })
@@ -134,7 +135,7 @@ pub spec fn is_exposed(marks: [Mark], director_ids: [Text]) -> Bool {
 // What the latest range of the class's year counted, or that of a merged year which counted it.
 pub spec fn published_pool(db: State, class_id: Str) -> Pool? {
   details = (try db.classes.row(class_id)).details
-  year: YearKey = (details.exam_date.year, records.name_key(details.exam))
+  year: YearKey = (details.exam_date.year, spelling.name_key(details.exam))
   merged = (db.merged_pools.row(year) else []).filter_map(stored => inside(stored))
   merged.first_where(pool => pool.classes.any(it => it.id == class_id))
     else inside(try db.year_pools.row(year))

@@ -2,6 +2,7 @@
 import test_tabs { css }
 import server/scenarios
 import ./classes { mixed_results, school_with }
+import ./merged_years
 import ./sample_school { sample_school }
 import ./year_publishing { publish_year }
 import ./years { Office, results }
@@ -20,7 +21,12 @@ pub fn play_in_zone(zone: Str, scene: fn()) {
     "SITE_URL=https://app.example",
   ]
 
-  scenarios.run(main, settings: settings, scene)
+  scenarios.run(either_program, settings: settings, scene)
+}
+
+// A scene can stop the server, and leave rows that only an earlier release could have saved.
+fn either_program() -> u8 {
+  if Env.get("AS") == "earlier release" { merged_years.publish_by_earlier_keys() } else { main() }
 }
 
 test "each screen fits a phone" with scenarios, test_tabs {

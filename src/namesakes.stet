@@ -2,6 +2,7 @@
 // only a director can say that two students with one name are different people.
 import calls
 import unicode
+import ../share/spelling
 import ./records { StudentDetails }
 
 // Everyone who would have one name: those who are in the class, and those who are being added. A
@@ -67,10 +68,11 @@ pub fn clashes(listed: [StudentDetails], newcomers: [StudentDetails]) -> List<Cl
   by_name.values().filter(clash => clash.listed.size + clash.pasted.size > 1)
 }
 
-// The same name, phone and email can't be confirmed as someone else.
+// The same name, phone and email can't be confirmed as someone else. A name by itself can.
 fn check_all_new(listed: [StudentDetails], newcomers: [StudentDetails]) {
   var identities = Set.of(listed.map(identity))
   for details in newcomers {
+    if details.phone.is_empty() and details.email.is_empty() { continue }
     if identities.has(identity(details)) {
       fail calls.invalid("{details.name} would be on this class's list twice, so nobody was added.")
     }
@@ -84,4 +86,4 @@ fn identity(details: StudentDetails) -> (Text, List<u8>, Text) {
   (name_key(details), digits, unicode.lower(details.email))
 }
 
-fn name_key(details: StudentDetails) -> Text { records.name_key(details.name) }
+fn name_key(details: StudentDetails) -> Text { spelling.name_key(details.name) }

@@ -1,6 +1,7 @@
 // All that a visitor can read.
 import time
 import server/backend { ServerZone, User }
+import ../share/spelling
 import ./figures { Figures, YearFigures }
 import ./records { Name }
 import ./state { State, YearRangeKey }
@@ -58,7 +59,7 @@ export query years(_: User?, db: State) -> List<PublishedYear> by anyone {
   db.year_publications.all()
     .to_list()
     .filter(((key, it)) => not it.is_taken_down and db.latest_key((key.0, key.1)) == key)
-    .sorted_by(((key, _)) => (-key.0, key.1[..]))
+    .sorted_by(((key, it)) => (-key.0, spelling.sort_key(it.figures.exam)))
     .map(((_, it)) => PublishedYear { figures: it.figures, day: it.day })
 }
 

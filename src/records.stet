@@ -1,16 +1,13 @@
 // The rows that the server saves. A form shows the message that follows each `where`.
 import time
-import unicode
 import server/store
 import ../share/contact_details
 import ../share/outcomes { Outcome }
+import ../share/spelling { name_key }
 import ./figures { Figures, YearFigures }
 
 pub type Name = Text
   where not it.is_blank() and it.char_count() <= 100, "Enter a name of up to 100 characters."
-
-// Case and spacing don't make two names differ, whether they're students' or exams'.
-pub fn name_key(name: Str) -> Text { unicode.name_key(unicode.words(name).join(" ")) }
 
 pub type Target = Int where 1 <= it <= 100, "Choose a whole percentage from 1 to 100."
 

@@ -70,8 +70,11 @@ test "spaces that can't be seen on the page don't make a second student" {
     class_id = director.send(Server.classes.add(class_named("Winter")))
     director.send(Server.roster.add(class_id, "", [student_named("Sam Lee")]))
     again = student_named(each("Sam  Lee", "Sam\u{a0}Lee", " Sam\tLee "))
-    expect director.send(Server.roster.add(class_id, "", [again])) fails e
-      and e.message.ends_with("would be on this class's list twice, so nobody was added.")
+    expect director.send(Server.roster.add(class_id, "", [again])) fails e and e.code == "namesakes"
+    add_namesakes(director, class_id, [sam_on("555 0101")])
+    expect add_namesakes(director, class_id, [
+      StudentDetails { ..again, phone: "555 0101" },
+    ]) fails e and e.message.ends_with("would be on this class's list twice, so nobody was added.")
   })
 }
 
@@ -105,6 +108,7 @@ test "a student's old line isn't added again after their phone has been correcte
 table Spelling | typed: Str | person: Int {
   sam          | "Sam Lee"  | 0
   sloppy_sam   | "sam  LEE" | 0
+  joined_sam   | "SamLee"   | 0
   kim          | "Kim Park" | 1
   tia          | "Tia Roy"  | 2
 }
@@ -153,8 +157,9 @@ test "a class gains a namesake only on a director's word" (changes: ListChanges)
         :confirm_oldest | :confirm_newest => if not questions.is_empty() {
           asked = questions[if change is :confirm_oldest { 0 } else { questions.size - 1 }]
           both = model + asked.lines
+          reachable = both.filter(line => line.1 is not :missing)
           is_allowed = namesakes_of(asked.lines, model) == namesakes_of(asked.lines, asked.listed)
-            and Set.of(both.map(line => (line.0.person, line.1))).size == both.size
+            and Set.of(reachable.map(line => (line.0.person, line.1))).size == reachable.size
           adding = Server.roster.add(class_id, "", asked.lines.map(student_on), asked.shown)
           expect director.post_call(adding).status() == if is_allowed { 200 } else { 400 }
           if is_allowed { model = both }

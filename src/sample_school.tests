@@ -103,6 +103,6 @@ pub fn sample_school() -> SampleSchool {
     wait(24h)
   }
 
-  publish_year(director, year: (2027, "bar exam"))
+  publish_year(director, year: (2027, "barexam"))
   SampleSchool { director, tutor, class_ids }
 }

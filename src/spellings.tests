@@ -1,8 +1,10 @@
 // Draws names, types each in two ways, and checks that students and exams are matched just when the
 // names are the same. The ways are written from NOTES.md, and share no code with the server.
+import unicode
 import ./classes { class_named }
 import ./namesakes
 import ./records { ClassDetails, Name, YearKey }
+import ./merged_years { earlier_key }
 import ./roster { student_named }
 
 // Each row has the ways to type one thing, with spaces between them.
@@ -71,5 +73,31 @@ test "each way to type a piece matches that piece and no other, whatever follows
       check_pair([stroke], [Stroke { piece: other, way: 0, gap: 0 }])
       check_pair([stroke], [])
     }
+  }
+}
+
+// Saved years and old links have only a key to go by.
+fn check_keys_lead_to_year(exam: Name) {
+  year = year_under(exam)
+  expect records.current_key(year) == year
+  expect records.current_key(earlier_key(year.0, exam)) == year
+}
+
+test "a year is found by its key, and by the one that it used to have" (
+  strokes: Strokes,
+  exam: Name,
+) {
+  check_keys_lead_to_year(typed(strokes))
+  check_keys_lead_to_year(exam)
+}
+
+// No later character has a case.
+test "every character matches its own capital and small forms, and keeps its year" {
+  set_time_limit(2m)
+  for code in 0..0x1f000 {
+    exam = Name("x{Char.of(code) else continue}")
+    check_keys_lead_to_year(exam)
+    expect year_under(Name(unicode.upper(exam))) == year_under(exam)
+    expect year_under(Name(unicode.lower(exam))) == year_under(exam)
   }
 }

@@ -224,12 +224,12 @@ test "only a director renames the school" {
 // ## Years
 
 test "only a director sets a year's target" {
-  expect broken_by("director", db => db.year_targets.put((2027, "bar exam"), 50)) == ""
-  expect broken_by("ann", db => db.year_targets.put((2027, "bar exam"), 50))
+  expect broken_by("director", db => db.year_targets.put((2027, "barexam"), 50)) == ""
+  expect broken_by("ann", db => db.year_targets.put((2027, "barexam"), 50))
     == "only a director sets a year's target"
 }
 
-const first_range: YearRangeKey = (2027, "bar exam", 0)
+const first_range: YearRangeKey = (2027, "barexam", 0)
 
 // Spring's follow-up has started too, so the year can be published.
 fn started_year() -> State {
@@ -304,7 +304,7 @@ test "a year's students pass the checks on a class's" {
 }
 
 test "a new range comes after its year's earlier ones" {
-  key: YearRangeKey = (2027, "bar exam", each(-1, 1))
+  key: YearRangeKey = (2027, "barexam", each(-1, 1))
   expect broken_from(started_year(), "director", db => db.put_year(year_range(), key: key))
     == "a new range comes after its year's earlier ones"
 }
@@ -338,7 +338,7 @@ test "a class's first range doesn't expose its year's rest" {
 }
 
 fn State.empty_pool(edit self) {
-  @year_pools.put((2027, "bar exam"), Private("", Pool { classes: [], director_ids: [] }))
+  @year_pools.put((2027, "barexam"), Private("", Pool { classes: [], director_ids: [] }))
 }
 
 test "a year's range is saved with what it counted" {
@@ -453,3 +453,6 @@ test "what merged years counted is kept until they're published as one" {
     db.merged_pools.remove(year)
   }) == ""
 }
+
+// Lets a test's change past the rules about years.
+pub fn pass_as_regrouping(edit db: State) { db.regroupings += 1 }

@@ -77,7 +77,7 @@ test "a class whose exam is tomorrow, by the school's calendar, doesn't hold its
     office = Office()
     _ = office.class("Today", results(passed: 5), date: "2027-02-28")
     _ = office.draft("Tomorrow", 5, date: "2027-03-01")
-    publish_year(office.director, year: (2027, "bar exam"))
+    publish_year(office.director, year: (2027, "barexam"))
     expect public_years() == ["Bar exam 2027: 100-100 of 5 in 1 on 2027-02-28"]
   })
 }
@@ -117,10 +117,10 @@ test "a year's students have to pass the check on tutors" {
     office = Office()
     _ = office.class("A", results(passed: 5), exam: "Patent exam")
     _ = office.class("B", [:failed], exam: "Patent exam", tutor_id: invited("Bo").1)
-    expect publish_year(office.director, year: (2026, "patent exam")) fails e
+    expect publish_year(office.director, year: (2026, "patentexam")) fails e
       and e.message.starts_with("Ann could subtract their own students from a range")
     office.director.send(Server.people.set_role(office.ann_id, :director))
-    publish_year(office.director, year: (2026, "patent exam"))
+    publish_year(office.director, year: (2026, "patentexam"))
   })
 }
 

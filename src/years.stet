@@ -3,6 +3,7 @@ import calls { Edit }
 import time
 import server/backend { Now, ServerZone, Staff }
 import ../share/rates { Tally }
+import ../share/spelling
 import ./access
 import ./giveaways
 import ./records { Class, Target, YearKey }
@@ -56,21 +57,23 @@ export query list(staff: Staff, db: State, now: Now, zone: ServerZone) -> List<Y
 
   by_year
     .map((year, classes) => YearSummary(db, staff, year, classes))
-    .sorted_by(it => (-it.year.0, it.year.1[..]))
+    .sorted_by(it => (-it.year.0, spelling.sort_key(it.exam)))
 }
 
+// `linked` comes from the screen's address, which may have been bookmarked long ago.
 export query one(
   staff: Staff,
   db: State,
   now: Now,
   zone: ServerZone,
-  year: YearKey,
+  linked: YearKey,
 ) -> YearSummary {
-  spec counted = facts.classes_in(db, year, zone.to_local(now).date)
+  spec counted = facts.classes_in(db, records.current_key(linked), zone.to_local(now).date)
   claim if succeeds {
     facts.is_count_of(result.tally, facts.marks_across(db, counted), _ => true)
   }
 
+  year = records.current_key(linked)
   YearSummary(db, staff, year, classes_of(db, year, zone.to_local(now).date))
 }
 

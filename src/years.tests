@@ -14,7 +14,7 @@ import ./public_page
 
 with scenarios
 
-pub const bar_2026: YearKey = (2026, "bar exam")
+pub const bar_2026: YearKey = (2026, "barexam")
 
 // A school that starts with no classes, and with Ann as its only tutor.
 pub type Office { pub director: TestClient, pub ann: TestClient, pub ann_id: Text }

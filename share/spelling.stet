@@ -1,0 +1,43 @@
+// Which ways of typing a name are the same name, whether it's a student's or an exam's.
+import unicode
+
+// These make no difference to it: case, with i, ı, İ and I as one letter; spaces; invisible
+// characters; and the kind of apostrophe or dash. A key is its own key.
+pub fn name_key(name: Str) -> Text {
+  var visible = ""
+  for character in name.chars {
+    if is_visible(character) { visible.push_char(character) }
+  }
+
+  var key = "", is_on_i = false
+  for character in unicode.nfd(unicode.name_key(visible)).chars {
+    plain = plainest(character)
+    if unicode.mark_category(plain) is none { is_on_i = plain == 'i' }
+
+    // İ has been taken apart into an i and this dot.
+    if not (is_on_i and plain == '\u{307}') { key.push_char(plain) }
+  }
+
+  unicode.nfc(key)
+}
+
+// U+2800 is a Braille cell with no dots.
+fn is_visible(character: Char) -> Bool {
+  not (character.is_space()
+    or unicode.is_default_ignorable(character)
+    or unicode.category(character) is :control
+    or character == '\u{2800}')
+}
+
+fn plainest(character: Char) -> Char {
+  match character {
+    'ı' => 'i'
+    '’' | '‘' | '‛' | '`' | '´' | '′' | '\u{2035}' | '＇' => '\''
+    'ʼ' | 'ʻ' | 'ʽ' | 'ʹ' | 'ʾ' | 'ʿ' | 'ꞌ' | '՚' | '\u{5f3}' => '\''
+    '−' | '⁃' => '-'
+    else => if unicode.category(character) is :dash_punctuation { '-' } else { character }
+  }
+}
+
+// Puts names in order. Unlike `name_key` it keeps their spaces, so "Tax law" is before "Taxation".
+pub fn sort_key(name: Str) -> Text { unicode.name_key(unicode.words(name).join(" ")) }

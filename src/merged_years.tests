@@ -1,0 +1,129 @@
+// The server starts on years that were saved when only case and extra spaces were ignored.
+import test_tabs { css, open_tab }
+import time
+import unicode
+import server/private_rows { Private }
+import server/rules
+import server/saved_state
+import server/scenarios { kill, start }
+import ./access
+import ./contacts { report }
+import ./figures
+import ./giveaways
+import ./main { play }
+import ./publishing { publish_class }
+import ./records { Class, Target, YearKey, YearPublication }
+import ./roster { ids_in }
+import ./state { database, State }
+import ./year_publishing { public_years, publish_year, year_status }
+import ./years { Office, results }
+
+pub fn earlier_key(year: Int, exam: Str) -> YearKey {
+  (year, unicode.name_key(unicode.words(exam).join(" ")))
+}
+
+// Publishes each year, a day apart from February 1, and gives it its first class's target.
+pub fn publish_by_earlier_keys() -> u8 {
+  {
+    with saved_state.Store = database.open(state.store_options) {
+      database.change(rules.no_caller(), (db, _) => publish_all(edit db))
+    }
+  } catch e {
+    panic("{e}")
+  }
+
+  0
+}
+
+fn publish_all(edit db: State) {
+  state.pass_as_regrouping(edit db)
+  var by_year = Map<YearKey, List<(Text, Class)>>()
+  for (id, class) in db.classes.all().to_list() {
+    year = earlier_key(class.details.exam_date.year, class.details.exam)
+    by_year.get_or_insert(year, []).push((id, class))
+  }
+
+  var at = time.parse("2027-02-01T12:00:00Z") else panic("that's a time")
+  for year, classes in by_year {
+    pool = access.pool_of(db, classes, [])
+    range = YearPublication {
+      figures: figures.of_year(classes, giveaways.everyone(pool.marks())) else panic("it's empty"),
+      class_ids: classes.map(it => it.0),
+      day: time.date(at),
+      author_id: db.names.all().keys()[0],
+      at,
+    }
+
+    db.year_publications.insert((year.0, year.1, 0), range)
+    db.year_pools.put(year, Private("", pool))
+    db.year_targets.put(year, classes[0].1.details.target)
+    at += 24h
+  }
+}
+
+fn upgrade_after_publishing() {
+  kill()
+  start(["AS=earlier release"])
+  start(["AS=this release"])
+}
+
+const drivers_2026: YearKey = (2026, "driver'stest")
+
+test "two saved years become one, with both their ranges and the higher target"
+    with scenarios, test_tabs {
+  targets: (Target, Target) = each((80, 60), (60, 80))
+  play(() => {
+    office = Office()
+    first = office.class("A", results(passed: 9, failed: 1), exam: "Driver's test")
+    second = office.class("B", results(passed: 2, failed: 8), exam: "Driver’s test")
+    bar = office.class("C", results(passed: 5, failed: 1))
+    for (id, target) in [(first, targets.0), (copy second, targets.1), (bar, Target(70))] {
+      office.edit_class(id, it => { it.target = target })
+    }
+
+    upgrade_after_publishing()
+    expect public_years() == [
+      "Bar exam 2026: 83-84 of 6 in 1 on 2027-02-03",
+      "Driver’s test 2026: 20-20 of 10 in 1 on 2027-02-02",
+    ]
+    expect office.director.send(Server.years.list()).map(it => "{it.exam} {it.target else 0}")
+      == ["Bar exam 70", "Driver's test 80"]
+    expect year_status(office.director).is_up_to_date
+    expect office.edit_class(second, it => { it.exam = "Resit" }) fails e
+      and e.message.starts_with("A published year has counted this class")
+
+    // This is the address that the second year had.
+    tab = office.director.open_tab("/years/2026?exam=driver%E2%80%99s+test")
+    expect tab.texts(css("h1, .on-show")) == ["Driver's test 2026", "20% as of Feb 2, 2027"]
+    expect tab.texts(css(".past-ranges span"))
+      == ["20%", "Feb 2, 2027 · Director", "90%", "Feb 1, 2027 · Director"]
+    tab.click("Publish 55%")
+    tab.click("Publish")
+    kill()
+    start([])
+    expect public_years()[1] == "Driver's test 2026: 55-55 of 20 in 2 on 2027-03-01"
+    expect year_status(office.director, year: drivers_2026).past.map(it => it.range.low)
+      == [55, 20, 90]
+  })
+}
+
+test "a class that would expose a merged year's rest is refused until they're published as one"
+    with scenarios {
+  exams: List<records.Name> = ["Driver's test", "Driver’s test"]
+  is_latest = each(false, true)
+  play(() => {
+    office = Office()
+    if is_latest { _ = office.class("C", results(passed: 5), exam: exams[1]) }
+    passes = office.class("A", results(passed: 5), exam: exams[0])
+    failures = office.class("B", results(failed: 5), exam: exams[0])
+    if not is_latest { _ = office.class("C", results(passed: 5), exam: exams[1]) }
+
+    upgrade_after_publishing()
+    expect publish_class(office.director, passes) fails e
+      and e.message.starts_with("Subtracting classes' ranges from the year's would leave B.")
+    report(office.ann, ids_in(office.ann, failures)[0], :passed)
+    expect publish_class(office.director, passes) fails e and e.kind is :invalid
+    publish_year(office.director, year: drivers_2026)
+    publish_class(office.director, passes)
+  })
+}
