@@ -1,6 +1,7 @@
 import test_tabs { BrowserTab, css }
-import server/scenarios { becomes_true, wait }
-import ./contacts { School, report, school_of, standing_of }
+import server/scenarios { anonymous, as_user, becomes_true, wait }
+import ./account { sign_in_by_form }
+import ./contacts { School, mark, report, school_of, standing_of }
 import ./main { play }
 import ./people { invited }
 import ./roster
@@ -57,6 +58,64 @@ test "a missed call doesn't bury a result that a colleague has just recorded" {
     tab.click("Record")
     expect tab.has_text(css("body"), "has changed since")
     expect standing_of(school.ann, school.student_ids[0]).outcome is :failed
+  })
+}
+
+// Ann changes her password on another device, and then changes it back.
+fn end_anns_session(tab: BrowserTab) {
+  for (from, to) in [("a-password", "another-password"), ("another-password", "a-password")] {
+    signing_in = anonymous().post_call(Server.account.sign_in("ann@example.com", from))
+    as_user("ann").with_login(signing_in).send(Server.account.change_password(from, to))
+  }
+
+  expect becomes_true(60s, () => tab.is_visible("Your session has ended."))
+}
+
+fn sign_in_again(tab: BrowserTab, meanwhile: fn()) {
+  end_anns_session(tab)
+  meanwhile()
+  sign_in_by_form(tab, "ann", "a-password")
+}
+
+fn save_phone_offline(tab: BrowserTab, phone: Str, meanwhile: fn()) {
+  tab.click("Edit phone and email")
+  tab.type("Phone", phone)
+  tab.set_network(:offline)
+  tab.click("Save")
+  meanwhile()
+  wait(3s)
+  tab.set_network(:ok)
+  expect becomes_true(30s, () => tab.is_visible("Edit phone and email"))
+}
+
+test "a missed call doesn't overturn a pass that came while the tutor was interrupted" {
+  (signs_in, has_passed) = (each(false, true), each(true, false))
+  play(() => {
+    school = school_of(["Sam"])
+    tab = open_sam(school)
+    tab.click("No answer yet")
+    tab.type("Note (optional)", "Left a message")
+    if signs_in {
+      sign_in_again(tab, () => if has_passed { _ = mark(school.director, school.student_ids) })
+    } else {
+      save_phone_offline(tab, "555 0101", () => {
+        if has_passed { _ = mark(school.director, school.student_ids) }
+      })
+    }
+
+    tab.click("Record")
+    if has_passed {
+      expect tab.has_text(css("body"), "has changed since")
+      expect tab.value(css("textarea")) == "Left a message" and tab.is_checked("No answer yet")
+      expect school.histories() == ["Director: passed"]
+      tab.click("Record")
+      expect school.histories() == ["Director: passed, ann: no_answer"]
+    } else {
+      expect school.histories() == ["ann: no_answer"]
+    }
+
+    file = school.director.send(Server.students.one(school.student_ids[0]))
+    expect file.history[0].note == "Left a message"
   })
 }
 
