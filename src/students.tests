@@ -1,5 +1,6 @@
 import test_tabs { BrowserTab, css }
 import server/scenarios { anonymous, as_user, becomes_true, wait }
+import ../share/outcomes { Outcome }
 import ./account { sign_in_by_form }
 import ./contacts { School, mark, report, school_of, standing_of }
 import ./main { play }
@@ -117,6 +118,84 @@ test "a missed call doesn't overturn a pass that came while the tutor was interr
     file = school.director.send(Server.students.one(school.student_ids[0]))
     expect file.history[0].note == "Left a message"
   })
+}
+
+type Interruption = nothing | refresh | break_time | outage | sign_in | phone | phone_offline
+
+// A colleague may record something during the interruption, and Ann may press Record after it.
+data Spell { interruption: Interruption, colleagues: Outcome?, presses: Bool }
+type Spells = List<Spell> where it.size <= 4
+
+fn interrupt(tab: BrowserTab, interruption: Interruption, phone: Str, meanwhile: fn()) {
+  match interruption {
+    :nothing => meanwhile()
+    :refresh | :break_time => {
+      meanwhile()
+      wait(if interruption is :refresh { 15s } else { 11m })
+    }
+    :outage => {
+      tab.set_network(:offline)
+      meanwhile()
+      wait(2m)
+      tab.set_network(:ok)
+    }
+    :sign_in => sign_in_again(tab, meanwhile)
+    :phone => {
+      tab.click("Edit phone and email")
+      tab.type("Phone", phone)
+      meanwhile()
+      tab.click("Save")
+    }
+    :phone_offline => save_phone_offline(tab, phone, meanwhile)
+  }
+}
+
+// A press is stopped just when something has been recorded since the form opened or last stopped
+// her. Until she's let through, the form keeps what she typed.
+fn check_presses(spells: [Spell]) {
+  play(() => {
+    school = school_of(["Sam"])
+    (sam, tab) = (copy school.student_ids[0], open_sam(school))
+    tab.click("No answer yet")
+    tab.type("Note (optional)", "Left a message")
+    var entries = 0, told_of = 0
+    last_press = Spell { interruption: :nothing, colleagues: none, presses: true }
+    for i, spell in spells + [last_press, last_press] {
+      interrupt(tab, spell.interruption, "555 010{i}", () => {
+        if spell.colleagues is some(outcome) { report(school.director, sam, outcome) }
+      })
+
+      if spell.colleagues is not none { entries += 1 }
+      if not spell.presses { continue }
+      tab.click("Record")
+      history = school.director.send(Server.students.one(sam)).history
+      if told_of == entries {
+        expect history.size == entries + 1 and history[0].note == "Left a message"
+        return
+      }
+
+      expect history.size == entries and tab.has_text(css("body"), "has changed since")
+      expect tab.count(css(".history li")) == entries
+      told_of = entries
+    }
+  })
+}
+
+test "whatever interrupts a tutor, she's stopped just when there's an entry that's news to her" (
+  spells: Spells,
+) {
+  set_time_limit(2m)
+  check_presses(spells)
+}
+
+test "a tutor who has been stopped once is stopped again by a newer entry" {
+  set_time_limit(2m)
+  interruption = each(Interruption.all)
+  check_presses([Outcome.passed, :failed].map(it => Spell {
+    interruption,
+    colleagues: it,
+    presses: true,
+  }))
 }
 
 test "a result is recorded once, whatever the network does" {
