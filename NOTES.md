@@ -61,6 +61,8 @@ The record:
 - What has been recorded is never edited or erased. A correction is a new entry, and each entry says
   who made it and when.
 - A confirmed absence says how it was confirmed, and changing a known result says why.
+- Nobody's entry replaces a result that was recorded while their form was open, unless they've been
+  stopped and told. What they typed is kept, and they can then record it.
 - "Mark as passed" marks nobody who wasn't ticked and named in its confirmation.
 - The passes in one confirmation are saved together, once each, or not at all.
 

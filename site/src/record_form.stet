@@ -1,10 +1,11 @@
 // The form in which a tutor records what came of trying to reach a student.
-import calls
+import calls { Seen }
 import time
 import widgets/toasts
 import ../../share/outcomes { Outcome, days_between_tries }
 import ../../src/contacts { Standing }
 import ../../src/records { Note }
+import ../../src/students
 
 table effect_of(outcome: Outcome) -> Str {
   :passed      => "Raises the low end"
@@ -16,11 +17,22 @@ table effect_of(outcome: Outcome) -> Str {
 }
 
 pub view RecordForm(standing: Standing, on.record) {
-  live decision = calls.deciding_on(standing)
+  // The record as it was when the form opened, or last stopped them. `deciding_on` would take a
+  // colleague's entry for their own if it came with a sign-in or another save.
+  var seen = standing
   var chosen: Outcome? = none
 
   fn record(outcome: Outcome, note: Note, next_try: time.Date?) {
-    await Server.contacts.record(@decision.seen, outcome, note, next_try)
+    // allow(unchecked-edit): no refresh changes it.
+    await Server.contacts.record(Seen.of(@seen), outcome, note, next_try) catch refusal {
+      // The page may not have had the change yet.
+      if refusal.code == "changed_elsewhere" {
+        @seen = (await Server.students.one(standing.student_id)).standing
+      }
+
+      fail refusal
+    }
+
     toasts.show("{standing.name}: {outcome.label}", kind: :success)
     await on.record()
   }
