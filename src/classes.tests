@@ -63,6 +63,33 @@ test "a director sets up a class, mends a mistake, edits it and deletes it" with
   })
 }
 
+test "a class or an exam whose name has no letter or digit is refused" with test_tabs {
+  (label, is_new) = (each("Class name", "Exam"), each(true, false))
+  play(() => {
+    director = signed_in("director")
+    tab = director.open_tab("/classes")
+    tab.click("New class")
+    tab.type("Class name", "Winter")
+    tab.type("Exam", "Bar exam")
+    tab.type("Exam date", "2027-02-10")
+    tab.type("Target pass rate (%)", "75")
+    if not is_new {
+      tab.click("Create class")
+      tab.click("Edit class")
+    }
+
+    for name in ["\u{200e}", "---"] {
+      tab.type(label, name)
+      tab.click(if is_new { "Create class" } else { "Save" })
+      expect tab.texts(css(".field-error")) == ["Enter a name that has a letter or a digit."]
+      expect tab.attribute(label, "aria-invalid") == "true"
+    }
+
+    expect director.send(Server.classes.list()).map(it => it.details)
+      == List.filled(if is_new { 0 } else { 1 }, class_named("Winter"))
+  })
+}
+
 test "one director's edit doesn't overwrite another's" {
   play(() => {
     (director, (deputy, _)) = (signed_in("director"), invited("deputy", :director))

@@ -381,6 +381,35 @@ test "names that differ in an accent are both added with no question" with test_
   })
 }
 
+test "a pasted line with nothing visible is skipped" with test_tabs {
+  unseen = each("\u{200e}", "\u{200f}", "\u{ad}")
+  play(() => {
+    School { director, class_id, .. } = five_passes("Uma")
+    tab = director.open_tab("/classes/{class_id}")
+    tab.click("Add students")
+    tab.type("Students, one on each line", "Sam Lee\n{unseen}\nTia Wu")
+    expect tab.is_visible("2 students to add, 2 with no phone or email")
+    tab.click("Add to the list")
+    expect tab.texts(css(".range-figure")) == ["71–100%"]
+  })
+}
+
+test "a student whose name has no letter or digit is refused, pasted or not" with test_tabs {
+  play(() => {
+    School { director, class_id, .. } = five_passes("Uma")
+    tab = pasting(director, class_id, "\u{200e}, 555 0101\n---")
+    expect tab.texts(css(".preview .danger")) == [
+      "Line 1: begin with a name that has a letter or a digit.",
+      "Line 2: begin with a name that has a letter or a digit.",
+    ]
+    newcomers = [student_named("Tia"), student_named("\u{ad}")]
+    expect director.send(Server.roster.add(class_id, "", newcomers)) fails e
+      and e.message == "Nobody was added, because a name has no letter or digit."
+    _ = pasting(director, class_id, "李")
+    expect names_in(director, class_id)[5..] == ["李"]
+  })
+}
+
 fn pasting(director: TestClient, class_id: Str, lines: Str) -> BrowserTab {
   tab = director.open_tab("/classes/{class_id}")
   tab.click("Add students")
