@@ -21,6 +21,18 @@ pub fn name_key(name: Str) -> Text {
   unicode.nfc(key)
 }
 
+// It may be in any script, but has to be visible. A new student, class or exam needs one.
+pub fn has_letter_or_digit(name: Str) -> Bool {
+  for character in name_key(name).chars {
+    if unicode.is_letter(character)
+        or unicode.category(character) is :decimal_number | :letter_number | :other_number {
+      return true
+    }
+  }
+
+  false
+}
+
 // U+2800 is a Braille cell with no dots.
 fn is_visible(character: Char) -> Bool {
   not (character.is_space()

@@ -62,6 +62,15 @@ pub State is saved_state.Stored {
       tx.keeps_rule("a class stays in a published year that has counted it", stay_counted)
     proved require kept_counted
 
+    classes_are_named = classes.all_changes(before.classes, (_, was, now) => {
+      is_kept_or_readable(was?.details.name, now?.details.name)
+        and is_kept_or_readable(was?.details.exam, now?.details.exam)
+    })
+
+    kept_class_names =
+      tx.keeps_rule("a new name for a class or an exam has a letter or a digit", classes_are_named)
+    proved require kept_class_names
+
     // ## Students
 
     are_own = students.all_changes(before.students, (_, was, now) => {
@@ -87,6 +96,14 @@ pub State is saved_state.Stored {
 
     kept_names = tx.keeps_rule("a student isn't swapped for someone else", keep_names)
     proved require kept_names
+
+    students_are_named = students.all_changes(before.students, (_, was, now) => {
+      is_kept_or_readable(inside(was)?.details.name, inside(now)?.details.name)
+    })
+
+    kept_student_names =
+      tx.keeps_rule("a new student's name has a letter or a digit", students_are_named)
+    proved require kept_student_names
 
     // ## Contacts
 
@@ -300,6 +317,12 @@ pub State is saved_state.Stored {
     )
     checks.guard_rule("every student is in a class that exists", have_classes and are_emptied)
   }
+}
+
+// An earlier release may have saved a name that has neither.
+fn is_kept_or_readable(was: Name?, now: Name?) -> Bool {
+  name = now else return true
+  was == name or spelling.has_letter_or_digit(name)
 }
 
 fn had_known_result(before: State, key: ContactKey) -> Bool {

@@ -8,6 +8,7 @@ import server/private_rows { Private }
 import server/rules as server_rules
 import server/saved_state
 import server/store
+import ../share/spelling
 import ./access
 import ./facts
 import ./figures

@@ -108,6 +108,27 @@ test "a student isn't swapped for someone else" {
     == "a student isn't swapped for someone else"
 }
 
+test "a new student's name has a letter or a digit, and an old one needn't" {
+  nameless = student("\u{200e}")
+  expect broken_by("director", db => db.students.put(("winter", "new"), Private("", nameless)))
+    == "a new student's name has a letter or a digit"
+
+  var sample = sample_state()
+  sample.students.put(sam, Private("ann", nameless))
+  expect broken_from(sample, "director", db => db.students.put(sam, Private("bo", nameless))) == ""
+}
+
+test "a new name for a class or an exam has a letter or a digit, and an old one needn't" {
+  details = each(class_named("---"), records.ClassDetails { ..class_named("Spring"), exam: "---" })
+  expect broken_by("director", db => db.classes.put(each("spring", "summer"), Class { details }))
+    == "a new name for a class or an exam has a letter or a digit"
+
+  var sample = sample_state()
+  sample.classes.put("spring", Class { details })
+  started = Class { details, is_started: true }
+  expect broken_from(sample, "director", db => db.classes.put("spring", started)) == ""
+}
+
 test "every student is in a class that exists" {
   rule = "every student is in a class that exists"
   expect broken_by("director", db => db.classes.remove("spring")) == rule

@@ -48,3 +48,42 @@ test "whatever is between a name and a phone, the phone is read as one or the li
   expect list.students.any(student => student.phone.ends_with("555 0101"))
     or not list.problems.is_empty()
 }
+
+table Symbol    | typed: Str | is_visible: Bool | is_letter_or_digit: Bool {
+  space         | " "        | false            | false
+  wide_space    | "\u{3000}" | false            | false
+  left_mark     | "\u{200e}" | false            | false
+  right_mark    | "\u{200f}" | false            | false
+  embedding     | "\u{202a}" | false            | false
+  soft_hyphen   | "\u{ad}"   | false            | false
+  selector      | "\u{fe0f}" | false            | false
+  hangul_filler | "\u{3164}" | false            | false
+  blank_braille | "\u{2800}" | false            | false
+  control       | "\u{1}"    | false            | false
+  dash          | "-"        | true             | false
+  apostrophe    | "ʼ"        | true             | false
+  accent        | "\u{301}"  | true             | false
+  emoji         | "🙂"       | true             | false
+  latin         | "x"        | true             | true
+  chinese       | "李"       | true             | true
+  hebrew        | "\u{5d0}"  | true             | true
+  digit         | "\u{967}"  | true             | true
+  roman_numeral | "Ⅷ"        | true             | true
+}
+
+type Symbols = List<Symbol> where it.size <= 6
+
+fn check_line(symbols: [Symbol]) {
+  list = read("Sam\n{symbols.map(it => it.typed).join("")}\nTia")
+  is_student = symbols.any(it => it.is_letter_or_digit)
+  expect list.students.size == if is_student { 3 } else { 2 }
+  expect list.problems.size
+    == if not is_student and symbols.any(it => it.is_visible) { 1 } else { 0 }
+}
+
+test "a line is a student if it has a letter or a digit, and is skipped if nothing shows" (
+  symbols: Symbols,
+) {
+  check_line(symbols)
+  for symbol in Symbol.all { check_line([symbol]) }
+}
