@@ -35,6 +35,8 @@ The range:
 - These never make two names differ, whether they're students' or exams': case, with i, ı, İ and I as
   one letter; spaces, even ones left out; invisible characters; and the kind of apostrophe or dash.
   A name is still shown as it was typed.
+- A new student, and a new name for a class or an exam, has a visible letter or digit, in any script.
+  One that was saved without stays as it is, and that student still counts.
 - Someone who is on a locked list by mistake stays on it, and counts as unknown.
 - A student's name is never edited, or one could be swapped for another on a locked list.
 - Whatever the unknown results turn out to be, the true pass rate is inside the range that's shown.
@@ -81,6 +83,7 @@ Publishing:
   outright, unless there's no phone and no email.
 - A confirmation covers only the students who were shown. If anyone with that name has been added or
   had their details corrected since, the director is asked again.
+- A pasted line with nothing visible is skipped.
 - A pasted line is refused if its name is a heading such as "Student name", or has 5 or more digits.
   Other headings aren't recognized, so the form shows the first and last names that it would add.
 - An absence is confirmed when the student or the exam board says so, and the tutor writes down

@@ -40,6 +40,7 @@ The count (src/access.stet, src/years.stet):
 
 Classes and records, whatever request is sent (src/rules.stet):
 - Nobody leaves a class once its follow-up has started, and that class is never unlocked or deleted. A student's name is never edited.
+- A new student's name, and a new name for a class or an exam, passes the test for a visible letter or digit. Which characters pass it is only tested.
 - Only a director sets up classes and targets, adds, removes or reassigns students, and publishes. Only a student's tutor or a director changes their details or records a contact, and no contact is recorded before follow-up starts.
 - What has been recorded is never edited or erased, and has the account that recorded it and the true time. A new entry comes after the student's earlier ones, and has the result and the note that were sent (src/contacts.stet).
 - A confirmed absence (src/records.stet) and a change to a known result each have a note that isn't blank.

@@ -33,6 +33,15 @@ pub fn has_letter_or_digit(name: Str) -> Bool {
   false
 }
 
+// Unlike `is_blank`, this knows direction marks, soft hyphens and the like.
+pub fn looks_empty(text: Str) -> Bool {
+  for character in text.chars {
+    if is_visible(character) { return false }
+  }
+
+  true
+}
+
 // U+2800 is a Braille cell with no dots.
 fn is_visible(character: Char) -> Bool {
   not (character.is_space()

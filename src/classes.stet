@@ -2,6 +2,7 @@
 import calls { Edit, Seen }
 import server/backend { Now, ServerZone, Staff, Tx, User }
 import ../share/rates { Range, Tally }
+import ../share/spelling
 import ./access
 import ./facts
 import ./records { Class, ClassDetails }
@@ -72,6 +73,7 @@ export query one(user: User, db: State, id: Text) -> ClassSummary {
 }
 
 export mutation add(_: Staff, edit db: State, edit tx: Tx, details: ClassDetails) -> Text {
+  check_names(details, none)
   id = tx.new_id()
   db.classes.insert(id, Class { details })
   id
@@ -86,8 +88,9 @@ export mutation update(
   change: Edit<ClassDetails>,
 ) -> ClassDetails {
   var class = access.class(db, User.of_staff(staff), id)
-  year = records.year_of(class.details)
-  class.details = change.over(class.details)
+  (saved, year) = (copy class.details, records.year_of(class.details))
+  class.details = change.over(saved)
+  check_names(class.details, saved)
   if records.year_of(class.details) != year and db.has_counted(year, id) {
     fail calls.invalid(
       "A published year has counted this class, so it can't move to another exam or year."
@@ -100,6 +103,18 @@ export mutation update(
 
   db.classes.put(id, class)
   class.details
+}
+
+// A name that's already saved may stay as it is.
+fn check_names(details: ClassDetails, saved: ClassDetails?) {
+  refusal = "Enter a name that has a letter or a digit."
+  if saved?.name != details.name and not spelling.has_letter_or_digit(details.name) {
+    fail calls.invalid(refusal, field: "name")
+  }
+
+  if saved?.exam != details.exam and not spelling.has_letter_or_digit(details.exam) {
+    fail calls.invalid(refusal, field: "exam")
+  }
 }
 
 export mutation start_follow_up(

@@ -90,6 +90,11 @@ test "a class or an exam whose name has no letter or digit is refused" with test
   })
 }
 
+test "a class that was saved with such names can keep them when it's edited" {
+  saved = ClassDetails { ..class_named("\u{200e}"), exam: "---" }
+  check_names(ClassDetails { ..saved, target: 10 }, saved)
+}
+
 test "one director's edit doesn't overwrite another's" {
   play(() => {
     (director, (deputy, _)) = (signed_in("director"), invited("deputy", :director))

@@ -5,6 +5,7 @@ import time
 import server/backend { Staff, Tx, User }
 import server/private_rows { Private }
 import ../share/outcomes { Outcome }
+import ../share/spelling
 import ./access
 import ./access { Student }
 import ./account
@@ -114,6 +115,16 @@ export mutation add(
   check_tutor(tx, tutor_id)
   namesakes.check_confirmed(details_in(db, staff, class_id), newcomers, confirmed)
   for details in newcomers {
+    invariant every key: StudentKey {
+      if facts.details_of(db, key) is some(added) {
+        facts.details_of(old db, key) == added or spelling.has_letter_or_digit(added.name)
+      }
+    }
+
+    if not spelling.has_letter_or_digit(details.name) {
+      fail calls.invalid("Nobody was added, because a name has no letter or digit.")
+    }
+
     db.students.insert((class_id, tx.new_id()), Private(tutor_id, SavedStudent { details }))
   }
 }

@@ -2,6 +2,7 @@
 // and then a phone number and an email address in either order, if there are any.
 import csv
 import unicode
+import ../../share/spelling
 import ../../src/records { Address, Name, Phone, StudentDetails }
 
 pub data PastedList { students: List<StudentDetails> = [], problems: List<Text> = [] }
@@ -11,7 +12,7 @@ type Unreadable { reason: Text }
 pub fn read(text: Str) -> PastedList {
   var list = PastedList {}
   for index, line in text.lines() {
-    if line.is_blank() { continue }
+    if spelling.looks_empty(line) { continue }
     student = read_line(line) catch problem {
       list.problems.push("Line {index + 1}: {problem.reason}")
       continue
@@ -45,6 +46,10 @@ fn read_line(line: Str) -> StudentDetails {
 
 // A name can never be edited, and nobody leaves a locked list, so a wrong guess would last.
 fn check_is_only_name(name: Str) {
+  if not spelling.has_letter_or_digit(name) {
+    fail Unreadable { reason: "begin with a name that has a letter or a digit." }
+  }
+
   if name.has('@') or Phone.of(name) is not none {
     fail Unreadable { reason: "put the student's name first." }
   }

@@ -27,7 +27,8 @@ test "each line that can't be read is reported by its number" {
 test "no line is dropped in silence" (lines: List<Text>) {
   text = lines.join("\n")
   list = read(text)
-  expect list.students.size + list.problems.size == text.lines().count(line => not line.is_blank())
+  expect list.students.size + list.problems.size
+    == text.lines().count(line => not spelling.looks_empty(line))
 }
 
 test "a column's heading isn't taken for a student" {
