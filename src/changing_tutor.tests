@@ -1,10 +1,12 @@
 // "Change tutor", while another director changes the class.
 import test_tabs { BrowserTab, css }
-import server/scenarios { TestClient, wait }
+import server/scenarios { TestClient, becomes_true, wait }
+import ./account { sign_in_by_form }
 import ./classes { start_class }
 import ./main { play }
 import ./people { invited }
-import ./roster { ids_in, names_in }
+import ./records { Name }
+import ./roster { ids_in, names_in, student_named }
 import ./years { Office }
 
 with scenarios, test_tabs
@@ -43,4 +45,80 @@ test "if a ticked student is removed meanwhile, nobody is moved, and the directo
     expect names_in(office.ann, id) == ["Student 0", "Student 2", "Student 3"]
     expect tab.is_visible("Nobody was moved, because one of those students has been removed.")
   })
+}
+
+type Row = Int where 0 <= it < 4
+
+type Event =
+  | start_follow_up
+  | remove(Row)
+  | take_from_ann(Row)
+  | add
+  | disable_bo
+  | enable_bo
+  | refresh
+  | outage
+  | sign_in_again
+
+type Events = List<Event> where it.size <= 4
+
+// Assign gives Bo just the ticked students, or else changes nothing and says why.
+fn check_assigning(events: [Event]) {
+  play(() => {
+    (office, (_, bo_id), (deputy, deputy_id)) =
+      (Office(), invited("Bo"), invited("deputy", :director))
+    (director, id) = (copy office.director, office.draft("Winter", 5))
+    (ids, tab) = (ids_in(director, id), choosing_bo(deputy, id))
+    var is_bo_disabled = false
+    for i, event in events {
+      // Some are refused, such as a removal once follow-up has started.
+      match event {
+        :start_follow_up => start_class(director, id)
+        :remove(row) => _ = director.post_call(Server.roster.remove([copy ids[row]]))
+        :take_from_ann(row) => _ = director.post_call(Server.roster.assign([copy ids[row]], ""))
+        :add => director.send(Server.roster.add(id, "", [student_named(Name("Late {i}"))]))
+        :disable_bo | :enable_bo => {
+          is_bo_disabled = event is :disable_bo
+          director.send(Server.people.set_disabled(bo_id, is_bo_disabled))
+        }
+        :refresh => wait(15s)
+        :outage => {
+          tab.set_network(:offline)
+          wait(2m)
+          tab.set_network(:ok)
+        }
+        :sign_in_again => {
+          for is_out in [true, false] {
+            director.send(Server.people.set_disabled(deputy_id, is_out))
+          }
+
+          expect becomes_true(60s, () => tab.is_visible("Your session has ended."))
+          sign_in_by_form(tab, "deputy", "a-password")
+        }
+      }
+    }
+
+    before = director.send(Server.roster.of_class(id))
+    expect tab.is_visible("Choose a tutor for 3 students")
+    tab.click("Assign")
+    after = director.send(Server.roster.of_class(id))
+    if is_bo_disabled or before.count(row => ticked.has(row.name)) < 3 {
+      expect after == before and tab.count(css("dialog .form-error, dialog .field-error")) == 1
+    } else {
+      expect after.map(row => row.tutor_id)
+        == before.map(row => if ticked.has(row.name) { bo_id } else { row.tutor_id })
+      expect not tab.is_visible("Assign")
+    }
+  })
+}
+
+test "whatever happens meanwhile, Assign does all that was asked, or nothing and says so" (
+  events: Events,
+) {
+  set_time_limit(2m)
+  check_assigning(events)
+}
+
+test "students aren't left with no tutor if the chosen one is disabled meanwhile" {
+  check_assigning([:disable_bo, :refresh])
 }
