@@ -100,6 +100,8 @@ Publishing:
 - Once follow-up has started, ticks last through searching, filtering, sorting and paging, and
   "Change tutor" acts on all of them too. Until then only a director has tick boxes, and a search or
   a filter clears them, so that "Remove" never takes someone whom it hides.
+- "Change tutor" is for the students who were ticked when it was opened, even if follow-up starts
+  meanwhile. If it can't move them all, it moves nobody and says why.
 - A student who hasn't been reached is due again in 3 days, unless the tutor picks another day,
   which can't be in the past or over a year away. Someone who refuses to say isn't chased again.
 - A note or a pasted list isn't kept on the device, so closing its dialog discards it.

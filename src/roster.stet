@@ -140,7 +140,10 @@ export mutation assign(
   for id in student_ids {
     invariant every key: StudentKey { facts.details_of(db, key) == facts.details_of(old db, key) }
 
-    student = access.student(db, User.of_staff(staff), id)
+    student = access.student(db, User.of_staff(staff), id) catch _ {
+      fail calls.not_found("Nobody was moved, because one of those students has been removed.")
+    }
+
     db.students.put(student.key(), Private(tutor_id, SavedStudent { details: student.details }))
   }
 }

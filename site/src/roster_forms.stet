@@ -126,6 +126,7 @@ view Namesake(student: StudentDetails, source: Str) {
   </div>
 }
 
+// `student_ids` mustn't follow the list's ticks, which another director's change can clear.
 pub view AssignDialog(student_ids: List<Text>, on.assign, on.close) {
   <dialog.Dialog aria-label="Choose a tutor" on.close={on.close()}>
     <form

@@ -13,7 +13,7 @@ import ./ticks { TickBar, TickBox, ticks_among }
 
 pub view Roster(summary: ClassSummary, rows: List<StudentRow>, is_director: Bool) {
   var is_adding = false
-  var is_assigning = false
+  var assigning: List<Text>? = none
   var open_id: Text? = none
   var confirming: List<Standing>? = none
   live columns = [
@@ -58,7 +58,7 @@ pub view Roster(summary: ClassSummary, rows: List<StudentRow>, is_director: Bool
     <div class="stack roster">
       <data_table.Toolbar table={@table}>
         if is_director and not @selected_ids.is_empty() {
-          <button on.click={@is_assigning = true}>"Change tutor"</button>
+          <button on.click={@assigning = @selected_ids}>"Change tutor"</button>
           if not summary.is_started {
             <button on.click={await remove_selected()}>"Remove"</button>
           }
@@ -104,15 +104,15 @@ pub view Roster(summary: ClassSummary, rows: List<StudentRow>, is_director: Bool
   if @is_adding {
     <AddStudentsDialog summary={summary} on.close={@is_adding = false}/>
   }
-  if @is_assigning {
+  if @assigning is some(student_ids) {
     <AssignDialog
-      student_ids={@selected_ids}
+      student_ids={student_ids}
       on.assign={
-        @is_assigning = false
+        @assigning = none
         @table.clear_selection()
         @lasting.clear()
       }
-      on.close={@is_assigning = false}
+      on.close={@assigning = none}
     />
   }
 }
