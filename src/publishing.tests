@@ -1,6 +1,6 @@
 import tasks
 import test_tabs { BrowserTab, css, open_tab }
-import server/scenarios { TestClient, anonymous, becomes_true, kill, start, wait }
+import server/scenarios { TestClient, anonymous, becomes_true, kill, move_clock, start, wait }
 import ../share/outcomes { Outcome }
 import ./classes { class_named, mixed_results, school_with, start_class }
 import ./contacts { School, report, standing_of }
@@ -8,6 +8,8 @@ import ./main { play, play_in_zone }
 import ./people { id_of, invited }
 import ./public_page
 import ./roster { ids_in, student_named }
+import ./year_publishing { open_year, publish_year }
+import ./years { Office, results }
 
 with scenarios
 
@@ -51,6 +53,31 @@ test "a range is dated by the school's own calendar" {
     school = school_with(mixed_results)
     publish_class(school.director, school.class_id)
     expect public_ranges() == ["Winter 50-84 on 2027-02-28"]
+  })
+}
+
+test "a published range keeps its date when the server's time zone is corrected" with test_tabs {
+  play(() => {
+    move_clock(-(51 * 24h + 7h + 5m))  // to 01:55 on January 9
+    office = Office()
+    id = office.class("A", results(passed: 5))
+    publish_class(office.director, id)
+    publish_year(office.director)
+    kill()
+    start(["TZ=EST5EDT,M3.2.0,M11.1.0"])  // New York
+    visitor = open_tab("/", browser: "visitor")
+    expect visitor.texts(css(".published strong"))
+      == ["As of January 9, 2027.", "As of January 9, 2027."]
+    expect open_year(office).texts(css(".past-ranges .end")) == ["Jan 9, 2027 · Director"]
+
+    wait(35m)
+    office.director.send(Server.roster.add(id, "", [student_named("Sam")]))
+    publish_class(office.director, id)
+    visitor.reload()
+    expect visitor.texts(css(".published strong"))
+      == ["As of January 9, 2027.", "As of January 8, 2027."]
+    expect office.director.open_tab("/classes/{id}").texts(css(".past-ranges .end"))
+      == ["Jan 8, 2027 · Director", "Jan 9, 2027 · Director"]
   })
 }
 
