@@ -14,10 +14,14 @@ export query school_name(_: User?, db: State) -> Name by anyone { db.school_name
 
 // The latest exam comes first.
 export query ranges(_: User?, db: State, zone: ServerZone) -> List<PublishedRange> by anyone {
-  // Each is the one that a class has on show, and none of those is left out.
+  // Each is the one that a class has on show, under its saved day, and none of those is left out.
   claim if succeeds {
     every sent in result {
-      any class_id: Text { db.on_show(class_id)?.figures == sent.figures }
+      any class_id: Text {
+        db.on_show(class_id) is some(shown)
+          and shown.figures == sent.figures
+          and (shown.day is none or shown.day == sent.day)
+      }
     }
   }
 

@@ -41,6 +41,12 @@ export mutation publish(
   zone: ServerZone,
   seen: Seen<Status>,
 ) {
+  // The rules don't know the time zone, so they can't tell which day it is.
+  spec number = old db.publications.count_under(seen.value.class_id)
+  claim if succeeds {
+    db.publications.row((seen.value.class_id, number))?.day == zone.to_local(tx.now).date
+  }
+
   class_id = seen.value.class_id
   current = Status(db, tx.members, staff, zone, class_id)
   seen.check_unchanged(current)
@@ -74,6 +80,14 @@ export mutation rename_school(_: Staff, edit db: State, change: Edit<Name>) -> N
 }
 
 fn Status.new(db: State, team: Members, staff: Staff, zone: ServerZone, class_id: Str) -> Status {
+  // Each past range is listed under its saved day, whatever the zone is now.
+  claim if succeeds {
+    every past in result.past {
+      db.publications.row((class_id, past.number)) is some(saved)
+        and (saved.day is none or saved.day == past.day)
+    }
+  }
+
   published = db.publications.all().under(class_id).reversed().to_list()
   past = published.map(((key, it)) => PastRange {
     number: key.1,

@@ -67,7 +67,14 @@ pub fn Contact.new(
 // A student's result is whatever was recorded last.
 pub fn outcome_of(history: [Contact]) -> Outcome { history.last()?.outcome else :no_answer }
 
-pub data Publication { figures: Figures, author_id: Text, at: Moment, is_taken_down: Bool = false }
+// `day` is the day it was published, or none if an earlier release saved it.
+pub data Publication {
+  figures: Figures,
+  author_id: Text,
+  at: Moment,
+  is_taken_down: Bool = false,
+  day: time.Date? = none,
+}
 
 // It counted these classes, which are those that had sat the exam by the `day` it was published.
 pub data YearPublication {
