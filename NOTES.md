@@ -71,6 +71,7 @@ The record:
 Publishing:
 - A published range is what the records gave at the moment of publishing, and has that day's date.
   Nobody types it in, and it never changes. It can only be replaced by a newer one, or taken down.
+- A range keeps its date if the server's time zone is changed. README.md gives the one exception.
 
 ## Other rules that a user would notice
 - Nobody joins by themselves. Directors can demote or disable each other, but not themselves.

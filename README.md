@@ -56,7 +56,8 @@ Adding students (src/roster.stet, src/namesakes.stet):
 Publishing, whatever request is sent (src/rules.stet):
 - A published range is what the records gave at that moment, and so are its numbers of students, unknown results and absentees, and its class's name, exam and exam date. None of those changes afterward, though the range can be replaced or taken down.
 - A year's range counts all its classes as of that day, says how many there are, and needs each to have started follow-up. A class that it has counted never moves to another exam or year.
-- The day of publishing is proved only for a year. A class's is only tested, and can move if TZ is changed later.
+- A range is saved with the day that it's published, in the server's time zone, and that never changes. Visitors are sent that day, and so is a class's list of past ranges (src/publishing.stet, src/year_publishing.stet, src/public_page.stet). A year's list is only tested.
+- The exception is a class's range that was published before the app saved that day. Its date goes on following TZ.
 
 What a new range gives away (src/rules.stet, src/giveaways.stet, src/subtraction.stet):
 - It rests on at least 5 known passes and failures, of which at least one is a pass.
@@ -99,5 +100,5 @@ For a hosting service, run `stet release --verify --target x86_64-linux-gnu` and
 - STET_BEHIND_PROXY=https says that a proxy in front of it handles TLS. With no proxy, as on a local network, set it to `none`. Passwords and cookies then travel unencrypted.
 - DATA is the folder that it saves in, which has to be on a disk that lasts. After the first start, set DATA_THERE=1, so that it won't start empty if that disk is missing. Back it up with `out/backup --from FOLDER --to NEW_FOLDER`, and never with cp.
 - ADMIN_EMAIL and ADMIN_PASSWORD add a director. Use an address that's yours, since its mail can reset the password. If no director can sign in, a new address adds another. Any director can demote or disable the others.
-- TZ is the school's time zone, such as Europe/London. It decides who is due today, and the date on a published range.
+- TZ is the school's time zone, such as Europe/London. It decides who is due today, and the date that a range gets when it's published.
 - SMTP is the mail relay's HOST:PORT, and SMTP_LOGIN is user:password@HOST if it needs a login. MAIL_FROM is the sender's address, and SITE_URL is where a mail's links lead.

@@ -34,7 +34,7 @@ export query ranges(_: User?, db: State, zone: ServerZone) -> List<PublishedRang
   db.classes.all()
     .keys()
     .filter_map(class_id => db.on_show(class_id))
-    .map(it => PublishedRange { figures: it.figures, day: zone.to_local(it.at).date })
+    .map(it => PublishedRange { figures: it.figures, day: it.day_shown(zone) })
     .sorted_by(it => -it.figures.exam_date.day_number())
 }
 

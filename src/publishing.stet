@@ -48,13 +48,13 @@ export mutation publish(
   }
 
   class_id = seen.value.class_id
-  current = Status(db, tx.members, staff, zone, class_id)
-  seen.check_unchanged(current)
+  seen.check_unchanged(Status(db, tx.members, staff, zone, class_id))
   match offer_for(db, staff, class_id, access.director_ids(tx.members)) {
     :refused(reason) => fail calls.invalid(reason)
     :ready(figures) => {
-      publication = Publication { figures, author_id: tx.user_id, at: tx.now }
-      db.publications.insert((class_id, current.past.size), publication)
+      day = zone.to_local(tx.now).date
+      publication = Publication { figures, author_id: tx.user_id, at: tx.now, day }
+      db.publications.insert((class_id, db.publications.count_under(class_id)), publication)
     }
   }
 }
@@ -89,10 +89,14 @@ fn Status.new(db: State, team: Members, staff: Staff, zone: ServerZone, class_id
   }
 
   published = db.publications.all().under(class_id).reversed().to_list()
+  prove every (key, saved) in published {
+    identical(db.publications.row((class_id, key.1)), some(saved))
+  }
+
   past = published.map(((key, it)) => PastRange {
     number: key.1,
     range: it.figures.range,
-    day: zone.to_local(it.at).date,
+    day: it.day_shown(zone),
     author: account.name_of(db, it.author_id),
   })
 

@@ -1,5 +1,6 @@
 // The rows that the server saves. A form shows the message that follows each `where`.
 import time
+import server/backend { ServerZone }
 import server/store
 import ../share/contact_details
 import ../share/outcomes { Outcome }
@@ -74,6 +75,10 @@ pub data Publication {
   at: Moment,
   is_taken_down: Bool = false,
   day: time.Date? = none,
+}
+
+pub fn Publication.day_shown(self, zone: ServerZone) -> time.Date {
+  @day else zone.to_local(@at).date
 }
 
 // It counted these classes, which are those that had sat the exam by the `day` it was published.

@@ -171,6 +171,13 @@ pub State is saved_state.Stored {
       tx.keeps_rule("a published range is what the records gave at that moment", are_true)
     proved require kept_truth
 
+    are_dated = publications.all_changes(before.publications, (_, was, now) => {
+      was is not none or (now is some(added) and added.day is not none)
+    })
+
+    kept_days = tx.keeps_rule("a new range is saved with its day", are_dated)
+    proved require kept_days
+
     are_broad = publications.all_changes(before.publications, (key, was, _) => {
       if was is not none { return true }
       tally = access.whole_tally(before, key.0)

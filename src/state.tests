@@ -1,5 +1,6 @@
 // These tests break each rule on purpose. The mutations never do, so nothing else would notice if a
 // rule were weakened or removed.
+import zone
 import ../share/outcomes { Outcome }
 import ../share/rates { Percent, Range }
 import ./classes { class_named, day }
@@ -40,7 +41,12 @@ fn publication(low: Percent, high: Percent, unknown: Int) -> Publication {
     absent: 0,
   }
 
-  Publication { figures: published, author_id: "director", at: Moment.epoch() }
+  Publication {
+    figures: published,
+    author_id: "director",
+    at: Moment.epoch(),
+    day: day("1970-01-01"),
+  }
 }
 
 fn student(name: Name) -> SavedStudent { SavedStudent { details: student_named(name) } }
@@ -197,6 +203,22 @@ test "a published range is what the records gave at that moment" {
     1,
     each(publication(80, 100, 0), publication(80, 80, 4), backdated),
   ) == "a published range is what the records gave at that moment"
+}
+
+test "a new range is saved with its day, and one from before can still be taken down" {
+  undated = Publication { ..publication(80, 80, 0), day: none }
+  expect broken_by_publishing("director", 1, undated) == "a new range is saved with its day"
+
+  var sample = sample_state()
+  sample.publications.put(("winter", 1), undated)
+  taken_down = Publication { ..undated, is_taken_down: true }
+  expect broken_from(sample, "director", db => db.publications.put(("winter", 1), taken_down)) == ""
+}
+
+test "a range that was saved without its day goes by the server's zone" {
+  undated = Publication { ..publication(80, 80, 0), day: none }
+  new_york = zone.parse_posix("EST5") else panic("that's a zone")
+  expect undated.day_shown(new_york) == day("1969-12-31")
 }
 
 test "a new range rests on 5 known results, of which one is a pass" {
