@@ -1,10 +1,7 @@
 # Notes
 
 ## Open questions for the owner
-1. **Should "Mark as passed" be able to overturn a failure or a confirmed absence?** Here it can't.
-   Changing a known result has to say why, and the confirmation has no note. So such a student is
-   left as they are, the confirmation says so by name, and the rest are marked. They're corrected one
-   at a time, as before.
+None.
 
 ## Rules that must always hold
 Who sees what:
@@ -66,6 +63,8 @@ The record:
 - Nobody's entry replaces a result that was recorded while their form was open, unless they've been
   stopped and told. What they typed is kept, and they can then record it.
 - "Mark as passed" marks nobody who wasn't ticked and named in its confirmation.
+- "Mark as passed" never overturns a failure or a confirmed absence. Such a student is left as they
+  are, the confirmation says so by name, and the rest are marked.
 - The passes in one confirmation are saved together, once each, or not at all.
 
 Publishing:

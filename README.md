@@ -1,6 +1,6 @@
 # The Pass Rate We Know
 
-Students who fail an exam are the least likely to tell their school. This app helps tutors chase every former student, and shows the range that each class's true pass rate must lie in, with how many more passes would support the director's target. The director can publish a dated range for visitors, of one class or of an exam's whole year. NOTES.md has the rules, and the open questions.
+Students who fail an exam are the least likely to tell their school. This app helps tutors chase every former student, and shows the range that each class's true pass rate must lie in, with how many more passes would support the director's target. The director can publish a dated range for visitors, of one class or of an exam's whole year. NOTES.md has the rules.
 
 ## Starting it
 
@@ -83,7 +83,7 @@ Where the proofs stop:
 ## What's only checked or tested
 That every student is in a class that exists is checked at run time, on every change.
 
-Besides the gaps above, these are only tested: whether a student is due now or later, the name and address that are shown for an entry's author, the order of years, whom a refusal names, that ticks last through a search, the timeline and the team's figures, the warnings about comparing two ranges, about a year's new failures, about a small rest and about students whom nobody can chase, pasted lists and refusing the very same student twice, that a director locks the list that they saw, accounts, races, lost replies and crashes. src/access.tests checks that no reply, even a refusal, gives away the secrets in its scenes, and src/routes.tests compares the server with a plain list of students. Nothing can check that a tutor records the truth, or that the director listed everyone.
+Besides the gaps above, these are only tested: whether a student is due now or later, the name and address that are shown for an entry's author, the order of years, whom a refusal names, that ticks last through a search, that "Change tutor" moves just those whom it was opened for, that a tutor is stopped by an entry that came while their form was open, the timeline and the team's figures, the warnings about comparing two ranges, about a year's new failures, about a small rest and about students whom nobody can chase, pasted lists and refusing the very same student twice, that a director locks the list that they saw, accounts, races, lost replies and crashes. src/access.tests checks that no reply, even a refusal, gives away the secrets in its scenes, and src/routes.tests compares the server with a plain list of students. Nothing can check that a tutor records the truth, or that the director listed everyone.
 
     stet test --scripts    # also opens the built server's page in Chromium
     stet prove
@@ -99,6 +99,7 @@ For a hosting service, run `stet release --verify --target x86_64-linux-gnu` and
 - HOST=0.0.0.0 serves other machines, and PORT is 8080 by default. HOSTS lists the names that people call it by, separated by commas, such as notes.example.com or a router's nas.lan or nas.fritz.box. The server refuses any other, apart from an address or a local name such as localhost.
 - STET_BEHIND_PROXY=https says that a proxy in front of it handles TLS. With no proxy, as on a local network, set it to `none`. Passwords and cookies then travel unencrypted.
 - DATA is the folder that it saves in, which has to be on a disk that lasts. After the first start, set DATA_THERE=1, so that it won't start empty if that disk is missing. Back it up with `out/backup --from FOLDER --to NEW_FOLDER`, and never with cp.
+- Back it up before an upgrade too. A release may change the saved data as it starts, and an earlier one then won't open it.
 - ADMIN_EMAIL and ADMIN_PASSWORD add a director. Use an address that's yours, since its mail can reset the password. If no director can sign in, a new address adds another. Any director can demote or disable the others.
 - TZ is the school's time zone, such as Europe/London. It decides who is due today, and the date that a range gets when it's published.
 - SMTP is the mail relay's HOST:PORT, and SMTP_LOGIN is user:password@HOST if it needs a login. MAIL_FROM is the sender's address, and SITE_URL is where a mail's links lead.
