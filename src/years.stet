@@ -60,21 +60,21 @@ export query list(staff: Staff, db: State, now: Now, zone: ServerZone) -> List<Y
     .sorted_by(it => (-it.year.0, spelling.sort_key(it.exam)))
 }
 
-// `linked` comes from the screen's address, which may have been bookmarked long ago.
+// `year` comes from the screen's address, which may have been bookmarked long ago.
 export query one(
   staff: Staff,
   db: State,
   now: Now,
   zone: ServerZone,
-  linked: YearKey,
+  year: YearKey,
 ) -> YearSummary {
-  spec counted = facts.classes_in(db, records.current_key(linked), zone.to_local(now).date)
+  spec counted = facts.classes_in(db, records.current_key(year), zone.to_local(now).date)
   claim if succeeds {
     facts.is_count_of(result.tally, facts.marks_across(db, counted), _ => true)
   }
 
-  year = records.current_key(linked)
-  YearSummary(db, staff, year, classes_of(db, year, zone.to_local(now).date))
+  key = records.current_key(year)
+  YearSummary(db, staff, key, classes_of(db, key, zone.to_local(now).date))
 }
 
 export mutation set_target(
