@@ -2,6 +2,7 @@
 import test_tabs { css }
 import server/scenarios
 import ./classes { mixed_results, school_with }
+import ./earlier_names
 import ./merged_years
 import ./sample_school { sample_school }
 import ./year_publishing { publish_year }
@@ -26,7 +27,12 @@ pub fn play_in_zone(zone: Str, scene: fn()) {
 
 // A scene can stop the server, and leave rows that only an earlier release could have saved.
 fn either_program() -> u8 {
-  if Env.get("AS") == "earlier release" { merged_years.publish_by_earlier_keys() } else { main() }
+  match Env.get("AS") else "" {
+    "earlier years" => merged_years.publish_by_earlier_keys()
+    "earlier names" =>
+      earlier_names.save_nameless_class(records.Name(copy Str(Env.get("EXAM") else "")))
+    else => main()
+  }
 }
 
 test "each screen fits a phone" with scenarios, test_tabs {

@@ -63,7 +63,7 @@ fn publish_all(edit db: State) {
 
 fn upgrade_after_publishing() {
   kill()
-  start(["AS=earlier release"])
+  start(["AS=earlier years"])
   start(["AS=this release"])
 }
 

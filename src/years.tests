@@ -224,7 +224,7 @@ test "a director reads a year's range, counts and classes, and follows a link to
 }
 
 test "a year's link works whatever its exam is called" with test_tabs {
-  exam = Name(each("..", "C++ / Q&A #1? 100%", "Économie İ 法"))
+  exam = Name(each("../a/..", "C++ / Q&A #1? 100%", "Économie İ 法"))
   play(() => {
     office = Office()
     _ = office.draft("A", 1, exam: exam)

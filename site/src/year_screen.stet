@@ -9,7 +9,7 @@ import ./publish_card { YearPublishCard }
 import ./range_views { RangeAndTarget, Verdict }
 import ./wording
 
-// An exam may have any name, and some, such as "..", can't be part of a path.
+// A saved exam may have any name, and some, such as "..", can't be part of a path.
 view YearScreen(number: Int, exam: Text = "") at "/years/{number}" in StaffLayout {
   live summary = await Server.years.one((number, exam))
   live name = wording.year(@summary.exam, number)
