@@ -23,9 +23,11 @@ pub fn name_key(name: Str) -> Text {
 
 // It may be in any script, but has to be visible. A new student, class or exam needs one.
 pub fn has_letter_or_digit(name: Str) -> Bool {
-  for character in name_key(name).chars {
-    if unicode.is_letter(character)
-        or unicode.category(character) is :decimal_number | :letter_number | :other_number {
+  for character in name.chars {
+    is_number = unicode.category(character) is :decimal_number | :letter_number | :other_number
+
+    // Unicode calls some apostrophes letters.
+    if is_visible(character) and (is_number or unicode.is_letter(plainest(character))) {
       return true
     }
   }
