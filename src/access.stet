@@ -240,6 +240,8 @@ pub fn latest_pool_for(_: Staff, db: State, year: YearKey) -> Pool? {
 // What was counted by the range that this class's own could be subtracted from. That's its year's
 // latest, unless the class was counted by another year that has since been merged with it.
 pub fn published_pool_for(_: Staff, db: State, class_id: Str) -> Pool? {
+  claim identical(result, facts.published_pool(db, class_id))
+
   published_pool(db, class_id)
 }
 
