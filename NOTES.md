@@ -1,7 +1,11 @@
 # Notes
 
 ## Open questions for the owner
-None.
+1. **Should the ranges that two spellings had still hold a class back once they've been published as
+   one year?** Here they don't, just as a year's earlier ranges don't when a class has joined it. Say
+   one spelling had A (5 passes) and B (5 failures), and the other had C (5 passes). A is refused
+   until the merged year is published. Then it's offered, and whoever read the old 50% can tell that
+   all of B failed.
 
 ## Rules that must always hold
 Who sees what:

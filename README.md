@@ -74,7 +74,7 @@ Who sees what:
 
 Where the proofs stop:
 - **Which spellings are one name is only tested,** for students and for exams. Case, spaces, invisible characters and the kind of apostrophe or dash make no difference (share/spelling.stet). Accents, word order and misspellings still do, and so do full-width letters and digits, and an apostrophe or a dash that's left out. So `Jose Ruiz` and `José Ruiz` are added with no question, and such a difference in an exam's name splits its year in two.
-- As the server starts, it merges years that were saved under two spellings (src/regrouping.stet). That change isn't held to the rules about years, and what it keeps is only tested. It's proved that no user's request can make it.
+- As the server starts, it merges years that were saved under two spellings (src/regrouping.stet). That change isn't held to the rules about years, and what it keeps is only tested. It's proved that no signed-in user's request can make it. Two spellings of a student that were already listed both stay.
 - The proofs are about the arithmetic, and what the server saves and sends. What a screen shows, its warnings, and what its forms send are only tested.
 - Most say what can't happen. That a change does what was asked is proved for recording results and publishing a year. For the others, such as adding students, choosing their tutor or taking a range down, it's only tested. That a request isn't wrongly refused is proved only for opening a class and its list, and for being offered a range.
 - They take the store and sign-in on trust, and finding which tutors are directors is only tested. They don't cover a request that panics, or rows that were saved before this build.
