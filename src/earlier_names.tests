@@ -3,11 +3,11 @@ import test_tabs { css }
 import server/private_rows { Private }
 import server/rules
 import server/saved_state
-import server/scenarios { kill, start }
+import server/scenarios
 import server/store
 import ./classes { class_named }
 import ./contacts { report }
-import ./main { play }
+import ./main { play_with_earlier_release, upgrade }
 import ./records { Class, ClassDetails, Name, SavedStudent }
 import ./roster { student_named }
 import ./state { StudentIndexes, StudentKey }
@@ -31,7 +31,7 @@ Unruled is saved_state.Stored {
   fn rules(_before: Unruled, _after: Unruled, edit _tx: saved_state.Tx) {}
 }
 
-pub fn save_nameless_class(exam: Name) -> u8 {
+fn save_nameless_class(exam: Name) -> u8 {
   database = saved_state.Database<Unruled>.new()
   details = ClassDetails { ..class_named("---", "2026-06-01"), exam }
   nameless = SavedStudent { details: student_named("\u{200e}") }
@@ -51,20 +51,21 @@ pub fn save_nameless_class(exam: Name) -> u8 {
 
 test "a class, an exam and a student with no letter or digit still open, and the student counts"
     with scenarios, test_tabs {
-  exam = each("..", "\u{ad}")
-  play(() => {
-    kill()
-    start(["AS=earlier names", "EXAM={exam}", "DATA=earlier"])
-    start(["AS=this release"])
-    office = Office()
-    office.edit_class("class", it => { it.target = 10 })
-    office.director.send(Server.roster.assign(["student"], office.ann_id))
-    office.director.send(Server.roster.add("class", "", [student_named("Sam")]))
-    report(office.ann, "student", :passed)
+  exam = Name(each("..", "\u{ad}"))
+  play_with_earlier_release(
+    () => save_nameless_class(exam),
+    () => {
+      upgrade(data: "earlier")
+      office = Office()
+      office.edit_class("class", it => { it.target = 10 })
+      office.director.send(Server.roster.assign(["student"], office.ann_id))
+      office.director.send(Server.roster.add("class", "", [student_named("Sam")]))
+      report(office.ann, "student", :passed)
 
-    tab = office.director.open_tab("/years")
-    tab.click("{exam} 2026")
-    tab.reload()
-    expect tab.texts(css("h1, .range-figure")) == ["{exam} 2026", "50–100%"]
-  })
+      tab = office.director.open_tab("/years")
+      tab.click("{exam} 2026")
+      tab.reload()
+      expect tab.texts(css("h1, .range-figure")) == ["{exam} 2026", "50–100%"]
+    },
+  )
 }

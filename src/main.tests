@@ -2,8 +2,6 @@
 import test_tabs { css }
 import server/scenarios
 import ./classes { mixed_results, school_with }
-import ./earlier_names
-import ./merged_years
 import ./sample_school { sample_school }
 import ./year_publishing { publish_year }
 import ./years { Office, results }
@@ -13,7 +11,28 @@ import ./records
 pub fn play(scene: fn()) { play_in_zone("UTC0", scene) }
 
 pub fn play_in_zone(zone: Str, scene: fn()) {
-  settings: [Str] = [
+  scenarios.run(main, settings: settings_in(zone), scene)
+}
+
+// `earlier` saves rows that only an earlier release could have. It runs when the scene calls
+// `upgrade`, in place of the server.
+pub fn play_with_earlier_release(earlier: concurrent fn() -> u8, scene: fn()) {
+  scenarios.run(
+    () => if Env.get("RELEASE") == "earlier" { earlier() } else { main() },
+    settings: settings_in("UTC0"),
+    scene,
+  )
+}
+
+// Stops the server, runs the earlier release on the folder `data`, and starts the server on that.
+pub fn upgrade(data: Str = "data") {
+  scenarios.kill()
+  scenarios.start(["RELEASE=earlier", "DATA={data}"])
+  scenarios.start(["RELEASE=this"])
+}
+
+fn settings_in(zone: Str) -> List<Text> {
+  [
     "ADMIN_EMAIL=director@example.com",
     "ADMIN_PASSWORD=a-password",
     "SMTP={scenarios.mail_relay_address("smtp")}",
@@ -21,18 +40,6 @@ pub fn play_in_zone(zone: Str, scene: fn()) {
     "MAIL_FROM=app@example.com",
     "SITE_URL=https://app.example",
   ]
-
-  scenarios.run(either_program, settings: settings, scene)
-}
-
-// A scene can stop the server, and leave rows that only an earlier release could have saved.
-fn either_program() -> u8 {
-  match Env.get("AS") else "" {
-    "earlier years" => merged_years.publish_by_earlier_keys()
-    "earlier names" =>
-      earlier_names.save_nameless_class(records.Name(copy Str(Env.get("EXAM") else "")))
-    else => main()
-  }
 }
 
 test "each screen fits a phone" with scenarios, test_tabs {

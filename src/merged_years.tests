@@ -10,7 +10,7 @@ import ./access
 import ./contacts { report }
 import ./figures
 import ./giveaways
-import ./main { play }
+import ./main { play_with_earlier_release, upgrade }
 import ./publishing { publish_class }
 import ./records { Class, Target, YearKey, YearPublication }
 import ./roster { ids_in }
@@ -23,7 +23,7 @@ pub fn earlier_key(year: Int, exam: Str) -> YearKey {
 }
 
 // Publishes each year, a day apart from February 1, and gives it its first class's target.
-pub fn publish_by_earlier_keys() -> u8 {
+fn publish_by_earlier_keys() -> u8 {
   {
     with saved_state.Store = database.open(state.store_options) {
       database.change(rules.no_caller(), (db, _) => publish_all(edit db))
@@ -61,18 +61,12 @@ fn publish_all(edit db: State) {
   }
 }
 
-fn upgrade_after_publishing() {
-  kill()
-  start(["AS=earlier years"])
-  start(["AS=this release"])
-}
-
 const drivers_2026: YearKey = (2026, "driver'stest")
 
 test "two saved years become one, with both their ranges and the higher target"
     with scenarios, test_tabs {
   targets: (Target, Target) = each((80, 60), (60, 80))
-  play(() => {
+  play_with_earlier_release(publish_by_earlier_keys, () => {
     office = Office()
     first = office.class("A", results(passed: 9, failed: 1), exam: "Driver's test")
     second = office.class("B", results(passed: 2, failed: 8), exam: "Driver’s test")
@@ -81,7 +75,7 @@ test "two saved years become one, with both their ranges and the higher target"
       office.edit_class(id, it => { it.target = target })
     }
 
-    upgrade_after_publishing()
+    upgrade()
     expect public_years() == [
       "Bar exam 2026: 83-84 of 6 in 1 on 2027-02-03",
       "Driver’s test 2026: 20-20 of 10 in 1 on 2027-02-02",
@@ -111,14 +105,14 @@ test "a class that would expose a merged year's rest is refused until they're pu
     with scenarios {
   exams: List<records.Name> = ["Driver's test", "Driver’s test"]
   is_latest = each(false, true)
-  play(() => {
+  play_with_earlier_release(publish_by_earlier_keys, () => {
     office = Office()
     if is_latest { _ = office.class("C", results(passed: 5), exam: exams[1]) }
     passes = office.class("A", results(passed: 5), exam: exams[0])
     failures = office.class("B", results(failed: 5), exam: exams[0])
     if not is_latest { _ = office.class("C", results(passed: 5), exam: exams[1]) }
 
-    upgrade_after_publishing()
+    upgrade()
     expect publish_class(office.director, passes) fails e
       and e.message.starts_with("Subtracting classes' ranges from the year's would leave B.")
     report(office.ann, ids_in(office.ann, failures)[0], :passed)
