@@ -4,18 +4,20 @@ import server/request_search
 import server/scenarios { Reply, TestClient, anonymous }
 import server/two_worlds
 import ../share/outcomes { Outcome }
-import ./account { signed_in }
-import ./classes { class_named, numbered_names, school_with, start_class }
-import ./contacts { Standing, mark, report, school_of, standing_of }
-import ./main { play }
-import ./people { id_of, invited }
-import ./publishing { publish_class }
+import ./contacts { Standing }
+import ./helpers {
+  class_named, id_of, ids_in, invited, mark, numbered_names, play, publish_class, publish_year,
+  report, school_of, school_with, signed_in, standing_of, start_class, student_named,
+  take_year_down,
+}
 import ./records
-import ./roster { ids_in, student_named }
 import ./students { WaysToReach }
 import ./public_page
-import ./year_publishing { publish_year, take_year_down }
 import ./years
+import ./roster
+import ./publishing
+import ./people
+import ./classes
 
 with scenarios
 

@@ -1,13 +1,12 @@
 // "Change tutor", while another director changes the class.
 import test_tabs { BrowserTab, css }
 import server/scenarios { TestClient, becomes_true, wait }
-import ./account { sign_in_by_form }
-import ./classes { start_class }
-import ./main { play }
-import ./people { invited }
+import ./helpers {
+  Office, ids_in, invited, names_in, play, sign_in_by_form, start_class, student_named,
+}
 import ./records { Name }
-import ./roster { ids_in, names_in, student_named }
-import ./years { Office }
+import ./roster
+import ./people
 
 with scenarios, test_tabs
 

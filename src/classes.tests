@@ -1,26 +1,14 @@
 import tasks
 import test_tabs { BrowserTab, css }
-import time
 import server/scenarios { TestClient, becomes_true, wait }
 import ../share/outcomes { Outcome }
-import ./account { signed_in }
-import ./contacts { School, report, school_of }
-import ./main { play }
-import ./people { invited }
-import ./roster { ids_in, student_named }
+import ./helpers {
+  class_named, ids_in, invited, mixed_results, numbered_names, play, report, school_with, signed_in,
+  start_class, student_named,
+}
+import ./roster
 
 with scenarios
-
-pub fn day(text: Str) -> time.Date { time.Date.parse(text) else panic("not a date") }
-
-// Scenes start on 2027-03-01, so by default the exam is over.
-pub fn class_named(name: records.Name, exam_date: Str = "2027-02-10") -> ClassDetails {
-  ClassDetails { name, exam: "Bar exam", exam_date: day(exam_date), target: 75 }
-}
-
-pub fn start_class(director: TestClient, id: Str) {
-  director.send(Server.classes.start_follow_up(Seen.of(director.send(Server.classes.one(id)))))
-}
 
 test "classes are listed with the latest exam first" with test_tabs {
   play(() => {
@@ -237,23 +225,6 @@ test "once follow-up has started, students can be added but nothing is removed" 
 }
 
 // ## The figures
-
-pub fn numbered_names(count: Size) -> List<records.Name> {
-  List.filled_by(count, i => records.Name("Student {i}"))
-}
-
-// Each student has one of these outcomes, in order. The target is 75%.
-pub fn school_with(outcomes: [Outcome]) -> School {
-  school = school_of(numbered_names(outcomes.size))
-  for i, outcome in outcomes { report(school.ann, school.student_ids[i], outcome) }
-  school
-}
-
-// Of the 12 in the total, from 6 to 10 passed, and 9 are needed.
-pub const mixed_results: List<Outcome> = [
-  :passed, :passed, :passed, :passed, :passed, :passed, :failed, :failed,
-  :no_answer, :said_absent, :refused, :refused, :absent,
-]
 
 fn bar_widths(tab: BrowserTab) -> List<Text?> {
   [

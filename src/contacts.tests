@@ -1,44 +1,15 @@
 import tasks
 import server/scenarios { TestClient, anonymous, kill, start }
 import ../share/rates { Tally }
-import ./account { signed_in }
-import ./classes { class_named, day, numbered_names, school_with, start_class }
-import ./main { play }
-import ./people { invited }
-import ./roster { ids_in, student_named }
+import ./helpers {
+  School, class_named, day, ids_in, invited, mark, numbered_names, play, report, school_of,
+  school_with, signed_in, standing_of, start_class, student_named, ticks_on,
+}
 import ./students
+import ./classes
+import ./roster
 
 with scenarios
-
-// A class whose follow-up has started, in which Ann tutors everyone.
-pub type School {
-  pub director: TestClient,
-  pub ann: TestClient,
-  pub class_id: Text,
-  pub student_ids: List<Text>,
-}
-
-pub fn school_of(names: [records.Name]) -> School {
-  (director, (ann, ann_id)) = (signed_in("director"), invited("ann"))
-  class_id = director.send(Server.classes.add(class_named("Winter")))
-  director.send(Server.roster.add(class_id, ann_id, names.map(name => student_named(name))))
-  start_class(director, class_id)
-  School { student_ids: ids_in(director, class_id), director, ann, class_id }
-}
-
-pub fn standing_of(viewer: TestClient, id: Str) -> Standing {
-  viewer.send(Server.students.one(id)).standing
-}
-
-pub fn report(
-  tutor: TestClient,
-  id: Str,
-  outcome: Outcome,
-  note: Note = "They told me.",
-  next_try: time.Date? = none,
-) {
-  tutor.send(Server.contacts.record(Seen.of(standing_of(tutor, id)), outcome, note, next_try))
-}
 
 test "a student's result is what was recorded last, and every entry is kept" {
   play(() => {
@@ -155,22 +126,6 @@ test "a result is saved once, even if the server crashes or its disk fails" {
 }
 
 // ## Marking a pass list
-
-pub fn ticks_on(viewer: TestClient, ids: [Text]) -> Seen<List<Standing>> {
-  Seen.of(ids.map(id => standing_of(viewer, id)))
-}
-
-pub fn mark(tutor: TestClient, ids: [Text]) -> Int {
-  tutor.send(Server.contacts.mark_passed(ticks_on(tutor, ids)))
-}
-
-// Each student's entries, oldest first.
-pub fn School.histories(self) -> List<Text> {
-  @student_ids.map(id => {
-    history = @director.send(Server.students.one(id)).history
-    history.reversed().map(entry => "{entry.author}: {entry.outcome.name}").join(", ")
-  })
-}
 
 test "a pass list gives one pass to each unknown result, and leaves the known ones" {
   play(() => {

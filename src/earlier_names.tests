@@ -5,13 +5,10 @@ import server/rules
 import server/saved_state
 import server/scenarios
 import server/store
-import ./classes { class_named }
-import ./contacts { report }
-import ./main { play_with_earlier_release, upgrade }
+import ./helpers { Office, class_named, play_with_earlier_release, report, student_named, upgrade }
 import ./records { Class, ClassDetails, Name, SavedStudent }
-import ./roster { student_named }
 import ./state { StudentIndexes, StudentKey }
-import ./years { Office }
+import ./roster
 
 // Some of the State's tables, with none of its rules.
 type Unruled {

@@ -1,11 +1,9 @@
 import test_tabs { BrowserTab, css }
 import server/scenarios { wait }
-import ./account { signed_in }
-import ./classes { class_named, day }
-import ./contacts { School, report, school_of }
-import ./main { play }
-import ./people { invited }
-import ./roster { student_named }
+import ./helpers {
+  School, class_named, day, invited, play, report, school_of, signed_in, student_named,
+}
+import ./classes
 
 with scenarios, test_tabs
 

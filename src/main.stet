@@ -29,7 +29,7 @@ claim never uses private_rows.read_as except [
   state.State.rules,
 ]
 
-fn main() {
+pub fn main() {
   system.private_file_modes()  // so that this machine's other users can't read what it saves
   host = settings.host("HOST") else "127.0.0.1"
   port = settings.port("PORT") else 8080

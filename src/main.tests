@@ -1,46 +1,8 @@
-// Scenes run the real main on a simulated network, disk and clock.
 import test_tabs { css }
 import server/scenarios
-import ./classes { mixed_results, school_with }
+import ./helpers { Office, mixed_results, play, publish_year, results, school_with }
 import ./sample_school { sample_school }
-import ./year_publishing { publish_year }
-import ./years { Office, results }
 import ./records
-
-// Starts the server and runs a scene.
-pub fn play(scene: fn()) { play_in_zone("UTC0", scene) }
-
-pub fn play_in_zone(zone: Str, scene: fn()) {
-  scenarios.run(main, settings: settings_in(zone), scene)
-}
-
-// `earlier` saves rows that only an earlier release could have. It runs when the scene calls
-// `upgrade`, in place of the server.
-pub fn play_with_earlier_release(earlier: concurrent fn() -> u8, scene: fn()) {
-  scenarios.run(
-    () => if Env.get("RELEASE") == "earlier" { earlier() } else { main() },
-    settings: settings_in("UTC0"),
-    scene,
-  )
-}
-
-// Stops the server, runs the earlier release on the folder `data`, and starts the server on that.
-pub fn upgrade(data: Str = "data") {
-  scenarios.kill()
-  scenarios.start(["RELEASE=earlier", "DATA={data}"])
-  scenarios.start(["RELEASE=this"])
-}
-
-fn settings_in(zone: Str) -> List<Text> {
-  [
-    "ADMIN_EMAIL=director@example.com",
-    "ADMIN_PASSWORD=a-password",
-    "SMTP={scenarios.mail_relay_address("smtp")}",
-    "TZ={zone}",
-    "MAIL_FROM=app@example.com",
-    "SITE_URL=https://app.example",
-  ]
-}
 
 test "each screen fits a phone" with scenarios, test_tabs {
   set_time_limit(2m)

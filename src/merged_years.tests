@@ -1,26 +1,20 @@
 // The server starts on years that were saved when only case and extra spaces were ignored.
 import test_tabs { css, open_tab }
 import time
-import unicode
 import server/private_rows { Private }
 import server/rules
 import server/saved_state
 import server/scenarios { kill, start }
 import ./access
-import ./contacts { report }
 import ./figures
 import ./giveaways
-import ./main { play_with_earlier_release, upgrade }
-import ./publishing { publish_class }
-import ./records { Class, Target, YearKey, YearPublication }
-import ./roster { ids_in }
-import ./state { database, State }
-import ./year_publishing { public_years, publish_year, year_status }
-import ./years { Office, results }
-
-pub fn earlier_key(year: Int, exam: Str) -> YearKey {
-  (year, unicode.name_key(unicode.words(exam).join(" ")))
+import ./helpers {
+  Office, earlier_key, ids_in, play_with_earlier_release, public_years, publish_class, publish_year,
+  report, results, upgrade, year_status,
 }
+import ./records { Class, Target, YearKey, YearPublication }
+import ./state { database, State }
+import ./years
 
 // Publishes each year, a day apart from February 1, and gives it its first class's target.
 fn publish_by_earlier_keys() -> u8 {

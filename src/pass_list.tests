@@ -3,14 +3,14 @@ import calls { Edit }
 import test_tabs { BrowserTab, css }
 import server/scenarios { becomes_true, wait }
 import ../share/outcomes { Outcome }
-import ./account { signed_in }
-import ./classes { class_named, day, numbered_names, school_with }
-import ./contacts { School, report, school_of }
 import ./follow_up
-import ./main { play }
-import ./people { invited }
+import ./helpers {
+  School, class_named, day, invited, names_in, numbered_names, play, report, school_of, school_with,
+  signed_in, student_named,
+}
 import ./records { ClassDetails }
-import ./roster { names_in, student_named }
+import ./classes
+import ./roster
 
 with scenarios, test_tabs
 

@@ -1,24 +1,8 @@
 import test_tabs { open_tab }
 import server/scenarios { TestClient, anonymous, checkpoint }
-import ./account { mailed_code, signed_in }
-import ./main { play }
+import ./helpers { id_of, invited, mailed_code, play, signed_in }
 import ./people
 import ./reset
-import ./roles { Role }
-
-// Returns someone whom the director has invited, and their account's id.
-pub fn invited(name: Str, role: Role = :tutor) -> (TestClient, Text) {
-  (director, since) = (signed_in("director"), checkpoint())
-  director.send(Server.people.invite(name, "{name.lower_ascii()}@example.com", role))
-  anonymous().send(Server.reset.set_password(mailed_code(name, since), "a-password"))
-  (signed_in(name), id_of(director, name))
-}
-
-pub fn id_of(staff: TestClient, name: Str) -> Text {
-  everyone = staff.send(Server.people.list())
-  copy (everyone.first_where(it => it.email == "{name.lower_ascii()}@example.com")
-    else panic("not listed")).id
-}
 
 test "a director invites another, demotes them, and disables them" with scenarios, test_tabs {
   play(() => {

@@ -2,12 +2,8 @@
 // reader would. The model knows only what mustn't be learned, and shares no code with the server.
 import server/scenarios { anonymous }
 import ../share/outcomes { Outcome }
-import ./main { play }
-import ./people { invited }
-import ./publishing { publish_class }
-import ./roster { ids_in }
-import ./year_publishing { publish_year }
-import ./years { Office }
+import ./helpers { Office, ids_in, invited, play, publish_class, publish_year }
+import ./roster
 
 with scenarios
 

@@ -2,31 +2,20 @@ import tasks
 import test_tabs { BrowserTab, css, open_tab }
 import server/scenarios { TestClient, anonymous, becomes_true, kill, move_clock, start, wait }
 import ../share/outcomes { Outcome }
-import ./classes { class_named, mixed_results, school_with, start_class }
-import ./contacts { School, report, standing_of }
-import ./main { play, play_in_zone }
-import ./people { id_of, invited }
-import ./public_page
-import ./roster { ids_in, student_named }
-import ./year_publishing { open_year, publish_year }
-import ./years { Office, results }
+import ./helpers {
+  Office, School, class_named, id_of, ids_in, invited, mixed_results, open_year, play, play_in_zone,
+  public_ranges, publish_class, publish_year, report, results, school_with, standing_of,
+  start_class, student_named,
+}
+import ./classes
+import ./roster
+import ./contacts
+import ./people
 
 with scenarios
 
 fn status_of(school: School) -> Seen<Status> {
   Seen.of(school.director.send(Server.publishing.status(school.class_id)))
-}
-
-pub fn publish_class(director: TestClient, class_id: Str) {
-  director.send(
-    Server.publishing.publish(Seen.of(director.send(Server.publishing.status(class_id))))
-  )
-}
-
-pub fn public_ranges() -> List<Text> {
-  anonymous().send(Server.public_page.ranges()).map(it => {
-    "{it.figures.class_name} {it.figures.range.low}-{it.figures.range.high} on {it.day}"
-  })
 }
 
 test "a published range keeps its figures and its date until a newer one replaces it" {

@@ -2,24 +2,15 @@ import calls { Edit }
 import tasks
 import test_tabs { BrowserTab, css }
 import server/scenarios { TestClient, anonymous, becomes_true }
-import ./account { signed_in }
-import ./classes { class_named, numbered_names }
-import ./contacts { School, mark, school_of }
-import ./main { play }
-import ./people { invited }
+import ./helpers {
+  School, class_named, ids_in, invited, mark, names_in, numbered_names, play, school_of, signed_in,
+  student_named,
+}
 import ./students { WaysToReach }
+import ./classes
+import ./people
 
 with scenarios
-
-pub fn student_named(name: records.Name) -> StudentDetails { StudentDetails { name } }
-
-pub fn names_in(viewer: TestClient, class_id: Str) -> List<Text> {
-  viewer.send(Server.roster.of_class(class_id)).map(row => row.name)
-}
-
-pub fn ids_in(viewer: TestClient, class_id: Str) -> List<Text> {
-  viewer.send(Server.roster.of_class(class_id)).map(row => row.id)
-}
 
 test "a tutor sees only their own students, and only those students' classes" {
   play(() => {

@@ -4,13 +4,11 @@ import calls { Seen }
 import server/scenarios { TestClient, anonymous, kill, start }
 import ../share/outcomes { Outcome }
 import ../share/rates { Tally }
-import ./classes { numbered_names }
-import ./contacts { report, school_of, ticks_on }
 import ./follow_up { Pile }
-import ./main { play }
-import ./people { id_of, invited }
-import ./publishing { publish_class }
-import ./roster { ids_in, student_named }
+import ./helpers {
+  id_of, ids_in, invited, numbered_names, play, publish_class, report, school_of, student_named,
+  ticks_on,
+}
 import ./records
 
 with scenarios

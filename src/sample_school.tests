@@ -1,14 +1,12 @@
 // A school a week into its follow-up, for tests and screenshots that need realistic data.
 import server/scenarios { TestClient, wait }
 import ../share/outcomes { Outcome }
-import ./account { signed_in }
-import ./classes { day, start_class }
-import ./contacts { report }
-import ./people { invited }
-import ./publishing { publish_class }
+import ./helpers {
+  day, ids_in, invited, publish_class, publish_year, report, signed_in, start_class,
+}
 import ./records { ClassDetails, Name, StudentDetails }
-import ./roster { ids_in }
-import ./year_publishing { publish_year }
+import ./classes
+import ./roster
 
 const first_names: List<Text> = [
   "Amara", "Ben", "Chloe", "Dev", "Elif", "Femi", "Grace", "Hugo", "Ines", "Jonas", "Keiko",

@@ -1,11 +1,9 @@
 // Draws names, types each in two ways, and checks that students and exams are matched just when the
 // names are the same. The ways are written from NOTES.md, and share no code with the server.
 import unicode
-import ./classes { class_named }
+import ./helpers { class_named, earlier_key, student_named }
 import ./namesakes
 import ./records { ClassDetails, Name, YearKey }
-import ./merged_years { earlier_key }
-import ./roster { student_named }
 
 // Each row has the ways to type one thing, with spaces between them.
 table Piece  | ways: Str {

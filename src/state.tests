@@ -3,9 +3,8 @@
 import zone
 import ../share/outcomes { Outcome }
 import ../share/rates { Percent, Range }
-import ./classes { class_named, day }
 import ./figures { Figures, YearFigures }
-import ./roster { student_named }
+import ./helpers { class_named, day, student_named }
 
 const sam: StudentKey = ("winter", "sam")
 const vic: StudentKey = ("spring", "vic")

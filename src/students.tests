@@ -1,10 +1,7 @@
 import test_tabs { BrowserTab, css }
 import server/scenarios { anonymous, as_user, becomes_true, wait }
 import ../share/outcomes { Outcome }
-import ./account { sign_in_by_form }
-import ./contacts { School, mark, report, school_of, standing_of }
-import ./main { play }
-import ./people { invited }
+import ./helpers { School, invited, mark, play, report, school_of, sign_in_by_form, standing_of }
 import ./roster
 
 with scenarios, test_tabs

@@ -3,14 +3,15 @@ import tasks
 import test_tabs { css }
 import server/scenarios
 import ../share/outcomes { Outcome }
-import ./contacts { report }
-import ./main { play }
-import ./people { invited }
-import ./publishing { Status, publish_class }
+import ./helpers {
+  Office, ids_in, invited, open_year, play, public_ranges, public_years, publish_class,
+  publish_year, report, results, student_named, take_year_down, year_status,
+}
+import ./publishing { Status }
 import ./records { Name }
-import ./roster { ids_in, student_named }
-import ./year_publishing { open_year, public_years, publish_year, take_year_down, year_status }
-import ./years { Office, results }
+import ./roster
+import ./people
+import ./year_publishing
 
 with scenarios
 
@@ -117,7 +118,7 @@ test "a class's first range is refused while it would expose the rest of its yea
     publish_year(office.director)
     publish_class(office.director, b)
     expect public_years() == ["Bar exam 2026: 70-71 of 17 in 3 on 2027-03-01"]
-    expect publishing.public_ranges() == ["A 83-84 on 2027-03-01", "B 66-67 on 2027-03-01"]
+    expect public_ranges() == ["A 83-84 on 2027-03-01", "B 66-67 on 2027-03-01"]
   })
 }
 
@@ -160,7 +161,7 @@ test "of a year and a class that together would expose the rest, only one wins a
       })
 
       expect replies.count(reply => reply.status() == 200) == 1
-      expect public_years().size + publishing.public_ranges().size == 1
+      expect public_years().size + public_ranges().size == 1
     })
   })
 }
@@ -246,7 +247,7 @@ test "a year is published after a warning, loses its backing, and is taken down"
     expect public_years() == ["Bar exam 2026: 90-91 of 11 in 2 on 2027-03-01"]
     tab.click("Take down")
     tab.click("Take it down")
-    expect public_years().is_empty() and publishing.public_ranges() == ["A 100-100 on 2027-03-01"]
+    expect public_years().is_empty() and public_ranges() == ["A 100-100 on 2027-03-01"]
   })
 }
 
@@ -259,10 +260,10 @@ test "a class's director isn't spared a warning if its year goes up while they d
     tab.click("Publish 100%")
     publish_year(invited("deputy", :director).0)
     tab.click("Publish")
-    expect publishing.public_ranges().is_empty()
+    expect public_ranges().is_empty()
     tab.click("Publish 100%")
     expect tab.screen().contains("would leave only 1 known pass or failure, in B,")
     tab.click("Publish anyway")
-    expect publishing.public_ranges() == ["A 100-100 on 2027-03-01"]
+    expect public_ranges() == ["A 100-100 on 2027-03-01"]
   })
 }

@@ -1,7 +1,6 @@
 import test_tabs { css }
 import server/scenarios { wait }
-import ./contacts { School, report, school_of }
-import ./main { play }
+import ./helpers { School, play, report, school_of }
 
 with scenarios, test_tabs
 

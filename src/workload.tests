@@ -1,12 +1,11 @@
 import test_tabs { css }
 import server/scenarios { anonymous, becomes_true, checkpoint }
-import ./account { mailed_code }
-import ./classes { mixed_results, school_with }
-import ./main { play }
-import ./people { id_of, invited }
+import ./helpers { id_of, invited, mailed_code, mixed_results, play, school_with, student_named }
 import ./reset
 import ./roles { Role }
-import ./roster { student_named }
+import ./roster
+import ./people
+import ./account
 
 with scenarios, test_tabs
 

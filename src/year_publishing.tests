@@ -3,35 +3,16 @@ import test_tabs { BrowserTab, css, open_tab }
 import server/scenarios { TestClient, anonymous, becomes_true, kill, start, wait }
 import ../share/outcomes { Outcome }
 import ../share/rates { Range }
-import ./classes { day, start_class }
-import ./contacts { report }
-import ./main { play, play_in_zone }
-import ./people { invited }
+import ./helpers {
+  Office, day, ids_in, invited, open_year, play, play_in_zone, public_years, publish_class,
+  publish_year, report, results, start_class, student_named, take_year_down, year_status,
+}
 import ./public_page
 import ./records { Name }
-import ./roster { ids_in, student_named }
-import ./years { Office, bar_2026, results }
+import ./people
+import ./roster
 
 with scenarios
-
-pub fn year_status(director: TestClient, year: YearKey = bar_2026) -> YearStatus {
-  director.send(Server.year_publishing.status(year))
-}
-
-pub fn publish_year(director: TestClient, year: YearKey = bar_2026) {
-  director.send(Server.year_publishing.publish(Seen.of(year_status(director, year: year))))
-}
-
-pub fn take_year_down(director: TestClient, year: YearKey = bar_2026) {
-  director.send(Server.year_publishing.take_down(Seen.of(year_status(director, year: year))))
-}
-
-pub fn public_years() -> List<Text> {
-  anonymous().send(Server.public_page.years()).map(it => {
-    YearFigures { exam, year, range, total, class_count, .. } = it.figures
-    "{exam} {year}: {range.low}-{range.high} of {total} in {class_count} on {it.day}"
-  })
-}
 
 test "a year's range keeps its figures and its date until it's replaced or taken down" {
   play(() => {
@@ -87,7 +68,7 @@ test "classes that are too small to publish count in their year, which only a di
     office = Office()
     for name in [Name("A"), "B"] {
       id = office.class(name, results(passed: 2, failed: 1))
-      expect publishing.publish_class(office.director, id) fails e and e.kind is :invalid
+      expect publish_class(office.director, id) fails e and e.kind is :invalid
     }
 
     seen = Seen.of(year_status(office.director))
@@ -234,7 +215,7 @@ test "only a year's last range is compared for new failures, and a class's never
     office = Office()
     a = office.class("A", results(passed: 5, unknown: 5))
     publish_year(office.director)
-    publishing.publish_class(office.director, a)
+    publish_class(office.director, a)
     _ = office.class("B", results(passed: 5))
     publish_year(office.director)
     for id in ids_in(office.ann, a)[5..] { report(office.ann, id, :failed) }
@@ -245,10 +226,6 @@ test "only a year's last range is compared for new failures, and a class's never
 }
 
 // ## Through the page
-
-pub fn open_year(office: Office) -> BrowserTab {
-  office.director.open_tab("/years/2026?exam=bar+exam")
-}
 
 test "a director publishes a year, and a visitor reads it above the classes" with test_tabs {
   play(() => {
@@ -275,7 +252,7 @@ test "a director publishes a year, and a visitor reads it above the classes" wit
       and not reply.contains("Spring")
       and not reply.contains(spring)
 
-    publishing.publish_class(office.director, spring)
+    publish_class(office.director, spring)
     visitor.reload()
     expect visitor.texts(css(".published h2")) == ["Bar exam 2026", "Spring"]
     tab.click("Take down")

@@ -1,84 +1,13 @@
 import calls { Edit }
 import test_tabs { css }
 import server/scenarios { TestClient, anonymous, wait }
-import ../share/outcomes { Outcome }
-import ./account { signed_in }
-import ./classes { class_named, day, start_class }
-import ./contacts { report }
-import ./main { play, play_in_zone }
-import ./people { invited }
+import ./helpers {
+  Office, bar_2026, invited, play, play_in_zone, public_years, publish_year, results,
+}
 import ./records { ClassDetails, Name }
-import ./roster { ids_in, student_named }
-import ./year_publishing { public_years, publish_year }
 import ./public_page
 
 with scenarios
-
-pub const bar_2026: YearKey = (2026, "barexam")
-
-// A school that starts with no classes, and with Ann as its only tutor.
-pub type Office { pub director: TestClient, pub ann: TestClient, pub ann_id: Text }
-
-pub fn Office.new() -> Office {
-  (director, (ann, ann_id)) = (signed_in("director"), invited("Ann"))
-  Office { director, ann, ann_id }
-}
-
-pub fn results(passed: Size = 0, failed: Size = 0, unknown: Size = 0) -> List<Outcome> {
-  List.filled(passed, Outcome.passed)
-    + List.filled(failed, Outcome.failed)
-    + List.filled(unknown, Outcome.no_answer)
-}
-
-// Adds a class whose follow-up hasn't started, and returns its id. The tutor is Ann by default.
-pub fn Office.draft(
-  self,
-  name: Name,
-  size: Size,
-  exam: Name = "Bar exam",
-  date: Str = "2026-06-01",
-  tutor_id: Str? = none,
-) -> Text {
-  id = @director.send(Server.classes.add(ClassDetails { ..class_named(name, date), exam }))
-  if size > 0 {
-    students = List.filled_by(size, i => student_named(Name("Student {i}")))
-    @director.send(Server.roster.add(id, tutor_id else @ann_id, students))
-  }
-
-  id
-}
-
-// The same, but follow-up has started, and found these outcomes.
-pub fn Office.class(
-  self,
-  name: Name,
-  outcomes: [Outcome],
-  exam: Name = "Bar exam",
-  date: Str = "2026-06-01",
-  tutor_id: Str? = none,
-) -> Text {
-  id = @draft(name, outcomes.size, exam: exam, date: date, tutor_id: tutor_id)
-  start_class(@director, id)
-  for i, student_id in ids_in(@director, id) {
-    if outcomes[i] is not :no_answer { report(@director, student_id, outcomes[i]) }
-  }
-
-  id
-}
-
-pub fn Office.edit_class(self, id: Str, change: fn(edit ClassDetails)) {
-  seen = @director.send(Server.classes.one(id)).details
-  var details = copy seen
-  change(edit details)
-  _ = @director.send(Server.classes.update(id, Edit.of(seen, details)))
-}
-
-// These pool to 40–65%. Spring's students have the same names as Autumn's first eleven.
-pub fn Office.spring_and_autumn(self) -> (Text, Text) {
-  spring = @class("Spring", results(passed: 6, failed: 2, unknown: 2) + [:absent])
-  outcomes = results(passed: 10, failed: 12, unknown: 8)
-  (spring, @class("Autumn", outcomes, exam: "bar  EXAM", date: "2026-12-31"))
-}
 
 fn Office.years(self) -> List<Text> {
   @director.send(Server.years.list()).map(it => {
