@@ -42,7 +42,7 @@ test "no request breaks a rule or panics" (seed: request_search.Seed) {
 test "a tutor can't tell how a colleague's student did, in a small class that they share" {
   set_time_limit(5m)
   two_worlds.run(play, worlds => {
-    (school, (bo, bo_id)) = (school_of(["Sam", "Tia"]), invited("bo"))
+    (school, (bo, bo_id)) = (school_of(["Sam", "Tia"]), invited("Bo"))
     school.director.send(Server.roster.assign(school.student_ids[1..], bo_id))
     sam = standing_of(school.ann, school.student_ids[0])
     _ = worlds.secretly_either(
@@ -60,7 +60,7 @@ test "a tutor can't tell that all five of a colleague's students failed" {
   set_time_limit(5m)
   otherwise = each(Outcome.passed, :refused)
   two_worlds.run(play, worlds => {
-    (school, (bo, bo_id)) = (school_of(numbered_names(8)), invited("bo"))
+    (school, (bo, bo_id)) = (school_of(numbered_names(8)), invited("Bo"))
     school.director.send(Server.roster.assign(school.student_ids[3..], bo_id))
     standings = school.student_ids[3..].map(id => standing_of(bo, id))
     _ = worlds.secretly_either(
@@ -79,7 +79,7 @@ test "a tutor can't tell how a student did after handing them over" {
   set_time_limit(5m)
   two_worlds.run(play, worlds => {
     school = school_with([:passed, :failed, :passed, :passed, :passed, :passed, :no_answer])
-    (bo, bo_id) = invited("bo")
+    (bo, bo_id) = invited("Bo")
     school.director.send(Server.roster.assign(school.student_ids[..5], bo_id))
     school.director.send(Server.roster.assign(school.student_ids[6..], bo_id))
     last = standing_of(bo, school.student_ids[6])
@@ -98,7 +98,7 @@ test "a class's totals and its published range don't tell who it was that failed
   set_time_limit(5m)
   two_worlds.run(play, worlds => {
     (school, (bo, bo_id)) =
-      (school_of(["Sam", "Tia", "Uma", "Vic", "Wes", "Xan", "Yan"]), invited("bo"))
+      (school_of(["Sam", "Tia", "Uma", "Vic", "Wes", "Xan", "Yan"]), invited("Bo"))
     school.director.send(Server.roster.assign(school.student_ids[6..], bo_id))
     for id in school.student_ids[2..6] { report(school.ann, id, :passed) }
     (sam, tia) = (
@@ -125,7 +125,7 @@ fn post_outcome(tutor: TestClient, standing: Standing, outcome: Outcome) -> Repl
 test "a director who publishes whenever they can doesn't tell a tutor how many others failed" {
   set_time_limit(5m)
   two_worlds.run(play, worlds => {
-    (school, (bo, bo_id)) = (school_of(numbered_names(7)), invited("bo"))
+    (school, (bo, bo_id)) = (school_of(numbered_names(7)), invited("Bo"))
     school.director.send(Server.roster.assign(school.student_ids[5..], bo_id))
     for id in school.student_ids[..4] { report(school.ann, id, :passed) }
     report(school.ann, school.student_ids[4], :failed)
@@ -165,7 +165,7 @@ fn pry(outsider: TestClient, guess: Standing) {
 test "only directors can tell what a colleague's email address is" {
   set_time_limit(5m)
   two_worlds.run(play, worlds => {
-    (director, (bo, _)) = (signed_in("director"), invited("bo"))
+    (director, (bo, _)) = (signed_in("director"), invited("Bo"))
     _ = worlds.secretly_either(
       owner: director,
       outsiders: [bo, anonymous()],

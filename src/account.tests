@@ -6,10 +6,10 @@ import ./roster
 
 test "signing in takes the right password, which its owner can change" with scenarios, test_tabs {
   play(() => {
-    (_, tab) = (invited("ann"), open_tab("/classes"))
-    sign_in_by_form(tab, "ann", "a-wrong-one")
+    (_, tab) = (invited("Ann"), open_tab("/classes"))
+    sign_in_by_form(tab, "Ann", "a-wrong-one")
     expect tab.is_visible("Those details don't match an account.")
-    sign_in_by_form(tab, "ann", "a-password")
+    sign_in_by_form(tab, "Ann", "a-password")
     tab.visit("/account")
     tab.type("Current password", "a-password")
     tab.type("New password", "another-password")
@@ -29,7 +29,7 @@ test "a director renames themselves and the school, and a tutor can't rename the
     tab.click("Rename the school")
     expect open_tab("/", browser: "visitor").texts(css(".school-name")) == ["Lantern Prep"]
 
-    (ann, _) = invited("ann")
+    (ann, _) = invited("Ann")
     expect not ann.open_tab("/account").is_visible("Rename the school")
     expect ann.send(Server.publishing.rename_school(Edit.of("Lantern Prep", "Ann's"))) fails e
       and e.kind is :forbidden
@@ -42,7 +42,7 @@ test "a tutor can't pass their entry off as the director's by taking that name"
     school = school_of(["Sam"])
     report(school.director, school.student_ids[0], :failed)
     report(school.ann, school.student_ids[0], :passed)
-    _ = school.ann.send(Server.account.rename(Edit.of("ann", "Director")))
+    _ = school.ann.send(Server.account.rename(Edit.of("Ann", "Director")))
 
     tab = school.director.open_tab("/classes/{school.class_id}")
     tab.click("Sam")
@@ -59,24 +59,25 @@ test "whatever two tutors are called, a director can tell which recorded, and wh
 ) with scenarios, test_tabs {
   set_time_limit(2m)
   play(() => {
-    (school, (bo, bo_id)) = (school_of(["Sam"]), invited("bo"))
+    (school, (bo, bo_id)) = (school_of(["Sam"]), invited("Bo"))
     sam = school.student_ids[0]
     report(school.ann, sam, :no_answer)
     school.director.send(Server.roster.assign(school.student_ids, bo_id))
     report(bo, sam, :passed)
-    _ = school.ann.send(Server.account.rename(Edit.of("ann", name)))
-    _ = bo.send(Server.account.rename(Edit.of("bo", name)))
+    _ = school.ann.send(Server.account.rename(Edit.of("Ann", name)))
+    _ = bo.send(Server.account.rename(Edit.of("Bo", name)))
 
-    office = school.director.open_tab("/classes/{school.class_id}")
-    office.click("Sam")
-    expect office.texts(css(".history small")).size == 2
+    directors_tab = school.director.open_tab("/classes/{school.class_id}")
+    directors_tab.click("Sam")
+    expect directors_tab.texts(css(".history small")).size == 2
     for i, address in ["bo@example.com", "ann@example.com"] {
-      expect office.texts(css(".history small"))[i].contains("({address}) · Mar 1")
+      expect directors_tab.texts(css(".history small"))[i].contains("({address}) · Mar 1")
     }
 
-    office.click("Close")
-    office.click("Add students")
-    expect office.texts(css("dialog option[value='{bo_id}']"))[0].ends_with("(bo@example.com)")
+    directors_tab.click("Close")
+    directors_tab.click("Add students")
+    expect directors_tab.texts(css("dialog option[value='{bo_id}']"))[0]
+      .ends_with("(bo@example.com)")
 
     tab = bo.open_tab("/classes/{school.class_id}")
     tab.click("Sam")

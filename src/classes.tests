@@ -97,7 +97,7 @@ test "one director's edit doesn't overwrite another's" {
 
 test "a tutor can't add, edit, start or delete a class" {
   play(() => {
-    (director, (ann, _), details) = (signed_in("director"), invited("ann"), class_named("Winter"))
+    (director, (ann, _), details) = (signed_in("director"), invited("Ann"), class_named("Winter"))
     id = director.send(Server.classes.add(details))
     seen = Seen.of(director.send(Server.classes.one(id)))
     expect ann.send(Server.classes.add(details)) fails e
@@ -334,7 +334,7 @@ test "a tutor gets a class's totals only if all of its students are theirs" with
 
 test "a tutor's share of a class that hasn't started isn't given as its size" with test_tabs {
   play(() => {
-    (director, (ann, ann_id)) = (signed_in("director"), invited("ann"))
+    (director, (ann, ann_id)) = (signed_in("director"), invited("Ann"))
     id = director.send(Server.classes.add(class_named("Winter")))
     director.send(Server.roster.add(id, ann_id, [student_named("Sam")]))
     expect ann.open_tab("/classes").is_visible("1 student listed · target 75%")
@@ -347,7 +347,7 @@ test "a tutor's share of a class that hasn't started isn't given as its size" wi
 test "wherever a tutor is shown figures for their share of a class, it says so" with test_tabs {
   (is_started, path) = (each(false, true), each("/follow-up", "/classes", "/classes/ID"))
   play(() => {
-    (director, (ann, ann_id)) = (signed_in("director"), invited("ann"))
+    (director, (ann, ann_id)) = (signed_in("director"), invited("Ann"))
     id = director.send(Server.classes.add(class_named("Winter")))
     director.send(Server.roster.add(id, ann_id, [student_named("Sam")]))
     director.send(Server.roster.add(id, "", [student_named("Tia")]))

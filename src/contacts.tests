@@ -21,7 +21,7 @@ test "a student's result is what was recorded last, and every entry is kept" {
     file = ann.send(Server.students.one(sam))
     expect file.standing.outcome is :failed
     expect file.history.map(entry => "{entry.author}: {entry.outcome.name}")
-      == ["Director: failed", "ann: passed", "ann: no_answer"]
+      == ["Director: failed", "Ann: passed", "Ann: no_answer"]
   })
 }
 
@@ -80,7 +80,7 @@ test "nothing is recorded before follow-up starts" {
 
 test "a student who changes tutor takes their history along, and the old tutor loses them" {
   play(() => {
-    (School { director, ann, student_ids, .. }, (bo, bo_id)) = (school_of(["Sam"]), invited("bo"))
+    (School { director, ann, student_ids, .. }, (bo, bo_id)) = (school_of(["Sam"]), invited("Bo"))
     sam = student_ids[0]
     report(ann, sam, :no_answer, note: "Works nights.")
     recording = Server.contacts.record(Seen.of(standing_of(ann, sam)), :passed, "", none)
@@ -134,15 +134,15 @@ test "a pass list gives one pass to each unknown result, and leaves the known on
     expect mark(school.director, ids) == 3
     expect mark(school.ann, ids) == 0 and mark(school.ann, []) == 0
     expect school.histories() == [
-      "ann: passed", "ann: failed", "ann: absent", "ann: said_absent, Director: passed",
-      "ann: refused, Director: passed", "ann: no_answer, Director: passed", "ann: refused",
+      "Ann: passed", "Ann: failed", "Ann: absent", "Ann: said_absent, Director: passed",
+      "Ann: refused, Director: passed", "Ann: no_answer, Director: passed", "Ann: refused",
     ]
   })
 }
 
 test "a pass list is refused whole if it has a colleague's student, or is a visitor's" {
   play(() => {
-    (school, (_, bo_id)) = (school_of(numbered_names(6)), invited("bo"))
+    (school, (_, bo_id)) = (school_of(numbered_names(6)), invited("Bo"))
     school.director.send(Server.roster.assign(school.student_ids[3..], bo_id))
     marking = Server.contacts.mark_passed(ticks_on(school.director, school.student_ids[2..4]))
     expect school.ann.send(marking) fails e
@@ -183,7 +183,7 @@ test "a pass list can't overturn a failure by saying that it was unknown" {
     forged = Standing { ..standing_of(school.ann, school.student_ids[0]), outcome: :no_answer }
     expect school.ann.send(Server.contacts.mark_passed(Seen.of([forged]))) fails e
       and e.code == "changed_elsewhere"
-    expect school.histories() == ["ann: failed"]
+    expect school.histories() == ["Ann: failed"]
   })
 }
 
@@ -196,7 +196,7 @@ test "of two pass lists and a failure that all name one student at once, just on
     )
     tia = Seen.of(standing_of(school.ann, school.student_ids[1]))
     outcomes: List<List<Text>> = [
-      ["ann: passed", "ann: passed", ""],
+      ["Ann: passed", "Ann: passed", ""],
       ["", "Director: passed", "Director: passed"],
       ["", "Director: failed", ""],
     ]
@@ -223,10 +223,10 @@ test "a pass list is saved whole and once, even if the server crashes or its dis
     _ = simulate(() => same_call.post_call(marking))
     kill()
     start([])
-    expect school.histories() is ["", "", ""] | ["ann: passed", "ann: passed", "ann: passed"]
+    expect school.histories() is ["", "", ""] | ["Ann: passed", "Ann: passed", "Ann: passed"]
     expect same_call.send(marking) == 3
     kill()
     start([])
-    expect school.histories() == ["ann: passed", "ann: passed", "ann: passed"]
+    expect school.histories() == ["Ann: passed", "Ann: passed", "Ann: passed"]
   })
 }

@@ -51,7 +51,7 @@ test "recording a result takes a student off the list, and narrows the range" {
 
 test "a tutor's list has only their own students, and only from classes that have started" {
   play(() => {
-    (school, (bo, bo_id)) = (school_of(["Sam", "Tia", "Uma"]), invited("bo"))
+    (school, (bo, bo_id)) = (school_of(["Sam", "Tia", "Uma"]), invited("Bo"))
     spring = school.director.send(Server.classes.add(class_named("Spring")))
     school.director.send(Server.roster.add(spring, bo_id, [student_named("Vic")]))
     tab = bo.open_tab("/follow-up")

@@ -64,7 +64,7 @@ fn settings_in(zone: Str) -> List<Text> {
 
 // The settings in `play` add a director, who is `signed_in("director")`.
 pub fn signed_in(name: Str) -> TestClient {
-  signing_in = Server.account.sign_in("{name}@example.com", "a-password")
+  signing_in = Server.account.sign_in("{name.lower_ascii()}@example.com", "a-password")
   as_user(name).with_login(anonymous().post_call(signing_in))
 }
 
@@ -91,7 +91,7 @@ pub fn mailed_code(name: Str, since: Checkpoint) -> Text {
 }
 
 pub fn sign_in_by_form(tab: BrowserTab, name: Str, password: Str) {
-  tab.type("Email", "{name}@example.com")
+  tab.type("Email", "{name.lower_ascii()}@example.com")
   tab.type("Password", password)
   tab.click("Sign in")
 }
@@ -138,7 +138,7 @@ pub type School {
 }
 
 pub fn school_of(names: [Name]) -> School {
-  (director, (ann, ann_id)) = (signed_in("director"), invited("ann"))
+  (director, (ann, ann_id)) = (signed_in("director"), invited("Ann"))
   class_id = director.send(Server.classes.add(class_named("Winter")))
   director.send(Server.roster.add(class_id, ann_id, names.map(name => student_named(name))))
   start_class(director, class_id)

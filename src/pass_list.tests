@@ -74,7 +74,7 @@ test "a click with Shift held ticks a run of students" {
 
 test "a director changes the tutor of everyone who is ticked, once follow-up has started" {
   play(() => {
-    (school, (bo, _)) = (school_of(["Sam", "Tia", "Uma"]), invited("bo"))
+    (school, (bo, _)) = (school_of(["Sam", "Tia", "Uma"]), invited("Bo"))
     tab = school.director.open_tab("/classes/{school.class_id}")
     tab.click("Select Sam")
     search(tab, "Uma")
@@ -82,7 +82,7 @@ test "a director changes the tutor of everyone who is ticked, once follow-up has
     expect not tab.is_visible("Remove")
     tab.click("Change tutor")
     expect tab.is_visible("Choose a tutor for 2 students")
-    tab.type("Tutor who follows them up", "bo (bo@example.com)")
+    tab.type("Tutor who follows them up", "Bo (bo@example.com)")
     tab.click("Assign")
     expect names_in(bo, school.class_id) == ["Sam", "Uma"] and tab.is_visible("0 of 3 selected")
   })
@@ -90,7 +90,7 @@ test "a director changes the tutor of everyone who is ticked, once follow-up has
 
 test "before follow-up starts, a tutor has no tick boxes, and a search clears a director's" {
   play(() => {
-    (director, (ann, ann_id)) = (signed_in("director"), invited("ann"))
+    (director, (ann, ann_id)) = (signed_in("director"), invited("Ann"))
     class_id = director.send(Server.classes.add(class_named("Winter")))
     director.send(Server.roster.add(class_id, ann_id, [student_named("Sam"), student_named("Tia")]))
     anns = ann.open_tab("/classes/{class_id}")
@@ -134,10 +134,10 @@ test "a tutor marks six of ten as passed in one go" {
 
     expect tab.is_visible("Marked 6 students as passed.") and range_on(tab) == "60–100%"
     expect tab.is_visible("1 more pass would support 70%") and tab.is_visible("0 of 10 selected")
-    expect school.histories() == List.filled(6, Text("ann: passed")) + List.filled(4, Text(""))
+    expect school.histories() == List.filled(6, Text("Ann: passed")) + List.filled(4, Text(""))
     expect pile(school, :due) == numbered_names(10)[6..]
     tab.click("Student 0")
-    expect tab.has_text(css(".history"), "ann · Mar 1, 2027, 10:00")
+    expect tab.has_text(css(".history"), "Ann · Mar 1, 2027, 10:00")
   })
 }
 
@@ -156,8 +156,8 @@ test "a director marks every kind of unknown result, and the earlier entries sta
     expect range_on(tab) == "71–72%"
     expect pile(school, :due).is_empty() and pile(school, :later).is_empty()
     expect school.histories() == [
-      "ann: failed", "ann: failed", "ann: absent", "ann: refused, Director: passed",
-      "ann: said_absent, Director: passed", "ann: no_answer, Director: passed", "Director: passed",
+      "Ann: failed", "Ann: failed", "Ann: absent", "Ann: refused, Director: passed",
+      "Ann: said_absent, Director: passed", "Ann: no_answer, Director: passed", "Director: passed",
       "Director: passed",
     ]
   })
@@ -177,7 +177,7 @@ test "those who have already passed aren't counted, named or marked again" {
     expect tab.texts(css("dialog li")) == ["Student 2", "Student 3", "Student 4"]
     tab.click("Confirm")
     expect tab.is_visible("Marked 3 students as passed.") and range_on(tab) == "100%"
-    expect school.histories().all(it => it == "ann: passed")
+    expect school.histories().all(it => it == "Ann: passed")
   })
 }
 
@@ -196,13 +196,13 @@ test "a failure or an absence is left as it is, and the confirmation says so" {
     expect tab.texts(css(".not-marked li")) == ["Student 0: Failed", "Student 1: Skipped the exam"]
     tab.click("Confirm")
     expect tab.is_visible("Marked 1 student as passed.")
-    expect school.histories() == ["ann: failed", "ann: absent", "ann: refused, ann: passed"]
+    expect school.histories() == ["Ann: failed", "Ann: absent", "Ann: refused, Ann: passed"]
   })
 }
 
 test "a tutor who ticks her whole list marks none of a colleague's" {
   play(() => {
-    (school, (_, bo_id)) = (school_of(numbered_names(6)), invited("bo"))
+    (school, (_, bo_id)) = (school_of(numbered_names(6)), invited("Bo"))
     school.director.send(Server.roster.assign(school.student_ids[3..], bo_id))
     tab = anns_tab(school)
     tab.click("Select all rows shown")
@@ -234,7 +234,7 @@ test "a colleague's entry about a ticked student stops the marking, and one abou
     tab.click("Confirm")
     expect tab.is_visible("Marked 3 students as passed.") and not tab.is_visible(refusal)
     expect school.histories()
-      == ["ann: passed", "Director: no_answer, ann: passed", "ann: passed", "Director: failed"]
+      == ["Ann: passed", "Director: no_answer, Ann: passed", "Ann: passed", "Director: failed"]
   })
 }
 
@@ -249,13 +249,13 @@ test "a pass that's withdrawn while the confirmation is open isn't given back un
     expect named(tab) == ["Student 1"]
     tab.click("Confirm")
     expect tab.screen().contains("something new has been recorded about Student 0.")
-    expect school.histories() == ["ann: passed, Director: refused", "ann: no_answer"]
+    expect school.histories() == ["Ann: passed, Director: refused", "Ann: no_answer"]
   })
 }
 
 test "a student who is handed on while the confirmation is open stops the marking, and drops out" {
   play(() => {
-    (school, (_, bo_id)) = (school_of(numbered_names(2)), invited("bo"))
+    (school, (_, bo_id)) = (school_of(numbered_names(2)), invited("Bo"))
     tab = anns_tab(school)
     tick(tab, [0, 1])
     tab.click("Mark as passed")
@@ -292,7 +292,7 @@ test "in a class of 200, cancelling keeps the ticks, and a lost reply marks nobo
     tab.set_network(:lost_reply(1), only: "/_calls/contacts/mark_passed")
     tab.click("Confirm")
     expect becomes_true(30s, () => tab.is_visible("Marked 200 students as passed."))
-    expect school.histories().all(it => it == "ann: passed")
+    expect school.histories().all(it => it == "Ann: passed")
   })
 }
 
@@ -309,7 +309,7 @@ test "a confirmation that can't be sent stays open, and can be sent again" {
     tab.set_network(:ok)
     tab.click("Confirm")
     expect becomes_true(30s, () => tab.is_visible("Marked 1 student as passed."))
-    expect school.histories() == ["", "ann: passed"]
+    expect school.histories() == ["", "Ann: passed"]
   })
 }
 

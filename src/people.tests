@@ -6,29 +6,29 @@ import ./reset
 
 test "a director invites another, demotes them, and disables them" with scenarios, test_tabs {
   play(() => {
-    (office, since) = (signed_in("director").open_tab("/account"), checkpoint())
-    office.click("Team")
-    office.click("Invite someone")
-    office.type("Their name", "ann")
-    office.type("Their email", "ann@example.com")
-    office.type("Their role", "director")
-    office.click("Invite")
-    anonymous().send(Server.reset.set_password(mailed_code("ann", since), "a-password"))
+    (tab, since) = (signed_in("director").open_tab("/account"), checkpoint())
+    tab.click("Team")
+    tab.click("Invite someone")
+    tab.type("Their name", "Ann")
+    tab.type("Their email", "ann@example.com")
+    tab.type("Their role", "director")
+    tab.click("Invite")
+    anonymous().send(Server.reset.set_password(mailed_code("Ann", since), "a-password"))
 
-    ann = signed_in("ann")
+    ann = signed_in("Ann")
     expect ann.send(Server.people.list()).size == 2
-    office.click("Change ann@example.com")
-    office.click("Make tutor")
+    tab.click("Change ann@example.com")
+    tab.click("Make tutor")
     expect ann.send(Server.people.list()) fails e and e.kind is :forbidden
-    office.click("Change ann@example.com")
-    office.click("Disable")
+    tab.click("Change ann@example.com")
+    tab.click("Disable")
     expect ann.send(Server.people.list()) fails e and e.kind is :signed_out
   })
 }
 
 test "a tutor can't invite anyone, give a role or disable an account" with scenarios {
   play(() => {
-    ((ann, _), _) = (invited("ann"), invited("bo"))
+    ((ann, _), _) = (invited("Ann"), invited("Bo"))
     inviting = Server.people.invite("cy", "cy@example.com", each(:tutor, :director))
     expect ann.send(inviting) fails e and e.kind is :forbidden
     for person in signed_in("director").send(Server.people.list()) {
@@ -40,7 +40,7 @@ test "a tutor can't invite anyone, give a role or disable an account" with scena
 
 test "a director can disable another, even the first, but not themselves" with scenarios {
   play(() => {
-    ((ann, ann_id), first) = (invited("ann", :director), signed_in("director"))
+    ((ann, ann_id), first) = (invited("Ann", :director), signed_in("director"))
     ann.send(Server.people.set_disabled(id_of(ann, "director"), true))
     expect first.send(Server.people.list()) fails e and e.kind is :signed_out
     expect ann.send(Server.people.set_disabled(ann_id, true)) fails e and e.kind is :forbidden

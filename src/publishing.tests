@@ -213,10 +213,10 @@ test "a range stays up, and can be taken down, even if it couldn't be published 
 test "a range that would tell a tutor how a colleague's student did isn't published" {
   play(() => {
     school = school_with([:passed, :passed, :passed, :passed, :passed, :failed])
-    (ann_id, (_, bo_id)) = (id_of(school.director, "ann"), invited("bo"))
+    (ann_id, (_, bo_id)) = (id_of(school.director, "Ann"), invited("Bo"))
     school.director.send(Server.roster.assign(school.student_ids[5..], bo_id))
     expect publish_class(school.director, school.class_id) fails e
-      and e.message.starts_with("ann could subtract their own students from a range")
+      and e.message.starts_with("Ann could subtract their own students from a range")
     expect public_ranges().is_empty()
 
     school.director.send(Server.roster.assign(school.student_ids[5..], ann_id))
@@ -228,7 +228,7 @@ test "a range that would tell a tutor how a colleague's student did isn't publis
 test "a class that two tutors share evenly is published" {
   play(() => {
     school = school_with([:passed, :passed, :passed, :failed, :passed, :passed, :passed, :failed])
-    school.director.send(Server.roster.assign(school.student_ids[4..], invited("bo").1))
+    school.director.send(Server.roster.assign(school.student_ids[4..], invited("Bo").1))
     publish_class(school.director, school.class_id)
     expect public_ranges() == ["Winter 75-75 on 2027-03-01"]
   })
@@ -246,11 +246,11 @@ test "one pass by a student with no tutor doesn't stop a large class from being 
 test "a refusal names the tutor, and a pass among the other students lifts it" {
   play(() => {
     school = school_with([:passed, :passed, :passed, :passed, :passed, :failed, :no_answer])
-    (bo, bo_id) = invited("bo")
+    (bo, bo_id) = invited("Bo")
     school.director.send(Server.roster.assign(school.student_ids[5..], bo_id))
     expect publish_class(school.director, school.class_id) fails e
       and e.message
-        == "ann could subtract their own students from a range, and learn that every known result among the others is a failure. A pass among those other students would lift this."
+        == "Ann could subtract their own students from a range, and learn that every known result among the others is a failure. A pass among those other students would lift this."
     report(bo, school.student_ids[6], :passed)
     publish_class(school.director, school.class_id)
     expect public_ranges() == ["Winter 85-86 on 2027-03-01"]
@@ -260,9 +260,9 @@ test "a refusal names the tutor, and a pass among the other students lifts it" {
 test "a tutor isn't checked while they're a director" {
   play(() => {
     school = school_with(List.filled(9, Outcome.passed) + [:failed])
-    ann_id = id_of(school.director, "ann")
+    ann_id = id_of(school.director, "Ann")
     school.director.send(Server.people.set_role(ann_id, :director))
-    school.director.send(Server.roster.assign(school.student_ids[9..], invited("bo").1))
+    school.director.send(Server.roster.assign(school.student_ids[9..], invited("Bo").1))
     publish_class(school.ann, school.class_id)
     expect public_ranges() == ["Winter 90-90 on 2027-03-01"]
 
@@ -272,7 +272,7 @@ test "a tutor isn't checked while they're a director" {
     expect school.director.send(Server.publishing.publish(seen)) fails e
       and e.code == "changed_elsewhere"
     expect publish_class(school.director, school.class_id) fails e
-      and e.message.starts_with("ann could subtract")
+      and e.message.starts_with("Ann could subtract")
     expect public_ranges() == ["Winter 90-90 on 2027-03-01"]
   })
 }
@@ -280,12 +280,12 @@ test "a tutor isn't checked while they're a director" {
 test "someone who has been disabled is checked, since they can still read the public page" {
   play(() => {
     school = school_with([:passed, :passed, :passed, :passed, :failed])
-    ann_id = id_of(school.director, "ann")
+    ann_id = id_of(school.director, "Ann")
     school.director.send(Server.roster.assign(school.student_ids[4..], ""))
     school.director.send(Server.people.set_role(ann_id, each(:tutor, :director)))
     school.director.send(Server.people.set_disabled(ann_id, true))
     expect publish_class(school.director, school.class_id) fails e
-      and e.message.starts_with("ann could subtract")
+      and e.message.starts_with("Ann could subtract")
   })
 }
 
@@ -297,11 +297,11 @@ test "a director publishes, a visitor reads it, and the director takes it down" 
     visitor = open_tab("/", browser: "visitor")
     expect visitor.is_visible("No ranges have been published yet.")
 
-    office = school.director.open_tab("/classes/{school.class_id}")
-    office.click("Publish 50–84%")
-    office.click("Publish")
-    expect office.texts(css(".on-show")) == ["50–84% as of Mar 1, 2027"]
-    expect office.texts(css(".past-ranges span")) == ["50–84%", "Mar 1, 2027 · Director"]
+    tab = school.director.open_tab("/classes/{school.class_id}")
+    tab.click("Publish 50–84%")
+    tab.click("Publish")
+    expect tab.texts(css(".on-show")) == ["50–84% as of Mar 1, 2027"]
+    expect tab.texts(css(".past-ranges span")) == ["50–84%", "Mar 1, 2027 · Director"]
     visitor.reload()
     expect visitor.texts(css(".published h2, .published p")) == [
       "Winter",
@@ -311,8 +311,8 @@ test "a director publishes, a visitor reads it, and the director takes it down" 
     ]
     expect visitor.attribute(css(".part.unknown"), "style") == "width: 34%;"
 
-    office.click("Take down")
-    office.click("Take it down")
+    tab.click("Take down")
+    tab.click("Take it down")
     visitor.reload()
     expect visitor.is_visible("No ranges have been published yet.")
     expect not school.ann.open_tab("/classes/{school.class_id}").is_visible("On the public page")
@@ -323,25 +323,25 @@ test "the offer on an open screen follows the results and the tutors' roles" wit
   play(() => {
     school = school_with([:passed, :passed, :passed, :passed, :no_answer])
     school.director.send(Server.roster.assign(school.student_ids[4..], ""))
-    office = school.director.open_tab("/classes/{school.class_id}")
-    expect office.has_text(css(".publishing"), "It needs 1 more known pass or failure.")
+    tab = school.director.open_tab("/classes/{school.class_id}")
+    expect tab.has_text(css(".publishing"), "It needs 1 more known pass or failure.")
     report(school.director, school.student_ids[4], :failed)
-    expect becomes_true(15s, () => office.has_text(css(".publishing"), "ann could subtract"))
-    school.director.send(Server.people.set_role(id_of(school.director, "ann"), :director))
-    expect becomes_true(15s, () => office.is_visible("Publish 80%"))
+    expect becomes_true(15s, () => tab.has_text(css(".publishing"), "Ann could subtract"))
+    school.director.send(Server.people.set_role(id_of(school.director, "Ann"), :director))
+    expect becomes_true(15s, () => tab.is_visible("Publish 80%"))
   })
 }
 
 // Ann is given these students late, and records this for each.
 fn add_late(school: School, names: [Name], outcome: Outcome) {
   students = names.map(name => student_named(name))
-  school.director.send(Server.roster.add(school.class_id, id_of(school.director, "ann"), students))
+  school.director.send(Server.roster.add(school.class_id, id_of(school.director, "Ann"), students))
   ids = ids_in(school.ann, school.class_id)
   for id in ids[ids.size - names.size..] { report(school.ann, id, outcome) }
 }
 
-fn warns_of_comparing(office: BrowserTab) -> Bool {
-  office.screen()
+fn warns_of_comparing(tab: BrowserTab) -> Bool {
+  tab.screen()
     .contains("someone who knows the students could work out a result by comparing the two")
 }
 
@@ -349,23 +349,23 @@ test "a director is warned that two ranges could be compared, and may still publ
     with test_tabs {
   play(() => {
     school = school_with(List.filled(5, Outcome.passed))
-    office = school.director.open_tab("/classes/{school.class_id}")
-    office.click("Publish 100%")
-    expect not warns_of_comparing(office)
-    office.click("Publish")
+    tab = school.director.open_tab("/classes/{school.class_id}")
+    tab.click("Publish 100%")
+    expect not warns_of_comparing(tab)
+    tab.click("Publish")
 
     add_late(school, ["Sam"], :failed)
-    office.reload()
-    office.click("Publish 83–84%")
-    expect warns_of_comparing(office) and public_ranges() == ["Winter 100-100 on 2027-03-01"]
-    office.click("Publish anyway")
+    tab.reload()
+    tab.click("Publish 83–84%")
+    expect warns_of_comparing(tab) and public_ranges() == ["Winter 100-100 on 2027-03-01"]
+    tab.click("Publish anyway")
     expect public_ranges() == ["Winter 83-84 on 2027-03-01"]
 
     add_late(school, ["Tia", "Uma", "Vic", "Wes", "Xan"], :passed)
-    office.reload()
-    office.click("Publish 90–91%")
-    expect not warns_of_comparing(office)
-    office.click("Publish")
+    tab.reload()
+    tab.click("Publish 90–91%")
+    expect not warns_of_comparing(tab)
+    tab.click("Publish")
     expect public_ranges() == ["Winter 90-91 on 2027-03-01"]
   })
 }
@@ -388,14 +388,14 @@ test "the warning lasts until 5 more passes and failures, even after a range is 
 test "a director isn't spared the warning if another publishes while they decide" with test_tabs {
   play(() => {
     (school, (deputy, _)) = (school_with(mixed_results), invited("deputy", :director))
-    office = school.director.open_tab("/classes/{school.class_id}")
-    office.click("Publish 50–84%")
+    tab = school.director.open_tab("/classes/{school.class_id}")
+    tab.click("Publish 50–84%")
     publish_class(deputy, school.class_id)
     wait(each(0s, 15s))
-    office.click("Publish")
+    tab.click("Publish")
     expect status_of(school).value.past.size == 1
-    office.click("Publish 50–84%")
-    expect warns_of_comparing(office)
+    tab.click("Publish 50–84%")
+    expect warns_of_comparing(tab)
   })
 }
 
@@ -403,19 +403,16 @@ test "the director is told when a published range is behind, or no longer true" 
   play(() => {
     school = school_with(mixed_results)
     publish_class(school.director, school.class_id)
-    office = school.director.open_tab("/classes/{school.class_id}")
-    expect office.is_visible("It's up to date")
+    tab = school.director.open_tab("/classes/{school.class_id}")
+    expect tab.is_visible("It's up to date")
     report(school.ann, school.student_ids[8], :failed)
-    expect becomes_true(
-      15s,
-      () => office.is_visible("It's still true, but there's newer information"),
-    )
+    expect becomes_true(15s, () => tab.is_visible("It's still true, but there's newer information"))
     overview = school.director.open_tab("/classes")
     expect overview.texts(css(".badge")) == ["Published 50–84%"]
     report(school.ann, school.student_ids[0], :failed, note: "I misheard.")
     expect becomes_true(
       15s,
-      () => office.has_text(css("main"), "The records no longer back this range."),
+      () => tab.has_text(css("main"), "The records no longer back this range."),
     )
     overview.reload()
     expect overview.texts(css(".badge")) == ["Published 50–84% is no longer backed"]
@@ -427,8 +424,8 @@ test "a change of tutor isn't newer information about a published range" with te
     school = school_with(mixed_results)
     publish_class(school.director, school.class_id)
     school.director.send(Server.roster.assign(school.student_ids[..1], ""))
-    office = school.director.open_tab("/classes/{school.class_id}")
-    expect office.texts(css(".publishing .status")) == ["It's up to date"]
+    tab = school.director.open_tab("/classes/{school.class_id}")
+    expect tab.texts(css(".publishing .status")) == ["It's up to date"]
   })
 }
 
@@ -443,8 +440,8 @@ test "a range is called up to date just when visitors would be told nothing new"
       school.director.send(Server.roster.assign(school.student_ids[5..], ""))
     }
 
-    office = school.director.open_tab("/classes/{school.class_id}")
-    expect office.texts(css(".publishing .status"))
+    tab = school.director.open_tab("/classes/{school.class_id}")
+    expect tab.texts(css(".publishing .status"))
       == if outcome is :passed | :failed | :absent {
         ["It's still true, but there's newer information"]
       } else {

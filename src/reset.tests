@@ -5,17 +5,17 @@ import ./account
 
 test "a mailed link replaces a forgotten password, and works once" with scenarios, test_tabs {
   play(() => {
-    (old_session, tab, since) = (invited("ann").0, open_tab("/classes"), checkpoint())
+    (old_session, tab, since) = (invited("Ann").0, open_tab("/classes"), checkpoint())
     tab.click("Forgot your password?")
     tab.type("Email", "ann@example.com")
     tab.click("Send a link")
-    code = mailed_code("ann", since)
+    code = mailed_code("Ann", since)
 
     tab.visit("/reset#{code}")
     tab.type("Password", "another-password")
     tab.click("Set password")
     tab.click("Sign in with it")
-    sign_in_by_form(tab, "ann", "another-password")
+    sign_in_by_form(tab, "Ann", "another-password")
     expect tab.is_visible("Sign out")
     expect old_session.send(Server.account.me()) fails e and e.kind is :signed_out
     expect anonymous().send(Server.reset.set_password(code, "a-third-password")) fails _

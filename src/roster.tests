@@ -14,7 +14,7 @@ with scenarios
 
 test "a tutor sees only their own students, and only those students' classes" {
   play(() => {
-    (director, (ann, ann_id), (bo, bo_id)) = (signed_in("director"), invited("ann"), invited("bo"))
+    (director, (ann, ann_id), (bo, bo_id)) = (signed_in("director"), invited("Ann"), invited("Bo"))
     winter = director.send(Server.classes.add(class_named("Winter")))
     spring = director.send(Server.classes.add(class_named("Spring")))
     director.send(Server.roster.add(winter, ann_id, [student_named("Sam")]))
@@ -79,7 +79,7 @@ fn correct_phone(tutor: TestClient, student_id: Str, phone: records.Phone) {
 // Returns a class in which Sam Lee was listed with 555 0101, which his tutor changed to 555 0199.
 fn class_with_sam(director: TestClient) -> Text {
   ((ann, ann_id), class_id) =
-    (invited("ann"), director.send(Server.classes.add(class_named("Winter"))))
+    (invited("Ann"), director.send(Server.classes.add(class_named("Winter"))))
   director.send(Server.roster.add(class_id, ann_id, [sam_on("555 0101")]))
   correct_phone(ann, ids_in(ann, class_id)[0], "555 0199")
   class_id
@@ -197,7 +197,7 @@ test "if two directors each confirm a Sam Lee at once, only one is added" {
 
 test "students aren't given to someone who has left, or who never existed" {
   play(() => {
-    (director, (_, ann_id)) = (signed_in("director"), invited("ann"))
+    (director, (_, ann_id)) = (signed_in("director"), invited("Ann"))
     class_id = director.send(Server.classes.add(class_named("Winter")))
     director.send(Server.people.set_disabled(ann_id, true))
     for tutor_id in [ann_id, "nobody"] {
@@ -225,12 +225,12 @@ test "an invitation isn't withdrawn while its person has students" {
 
 test "a director pastes a list, and has to mend a bad line first" with test_tabs {
   play(() => {
-    (director, (ann, _)) = (signed_in("director"), invited("ann"))
+    (director, (ann, _)) = (signed_in("director"), invited("Ann"))
     class_id = director.send(Server.classes.add(class_named("Winter")))
     tab = director.open_tab("/classes/{class_id}")
     tab.click("Add students")
     tab.type("Students, one on each line", "Tia Roy, 555 0102\nSam Lee, sam at home")
-    tab.type("Tutor who follows them up", "ann (ann@example.com)")
+    tab.type("Tutor who follows them up", "Ann (ann@example.com)")
     tab.click("Add to the list")
     expect tab.is_visible("Mend the lines that are listed first.")
     expect names_in(director, class_id).is_empty()
@@ -411,7 +411,7 @@ fn pasting(director: TestClient, class_id: Str, lines: Str) -> BrowserTab {
 
 test "a director hands some students to another tutor, and removes one" with test_tabs {
   play(() => {
-    (director, (ann, ann_id), (bo, _)) = (signed_in("director"), invited("ann"), invited("bo"))
+    (director, (ann, ann_id), (bo, _)) = (signed_in("director"), invited("Ann"), invited("Bo"))
     class_id = director.send(Server.classes.add(class_named("Winter")))
     students = [
       student_named("Sam"), student_named("Tia"), student_named("Uma"), student_named("Vic"),
@@ -421,7 +421,7 @@ test "a director hands some students to another tutor, and removes one" with tes
     tab.click("Select Sam")
     tab.click("Select Uma")
     tab.click("Change tutor")
-    tab.type("Tutor who follows them up", "bo (bo@example.com)")
+    tab.type("Tutor who follows them up", "Bo (bo@example.com)")
     tab.click("Assign")
     expect names_in(bo, class_id) == ["Sam", "Uma"] and names_in(ann, class_id) == ["Tia", "Vic"]
 

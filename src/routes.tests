@@ -88,9 +88,9 @@ fn compare_tutor(client: TestClient, tutor: Tutor, class_id: Str, model: [ModelS
 // Ann begins with all seven students, of whom two have passed and three have failed.
 fn agrees_with_model(actions: [Action]) {
   play(() => {
-    (school, (bo, bo_id)) = (school_of(numbered_names(7)), invited("bo"))
+    (school, (bo, bo_id)) = (school_of(numbered_names(7)), invited("Bo"))
     (director, class_id) = (copy school.director, copy school.class_id)
-    tutor_ids: List<Text> = [id_of(director, "ann"), bo_id, ""]
+    tutor_ids: List<Text> = [id_of(director, "Ann"), bo_id, ""]
     clients = [copy school.ann, bo, copy director]
     var model = school.student_ids.map(id => ModelStudent { id, tutor: :ann, outcome: :no_answer })
     var on_show = List<ModelFigures>(), was_published = false

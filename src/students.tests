@@ -30,7 +30,7 @@ test "a tutor records a missed call and then a pass, and reads the history" {
     expect tab.texts(css(".history .badge")) == ["Passed", "No answer yet"]
     expect tab.texts(css(".history p")) == ["Left a message."]
     expect tab.texts(css(".history small"))
-      == ["ann · Mar 1, 2027, 9:00 AM", "ann · Mar 1, 2027, 9:00 AM · next try Mar 5"]
+      == ["Ann · Mar 1, 2027, 9:00 AM", "Ann · Mar 1, 2027, 9:00 AM · next try Mar 5"]
   })
 }
 
@@ -63,7 +63,7 @@ test "a missed call doesn't bury a result that a colleague has just recorded" {
 fn end_anns_session(tab: BrowserTab) {
   for (from, to) in [("a-password", "another-password"), ("another-password", "a-password")] {
     signing_in = anonymous().post_call(Server.account.sign_in("ann@example.com", from))
-    as_user("ann").with_login(signing_in).send(Server.account.change_password(from, to))
+    as_user("Ann").with_login(signing_in).send(Server.account.change_password(from, to))
   }
 
   expect becomes_true(60s, () => tab.is_visible("Your session has ended."))
@@ -72,7 +72,7 @@ fn end_anns_session(tab: BrowserTab) {
 fn sign_in_again(tab: BrowserTab, meanwhile: fn()) {
   end_anns_session(tab)
   meanwhile()
-  sign_in_by_form(tab, "ann", "a-password")
+  sign_in_by_form(tab, "Ann", "a-password")
 }
 
 fn save_phone_offline(tab: BrowserTab, phone: Str, meanwhile: fn()) {
@@ -107,9 +107,9 @@ test "a missed call doesn't overturn a pass that came while the tutor was interr
       expect tab.value(css("textarea")) == "Left a message" and tab.is_checked("No answer yet")
       expect school.histories() == ["Director: passed"]
       tab.click("Record")
-      expect school.histories() == ["Director: passed, ann: no_answer"]
+      expect school.histories() == ["Director: passed, Ann: no_answer"]
     } else {
-      expect school.histories() == ["ann: no_answer"]
+      expect school.histories() == ["Ann: no_answer"]
     }
 
     file = school.director.send(Server.students.one(school.student_ids[0]))
@@ -237,7 +237,7 @@ test "a tutor corrects their student's phone and email, and another tutor can't"
 
     change =
       Edit.of(WaysToReach { phone: "555 0101", email: "" }, WaysToReach { phone: "", email: "" })
-    expect invited("bo").0.send(Server.students.update(school.student_ids[0], change)) fails e
+    expect invited("Bo").0.send(Server.students.update(school.student_ids[0], change)) fails e
       and e.kind is :not_found
   })
 }

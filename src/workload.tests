@@ -11,7 +11,7 @@ with scenarios, test_tabs
 
 test "the team's table counts each tutor's students, and warns of any that nobody can chase" {
   play(() => {
-    (school, (_, bo_id)) = (school_with(mixed_results), invited("bo"))
+    (school, (_, bo_id)) = (school_with(mixed_results), invited("Bo"))
     school.director.send(Server.roster.add(school.class_id, bo_id, [student_named("Sam")]))
     tab = school.director.open_tab("/people")
     expect tab.texts(css("tbody .figure"))
