@@ -6,9 +6,8 @@ import server/two_worlds
 import ../share/outcomes { Outcome }
 import ./contacts { Standing }
 import ./helpers {
-  class_named, id_of, ids_in, invited, mark, numbered_names, play, publish_class, publish_year,
-  report, school_of, school_with, signed_in, standing_of, start_class, student_named,
-  take_year_down,
+  School, class_named, id_of, ids_in, invited, mark, numbered_names, play, publish_class,
+  publish_year, report, signed_in, standing_of, start_class, student_named, take_year_down,
 }
 import ./records
 import ./students { WaysToReach }
@@ -42,9 +41,10 @@ test "no request breaks a rule or panics" (seed: request_search.Seed) {
 test "a tutor can't tell how a colleague's student did, in a small class that they share" {
   set_time_limit(5m)
   two_worlds.run(play, worlds => {
-    (school, (bo, bo_id)) = (school_of(["Sam", "Tia"]), invited("Bo"))
-    school.director.send(Server.roster.assign(school.student_ids[1..], bo_id))
-    sam = standing_of(school.ann, school.student_ids[0])
+    (school, (bo, bo_id)) = (School(), invited("Bo"))
+    class = school.class_of(["Sam", "Tia"])
+    school.director.send(Server.roster.assign(class.student_ids[1..], bo_id))
+    sam = standing_of(school.ann, class.student_ids[0])
     _ = worlds.secretly_either(
       owner: school.ann,
       outsiders: [copy bo, anonymous()],
@@ -60,9 +60,10 @@ test "a tutor can't tell that all five of a colleague's students failed" {
   set_time_limit(5m)
   otherwise = each(Outcome.passed, :refused)
   two_worlds.run(play, worlds => {
-    (school, (bo, bo_id)) = (school_of(numbered_names(8)), invited("Bo"))
-    school.director.send(Server.roster.assign(school.student_ids[3..], bo_id))
-    standings = school.student_ids[3..].map(id => standing_of(bo, id))
+    (school, (bo, bo_id)) = (School(), invited("Bo"))
+    class = school.class_of(numbered_names(8))
+    school.director.send(Server.roster.assign(class.student_ids[3..], bo_id))
+    standings = class.student_ids[3..].map(id => standing_of(bo, id))
     _ = worlds.secretly_either(
       owner: bo,
       outsiders: [copy school.ann, anonymous()],
@@ -78,11 +79,13 @@ test "a tutor can't tell that all five of a colleague's students failed" {
 test "a tutor can't tell how a student did after handing them over" {
   set_time_limit(5m)
   two_worlds.run(play, worlds => {
-    school = school_with([:passed, :failed, :passed, :passed, :passed, :passed, :no_answer])
+    school = School()
+    class =
+      school.class("Winter", [:passed, :failed, :passed, :passed, :passed, :passed, :no_answer])
     (bo, bo_id) = invited("Bo")
-    school.director.send(Server.roster.assign(school.student_ids[..5], bo_id))
-    school.director.send(Server.roster.assign(school.student_ids[6..], bo_id))
-    last = standing_of(bo, school.student_ids[6])
+    school.director.send(Server.roster.assign(class.student_ids[..5], bo_id))
+    school.director.send(Server.roster.assign(class.student_ids[6..], bo_id))
+    last = standing_of(bo, class.student_ids[6])
     _ = worlds.secretly_either(
       owner: bo,
       outsiders: [copy school.ann, anonymous()],
@@ -97,14 +100,12 @@ test "a tutor can't tell how a student did after handing them over" {
 test "a class's totals and its published range don't tell who it was that failed" {
   set_time_limit(5m)
   two_worlds.run(play, worlds => {
-    (school, (bo, bo_id)) =
-      (school_of(["Sam", "Tia", "Uma", "Vic", "Wes", "Xan", "Yan"]), invited("Bo"))
-    school.director.send(Server.roster.assign(school.student_ids[6..], bo_id))
-    for id in school.student_ids[2..6] { report(school.ann, id, :passed) }
-    (sam, tia) = (
-      standing_of(school.ann, school.student_ids[0]),
-      standing_of(school.ann, school.student_ids[1]),
-    )
+    (school, (bo, bo_id)) = (School(), invited("Bo"))
+    class = school.class_of(["Sam", "Tia", "Uma", "Vic", "Wes", "Xan", "Yan"])
+    school.director.send(Server.roster.assign(class.student_ids[6..], bo_id))
+    for id in class.student_ids[2..6] { report(school.ann, id, :passed) }
+    (sam, tia) =
+      (standing_of(school.ann, class.student_ids[0]), standing_of(school.ann, class.student_ids[1]))
     _ = worlds.secretly_either(
       owner: school.ann,
       outsiders: [copy bo, anonymous()],
@@ -112,7 +113,7 @@ test "a class's totals and its published range don't tell who it was that failed
       () => post_outcome(school.ann, tia, :failed),
     )
 
-    publish_class(school.director, school.class_id)
+    publish_class(school.director, class.id)
     pry(bo, sam)
   })
 }
@@ -125,12 +126,13 @@ fn post_outcome(tutor: TestClient, standing: Standing, outcome: Outcome) -> Repl
 test "a director who publishes whenever they can doesn't tell a tutor how many others failed" {
   set_time_limit(5m)
   two_worlds.run(play, worlds => {
-    (school, (bo, bo_id)) = (school_of(numbered_names(7)), invited("Bo"))
-    school.director.send(Server.roster.assign(school.student_ids[5..], bo_id))
-    for id in school.student_ids[..4] { report(school.ann, id, :passed) }
-    report(school.ann, school.student_ids[4], :failed)
-    report(bo, school.student_ids[5], :failed)
-    last = standing_of(bo, school.student_ids[6])
+    (school, (bo, bo_id)) = (School(), invited("Bo"))
+    class = school.class_of(numbered_names(7))
+    school.director.send(Server.roster.assign(class.student_ids[5..], bo_id))
+    for id in class.student_ids[..4] { report(school.ann, id, :passed) }
+    report(school.ann, class.student_ids[4], :failed)
+    report(bo, class.student_ids[5], :failed)
+    last = standing_of(bo, class.student_ids[6])
     _ = worlds.secretly_either(
       owner: bo,
       outsiders: [copy school.ann, anonymous()],
@@ -138,7 +140,7 @@ test "a director who publishes whenever they can doesn't tell a tutor how many o
       () => post_outcome(bo, last, :refused),
     )
 
-    status = school.director.send(Server.publishing.status(school.class_id))
+    status = school.director.send(Server.publishing.status(class.id))
     _ = school.director.post_call(Server.publishing.publish(Seen.of(status)))
     pry(school.ann, last)
   })

@@ -1,6 +1,6 @@
 import test_tabs { BrowserTab, css, open_tab }
 import server/scenarios { Checkpoint, TestClient, anonymous, as_user, becomes_true, last_as_reply }
-import ./helpers { invited, play, report, school_of, sign_in_by_form, signed_in }
+import ./helpers { School, invited, play, report, sign_in_by_form, signed_in }
 import ./publishing
 import ./roster
 
@@ -39,12 +39,13 @@ test "a director renames themselves and the school, and a tutor can't rename the
 test "a tutor can't pass their entry off as the director's by taking that name"
     with scenarios, test_tabs {
   play(() => {
-    school = school_of(["Sam"])
-    report(school.director, school.student_ids[0], :failed)
-    report(school.ann, school.student_ids[0], :passed)
+    school = School()
+    class = school.class_of(["Sam"])
+    report(school.director, class.student_ids[0], :failed)
+    report(school.ann, class.student_ids[0], :passed)
     _ = school.ann.send(Server.account.rename(Edit.of("Ann", "Director")))
 
-    tab = school.director.open_tab("/classes/{school.class_id}")
+    tab = school.director.open_tab("/classes/{class.id}")
     tab.click("Sam")
     expect tab.texts(css(".history small")) == [
       "Director (ann@example.com) · Mar 1, 2027, 9:00 AM",
@@ -59,15 +60,16 @@ test "whatever two tutors are called, a director can tell which recorded, and wh
 ) with scenarios, test_tabs {
   set_time_limit(2m)
   play(() => {
-    (school, (bo, bo_id)) = (school_of(["Sam"]), invited("Bo"))
-    sam = school.student_ids[0]
+    (school, (bo, bo_id)) = (School(), invited("Bo"))
+    class = school.class_of(["Sam"])
+    sam = class.student_ids[0]
     report(school.ann, sam, :no_answer)
-    school.director.send(Server.roster.assign(school.student_ids, bo_id))
+    school.director.send(Server.roster.assign(class.student_ids, bo_id))
     report(bo, sam, :passed)
     _ = school.ann.send(Server.account.rename(Edit.of("Ann", name)))
     _ = bo.send(Server.account.rename(Edit.of("Bo", name)))
 
-    directors_tab = school.director.open_tab("/classes/{school.class_id}")
+    directors_tab = school.director.open_tab("/classes/{class.id}")
     directors_tab.click("Sam")
     expect directors_tab.texts(css(".history small")).size == 2
     for i, address in ["bo@example.com", "ann@example.com"] {
@@ -79,7 +81,7 @@ test "whatever two tutors are called, a director can tell which recorded, and wh
     expect directors_tab.texts(css("dialog option[value='{bo_id}']"))[0]
       .ends_with("(bo@example.com)")
 
-    tab = bo.open_tab("/classes/{school.class_id}")
+    tab = bo.open_tab("/classes/{class.id}")
     tab.click("Sam")
     expect tab.count(css(".history small")) == 2
       and not tab.has_text(css("body"), "ann@example.com")

@@ -3,7 +3,7 @@ import test_tabs { BrowserTab, css }
 import server/scenarios { TestClient, becomes_true, wait }
 import ../share/outcomes { Outcome }
 import ./helpers {
-  class_named, ids_in, invited, mixed_results, numbered_names, play, report, school_with, signed_in,
+  School, class_named, ids_in, invited, mixed_results, numbered_names, play, report, signed_in,
   start_class, student_named,
 }
 import ./roster
@@ -59,7 +59,7 @@ test "a class or an exam whose name has no letter or digit is refused" with test
     tab.click("New class")
     tab.type("Class name", "Winter")
     tab.type("Exam", "Bar exam")
-    tab.type("Exam date", "2027-02-10")
+    tab.type("Exam date", "2026-06-01")
     tab.type("Target pass rate (%)", "75")
     if not is_new {
       tab.click("Create class")
@@ -97,7 +97,8 @@ test "one director's edit doesn't overwrite another's" {
 
 test "a tutor can't add, edit, start or delete a class" {
   play(() => {
-    (director, (ann, _), details) = (signed_in("director"), invited("Ann"), class_named("Winter"))
+    School { director, ann, .. } = School()
+    details = class_named("Winter")
     id = director.send(Server.classes.add(details))
     seen = Seen.of(director.send(Server.classes.one(id)))
     expect ann.send(Server.classes.add(details)) fails e
@@ -236,7 +237,8 @@ fn bar_widths(tab: BrowserTab) -> List<Text?> {
 
 test "a class's screen shows its range, its counts and the passes that are needed" with test_tabs {
   play(() => {
-    school = school_with(mixed_results)
+    school = School()
+    class = school.class("Winter", mixed_results)
     tab = school.director.open_tab("/classes")
     expect tab.texts(css(".range-figure, .verdict, .progress"))
       == ["50–84%", "3 more passes would support 75%", "4 of 12 unknown · 2 to chase"]
@@ -258,8 +260,9 @@ test "a class's screen shows its range, its counts and the passes that are neede
 
 test "the director's figures follow what a tutor records" with test_tabs {
   play(() => {
-    school = school_with([:passed, :passed, :no_answer, :no_answer])
-    tab = school.director.open_tab("/classes/{school.class_id}")
+    school = School()
+    class = school.class("Winter", [:passed, :passed, :no_answer, :no_answer])
+    tab = school.director.open_tab("/classes/{class.id}")
     steps: List<(Int, Outcome, Text, Text)> = [
       (2, :failed, "50–75%", "1 more pass would support 75%"),
       (3, :absent, "66–67%", "The 75% target is out of reach"),
@@ -267,7 +270,7 @@ test "the director's figures follow what a tutor records" with test_tabs {
     ]
 
     for (student, outcome, range, verdict) in steps {
-      report(school.ann, school.student_ids[student], outcome)
+      report(school.ann, class.student_ids[student], outcome)
       expect becomes_true(
         15s,
         () => tab.texts(css(".range-figure, .verdict")) == [copy range, copy verdict],
@@ -278,7 +281,8 @@ test "the director's figures follow what a tutor records" with test_tabs {
 
 test "those who are still being chased aren't mixed up with those who won't say" with test_tabs {
   play(() => {
-    school = school_with([:passed, :no_answer, :said_absent, :refused])
+    school = School()
+    class = school.class("Winter", [:passed, :no_answer, :said_absent, :refused])
     tab = school.director.open_tab("/classes")
     expect tab.texts(css(".progress")) == ["3 of 4 unknown · 2 to chase"]
 
@@ -291,8 +295,9 @@ test "those who are still being chased aren't mixed up with those who won't say"
 
 test "a class whose results are all known says so, and leaves the follow-up screen" with test_tabs {
   play(() => {
-    school = school_with([:passed, :passed, :failed, :absent])
-    tab = school.director.open_tab("/classes/{school.class_id}")
+    school = School()
+    class = school.class("Winter", [:passed, :passed, :failed, :absent])
+    tab = school.director.open_tab("/classes/{class.id}")
     expect tab.has_text(css(".working"), "Every result is known: 2 of 3 passed. That leaves out 1 ")
     tab.click("Follow-up")
     expect tab.is_visible("Nobody is due today.") and tab.count(css(".range-figure")) == 0
@@ -301,8 +306,9 @@ test "a class whose results are all known says so, and leaves the follow-up scre
 
 test "a class in which everyone was absent has no rate" with test_tabs {
   play(() => {
-    school = school_with([:absent])
-    tab = school.director.open_tab("/classes/{school.class_id}")
+    school = School()
+    class = school.class("Winter", [:absent])
+    tab = school.director.open_tab("/classes/{class.id}")
     expect tab.is_visible("There's nobody in the total, so there's no rate.")
     expect tab.count(css(".range-figure, .verdict")) == 0
   })
@@ -310,22 +316,23 @@ test "a class in which everyone was absent has no rate" with test_tabs {
 
 test "a tutor gets a class's totals only if all of its students are theirs" with test_tabs {
   play(() => {
-    school = school_with([:passed, :failed, :failed, :failed, :failed, :failed])
-    tab = school.ann.open_tab("/classes/{school.class_id}")
+    school = School()
+    class = school.class("Winter", [:passed, :failed, :failed, :failed, :failed, :failed])
+    tab = school.ann.open_tab("/classes/{class.id}")
     expect tab.is_visible("The true pass rate")
     expect tab.texts(css(".counts dd")) == ["1", "0", "0", "5", "0"]
 
-    school.director.send(Server.roster.assign(school.student_ids[2..], ""))
+    school.director.send(Server.roster.assign(class.student_ids[2..], ""))
     tab.reload()
     expect tab.is_visible("Your own students' pass rate") and tab.count(css(".verdict")) == 0
     expect tab.texts(css(".counts dd")) == ["1", "0", "0", "1", "0"]
 
-    school.director.send(Server.roster.assign(school.student_ids[1..], ""))
+    school.director.send(Server.roster.assign(class.student_ids[1..], ""))
     tab.reload()
     expect tab.is_visible("Your own students' pass rate")
     expect tab.texts(css(".counts dd")) == ["1", "0", "0", "0", "0"]
 
-    report(school.director, school.student_ids[5], :passed)
+    report(school.director, class.student_ids[5], :passed)
     tab.reload()
     expect tab.is_visible("Your own students' pass rate")
     expect tab.texts(css(".counts dd")) == ["1", "0", "0", "0", "0"]
@@ -334,7 +341,7 @@ test "a tutor gets a class's totals only if all of its students are theirs" with
 
 test "a tutor's share of a class that hasn't started isn't given as its size" with test_tabs {
   play(() => {
-    (director, (ann, ann_id)) = (signed_in("director"), invited("Ann"))
+    School { director, ann, ann_id } = School()
     id = director.send(Server.classes.add(class_named("Winter")))
     director.send(Server.roster.add(id, ann_id, [student_named("Sam")]))
     expect ann.open_tab("/classes").is_visible("1 student listed · target 75%")
@@ -347,7 +354,7 @@ test "a tutor's share of a class that hasn't started isn't given as its size" wi
 test "wherever a tutor is shown figures for their share of a class, it says so" with test_tabs {
   (is_started, path) = (each(false, true), each("/follow-up", "/classes", "/classes/ID"))
   play(() => {
-    (director, (ann, ann_id)) = (signed_in("director"), invited("Ann"))
+    School { director, ann, ann_id } = School()
     id = director.send(Server.classes.add(class_named("Winter")))
     director.send(Server.roster.add(id, ann_id, [student_named("Sam")]))
     director.send(Server.roster.add(id, "", [student_named("Tia")]))

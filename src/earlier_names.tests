@@ -30,7 +30,7 @@ Unruled is saved_state.Stored {
 
 fn save_nameless_class(exam: Name) -> u8 {
   database = saved_state.Database<Unruled>.new()
-  details = ClassDetails { ..class_named("---", "2026-06-01"), exam }
+  details = ClassDetails { ..class_named("---"), exam }
   nameless = SavedStudent { details: student_named("\u{200e}") }
   {
     with saved_state.Store = database.open(state.store_options) {

@@ -1,9 +1,7 @@
 import test_tabs { BrowserTab, css }
 import server/scenarios { wait }
-import ./helpers {
-  School, class_named, day, invited, play, report, school_of, signed_in, student_named,
-}
 import ./classes
+import ./helpers { School, class_named, day, invited, play, report, signed_in, student_named }
 
 with scenarios, test_tabs
 
@@ -13,15 +11,16 @@ fn pile_sizes(tab: BrowserTab) -> List<Text> { tab.texts(css("[role=tab] .badge"
 
 test "students move between the lists as they're tried, and come back when they're due" {
   play(() => {
-    School { ann, student_ids, .. } = school_of(["Sam", "Tia", "Uma", "Vic", "Wes", "Xan"])
-    report(ann, student_ids[1], :no_answer, next_try: day("2027-03-09"))
-    report(ann, student_ids[2], :said_absent)
-    report(ann, student_ids[3], :no_answer, next_try: day("2027-03-02"))
-    report(ann, student_ids[4], :refused)
+    school = School()
+    class = school.class_of(["Sam", "Tia", "Uma", "Vic", "Wes", "Xan"])
+    report(school.ann, class.student_ids[1], :no_answer, next_try: day("2027-03-09"))
+    report(school.ann, class.student_ids[2], :said_absent)
+    report(school.ann, class.student_ids[3], :no_answer, next_try: day("2027-03-02"))
+    report(school.ann, class.student_ids[4], :refused)
     wait(1m)
-    report(ann, student_ids[5], :failed)
+    report(school.ann, class.student_ids[5], :failed)
 
-    tab = ann.open_tab("/follow-up")
+    tab = school.ann.open_tab("/follow-up")
     expect pile_sizes(tab) == ["1", "3", "2"] and listed(tab) == ["Sam"]
     tab.click("Later 3")
     expect listed(tab) == ["Vic", "Uma", "Tia"] and tab.is_visible("Mar 9")
@@ -30,7 +29,7 @@ test "students move between the lists as they're tried, and come back when they'
     tab.close()
 
     wait(72h)
-    later = ann.open_tab("/follow-up")
+    later = school.ann.open_tab("/follow-up")
     expect pile_sizes(later) == ["3", "1", "2"] and listed(later) == ["Vic", "Uma", "Sam"]
     expect later.is_visible("2 days overdue") and later.is_visible("Today")
   })
@@ -38,7 +37,9 @@ test "students move between the lists as they're tried, and come back when they'
 
 test "recording a result takes a student off the list, and narrows the range" {
   play(() => {
-    tab = school_of(["Sam", "Tia"]).ann.open_tab("/follow-up")
+    school = School()
+    _ = school.class_of(["Sam", "Tia"])
+    tab = school.ann.open_tab("/follow-up")
     expect tab.texts(css(".range-figure")) == ["0–100%"]
     expect tab.count(css("td", text: "Winter")) == 2
     tab.click("Record for Sam")
@@ -51,14 +52,15 @@ test "recording a result takes a student off the list, and narrows the range" {
 
 test "a tutor's list has only their own students, and only from classes that have started" {
   play(() => {
-    (school, (bo, bo_id)) = (school_of(["Sam", "Tia", "Uma"]), invited("Bo"))
+    (school, (bo, bo_id)) = (School(), invited("Bo"))
+    class = school.class_of(["Sam", "Tia", "Uma"])
     spring = school.director.send(Server.classes.add(class_named("Spring")))
     school.director.send(Server.roster.add(spring, bo_id, [student_named("Vic")]))
     tab = bo.open_tab("/follow-up")
     expect tab.has_text(css(".empty"), "Your students will be here once the director starts")
 
-    school.director.send(Server.roster.assign(school.student_ids[..1], bo_id))
-    school.director.send(Server.roster.assign(school.student_ids[2..], ""))
+    school.director.send(Server.roster.assign(class.student_ids[..1], bo_id))
+    school.director.send(Server.roster.assign(class.student_ids[2..], ""))
     tab.reload()
     expect listed(tab) == ["Sam"] and listed(school.ann.open_tab("/follow-up")) == ["Tia"]
     expect listed(school.director.open_tab("/follow-up")) == ["Sam", "Tia", "Uma"]

@@ -101,7 +101,9 @@ pub fn sign_in_by_form(tab: BrowserTab, name: Str, password: Str) {
 pub fn day(text: Str) -> time.Date { time.Date.parse(text) else panic("not a date") }
 
 // Scenes start on 2027-03-01, so by default the exam is over.
-pub fn class_named(name: Name, exam_date: Str = "2027-02-10") -> ClassDetails {
+const usual_exam_date = "2026-06-01"
+
+pub fn class_named(name: Name, exam_date: Str = usual_exam_date) -> ClassDetails {
   ClassDetails { name, exam: "Bar exam", exam_date: day(exam_date), target: 75 }
 }
 
@@ -116,7 +118,7 @@ pub fn results(passed: Size = 0, failed: Size = 0, unknown: Size = 0) -> List<Ou
 }
 
 // Of the 12 in the total, from 6 to 10 passed, and 9 are needed.
-pub const mixed_results: List<Outcome> = [
+pub const mixed_results: List<Outcome?> = [
   :passed, :passed, :passed, :passed, :passed, :passed, :failed, :failed,
   :no_answer, :said_absent, :refused, :refused, :absent,
 ]
@@ -129,32 +131,65 @@ pub fn earlier_key(year: Int, exam: Str) -> YearKey {
 
 // ## A school
 
-// A class whose follow-up has started, in which Ann tutors everyone.
-pub type School {
-  pub director: TestClient,
-  pub ann: TestClient,
-  pub class_id: Text,
-  pub student_ids: List<Text>,
-}
+// It starts with no classes, and with Ann as its only tutor.
+pub type School { pub director: TestClient, pub ann: TestClient, pub ann_id: Text }
 
-pub fn school_of(names: [Name]) -> School {
+pub fn School.new() -> School {
   (director, (ann, ann_id)) = (signed_in("director"), invited("Ann"))
-  class_id = director.send(Server.classes.add(class_named("Winter")))
-  director.send(Server.roster.add(class_id, ann_id, names.map(name => student_named(name))))
-  start_class(director, class_id)
-  School { student_ids: ids_in(director, class_id), director, ann, class_id }
+  School { director, ann, ann_id }
 }
 
-// Each student has one of these outcomes, in order. The target is 75%.
-pub fn school_with(outcomes: [Outcome]) -> School {
-  school = school_of(numbered_names(outcomes.size))
-  for i, outcome in outcomes { report(school.ann, school.student_ids[i], outcome) }
-  school
+// A class, and the students that it was set up with, in order.
+pub data TestClass { id: Text, student_ids: List<Text> }
+
+// Adds a class whose follow-up hasn't started. The tutor is Ann by default.
+pub fn School.draft(
+  self,
+  name: Name,
+  students: [Name],
+  exam: Name = "Bar exam",
+  date: Str = usual_exam_date,
+  tutor_id: Str? = none,
+) -> TestClass {
+  id = @director.send(Server.classes.add(ClassDetails { ..class_named(name, date), exam }))
+  if not students.is_empty() {
+    newcomers = students.map(it => student_named(it))
+    @director.send(Server.roster.add(id, tutor_id else @ann_id, newcomers))
+  }
+
+  TestClass { student_ids: ids_in(@director, id), id }
+}
+
+// The same, but follow-up has started, and there's a numbered student for each outcome. Nobody has
+// tried one whose outcome is none. Ann records her own students', and the director any others'.
+pub fn School.class(
+  self,
+  name: Name,
+  outcomes: [Outcome?],
+  exam: Name = "Bar exam",
+  date: Str = usual_exam_date,
+  tutor_id: Str? = none,
+) -> TestClass {
+  class = @draft(name, numbered_names(outcomes.size), exam: exam, date: date, tutor_id: tutor_id)
+  start_class(@director, class.id)
+  recorder = if tutor_id is none { @ann } else { @director }
+  for i, id in class.student_ids {
+    if outcomes[i] is some(outcome) { report(recorder, id, outcome) }
+  }
+
+  class
+}
+
+// Adds Winter, whose follow-up has started, and in which Ann has yet to try these students.
+pub fn School.class_of(self, students: [Name]) -> TestClass {
+  class = @draft("Winter", students)
+  start_class(@director, class.id)
+  class
 }
 
 // Each student's entries, oldest first.
-pub fn School.histories(self) -> List<Text> {
-  @student_ids.map(id => {
+pub fn School.histories(self, class: TestClass) -> List<Text> {
+  class.student_ids.map(id => {
     history = @director.send(Server.students.one(id)).history
     history.reversed().map(entry => "{entry.author}: {entry.outcome.name}").join(", ")
   })

@@ -1,6 +1,6 @@
 import test_tabs { css }
 import server/scenarios
-import ./helpers { Office, mixed_results, play, publish_year, results, school_with }
+import ./helpers { Office, School, mixed_results, play, publish_year, results }
 import ./sample_school { sample_school }
 import ./records
 
@@ -46,5 +46,9 @@ test "a year fits a phone even if its exam's name is one long word" with scenari
 test "pressing things at random breaks no screen" with scenarios, test_tabs {
   set_time_limit(2m)
   path = each("/follow-up", "/classes", "/years", "/people")
-  play(() => school_with(mixed_results).director.open_tab(path).run_random_steps(60))
+  play(() => {
+    school = School()
+    _ = school.class("Winter", mixed_results)
+    school.director.open_tab(path).run_random_steps(60)
+  })
 }

@@ -5,8 +5,8 @@ import server/scenarios { becomes_true, wait }
 import ../share/outcomes { Outcome }
 import ./follow_up
 import ./helpers {
-  School, class_named, day, invited, names_in, numbered_names, play, report, school_of, school_with,
-  signed_in, student_named,
+  School, TestClass, class_named, day, invited, names_in, numbered_names, play, report,
+  student_named,
 }
 import ./records { ClassDetails }
 import ./classes
@@ -14,7 +14,9 @@ import ./roster
 
 with scenarios, test_tabs
 
-fn anns_tab(school: School) -> BrowserTab { school.ann.open_tab("/classes/{school.class_id}") }
+fn anns_tab(school: School, class: TestClass) -> BrowserTab {
+  school.ann.open_tab("/classes/{class.id}")
+}
 
 fn tick(tab: BrowserTab, numbers: [Int]) {
   for number in numbers { tab.click("Select Student {number}") }
@@ -29,7 +31,8 @@ fn search(tab: BrowserTab, words: Str) {
 
 test "a tutor's ticks last through searching, sorting and paging" {
   play(() => {
-    tab = anns_tab(school_of(numbered_names(30)))
+    school = School()
+    tab = anns_tab(school, school.class_of(numbered_names(30)))
     tick(tab, [3, 4, 4])
     search(tab, "Student 17")
     tick(tab, [17])
@@ -48,7 +51,8 @@ test "a tutor's ticks last through searching, sorting and paging" {
 
 test "a page or all that a search finds can be ticked at once, and hidden ticks are cleared too" {
   play(() => {
-    tab = anns_tab(school_of(numbered_names(30)))
+    school = School()
+    tab = anns_tab(school, school.class_of(numbered_names(30)))
     tab.click("Select all rows shown")
     expect tab.is_visible("25 of 30 selected")
     search(tab, "Student 2")
@@ -63,7 +67,8 @@ test "a page or all that a search finds can be ticked at once, and hidden ticks 
 
 test "a click with Shift held ticks a run of students" {
   play(() => {
-    tab = anns_tab(school_of(numbered_names(6)))
+    school = School()
+    tab = anns_tab(school, school.class_of(numbered_names(6)))
     tick(tab, [1])
     tab.key_down("shift")
     tick(tab, [4])
@@ -74,8 +79,9 @@ test "a click with Shift held ticks a run of students" {
 
 test "a director changes the tutor of everyone who is ticked, once follow-up has started" {
   play(() => {
-    (school, (bo, _)) = (school_of(["Sam", "Tia", "Uma"]), invited("Bo"))
-    tab = school.director.open_tab("/classes/{school.class_id}")
+    (school, (bo, _)) = (School(), invited("Bo"))
+    class = school.class_of(["Sam", "Tia", "Uma"])
+    tab = school.director.open_tab("/classes/{class.id}")
     tab.click("Select Sam")
     search(tab, "Uma")
     tab.click("Select Uma")
@@ -84,13 +90,13 @@ test "a director changes the tutor of everyone who is ticked, once follow-up has
     expect tab.is_visible("Choose a tutor for 2 students")
     tab.type("Tutor who follows them up", "Bo (bo@example.com)")
     tab.click("Assign")
-    expect names_in(bo, school.class_id) == ["Sam", "Uma"] and tab.is_visible("0 of 3 selected")
+    expect names_in(bo, class.id) == ["Sam", "Uma"] and tab.is_visible("0 of 3 selected")
   })
 }
 
 test "before follow-up starts, a tutor has no tick boxes, and a search clears a director's" {
   play(() => {
-    (director, (ann, ann_id)) = (signed_in("director"), invited("Ann"))
+    School { director, ann, ann_id } = School()
     class_id = director.send(Server.classes.add(class_named("Winter")))
     director.send(Server.roster.add(class_id, ann_id, [student_named("Sam"), student_named("Tia")]))
     anns = ann.open_tab("/classes/{class_id}")
@@ -119,11 +125,12 @@ fn pile(school: School, which: follow_up.Pile) -> List<Text> {
 
 test "a tutor marks six of ten as passed in one go" {
   play(() => {
-    school = school_of(numbered_names(10))
+    school = School()
+    class = school.class_of(numbered_names(10))
     details = class_named("Winter")
     lowered = Edit.of(details, ClassDetails { ..details, target: 70 })
-    _ = school.director.send(Server.classes.update(school.class_id, lowered))
-    tab = anns_tab(school)
+    _ = school.director.send(Server.classes.update(class.id, lowered))
+    tab = anns_tab(school, class)
     expect tab.is_disabled("Mark as passed")
     tick(tab, [5, 0, 1, 2, 3, 4])
     tab.click("Mark as passed")
@@ -134,7 +141,7 @@ test "a tutor marks six of ten as passed in one go" {
 
     expect tab.is_visible("Marked 6 students as passed.") and range_on(tab) == "60–100%"
     expect tab.is_visible("1 more pass would support 70%") and tab.is_visible("0 of 10 selected")
-    expect school.histories() == List.filled(6, Text("Ann: passed")) + List.filled(4, Text(""))
+    expect school.histories(class) == List.filled(6, Text("Ann: passed")) + List.filled(4, Text(""))
     expect pile(school, :due) == numbered_names(10)[6..]
     tab.click("Student 0")
     expect tab.has_text(css(".history"), "Ann · Mar 1, 2027, 10:00")
@@ -143,19 +150,20 @@ test "a tutor marks six of ten as passed in one go" {
 
 test "a director marks every kind of unknown result, and the earlier entries stay" {
   play(() => {
-    school = school_of(numbered_names(8))
+    school = School()
+    class = school.class_of(numbered_names(8))
     for i, outcome in [Outcome.failed, :failed, :absent, :refused, :said_absent] {
-      report(school.ann, school.student_ids[i], outcome)
+      report(school.ann, class.student_ids[i], outcome)
     }
 
-    report(school.ann, school.student_ids[5], :no_answer, next_try: day("2027-03-08"))
-    tab = school.director.open_tab("/classes/{school.class_id}")
+    report(school.ann, class.student_ids[5], :no_answer, next_try: day("2027-03-08"))
+    tab = school.director.open_tab("/classes/{class.id}")
     tick(tab, [3, 4, 5, 6, 7])
     tab.click("Mark as passed")
     tab.click("Confirm")
     expect range_on(tab) == "71–72%"
     expect pile(school, :due).is_empty() and pile(school, :later).is_empty()
-    expect school.histories() == [
+    expect school.histories(class) == [
       "Ann: failed", "Ann: failed", "Ann: absent", "Ann: refused, Director: passed",
       "Ann: said_absent, Director: passed", "Ann: no_answer, Director: passed", "Director: passed",
       "Director: passed",
@@ -165,9 +173,10 @@ test "a director marks every kind of unknown result, and the earlier entries sta
 
 test "those who have already passed aren't counted, named or marked again" {
   play(() => {
-    school = school_of(numbered_names(5))
-    for id in school.student_ids[..2] { report(school.ann, id, :passed) }
-    tab = anns_tab(school)
+    school = School()
+    class = school.class_of(numbered_names(5))
+    for id in class.student_ids[..2] { report(school.ann, id, :passed) }
+    tab = anns_tab(school, class)
     tick(tab, [0, 1])
     tab.click("Mark as passed")
     expect tab.is_visible("There's nobody to mark. Everyone who is ticked has already passed.")
@@ -177,14 +186,15 @@ test "those who have already passed aren't counted, named or marked again" {
     expect tab.texts(css("dialog li")) == ["Student 2", "Student 3", "Student 4"]
     tab.click("Confirm")
     expect tab.is_visible("Marked 3 students as passed.") and range_on(tab) == "100%"
-    expect school.histories().all(it => it == "Ann: passed")
+    expect school.histories(class).all(it => it == "Ann: passed")
   })
 }
 
 test "a failure or an absence is left as it is, and the confirmation says so" {
   play(() => {
-    school = school_with([:failed, :absent, :refused])
-    tab = anns_tab(school)
+    school = School()
+    class = school.class("Winter", [:failed, :absent, :refused])
+    tab = anns_tab(school, class)
     tick(tab, [0, 1])
     tab.click("Mark as passed")
     expect tab.is_visible(
@@ -196,20 +206,21 @@ test "a failure or an absence is left as it is, and the confirmation says so" {
     expect tab.texts(css(".not-marked li")) == ["Student 0: Failed", "Student 1: Skipped the exam"]
     tab.click("Confirm")
     expect tab.is_visible("Marked 1 student as passed.")
-    expect school.histories() == ["Ann: failed", "Ann: absent", "Ann: refused, Ann: passed"]
+    expect school.histories(class) == ["Ann: failed", "Ann: absent", "Ann: refused, Ann: passed"]
   })
 }
 
 test "a tutor who ticks her whole list marks none of a colleague's" {
   play(() => {
-    (school, (_, bo_id)) = (school_of(numbered_names(6)), invited("Bo"))
-    school.director.send(Server.roster.assign(school.student_ids[3..], bo_id))
-    tab = anns_tab(school)
+    (school, (_, bo_id)) = (School(), invited("Bo"))
+    class = school.class_of(numbered_names(6))
+    school.director.send(Server.roster.assign(class.student_ids[3..], bo_id))
+    tab = anns_tab(school, class)
     tab.click("Select all rows shown")
     expect not tab.is_visible("Change tutor")
     tab.click("Mark as passed")
     tab.click("Confirm")
-    expect range_on(school.director.open_tab("/classes/{school.class_id}")) == "50–100%"
+    expect range_on(school.director.open_tab("/classes/{class.id}")) == "50–100%"
   })
 }
 
@@ -217,62 +228,66 @@ test "a colleague's entry about a ticked student stops the marking, and one abou
   // In the longer time, the list behind the confirmation has been brought up to date.
   delay = each(0s, 15s)
   play(() => {
-    school = school_of(numbered_names(4))
-    tab = anns_tab(school)
+    school = School()
+    class = school.class_of(numbered_names(4))
+    tab = anns_tab(school, class)
     tick(tab, [0, 1, 2])
     tab.click("Mark as passed")
-    report(school.director, school.student_ids[1], :no_answer)
+    report(school.director, class.student_ids[1], :no_answer)
     wait(delay)
     tab.click("Confirm")
     refusal = "Nobody was marked, because something new has been recorded about Student 1."
     expect tab.is_visible(refusal) and tab.is_visible("3 of 4 selected")
-    expect school.histories() == ["", "Director: no_answer", "", ""]
+    expect school.histories(class) == ["", "Director: no_answer", "", ""]
 
     tab.click("Mark as passed")
-    report(school.director, school.student_ids[3], :failed)
+    report(school.director, class.student_ids[3], :failed)
     wait(delay)
     tab.click("Confirm")
     expect tab.is_visible("Marked 3 students as passed.") and not tab.is_visible(refusal)
-    expect school.histories()
+    expect school.histories(class)
       == ["Ann: passed", "Director: no_answer, Ann: passed", "Ann: passed", "Director: failed"]
   })
 }
 
 test "a pass that's withdrawn while the confirmation is open isn't given back unseen" {
   play(() => {
-    school = school_with([:passed, :no_answer])
-    tab = anns_tab(school)
+    school = School()
+    class = school.class("Winter", [:passed, :no_answer])
+    tab = anns_tab(school, class)
     tick(tab, [0, 1])
     tab.click("Mark as passed")
-    report(school.director, school.student_ids[0], :refused)
+    report(school.director, class.student_ids[0], :refused)
     wait(15s)
     expect named(tab) == ["Student 1"]
     tab.click("Confirm")
     expect tab.screen().contains("something new has been recorded about Student 0.")
-    expect school.histories() == ["Ann: passed, Director: refused", "Ann: no_answer"]
+    expect school.histories(class) == ["Ann: passed, Director: refused", "Ann: no_answer"]
   })
 }
 
 test "a student who is handed on while the confirmation is open stops the marking, and drops out" {
   play(() => {
-    (school, (_, bo_id)) = (school_of(numbered_names(2)), invited("Bo"))
-    tab = anns_tab(school)
+    (school, (_, bo_id)) = (School(), invited("Bo"))
+    class = school.class_of(numbered_names(2))
+    tab = anns_tab(school, class)
     tick(tab, [0, 1])
     tab.click("Mark as passed")
-    school.director.send(Server.roster.assign(school.student_ids[..1], bo_id))
+    school.director.send(Server.roster.assign(class.student_ids[..1], bo_id))
     wait(each(0s, 15s))
     tab.click("Confirm")
     expect tab.is_visible("Nobody was marked, because one of those students isn't on your list.")
     tab.click("Mark as passed")
-    expect named(tab) == ["Student 1"] and school.histories() == ["", ""]
+    expect named(tab) == ["Student 1"] and school.histories(class) == ["", ""]
   })
 }
 
 test "in a class of 200, cancelling keeps the ticks, and a lost reply marks nobody twice" {
   set_time_limit(2m)
   play(() => {
-    school = school_of(numbered_names(200))
-    tab = anns_tab(school)
+    school = School()
+    class = school.class_of(numbered_names(200))
+    tab = anns_tab(school, class)
     for number in [142, 57] {
       search(tab, "Student {number}")
       tick(tab, [number])
@@ -292,24 +307,25 @@ test "in a class of 200, cancelling keeps the ticks, and a lost reply marks nobo
     tab.set_network(:lost_reply(1), only: "/_calls/contacts/mark_passed")
     tab.click("Confirm")
     expect becomes_true(30s, () => tab.is_visible("Marked 200 students as passed."))
-    expect school.histories().all(it => it == "Ann: passed")
+    expect school.histories(class).all(it => it == "Ann: passed")
   })
 }
 
 test "a confirmation that can't be sent stays open, and can be sent again" {
   play(() => {
-    school = school_of(numbered_names(2))
-    tab = anns_tab(school)
+    school = School()
+    class = school.class_of(numbered_names(2))
+    tab = anns_tab(school, class)
     tick(tab, [1])
     tab.click("Mark as passed")
     tab.set_network(:offline)
     tab.click("Confirm")
     wait(1m)
-    expect named(tab) == ["Student 1"] and school.histories() == ["", ""]
+    expect named(tab) == ["Student 1"] and school.histories(class) == ["", ""]
     tab.set_network(:ok)
     tab.click("Confirm")
     expect becomes_true(30s, () => tab.is_visible("Marked 1 student as passed."))
-    expect school.histories() == ["", "Ann: passed"]
+    expect school.histories(class) == ["", "Ann: passed"]
   })
 }
 
@@ -317,9 +333,10 @@ test "a long list of long names is marked on a phone" {
   set_time_limit(2m)
   play(() => {
     long = records.Name("a".repeat(100))
-    school = school_of([long] + numbered_names(40))
-    report(school.ann, school.student_ids[1], :failed)
-    tab = school.director.open_tab("/classes/{school.class_id}")
+    school = School()
+    class = school.class_of([long] + numbered_names(40))
+    report(school.ann, class.student_ids[1], :failed)
+    tab = school.director.open_tab("/classes/{class.id}")
     tab.resize(320, 640)
     (box, name) = (tab.bounding_box("Select {long}"), tab.bounding_box(long))
     expect box.width >= 16.0 and not box.overlaps(name) and name.x + name.width <= 320.0

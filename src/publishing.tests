@@ -2,45 +2,47 @@ import tasks
 import test_tabs { BrowserTab, css, open_tab }
 import server/scenarios { TestClient, anonymous, becomes_true, kill, move_clock, start, wait }
 import ../share/outcomes { Outcome }
+import ./classes
 import ./helpers {
-  Office, School, class_named, id_of, ids_in, invited, mixed_results, open_year, play, play_in_zone,
-  public_ranges, publish_class, publish_year, report, results, school_with, standing_of,
+  Office, School, TestClass, class_named, ids_in, invited, mixed_results, open_year, play,
+  play_in_zone, public_ranges, publish_class, publish_year, report, results, standing_of,
   start_class, student_named,
 }
-import ./classes
 import ./roster
 import ./contacts
 import ./people
 
 with scenarios
 
-fn status_of(school: School) -> Seen<Status> {
-  Seen.of(school.director.send(Server.publishing.status(school.class_id)))
+fn status_of(school: School, class: TestClass) -> Seen<Status> {
+  Seen.of(school.director.send(Server.publishing.status(class.id)))
 }
 
 test "a published range keeps its figures and its date until a newer one replaces it" {
   play(() => {
-    school = school_with(mixed_results)
+    school = School()
+    class = school.class("Winter", mixed_results)
     expect public_ranges().is_empty()
-    publish_class(school.director, school.class_id)
+    publish_class(school.director, class.id)
 
     wait(48h)
-    report(school.ann, school.student_ids[8], :passed)
+    report(school.ann, class.student_ids[8], :passed)
     renaming = calls.Edit.of(class_named("Winter"), class_named("Evening"))
-    _ = school.director.send(Server.classes.update(school.class_id, renaming))
+    _ = school.director.send(Server.classes.update(class.id, renaming))
     kill()
     start([])
     expect public_ranges() == ["Winter 50-84 on 2027-03-01"]
 
-    publish_class(school.director, school.class_id)
+    publish_class(school.director, class.id)
     expect public_ranges() == ["Evening 58-84 on 2027-03-03"]
   })
 }
 
 test "a range is dated by the school's own calendar" {
   play_in_zone("HST10", () => {
-    school = school_with(mixed_results)
-    publish_class(school.director, school.class_id)
+    school = School()
+    class = school.class("Winter", mixed_results)
+    publish_class(school.director, class.id)
     expect public_ranges() == ["Winter 50-84 on 2027-02-28"]
   })
 }
@@ -72,9 +74,10 @@ test "a published range keeps its date when the server's time zone is corrected"
 
 test "the public page has the latest exam first, and no class that hasn't started" {
   play(() => {
-    school = school_with(mixed_results)
-    publish_class(school.director, school.class_id)
-    for (name, date) in [("Autumn", "2026-11-02"), ("Resit", "2027-02-20")] {
+    school = School()
+    class = school.class("Winter", mixed_results)
+    publish_class(school.director, class.id)
+    for (name, date) in [("Autumn", "2025-11-02"), ("Resit", "2026-06-11")] {
       id = school.director.send(Server.classes.add(class_named(name, date)))
       students = ["Sam", "Tia", "Uma", "Vic", "Wes"].map(it => student_named(it))
       school.director.send(Server.roster.add(id, "", students))
@@ -95,25 +98,27 @@ test "the public page has the latest exam first, and no class that hasn't starte
 
 test "taking a range down doesn't bring an older one back" {
   play(() => {
-    school = school_with(mixed_results)
-    expect school.director.send(Server.publishing.take_down(status_of(school))) fails e
+    school = School()
+    class = school.class("Winter", mixed_results)
+    expect school.director.send(Server.publishing.take_down(status_of(school, class))) fails e
       and e.message == "This class has never been published."
-    for _ in 0..2 { publish_class(school.director, school.class_id) }
-    school.director.send(Server.publishing.take_down(status_of(school)))
-    expect public_ranges().is_empty() and status_of(school).value.past.size == 2
+    for _ in 0..2 { publish_class(school.director, class.id) }
+    school.director.send(Server.publishing.take_down(status_of(school, class)))
+    expect public_ranges().is_empty() and status_of(school, class).value.past.size == 2
   })
 }
 
 test "nothing is published or taken down that the director hasn't seen" {
   play(() => {
-    school = school_with(mixed_results)
-    publish_class(school.director, school.class_id)
-    seen = status_of(school)
-    report(school.ann, school.student_ids[8], :failed)
+    school = School()
+    class = school.class("Winter", mixed_results)
+    publish_class(school.director, class.id)
+    seen = status_of(school, class)
+    report(school.ann, class.student_ids[8], :failed)
     expect school.director.send(Server.publishing.publish(seen)) fails e
       and e.code == "changed_elsewhere"
 
-    publish_class(school.director, school.class_id)
+    publish_class(school.director, class.id)
     expect school.director.send(Server.publishing.take_down(seen)) fails e
       and e.code == "changed_elsewhere"
     expect public_ranges() == ["Winter 50-75 on 2027-03-01"]
@@ -122,8 +127,9 @@ test "nothing is published or taken down that the director hasn't seen" {
 
 test "if a failure is recorded as a director publishes, the range is the one that they saw" {
   play(() => {
-    school = school_with(mixed_results)
-    (seen, standing) = (status_of(school), standing_of(school.ann, school.student_ids[8]))
+    school = School()
+    class = school.class("Winter", mixed_results)
+    (seen, standing) = (status_of(school, class), standing_of(school.ann, class.student_ids[8]))
     simulate(only: [], () => {
       replies = tasks.map_index(2, i => match i {
         0 => school.director.post_call(Server.publishing.publish(seen))
@@ -142,8 +148,9 @@ test "if a failure is recorded as a director publishes, the range is the one tha
 
 test "a director can't make up the figures, and nobody else can publish" {
   play(() => {
-    school = school_with(mixed_results)
-    seen = status_of(school)
+    school = School()
+    class = school.class("Winter", mixed_results)
+    seen = status_of(school, class)
     :ready(true_figures) = seen.value.offer else panic("it can be published")
     flattering = Figures { ..true_figures, range: Range { low: 84, high: 84 } }
     forged = Seen.of(Status { ..seen.value, offer: :ready(flattering) })
@@ -157,121 +164,136 @@ test "a director can't make up the figures, and nobody else can publish" {
 
 test "a range that would give results away isn't published" {
   play(() => {
-    school = school_with([:failed, :failed, :failed, :failed, :absent])
-    expect publish_class(school.director, school.class_id) fails e
+    school = School()
+    class = school.class("Winter", [:failed, :failed, :failed, :failed, :absent])
+    expect publish_class(school.director, class.id) fails e
       and e.message
         == "A range would say too much about each student. It needs 1 more known pass or failure, and at least one pass. Absences don't count."
-    report(school.ann, school.student_ids[4], :failed)
-    expect publish_class(school.director, school.class_id) fails e
+    report(school.ann, class.student_ids[4], :failed)
+    expect publish_class(school.director, class.id) fails e
       and e.message.ends_with("It needs at least one known pass.")
-    report(school.ann, school.student_ids[4], :refused)
-    expect publish_class(school.director, school.class_id) fails e and e.kind is :invalid
+    report(school.ann, class.student_ids[4], :refused)
+    expect publish_class(school.director, class.id) fails e and e.kind is :invalid
     expect public_ranges().is_empty()
   })
 }
 
 test "a class isn't published while everyone who has answered failed" {
   play(() => {
-    school = school_with([:failed, :no_answer, :no_answer, :no_answer, :no_answer])
-    expect publish_class(school.director, school.class_id) fails e
+    school = School()
+    class = school.class("Winter", [:failed, :no_answer, :no_answer, :no_answer, :no_answer])
+    expect publish_class(school.director, class.id) fails e
       and e.message.ends_with("It needs 4 more known passes or failures, and at least one pass.")
-    for id in school.student_ids[1..4] { report(school.ann, id, :failed) }
-    expect publish_class(school.director, school.class_id) fails e
+    for id in class.student_ids[1..4] { report(school.ann, id, :failed) }
+    expect publish_class(school.director, class.id) fails e
       and e.message.ends_with("It needs 1 more known pass or failure, and at least one pass.")
     expect public_ranges().is_empty()
 
-    report(school.ann, school.student_ids[4], :passed)
-    publish_class(school.director, school.class_id)
+    report(school.ann, class.student_ids[4], :passed)
+    publish_class(school.director, class.id)
     expect public_ranges() == ["Winter 20-20 on 2027-03-01"]
   })
 }
 
 test "an absence isn't one of the five results that a range needs" {
   play(() => {
-    school =
-      school_with([:passed, :passed, :passed, :passed, :absent, :no_answer, :refused, :said_absent])
-    expect publish_class(school.director, school.class_id) fails e
+    school = School()
+    class = school.class("Winter", [
+      :passed, :passed, :passed, :passed, :absent, :no_answer, :refused, :said_absent,
+    ])
+    expect publish_class(school.director, class.id) fails e
       and e.message.ends_with("It needs 1 more known pass or failure. Absences don't count.")
-    report(school.ann, school.student_ids[5], :failed)
-    publish_class(school.director, school.class_id)
+    report(school.ann, class.student_ids[5], :failed)
+    publish_class(school.director, class.id)
     expect public_ranges() == ["Winter 57-86 on 2027-03-01"]
   })
 }
 
 test "a range stays up, and can be taken down, even if it couldn't be published now" {
   play(() => {
-    school = school_with([:passed, :failed, :failed, :failed, :failed])
-    publish_class(school.director, school.class_id)
-    report(school.ann, school.student_ids[0], :refused)
-    expect status_of(school).value.offer is :refused(_)
+    school = School()
+    class = school.class("Winter", [:passed, :failed, :failed, :failed, :failed])
+    publish_class(school.director, class.id)
+    report(school.ann, class.student_ids[0], :refused)
+    expect status_of(school, class).value.offer is :refused(_)
     expect public_ranges() == ["Winter 20-20 on 2027-03-01"]
-    school.director.send(Server.publishing.take_down(status_of(school)))
+    school.director.send(Server.publishing.take_down(status_of(school, class)))
     expect public_ranges().is_empty()
   })
 }
 
 test "a range that would tell a tutor how a colleague's student did isn't published" {
   play(() => {
-    school = school_with([:passed, :passed, :passed, :passed, :passed, :failed])
-    (ann_id, (_, bo_id)) = (id_of(school.director, "Ann"), invited("Bo"))
-    school.director.send(Server.roster.assign(school.student_ids[5..], bo_id))
-    expect publish_class(school.director, school.class_id) fails e
+    school = School()
+    class = school.class("Winter", [:passed, :passed, :passed, :passed, :passed, :failed])
+    (_, bo_id) = invited("Bo")
+    school.director.send(Server.roster.assign(class.student_ids[5..], bo_id))
+    expect publish_class(school.director, class.id) fails e
       and e.message.starts_with("Ann could subtract their own students from a range")
     expect public_ranges().is_empty()
 
-    school.director.send(Server.roster.assign(school.student_ids[5..], ann_id))
-    publish_class(school.director, school.class_id)
+    school.director.send(Server.roster.assign(class.student_ids[5..], school.ann_id))
+    publish_class(school.director, class.id)
     expect public_ranges() == ["Winter 83-84 on 2027-03-01"]
   })
 }
 
 test "a class that two tutors share evenly is published" {
   play(() => {
-    school = school_with([:passed, :passed, :passed, :failed, :passed, :passed, :passed, :failed])
-    school.director.send(Server.roster.assign(school.student_ids[4..], invited("Bo").1))
-    publish_class(school.director, school.class_id)
+    school = School()
+    class = school.class("Winter", [
+      :passed, :passed, :passed, :failed, :passed, :passed, :passed, :failed,
+    ])
+    school.director.send(Server.roster.assign(class.student_ids[4..], invited("Bo").1))
+    publish_class(school.director, class.id)
     expect public_ranges() == ["Winter 75-75 on 2027-03-01"]
   })
 }
 
 test "one pass by a student with no tutor doesn't stop a large class from being published" {
   play(() => {
-    school = school_with(List.filled(21, Outcome.passed) + List.filled(10, Outcome.failed))
-    school.director.send(Server.roster.assign(school.student_ids[..1], ""))
-    publish_class(school.director, school.class_id)
+    school = School()
+    class = school.class(
+      "Winter",
+      List.filled(21, some(Outcome.passed)) + List.filled(10, some(Outcome.failed)),
+    )
+    school.director.send(Server.roster.assign(class.student_ids[..1], ""))
+    publish_class(school.director, class.id)
     expect public_ranges() == ["Winter 67-68 on 2027-03-01"]
   })
 }
 
 test "a refusal names the tutor, and a pass among the other students lifts it" {
   play(() => {
-    school = school_with([:passed, :passed, :passed, :passed, :passed, :failed, :no_answer])
+    school = School()
+    class =
+      school.class("Winter", [:passed, :passed, :passed, :passed, :passed, :failed, :no_answer])
     (bo, bo_id) = invited("Bo")
-    school.director.send(Server.roster.assign(school.student_ids[5..], bo_id))
-    expect publish_class(school.director, school.class_id) fails e
+    school.director.send(Server.roster.assign(class.student_ids[5..], bo_id))
+    expect publish_class(school.director, class.id) fails e
       and e.message
         == "Ann could subtract their own students from a range, and learn that every known result among the others is a failure. A pass among those other students would lift this."
-    report(bo, school.student_ids[6], :passed)
-    publish_class(school.director, school.class_id)
+    report(bo, class.student_ids[6], :passed)
+    publish_class(school.director, class.id)
     expect public_ranges() == ["Winter 85-86 on 2027-03-01"]
   })
 }
 
 test "a tutor isn't checked while they're a director" {
   play(() => {
-    school = school_with(List.filled(9, Outcome.passed) + [:failed])
-    ann_id = id_of(school.director, "Ann")
-    school.director.send(Server.people.set_role(ann_id, :director))
-    school.director.send(Server.roster.assign(school.student_ids[9..], invited("Bo").1))
-    publish_class(school.ann, school.class_id)
+    school = School()
+    class = school.class("Winter", List.filled(9, some(Outcome.passed)) + [:failed])
+    school.director.send(Server.people.set_role(school.ann_id, :director))
+    school.director.send(Server.roster.assign(class.student_ids[9..], invited("Bo").1))
+    publish_class(school.ann, class.id)
     expect public_ranges() == ["Winter 90-90 on 2027-03-01"]
 
-    seen = status_of(school)
+    seen = status_of(school, class)
     expect seen.value.offer is :ready(_)
-    school.director.send(Server.people.set_role(ann_id, :tutor))
+    school.director.send(Server.people.set_role(school.ann_id, :tutor))
     expect school.director.send(Server.publishing.publish(seen)) fails e
       and e.code == "changed_elsewhere"
-    expect publish_class(school.director, school.class_id) fails e
+    expect publish_class(school.director, class.id) fails e
       and e.message.starts_with("Ann could subtract")
     expect public_ranges() == ["Winter 90-90 on 2027-03-01"]
   })
@@ -279,12 +301,12 @@ test "a tutor isn't checked while they're a director" {
 
 test "someone who has been disabled is checked, since they can still read the public page" {
   play(() => {
-    school = school_with([:passed, :passed, :passed, :passed, :failed])
-    ann_id = id_of(school.director, "Ann")
-    school.director.send(Server.roster.assign(school.student_ids[4..], ""))
-    school.director.send(Server.people.set_role(ann_id, each(:tutor, :director)))
-    school.director.send(Server.people.set_disabled(ann_id, true))
-    expect publish_class(school.director, school.class_id) fails e
+    school = School()
+    class = school.class("Winter", [:passed, :passed, :passed, :passed, :failed])
+    school.director.send(Server.roster.assign(class.student_ids[4..], ""))
+    school.director.send(Server.people.set_role(school.ann_id, each(:tutor, :director)))
+    school.director.send(Server.people.set_disabled(school.ann_id, true))
+    expect publish_class(school.director, class.id) fails e
       and e.message.starts_with("Ann could subtract")
   })
 }
@@ -293,11 +315,12 @@ test "someone who has been disabled is checked, since they can still read the pu
 
 test "a director publishes, a visitor reads it, and the director takes it down" with test_tabs {
   play(() => {
-    school = school_with(mixed_results)
+    school = School()
+    class = school.class("Winter", mixed_results)
     visitor = open_tab("/", browser: "visitor")
     expect visitor.is_visible("No ranges have been published yet.")
 
-    tab = school.director.open_tab("/classes/{school.class_id}")
+    tab = school.director.open_tab("/classes/{class.id}")
     tab.click("Publish 50–84%")
     tab.click("Publish")
     expect tab.texts(css(".on-show")) == ["50–84% as of Mar 1, 2027"]
@@ -305,7 +328,7 @@ test "a director publishes, a visitor reads it, and the director takes it down" 
     visitor.reload()
     expect visitor.texts(css(".published h2, .published p")) == [
       "Winter",
-      "Bar exam · Feb 10, 2027",
+      "Bar exam · Jun 1, 2026",
       "50–84%",
       "As of March 1, 2027. We know the results of 8 of 12 students. Another 1 didn't sit the exam.",
     ]
@@ -315,28 +338,29 @@ test "a director publishes, a visitor reads it, and the director takes it down" 
     tab.click("Take it down")
     visitor.reload()
     expect visitor.is_visible("No ranges have been published yet.")
-    expect not school.ann.open_tab("/classes/{school.class_id}").is_visible("On the public page")
+    expect not school.ann.open_tab("/classes/{class.id}").is_visible("On the public page")
   })
 }
 
 test "the offer on an open screen follows the results and the tutors' roles" with test_tabs {
   play(() => {
-    school = school_with([:passed, :passed, :passed, :passed, :no_answer])
-    school.director.send(Server.roster.assign(school.student_ids[4..], ""))
-    tab = school.director.open_tab("/classes/{school.class_id}")
+    school = School()
+    class = school.class("Winter", [:passed, :passed, :passed, :passed, :no_answer])
+    school.director.send(Server.roster.assign(class.student_ids[4..], ""))
+    tab = school.director.open_tab("/classes/{class.id}")
     expect tab.has_text(css(".publishing"), "It needs 1 more known pass or failure.")
-    report(school.director, school.student_ids[4], :failed)
+    report(school.director, class.student_ids[4], :failed)
     expect becomes_true(15s, () => tab.has_text(css(".publishing"), "Ann could subtract"))
-    school.director.send(Server.people.set_role(id_of(school.director, "Ann"), :director))
+    school.director.send(Server.people.set_role(school.ann_id, :director))
     expect becomes_true(15s, () => tab.is_visible("Publish 80%"))
   })
 }
 
 // Ann is given these students late, and records this for each.
-fn add_late(school: School, names: [Name], outcome: Outcome) {
+fn add_late(school: School, class: TestClass, names: [Name], outcome: Outcome) {
   students = names.map(name => student_named(name))
-  school.director.send(Server.roster.add(school.class_id, id_of(school.director, "Ann"), students))
-  ids = ids_in(school.ann, school.class_id)
+  school.director.send(Server.roster.add(class.id, school.ann_id, students))
+  ids = ids_in(school.ann, class.id)
   for id in ids[ids.size - names.size..] { report(school.ann, id, outcome) }
 }
 
@@ -348,20 +372,21 @@ fn warns_of_comparing(tab: BrowserTab) -> Bool {
 test "a director is warned that two ranges could be compared, and may still publish"
     with test_tabs {
   play(() => {
-    school = school_with(List.filled(5, Outcome.passed))
-    tab = school.director.open_tab("/classes/{school.class_id}")
+    school = School()
+    class = school.class("Winter", List.filled(5, some(Outcome.passed)))
+    tab = school.director.open_tab("/classes/{class.id}")
     tab.click("Publish 100%")
     expect not warns_of_comparing(tab)
     tab.click("Publish")
 
-    add_late(school, ["Sam"], :failed)
+    add_late(school, class, ["Sam"], :failed)
     tab.reload()
     tab.click("Publish 83–84%")
     expect warns_of_comparing(tab) and public_ranges() == ["Winter 100-100 on 2027-03-01"]
     tab.click("Publish anyway")
     expect public_ranges() == ["Winter 83-84 on 2027-03-01"]
 
-    add_late(school, ["Tia", "Uma", "Vic", "Wes", "Xan"], :passed)
+    add_late(school, class, ["Tia", "Uma", "Vic", "Wes", "Xan"], :passed)
     tab.reload()
     tab.click("Publish 90–91%")
     expect not warns_of_comparing(tab)
@@ -373,27 +398,29 @@ test "a director is warned that two ranges could be compared, and may still publ
 test "the warning lasts until 5 more passes and failures, even after a range is taken down" {
   fifth = each(Outcome.all)
   play(() => {
-    school = school_with(mixed_results)
-    publish_class(school.director, school.class_id)
-    add_late(school, ["Sam"], :passed)
-    publish_class(school.director, school.class_id)
-    school.director.send(Server.publishing.take_down(status_of(school)))
-    for id in school.student_ids[8..12] { report(school.ann, id, :passed) }
-    expect status_of(school).value.is_close_to_last
-    add_late(school, ["Tia"], fifth)
-    expect status_of(school).value.is_close_to_last == (fifth is not :passed | :failed)
+    school = School()
+    class = school.class("Winter", mixed_results)
+    publish_class(school.director, class.id)
+    add_late(school, class, ["Sam"], :passed)
+    publish_class(school.director, class.id)
+    school.director.send(Server.publishing.take_down(status_of(school, class)))
+    for id in class.student_ids[8..12] { report(school.ann, id, :passed) }
+    expect status_of(school, class).value.is_close_to_last
+    add_late(school, class, ["Tia"], fifth)
+    expect status_of(school, class).value.is_close_to_last == (fifth is not :passed | :failed)
   })
 }
 
 test "a director isn't spared the warning if another publishes while they decide" with test_tabs {
   play(() => {
-    (school, (deputy, _)) = (school_with(mixed_results), invited("deputy", :director))
-    tab = school.director.open_tab("/classes/{school.class_id}")
+    (school, (deputy, _)) = (School(), invited("deputy", :director))
+    class = school.class("Winter", mixed_results)
+    tab = school.director.open_tab("/classes/{class.id}")
     tab.click("Publish 50–84%")
-    publish_class(deputy, school.class_id)
+    publish_class(deputy, class.id)
     wait(each(0s, 15s))
     tab.click("Publish")
-    expect status_of(school).value.past.size == 1
+    expect status_of(school, class).value.past.size == 1
     tab.click("Publish 50–84%")
     expect warns_of_comparing(tab)
   })
@@ -401,15 +428,16 @@ test "a director isn't spared the warning if another publishes while they decide
 
 test "the director is told when a published range is behind, or no longer true" with test_tabs {
   play(() => {
-    school = school_with(mixed_results)
-    publish_class(school.director, school.class_id)
-    tab = school.director.open_tab("/classes/{school.class_id}")
+    school = School()
+    class = school.class("Winter", mixed_results)
+    publish_class(school.director, class.id)
+    tab = school.director.open_tab("/classes/{class.id}")
     expect tab.is_visible("It's up to date")
-    report(school.ann, school.student_ids[8], :failed)
+    report(school.ann, class.student_ids[8], :failed)
     expect becomes_true(15s, () => tab.is_visible("It's still true, but there's newer information"))
     overview = school.director.open_tab("/classes")
     expect overview.texts(css(".badge")) == ["Published 50–84%"]
-    report(school.ann, school.student_ids[0], :failed, note: "I misheard.")
+    report(school.ann, class.student_ids[0], :failed, note: "I misheard.")
     expect becomes_true(
       15s,
       () => tab.has_text(css("main"), "The records no longer back this range."),
@@ -421,10 +449,11 @@ test "the director is told when a published range is behind, or no longer true" 
 
 test "a change of tutor isn't newer information about a published range" with test_tabs {
   play(() => {
-    school = school_with(mixed_results)
-    publish_class(school.director, school.class_id)
-    school.director.send(Server.roster.assign(school.student_ids[..1], ""))
-    tab = school.director.open_tab("/classes/{school.class_id}")
+    school = School()
+    class = school.class("Winter", mixed_results)
+    publish_class(school.director, class.id)
+    school.director.send(Server.roster.assign(class.student_ids[..1], ""))
+    tab = school.director.open_tab("/classes/{class.id}")
     expect tab.texts(css(".publishing .status")) == ["It's up to date"]
   })
 }
@@ -433,14 +462,15 @@ test "a change of tutor isn't newer information about a published range" with te
 test "a range is called up to date just when visitors would be told nothing new" with test_tabs {
   (outcome, is_handed_over) = (each(Outcome.all), each(false, true))
   play(() => {
-    school = school_with([:no_answer, :passed, :passed, :failed, :passed, :passed])
-    publish_class(school.director, school.class_id)
-    report(school.ann, school.student_ids[0], outcome)
+    school = School()
+    class = school.class("Winter", [:no_answer, :passed, :passed, :failed, :passed, :passed])
+    publish_class(school.director, class.id)
+    report(school.ann, class.student_ids[0], outcome)
     if is_handed_over {
-      school.director.send(Server.roster.assign(school.student_ids[5..], ""))
+      school.director.send(Server.roster.assign(class.student_ids[5..], ""))
     }
 
-    tab = school.director.open_tab("/classes/{school.class_id}")
+    tab = school.director.open_tab("/classes/{class.id}")
     expect tab.texts(css(".publishing .status"))
       == if outcome is :passed | :failed | :absent {
         ["It's still true, but there's newer information"]
@@ -452,9 +482,10 @@ test "a range is called up to date just when visitors would be told nothing new"
 
 test "a published range isn't judged by one tutor's share of the class" with test_tabs {
   play(() => {
-    school = school_with(mixed_results)
-    publish_class(school.director, school.class_id)
-    school.director.send(Server.roster.assign(school.student_ids[..4], ""))
+    school = School()
+    class = school.class("Winter", mixed_results)
+    publish_class(school.director, class.id)
+    school.director.send(Server.roster.assign(class.student_ids[..4], ""))
     tab = school.ann.open_tab("/classes")
     expect tab.is_visible("Your own students only")
       and tab.texts(css(".range-figure")) == ["25–75%"]

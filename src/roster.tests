@@ -3,7 +3,7 @@ import tasks
 import test_tabs { BrowserTab, css }
 import server/scenarios { TestClient, anonymous, becomes_true }
 import ./helpers {
-  School, class_named, ids_in, invited, mark, names_in, numbered_names, play, school_of, signed_in,
+  School, TestClass, class_named, ids_in, invited, mark, names_in, numbered_names, play, signed_in,
   student_named,
 }
 import ./students { WaysToReach }
@@ -14,7 +14,7 @@ with scenarios
 
 test "a tutor sees only their own students, and only those students' classes" {
   play(() => {
-    (director, (ann, ann_id), (bo, bo_id)) = (signed_in("director"), invited("Ann"), invited("Bo"))
+    (School { director, ann, ann_id }, (bo, bo_id)) = (School(), invited("Bo"))
     winter = director.send(Server.classes.add(class_named("Winter")))
     spring = director.send(Server.classes.add(class_named("Spring")))
     director.send(Server.roster.add(winter, ann_id, [student_named("Sam")]))
@@ -197,7 +197,7 @@ test "if two directors each confirm a Sam Lee at once, only one is added" {
 
 test "students aren't given to someone who has left, or who never existed" {
   play(() => {
-    (director, (_, ann_id)) = (signed_in("director"), invited("Ann"))
+    School { director, ann_id, .. } = School()
     class_id = director.send(Server.classes.add(class_named("Winter")))
     director.send(Server.people.set_disabled(ann_id, true))
     for tutor_id in [ann_id, "nobody"] {
@@ -225,7 +225,7 @@ test "an invitation isn't withdrawn while its person has students" {
 
 test "a director pastes a list, and has to mend a bad line first" with test_tabs {
   play(() => {
-    (director, (ann, _)) = (signed_in("director"), invited("Ann"))
+    School { director, ann, .. } = School()
     class_id = director.send(Server.classes.add(class_named("Winter")))
     tab = director.open_tab("/classes/{class_id}")
     tab.click("Add students")
@@ -317,15 +317,15 @@ test "the form asks again if another director has pasted a namesake meanwhile" w
 }
 
 // A locked list of five who have all passed. The first has 555 0101 and s@example.com.
-fn five_passes(first: records.Name) -> School {
-  school = school_of([first] + numbered_names(4))
+fn five_passes(school: School, first: records.Name) -> TestClass {
+  class = school.class_of([first] + numbered_names(4))
   change = Edit.of(
     WaysToReach { phone: "", email: "" },
     WaysToReach { phone: "555 0101", email: "s@example.com" },
   )
-  _ = school.ann.send(Server.students.update(school.student_ids[0], change))
-  expect mark(school.ann, school.student_ids) == 5
-  school
+  _ = school.ann.send(Server.students.update(class.student_ids[0], change))
+  expect mark(school.ann, class.student_ids) == 5
+  class
 }
 
 test "another spelling of a listed name is refused, or asked about if its phone differs"
@@ -339,7 +339,8 @@ test "another spelling of a listed name is refused, or asked about if its phone 
     ("Sam Lee", "\u{202a}Sam Lee\u{202c}"),
   )
   play(() => {
-    School { director, class_id, .. } = five_passes(records.Name(listed))
+    school = School()
+    (director, class_id) = (copy school.director, five_passes(school, records.Name(listed)).id)
     tab = pasting(director, class_id, "{pasted}, 555 0101, s@example.com")
     expect tab.is_visible("{pasted} would be on this class's list twice, so nobody was added.")
     tab.type("Students, one on each line", "{pasted}, 555 0199, s@example.com")
@@ -375,7 +376,8 @@ test "names that differ in an accent are both added with no question" with test_
 test "a pasted line with nothing visible is skipped" with test_tabs {
   unseen = each("\u{200e}", "\u{200f}", "\u{ad}")
   play(() => {
-    School { director, class_id, .. } = five_passes("Uma")
+    school = School()
+    (director, class_id) = (copy school.director, five_passes(school, "Uma").id)
     tab = director.open_tab("/classes/{class_id}")
     tab.click("Add students")
     tab.type("Students, one on each line", "Sam Lee\n{unseen}\nTia Wu")
@@ -387,7 +389,8 @@ test "a pasted line with nothing visible is skipped" with test_tabs {
 
 test "a student whose name has no letter or digit is refused, pasted or not" with test_tabs {
   play(() => {
-    School { director, class_id, .. } = five_passes("Uma")
+    school = School()
+    (director, class_id) = (copy school.director, five_passes(school, "Uma").id)
     tab = pasting(director, class_id, "\u{200e}, 555 0101\n---")
     expect tab.texts(css(".preview .danger")) == [
       "Line 1: begin with a name that has a letter or a digit.",
@@ -411,7 +414,7 @@ fn pasting(director: TestClient, class_id: Str, lines: Str) -> BrowserTab {
 
 test "a director hands some students to another tutor, and removes one" with test_tabs {
   play(() => {
-    (director, (ann, ann_id), (bo, _)) = (signed_in("director"), invited("Ann"), invited("Bo"))
+    (School { director, ann, ann_id }, (bo, _)) = (School(), invited("Bo"))
     class_id = director.send(Server.classes.add(class_named("Winter")))
     students = [
       student_named("Sam"), student_named("Tia"), student_named("Uma"), student_named("Vic"),

@@ -6,8 +6,7 @@ import ../share/outcomes { Outcome }
 import ../share/rates { Tally }
 import ./follow_up { Pile }
 import ./helpers {
-  id_of, ids_in, invited, numbered_names, play, publish_class, report, school_of, student_named,
-  ticks_on,
+  School, ids_in, invited, numbered_names, play, publish_class, report, student_named, ticks_on,
 }
 import ./records
 
@@ -88,11 +87,12 @@ fn compare_tutor(client: TestClient, tutor: Tutor, class_id: Str, model: [ModelS
 // Ann begins with all seven students, of whom two have passed and three have failed.
 fn agrees_with_model(actions: [Action]) {
   play(() => {
-    (school, (bo, bo_id)) = (school_of(numbered_names(7)), invited("Bo"))
-    (director, class_id) = (copy school.director, copy school.class_id)
-    tutor_ids: List<Text> = [id_of(director, "Ann"), bo_id, ""]
+    (school, (bo, bo_id)) = (School(), invited("Bo"))
+    class = school.class_of(numbered_names(7))
+    (director, class_id) = (copy school.director, copy class.id)
+    tutor_ids: List<Text> = [copy school.ann_id, bo_id, ""]
     clients = [copy school.ann, bo, copy director]
-    var model = school.student_ids.map(id => ModelStudent { id, tutor: :ann, outcome: :no_answer })
+    var model = class.student_ids.map(id => ModelStudent { id, tutor: :ann, outcome: :no_answer })
     var on_show = List<ModelFigures>(), was_published = false
     opening: List<Action> = [
       :record(0, :passed), :record(1, :failed), :record(2, :passed), :record(3, :failed),

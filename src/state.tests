@@ -266,12 +266,12 @@ test "only a director renames the school" {
 // ## Years
 
 test "only a director sets a year's target" {
-  expect broken_by("director", db => db.year_targets.put((2027, "barexam"), 50)) == ""
-  expect broken_by("ann", db => db.year_targets.put((2027, "barexam"), 50))
+  expect broken_by("director", db => db.year_targets.put((2026, "barexam"), 50)) == ""
+  expect broken_by("ann", db => db.year_targets.put((2026, "barexam"), 50))
     == "only a director sets a year's target"
 }
 
-const first_range: YearRangeKey = (2027, "barexam", 0)
+const first_range: YearRangeKey = (2026, "barexam", 0)
 
 // Spring's follow-up has started too, so the year can be published.
 fn started_year() -> State {
@@ -285,7 +285,7 @@ fn year_range(low: Percent = 66, high: Percent = 84, unknown: Int = 1) -> YearPu
   YearPublication {
     figures: YearFigures {
       exam: "Bar exam",
-      year: 2027,
+      year: 2026,
       class_count: 2,
       range,
       total: 6,
@@ -346,13 +346,13 @@ test "a year's students pass the checks on a class's" {
 }
 
 test "a new range comes after its year's earlier ones" {
-  key: YearRangeKey = (2027, "barexam", each(-1, 1))
+  key: YearRangeKey = (2026, "barexam", each(-1, 1))
   expect broken_from(started_year(), "director", db => db.put_year(year_range(), key: key))
     == "a new range comes after its year's earlier ones"
 }
 
 test "a class stays in a published year that has counted it" {
-  moved = Class { details: class_named("Winter", "2026-02-10"), is_started: true }
+  moved = Class { details: class_named("Winter", "2025-06-01"), is_started: true }
   var sample = started_year()
   expect broken_from(sample, "director", db => db.classes.put("winter", moved)) == ""
   sample.put_year(year_range())
@@ -380,7 +380,7 @@ test "a class's first range doesn't expose its year's rest" {
 }
 
 fn State.empty_pool(edit self) {
-  @year_pools.put((2027, "barexam"), Private("", Pool { classes: [], director_ids: [] }))
+  @year_pools.put((2026, "barexam"), Private("", Pool { classes: [], director_ids: [] }))
 }
 
 test "a year's range is saved with what it counted" {
@@ -401,7 +401,7 @@ test "what a year's latest range counted is kept as it was" {
 
 test "only the server regroups the years" {
   var sample = started_year()
-  sample.put_year(year_range(), key: (2027, "BAR EXAM", 0))
+  sample.put_year(year_range(), key: (2026, "BAR EXAM", 0))
   expect broken_from(sample, "", db => db.regroup()) == ""
   expect broken_from(sample, each("ann", "director"), db => db.regroup())
     == "only the server regroups the years"
@@ -469,7 +469,7 @@ fn merged_year() -> State {
   sample.publications.remove(("winter", 0))
   sample.contacts.insert(("spring", "vic", 0), Private("vic", contact("ann", :failed)))
   sample.put_year(year_range(high: 67, unknown: 0))
-  sample.put_labeled((2027, "BAR EXAM"), "later", 1)
+  sample.put_labeled((2026, "BAR EXAM"), "later", 1)
   for _ in 0..each(1, 2) { sample.regroup() }
   sample
 }

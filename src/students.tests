@@ -1,20 +1,21 @@
 import test_tabs { BrowserTab, css }
 import server/scenarios { anonymous, as_user, becomes_true, wait }
 import ../share/outcomes { Outcome }
-import ./helpers { School, invited, mark, play, report, school_of, sign_in_by_form, standing_of }
+import ./helpers { School, TestClass, invited, mark, play, report, sign_in_by_form, standing_of }
 import ./roster
 
 with scenarios, test_tabs
 
-fn open_sam(school: School) -> BrowserTab {
-  tab = school.ann.open_tab("/classes/{school.class_id}")
+fn open_sam(school: School, class: TestClass) -> BrowserTab {
+  tab = school.ann.open_tab("/classes/{class.id}")
   tab.click("Sam")
   tab
 }
 
 test "a tutor records a missed call and then a pass, and reads the history" {
   play(() => {
-    tab = open_sam(school_of(["Sam"]))
+    school = School()
+    tab = open_sam(school, school.class_of(["Sam"]))
     expect tab.is_visible("Nobody has tried to reach them yet.")
     tab.click("No answer yet")
     tab.type("Note (optional)", "Left a message.")
@@ -36,7 +37,8 @@ test "a tutor records a missed call and then a pass, and reads the history" {
 
 test "a tutor is asked who confirmed an absence" {
   play(() => {
-    tab = open_sam(school_of(["Sam"]))
+    school = School()
+    tab = open_sam(school, school.class_of(["Sam"]))
     tab.click("Skipped the exam")
     tab.click("Record")
     expect tab.is_visible("Say who confirmed that they skipped the exam.")
@@ -48,14 +50,15 @@ test "a tutor is asked who confirmed an absence" {
 
 test "a missed call doesn't bury a result that a colleague has just recorded" {
   play(() => {
-    school = school_of(["Sam"])
-    tab = open_sam(school)
+    school = School()
+    class = school.class_of(["Sam"])
+    tab = open_sam(school, class)
     tab.click("No answer yet")
-    report(school.director, school.student_ids[0], :failed)
+    report(school.director, class.student_ids[0], :failed)
     expect becomes_true(15s, () => tab.is_visible("Correct their result"))
     tab.click("Record")
     expect tab.has_text(css("body"), "has changed since")
-    expect standing_of(school.ann, school.student_ids[0]).outcome is :failed
+    expect standing_of(school.ann, class.student_ids[0]).outcome is :failed
   })
 }
 
@@ -89,15 +92,16 @@ fn save_phone_offline(tab: BrowserTab, phone: Str, meanwhile: fn()) {
 test "a missed call doesn't overturn a pass that came while the tutor was interrupted" {
   (signs_in, has_passed) = (each(false, true), each(true, false))
   play(() => {
-    school = school_of(["Sam"])
-    tab = open_sam(school)
+    school = School()
+    class = school.class_of(["Sam"])
+    tab = open_sam(school, class)
     tab.click("No answer yet")
     tab.type("Note (optional)", "Left a message")
     if signs_in {
-      sign_in_again(tab, () => if has_passed { _ = mark(school.director, school.student_ids) })
+      sign_in_again(tab, () => if has_passed { _ = mark(school.director, class.student_ids) })
     } else {
       save_phone_offline(tab, "555 0101", () => {
-        if has_passed { _ = mark(school.director, school.student_ids) }
+        if has_passed { _ = mark(school.director, class.student_ids) }
       })
     }
 
@@ -105,14 +109,14 @@ test "a missed call doesn't overturn a pass that came while the tutor was interr
     if has_passed {
       expect tab.has_text(css("body"), "has changed since")
       expect tab.value(css("textarea")) == "Left a message" and tab.is_checked("No answer yet")
-      expect school.histories() == ["Director: passed"]
+      expect school.histories(class) == ["Director: passed"]
       tab.click("Record")
-      expect school.histories() == ["Director: passed, Ann: no_answer"]
+      expect school.histories(class) == ["Director: passed, Ann: no_answer"]
     } else {
-      expect school.histories() == ["Ann: no_answer"]
+      expect school.histories(class) == ["Ann: no_answer"]
     }
 
-    file = school.director.send(Server.students.one(school.student_ids[0]))
+    file = school.director.send(Server.students.one(class.student_ids[0]))
     expect file.history[0].note == "Left a message"
   })
 }
@@ -151,8 +155,9 @@ fn interrupt(tab: BrowserTab, interruption: Interruption, phone: Str, meanwhile:
 // her. Until she's let through, the form keeps what she typed.
 fn check_presses(spells: [Spell]) {
   play(() => {
-    school = school_of(["Sam"])
-    (sam, tab) = (copy school.student_ids[0], open_sam(school))
+    school = School()
+    class = school.class_of(["Sam"])
+    (sam, tab) = (copy class.student_ids[0], open_sam(school, class))
     tab.click("No answer yet")
     tab.type("Note (optional)", "Left a message")
     var entries = 0, told_of = 0
@@ -197,23 +202,25 @@ test "a tutor who has been stopped once is stopped again by a newer entry" {
 
 test "a result is recorded once, whatever the network does" {
   play(() => {
-    school = school_of(["Sam"])
-    tab = open_sam(school)
+    school = School()
+    class = school.class_of(["Sam"])
+    tab = open_sam(school, class)
     tab.click("Failed")
     tab.set_network(each(:lost_request(1), :lost_reply(1), :repeat(5s)))
     tab.click("Record")
     wait(45s)
-    expect standing_of(school.ann, school.student_ids[0]).contact_count == 1
+    expect standing_of(school.ann, class.student_ids[0]).contact_count == 1
     expect tab.texts(css("tbody .badge")) == ["Failed"] and not tab.is_visible("Record")
   })
 }
 
 test "an open student is hidden when they're given to another tutor" {
   play(() => {
-    school = school_of(["Sam", "Tia"])
-    tab = open_sam(school)
+    school = School()
+    class = school.class_of(["Sam", "Tia"])
+    tab = open_sam(school, class)
     expect tab.has_text(css("body"), "Sam")
-    school.director.send(Server.roster.assign(school.student_ids[..1], ""))
+    school.director.send(Server.roster.assign(class.student_ids[..1], ""))
     expect becomes_true(15s, () => tab.is_visible("That student isn't on your list."))
     expect not tab.has_text(css("body"), "Sam")
   })
@@ -221,8 +228,9 @@ test "an open student is hidden when they're given to another tutor" {
 
 test "a tutor corrects their student's phone and email, and another tutor can't" {
   play(() => {
-    school = school_of(["Sam"])
-    tab = open_sam(school)
+    school = School()
+    class = school.class_of(["Sam"])
+    tab = open_sam(school, class)
     tab.click("Edit phone and email")
     tab.type("Phone", "ask his mother")
     tab.click("Save")
@@ -237,7 +245,7 @@ test "a tutor corrects their student's phone and email, and another tutor can't"
 
     change =
       Edit.of(WaysToReach { phone: "555 0101", email: "" }, WaysToReach { phone: "", email: "" })
-    expect invited("Bo").0.send(Server.students.update(school.student_ids[0], change)) fails e
+    expect invited("Bo").0.send(Server.students.update(class.student_ids[0], change)) fails e
       and e.kind is :not_found
   })
 }

@@ -1,6 +1,6 @@
 import test_tabs { css }
 import server/scenarios { anonymous, becomes_true, checkpoint }
-import ./helpers { id_of, invited, mailed_code, mixed_results, play, school_with, student_named }
+import ./helpers { School, id_of, invited, mailed_code, mixed_results, play, student_named }
 import ./reset
 import ./roles { Role }
 import ./roster
@@ -11,14 +11,15 @@ with scenarios, test_tabs
 
 test "the team's table counts each tutor's students, and warns of any that nobody can chase" {
   play(() => {
-    (school, (_, bo_id)) = (school_with(mixed_results), invited("Bo"))
-    school.director.send(Server.roster.add(school.class_id, bo_id, [student_named("Sam")]))
+    (school, (_, bo_id)) = (School(), invited("Bo"))
+    class = school.class("Winter", mixed_results)
+    school.director.send(Server.roster.add(class.id, bo_id, [student_named("Sam")]))
     tab = school.director.open_tab("/people")
     expect tab.texts(css("tbody .figure"))
       == ["0", "0", "0", "0", "13", "9", "2", "0", "1", "0", "1", "1"]
     expect tab.count(css(".alert")) == 0
 
-    school.director.send(Server.roster.add(school.class_id, "", [student_named("Tia")]))
+    school.director.send(Server.roster.add(class.id, "", [student_named("Tia")]))
     tab.click("Change ann@example.com")
     tab.click("Disable")
     expect tab.has_text(css(".alert"), "3 students still to chase, with no tutor who can sign in.")
@@ -27,11 +28,12 @@ test "the team's table counts each tutor's students, and warns of any that nobod
 
 test "the warning counts an invited tutor's students, until that tutor accepts" {
   play(() => {
-    school = school_with(mixed_results)
+    school = School()
+    class = school.class("Winter", mixed_results)
     (director, since) = (copy school.director, checkpoint())
     director.send(Server.people.invite("Cy", "cy@example.com", :tutor))
     students = ["Sam", "Tia", "Uma"].map(it => student_named(it))
-    director.send(Server.roster.add(school.class_id, id_of(director, "cy"), students))
+    director.send(Server.roster.add(class.id, id_of(director, "cy"), students))
     tab = director.open_tab("/people")
     expect tab.texts(css(".alert")) == [
       "3 students still to chase, with no tutor who can sign in. Choose one on their class's screen.",
@@ -46,11 +48,12 @@ test "the warning counts an invited tutor's students, until that tutor accepts" 
 test "students who are still to chase are warned of just when their tutor can't sign in" {
   (role, has_accepted, is_disabled) = (each(Role.all), each(true, false), each(false, true))
   play(() => {
-    school = school_with(mixed_results)
+    school = School()
+    class = school.class("Winter", mixed_results)
     (director, since) = (copy school.director, checkpoint())
     director.send(Server.people.invite("Cy", "cy@example.com", role))
     cy_id = id_of(director, "cy")
-    director.send(Server.roster.assign(school.student_ids, cy_id))
+    director.send(Server.roster.assign(class.student_ids, cy_id))
     if has_accepted {
       anonymous().send(Server.reset.set_password(mailed_code("cy", since), "a-password"))
     }
