@@ -2,7 +2,7 @@
 import test_tabs { BrowserTab, css }
 import server/scenarios { TestClient, becomes_true, wait }
 import ./helpers {
-  Office, ids_in, invited, names_in, play, sign_in_by_form, start_class, student_named,
+  School, invited, names_in, numbered_names, play, sign_in_by_form, start_class, student_named,
 }
 import ./records { Name }
 import ./roster
@@ -22,26 +22,26 @@ fn choosing_bo(director: TestClient, class_id: Str) -> BrowserTab {
 
 test "the ticked students go to their new tutor, even if follow-up starts meanwhile" {
   play(() => {
-    (office, (bo, _), (deputy, _)) = (Office(), invited("Bo"), invited("deputy", :director))
-    id = office.draft("Winter", 4)
-    tab = choosing_bo(deputy, id)
-    start_class(office.director, id)
+    (school, (bo, _), (deputy, _)) = (School(), invited("Bo"), invited("deputy", :director))
+    class = school.draft("Winter", numbered_names(4))
+    tab = choosing_bo(deputy, class.id)
+    start_class(school.director, class.id)
     wait(15s)
     expect tab.is_visible("Choose a tutor for 3 students")
     tab.click("Assign")
-    expect names_in(bo, id) == ticked and names_in(office.ann, id) == ["Student 3"]
+    expect names_in(bo, class.id) == ticked and names_in(school.ann, class.id) == ["Student 3"]
   })
 }
 
 test "if a ticked student is removed meanwhile, nobody is moved, and the director is told" {
   play(() => {
-    (office, _, (deputy, _)) = (Office(), invited("Bo"), invited("deputy", :director))
-    id = office.draft("Winter", 4)
-    tab = choosing_bo(deputy, id)
-    office.director.send(Server.roster.remove(ids_in(office.ann, id)[1..2]))
+    (school, _, (deputy, _)) = (School(), invited("Bo"), invited("deputy", :director))
+    class = school.draft("Winter", numbered_names(4))
+    tab = choosing_bo(deputy, class.id)
+    school.director.send(Server.roster.remove(class.student_ids[1..2]))
     wait(each(15s, 0s))
     tab.click("Assign")
-    expect names_in(office.ann, id) == ["Student 0", "Student 2", "Student 3"]
+    expect names_in(school.ann, class.id) == ["Student 0", "Student 2", "Student 3"]
     expect tab.is_visible("Nobody was moved, because one of those students has been removed.")
   })
 }
@@ -64,18 +64,18 @@ type Events = List<Event> where it.size <= 4
 // Assign gives Bo just the ticked students, or else changes nothing and says why.
 fn check_assigning(events: [Event]) {
   play(() => {
-    (office, (_, bo_id), (deputy, deputy_id)) =
-      (Office(), invited("Bo"), invited("deputy", :director))
-    (director, id) = (copy office.director, office.draft("Winter", 5))
-    (ids, tab) = (ids_in(director, id), choosing_bo(deputy, id))
+    (school, (_, bo_id), (deputy, deputy_id)) =
+      (School(), invited("Bo"), invited("deputy", :director))
+    class = school.draft("Winter", numbered_names(5))
+    (director, ids, tab) = (copy school.director, class.student_ids, choosing_bo(deputy, class.id))
     var is_bo_disabled = false
     for i, event in events {
       // Some are refused, such as a removal once follow-up has started.
       match event {
-        :start_follow_up => start_class(director, id)
+        :start_follow_up => start_class(director, class.id)
         :remove(row) => _ = director.post_call(Server.roster.remove([copy ids[row]]))
         :take_from_ann(row) => _ = director.post_call(Server.roster.assign([copy ids[row]], ""))
-        :add => director.send(Server.roster.add(id, "", [student_named(Name("Late {i}"))]))
+        :add => director.send(Server.roster.add(class.id, "", [student_named(Name("Late {i}"))]))
         :disable_bo | :enable_bo => {
           is_bo_disabled = event is :disable_bo
           director.send(Server.people.set_disabled(bo_id, is_bo_disabled))
@@ -97,10 +97,10 @@ fn check_assigning(events: [Event]) {
       }
     }
 
-    before = director.send(Server.roster.of_class(id))
+    before = director.send(Server.roster.of_class(class.id))
     expect tab.is_visible("Choose a tutor for 3 students")
     tab.click("Assign")
-    after = director.send(Server.roster.of_class(id))
+    after = director.send(Server.roster.of_class(class.id))
     if is_bo_disabled or before.count(row => ticked.has(row.name)) < 3 {
       expect after == before and tab.count(css("dialog .form-error, dialog .field-error")) == 1
     } else {

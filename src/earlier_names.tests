@@ -5,7 +5,7 @@ import server/rules
 import server/saved_state
 import server/scenarios
 import server/store
-import ./helpers { Office, class_named, play_with_earlier_release, report, student_named, upgrade }
+import ./helpers { School, class_named, play_with_earlier_release, report, student_named, upgrade }
 import ./records { Class, ClassDetails, Name, SavedStudent }
 import ./state { StudentIndexes, StudentKey }
 import ./roster
@@ -53,13 +53,13 @@ test "a class, an exam and a student with no letter or digit still open, and the
     () => save_nameless_class(exam),
     () => {
       upgrade(data: "earlier")
-      office = Office()
-      office.edit_class("class", it => { it.target = 10 })
-      office.director.send(Server.roster.assign(["student"], office.ann_id))
-      office.director.send(Server.roster.add("class", "", [student_named("Sam")]))
-      report(office.ann, "student", :passed)
+      school = School()
+      school.edit_class("class", it => { it.target = 10 })
+      school.director.send(Server.roster.assign(["student"], school.ann_id))
+      school.director.send(Server.roster.add("class", "", [student_named("Sam")]))
+      report(school.ann, "student", :passed)
 
-      tab = office.director.open_tab("/years")
+      tab = school.director.open_tab("/years")
       tab.click("{exam} 2026")
       tab.reload()
       expect tab.texts(css("h1, .range-figure")) == ["{exam} 2026", "50–100%"]

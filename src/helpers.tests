@@ -111,10 +111,11 @@ pub fn student_named(name: Name) -> StudentDetails { StudentDetails { name } }
 
 pub fn numbered_names(count: Size) -> List<Name> { List.filled_by(count, i => Name("Student {i}")) }
 
-pub fn results(passed: Size = 0, failed: Size = 0, unknown: Size = 0) -> List<Outcome> {
-  List.filled(passed, Outcome.passed)
-    + List.filled(failed, Outcome.failed)
-    + List.filled(unknown, Outcome.no_answer)
+// Nobody has tried to reach the unknown ones.
+pub fn results(passed: Size = 0, failed: Size = 0, unknown: Size = 0) -> List<Outcome?> {
+  List.filled(passed, some(Outcome.passed))
+    + List.filled(failed, some(Outcome.failed))
+    + List.filled<Outcome?>(unknown, none)
 }
 
 // Of the 12 in the total, from 6 to 10 passed, and 9 are needed.
@@ -195,51 +196,7 @@ pub fn School.histories(self, class: TestClass) -> List<Text> {
   })
 }
 
-// A school that starts with no classes, and with Ann as its only tutor.
-pub type Office { pub director: TestClient, pub ann: TestClient, pub ann_id: Text }
-
-pub fn Office.new() -> Office {
-  (director, (ann, ann_id)) = (signed_in("director"), invited("Ann"))
-  Office { director, ann, ann_id }
-}
-
-// Adds a class whose follow-up hasn't started, and returns its id. The tutor is Ann by default.
-pub fn Office.draft(
-  self,
-  name: Name,
-  size: Size,
-  exam: Name = "Bar exam",
-  date: Str = "2026-06-01",
-  tutor_id: Str? = none,
-) -> Text {
-  id = @director.send(Server.classes.add(ClassDetails { ..class_named(name, date), exam }))
-  if size > 0 {
-    students = List.filled_by(size, i => student_named(Name("Student {i}")))
-    @director.send(Server.roster.add(id, tutor_id else @ann_id, students))
-  }
-
-  id
-}
-
-// The same, but follow-up has started, and found these outcomes.
-pub fn Office.class(
-  self,
-  name: Name,
-  outcomes: [Outcome],
-  exam: Name = "Bar exam",
-  date: Str = "2026-06-01",
-  tutor_id: Str? = none,
-) -> Text {
-  id = @draft(name, outcomes.size, exam: exam, date: date, tutor_id: tutor_id)
-  start_class(@director, id)
-  for i, student_id in ids_in(@director, id) {
-    if outcomes[i] is not :no_answer { report(@director, student_id, outcomes[i]) }
-  }
-
-  id
-}
-
-pub fn Office.edit_class(self, id: Str, change: fn(edit ClassDetails)) {
+pub fn School.edit_class(self, id: Str, change: fn(edit ClassDetails)) {
   seen = @director.send(Server.classes.one(id)).details
   var details = copy seen
   change(edit details)
@@ -247,7 +204,7 @@ pub fn Office.edit_class(self, id: Str, change: fn(edit ClassDetails)) {
 }
 
 // These pool to 40–65%. Spring's students have the same names as Autumn's first eleven.
-pub fn Office.spring_and_autumn(self) -> (Text, Text) {
+pub fn School.spring_and_autumn(self) -> (TestClass, TestClass) {
   spring = @class("Spring", results(passed: 6, failed: 2, unknown: 2) + [:absent])
   outcomes = results(passed: 10, failed: 12, unknown: 8)
   (spring, @class("Autumn", outcomes, exam: "bar  EXAM", date: "2026-12-31"))
@@ -322,6 +279,6 @@ pub fn public_years() -> List<Text> {
   })
 }
 
-pub fn open_year(office: Office) -> BrowserTab {
-  office.director.open_tab("/years/2026?exam=bar+exam")
+pub fn open_year(school: School) -> BrowserTab {
+  school.director.open_tab("/years/2026?exam=bar+exam")
 }

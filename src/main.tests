@@ -1,6 +1,6 @@
 import test_tabs { css }
 import server/scenarios
-import ./helpers { Office, School, mixed_results, play, publish_year, results }
+import ./helpers { School, mixed_results, play, publish_year, results }
 import ./sample_school { sample_school }
 import ./records
 
@@ -31,10 +31,10 @@ test "each screen fits a phone" with scenarios, test_tabs {
 test "a year fits a phone even if its exam's name is one long word" with scenarios, test_tabs {
   set_time_limit(2m)
   play(() => {
-    (office, exam) = (Office(), records.Name("w".repeat(100)))
-    _ = office.class(exam, results(passed: 5), exam: exam)
-    publish_year(office.director, year: (2026, exam))
-    tab = office.director.open_tab("/")
+    (school, exam) = (School(), records.Name("w".repeat(100)))
+    _ = school.class(exam, results(passed: 5), exam: exam)
+    publish_year(school.director, year: (2026, exam))
+    tab = school.director.open_tab("/")
     tab.resize(320, 800)
     for path in ["/", "/years", "/years/2026?exam={exam}"] {
       tab.visit(path)

@@ -9,8 +9,8 @@ import ./access
 import ./figures
 import ./giveaways
 import ./helpers {
-  Office, earlier_key, ids_in, play_with_earlier_release, public_years, publish_class, publish_year,
-  report, results, upgrade, year_status,
+  School, earlier_key, play_with_earlier_release, public_years, publish_class, publish_year, report,
+  results, upgrade, year_status,
 }
 import ./records { Class, Target, YearKey, YearPublication }
 import ./state { database, State }
@@ -61,12 +61,12 @@ test "two saved years become one, with both their ranges and the higher target"
     with scenarios, test_tabs {
   targets: (Target, Target) = each((80, 60), (60, 80))
   play_with_earlier_release(publish_by_earlier_keys, () => {
-    office = Office()
-    first = office.class("A", results(passed: 9, failed: 1), exam: "Driver's test")
-    second = office.class("B", results(passed: 2, failed: 8), exam: "Driver’s test")
-    bar = office.class("C", results(passed: 5, failed: 1))
-    for (id, target) in [(first, targets.0), (copy second, targets.1), (bar, Target(70))] {
-      office.edit_class(id, it => { it.target = target })
+    school = School()
+    first = school.class("A", results(passed: 9, failed: 1), exam: "Driver's test")
+    second = school.class("B", results(passed: 2, failed: 8), exam: "Driver’s test")
+    bar = school.class("C", results(passed: 5, failed: 1))
+    for (id, target) in [(first.id, targets.0), (second.id, targets.1), (bar.id, Target(70))] {
+      school.edit_class(id, it => { it.target = target })
     }
 
     upgrade()
@@ -74,14 +74,14 @@ test "two saved years become one, with both their ranges and the higher target"
       "Bar exam 2026: 83-84 of 6 in 1 on 2027-02-03",
       "Driver’s test 2026: 20-20 of 10 in 1 on 2027-02-02",
     ]
-    expect office.director.send(Server.years.list()).map(it => "{it.exam} {it.target else 0}")
+    expect school.director.send(Server.years.list()).map(it => "{it.exam} {it.target else 0}")
       == ["Bar exam 70", "Driver's test 80"]
-    expect year_status(office.director).is_up_to_date
-    expect office.edit_class(second, it => { it.exam = "Resit" }) fails e
+    expect year_status(school.director).is_up_to_date
+    expect school.edit_class(second.id, it => { it.exam = "Resit" }) fails e
       and e.message.starts_with("A published year has counted this class")
 
     // This is the address that the second year had.
-    tab = office.director.open_tab("/years/2026?exam=driver%E2%80%99s+test")
+    tab = school.director.open_tab("/years/2026?exam=driver%E2%80%99s+test")
     expect tab.texts(css("h1, .on-show")) == ["Driver's test 2026", "20% as of Feb 2, 2027"]
     expect tab.texts(css(".past-ranges span"))
       == ["20%", "Feb 2, 2027 · Director", "90%", "Feb 1, 2027 · Director"]
@@ -90,7 +90,7 @@ test "two saved years become one, with both their ranges and the higher target"
     kill()
     start([])
     expect public_years()[1] == "Driver's test 2026: 55-55 of 20 in 2 on 2027-03-01"
-    expect year_status(office.director, year: drivers_2026).past.map(it => it.range.low)
+    expect year_status(school.director, year: drivers_2026).past.map(it => it.range.low)
       == [55, 20, 90]
   })
 }
@@ -100,18 +100,18 @@ test "a class that would expose a merged year's rest is refused until they're pu
   exams: List<records.Name> = ["Driver's test", "Driver’s test"]
   is_latest = each(false, true)
   play_with_earlier_release(publish_by_earlier_keys, () => {
-    office = Office()
-    if is_latest { _ = office.class("C", results(passed: 5), exam: exams[1]) }
-    passes = office.class("A", results(passed: 5), exam: exams[0])
-    failures = office.class("B", results(failed: 5), exam: exams[0])
-    if not is_latest { _ = office.class("C", results(passed: 5), exam: exams[1]) }
+    school = School()
+    if is_latest { _ = school.class("C", results(passed: 5), exam: exams[1]) }
+    passes = school.class("A", results(passed: 5), exam: exams[0])
+    failures = school.class("B", results(failed: 5), exam: exams[0])
+    if not is_latest { _ = school.class("C", results(passed: 5), exam: exams[1]) }
 
     upgrade()
-    expect publish_class(office.director, passes) fails e
+    expect publish_class(school.director, passes.id) fails e
       and e.message.starts_with("Subtracting classes' ranges from the year's would leave B.")
-    report(office.ann, ids_in(office.ann, failures)[0], :passed)
-    expect publish_class(office.director, passes) fails e and e.kind is :invalid
-    publish_year(office.director, year: drivers_2026)
-    publish_class(office.director, passes)
+    report(school.ann, failures.student_ids[0], :passed)
+    expect publish_class(school.director, passes.id) fails e and e.kind is :invalid
+    publish_year(school.director, year: drivers_2026)
+    publish_class(school.director, passes.id)
   })
 }

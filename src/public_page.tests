@@ -2,7 +2,7 @@
 // reader would. The model knows only what mustn't be learned, and shares no code with the server.
 import server/scenarios { anonymous }
 import ../share/outcomes { Outcome }
-import ./helpers { Office, ids_in, invited, play, publish_class, publish_year }
+import ./helpers { School, invited, play, publish_class, publish_year }
 import ./roster
 
 with scenarios
@@ -30,19 +30,20 @@ fn tells_someone(group: [Pupil]) -> Bool {
 
 fn check_order(pupils: [Pupil], steps: [Step]) {
   play(() => {
-    office = Office()
-    tutor_ids: List<Text> = [copy office.ann_id, invited("Bo").1, ""]
+    school = School()
+    tutor_ids: List<Text> = [copy school.ann_id, invited("Bo").1, ""]
     var class_ids = List<Text>(), done = List<Step>()
     for number in 0..3 {
       listed = pupils.filter(it => it.class == number)
-      id = office.class(Name("Class {number}"), listed.map(it => it.outcome))
-      for i, student_id in ids_in(office.director, id) {
-        office.director.send(
+      outcomes = listed.map(it => if it.outcome is :no_answer { none } else { some(it.outcome) })
+      class = school.class(Name("Class {number}"), outcomes)
+      for i, student_id in class.student_ids {
+        school.director.send(
           Server.roster.assign([copy student_id], tutor_ids[Int(listed[i].teacher)])
         )
       }
 
-      class_ids.push(id)
+      class_ids.push(class.id)
     }
 
     for step in steps {
@@ -53,10 +54,10 @@ fn check_order(pupils: [Pupil], steps: [Step]) {
         and not tells_someone(group)
         and not (read.has(:year) and tells_someone(left_over))
       if is_harmless {
-        take_step(office, class_ids, step)
+        take_step(school, class_ids, step)
         done.push(step)
       } else {
-        expect take_step(office, class_ids, step) fails e and e.kind is :invalid
+        expect take_step(school, class_ids, step) fails e and e.kind is :invalid
       }
     }
 
@@ -73,10 +74,10 @@ fn check_order(pupils: [Pupil], steps: [Step]) {
   })
 }
 
-fn take_step(office: Office, class_ids: [Text], step: Step) {
+fn take_step(school: School, class_ids: [Text], step: Step) {
   match step {
-    :year => publish_year(office.director)
-    :class(number) => publish_class(office.director, class_ids[number])
+    :year => publish_year(school.director)
+    :class(number) => publish_class(school.director, class_ids[number])
   }
 }
 

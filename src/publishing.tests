@@ -4,9 +4,9 @@ import server/scenarios { TestClient, anonymous, becomes_true, kill, move_clock,
 import ../share/outcomes { Outcome }
 import ./classes
 import ./helpers {
-  Office, School, TestClass, class_named, ids_in, invited, mixed_results, open_year, play,
-  play_in_zone, public_ranges, publish_class, publish_year, report, results, standing_of,
-  start_class, student_named,
+  School, TestClass, class_named, ids_in, invited, mixed_results, open_year, play, play_in_zone,
+  public_ranges, publish_class, publish_year, report, results, standing_of, start_class,
+  student_named,
 }
 import ./roster
 import ./contacts
@@ -50,24 +50,24 @@ test "a range is dated by the school's own calendar" {
 test "a published range keeps its date when the server's time zone is corrected" with test_tabs {
   play(() => {
     move_clock(-(51 * 24h + 7h + 5m))  // to 01:55 on January 9
-    office = Office()
-    id = office.class("A", results(passed: 5))
-    publish_class(office.director, id)
-    publish_year(office.director)
+    school = School()
+    class = school.class("A", results(passed: 5))
+    publish_class(school.director, class.id)
+    publish_year(school.director)
     kill()
     start(["TZ=EST5EDT,M3.2.0,M11.1.0"])  // New York
     visitor = open_tab("/", browser: "visitor")
     expect visitor.texts(css(".published strong"))
       == ["As of January 9, 2027.", "As of January 9, 2027."]
-    expect open_year(office).texts(css(".past-ranges .end")) == ["Jan 9, 2027 · Director"]
+    expect open_year(school).texts(css(".past-ranges .end")) == ["Jan 9, 2027 · Director"]
 
     wait(35m)
-    office.director.send(Server.roster.add(id, "", [student_named("Sam")]))
-    publish_class(office.director, id)
+    school.director.send(Server.roster.add(class.id, "", [student_named("Sam")]))
+    publish_class(school.director, class.id)
     visitor.reload()
     expect visitor.texts(css(".published strong"))
       == ["As of January 9, 2027.", "As of January 8, 2027."]
-    expect office.director.open_tab("/classes/{id}").texts(css(".past-ranges .end"))
+    expect school.director.open_tab("/classes/{class.id}").texts(css(".past-ranges .end"))
       == ["Jan 8, 2027 · Director", "Jan 9, 2027 · Director"]
   })
 }
@@ -253,10 +253,7 @@ test "a class that two tutors share evenly is published" {
 test "one pass by a student with no tutor doesn't stop a large class from being published" {
   play(() => {
     school = School()
-    class = school.class(
-      "Winter",
-      List.filled(21, some(Outcome.passed)) + List.filled(10, some(Outcome.failed)),
-    )
+    class = school.class("Winter", results(passed: 21, failed: 10))
     school.director.send(Server.roster.assign(class.student_ids[..1], ""))
     publish_class(school.director, class.id)
     expect public_ranges() == ["Winter 67-68 on 2027-03-01"]
@@ -282,7 +279,7 @@ test "a refusal names the tutor, and a pass among the other students lifts it" {
 test "a tutor isn't checked while they're a director" {
   play(() => {
     school = School()
-    class = school.class("Winter", List.filled(9, some(Outcome.passed)) + [:failed])
+    class = school.class("Winter", results(passed: 9, failed: 1))
     school.director.send(Server.people.set_role(school.ann_id, :director))
     school.director.send(Server.roster.assign(class.student_ids[9..], invited("Bo").1))
     publish_class(school.ann, class.id)
@@ -373,7 +370,7 @@ test "a director is warned that two ranges could be compared, and may still publ
     with test_tabs {
   play(() => {
     school = School()
-    class = school.class("Winter", List.filled(5, some(Outcome.passed)))
+    class = school.class("Winter", results(passed: 5))
     tab = school.director.open_tab("/classes/{class.id}")
     tab.click("Publish 100%")
     expect not warns_of_comparing(tab)

@@ -4,7 +4,7 @@ import server/scenarios { TestClient, anonymous, becomes_true, kill, start, wait
 import ../share/outcomes { Outcome }
 import ../share/rates { Range }
 import ./helpers {
-  Office, day, ids_in, invited, open_year, play, play_in_zone, public_years, publish_class,
+  School, day, invited, numbered_names, open_year, play, play_in_zone, public_years, publish_class,
   publish_year, report, results, start_class, student_named, take_year_down, year_status,
 }
 import ./public_page
@@ -16,101 +16,101 @@ with scenarios
 
 test "a year's range keeps its figures and its date until it's replaced or taken down" {
   play(() => {
-    office = Office()
-    (spring, _) = office.spring_and_autumn()
-    _ = office.draft("Empty", 0)
-    _ = office.draft("Patents", 3, exam: "Patent exam")
-    _ = office.draft("January", 3, date: "2027-01-01")
-    expect take_year_down(office.director) fails e
+    school = School()
+    (spring, _) = school.spring_and_autumn()
+    _ = school.draft("Empty", [])
+    _ = school.draft("Patents", numbered_names(3), exam: "Patent exam")
+    _ = school.draft("January", numbered_names(3), date: "2027-01-01")
+    expect take_year_down(school.director) fails e
       and e.message == "This year has never been published."
-    publish_year(office.director)
+    publish_year(school.director)
 
     wait(48h)
-    report(office.ann, ids_in(office.ann, spring)[8], :passed)
-    office.edit_class(spring, it => { it.exam = "BAR EXAM" })
+    report(school.ann, spring.student_ids[8], :passed)
+    school.edit_class(spring.id, it => { it.exam = "BAR EXAM" })
     kill()
     start([])
     expect public_years() == ["Bar exam 2026: 40-65 of 40 in 2 on 2027-03-01"]
 
-    publish_year(office.director)
+    publish_year(school.director)
     expect public_years() == ["BAR EXAM 2026: 42-65 of 40 in 2 on 2027-03-03"]
-    take_year_down(office.director)
+    take_year_down(school.director)
     expect public_years().is_empty()
-    expect year_status(office.director).past.map(it => it.range.low) == [42, 40]
+    expect year_status(school.director).past.map(it => it.range.low) == [42, 40]
   })
 }
 
 test "a year is refused until each of its classes has started follow-up" {
   play(() => {
-    office = Office()
-    _ = office.spring_and_autumn()
-    summer = office.draft("Summer", 10)
-    expect publish_year(office.director) fails e
+    school = School()
+    _ = school.spring_and_autumn()
+    summer = school.draft("Summer", numbered_names(10))
+    expect publish_year(school.director) fails e
       and e.message == "A range can be published once follow-up has started for Summer."
-    start_class(office.director, summer)
-    publish_year(office.director)
+    start_class(school.director, summer.id)
+    publish_year(school.director)
     expect public_years() == ["Bar exam 2026: 32-72 of 50 in 3 on 2027-03-01"]
   })
 }
 
 test "a class whose exam is tomorrow, by the school's calendar, doesn't hold its year up" {
   play_in_zone("HST10", () => {
-    office = Office()
-    _ = office.class("Today", results(passed: 5), date: "2027-02-28")
-    _ = office.draft("Tomorrow", 5, date: "2027-03-01")
-    publish_year(office.director, year: (2027, "barexam"))
+    school = School()
+    _ = school.class("Today", results(passed: 5), date: "2027-02-28")
+    _ = school.draft("Tomorrow", numbered_names(5), date: "2027-03-01")
+    publish_year(school.director, year: (2027, "barexam"))
     expect public_years() == ["Bar exam 2027: 100-100 of 5 in 1 on 2027-02-28"]
   })
 }
 
 test "classes that are too small to publish count in their year, which only a director publishes" {
   play(() => {
-    office = Office()
+    school = School()
     for name in [Name("A"), "B"] {
-      id = office.class(name, results(passed: 2, failed: 1))
-      expect publish_class(office.director, id) fails e and e.kind is :invalid
+      class = school.class(name, results(passed: 2, failed: 1))
+      expect publish_class(school.director, class.id) fails e and e.kind is :invalid
     }
 
-    seen = Seen.of(year_status(office.director))
-    expect office.ann.send(Server.public_page.years()).is_empty()
-    expect year_status(office.ann) fails e and e.kind is :forbidden
-    expect office.ann.send(Server.year_publishing.publish(seen)) fails e and e.kind is :forbidden
-    expect office.ann.send(Server.year_publishing.take_down(seen)) fails e and e.kind is :forbidden
-    publish_year(office.director)
+    seen = Seen.of(year_status(school.director))
+    expect school.ann.send(Server.public_page.years()).is_empty()
+    expect year_status(school.ann) fails e and e.kind is :forbidden
+    expect school.ann.send(Server.year_publishing.publish(seen)) fails e and e.kind is :forbidden
+    expect school.ann.send(Server.year_publishing.take_down(seen)) fails e and e.kind is :forbidden
+    publish_year(school.director)
     expect public_years() == ["Bar exam 2026: 66-67 of 6 in 2 on 2027-03-01"]
   })
 }
 
 test "a year's students need 5 known results, with a pass" {
   play(() => {
-    office = Office()
-    _ = office.class("A", results(failed: 4, unknown: 2) + [:absent])
-    expect publish_year(office.director) fails e
+    school = School()
+    _ = school.class("A", results(failed: 4, unknown: 2) + [:absent])
+    expect publish_year(school.director) fails e
       and e.message.contains("It needs 1 more known pass or failure, and at least one pass.")
-    _ = office.class("B", [:failed])
-    expect publish_year(office.director) fails e
+    _ = school.class("B", [:failed])
+    expect publish_year(school.director) fails e
       and e.message.ends_with("It needs at least one known pass.")
   })
 }
 
 test "a year's students have to pass the check on tutors" {
   play(() => {
-    office = Office()
-    _ = office.class("A", results(passed: 5), exam: "Patent exam")
-    _ = office.class("B", [:failed], exam: "Patent exam", tutor_id: invited("Bo").1)
-    expect publish_year(office.director, year: (2026, "patentexam")) fails e
+    school = School()
+    _ = school.class("A", results(passed: 5), exam: "Patent exam")
+    _ = school.class("B", [:failed], exam: "Patent exam", tutor_id: invited("Bo").1)
+    expect publish_year(school.director, year: (2026, "patentexam")) fails e
       and e.message.starts_with("Ann could subtract their own students from a range")
-    office.director.send(Server.people.set_role(office.ann_id, :director))
-    publish_year(office.director, year: (2026, "patentexam"))
+    school.director.send(Server.people.set_role(school.ann_id, :director))
+    publish_year(school.director, year: (2026, "patentexam"))
   })
 }
 
 test "visitors get the latest year first, and then the exams by name" {
   play(() => {
-    office = Office()
+    school = School()
     for (exam, year) in [("Patent", 2026), ("Audit", 2025), ("bar", 2026), ("Tax", 2027)] {
-      _ = office.class("A", results(passed: 5), exam: Name(exam), date: "{year}-01-01")
-      publish_year(office.director, year: (year, exam.lower_ascii()))
+      _ = school.class("A", results(passed: 5), exam: Name(exam), date: "{year}-01-01")
+      publish_year(school.director, year: (year, exam.lower_ascii()))
     }
 
     expect public_years().map(it => Text(it.cut(':').0))
@@ -120,16 +120,16 @@ test "visitors get the latest year first, and then the exams by name" {
 
 test "a year isn't published with made-up figures, or taken down unseen" {
   play(() => {
-    office = Office()
-    _ = office.class("A", results(passed: 4, failed: 1))
-    seen = year_status(office.director)
+    school = School()
+    _ = school.class("A", results(passed: 4, failed: 1))
+    seen = year_status(school.director)
     :ready(true_figures) = seen.offer else panic("it can be published")
     flattering = YearFigures { ..true_figures, range: Range { low: 90, high: 90 } }
     forged = Seen.of(YearStatus { ..seen, offer: :ready(flattering) })
-    expect office.director.send(Server.year_publishing.publish(forged)) fails e
+    expect school.director.send(Server.year_publishing.publish(forged)) fails e
       and e.code == "changed_elsewhere"
-    publish_year(office.director)
-    expect office.director.send(Server.year_publishing.take_down(Seen.of(seen))) fails e
+    publish_year(school.director)
+    expect school.director.send(Server.year_publishing.take_down(Seen.of(seen))) fails e
       and e.code == "changed_elsewhere"
     expect public_years() == ["Bar exam 2026: 80-80 of 5 in 1 on 2027-03-01"]
   })
@@ -137,13 +137,13 @@ test "a year isn't published with made-up figures, or taken down unseen" {
 
 test "if a student is added as a director publishes a year, the range is the one that they saw" {
   play(() => {
-    (office, (deputy, _)) = (Office(), invited("deputy", :director))
-    id = office.class("A", results(passed: 5))
-    seen = Seen.of(year_status(office.director))
+    (school, (deputy, _)) = (School(), invited("deputy", :director))
+    class = school.class("A", results(passed: 5))
+    seen = Seen.of(year_status(school.director))
     simulate(only: [], () => {
       replies = tasks.map_index(2, i => match i {
-        0 => office.director.post_call(Server.year_publishing.publish(seen))
-        else => deputy.post_call(Server.roster.add(id, "", [student_named("Sam")]))
+        0 => school.director.post_call(Server.year_publishing.publish(seen))
+        else => deputy.post_call(Server.roster.add(class.id, "", [student_named("Sam")]))
       })
 
       expect replies[1].status() == 200
@@ -158,25 +158,26 @@ test "if a student is added as a director publishes a year, the range is the one
 
 test "a class that a published year has counted can be edited, but not moved out of it" {
   play(() => {
-    office = Office()
-    _ = office.class("A", results(passed: 5))
-    id = office.class("B", [:failed], exam: "Bar exma")
-    office.edit_class(id, it => { it.exam = "Bar exam" })
-    publish_year(office.director)
-    take_year_down(office.director)
+    school = School()
+    _ = school.class("A", results(passed: 5))
+    class = school.class("B", [:failed], exam: "Bar exma")
+    school.edit_class(class.id, it => { it.exam = "Bar exam" })
+    publish_year(school.director)
+    take_year_down(school.director)
 
     refusal = "A published year has counted this class, so it can't move to another exam or year."
-    expect office.edit_class(id, it => { it.exam = "Patent exam" }) fails e and e.message == refusal
-    expect office.edit_class(id, it => { it.exam_date = day("2025-12-31") }) fails e
+    expect school.edit_class(class.id, it => { it.exam = "Patent exam" }) fails e
       and e.message == refusal
-    office.edit_class(id, it => { it.name = "Resit" })
-    office.edit_class(id, it => { it.target = 10 })
-    office.edit_class(id, it => { it.exam = "BAR EXAM" })
-    office.edit_class(id, it => { it.exam_date = day("2026-01-01") })
+    expect school.edit_class(class.id, it => { it.exam_date = day("2025-12-31") }) fails e
+      and e.message == refusal
+    school.edit_class(class.id, it => { it.name = "Resit" })
+    school.edit_class(class.id, it => { it.target = 10 })
+    school.edit_class(class.id, it => { it.exam = "BAR EXAM" })
+    school.edit_class(class.id, it => { it.exam_date = day("2026-01-01") })
 
-    uncounted = office.class("C", [:failed])
+    uncounted = school.class("C", [:failed])
     for exam in [Name("Patent exam"), "Bar exam"] {
-      office.edit_class(uncounted, it => { it.exam = exam })
+      school.edit_class(uncounted.id, it => { it.exam = exam })
     }
   })
 }
@@ -185,7 +186,7 @@ const only_failures_warning = "This year has more known failures than its last r
 
 test "a year warns of new failures with no more passes, unless it warns of too few results" {
   // The passes that are withdrawn, the class that joins, and whether the warning is given.
-  changes: List<(Int, List<Outcome>, Bool)> = [
+  changes: List<(Int, List<Outcome?>, Bool)> = [
     (0, results(failed: 5), true),
     (0, results(failed: 5, unknown: 2) + [:absent, :refused], true),
     (0, results(failed: 4, unknown: 1), false),
@@ -197,30 +198,30 @@ test "a year warns of new failures with no more passes, unless it warns of too f
   ]
   ((withdrawn, joining, warns), is_taken_down) = (changes[each(0..8)], each(false, true))
   play(() => {
-    office = Office()
-    a = office.class("A", results(passed: 5, failed: 1))
-    expect year_status(office.director).warnings.is_empty()
-    publish_year(office.director)
-    if is_taken_down { take_year_down(office.director) }
-    for id in ids_in(office.ann, a)[..withdrawn] { report(office.ann, id, :refused) }
-    _ = office.class("B", joining)
+    school = School()
+    a = school.class("A", results(passed: 5, failed: 1))
+    expect year_status(school.director).warnings.is_empty()
+    publish_year(school.director)
+    if is_taken_down { take_year_down(school.director) }
+    for id in a.student_ids[..withdrawn] { report(school.ann, id, :refused) }
+    _ = school.class("B", joining)
     expected: List<Text> = if warns { [only_failures_warning] } else { [] }
-    expect year_status(office.director).warnings == expected
-    publish_year(office.director)
+    expect year_status(school.director).warnings == expected
+    publish_year(school.director)
   })
 }
 
 test "only a year's last range is compared for new failures, and a class's never is" {
   play(() => {
-    office = Office()
-    a = office.class("A", results(passed: 5, unknown: 5))
-    publish_year(office.director)
-    publish_class(office.director, a)
-    _ = office.class("B", results(passed: 5))
-    publish_year(office.director)
-    for id in ids_in(office.ann, a)[5..] { report(office.ann, id, :failed) }
-    expect year_status(office.director).warnings == [only_failures_warning]
-    class_status = office.director.send(Server.publishing.status(a))
+    school = School()
+    a = school.class("A", results(passed: 5, unknown: 5))
+    publish_year(school.director)
+    publish_class(school.director, a.id)
+    _ = school.class("B", results(passed: 5))
+    publish_year(school.director)
+    for id in a.student_ids[5..] { report(school.ann, id, :failed) }
+    expect year_status(school.director).warnings == [only_failures_warning]
+    class_status = school.director.send(Server.publishing.status(a.id))
     expect class_status.warnings.is_empty() and not class_status.is_close_to_last
   })
 }
@@ -229,9 +230,9 @@ test "only a year's last range is compared for new failures, and a class's never
 
 test "a director publishes a year, and a visitor reads it above the classes" with test_tabs {
   play(() => {
-    office = Office()
-    (spring, _) = office.spring_and_autumn()
-    tab = open_year(office)
+    school = School()
+    (spring, _) = school.spring_and_autumn()
+    tab = open_year(school)
     expect tab.is_visible("Visitors see nothing about this year.")
     tab.click("Publish 40–65%")
     tab.click("Publish")
@@ -250,9 +251,9 @@ test "a director publishes a year, and a visitor reads it above the classes" wit
     reply = anonymous().post_call(Server.public_page.years())
     expect reply.contains("Bar exam")
       and not reply.contains("Spring")
-      and not reply.contains(spring)
+      and not reply.contains(spring.id)
 
-    publish_class(office.director, spring)
+    publish_class(school.director, spring.id)
     visitor.reload()
     expect visitor.texts(css(".published h2")) == ["Bar exam 2026", "Spring"]
     tab.click("Take down")
@@ -265,21 +266,21 @@ test "a director publishes a year, and a visitor reads it above the classes" wit
 test "the director is told when a year's range is behind, and warned about comparing"
     with test_tabs {
   play(() => {
-    office = Office()
-    (_, autumn) = office.spring_and_autumn()
-    publish_year(office.director)
-    tab = open_year(office)
+    school = School()
+    (_, autumn) = school.spring_and_autumn()
+    publish_year(school.director)
+    tab = open_year(school)
     expect tab.is_visible("It's up to date")
-    unknown = ids_in(office.ann, autumn)
-    for id in unknown[22..26] { report(office.ann, id, :passed) }
+    unknown = autumn.student_ids
+    for id in unknown[22..26] { report(school.ann, id, :passed) }
     expect becomes_true(15s, () => tab.is_visible("It's still true, but there's newer information"))
 
-    take_year_down(office.director)
+    take_year_down(school.director)
     tab.reload()
     tab.click("Publish 50–65%")
     expect tab.screen().contains("This year has gained fewer than 5 known passes and failures")
     expect tab.is_visible("Publish anyway")
-    report(office.ann, unknown[26], :failed)
+    report(school.ann, unknown[26], :failed)
     tab.reload()
     tab.click("Publish 50–63%")
     tab.click("Publish")
@@ -290,11 +291,11 @@ test "the director is told when a year's range is behind, and warned about compa
 test "if a student is added while a director confirms, they're shown the new figures"
     with test_tabs {
   play(() => {
-    (office, (deputy, _)) = (Office(), invited("deputy", :director))
-    id = office.class("A", results(passed: 5))
-    tab = open_year(office)
+    (school, (deputy, _)) = (School(), invited("deputy", :director))
+    class = school.class("A", results(passed: 5))
+    tab = open_year(school)
     tab.click("Publish 100%")
-    deputy.send(Server.roster.add(id, "", [student_named("Sam")]))
+    deputy.send(Server.roster.add(class.id, "", [student_named("Sam")]))
     wait(each(0s, 15s))
     tab.click("Publish")
     expect public_years().is_empty()
@@ -306,11 +307,11 @@ test "a class of failures that joins a published year brings a warning, and one 
     with test_tabs {
   (passed, range, accept) = each((0, "45–46%", "Publish anyway"), (1, "54–55%", "Publish"))
   play(() => {
-    office = Office()
-    _ = office.class("A", results(passed: 5, failed: 1))
-    publish_year(office.director)
-    _ = office.class("B", results(passed: Size(passed), failed: Size(5 - passed)))
-    tab = open_year(office)
+    school = School()
+    _ = school.class("A", results(passed: 5, failed: 1))
+    publish_year(school.director)
+    _ = school.class("B", results(passed: Size(passed), failed: Size(5 - passed)))
+    tab = open_year(school)
     expect tab.texts(css(".on-show")) == ["83–84% as of Mar 1, 2027"]
     tab.click("Publish {range}")
     expect tab.screen().contains(only_failures_warning) == (passed == 0)

@@ -2,14 +2,15 @@ import calls { Edit }
 import test_tabs { css }
 import server/scenarios { TestClient, anonymous, wait }
 import ./helpers {
-  Office, bar_2026, invited, play, play_in_zone, public_years, publish_year, results,
+  School, bar_2026, invited, numbered_names, play, play_in_zone, public_years, publish_year,
+  results,
 }
 import ./records { ClassDetails, Name }
 import ./public_page
 
 with scenarios
 
-fn Office.years(self) -> List<Text> {
+fn School.years(self) -> List<Text> {
   @director.send(Server.years.list()).map(it => {
     expect @director.send(Server.years.one(it.year)) == it
     range = if it.tally.range() is some(found) { "{found.low}-{found.high}" } else { "no range" }
@@ -19,26 +20,26 @@ fn Office.years(self) -> List<Text> {
 
 test "a year pools the classes that sat one exam in one calendar year, and ignores empty ones" {
   play(() => {
-    office = Office()
-    _ = office.draft("Empty", 0, exam: "BAR EXAM")
-    expect office.years().is_empty()
-    expect office.director.send(Server.years.one(bar_2026)) fails e and e.kind is :not_found
+    school = School()
+    _ = school.draft("Empty", [], exam: "BAR EXAM")
+    expect school.years().is_empty()
+    expect school.director.send(Server.years.one(bar_2026)) fails e and e.kind is :not_found
 
-    _ = office.class("Patents", [:absent], exam: "Patent exam")
-    _ = office.spring_and_autumn()
-    _ = office.class("January", [:passed], date: "2027-01-01")
-    _ = office.class("Audits", [:failed], exam: "audit exam")
-    expect office.years() == [
+    _ = school.class("Patents", [:absent], exam: "Patent exam")
+    _ = school.spring_and_autumn()
+    _ = school.class("January", [:passed], date: "2027-01-01")
+    _ = school.class("Audits", [:failed], exam: "audit exam")
+    expect school.years() == [
       "Bar exam 2027, 100-100: January",
       "audit exam 2026, 0-0: Audits",
       "Bar exam 2026, 40-65: Spring Autumn",
       "Patent exam 2026, no range: Patents",
     ]
-    expect office.director.send(Server.years.one(bar_2026)).tally
+    expect school.director.send(Server.years.one(bar_2026)).tally
       == Tally { passed: 16, failed: 14, waiting: 10, absent: 1 }
 
-    _ = office.draft("Summer", 10)
-    expect office.years()[2] == "Bar exam 2026, 32-72: Spring Autumn Summer"
+    _ = school.draft("Summer", numbered_names(10))
+    expect school.years()[2] == "Bar exam 2026, 32-72: Spring Autumn Summer"
   })
 }
 
@@ -50,25 +51,25 @@ test "two spellings of an exam make one year, which is spelled as in its first c
     ("Tax - Part 1", "Tax – Part 1"),
   )
   play(() => {
-    office = Office()
-    _ = office.class("A", results(passed: 9, failed: 1), exam: Name(first))
-    _ = office.class("B", results(passed: 2, failed: 8), exam: Name(second))
-    expect office.years() == ["{first} 2026, 55-55: A B"]
-    publish_year(office.director, year: office.director.send(Server.years.list())[0].year)
+    school = School()
+    _ = school.class("A", results(passed: 9, failed: 1), exam: Name(first))
+    _ = school.class("B", results(passed: 2, failed: 8), exam: Name(second))
+    expect school.years() == ["{first} 2026, 55-55: A B"]
+    publish_year(school.director, year: school.director.send(Server.years.list())[0].year)
     expect public_years() == ["{first} 2026: 55-55 of 20 in 2 on 2027-03-01"]
   })
 }
 
 test "exams that differ in a digit are two years, and a space comes before any letter" {
   play(() => {
-    office = Office()
+    school = School()
     for exam in [Name("Taxation"), "Tax law", "Tax 2", "Tax 1"] {
-      _ = office.class("A", results(passed: 5), exam: exam)
+      _ = school.class("A", results(passed: 5), exam: exam)
     }
 
-    listed = office.director.send(Server.years.list())
+    listed = school.director.send(Server.years.list())
     expect listed.map(it => it.exam) == ["Tax 1", "Tax 2", "Tax law", "Taxation"]
-    for summary in listed { publish_year(office.director, year: summary.year) }
+    for summary in listed { publish_year(school.director, year: summary.year) }
     expect anonymous().send(Server.public_page.years()).map(it => it.figures.exam)
       == listed.map(it => it.exam)
   })
@@ -76,32 +77,32 @@ test "exams that differ in a digit are two years, and a space comes before any l
 
 test "a class joins its year on the day of its exam, by the school's own calendar" {
   play_in_zone("HST10", () => {
-    office = Office()
-    _ = office.draft("Tomorrow", 1, exam: "BAR EXAM", date: "2027-03-01")
-    _ = office.class("Today", [:passed], date: "2027-02-28")
-    expect office.years() == ["Bar exam 2027, 100-100: Today"]
+    school = School()
+    _ = school.draft("Tomorrow", numbered_names(1), exam: "BAR EXAM", date: "2027-03-01")
+    _ = school.class("Today", [:passed], date: "2027-02-28")
+    expect school.years() == ["Bar exam 2027, 100-100: Today"]
     wait(1h)
-    expect office.years() == ["BAR EXAM 2027, 50-100: Tomorrow Today"]
+    expect school.years() == ["BAR EXAM 2027, 50-100: Tomorrow Today"]
   })
 }
 
 test "a class whose exam is corrected joins that year" {
   play(() => {
-    office = Office()
-    (_, typo) = (office.class("A", [:passed]), office.class("B", [:failed], exam: "Bar exma"))
-    expect office.years().size == 2
-    office.edit_class(typo, it => { it.exam = "Bar exam" })
-    expect office.years() == ["Bar exam 2026, 50-50: A B"]
+    school = School()
+    (_, typo) = (school.class("A", [:passed]), school.class("B", [:failed], exam: "Bar exma"))
+    expect school.years().size == 2
+    school.edit_class(typo.id, it => { it.exam = "Bar exam" })
+    expect school.years() == ["Bar exam 2026, 50-50: A B"]
   })
 }
 
 test "only directors see a year or set its target, even if one tutor has all its students" {
   play(() => {
-    office = Office()
-    _ = office.class("A", [:passed])
-    expect office.ann.send(Server.years.list()) fails e and e.kind is :forbidden
-    expect office.ann.send(Server.years.one(bar_2026)) fails e and e.kind is :forbidden
-    expect office.ann.send(Server.years.set_target(bar_2026, Edit.of(none, 50))) fails e
+    school = School()
+    _ = school.class("A", [:passed])
+    expect school.ann.send(Server.years.list()) fails e and e.kind is :forbidden
+    expect school.ann.send(Server.years.one(bar_2026)) fails e and e.kind is :forbidden
+    expect school.ann.send(Server.years.set_target(bar_2026, Edit.of(none, 50))) fails e
       and e.kind is :forbidden
     expect anonymous().send(Server.years.list()) fails e and e.kind is :signed_out
   })
@@ -109,11 +110,14 @@ test "only directors see a year or set its target, even if one tutor has all its
 
 test "a target is one year's own, and one director's doesn't overwrite another's" {
   play(() => {
-    (office, (deputy, _)) = (Office(), invited("deputy", :director))
+    (school, (deputy, _)) = (School(), invited("deputy", :director))
     expect deputy.send(Server.years.set_target(bar_2026, Edit.of(none, 50))) fails e
       and e.kind is :not_found
-    for date in ["2025-12-31", "2026-01-01"] { _ = office.draft("A", 1, date: date) }
-    _ = office.director.send(Server.years.set_target(bar_2026, Edit.of(none, 50)))
+    for date in ["2025-12-31", "2026-01-01"] {
+      _ = school.draft("A", numbered_names(1), date: date)
+    }
+
+    _ = school.director.send(Server.years.set_target(bar_2026, Edit.of(none, 50)))
     expect deputy.send(Server.years.set_target(bar_2026, Edit.of(none, 70))) fails e
       and e.code == "changed_elsewhere"
     expect deputy.send(Server.years.list()).map(it => it.target) == [some(50), none]
@@ -125,12 +129,12 @@ test "a target is one year's own, and one director's doesn't overwrite another's
 test "a director reads a year's range, counts and classes, and follows a link to one"
     with test_tabs {
   play(() => {
-    office = Office()
-    tab = office.director.open_tab("/classes")
+    school = School()
+    tab = school.director.open_tab("/classes")
     tab.click("Years")
     expect tab.is_visible("No class has sat its exam yet.")
-    _ = office.spring_and_autumn()
-    summer = office.draft("Summer", 10)
+    _ = school.spring_and_autumn()
+    summer = school.draft("Summer", numbered_names(10))
     tab.reload()
     expect tab.texts(css("article p, article small")) == ["3 classes", "32–72%", "20 of 50 unknown"]
 
@@ -147,17 +151,17 @@ test "a director reads a year's range, counts and classes, and follows a link to
       "0–100%",
     ]
     tab.click("Summer")
-    expect tab.address() == "/classes/{summer}"
-    expect not office.ann.open_tab("/classes").is_visible("Years")
+    expect tab.address() == "/classes/{summer.id}"
+    expect not school.ann.open_tab("/classes").is_visible("Years")
   })
 }
 
 test "a year's link works whatever its exam is called" with test_tabs {
   exam = Name(each("../a/..", "C++ / Q&A #1? 100%", "Économie İ 法"))
   play(() => {
-    office = Office()
-    _ = office.draft("A", 1, exam: exam)
-    tab = office.director.open_tab("/years")
+    school = School()
+    _ = school.draft("A", numbered_names(1), exam: exam)
+    tab = school.director.open_tab("/years")
     tab.click("{exam} 2026")
     tab.reload()
     expect tab.texts(css("h1")) == ["{exam} 2026"]
@@ -166,9 +170,9 @@ test "a year's link works whatever its exam is called" with test_tabs {
 
 test "a year has no target at first, and gets a verdict while it has one" with test_tabs {
   play(() => {
-    office = Office()
-    _ = office.spring_and_autumn()
-    tab = office.director.open_tab("/years")
+    school = School()
+    _ = school.spring_and_autumn()
+    tab = school.director.open_tab("/years")
     expect tab.count(css(".verdict, .target")) == 0
     steps: List<(Text, List<Text>)> = [
       ("50", ["4 more passes would support 50%"]),
