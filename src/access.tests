@@ -6,8 +6,9 @@ import server/two_worlds
 import ../share/outcomes { Outcome }
 import ./contacts { Standing }
 import ./helpers {
-  School, class_named, id_of, ids_in, invited, mark, numbered_names, play, publish_class,
-  publish_year, report, signed_in, standing_of, start_class, student_named, take_year_down,
+  School, class_named, class_status, id_of, ids_in, invited, mark, numbered_names, play,
+  publish_class, publish_year, report, signed_in, standing_of, start_class, student_named,
+  take_class_down, take_year_down,
 }
 import ./records
 import ./students { WaysToReach }
@@ -140,7 +141,7 @@ test "a director who publishes whenever they can doesn't tell a tutor how many o
       () => post_outcome(bo, last, :refused),
     )
 
-    status = school.director.send(Server.publishing.status(class.id))
+    status = class_status(school.director, class.id)
     _ = school.director.post_call(Server.publishing.publish(Seen.of(status)))
     pry(school.ann, last)
   })
@@ -209,8 +210,7 @@ fn set_up_tutor(name: Str) -> Customer {
   expect mark(tutor, ids_in(tutor, class_id)[..2]) == 2
   for id in ids_in(tutor, class_id) { report(tutor, id, :passed, note: "Note of {name}") }
   publish_class(director, class_id)
-  status = director.send(Server.publishing.status(class_id))
-  director.send(Server.publishing.take_down(Seen.of(status)))
+  take_class_down(director, class_id)
   publish_class(director, class_id)
 
   // The class needs an exam of its own, or those that haven't started would hold its year up.

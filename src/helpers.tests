@@ -1,5 +1,6 @@
 // What the tests share. A scene runs the real server and page on a simulated network, disk and
-// clock.
+// clock. Begin one with `play`, make a `School`, and add its classes. For screenshots,
+// sample_school.tests has a larger one.
 import calls { Edit, Seen }
 import test_tabs { BrowserTab }
 import time
@@ -15,7 +16,7 @@ import ./figures { YearFigures }
 import ./main
 import ./people
 import ./public_page
-import ./publishing
+import ./publishing { Status }
 import ./records { ClassDetails, Name, Note, StudentDetails, YearKey }
 import ./reset
 import ./roles { Role }
@@ -162,7 +163,7 @@ pub fn School.draft(
 }
 
 // The same, but follow-up has started, and there's a numbered student for each outcome. Nobody has
-// tried one whose outcome is none. Ann records her own students', and the director any others'.
+// tried one whose outcome is none.
 pub fn School.class(
   self,
   name: Name,
@@ -173,9 +174,8 @@ pub fn School.class(
 ) -> TestClass {
   class = @draft(name, numbered_names(outcomes.size), exam: exam, date: date, tutor_id: tutor_id)
   start_class(@director, class.id)
-  recorder = if tutor_id is none { @ann } else { @director }
   for i, id in class.student_ids {
-    if outcomes[i] is some(outcome) { report(recorder, id, outcome) }
+    if outcomes[i] is some(outcome) { report(@recorder(tutor_id), id, outcome) }
   }
 
   class
@@ -186,6 +186,19 @@ pub fn School.class_of(self, students: [Name]) -> TestClass {
   class = @draft("Winter", students)
   start_class(@director, class.id)
   class
+}
+
+// Adds one more student to a class whose follow-up has started, and records this outcome.
+pub fn School.add_late(self, class_id: Str, outcome: Outcome, tutor_id: Str? = none) {
+  position = ids_in(@director, class_id).size
+  late = student_named(Name("Late {position}"))
+  @director.send(Server.roster.add(class_id, tutor_id else @ann_id, [late]))
+  report(@recorder(tutor_id), ids_in(@director, class_id)[position], outcome)
+}
+
+// Ann records her own students' results, and the director anyone else's.
+fn School.recorder(self, tutor_id: Str?) -> TestClient {
+  if tutor_id is none { @ann } else { @director }
 }
 
 // Each student's entries, oldest first.
@@ -248,10 +261,16 @@ pub fn mark(tutor: TestClient, ids: [Text]) -> Int {
 
 // ## Publishing
 
+pub fn class_status(director: TestClient, class_id: Str) -> Status {
+  director.send(Server.publishing.status(class_id))
+}
+
 pub fn publish_class(director: TestClient, class_id: Str) {
-  director.send(
-    Server.publishing.publish(Seen.of(director.send(Server.publishing.status(class_id))))
-  )
+  director.send(Server.publishing.publish(Seen.of(class_status(director, class_id))))
+}
+
+pub fn take_class_down(director: TestClient, class_id: Str) {
+  director.send(Server.publishing.take_down(Seen.of(class_status(director, class_id))))
 }
 
 pub fn public_ranges() -> List<Text> {

@@ -4,19 +4,15 @@ import server/scenarios { TestClient, anonymous, becomes_true, kill, move_clock,
 import ../share/outcomes { Outcome }
 import ./classes
 import ./helpers {
-  School, TestClass, class_named, ids_in, invited, mixed_results, open_year, play, play_in_zone,
+  School, class_named, class_status, ids_in, invited, mixed_results, open_year, play, play_in_zone,
   public_ranges, publish_class, publish_year, report, results, standing_of, start_class,
-  student_named,
+  student_named, take_class_down,
 }
 import ./roster
 import ./contacts
 import ./people
 
 with scenarios
-
-fn status_of(school: School, class: TestClass) -> Seen<Status> {
-  Seen.of(school.director.send(Server.publishing.status(class.id)))
-}
 
 test "a published range keeps its figures and its date until a newer one replaces it" {
   play(() => {
@@ -100,11 +96,11 @@ test "taking a range down doesn't bring an older one back" {
   play(() => {
     school = School()
     class = school.class("Winter", mixed_results)
-    expect school.director.send(Server.publishing.take_down(status_of(school, class))) fails e
+    expect take_class_down(school.director, class.id) fails e
       and e.message == "This class has never been published."
     for _ in 0..2 { publish_class(school.director, class.id) }
-    school.director.send(Server.publishing.take_down(status_of(school, class)))
-    expect public_ranges().is_empty() and status_of(school, class).value.past.size == 2
+    take_class_down(school.director, class.id)
+    expect public_ranges().is_empty() and class_status(school.director, class.id).past.size == 2
   })
 }
 
@@ -113,7 +109,7 @@ test "nothing is published or taken down that the director hasn't seen" {
     school = School()
     class = school.class("Winter", mixed_results)
     publish_class(school.director, class.id)
-    seen = status_of(school, class)
+    seen = Seen.of(class_status(school.director, class.id))
     report(school.ann, class.student_ids[8], :failed)
     expect school.director.send(Server.publishing.publish(seen)) fails e
       and e.code == "changed_elsewhere"
@@ -129,7 +125,10 @@ test "if a failure is recorded as a director publishes, the range is the one tha
   play(() => {
     school = School()
     class = school.class("Winter", mixed_results)
-    (seen, standing) = (status_of(school, class), standing_of(school.ann, class.student_ids[8]))
+    (seen, standing) = (
+      Seen.of(class_status(school.director, class.id)),
+      standing_of(school.ann, class.student_ids[8]),
+    )
     simulate(only: [], () => {
       replies = tasks.map_index(2, i => match i {
         0 => school.director.post_call(Server.publishing.publish(seen))
@@ -150,7 +149,7 @@ test "a director can't make up the figures, and nobody else can publish" {
   play(() => {
     school = School()
     class = school.class("Winter", mixed_results)
-    seen = status_of(school, class)
+    seen = Seen.of(class_status(school.director, class.id))
     :ready(true_figures) = seen.value.offer else panic("it can be published")
     flattering = Figures { ..true_figures, range: Range { low: 84, high: 84 } }
     forged = Seen.of(Status { ..seen.value, offer: :ready(flattering) })
@@ -215,9 +214,9 @@ test "a range stays up, and can be taken down, even if it couldn't be published 
     class = school.class("Winter", [:passed, :failed, :failed, :failed, :failed])
     publish_class(school.director, class.id)
     report(school.ann, class.student_ids[0], :refused)
-    expect status_of(school, class).value.offer is :refused(_)
+    expect class_status(school.director, class.id).offer is :refused(_)
     expect public_ranges() == ["Winter 20-20 on 2027-03-01"]
-    school.director.send(Server.publishing.take_down(status_of(school, class)))
+    take_class_down(school.director, class.id)
     expect public_ranges().is_empty()
   })
 }
@@ -285,7 +284,7 @@ test "a tutor isn't checked while they're a director" {
     publish_class(school.ann, class.id)
     expect public_ranges() == ["Winter 90-90 on 2027-03-01"]
 
-    seen = status_of(school, class)
+    seen = Seen.of(class_status(school.director, class.id))
     expect seen.value.offer is :ready(_)
     school.director.send(Server.people.set_role(school.ann_id, :tutor))
     expect school.director.send(Server.publishing.publish(seen)) fails e
@@ -353,14 +352,6 @@ test "the offer on an open screen follows the results and the tutors' roles" wit
   })
 }
 
-// Ann is given these students late, and records this for each.
-fn add_late(school: School, class: TestClass, names: [Name], outcome: Outcome) {
-  students = names.map(name => student_named(name))
-  school.director.send(Server.roster.add(class.id, school.ann_id, students))
-  ids = ids_in(school.ann, class.id)
-  for id in ids[ids.size - names.size..] { report(school.ann, id, outcome) }
-}
-
 fn warns_of_comparing(tab: BrowserTab) -> Bool {
   tab.screen()
     .contains("someone who knows the students could work out a result by comparing the two")
@@ -376,14 +367,14 @@ test "a director is warned that two ranges could be compared, and may still publ
     expect not warns_of_comparing(tab)
     tab.click("Publish")
 
-    add_late(school, class, ["Sam"], :failed)
+    school.add_late(class.id, :failed)
     tab.reload()
     tab.click("Publish 83–84%")
     expect warns_of_comparing(tab) and public_ranges() == ["Winter 100-100 on 2027-03-01"]
     tab.click("Publish anyway")
     expect public_ranges() == ["Winter 83-84 on 2027-03-01"]
 
-    add_late(school, class, ["Tia", "Uma", "Vic", "Wes", "Xan"], :passed)
+    for _ in 0..5 { school.add_late(class.id, :passed) }
     tab.reload()
     tab.click("Publish 90–91%")
     expect not warns_of_comparing(tab)
@@ -398,13 +389,14 @@ test "the warning lasts until 5 more passes and failures, even after a range is 
     school = School()
     class = school.class("Winter", mixed_results)
     publish_class(school.director, class.id)
-    add_late(school, class, ["Sam"], :passed)
+    school.add_late(class.id, :passed)
     publish_class(school.director, class.id)
-    school.director.send(Server.publishing.take_down(status_of(school, class)))
+    take_class_down(school.director, class.id)
     for id in class.student_ids[8..12] { report(school.ann, id, :passed) }
-    expect status_of(school, class).value.is_close_to_last
-    add_late(school, class, ["Tia"], fifth)
-    expect status_of(school, class).value.is_close_to_last == (fifth is not :passed | :failed)
+    expect class_status(school.director, class.id).is_close_to_last
+    school.add_late(class.id, fifth)
+    expect class_status(school.director, class.id).is_close_to_last
+      == (fifth is not :passed | :failed)
   })
 }
 
@@ -417,7 +409,7 @@ test "a director isn't spared the warning if another publishes while they decide
     publish_class(deputy, class.id)
     wait(each(0s, 15s))
     tab.click("Publish")
-    expect status_of(school, class).value.past.size == 1
+    expect class_status(school.director, class.id).past.size == 1
     tab.click("Publish 50–84%")
     expect warns_of_comparing(tab)
   })

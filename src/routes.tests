@@ -6,7 +6,8 @@ import ../share/outcomes { Outcome }
 import ../share/rates { Tally }
 import ./follow_up { Pile }
 import ./helpers {
-  School, ids_in, invited, numbered_names, play, publish_class, report, student_named, ticks_on,
+  School, ids_in, invited, numbered_names, play, publish_class, report, student_named,
+  take_class_down, ticks_on,
 }
 import ./records
 
@@ -148,8 +149,7 @@ fn agrees_with_model(actions: [Action]) {
           if ann_directs { director.send(Server.people.set_role(tutor_ids[0], :tutor)) }
         }
         :take_down => if was_published {
-          status = director.send(Server.publishing.status(class_id))
-          director.send(Server.publishing.take_down(Seen.of(status)))
+          take_class_down(director, class_id)
           on_show.clear()
         }
         :crash => {

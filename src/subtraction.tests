@@ -4,36 +4,15 @@ import test_tabs { css }
 import server/scenarios
 import ../share/outcomes { Outcome }
 import ./helpers {
-  School, ids_in, invited, open_year, play, public_ranges, public_years, publish_class,
-  publish_year, report, results, student_named, take_year_down, year_status,
+  School, class_status, ids_in, invited, open_year, play, public_ranges, public_years,
+  publish_class, publish_year, report, results, take_class_down, take_year_down, year_status,
 }
-import ./publishing { Status }
-import ./records { Name }
+import ./publishing
 import ./roster
 import ./people
 import ./year_publishing
 
 with scenarios
-
-fn class_status(school: School, class_id: Str) -> Status {
-  school.director.send(Server.publishing.status(class_id))
-}
-
-fn take_class_down(school: School, class_id: Str) {
-  school.director.send(Server.publishing.take_down(Seen.of(class_status(school, class_id))))
-}
-
-fn record(school: School, class_id: Str, position: Int, outcome: Outcome) {
-  report(school.director, ids_in(school.director, class_id)[position], outcome)
-}
-
-// The tutor is Ann by default.
-fn add_late(school: School, class_id: Str, outcome: Outcome, tutor_id: Str? = none) {
-  position = ids_in(school.director, class_id).size
-  late = student_named(Name("Late {position}"))
-  school.director.send(Server.roster.add(class_id, tutor_id else school.ann_id, [late]))
-  record(school, class_id, position, outcome)
-}
 
 // ## A year's range
 
@@ -43,16 +22,16 @@ test "a year is refused while its rest has only failures, even if the other clas
     (a, b) =
       (school.class("A", results(passed: 5, failed: 1)), school.class("B", results(unknown: 3)))
     publish_class(school.director, a.id)
-    take_class_down(school, a.id)
+    take_class_down(school.director, a.id)
     expect year_status(school.director).offer is :ready(offered)
       and (offered.range.low, offered.range.high) == (55, 89)
 
-    record(school, b.id, 0, :failed)
+    report(school.director, b.student_ids[0], :failed)
     expect publish_year(school.director) fails e
       and e.message
         == "Subtracting classes' ranges from the year's would leave B. Anyone could learn that every known result there is a failure. What would lift this is a known pass there."
 
-    record(school, b.id, 1, :passed)
+    report(school.director, b.student_ids[1], :passed)
     expect year_status(school.director).warnings == [
       "Subtracting classes' ranges from the year's would leave only 2 known passes and failures, in B, so someone who knows the students could work out a result.",
     ]
@@ -66,12 +45,12 @@ test "a year is refused while its rest fails the check on tutors" {
     (school, (_, bo_id)) = (School(), invited("Bo"))
     publish_class(school.director, school.class("A", results(passed: 5), tutor_id: bo_id).id)
     b = school.class("B", results(passed: 5))
-    add_late(school, b.id, :failed, tutor_id: bo_id)
+    school.add_late(b.id, :failed, tutor_id: bo_id)
     expect publish_year(school.director) fails e
       and e.message
         == "Subtracting classes' ranges from the year's would leave B. Ann could subtract their own students too, and be left with failures and no pass. What would lift this is a known pass there by a student who isn't Ann's."
 
-    add_late(school, b.id, :passed, tutor_id: bo_id)
+    school.add_late(b.id, :passed, tutor_id: bo_id)
     status = year_status(school.director)
     expect status.warnings.is_empty() and not status.is_close_to_last
     publish_year(school.director)
@@ -113,7 +92,7 @@ test "a class's first range is refused while it would expose the rest of its yea
     refusal = "Subtracting classes' ranges from the year's would leave C. Anyone could learn that every known result there is a failure. That goes by the records as they were when the year was last published. What would lift this is publishing the year again, with a known pass there."
     expect publish_class(school.director, b.id) fails e and e.message == refusal
 
-    for position in 2..5 { record(school, c.id, position, :passed) }
+    for position in 2..5 { report(school.director, c.student_ids[position], :passed) }
     scenarios.kill()
     scenarios.start([])
     expect publish_class(school.director, b.id) fails e and e.message == refusal
@@ -130,7 +109,7 @@ test "that goes by the tutors as they were when the year was published" {
     (school, (_, bo_id)) = (School(), invited("Bo"))
     a = school.class("A", results(passed: 5), tutor_id: bo_id)
     b = school.class("B", results(passed: 5))
-    add_late(school, b.id, :failed, tutor_id: bo_id)
+    school.add_late(b.id, :failed, tutor_id: bo_id)
     publish_year(school.director)
 
     school.director.send(Server.roster.assign(ids_in(school.director, b.id), school.ann_id))
@@ -156,7 +135,7 @@ test "of a year and a class that together would expose the rest, only one wins a
   play(() => {
     (school, (deputy, _)) = (School(), invited("deputy", :director))
     (a, _) = (school.class("A", results(passed: 5)), school.class("B", [:failed]))
-    (year, class) = (Seen.of(year_status(deputy)), Seen.of(class_status(school, a.id)))
+    (year, class) = (Seen.of(year_status(deputy)), Seen.of(class_status(school.director, a.id)))
     simulate(only: [], () => {
       replies = tasks.map_index(2, i => match i {
         0 => deputy.post_call(Server.year_publishing.publish(year))
@@ -179,7 +158,7 @@ test "a year's range, or a class's first, warns of a rest with 1 to 4 known resu
     _ = school.class("B", results(passed: known, unknown: 1) + [:absent])
     if is_year_first { publish_year(school.director) } else { publish_class(school.director, a.id) }
     warnings = if is_year_first {
-      class_status(school, a.id).warnings
+      class_status(school.director, a.id).warnings
     } else {
       year_status(school.director).warnings
     }
@@ -188,7 +167,7 @@ test "a year's range, or a class's first, warns of a rest with 1 to 4 known resu
     expect warnings.all(it => it.contains("would leave only {known} known"))
 
     if is_year_first { publish_class(school.director, a.id) } else { publish_year(school.director) }
-    expect class_status(school, a.id).warnings.is_empty()
+    expect class_status(school.director, a.id).warnings.is_empty()
   })
 }
 
@@ -211,12 +190,12 @@ test "a class's range and its year's warn if they differ, by under 5 known resul
       take_year_down(school.director)
     } else {
       publish_class(school.director, a.id)
-      take_class_down(school, a.id)
+      take_class_down(school.director, a.id)
     }
 
-    for position in from..to { record(school, a.id, position, outcome) }
+    for position in from..to { report(school.director, a.student_ids[position], outcome) }
     warnings = if is_year_first {
-      class_status(school, a.id).warnings
+      class_status(school.director, a.id).warnings
     } else {
       year_status(school.director).warnings
     }
@@ -227,7 +206,9 @@ test "a class's range and its year's warn if they differ, by under 5 known resul
     // Only the latest of each is compared.
     publish_year(school.director)
     publish_class(school.director, a.id)
-    expect (class_status(school, a.id).warnings + year_status(school.director).warnings).is_empty()
+    expect (
+      class_status(school.director, a.id).warnings + year_status(school.director).warnings
+    ).is_empty()
   })
 }
 
@@ -236,14 +217,14 @@ test "a year is published after a warning, loses its backing, and is taken down"
     school = School()
     a = school.class("A", results(passed: 5))
     publish_class(school.director, a.id)
-    add_late(school, a.id, :failed)
+    school.add_late(a.id, :failed)
     b = school.class("B", results(passed: 5))
     tab = open_year(school)
     tab.click("Publish 90–91%")
     expect tab.screen().contains("For A, the year's range") and public_years().is_empty()
     tab.click("Publish anyway")
 
-    record(school, b.id, 0, :failed)
+    report(school.director, b.student_ids[0], :failed)
     tab.reload()
     expect tab.texts(css(".range-figure")) == ["81–82%"]
     expect tab.has_text(css(".publishing"), "The records no longer back this range.")

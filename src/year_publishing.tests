@@ -4,8 +4,9 @@ import server/scenarios { TestClient, anonymous, becomes_true, kill, start, wait
 import ../share/outcomes { Outcome }
 import ../share/rates { Range }
 import ./helpers {
-  School, day, invited, numbered_names, open_year, play, play_in_zone, public_years, publish_class,
-  publish_year, report, results, start_class, student_named, take_year_down, year_status,
+  School, class_status, day, invited, numbered_names, open_year, play, play_in_zone, public_years,
+  publish_class, publish_year, report, results, start_class, student_named, take_year_down,
+  year_status,
 }
 import ./public_page
 import ./records { Name }
@@ -221,8 +222,8 @@ test "only a year's last range is compared for new failures, and a class's never
     publish_year(school.director)
     for id in a.student_ids[5..] { report(school.ann, id, :failed) }
     expect year_status(school.director).warnings == [only_failures_warning]
-    class_status = school.director.send(Server.publishing.status(a.id))
-    expect class_status.warnings.is_empty() and not class_status.is_close_to_last
+    status = class_status(school.director, a.id)
+    expect status.warnings.is_empty() and not status.is_close_to_last
   })
 }
 
