@@ -33,6 +33,29 @@ test "the ticked students go to their new tutor, even if follow-up starts meanwh
   })
 }
 
+test "starting follow-up clears the ticks, cancelling keeps them, and assigning clears them" {
+  play(() => {
+    (school, (bo, _), (deputy, _)) = (School(), invited("Bo"), invited("deputy", :director))
+    class = school.draft("Winter", numbered_names(4))
+    tab = school.director.open_tab("/classes/{class.id}")
+    for name in ticked { tab.click("Select {name}") }
+    expect tab.is_visible("Remove")
+    start_class(deputy, class.id)
+    expect becomes_true(15s, () => tab.is_visible("0 of 4 selected"))
+    expect not tab.is_visible("Remove") and not tab.is_visible("Change tutor")
+
+    for name in ["Student 1", "Student 3"] { tab.click("Select {name}") }
+    tab.click("Change tutor")
+    tab.click("Cancel")
+    expect tab.is_visible("2 of 4 selected")
+    tab.click("Change tutor")
+    tab.type("Tutor who follows them up", "Bo (bo@example.com)")
+    tab.click("Assign")
+    expect tab.is_visible("0 of 4 selected")
+      and names_in(bo, class.id) == ["Student 1", "Student 3"]
+  })
+}
+
 test "if a ticked student is removed meanwhile, nobody is moved, and the director is told" {
   play(() => {
     (school, _, (deputy, _)) = (School(), invited("Bo"), invited("deputy", :director))

@@ -74,3 +74,18 @@ test "a new school's director is told where to begin" {
     expect tab.is_visible("New class")
   })
 }
+
+test "the follow-up list and a class's list each have their own order of columns" {
+  play(() => {
+    school = School()
+    class = school.class_of(["Sam"])
+    headings = css("thead th")
+    expect school.director.open_tab("/follow-up").texts(headings)
+      == ["Student", "Class", "Contact", "Tutor", "Result", "Last contact", "Next try", "Record"]
+    expect school.director.open_tab("/classes/{class.id}").texts(headings)
+      == ["Student", "Result", "Contact", "Tutor", "Last contact"]
+    for path in ["/follow-up", "/classes/{class.id}"] {
+      expect not school.ann.open_tab(path).texts(headings).has("Tutor")
+    }
+  })
+}

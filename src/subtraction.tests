@@ -76,6 +76,17 @@ test "a refusal names every class in the rest, and every tutor concerned" {
   })
 }
 
+test "a year that fails the check on tutors and exposes its rest is refused for both" {
+  play(() => {
+    (school, (_, bo_id)) = (School(), invited("Bo"))
+    publish_class(school.director, school.class("A", results(passed: 5)).id)
+    _ = school.class("B", results(failed: 2), tutor_id: bo_id)
+    expect publish_year(school.director) fails e
+      and e.message
+        == "Ann could subtract their own students from a range, and learn that every known result among the others is a failure. A pass among those other students would lift this. There's a second reason. Subtracting classes' ranges from the year's would leave B. Anyone could learn that every known result there is a failure. What would lift this is a known pass there."
+  })
+}
+
 // ## A class's first range
 
 test "a class's first range is refused while it would expose the rest of its year's latest" {
@@ -249,5 +260,31 @@ test "a class's director isn't spared a warning if its year goes up while they d
     expect tab.screen().contains("would leave only 1 known pass or failure, in B,")
     tab.click("Publish anyway")
     expect public_ranges() == ["A 100-100 on 2027-03-01"]
+  })
+}
+
+test "a year's confirmation gives three warnings in order, and then the counts" with test_tabs {
+  play(() => {
+    school = School()
+    a = school.class("A", results(passed: 5))
+    publish_class(school.director, a.id)
+    _ = school.class("B", results(passed: 1, failed: 1))
+    publish_year(school.director)
+    school.add_late(a.id, :passed)
+
+    tab = open_year(school)
+    expect tab.texts(css(".on-show")) == ["85–86% as of Mar 1, 2027"]
+    expect tab.has_text(css(".publishing"), "The records no longer back this range.")
+    tab.click("Publish 87–88%")
+    sentences = [
+      "This year has gained fewer than 5 known passes and failures since its last range, so someone who knows the students could work out a result by comparing the two.",
+      "Subtracting classes' ranges from the year's would leave only 2 known passes and failures, in B, so someone who knows the students could work out a result.",
+      "For A, the year's range and the class's own would have different figures, fewer than 5 known passes and failures apart, so someone who knows the students could work out a result by comparing the two.",
+      "Anyone will be able to read it, with today's date and this: “This counts 2 classes. We know the results of 8 of 8 students.”",
+    ]
+    expect tab.is_visible("Publish 87–88% for Bar exam 2026?")
+      and tab.is_visible(sentences.join(" "))
+    tab.click("Publish anyway")
+    expect public_years() == ["Bar exam 2026: 87-88 of 8 in 2 on 2027-03-01"]
   })
 }

@@ -4,9 +4,9 @@ import server/scenarios { TestClient, anonymous, becomes_true, kill, start, wait
 import ../share/outcomes { Outcome }
 import ../share/rates { Range }
 import ./helpers {
-  School, class_status, day, invited, numbered_names, open_year, play, play_in_zone, public_years,
-  publish_class, publish_year, report, results, start_class, student_named, take_year_down,
-  year_status,
+  School, class_status, day, invited, numbered_names, open_year, play, play_in_zone, public_ranges,
+  public_years, publish_class, publish_year, report, results, start_class, student_named,
+  take_year_down, year_status,
 }
 import ./public_page
 import ./records { Name }
@@ -133,6 +133,29 @@ test "a year isn't published with made-up figures, or taken down unseen" {
     expect school.director.send(Server.year_publishing.take_down(Seen.of(seen))) fails e
       and e.code == "changed_elsewhere"
     expect public_years() == ["Bar exam 2026: 80-80 of 5 in 1 on 2027-03-01"]
+  })
+}
+
+test "two directors who both saw a range up can each take it down, a year's or a class's" {
+  play(() => {
+    (school, (deputy, _)) = (School(), invited("deputy", :director))
+    a = school.class("A", results(passed: 5))
+    publish_class(school.director, a.id)
+    publish_year(school.director)
+    directors = [copy school.director, deputy]
+
+    for i, seen in directors.map(it => year_status(it)) {
+      directors[i].send(Server.year_publishing.take_down(Seen.of(seen)))
+    }
+
+    expect year_status(school.director).past.size == 1 and public_years().is_empty()
+    expect public_ranges() == ["A 100-100 on 2027-03-01"]
+
+    for i, seen in directors.map(it => class_status(it, a.id)) {
+      directors[i].send(Server.publishing.take_down(Seen.of(seen)))
+    }
+
+    expect public_ranges().is_empty() and public_years().is_empty()
   })
 }
 
@@ -319,5 +342,23 @@ test "a class of failures that joins a published year brings a warning, and one 
     expect not tab.screen().contains("fewer than 5")
     tab.click(accept)
     expect tab.texts(css(".on-show")) == ["{range} as of Mar 1, 2027"]
+  })
+}
+
+test "respelling a published year's exam is newer information, which visitors don't see yet"
+    with test_tabs {
+  play(() => {
+    school = School()
+    a = school.class("A", results(passed: 5))
+    publish_year(school.director)
+    expect open_year(school).count(css(".publishing button.primary")) == 0
+    school.edit_class(a.id, it => { it.exam = "BAREXAM" })
+
+    tab = open_year(school)
+    expect tab.texts(css("h1, .publishing .status, .publishing button.primary"))
+      == ["BAREXAM 2026", "It's still true, but there's newer information", "Publish 100%"]
+    expect open_tab("/", browser: "visitor").texts(css(".published h2")) == ["Bar exam 2026"]
+    expect school.edit_class(a.id, it => { it.exam = "Bar exam 2" }) fails e
+      and e.message.starts_with("A published year has counted this class")
   })
 }
