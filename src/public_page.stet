@@ -4,7 +4,7 @@ import server/backend { ServerZone, User }
 import ../share/spelling
 import ./figures { Figures, YearFigures }
 import ./records { Name }
-import ./state { State, YearRangeKey }
+import ./state { State, YearRangeKey, year_of_range }
 import ./facts
 
 pub data PublishedRange { figures: Figures, day: time.Date }
@@ -62,7 +62,7 @@ export query years(_: User?, db: State) -> List<PublishedYear> by anyone {
 
   db.year_publications.all()
     .to_list()
-    .filter(((key, it)) => not it.is_taken_down and db.latest_key((key.0, key.1)) == key)
+    .filter(((key, it)) => not it.is_taken_down and db.latest_key(year_of_range(key)) == key)
     .sorted_by(((key, it)) => (-key.0, spelling.sort_key(it.figures.exam)))
     .map(((_, it)) => PublishedYear { figures: it.figures, day: it.day })
 }

@@ -26,7 +26,7 @@ fn State.regroup(edit self) {
 
   ranges = saved.year_publications.all().to_list()
   for (key, range) in ranges.sorted_by(row => saved.turn_of(row.0)) {
-    old_year = (key.0, key.1)
+    old_year = year_of_range(key)
     year = records.current_key(old_year)
     @year_publications.insert((year.0, year.1, @year_publications.count_under(year)), range)
     if saved.latest_key(old_year) == key { @bring_pools(saved, old_year, year) }
@@ -44,6 +44,6 @@ fn State.bring_pools(edit self, saved: State, old_year: YearKey, year: YearKey) 
 // When the range was published, but never before its year's earlier ones, since a clock can be set
 // back.
 fn State.turn_of(self, key: YearRangeKey) -> Moment {
-  so_far = @year_publications.all().under((key.0, key.1)).through(key)
+  so_far = @year_publications.all().under(year_of_range(key)).through(key)
   so_far.map(row => row.value().at).max() else panic("the range is among them")
 }

@@ -26,8 +26,12 @@ pub type StudentKey = (Text, Text)
 // A student's key, and the contact's number in their history, from 0.
 pub type ContactKey = (Text, Text, Int)
 
+fn student_of(key: ContactKey) -> StudentKey { (key.0, key.1) }
+
 // A year's key, and the number of one of its ranges, from 0.
 pub type YearRangeKey = (Int, Text, Int)
+
+pub fn year_of_range(key: YearRangeKey) -> YearKey { (key.0, key.1) }
 
 pub type State {
   pub school_name: Name = "Our school",

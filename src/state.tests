@@ -407,6 +407,13 @@ test "only the server regroups the years" {
     == "only the server regroups the years"
 }
 
+test "regrouping is still held to the rules that aren't about years" {
+  expect broken_by("", db => {
+    db.regroup()
+    db.contacts.remove(("winter", "sam", 0))
+  }) == "what has been recorded is never edited or erased"
+}
+
 table SavedYear | year: Int | saved_as: Str | exam: Str {
   tax           | 2026      | "tax"         | "tax"
   loud_tax      | 2026      | "TAX"         | "tax"
