@@ -196,10 +196,6 @@ pub fn pooled_marks_for(staff: Staff, db: State, pooled: [(Text, Class)]) -> Lis
   pooled.flat_map(((id, _)) => marks_for(staff, db, id))
 }
 
-pub fn pool_for(_: Staff, db: State, pooled: [(Text, Class)], spared_ids: [Text]) -> Pool {
-  pool_of(db, pooled, spared_ids)
-}
-
 // These read everyone, so main.stet's claim only lets those above and the rules call them.
 pub fn whole_tally(db: State, class_id: Str) -> Tally {
   claim facts.is_count_of(result, facts.marks_in(db, class_id), _ => true)
@@ -214,7 +210,29 @@ pub fn marks_in(db: State, class_id: Str) -> List<Mark> {
     .map(((key, stored)) => (stored.owner, records.outcome_of(history_at(db, key))))
 }
 
-pub fn pool_of(db: State, pooled: [(Text, Class)], spared_ids: [Text]) -> Pool {
+// ## Pools
+// A current pool is counted from the records now. A saved one is what a year's range counted when
+// it was published, and is kept even if that range is taken down.
+
+pub fn current_pool_for(_: Staff, db: State, pooled: [(Text, Class)], spared_ids: [Text]) -> Pool {
+  current_pool(db, pooled, spared_ids)
+}
+
+pub fn last_saved_pool_for(_: Staff, db: State, year: YearKey) -> Pool? {
+  read_pool(try db.year_pools.get(year))
+}
+
+// The one that the class's range could be subtracted from, if any has counted the class. In a year
+// that was merged from several spellings, that needn't be the last.
+pub fn saved_pool_with_class_for(_: Staff, db: State, class_id: Str) -> Pool? {
+  claim identical(result, facts.saved_pool_with_class(db, class_id))
+
+  saved_pool_with_class(db, class_id)
+}
+
+// These have everyone's results, so main.stet's claim only lets those above and the rules call
+// them.
+pub fn current_pool(db: State, pooled: [(Text, Class)], spared_ids: [Text]) -> Pool {
   claim identical(result.director_ids, spared_ids) and result.classes.size == pooled.size
   claim every i, it in result.classes {
     it.id == pooled[i].0 and identical(it.marks, facts.marks_in(db, it.id))
@@ -230,29 +248,13 @@ pub fn pool_of(db: State, pooled: [(Text, Class)], spared_ids: [Text]) -> Pool {
   Pool { classes: counted, director_ids: spared_ids }
 }
 
-// ## Published years
-
-// What the year's latest range counted, even if it has been taken down.
-pub fn latest_pool_for(_: Staff, db: State, year: YearKey) -> Pool? {
-  read_pool(try db.year_pools.get(year))
-}
-
-// What was counted by the range that this class's own could be subtracted from. That's its year's
-// latest, unless the class was counted by another year that has since been merged with it.
-pub fn published_pool_for(_: Staff, db: State, class_id: Str) -> Pool? {
-  claim identical(result, facts.published_pool(db, class_id))
-
-  published_pool(db, class_id)
-}
-
-// This has results, so main.stet's claim only lets the one above and the rules call it.
-pub fn published_pool(db: State, class_id: Str) -> Pool? {
-  claim identical(result, facts.published_pool(db, class_id))
+pub fn saved_pool_with_class(db: State, class_id: Str) -> Pool? {
+  claim identical(result, facts.saved_pool_with_class(db, class_id))
 
   year = records.year_of((try db.classes.get(class_id)).details)
-  merged = (db.merged_pools.get(year) else []).filter_map(stored => read_pool(stored))
-  merged.first_where(pool => pool.classes.any(it => it.id == class_id))
-    else read_pool(try db.year_pools.get(year))
+  db.saved_pools(year)
+    .filter_map(stored => read_pool(stored))
+    .first_where(pool => pool.classes.any(it => it.id == class_id))
 }
 
 fn read_pool(stored: Private<Pool>) -> Pool? { stored.read(private_rows.read_as(stored.owner)) }

@@ -132,20 +132,22 @@ pub spec fn is_exposed(marks: [Mark], director_ids: [Text]) -> Bool {
     or not is_safe_from_tutors(marks, director_ids)
 }
 
-// What the latest range of the class's year counted, or that of a merged year which counted it.
-pub spec fn published_pool(db: State, class_id: Str) -> Pool? {
+// What was counted by the latest range of the class's year, or of a year that was merged into it,
+// if that counted the class.
+pub spec fn saved_pool_with_class(db: State, class_id: Str) -> Pool? {
   details = (try db.classes.row(class_id)).details
   year: YearKey = (details.exam_date.year, spelling.name_key(details.exam))
-  merged = (db.merged_pools.row(year) else []).filter_map(stored => inside(stored))
-  merged.first_where(pool => pool.classes.any(it => it.id == class_id))
-    else inside(try db.year_pools.row(year))
+  merged = db.merged_pools.row(year) else []
+  saved = if db.year_pools.row(year) is some(last) { merged + [last] } else { merged }
+  saved
+    .filter_map(stored => inside(stored))
+    .first_where(pool => pool.classes.any(it => it.id == class_id))
 }
 
 // A range of this class would be its first, and would expose the rest of its year's latest.
 pub spec fn would_expose_rest(db: State, class_id: Str) -> Bool {
-  pool = published_pool(db, class_id) else return false
+  pool = saved_pool_with_class(db, class_id) else return false
   not was_published(db, class_id)
-    and pool.classes.any(it => it.id == class_id)
     and is_exposed(rest_without(db, pool, class_id), pool.director_ids)
 }
 

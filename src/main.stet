@@ -23,9 +23,9 @@ claim never uses private_rows.read_as except [
   access.Student.history,
   access.totals,
   access.marks_for,
-  access.pool_for,
-  access.latest_pool_for,
-  access.published_pool_for,
+  access.current_pool_for,
+  access.last_saved_pool_for,
+  access.saved_pool_with_class_for,
   state.State.rules,
 ]
 

@@ -1,7 +1,6 @@
 // The server starts on years that were saved when only case and extra spaces were ignored.
 import test_tabs { css, open_tab }
 import time
-import server/private_rows { Private }
 import server/rules
 import server/saved_state
 import server/scenarios { kill, start }
@@ -41,7 +40,7 @@ fn publish_all(edit db: State, taken_down: Str?) {
 
   var at = time.parse("2027-02-01T12:00:00Z") else panic("that's a time")
   for year, classes in by_year {
-    pool = access.pool_of(db, classes, [])
+    pool = access.current_pool(db, classes, [])
     range = YearPublication {
       figures: figures.of_year(classes, giveaways.everyone(pool.marks())) else panic("it's empty"),
       class_ids: classes.map(it => it.0),
@@ -52,7 +51,7 @@ fn publish_all(edit db: State, taken_down: Str?) {
     }
 
     db.year_publications.insert((year.0, year.1, 0), range)
-    db.year_pools.put(year, Private("", pool))
+    db.save_pool(year, pool)
     db.year_targets.put(year, classes[0].1.details.target)
     at += 24h
   }

@@ -67,22 +67,21 @@ export query years(_: User?, db: State) -> List<PublishedYear> by anyone {
     .map(((_, it)) => PublishedYear { figures: it.figures, day: it.day })
 }
 
-// Swapping every student and every contact for any others makes no difference to the ranges that a
-// visitor is sent. Nothing calls this, since it's only here to be proved.
+// Any other school with the same classes and published ranges sends a visitor the same ranges,
+// whatever its students, contacts and saved pools are, and whatever's in a table that's added
+// later. Nothing calls this, since it's only here to be proved.
 pub fn tells_nothing_of_students(
-  edit db: State,
-  other: State,
+  db: State,
+  edit other: State,
   zone: ServerZone,
   user: User?,
 ) -> Bool fails nothing {
   claim result
 
-  before = ranges(user, db, zone) catch _ { return false }
-  years_before = years(user, db) catch _ { return false }
-  db.students = copy other.students
-  db.contacts = copy other.contacts
-  db.year_pools = copy other.year_pools
-  after = ranges(user, db, zone) catch _ { return false }
-  years_after = years(user, db) catch _ { return false }
-  before == after and years_before == years_after
+  other.classes = copy db.classes
+  other.publications = copy db.publications
+  other.year_publications = copy db.year_publications
+  same_classes = (ranges(user, db, zone) == ranges(user, other, zone)) catch _ { return false }
+  same_years = (years(user, db) == years(user, other)) catch _ { return false }
+  same_classes and same_years
 }

@@ -111,7 +111,8 @@ fn Status.new(db: State, team: Members, staff: Staff, zone: ServerZone, class_id
 
   offer = offer_for(db, staff, class_id, access.director_ids(team))
   var warnings = List<Text>()
-  if offer is :ready(offered) and access.published_pool_for(staff, db, class_id) is some(pool) {
+  if offer is :ready(offered)
+      and access.saved_pool_with_class_for(staff, db, class_id) is some(pool) {
     warnings = subtraction.class_warnings(db, pool, class_id, offered)
   }
 
@@ -143,7 +144,7 @@ fn offer_for(db: State, staff: Staff, class_id: Str, director_ids: [Text]) -> Of
 
   marks = access.marks_for(staff, db, class_id)
   if objection_to(db, marks, director_ids) is some(reason) { return :refused(reason) }
-  if access.published_pool_for(staff, db, class_id) is some(pool)
+  if access.saved_pool_with_class_for(staff, db, class_id) is some(pool)
       and pool.rest_left_by(db, class_id) is some(rest)
       and rest.is_exposed() {
     return :refused(subtraction.class_refusal(db, rest))

@@ -35,8 +35,7 @@ fn State.regroup(edit self) {
 
 // The pool that's brought last is the year's own.
 fn State.bring_pools(edit self, saved: State, old_year: YearKey, year: YearKey) {
-  var others = (@merged_pools.get(year) else []) + (saved.merged_pools.get(old_year) else [])
-  if @year_pools.get(year) is some(earlier) { others.push(earlier) }
+  others = @saved_pools(year) + (saved.merged_pools.get(old_year) else [])
   if not others.is_empty() { @merged_pools.put(year, others) }
   @year_pools.put(year, saved.year_pools.get(old_year) else panic("a range is saved with its pool"))
 }

@@ -280,7 +280,7 @@ fn is_true(db: State, class_id: Str, publication: Publication) -> Bool {
 fn exposes_rest(db: State, class_id: Str) -> Bool {
   claim result == facts.would_expose_rest(db, class_id)
 
-  access.published_pool(db, class_id) is some(pool)
+  access.saved_pool_with_class(db, class_id) is some(pool)
     and pool.rest_left_by(db, class_id) is some(rest)
     and rest.is_exposed()
 }
@@ -327,7 +327,7 @@ fn year_range_rules(before: State, after: State, edit tx: saved_state.Tx) {
 
   years_are_discreet = year_publications.all_changes(before.year_publications, (key, was, now) => {
     (none, some(added)) = (was, now) else return true
-    marks = pool_of(before, year_of_range(key), added.day, []).marks()
+    marks = current_year_pool(before, year_of_range(key), added.day, []).marks()
     tally = giveaways.everyone(marks)
     tally.passed + tally.failed >= 5
       and tally.passed > 0
@@ -342,7 +342,7 @@ fn year_range_rules(before: State, after: State, edit tx: saved_state.Tx) {
   same_publications = publications.all_changes(before.publications, (_, _, _) => false)
   rests_are_hidden = year_publications.all_changes(before.year_publications, (key, was, now) => {
     (none, some(added)) = (was, now) else return true
-    pool = pool_of(before, year_of_range(key), added.day, access.director_ids(tx.members))
+    pool = current_year_pool(before, year_of_range(key), added.day, access.director_ids(tx.members))
     same_publications and not pool.rest(before).is_exposed()
   })
 
@@ -360,14 +360,14 @@ fn year_range_rules(before: State, after: State, edit tx: saved_state.Tx) {
 
 fn is_whole_year(db: State, year: YearKey, publication: YearPublication) -> Bool {
   classes = db.classes_in(year, publication.day)
-  tally = giveaways.everyone(access.pool_of(db, classes, []).marks())
+  tally = giveaways.everyone(access.current_pool(db, classes, []).marks())
   classes.all(it => it.1.is_started)
     and publication.class_ids == classes.map(it => it.0)
     and figures.of_year(classes, tally) == publication.figures
 }
 
-fn pool_of(db: State, year: YearKey, day: time.Date, director_ids: [Text]) -> Pool {
-  access.pool_of(db, db.classes_in(year, day), director_ids)
+fn current_year_pool(db: State, year: YearKey, day: time.Date, director_ids: [Text]) -> Pool {
+  access.current_pool(db, db.classes_in(year, day), director_ids)
 }
 
 // ## What a year's ranges counted

@@ -51,12 +51,11 @@ pub type State {
   pub year_targets: store.Table<YearKey, Target> = store.Table(),
   pub year_publications: store.Table<YearRangeKey, YearPublication> = store.Table(),
 
-  // What each year's latest range counted. It has results, so only access.stet can read one.
-  pub year_pools: store.Table<YearKey, Private<Pool>> = store.Table(),
-
-  // If several published years have become one, what the last range of each of the others counted.
-  // Those can still be subtracted from, so they're kept until the whole year is published.
-  pub merged_pools: store.Table<YearKey, List<Private<Pool>>> = store.Table(),
+  // A year's saved pools are in these two, so go through `saved_pools` and `save_pool`. The first
+  // has what its latest range counted. If several published years have become one, the second has
+  // what the last range of each of the others counted. Only access.stet can read a pool's results.
+  pub readonly year_pools: store.Table<YearKey, Private<Pool>> = store.Table(),
+  pub readonly merged_pools: store.Table<YearKey, List<Private<Pool>>> = store.Table(),
 
   // How often the years have been moved to new keys, which is how the rules tell that change apart.
   regroupings: Int = 0,
@@ -132,6 +131,19 @@ pub fn State.has_counted(self, year: YearKey, class_id: Str) -> Bool {
   }
 
   rows.any(row => row.1.class_ids.has(class_id))
+}
+
+// What was counted by each of the year's ranges that a class's is still checked against.
+pub fn State.saved_pools(self, year: YearKey) -> List<Private<Pool>> {
+  var pools = @merged_pools.get(year) else []
+  if @year_pools.get(year) is some(last) { pools.push(last) }
+  pools
+}
+
+// A new range counts the whole year, so its pool replaces all of those.
+pub fn State.save_pool(edit self, year: YearKey, pool: Pool) {
+  @year_pools.put(year, Private("", pool))
+  @merged_pools.remove(year)
 }
 
 pub data StudentIndexes { id: store.Index<Text>, tutor: store.Index<Text> }

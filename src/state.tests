@@ -301,7 +301,10 @@ fn year_range(low: Percent = 66, high: Percent = 84, unknown: Int = 1) -> YearPu
 
 fn State.put_year(edit self, published: YearPublication, key: YearRangeKey = first_range) {
   @year_publications.put(key, published)
-  @year_pools.put((key.0, key.1), Private("", pool_of(self, (key.0, key.1), published.day, [])))
+  @year_pools.put(
+    (key.0, key.1),
+    Private("", current_year_pool(self, (key.0, key.1), published.day, [])),
+  )
 }
 
 fn broken_by_year(before: State, published: YearPublication) -> Text {

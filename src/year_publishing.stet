@@ -57,15 +57,14 @@ export mutation publish(
       key = (year.0, year.1, db.year_publications.count_under(year))
       classes = db.classes_in(year, day)
       (class_ids, pool) =
-        (classes.map(it => it.0), access.pool_for(staff, db, classes, director_ids))
+        (classes.map(it => it.0), access.current_pool_for(staff, db, classes, director_ids))
       publication = YearPublication { figures, class_ids, day, author_id: tx.user_id, at: tx.now }
       prove pool.director_ids == director_ids
       prove pool.classes.map(it => it.id) == publication.class_ids
       prove pool.classes.all(it => it.marks == facts.marks_in(db, it.id))
       prove identical(facts.inside(Private("", pool)), some(pool))
       db.year_publications.insert(key, publication)
-      db.year_pools.put(year, Private("", pool))
-      db.merged_pools.remove(year)
+      db.save_pool(year, pool)
     }
   }
 }
@@ -106,7 +105,7 @@ fn YearStatus.new(
 
   today = zone.to_local(now).date
   classes = years.classes_of(db, year, today)
-  pool = access.pool_for(staff, db, classes, access.director_ids(team))
+  pool = access.current_pool_for(staff, db, classes, access.director_ids(team))
   tally = giveaways.everyone(pool.marks())
   on_show = db.year_on_show(year)?.figures
   is_up_to_date = on_show is not none and on_show == figures.of_year(classes, tally)
@@ -120,7 +119,7 @@ fn YearStatus.new(
   if offer is :ready(_) {
     warnings = subtraction.year_warnings(db, pool)
     if not is_close_to_last
-        and access.latest_pool_for(staff, db, year) is some(last)
+        and access.last_saved_pool_for(staff, db, year) is some(last)
         and has_gained_only_failures(giveaways.everyone(last.marks()), tally) {
       warnings.push(
         "This year has more known failures than its last range counted, and no more known passes, so comparing the two could give those failures away."
@@ -167,7 +166,7 @@ fn offer_for(
     return :refused("A range can be published once follow-up has started for {names}.")
   }
 
-  pool = access.pool_for(staff, db, classes, director_ids)
+  pool = access.current_pool_for(staff, db, classes, director_ids)
   (marks, rest) = (pool.marks(), pool.rest(db))
   if publishing.objection_to(db, marks, director_ids) is some(reason) {
     // If the rest is the whole year, its refusal would only say the same again.
