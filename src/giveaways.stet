@@ -25,7 +25,7 @@ fn rest(marks: [Mark], tutor_id: Str) -> Tally {
   Tally(marks.filter(mark => mark.0 != tutor_id).map(mark => mark.1))
 }
 
-// Returns a tutor to whom a published range would tell too much. It tells a director nothing new.
+// Returns a tutor to whom a published range would tell too much.
 pub fn tutor_who_could_tell(marks: [Mark], director_ids: [Text]) -> Text? {
   claim (result is none) == facts.is_safe_from_tutors(marks, director_ids)
 
@@ -35,7 +35,7 @@ pub fn tutor_who_could_tell(marks: [Mark], director_ids: [Text]) -> Text? {
       _rest.has(done) or done == "" or director_ids.has(done) or facts.is_safe_from(marks, done)
     }
 
-    if not id.is_empty() and not director_ids.has(id) and could_tell(marks, id) { return id }
+    if is_checked(id, director_ids) and could_tell(marks, id) { return id }
   }
 
   none
@@ -45,10 +45,15 @@ pub fn tutor_who_could_tell(marks: [Mark], director_ids: [Text]) -> Text? {
 pub fn tutors_who_could_tell(marks: [Mark], director_ids: [Text]) -> List<Text> {
   var found = List<Text>()
   for id in Set.of(marks.map(mark => mark.0)) {
-    if not id.is_empty() and not director_ids.has(id) and could_tell(marks, id) { found.push(id) }
+    if is_checked(id, director_ids) and could_tell(marks, id) { found.push(id) }
   }
 
   found
+}
+
+// Having no tutor isn't one, and a range tells a director nothing new.
+fn is_checked(tutor_id: Str, director_ids: [Text]) -> Bool {
+  not tutor_id.is_empty() and not director_ids.has(tutor_id)
 }
 
 // A range comes with the number of results that are known, so the unknown ones hide nobody.
