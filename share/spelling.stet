@@ -3,7 +3,7 @@ import unicode
 
 // These make no difference to it: case, with i, ı, İ and I as one letter; spaces; invisible
 // characters; and the kind of apostrophe or dash. A key is its own key.
-pub fn name_key(name: Str) -> Text {
+pub fn match_key(name: Str) -> Text {
   var visible = ""
   for character in name.chars {
     if is_visible(character) { visible.push_char(character) }
@@ -62,5 +62,5 @@ fn plainest(character: Char) -> Char {
   }
 }
 
-// Puts names in order. Unlike `name_key` it keeps their spaces, so "Tax law" is before "Taxation".
+// Puts names in order. Unlike `match_key` it keeps their spaces, so "Tax law" is before "Taxation".
 pub fn sort_key(name: Str) -> Text { unicode.name_key(unicode.words(name).join(" ")) }

@@ -104,11 +104,11 @@ pub spec fn is_newest(db: State, class_id: Str, number: Int) -> Bool {
 
 // ## Years
 
-// This shares `name_key` with the code, so which spellings are one exam is only tested.
+// This shares `match_key` with the code, so which spellings are one exam is only tested.
 pub spec fn classes_in(db: State, year: YearKey, today: time.Date) -> [(Text, Class)] {
   db.classes.entries().filter(((id, class)) => {
     class.details.exam_date.year == year.0
-      and spelling.name_key(class.details.exam) == year.1
+      and spelling.match_key(class.details.exam) == year.1
       and class.details.exam_date <= today
       and db.students.count_under(id) > 0
   })
@@ -136,7 +136,7 @@ pub spec fn is_exposed(marks: [Mark], director_ids: [Text]) -> Bool {
 // if that counted the class.
 pub spec fn saved_pool_with_class(db: State, class_id: Str) -> Pool? {
   details = (try db.classes.row(class_id)).details
-  year: YearKey = (details.exam_date.year, spelling.name_key(details.exam))
+  year: YearKey = (details.exam_date.year, spelling.match_key(details.exam))
   merged = db.merged_pools.row(year) else []
   saved = if db.year_pools.row(year) is some(last) { merged + [last] } else { merged }
   saved

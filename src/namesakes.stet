@@ -10,7 +10,7 @@ import ./records { StudentDetails }
 pub data Clash { listed: List<StudentDetails> = [], pasted: List<StudentDetails> = [] }
 
 spec fn named(students: [StudentDetails], name: Str) -> [StudentDetails] {
-  students.filter(it => name_key(it) == name)
+  students.filter(it => name_to_match(it) == name)
 }
 
 // Each newcomer is the only one with their name, or `found` has just those who would share it.
@@ -20,8 +20,8 @@ pub spec fn has_every_clash(
   newcomers: [StudentDetails],
 ) -> Bool {
   every details in newcomers {
-    old_ones = named(listed, name_key(details))
-    new_ones = named(newcomers, name_key(details))
+    old_ones = named(listed, name_to_match(details))
+    new_ones = named(newcomers, name_to_match(details))
     old_ones.size + new_ones.size <= 1
       or found.any(clash => clash.listed == old_ones and clash.pasted == new_ones)
   }
@@ -53,16 +53,16 @@ pub fn clashes(listed: [StudentDetails], newcomers: [StudentDetails]) -> List<Cl
       clash.listed.is_empty() and clash.pasted == named(newcomers[..at], name)
     }
 
-    by_name.get_or_insert(name_key(details), Clash {}).pasted.push(details)
+    by_name.get_or_insert(name_to_match(details), Clash {}).pasted.push(details)
   }
 
   for at, details in listed {
-    invariant every newcomer in newcomers { by_name.has(name_key(newcomer)) }
+    invariant every newcomer in newcomers { by_name.has(name_to_match(newcomer)) }
     invariant every name, clash in by_name {
       clash.listed == named(listed[..at], name) and clash.pasted == named(newcomers, name)
     }
 
-    if edit by_name.get(name_key(details)) is some(clash) { clash.listed.push(details) }
+    if edit by_name.get(name_to_match(details)) is some(clash) { clash.listed.push(details) }
   }
 
   by_name.values().filter(clash => clash.listed.size + clash.pasted.size > 1)
@@ -83,7 +83,7 @@ fn check_all_new(listed: [StudentDetails], newcomers: [StudentDetails]) {
 
 fn identity(details: StudentDetails) -> (Text, List<u8>, Text) {
   digits = details.phone.bytes.filter(byte => byte.is_digit())
-  (name_key(details), digits, unicode.lower(details.email))
+  (name_to_match(details), digits, unicode.lower(details.email))
 }
 
-fn name_key(details: StudentDetails) -> Text { spelling.name_key(details.name) }
+fn name_to_match(details: StudentDetails) -> Text { spelling.match_key(details.name) }

@@ -4,7 +4,7 @@ import server/backend { ServerZone }
 import server/store
 import ../share/contact_details
 import ../share/outcomes { Outcome }
-import ../share/spelling { name_key }
+import ../share/spelling
 import ./figures { Figures, YearFigures }
 
 pub type Name = Text
@@ -14,15 +14,15 @@ pub type Target = Int where 1 <= it <= 100, "Choose a whole percentage from 1 to
 
 pub data ClassDetails { name: Name, exam: Name, exam_date: time.Date, target: Target }
 
-// A calendar year, and the `name_key` of an exam.
+// A calendar year, and the `match_key` of an exam.
 pub type YearKey = (Int, Text)
 
 pub fn year_of(details: ClassDetails) -> YearKey {
-  (details.exam_date.year, name_key(details.exam))
+  (details.exam_date.year, spelling.match_key(details.exam))
 }
 
 // For a key that an earlier release may have made, in a saved row or in a link.
-pub fn current_key(year: YearKey) -> YearKey { (year.0, name_key(year.1)) }
+pub fn current_key(year: YearKey) -> YearKey { (year.0, spelling.match_key(year.1)) }
 
 // Starting follow-up locks a class's list, for good.
 pub data Class { details: ClassDetails, is_started: Bool = false }

@@ -1,4 +1,4 @@
-// A year is saved under the `name_key` of its exam. An earlier release may have matched fewer
+// A year is saved under the `match_key` of its exam. An earlier release may have matched fewer
 // spellings, so before the server takes a request, it moves each year to the key that it has now.
 part of state
 
