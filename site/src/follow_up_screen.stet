@@ -9,7 +9,7 @@ import ../../src/follow_up { FollowUpList, Pile, PileSizes }
 import ../../src/roster { StudentRow }
 import ./layout { StaffLayout }
 import ./range_views { RangeStrip }
-import ./student_cells { StudentCell, outcome_options }
+import ./student_cells { StudentCell, StudentColumns }
 import ./student_sheet { StudentSheet }
 
 table title_of(pile: Pile) -> Str {
@@ -75,13 +75,14 @@ view FollowUpScreen(edit pile: Pile = :due) at "/follow-up" in StaffLayout {
 
 view PileTable(pile: Pile, list: FollowUpList, is_director: Bool) {
   var open_id: Text? = none
+  live usual = StudentColumns(is_director)
   live columns = [
-    data_table.column("name", "Student"),
+    @usual.name,
     data_table.column("class_name", "Class", filter: true),
-    data_table.column("phone", "Contact", sortable: false, also_shows: ["email"]),
-    data_table.column("tutor", "Tutor", filter: is_director, hidden: not is_director),
-    data_table.column("outcome", "Result", options: outcome_options(), cell_class: "card-top"),
-    data_table.column("last_contact", "Last contact", searchable: false),
+    @usual.contact,
+    @usual.tutor,
+    @usual.result,
+    @usual.last_contact,
     data_table.column("next_try", "Next try", hidden: pile is :settled, searchable: false),
     data_table.actions_column("Record", width: 96),
   ]

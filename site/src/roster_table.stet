@@ -7,7 +7,7 @@ import ../../src/contacts { Standing }
 import ../../src/roster { StudentRow }
 import ./pass_list_form { PassListDialog }
 import ./roster_forms { AddStudentsDialog, AssignDialog }
-import ./student_cells { StudentCell, outcome_options }
+import ./student_cells { StudentCell, StudentColumns }
 import ./student_sheet { StudentSheet }
 import ./ticks { TickBar, TickBox, ticks_among }
 
@@ -16,13 +16,8 @@ pub view Roster(summary: ClassSummary, rows: List<StudentRow>, is_director: Bool
   var assigning: List<Text>? = none
   var open_id: Text? = none
   var confirming: List<Standing>? = none
-  live columns = [
-    data_table.column("name", "Student"),
-    data_table.column("outcome", "Result", options: outcome_options(), cell_class: "card-top"),
-    data_table.column("phone", "Contact", sortable: false, also_shows: ["email"]),
-    data_table.column("tutor", "Tutor", filter: is_director, hidden: not is_director),
-    data_table.column("last_contact", "Last contact", searchable: false),
-  ]
+  live usual = StudentColumns(is_director)
+  live columns = [@usual.name, @usual.result, @usual.contact, @usual.tutor, @usual.last_contact]
 
   // Until follow-up starts, the ticks are the table's own. A search clears those, so that "Remove"
   // never takes someone whom it hides.

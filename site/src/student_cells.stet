@@ -1,8 +1,28 @@
 // How a student is shown in the tables.
-import extra/data_table { FilterOption }
+import extra/data_table { Column, FilterOption }
 import widgets/relative_time { RelativeTime }
 import ../../share/outcomes { Outcome }
 import ../../src/roster { StudentRow }
+
+// The columns that the follow-up list and a class's list both have, each in its own order.
+pub data StudentColumns {
+  name: Column,
+  contact: Column,
+  tutor: Column,
+  result: Column,
+  last_contact: Column,
+}
+
+pub fn StudentColumns.new(is_director: Bool) -> StudentColumns {
+  outcomes = Outcome.all.map(outcome => FilterOption { value: outcome.name, label: outcome.label })
+  StudentColumns {
+    name: data_table.column("name", "Student"),
+    contact: data_table.column("phone", "Contact", sortable: false, also_shows: ["email"]),
+    tutor: data_table.column("tutor", "Tutor", filter: is_director, hidden: not is_director),
+    result: data_table.column("outcome", "Result", options: outcomes, cell_class: "card-top"),
+    last_contact: data_table.column("last_contact", "Last contact", searchable: false),
+  }
+}
 
 pub view StudentCell(row: StudentRow, field: Str, on.open) {
   match field {
@@ -21,10 +41,6 @@ pub view StudentCell(row: StudentRow, field: Str, on.open) {
     }
     else => ""
   }
-}
-
-pub fn outcome_options() -> List<FilterOption> {
-  Outcome.all.map(outcome => FilterOption { value: outcome.name, label: outcome.label })
 }
 
 table tone_of(outcome: Outcome) -> Literal {
