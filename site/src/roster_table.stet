@@ -9,7 +9,7 @@ import ./pass_list_form { PassListDialog }
 import ./roster_forms { AddStudentsDialog, AssignDialog }
 import ./student_cells { StudentCell, StudentColumns }
 import ./student_sheet { StudentSheet }
-import ./ticks { TickBar, TickBox, ticks_among }
+import ./ticks { TickBar, WithTickBox, ticked_list }
 
 pub view Roster(summary: ClassSummary, rows: List<StudentRow>, is_director: Bool) {
   var is_adding = false
@@ -18,26 +18,16 @@ pub view Roster(summary: ClassSummary, rows: List<StudentRow>, is_director: Bool
   var confirming: List<Standing>? = none
   live usual = StudentColumns(is_director)
   live columns = [@usual.name, @usual.result, @usual.contact, @usual.tutor, @usual.last_contact]
+  live list = ticked_list(rows, @columns, is_director, summary.is_started)
+  live ticked_ids = @list.ticked.map(row => row.id)
+  live may_change = is_director and not @ticked_ids.is_empty()
 
-  // Until follow-up starts, the ticks are the table's own. A search clears those, so that "Remove"
-  // never takes someone whom it hides.
-  live table = data_table.table(
-    rows,
-    row => row.id,
-    @columns,
-    default_sort: "name",
-    selectable: is_director and not summary.is_started,
-  )
-  live lasting = ticks_among(rows)
-  live selected = if summary.is_started { @lasting.ticked } else { @table.selected_rows() }
-  live selected_ids = @selected.map(row => row.id)
-
-  fn remove_selected() {
-    ids = copy @selected_ids
+  fn remove_ticked() {
+    ids = copy @ticked_ids
     question = "Remove {ids.size.with_noun("student", "students")} from the list?"
     if await dialog.confirm(question, accept: "Remove them", is_destructive: true) {
       await Server.roster.remove(ids)
-      @table.clear_selection()
+      @list.clear()
     }
   }
 
@@ -51,36 +41,38 @@ pub view Roster(summary: ClassSummary, rows: List<StudentRow>, is_director: Bool
       }
     </header>
     <div class="stack roster">
-      <data_table.Toolbar table={@table}>
-        if is_director and not @selected_ids.is_empty() {
-          <button on.click={@assigning = @selected_ids}>"Change tutor"</button>
-          if not summary.is_started {
-            <button on.click={await remove_selected()}>"Remove"</button>
-          }
+      <data_table.Toolbar table={@list.table}>
+        if @may_change {
+          <button on.click={@assigning = @ticked_ids}>"Change tutor"</button>
         }
         if summary.is_started {
           <button
-            disabled={@selected.is_empty()}
-            on.click={@confirming = pass_list_form.to_confirm(@selected)}
+            disabled={@list.ticked.is_empty()}
+            on.click={@confirming = pass_list_form.to_confirm(@list.ticked)}
           >
             "Mark as passed"
           </button>
+        } else if @may_change {
+          <button on.click={await remove_ticked()}>"Remove"</button>
         }
       </data_table.Toolbar>
-      if summary.is_started { <TickBar ticks={@lasting} table={@table}/> }
-      <data_table.Table table={@table} label="Students" empty="Add everyone who took this class.">
+      <TickBar list={@list}/>
+      <data_table.Table
+        table={@list.table}
+        label="Students"
+        empty="Add everyone who took this class."
+      >
         view cell(row, field) {
-          if field == "name" and summary.is_started {
-            <span class="with-tick">
-              <TickBox ticks={@lasting} table={@table} row={row}/>
+          if field == "name" {
+            <WithTickBox list={@list} row={row}>
               <StudentCell row={row} field={field} on.open={@open_id = row.id}/>
-            </span>
+            </WithTickBox>
           } else {
             <StudentCell row={row} field={field} on.open={@open_id = row.id}/>
           }
         }
       </data_table.Table>
-      <data_table.Footer table={@table}/>
+      <data_table.Footer table={@list.table}/>
     </div>
   </section>
   if @open_id is some(id) {
@@ -91,7 +83,7 @@ pub view Roster(summary: ClassSummary, rows: List<StudentRow>, is_director: Bool
       ticked={ticked}
       on.mark={
         @confirming = none
-        @lasting.clear()
+        @list.clear()
       }
       on.close={@confirming = none}
     />
@@ -104,8 +96,7 @@ pub view Roster(summary: ClassSummary, rows: List<StudentRow>, is_director: Bool
       student_ids={student_ids}
       on.assign={
         @assigning = none
-        @table.clear_selection()
-        @lasting.clear()
+        @list.clear()
       }
       on.close={@assigning = none}
     />
