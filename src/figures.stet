@@ -1,18 +1,7 @@
-// What visitors are told about a class or a year. Nothing here is about one student.
-import time
-import ../share/rates { Range, Tally, smallest_group }
+// Works out the figures that would be published for a class or a year.
+import ../share/public_figures { Figures, YearFigures }
+import ../share/rates { Tally, smallest_group }
 import ./records { Class, ClassDetails }
-
-// The class's names are copied, so that editing the class doesn't change what has been published.
-pub data Figures {
-  class_name: Text,
-  exam: Text,
-  exam_date: time.Date,
-  range: Range,
-  total: Int,
-  unknown: Int,
-  absent: Int,
-} where total >= smallest_group and range.high > 0
 
 // Returns none if no range could ever have had these figures. A new one has to pass stricter tests,
 // in publishing.stet, but one that's already up is still compared with these.
@@ -41,17 +30,6 @@ pub fn of_class(details: ClassDetails, tally: Tally) -> Figures? {
     unknown: tally.unknown(),
     absent: tally.absent,
   }
-}
-
-// A year names none of its classes.
-pub data YearFigures {
-  exam: Text,
-  year: Int,
-  class_count: Int,
-  range: Range,
-  total: Int,
-  unknown: Int,
-  absent: Int,
 }
 
 // `classes` begins with the earliest-created, and `tally` is of all their students.

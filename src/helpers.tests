@@ -9,10 +9,10 @@ import server/scenarios {
   Checkpoint, TestClient, anonymous, as_user, becomes_true, checkpoint, last_as_reply,
 }
 import ../share/outcomes { Outcome }
+import ../share/public_figures { YearFigures }
 import ./account
 import ./classes
 import ./contacts { Standing }
-import ./figures { YearFigures }
 import ./main
 import ./people
 import ./public_page

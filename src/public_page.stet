@@ -1,8 +1,8 @@
 // All that a visitor can read.
 import time
 import server/backend { ServerZone, User }
+import ../share/public_figures { Figures, YearFigures }
 import ../share/spelling
-import ./figures { Figures, YearFigures }
 import ./records { Name }
 import ./state { State, YearRangeKey, year_of_range }
 import ./facts

@@ -2,6 +2,7 @@
 // reader would. The model knows only what mustn't be learned, and shares no code with the server.
 import server/scenarios { anonymous }
 import ../share/outcomes { Outcome }
+import ../share/public_figures { YearFigures }
 import ./helpers { School, invited, play, publish_class, publish_year }
 import ./roster
 

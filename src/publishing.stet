@@ -3,11 +3,12 @@ import calls { Edit, Seen }
 import time
 import server/backend { ServerZone, Staff, Tx, User }
 import server/members { Members }
+import ../share/public_figures { Figures }
 import ../share/rates { Range, Tally, smallest_group }
 import ./access
 import ./account
 import ./facts
-import ./figures { Figures }
+import ./figures
 import ./giveaways { Mark }
 import ./records { Name, Publication }
 import ./state { database, State }
@@ -107,7 +108,7 @@ fn Status.new(db: State, team: Members, staff: Staff, zone: ServerZone, class_id
 
   // A range that has been taken down counts too, since someone may have read it.
   is_close_to_last = published.first() is some((_, last))
-    and tally.known() - (last.figures.total - last.figures.unknown) < smallest_group
+    and tally.known() - last.figures.basis().known() < smallest_group
 
   offer = offer_for(db, staff, class_id, access.director_ids(team))
   var warnings = List<Text>()

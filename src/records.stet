@@ -4,8 +4,8 @@ import server/backend { ServerZone }
 import server/store
 import ../share/contact_details
 import ../share/outcomes { Outcome }
+import ../share/public_figures { Figures, YearFigures }
 import ../share/spelling
-import ./figures { Figures, YearFigures }
 
 pub type Name = Text
   where not it.is_blank() and it.char_count() <= 100, "Enter a name of up to 100 characters."

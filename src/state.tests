@@ -2,8 +2,8 @@
 // rule were weakened or removed.
 import zone
 import ../share/outcomes { Outcome }
+import ../share/public_figures { Figures, YearFigures }
 import ../share/rates { Percent, Range }
-import ./figures { Figures, YearFigures }
 import ./helpers { class_named, day, student_named }
 
 const sam: StudentKey = ("winter", "sam")

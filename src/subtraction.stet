@@ -1,10 +1,10 @@
 // Anyone can subtract classes' ranges from their year's. That leaves the rest: those of its classes
 // that have never been published.
 import ../share/outcomes { Outcome }
+import ../share/public_figures { Figures }
 import ../share/rates { smallest_group }
 import ./account
 import ./facts
-import ./figures { Figures }
 import ./giveaways { Mark }
 import ./state { State }
 
@@ -194,7 +194,7 @@ fn differ_slightly(own: Figures, marks: [Mark]) -> Bool {
   are_same = tally.range() == own.range
     and (tally.total(), tally.unknown()) == (own.total, own.unknown)
     and tally.absent == own.absent
-  not are_same and (tally.known() - (own.total - own.unknown)).abs() < smallest_group
+  not are_same and (tally.known() - own.basis().known()).abs() < smallest_group
 }
 
 fn comparing_warning(db: State, classes: [CountedClass]) -> Text {

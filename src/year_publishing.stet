@@ -4,10 +4,11 @@ import time
 import server/backend { Now, ServerZone, Staff, Tx }
 import server/members { Members }
 import server/private_rows { Private }
+import ../share/public_figures { YearFigures }
 import ../share/rates { Tally, smallest_group }
 import ./access
 import ./account
-import ./figures { YearFigures }
+import ./figures
 import ./giveaways
 import ./publishing { Offer, PastRange }
 import ./records { YearKey, YearPublication }
@@ -112,7 +113,7 @@ fn YearStatus.new(
 
   // A range that has been taken down counts too, since someone may have read it.
   is_close_to_last = published.first() is some((_, last))
-    and tally.known() - (last.figures.total - last.figures.unknown) < smallest_group
+    and tally.known() - last.figures.basis().known() < smallest_group
 
   offer = offer_for(db, staff, year, today, pool.director_ids)
   var warnings = List<Text>()

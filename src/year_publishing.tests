@@ -2,6 +2,7 @@ import tasks
 import test_tabs { BrowserTab, css, open_tab }
 import server/scenarios { TestClient, anonymous, becomes_true, kill, start, wait }
 import ../share/outcomes { Outcome }
+import ../share/public_figures { YearFigures }
 import ../share/rates { Range }
 import ./helpers {
   School, class_status, day, invited, numbered_names, open_year, play, play_in_zone, public_ranges,

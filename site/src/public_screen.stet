@@ -60,7 +60,7 @@ view ClassCard(entry: PublishedRange) {
     caption={wording.exam_line(figures.exam, figures.exam_date)}
     range={figures.range}
     day={entry.day}
-    basis={wording.basis(figures.total, figures.unknown, figures.absent)}
+    basis={wording.basis(figures.basis())}
   />
 }
 

@@ -3,8 +3,8 @@ import calls
 import locale
 import widgets/dialog
 import widgets/toasts
+import ../../share/public_figures { Figures, YearFigures }
 import ../../share/rates { Range, Tally, smallest_group }
-import ../../src/figures { Figures, YearFigures }
 import ../../src/publishing { PastRange, Status }
 import ../../src/records { YearKey }
 import ../../src/year_publishing { YearStatus }
@@ -35,7 +35,7 @@ view PublishButtons(status: Status) {
   live decision = calls.deciding_on(status)
 
   fn publish(offered: Figures) {
-    basis = wording.basis(offered.total, offered.unknown, offered.absent)
+    basis = wording.basis(offered.basis())
     warnings = comparing_warning("class", status.is_close_to_last) + status.warnings
     if await confirm_publishing(offered.class_name, offered.range, basis, warnings) {
       await Server.publishing.publish(@decision.seen)

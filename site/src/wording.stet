@@ -1,8 +1,8 @@
 // Phrases that several screens use.
 import locale
 import time
+import ../../share/public_figures { Basis, YearFigures }
 import ../../share/rates { Range }
-import ../../src/figures { YearFigures }
 import ../../src/people { Person }
 
 pub fn exam_line(exam: Str, exam_date: time.Date) -> Text { "{exam} · {locale.date(exam_date)}" }
@@ -18,13 +18,12 @@ pub fn range(of: Range) -> Text {
   if of.low == of.high { "{of.low}%" } else { "{of.low}–{of.high}%" }
 }
 
-// The counts that visitors are given with a range.
-pub fn basis(total: Int, unknown: Int, absent: Int) -> Text {
-  var text: Text = "We know the results of {total - unknown} of {total} students."
-  if absent > 0 { text.add(" Another {absent} didn't sit the exam.") }
+pub fn basis(counts: Basis) -> Text {
+  var text: Text = "We know the results of {counts.known()} of {counts.total} students."
+  if counts.absent > 0 { text.add(" Another {counts.absent} didn't sit the exam.") }
   text
 }
 
 pub fn year_basis(figures: YearFigures) -> Text {
-  "This counts {classes(figures.class_count)}. {basis(figures.total, figures.unknown, figures.absent)}"
+  "This counts {classes(figures.class_count)}. {basis(figures.basis())}"
 }
