@@ -3,6 +3,7 @@
 import ../share/outcomes { Outcome }
 import ../share/public_figures { Figures }
 import ../share/rates { smallest_group }
+import ../share/warning
 import ./account
 import ./facts
 import ./giveaways { Mark }
@@ -166,7 +167,10 @@ pub fn year_warnings(db: State, pool: Pool) -> List<Text> {
       and differ_slightly(latest.figures, it.marks)
   })
 
-  if not close.is_empty() { warnings.push(comparing_warning(db, close)) }
+  if not close.is_empty() {
+    warnings.push(warning.class_differs_from_year(class_names(db, close)))
+  }
+
   warnings
 }
 
@@ -175,17 +179,17 @@ pub fn class_warnings(db: State, pool: Pool, class_id: Str, offered: Figures) ->
   var warnings = List<Text>()
   if pool.rest_left_by(db, class_id) is some(rest) { warnings = small_rest_warnings(db, rest) }
   close = pool.classes.filter(it => it.id == class_id and differ_slightly(offered, it.marks))
-  if not close.is_empty() { warnings.push(comparing_warning(db, close)) }
+  if not close.is_empty() {
+    warnings.push(warning.class_differs_from_year(class_names(db, close)))
+  }
+
   warnings
 }
 
 fn small_rest_warnings(db: State, rest: Pool) -> List<Text> {
   known = giveaways.everyone(rest.marks()).known()
   if known == 0 or known >= smallest_group { return [] }
-  results = known.with_noun("known pass or failure", "known passes and failures")
-  [
-    "Subtracting classes' ranges from the year's would leave only {results}, in {class_names(db, rest.classes)}, so someone who knows the students could work out a result.",
-  ]
+  [warning.small_rest(known, class_names(db, rest.classes))]
 }
 
 // Compares a class's own range with the marks that its year's range has for it.
@@ -195,8 +199,4 @@ fn differ_slightly(own: Figures, marks: [Mark]) -> Bool {
     and (tally.total(), tally.unknown()) == (own.total, own.unknown)
     and tally.absent == own.absent
   not are_same and (tally.known() - own.basis().known()).abs() < smallest_group
-}
-
-fn comparing_warning(db: State, classes: [CountedClass]) -> Text {
-  "For {class_names(db, classes)}, the year's range and the class's own would have different figures, fewer than {smallest_group} known passes and failures apart, so someone who knows the students could work out a result by comparing the two."
 }

@@ -6,6 +6,7 @@ import server/members { Members }
 import server/private_rows { Private }
 import ../share/public_figures { YearFigures }
 import ../share/rates { Tally, smallest_group }
+import ../share/warning
 import ./access
 import ./account
 import ./figures
@@ -122,9 +123,7 @@ fn YearStatus.new(
     if not is_close_to_last
         and access.last_saved_pool_for(staff, db, year) is some(last)
         and has_gained_only_failures(giveaways.everyone(last.marks()), tally) {
-      warnings.push(
-        "This year has more known failures than its last range counted, and no more known passes, so comparing the two could give those failures away."
-      )
+      warnings.push(warning.only_new_failures)
     }
   }
 

@@ -4,7 +4,8 @@ import locale
 import widgets/dialog
 import widgets/toasts
 import ../../share/public_figures { Figures, YearFigures }
-import ../../share/rates { Range, Tally, smallest_group }
+import ../../share/rates { Range, Tally }
+import ../../share/warning
 import ../../src/publishing { PastRange, Status }
 import ../../src/records { YearKey }
 import ../../src/year_publishing { YearStatus }
@@ -36,7 +37,7 @@ view PublishButtons(status: Status) {
 
   fn publish(offered: Figures) {
     basis = wording.basis(offered.basis())
-    warnings = comparing_warning("class", status.is_close_to_last) + status.warnings
+    warnings = all_warnings("class", status.is_close_to_last, status.warnings)
     if await confirm_publishing(offered.class_name, offered.range, basis, warnings) {
       await Server.publishing.publish(@decision.seen)
       toasts.show("It's on the public page.", kind: :success)
@@ -82,7 +83,7 @@ view YearButtons(status: YearStatus) {
 
   fn publish(offered: YearFigures) {
     name = wording.year(offered.exam, offered.year)
-    warnings = comparing_warning("year", status.is_close_to_last) + status.warnings
+    warnings = all_warnings("year", status.is_close_to_last, status.warnings)
     if await confirm_publishing(name, offered.range, wording.year_basis(offered), warnings) {
       await Server.year_publishing.publish(@decision.seen)
       toasts.show("It's on the public page.", kind: :success)
@@ -124,11 +125,8 @@ view OnShow(noun: Str, range: Range?, past: List<PastRange>, is_up_to_date: Bool
   }
 }
 
-fn comparing_warning(noun: Str, is_close_to_last: Bool) -> List<Text> {
-  if not is_close_to_last { return [] }
-  [
-    "This {noun} has gained fewer than {smallest_group} known passes and failures since its last range, so someone who knows the students could work out a result by comparing the two.",
-  ]
+fn all_warnings(noun: Str, is_close_to_last: Bool, others: List<Text>) -> List<Text> {
+  if is_close_to_last { [warning.close_to_last(noun)] + others } else { others }
 }
 
 fn confirm_publishing(name: Text, range: Range, basis: Text, warnings: List<Text>) -> Bool {
