@@ -1,23 +1,21 @@
 // How a director puts a class's range on the public page, and takes it down.
 import calls { Edit, Seen }
-import time
 import server/backend { ServerZone, Staff, Tx, User }
 import server/members { Members }
 import ../share/public_figures { Figures }
-import ../share/rates { Range, Tally, smallest_group }
+import ../share/rates { Tally, smallest_group }
 import ./access
 import ./account
 import ./facts
 import ./figures
 import ./giveaways { Mark }
+import ./past_ranges { PastRange }
 import ./records { Name, Publication }
 import ./state { database, State }
 import ./subtraction
 
 // The figures that would be published now, or why there are none.
 pub type Offer<T> = ready(T) | refused(reason: Text)
-
-pub data PastRange { key number: Int, range: Range, day: time.Date, author: Text }
 
 // What a director is looking at when they publish or take down. `on_show` is what visitors see.
 pub data Status {
@@ -67,12 +65,10 @@ export mutation take_down(
   zone: ServerZone,
   seen: Seen<Status>,
 ) {
-  current = Status(db, tx.members, staff, zone, seen.value.class_id)
-
-  // New results don't matter here, but a newer range does.
-  if current.past != seen.value.past { seen.check_unchanged(current) }
-  newest = current.past.first() else fail calls.invalid("This class has never been published.")
-  _ = db.publications.update((current.class_id, newest.number), it => { it.is_taken_down = true })
+  class_id = seen.value.class_id
+  current = Status(db, tx.members, staff, zone, class_id)
+  number = past_ranges.number_to_take_down("class", seen, current, it => it.past)
+  _ = db.publications.update((class_id, number), it => { it.is_taken_down = true })
 }
 
 export mutation rename_school(_: Staff, edit db: State, change: Edit<Name>) -> Name {
@@ -94,21 +90,16 @@ fn Status.new(db: State, team: Members, staff: Staff, zone: ServerZone, class_id
     identical(db.publications.row((class_id, key.1)), some(saved))
   }
 
-  past = published.map(((key, it)) => PastRange {
-    number: key.1,
-    range: it.figures.range,
-    day: it.day_shown(zone),
-    author: account.name_of(db, it.author_id),
-  })
+  past = published.map(
+    ((key, it)) => PastRange(db, key.1, it.figures.range, it.day_shown(zone), it.author_id)
+  )
 
   on_show = db.on_show(class_id)?.figures
   details = access.class(db, User.of_staff(staff), class_id).details
   tally = access.totals(db, User.of_staff(staff), class_id).tally
   is_up_to_date = on_show is not none and on_show == figures.of_class(details, tally)
-
-  // A range that has been taken down counts too, since someone may have read it.
-  is_close_to_last = published.first() is some((_, last))
-    and tally.known() - last.figures.basis().known() < smallest_group
+  is_close_to_last =
+    past_ranges.is_close_to_last(tally, published.first().map(((_, it)) => it.figures.basis()))
 
   offer = offer_for(db, staff, class_id, access.director_ids(team))
   var warnings = List<Text>()

@@ -3,6 +3,7 @@ import test_tabs { BrowserTab, css, open_tab }
 import server/scenarios { TestClient, anonymous, becomes_true, kill, move_clock, start, wait }
 import ../share/outcomes { Outcome }
 import ../share/public_figures { Figures }
+import ../share/rates { Range }
 import ./classes
 import ./helpers {
   School, class_named, class_status, ids_in, invited, mixed_results, open_year, play, play_in_zone,

@@ -5,13 +5,13 @@ import server/backend { Now, ServerZone, Staff, Tx }
 import server/members { Members }
 import server/private_rows { Private }
 import ../share/public_figures { YearFigures }
-import ../share/rates { Tally, smallest_group }
+import ../share/rates { Tally }
 import ../share/warning
 import ./access
-import ./account
 import ./figures
 import ./giveaways
-import ./publishing { Offer, PastRange }
+import ./past_ranges { PastRange }
+import ./publishing { Offer }
 import ./records { YearKey, YearPublication }
 import ./state { database, State }
 import ./subtraction
@@ -80,13 +80,8 @@ export mutation take_down(
 ) {
   year = seen.value.year
   current = YearStatus(db, tx.members, staff, tx.now, zone, year)
-
-  // New results don't matter here, but a newer range does.
-  if current.past != seen.value.past { seen.check_unchanged(current) }
-  newest = current.past.first() else fail calls.invalid("This year has never been published.")
-  _ = db.year_publications.update((year.0, year.1, newest.number), it => {
-    it.is_taken_down = true
-  })
+  number = past_ranges.number_to_take_down("year", seen, current, it => it.past)
+  _ = db.year_publications.update((year.0, year.1, number), it => { it.is_taken_down = true })
 }
 
 fn YearStatus.new(
@@ -98,12 +93,7 @@ fn YearStatus.new(
   year: YearKey,
 ) -> YearStatus {
   published = db.year_publications.all().under(year).reversed().to_list()
-  past = published.map(((key, it)) => PastRange {
-    number: key.2,
-    range: it.figures.range,
-    day: it.day,
-    author: account.name_of(db, it.author_id),
-  })
+  past = published.map(((key, it)) => PastRange(db, key.2, it.figures.range, it.day, it.author_id))
 
   today = zone.to_local(now).date
   classes = years.classes_of(db, year, today)
@@ -111,10 +101,8 @@ fn YearStatus.new(
   tally = giveaways.everyone(pool.marks())
   on_show = db.year_on_show(year)?.figures
   is_up_to_date = on_show is not none and on_show == figures.of_year(classes, tally)
-
-  // A range that has been taken down counts too, since someone may have read it.
-  is_close_to_last = published.first() is some((_, last))
-    and tally.known() - last.figures.basis().known() < smallest_group
+  is_close_to_last =
+    past_ranges.is_close_to_last(tally, published.first().map(((_, it)) => it.figures.basis()))
 
   offer = offer_for(db, staff, year, today, pool.director_ids)
   var warnings = List<Text>()

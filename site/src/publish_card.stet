@@ -6,7 +6,8 @@ import widgets/toasts
 import ../../share/public_figures { Figures, YearFigures }
 import ../../share/rates { Range, Tally }
 import ../../share/warning
-import ../../src/publishing { PastRange, Status }
+import ../../src/past_ranges { PastRange }
+import ../../src/publishing { Status }
 import ../../src/records { YearKey }
 import ../../src/year_publishing { YearStatus }
 import ./wording
