@@ -320,7 +320,9 @@ test "a director publishes, a visitor reads it, and the director takes it down" 
 
     tab = school.director.open_tab("/classes/{class.id}")
     tab.click("Publish 50–84%")
+    expect tab.is_visible("Publish 50–84% for Winter?")
     tab.click("Publish")
+    expect tab.is_visible("It's on the public page.")
     expect tab.texts(css(".on-show")) == ["50–84% as of Mar 1, 2027"]
     expect tab.texts(css(".past-ranges span")) == ["50–84%", "Mar 1, 2027 · Director"]
     visitor.reload()
@@ -412,6 +414,7 @@ test "a director isn't spared the warning if another publishes while they decide
     wait(each(0s, 15s))
     tab.click("Publish")
     expect class_status(school.director, class.id).past.size == 1
+    expect not tab.is_visible("It's on the public page.")
     tab.click("Publish 50–84%")
     expect warns_of_comparing(tab)
   })

@@ -323,7 +323,7 @@ test "if a student is added while a director confirms, they're shown the new fig
     deputy.send(Server.roster.add(class.id, "", [student_named("Sam")]))
     wait(each(0s, 15s))
     tab.click("Publish")
-    expect public_years().is_empty()
+    expect public_years().is_empty() and not tab.is_visible("It's on the public page.")
     expect tab.is_visible("Publish 83–100%") and tab.texts(css(".range-figure")) == ["83–100%"]
   })
 }

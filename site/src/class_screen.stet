@@ -8,7 +8,7 @@ import ../../src/roster
 import ./class_forms { EditClassDialog }
 import ./figures_card { FiguresCard }
 import ./layout { StaffLayout }
-import ./publish_card { PublishCard }
+import ./publish_card { ClassPublishCard }
 import ./roster_table { Roster }
 import ./wording
 
@@ -29,7 +29,7 @@ view ClassScreen(id: Text) at "/classes/{id}" in StaffLayout {
     <div class="class-overview" class.with-aside={@me.is_director}>
       <FiguresCard summary={@class} is_director={@me.is_director}/>
       if @me.is_director {
-        <PublishCard class_id={id} tally={@class.tally}/>
+        <ClassPublishCard class_id={id} tally={@class.tally}/>
       }
     </div>
   } else {

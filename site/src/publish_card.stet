@@ -1,61 +1,54 @@
 // Where a director compares the public page with the records, and brings it up to date.
-import calls
+import calls { Seen }
 import locale
 import widgets/dialog
 import widgets/toasts
-import ../../share/public_figures { Figures, YearFigures }
 import ../../share/rates { Range, Tally }
 import ../../share/warning
 import ../../src/past_ranges { PastRange }
-import ../../src/publishing { Status }
+import ../../src/publishing { Offer, Status }
 import ../../src/records { YearKey }
 import ../../src/year_publishing { YearStatus }
 import ./wording
 
-// ## A class's
-
-pub view PublishCard(class_id: Text, tally: Tally) {
-  live loaded = Server.publishing.status(class_id)
-
-  <div class="card stack publishing">
-    <h2>"On the public page"</h2>
-    if @loaded is some(status) {
-      <OnShow
-        noun="class"
-        range={status.on_show?.range}
-        past={status.past}
-        is_up_to_date={status.is_up_to_date}
-        tally={tally}
-      />
-      <PublishButtons status={status}/>
-      <PastRanges ranges={status.past}/>
-    }
-  </div>
+// What the card needs from a class's status or a year's.
+data Summary {
+  noun: Text,
+  offer: Offer<Proposal>,
+  on_show: Range?,
+  is_up_to_date: Bool,
+  is_close_to_last: Bool,
+  warnings: List<Text>,
+  past: List<PastRange>,
 }
 
-view PublishButtons(status: Status) {
-  live decision = calls.deciding_on(status)
+// The offered figures, as the confirmation gives them.
+data Proposal { name: Text, range: Range, basis: Text }
 
-  fn publish(offered: Figures) {
-    basis = wording.basis(offered.basis())
-    warnings = all_warnings("class", status.is_close_to_last, status.warnings)
-    if await confirm_publishing(offered.class_name, offered.range, basis, warnings) {
-      await Server.publishing.publish(@decision.seen)
-      toasts.show("It's on the public page.", kind: :success)
-    }
+// ## A class's
+
+pub view ClassPublishCard(class_id: Text, tally: Tally) {
+  live loaded = Server.publishing.status(class_id)
+
+  <PublishCard
+    status={@loaded}
+    summarize={summarize_class}
+    tally={tally}
+    on.publish={await Server.publishing.publish(value)}
+    on.take_down={await Server.publishing.take_down(value)}
+  />
+}
+
+fn summarize_class(status: Status) -> Summary {
+  Status { is_up_to_date, is_close_to_last, warnings, past, .. } = status
+  offer: Offer<Proposal> = match status.offer {
+    :refused(reason) => :refused(reason)
+    :ready(it) =>
+      :ready(Proposal { name: it.class_name, range: it.range, basis: wording.basis(it.basis()) })
   }
 
-  if status.offer is :refused(reason) { <p class="muted">{reason}</p> }
-  <div class="row">
-    if status.offer is :ready(offered) {
-      <button class.primary={status.on_show != offered} on.click={await publish(offered)}>
-        "Publish {wording.range(offered.range)}"
-      </button>
-    }
-    if status.on_show is not none {
-      <TakeDownButton on.confirm={await Server.publishing.take_down(@decision.seen)}/>
-    }
-  </div>
+  on_show = status.on_show?.range
+  Summary { noun: "class", offer, on_show, is_up_to_date, is_close_to_last, warnings, past }
 }
 
 // ## A year's
@@ -63,51 +56,58 @@ view PublishButtons(status: Status) {
 pub view YearPublishCard(year: YearKey, tally: Tally) {
   live loaded = Server.year_publishing.status(year)
 
-  <div class="card stack publishing">
-    <h2>"On the public page"</h2>
-    if @loaded is some(status) {
-      <OnShow
-        noun="year"
-        range={status.on_show?.range}
-        past={status.past}
-        is_up_to_date={status.is_up_to_date}
-        tally={tally}
-      />
-      <YearButtons status={status}/>
-      <PastRanges ranges={status.past}/>
-    }
-  </div>
+  <PublishCard
+    status={@loaded}
+    summarize={summarize_year}
+    tally={tally}
+    on.publish={await Server.year_publishing.publish(value)}
+    on.take_down={await Server.year_publishing.take_down(value)}
+  />
 }
 
-view YearButtons(status: YearStatus) {
-  live decision = calls.deciding_on(status)
-
-  fn publish(offered: YearFigures) {
-    name = wording.year(offered.exam, offered.year)
-    warnings = all_warnings("year", status.is_close_to_last, status.warnings)
-    if await confirm_publishing(name, offered.range, wording.year_basis(offered), warnings) {
-      await Server.year_publishing.publish(@decision.seen)
-      toasts.show("It's on the public page.", kind: :success)
-    }
+fn summarize_year(status: YearStatus) -> Summary {
+  YearStatus { is_up_to_date, is_close_to_last, warnings, past, .. } = status
+  offer: Offer<Proposal> = match status.offer {
+    :refused(reason) => :refused(reason)
+    :ready(it) => :ready(Proposal {
+      name: wording.year(it.exam, it.year),
+      range: it.range,
+      basis: wording.year_basis(it),
+    })
   }
 
-  if status.offer is :refused(reason) { <p class="muted">{reason}</p> }
-  <div class="row">
-    if status.offer is :ready(offered) {
-      <button class.primary={status.on_show != offered} on.click={await publish(offered)}>
-        "Publish {wording.range(offered.range)}"
-      </button>
-    }
-    if status.on_show is not none {
-      <TakeDownButton on.confirm={await Server.year_publishing.take_down(@decision.seen)}/>
+  on_show = status.on_show?.range
+  Summary { noun: "year", offer, on_show, is_up_to_date, is_close_to_last, warnings, past }
+}
+
+// ## The card
+
+// `status` is none until it has loaded. It's sent back whole, as what the director saw.
+view PublishCard<S: Owned + Copy + Equal>(
+  status: S?,
+  summarize: fn(S) -> Summary,
+  tally: Tally,
+  on.publish: Seen<S>,
+  on.take_down: Seen<S>,
+) {
+  <div class="card stack publishing">
+    <h2>"On the public page"</h2>
+    if status is some(loaded) {
+      summary = summarize(loaded)
+      <OnShow summary={summary} tally={tally}/>
+      <PublishButtons
+        status={loaded}
+        summary={summary}
+        on.publish={await on.publish(value)}
+        on.take_down={await on.take_down(value)}
+      />
+      <PastRanges ranges={summary.past}/>
     }
   </div>
 }
 
-// ## What they share
-
-view OnShow(noun: Str, range: Range?, past: List<PastRange>, is_up_to_date: Bool, tally: Tally) {
-  if range is some(shown) and past.first() is some(newest) {
+view OnShow(summary: Summary, tally: Tally) {
+  if summary.on_show is some(shown) and summary.past.first() is some(newest) {
     <p class="on-show">
       <a href="/"><strong>{wording.range(shown)}</strong></a>
       " as of {locale.date(newest.day)}"
@@ -116,25 +116,54 @@ view OnShow(noun: Str, range: Range?, past: List<PastRange>, is_up_to_date: Bool
       <p class="alert danger">
         "The records no longer back this range. Replace it, or take it down."
       </p>
-    } else if is_up_to_date {
+    } else if summary.is_up_to_date {
       <p class="status success">"It's up to date"</p>
     } else {
       <p class="status warning">"It's still true, but there's newer information"</p>
     }
   } else {
-    <p class="muted">"Visitors see nothing about this {noun}."</p>
+    <p class="muted">"Visitors see nothing about this {summary.noun}."</p>
   }
 }
 
-fn all_warnings(noun: Str, is_close_to_last: Bool, others: List<Text>) -> List<Text> {
-  if is_close_to_last { [warning.close_to_last(noun)] + others } else { others }
+view PublishButtons<S: Owned + Copy + Equal>(
+  status: S,
+  summary: Summary,
+  on.publish: Seen<S>,
+  on.take_down: Seen<S>,
+) {
+  live decision = calls.deciding_on(status)
+
+  fn publish(offered: Proposal) {
+    if await confirm_publishing(offered, all_warnings(summary)) {
+      await on.publish(@decision.seen)
+      toasts.show("It's on the public page.", kind: :success)
+    }
+  }
+
+  if summary.offer is :refused(reason) { <p class="muted">{reason}</p> }
+  <div class="row">
+    if summary.offer is :ready(offered) {
+      <button class.primary={not summary.is_up_to_date} on.click={await publish(offered)}>
+        "Publish {wording.range(offered.range)}"
+      </button>
+    }
+    if summary.on_show is not none {
+      <TakeDownButton on.confirm={await on.take_down(@decision.seen)}/>
+    }
+  </div>
 }
 
-fn confirm_publishing(name: Text, range: Range, basis: Text, warnings: List<Text>) -> Bool {
+fn all_warnings(summary: Summary) -> List<Text> {
+  if not summary.is_close_to_last { return summary.warnings }
+  [warning.close_to_last(summary.noun)] + summary.warnings
+}
+
+fn confirm_publishing(offered: Proposal, warnings: List<Text>) -> Bool {
   var sentences = copy warnings
-  sentences.push("Anyone will be able to read it, with today's date and this: “{basis}”")
+  sentences.push("Anyone will be able to read it, with today's date and this: “{offered.basis}”")
   await dialog.confirm(
-    "Publish {wording.range(range)} for {name}?",
+    "Publish {wording.range(offered.range)} for {offered.name}?",
     detail: sentences.join(" "),
     accept: if warnings.is_empty() { "Publish" } else { "Publish anyway" },
   )
