@@ -1,6 +1,6 @@
 import tasks
 import test_tabs { BrowserTab, css }
-import server/scenarios { TestClient, becomes_true, wait }
+import server/scenarios { becomes_true, wait }
 import ../share/outcomes { Outcome }
 import ./helpers {
   School, class_named, ids_in, invited, mixed_results, numbered_names, play, report, signed_in,

@@ -1,5 +1,5 @@
 import tasks
-import server/scenarios { TestClient, anonymous, kill, start }
+import server/scenarios { anonymous, kill, start }
 import ../share/rates { Tally }
 import ./helpers {
   School, class_named, day, ids_in, invited, mark, numbered_names, play, report, signed_in,

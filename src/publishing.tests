@@ -1,6 +1,6 @@
 import tasks
 import test_tabs { BrowserTab, css, open_tab }
-import server/scenarios { TestClient, anonymous, becomes_true, kill, move_clock, start, wait }
+import server/scenarios { anonymous, becomes_true, kill, move_clock, start, wait }
 import ../share/outcomes { Outcome }
 import ../share/public_figures { Figures }
 import ../share/rates { Range }

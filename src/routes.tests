@@ -1,6 +1,5 @@
 // Runs generated actions on the server and on a plain list of one class's students, and compares
 // what everyone is sent. The list is written from NOTES.md, and shares no code with the server.
-import calls { Seen }
 import server/scenarios { TestClient, anonymous, kill, start }
 import ../share/outcomes { Outcome }
 import ../share/rates { Tally }

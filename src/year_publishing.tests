@@ -1,6 +1,6 @@
 import tasks
-import test_tabs { BrowserTab, css, open_tab }
-import server/scenarios { TestClient, anonymous, becomes_true, kill, start, wait }
+import test_tabs { css, open_tab }
+import server/scenarios { anonymous, becomes_true, kill, start, wait }
 import ../share/outcomes { Outcome }
 import ../share/public_figures { YearFigures }
 import ../share/rates { Range }

@@ -1,11 +1,11 @@
 import calls { Edit }
 import test_tabs { css }
-import server/scenarios { TestClient, anonymous, wait }
+import server/scenarios { anonymous, wait }
 import ./helpers {
   School, bar_2026, invited, numbered_names, play, play_in_zone, public_years, publish_year,
   results,
 }
-import ./records { ClassDetails, Name }
+import ./records { Name }
 import ./public_page
 
 with scenarios
