@@ -90,16 +90,7 @@ fn rows_in(db: State, class_id: Str) -> List<(StudentKey, Private<SavedStudent>)
   claim identical(result, facts.listed_in(db, class_id))
 
   rows = db.students.all().under(class_id).to_list()
-
-  // Both lists are in order of key and have the same rows, so they're the same list.
-  spec listed = facts.listed_in(db, class_id)
-  prove rows.strictly_sorted((a, b) => a.0 < b.0)
-  prove db.students.entries().strictly_sorted((a, b) => a.0 < b.0)
-  prove listed.strictly_sorted((a, b) => a.0 < b.0)
-  prove every row in rows { db.students.entries().has(row) }
-  prove every row in rows { listed.has(row) }
-  prove every row in listed { rows.has(row) }
-  proof same_members_sorted(rows, listed, (a, b) => a.0 < b.0)
+  proof walk_is_filter(rows, db.students.entries(), ((key, _)) => key.0 == class_id)
   rows
 }
 
@@ -123,17 +114,25 @@ fn contacts_at(db: State, key: StudentKey) -> List<(ContactKey, Private<Contact>
   claim result.size == db.contacts.count_under(key)
 
   rows = db.contacts.all().under(key).to_list()
-
-  // This goes as in `rows_in`.
-  spec recorded = facts.recorded_about(db, key)
-  prove rows.strictly_sorted((a, b) => a.0 < b.0)
-  prove db.contacts.entries().strictly_sorted((a, b) => a.0 < b.0)
-  prove recorded.strictly_sorted((a, b) => a.0 < b.0)
-  prove every row in rows { db.contacts.entries().has(row) }
-  prove every row in rows { recorded.has(row) }
-  prove every row in recorded { rows.has(row) }
-  proof same_members_sorted(rows, recorded, (a, b) => a.0 < b.0)
+  proof walk_is_filter(rows, db.contacts.entries(), ((it, _)) => it.0 == key.0 and it.1 == key.1)
   rows
+}
+
+// A walk that finds just the wanted rows is the same list as the whole table filtered, since both
+// are in order of key.
+proof fn walk_is_filter<K: Exact + Ordered, V: Exact>(
+  walked: [(K, V)],
+  entries: [(K, V)],
+  is_wanted: fn((K, V)) -> Bool,
+) {
+  require walked.strictly_sorted((a, b) => a.0 < b.0)
+  require entries.strictly_sorted((a, b) => a.0 < b.0)
+  require every row in walked { entries.has(row) and is_wanted(row) }
+  require every row in entries { not is_wanted(row) or walked.has(row) }
+
+  claim identical(walked, entries.filter(is_wanted))
+
+  same_members_sorted(walked, entries.filter(is_wanted), (a, b) => a.0 < b.0)
 }
 
 // ## Classes
