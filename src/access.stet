@@ -251,9 +251,8 @@ pub fn saved_pool_with_class(db: State, class_id: Str) -> Pool? {
   claim identical(result, facts.saved_pool_with_class(db, class_id))
 
   year = records.year_of((try db.classes.get(class_id)).details)
-  db.saved_pools(year)
-    .filter_map(stored => read_pool(stored))
-    .first_where(pool => pool.classes.any(it => it.id == class_id))
+  var pools = db.saved_pools(year).filter_map(stored => read_pool(stored))
+  pools.remove(try pools.find_where(pool => pool.classes.any(it => it.id == class_id)))
 }
 
 fn read_pool(stored: Private<Pool>) -> Pool? { stored.read(private_rows.read_as(stored.owner)) }

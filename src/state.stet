@@ -141,7 +141,7 @@ pub fn State.saved_pools(self, year: YearKey) -> List<Private<Pool>> {
 }
 
 // A new range counts the whole year, so its pool replaces all of those.
-pub fn State.save_pool(edit self, year: YearKey, pool: Pool) {
+pub fn State.save_pool(edit self, year: YearKey, take pool: Pool) {
   @year_pools.put(year, Private("", pool))
   @merged_pools.remove(year)
 }
