@@ -4,6 +4,9 @@ import ./helpers { School, mixed_results, play, publish_year, results }
 import ./sample_school { sample_school }
 import ./records
 
+// `stet eval src/main.stet` looks in this file for how to start a scene.
+fn play_for_eval(scene: fn()) { play(scene) }
+
 test "each screen fits a phone" with scenarios, test_tabs {
   set_time_limit(2m)
   play(() => {
