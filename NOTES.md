@@ -5,8 +5,9 @@ Who sees what:
 - A visitor sees the school's name and the published ranges, and never a student's name or result.
 - A tutor sees only their own students. They record what those say, and correct their phone
   and email.
-- The totals that a tutor is given count only their own students. Of a shared class or a year, they
-  get no verdict on the target, and no range of the whole but the published one.
+- The totals that a tutor is given count only their own students. In a shared class they get no
+  verdict on the target, and no range of the whole class but the published one. Of a year, they get
+  only what a visitor does.
 - A director sees every student, and can do all that a tutor can. Only a director sets up classes
   and targets, lists students, chooses their tutors, publishes, and invites people.
 
@@ -39,8 +40,8 @@ The range, of a class or of a year:
   So the low end is rounded down, and the high end up.
 - A target is supported only when the low end reaches it. "More passes needed" is the fewest
   unknown results that would have to be passes for that.
-- A year is all the classes with one exam name and an exam date in one calendar year, up to today.
-  Empty classes are ignored, and someone in two classes counts in each.
+- A year is all the classes with one exam name and an exam date in one calendar year, up to today
+  in the server's time zone. Empty classes are ignored, and someone in two classes counts in each.
 
 Publishing:
 - A published range is what the records gave at the moment of publishing, and has that day's date.
@@ -60,7 +61,9 @@ Publishing:
   students have a known failure and no known pass, or, taken as one class, fail the check on tutors.
 - A class's first range is refused if it would expose the rest of its year's latest range, even one
   taken down. That goes by the classes, results, tutors and directors as they were when that was
-  published, so it neither stops nor warns about a class that it didn't count.
+  published, so it neither stops nor warns about a class that it didn't count. In a merged year, it
+  goes by the last range of the spelling that counted the class, until the year is published as one.
+  After that, the spellings' old ranges hold no class back.
 
 ## Other rules that a user would notice
 People:
@@ -70,7 +73,6 @@ People:
 - A student who changes tutor takes their history along, and the old tutor no longer sees them.
 - A disabled tutor keeps their students until a director hands them on. Team warns of the students
   still to chase who have no tutor, a disabled one, or one who hasn't accepted their invitation.
-- Disabling a director doesn't withdraw the invitations that they sent.
 - An invitation can't be withdrawn while its person has students.
 
 Adding students:
@@ -108,14 +110,12 @@ Years:
   belongs to the exam and year, so it doesn't follow a class that's moved.
 - Years that were saved under two spellings of one exam are one year, with the ranges of both and the
   higher target. The range that was published last is its latest, so if that was taken down, visitors
-  see neither. Until it's published as one, a class's refusals and warnings go by the last range of
-  the spelling that counted it. After that, the spellings' old ranges hold no class back.
+  see neither.
 
 Publishing:
 - Visitors see only the newest range of each year and class. Years come above classes, latest first
   and then by exam name, and a year names no class.
-- A range stays up under its date until a director acts, and can be taken down, even if it would be
-  refused now. If a correction or a late student puts the true rate outside it, the director is warned.
+- A range that's up can stay up or be taken down, even if it would be refused now.
 - A refusal to publish says what would lift it. It names the tutor that it's about, and one over the
   rest names its classes and every tutor concerned.
 - A director is warned before confirming, but never refused, in these cases. A range that was taken
