@@ -122,6 +122,16 @@ fn check_assigning(events: [Event]) {
 
     before = director.send(Server.roster.of_class(class.id))
     expect tab.is_visible("Choose a tutor for 3 students")
+
+    // If the page has yet to hear that Bo is back, it refuses him until it has.
+    is_back = events.has(:disable_bo) and not is_bo_disabled
+    if is_back and tab.count(css("dialog option[value='{bo_id}']")) == 0 {
+      tab.click("Assign")
+      expect tab.is_visible("Choose one of the options.")
+      expect director.send(Server.roster.of_class(class.id)) == before
+      wait(15s)
+    }
+
     tab.click("Assign")
     after = director.send(Server.roster.of_class(class.id))
     if is_bo_disabled or before.count(row => ticked.has(row.name)) < 3 {
@@ -143,4 +153,8 @@ test "whatever happens meanwhile, Assign does all that was asked, or nothing and
 
 test "students aren't left with no tutor if the chosen one is disabled meanwhile" {
   check_assigning([:disable_bo, :refresh])
+}
+
+test "a tutor who has only just been enabled again is refused, and then accepted" {
+  check_assigning([:disable_bo, each(:outage, :refresh), :enable_bo])
 }
